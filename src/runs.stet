@@ -1,0 +1,157 @@
+// Which cells each run depends on, and so which runs a failed cell takes down.
+import ./masks { Cell, Mask }
+
+// Runs are numbered in the order they were submitted.
+pub type RunId = u32
+
+// What one cell gives to a run. Each task takes a core.
+pub data Share { cell: Cell, tasks: u32, pages: u32 }
+
+pub type State = waiting | running | finished | lost
+
+pub data Run {
+  home: Cell,
+  inputs: List<RunId>,  // It reads these runs' results.
+  shares: List<Share>,  // These are kept after it ends, since they may have shaped its result.
+  direct: Mask,
+  state: State,
+}
+
+pub type RunTable { pub readonly runs: List<Run>, pub readonly failed: Mask }
+  claim @runs.size <= 1 << 32
+  claim inputs_come_first(@runs)
+  claim every run in @runs {
+    every cell: Cell { run.direct.has(cell) == uses_cell(run, cell) }
+  }
+
+  // No survivor uses a failed cell, or reads from a run that was lost.
+  claim every run in @runs {
+    if run.state is not :lost {
+      (every cell: Cell { not (@failed.has(cell) and run.direct.has(cell)) })
+        and every input in run.inputs { @runs[input].state is not :lost }
+    }
+  }
+
+// The spec's "direct dependence": the cell owns the run, hosts a task of it or lends it a page.
+pub spec fn uses_cell(run: Run, cell: Cell) -> Bool {
+  run.home == cell or any share in run.shares { share.cell == cell }
+}
+
+// The spec's "direct or indirect dependence".
+pub spec fn depends_on(runs: [Run], id: Int, cell: Cell) -> Bool {
+  decreases id
+
+  if not 0 <= id < runs.size { return false }
+  uses_cell(runs[id], cell)
+    or any input in runs[id].inputs { input < id and depends_on(runs, input, cell) }
+}
+
+pub spec fn inputs_come_first(runs: [Run]) -> Bool {
+  every id, run in runs {
+    every input in run.inputs { input < id }
+  }
+}
+
+pub fn RunTable.new() -> RunTable {
+  claim result.runs.is_empty() and result.failed == Mask.empty()
+
+  RunTable { runs: [], failed: Mask.empty() }
+}
+
+pub fn RunTable.submit(edit self, home: Cell, inputs: [RunId]) -> RunId {
+  require not @failed.has(home)
+  require inputs.all(input => input < @runs.size and @runs[input].state is not :lost)
+  claim result == old @runs.size
+
+  id = RunId(@runs.size)
+  @runs.push(Run { home, inputs, shares: [], direct: Mask.only(home), state: :waiting })
+  id
+}
+
+pub fn RunTable.start(edit self, id: RunId, shares: [Share]) {
+  require id < @runs.size, @runs[id].state is :waiting, @runs[id].shares.is_empty()
+  require @runs[id].inputs.all(input => @runs[input].state is :finished)
+  require shares.all(share => not @failed.has(share.cell))
+
+  direct = cells_of(shares).plus(@runs[id].home)
+  edit run = @runs[id]
+  run.shares = shares
+  run.direct = direct
+  run.state = :running
+}
+
+fn cells_of(shares: [Share]) -> Mask {
+  claim every cell: Cell {
+    result.has(cell) == any share in shares { share.cell == cell }
+  }
+
+  var cells = Mask.empty()
+  for at, share in shares {
+    invariant every cell: Cell {
+      cells.has(cell) == any done in shares[..at] { done.cell == cell }
+    }
+
+    cells = cells.plus(share.cell)
+  }
+
+  cells
+}
+
+pub fn RunTable.finish(edit self, id: RunId) {
+  require id < @runs.size, @runs[id].state is :running
+
+  @runs[id].state = :finished
+}
+
+// All the cells that a run depends on, given the same for each of its inputs.
+pub fn Run.dependencies(self, known: [Mask]) -> Mask {
+  claim every cell: Cell {
+    result.has(cell) == (@direct.has(cell) or any input in @inputs { known[input].has(cell) })
+  }
+
+  var mask = @direct
+  for at, input in @inputs {
+    invariant every done in @inputs[..at] { done < known.size }
+    invariant every cell: Cell {
+      mask.has(cell) == (@direct.has(cell) or any done in @inputs[..at] { known[done].has(cell) })
+    }
+
+    mask = mask.union(known[input])
+  }
+
+  mask
+}
+
+// Gives each run's dependency mask. One pass is enough, because a run comes after its inputs.
+pub fn RunTable.trace(self) -> List<Mask> {
+  claim result.size == @runs.size
+  claim every id, mask in result {
+    every cell: Cell { mask.has(cell) == depends_on(@runs, id, cell) }
+  }
+
+  var masks = List<Mask>()
+  for at, run in @runs {
+    invariant masks.size == at
+    invariant every id, mask in masks {
+      every cell: Cell { mask.has(cell) == depends_on(@runs, id, cell) }
+    }
+
+    masks.push(run.dependencies(masks))
+  }
+
+  masks
+}
+
+// Marks a cell as failed, and every run that depends on it as lost.
+pub fn RunTable.condemn(edit self, cell: Cell) {
+  claim @failed == (old @failed).plus(cell) and @runs.size == old @runs.size
+  claim every id, run in old @runs {
+    @runs[id] == if depends_on(old @runs, id, cell) { Run { ..run, state: :lost } } else { run }
+  }
+
+  for id, mask in @trace() {
+    if mask.has(cell) { @runs[id].state = :lost }
+  }
+
+  @failed = @failed.plus(cell)
+}
