@@ -1,0 +1,97 @@
+// The whole machine's memory: a bank in each cell, and a page table for each run. A run names a
+// page by its index in that table, and the page can be in any cell's bank.
+import ./banks { Bank, Frame, Word }
+import ./masks { Cell, Mask, max_cells }
+import ./runs { RunId }
+
+pub data Address { cell: u8, frame: u32 }
+
+pub data Ledger { owned: Int, free: Int, lost: Int }
+
+pub type Memory { pub readonly banks: List<Bank>, pub readonly tables: List<List<Address>> }
+  claim @banks.size <= max_cells
+  claim every cell, bank in @banks { bank.cell == cell }
+
+  // Each entry of a page table leads to a frame that points back at it, so no two share a frame.
+  claim every run, table in @tables {
+    every index, address in table {
+      address.cell < @banks.size
+        and address.frame < @banks[address.cell].frames.size
+        and @banks[address.cell].frames[address.frame].holder is :owned(owner, at)
+        and owner == run
+        and at == index
+    }
+  }
+
+  // And each owned frame is in its owner's table, so none leaks.
+  claim every cell, bank in @banks {
+    every number, frame in bank.frames {
+      if frame.holder is :owned(run, index) {
+        run < @tables.size
+          and index < @tables[run].size
+          and @tables[run][index].cell == cell
+          and @tables[run][index].frame == number
+      }
+    }
+  }
+
+  claim @tables.sum(table => table.size)
+    == @banks.sum(bank => bank.frames.count(frame => frame.holder is :owned(_, _)))
+
+// Takes the number of pages in each cell.
+pub fn Memory.new(sizes: [u32]) -> Memory {
+  require sizes.size <= max_cells
+  claim result.tables.is_empty() and result.banks.size == sizes.size
+  claim every cell, bank in result.banks {
+    bank.frames.size == sizes[cell] and every frame in bank.frames { frame.holder is :free }
+  }
+
+  Memory { banks: List.filled_by(sizes.size, cell => Bank.new(cell, sizes[cell])), tables: [] }
+}
+
+pub fn Memory.add_table(edit self) { @tables.push([]) }
+
+pub fn Memory.frame(self, run: RunId, index: Int) -> Frame {
+  address = @tables[run][index]
+  @banks[address.cell].frames[address.frame]
+}
+
+// Adds a page from this cell to the end of a run's table. The run's hosts may write to it.
+pub fn Memory.grow(edit self, run: RunId, cell: Cell, hosts: Mask) {
+  index = u32(@tables[run].size)
+  frame = @banks[cell].allocate(run, index, hosts)
+  @tables[run].push(Address { cell: u8(cell), frame })
+}
+
+// Gives a run's last page back to the cell that it came from.
+pub fn Memory.shrink(edit self, run: RunId) {
+  address = @tables[run].pop() else panic("the run has a page to give back")
+  @banks[address.cell].release(address.frame)
+}
+
+// A write to a physical address, as the hardware sees it. Returns false if the firewall dropped it.
+pub fn Memory.write(edit self, writer: Cell, address: Address, word: Word) -> Bool {
+  @banks[address.cell].write(writer, address.frame, word)
+}
+
+// Writes off a failed cell's bank, once no run has a page in it.
+pub fn Memory.lose_bank(edit self, cell: Cell) {
+  proved require cell < @banks.size
+  proved require every frame in @banks[cell].frames { frame.holder is not :owned(_, _) }
+
+  @banks[cell].lose()
+}
+
+// Counts owned pages from the page tables, free ones from the free lists and lost ones from the
+// frames, so the three only add up to the machine's size if all of those agree.
+pub fn Memory.ledger(self) -> Ledger {
+  claim result.free == @banks.sum(bank => bank.frames.count(frame => frame.holder is :free))
+  claim result.lost == @banks.sum(bank => bank.frames.count(frame => frame.holder is :lost))
+  claim result.owned + result.free + result.lost == @banks.sum(bank => bank.frames.size)
+
+  Ledger {
+    owned: @tables.sum(table => table.size),
+    free: @banks.sum(bank => bank.free.size),
+    lost: @banks.sum(bank => bank.frames.count(frame => frame.holder is :lost)),
+  }
+}
