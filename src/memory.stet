@@ -89,6 +89,14 @@ pub fn Memory.ledger(self) -> Ledger {
   claim result.lost == @banks.sum(bank => bank.frames.count(frame => frame.holder is :lost))
   claim result.owned + result.free + result.lost == @banks.sum(bank => bank.frames.size)
 
+  // Within each bank, a frame is one of the three.
+  prove every bank in @banks {
+    bank.frames.count(frame => frame.holder is :owned(_, _))
+        + bank.free.size
+        + bank.frames.count(frame => frame.holder is :lost)
+      == bank.frames.size
+  }
+
   Ledger {
     owned: @tables.sum(table => table.size),
     free: @banks.sum(bank => bank.free.size),
