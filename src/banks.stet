@@ -85,7 +85,7 @@ pub fn Bank.write(edit self, writer: Cell, number: u32, word: Word) -> Bool {
 // The cell has failed, and its memory has gone with it.
 pub fn Bank.lose(edit self) {
   claim @frames.size == old @frames.size
-  claim every frame in @frames { frame.holder is :lost }
+  claim every frame in @frames { frame.holder is :lost and frame.word == 0 }
 
   @frames.fill(Frame { holder: :lost, word: 0, writers: Mask.empty() })
   @free.clear()

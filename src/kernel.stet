@@ -3,12 +3,19 @@
 import ./banks { Word }
 import ./masks { Cell, Mask, max_cells }
 import ./memory { Address, Memory }
-import ./runs { RunId, RunTable, Share }
+import ./runs { Run, RunId, RunTable, Share, depends_on, survivor_is_independent }
 
 // A finished run keeps only this page of its table.
 pub const result_page = 0
 
 pub data CellSize { cores: u32, pages: u32 }
+
+// What became of the pages that a failure touched.
+pub data Recovery {
+  lost: Size = 0,       // They were in the failed cell.
+  discarded: Size = 0,  // They were elsewhere, but the failed cell could write to them.
+  reclaimed: Size = 0,  // They were out of its reach, but their run was lost.
+}
 
 pub type Kernel {
   pub readonly table: RunTable,
@@ -111,13 +118,38 @@ fn return_cores(edit idle_cores: [u32], shares: [Share]) {
 }
 
 // A run reads one of its own pages.
-pub fn Kernel.read(self, id: RunId, index: Int) -> Word { @memory.frame(id, index).word }
+pub fn Kernel.read(self, id: RunId, index: Int) -> Word {
+  claim @is_untainted(id, index) and result == @memory.frame(id, index).word
+
+  frame = @memory.frame(id, index)
+  prove every cell: Cell {
+    if @table.failed.has(cell) { not depends_on(@table.runs, id, cell) }
+  } by {
+    survivor_is_independent(@table, id, cell)
+  }
+
+  frame.word
+}
 
 // A run reads the result of one of its inputs. Runs have no other way to see each other's pages.
 pub fn Kernel.read_input(self, id: RunId, position: Int) -> Word {
   require @table.runs[id].state is :running
+  claim @is_untainted(@table.runs[id].inputs[position], result_page)
+  claim result == @memory.frame(@table.runs[id].inputs[position], result_page).word
 
   @read(@table.runs[id].inputs[position], result_page)
+}
+
+// No failed cell holds the page, can write to it, or had a hand in what its owner put there.
+spec fn Kernel.is_untainted(self, id: RunId, index: Int) -> Bool {
+  address = @memory.tables[id][index]
+  every cell: Cell {
+    if @table.failed.has(cell) {
+      cell != address.cell
+        and not @memory.banks[address.cell].frames[address.frame].writers.has(cell)
+        and not depends_on(@table.runs, id, cell)
+    }
+  }
 }
 
 // A run's task on the cell `host` writes to one of the run's own pages.
@@ -130,4 +162,100 @@ pub fn Kernel.write(edit self, id: RunId, host: Cell, index: Int, word: Word) {
 // A faulty cell writes to any address that it likes. Returns false if the firewall stopped it.
 pub fn Kernel.wild_write(edit self, writer: Cell, address: Address, word: Word) -> Bool {
   @memory.write(writer, address, word)
+}
+
+// The survivors' work while they're paused. They trace the damage, and free every page of each lost
+// run, which takes in all that the failed cell could have written. Then they write off its memory.
+pub fn Kernel.recover(edit self, failed: Cell) -> Recovery {
+  require failed < @memory.banks.size
+
+  // The runs that depended on the cell are lost, and nothing happens to the others.
+  claim @table.failed == (old @table.failed).plus(failed)
+  claim every id, run in old @table.runs {
+    if depends_on(old @table.runs, id, failed) {
+      @table.runs[id].state is :lost
+    } else {
+      @table.runs[id] == run and @memory.tables[id] == (old @memory.tables)[id]
+    }
+  }
+
+  // No page appears or vanishes. A survivor's is as it was, and one that the failed cell could have
+  // written has been wiped.
+  claim same_sizes(@memory, old @memory)
+  claim every cell, bank in old @memory.banks {
+    every number, before in bank.frames {
+      if before.holder is :owned(id, _) {
+        after = @memory.banks[cell].frames[number]
+        (depends_on(old @table.runs, id, failed) or after == before)
+          and if before.writers.has(failed) { after.holder is :free | :lost and after.word == 0 }
+      }
+    }
+  }
+
+  had_cores = @table.runs.map(run => run.state is :running)
+  @table.condemn(failed)
+  for id, run in @table.runs {
+    if had_cores[id] and run.state is :lost { return_cores(edit @idle_cores, run.shares) }
+  }
+
+  @idle_cores[failed] = 0
+  recovery = free_lost_runs(edit @memory, @table.runs, failed)
+  @memory.lose_bank(failed)
+  Recovery { ..recovery, lost: @memory.banks[failed].frames.size }
+}
+
+fn free_lost_runs(edit memory: Memory, runs: [Run], failed: Cell) -> Recovery {
+  require memory.tables.size == runs.size
+  claim only_freed_lost_runs(memory, old memory, runs)
+  claim every id, run in runs {
+    if run.state is :lost { memory.tables[id].is_empty() }
+  }
+
+  var recovery = Recovery {}
+  for id, run in runs {
+    invariant only_freed_lost_runs(memory, old memory, runs)
+    invariant every done in 0..id {
+      if runs[done].state is :lost { memory.tables[done].is_empty() }
+    }
+
+    if run.state is not :lost { continue }
+    while memory.tables[id].last() is some(address) {
+      invariant only_freed_lost_runs(memory, old memory, runs)
+      invariant every done in 0..id {
+        if runs[done].state is :lost { memory.tables[done].is_empty() }
+      }
+
+      if address.cell != failed {
+        was_exposed = memory.banks[address.cell].frames[address.frame].writers.has(failed)
+        if was_exposed { recovery.discarded += 1 } else { recovery.reclaimed += 1 }
+      }
+
+      memory.shrink(RunId(id))
+    }
+  }
+
+  recovery
+}
+
+spec fn same_sizes(after: Memory, before: Memory) -> Bool {
+  after.tables.size == before.tables.size
+    and after.banks.size == before.banks.size
+    and every cell, bank in before.banks { after.banks[cell].frames.size == bank.frames.size }
+}
+
+spec fn only_freed_lost_runs(after: Memory, before: Memory, runs: [Run]) -> Bool {
+  same_sizes(after, before)
+    and before.tables.size == runs.size
+    and (every id, run in runs { run.state is :lost or after.tables[id] == before.tables[id] })
+    and every cell, bank in before.banks {
+      every number, frame in bank.frames {
+        now = after.banks[cell].frames[number]
+        now == frame
+          or (frame.holder is :owned(id, _)
+            and id < runs.size
+            and runs[id].state is :lost
+            and now.holder is :free
+            and now.word == 0)
+      }
+    }
 }

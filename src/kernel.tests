@@ -40,3 +40,38 @@ test "a lender can damage only the pages that it lent, and a host all of them" {
     expect kernel.wild_write(1, address, 9)
   }
 }
+
+test "recovery sorts a lost run's pages by what the failed cell could reach" {
+  (failed, recovery, idle_cores) = each<(Cell, Recovery, [u32; 3])>(
+    (0, Recovery { lost: 4, discarded: 2 }, [0, 2, 2]),
+    (1, Recovery { lost: 4, discarded: 4 }, [2, 0, 2]),
+    (2, Recovery { lost: 4, reclaimed: 2 }, [2, 2, 0]),
+  )
+  var kernel = three_cells()
+  kernel.start(kernel.submit(0, []), spread)
+  expect kernel.recover(failed) == recovery
+  expect kernel.memory.ledger() == Ledger { owned: 0, free: 8, lost: 4 }
+  expect kernel.idle_cores == idle_cores
+}
+
+test "a run that shares a healthy cell with a lost one keeps its core and its data" {
+  var kernel = three_cells()
+  borrower = kernel.submit(0, [])
+  neighbor = kernel.submit(0, [])
+  kernel.start(borrower, spread)
+  kernel.start(neighbor, [Share { cell: 0, tasks: 1, pages: 2 }])
+  kernel.write(neighbor, 0, 1, 42)
+  expect not kernel.wild_write(1, kernel.memory.tables[neighbor][1], 9)
+  _ = kernel.recover(1)
+  expect kernel.table.runs.map(run => run.state) == [:lost, :running]
+  expect kernel.read(neighbor, 1) == 42 and kernel.idle_cores == [1, 0, 2]
+}
+
+test "a second failure doesn't give a lost run's cores back again" {
+  var kernel = three_cells()
+  kernel.start(kernel.submit(0, []), spread)
+  _ = kernel.recover(2)
+  expect kernel.recover(1) == Recovery { lost: 4 }
+  expect kernel.idle_cores == [2, 0, 0]
+  expect kernel.memory.ledger() == Ledger { owned: 0, free: 4, lost: 8 }
+}

@@ -155,3 +155,14 @@ pub fn RunTable.condemn(edit self, cell: Cell) {
 
   @failed = @failed.plus(cell)
 }
+
+// The table's rule looks only one input back, but it holds all the way upstream.
+pub proof fn survivor_is_independent(table: RunTable, id: Int, cell: Cell) {
+  require 0 <= id < table.runs.size, table.runs[id].state is not :lost, table.failed.has(cell)
+  claim not depends_on(table.runs, id, cell)
+  decreases id
+
+  prove every input in table.runs[id].inputs { not depends_on(table.runs, input, cell) } by {
+    survivor_is_independent(table, input, cell)
+  }
+}
