@@ -1,0 +1,58 @@
+const sample = """
+  # Two cells, and a run that reads two others.
+  cell north cores=8 pages=4096
+  cell Rhône pages=1 cores=4294967295
+
+  run rain home=north tasks=2 pages=1500 ticks=30
+  run snow home=north tasks=1 pages=1 ticks=1
+  run fork ticks=40 home=Rhône tasks=6 pages=3000 reads=snow,rain  # Keys go in any order.
+  """
+
+test "a file with every part of the format" {
+  workload = parse(sample)
+  expect workload.cell_names == ["north", "Rhône"] and workload.jobs.size == 3
+  expect workload.cell_sizes
+    == [CellSize { cores: 8, pages: 4096 }, CellSize { cores: 4_294_967_295, pages: 1 }]
+  expect workload.jobs[2]
+    == Job { name: "fork", home: 1, tasks: 6, pages: 3000, ticks: 40, inputs: [1, 0] }
+}
+
+test "a file from Windows reads the same" {
+  expect parse(concat([byte_order_mark, sample.replace("\n", "\r\n")])) == parse(sample)
+}
+
+fn complaint(contents: [u8]) -> Text {
+  _ = parse(contents) catch problem { return problem.message }
+  "none"
+}
+
+test "a mistake is reported with its line" {
+  (line, message) = each(
+    ("core b", "expected 'cell NAME ...' or 'run NAME ...'"),
+    ("cell", "expected 'cell NAME ...' or 'run NAME ...'"),
+    ("cell a cores=1 pages=1", "there's already a cell named a"),
+    ("cell cores=1 pages=1", "a name can't have '=', ',', '@' or a control character: cores=1"),
+    ("cell b cores=1", "pages= is missing"),
+    ("cell b cores 1", "expected KEY=VALUE: cores"),
+    ("cell b cpus=1", "'cpus' isn't one of cores, pages"),
+    ("cell b cores=1 cores=2", "cores is given twice"),
+    ("cell b cores=0 pages=1", "cores has to be a whole number from 1 to 4294967295"),
+    ("cell b cores=1 pages=4294967296", "pages has to be a whole number from 1 to 4294967295"),
+    ("cell b cores=1 pages=-1", "pages has to be a whole number from 1 to 4294967295"),
+    ("run r home=a tasks=1 pages=1 ticks=1", "there's already a run named r"),
+    ("run s home=b tasks=1 pages=1 ticks=1", "no cell named 'b' comes before this line"),
+    ("run s home=a tasks=1 pages=1 ticks=1 reads=s", "no run named 's' comes before this line"),
+    ("run s home=a tasks=1 pages=1 ticks=1 reads=r,", "no run named '' comes before this line"),
+  )
+  start = "cell a cores=1 pages=1\nrun r home=a tasks=1 pages=1 ticks=1\n"
+  expect complaint("{start}{line}") == "line 3: {message}"
+}
+
+test "a machine has from 1 to 64 cells" {
+  lines = List.filled_by(65, n => "cell c{n} cores=1 pages=1")
+  expect complaint("") == "the machine has no cells"
+  expect complaint(lines[..64].join("\n")) == "none"
+  expect complaint(lines.join("\n")) == "line 65: a machine can have at most 64 cells"
+}
+
+expect complaint([0xff]) == "line 1: it isn't UTF-8"
