@@ -34,15 +34,25 @@ pub fn Mask.plus(self, cell: Cell) -> Mask {
   @union(Mask.only(cell))
 }
 
+pub fn Mask.without(self, other: Mask) -> Mask {
+  claim every cell: Cell { result.has(cell) == (@has(cell) and not other.has(cell)) }
+
+  Mask { bits: @bits & ~other.bits }
+}
+
 pub fn Mask.count(self) -> Int { @bits.count_ones() }
 
-// Lists the cells, lowest first.
-pub fn Mask.cells(self) -> List<Cell> {
-  var cells = List<Cell>(), rest = @bits
+// Visits the cells, lowest first.
+pub inline fn Mask.each(self, visit: fn(Cell)) {
+  var rest = @bits
   while rest != 0 {
-    cells.push(rest.trailing_zeros())
+    visit(rest.trailing_zeros())
     rest &= rest - 1  // This clears the lowest bit that's set.
   }
+}
 
+pub fn Mask.cells(self) -> List<Cell> {
+  var cells = List<Cell>()
+  @each(cell => cells.push(cell))
   cells
 }

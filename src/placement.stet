@@ -1,0 +1,115 @@
+// Chooses which cells give a run its cores and pages. The kernel checks what's chosen here, so a
+// poor choice can cost time or risk, but can't break isolation.
+import ./masks { Cell, Mask }
+import ./runs { Share }
+
+pub table Policy | title: Str {
+  // A run waits for the cells that it depends on anyway, and only takes in others if those could
+  // never hold it.
+  cautious       | "cautious placement"
+
+  // A run starts as soon as the machine as a whole has room.
+  sharing        | "free sharing"
+}
+
+pub data Room { cores: Size = 0, pages: Size = 0 }
+
+fn Room.plus(self, other: Room) -> Room {
+  Room { cores: @cores + other.cores, pages: @pages + other.pages }
+}
+
+fn Room.covers(self, need: Room) -> Bool { @cores >= need.cores and @pages >= need.pages }
+
+// The part of a need that this room can't meet.
+fn Room.shortfall(self, need: Room) -> Room {
+  Room { cores: max(need.cores - @cores, 0), pages: max(need.pages - @pages, 0) }
+}
+
+// The fraction of the cores that this room can supply, plus the fraction of the pages.
+fn Room.help_toward(self, need: Room) -> F64 {
+  fraction(@cores, need.cores) + fraction(@pages, need.pages)
+}
+
+fn fraction(supply: Size, need: Size) -> F64 {
+  if need == 0 { 0.0 } else { F64(min(supply, need)) / F64(need) }
+}
+
+// What a cell has free now, and what it will have once the runs that are under way have finished.
+// A failed cell has none of either.
+pub data Vacancy { now: Room, when_idle: Room }
+
+fn Vacancy.plus(self, other: Vacancy) -> Vacancy {
+  Vacancy { now: @now.plus(other.now), when_idle: @when_idle.plus(other.when_idle) }
+}
+
+pub type Vacancies { by_cell: List<Vacancy>, all_cells: Mask, total: Vacancy }
+
+pub fn Vacancies.new(take by_cell: List<Vacancy>) -> Vacancies {
+  var all_cells = Mask.empty(), total = Vacancy { now: Room {}, when_idle: Room {} }
+  for cell, vacancy in by_cell {
+    all_cells = all_cells.plus(cell)
+    total = total.plus(vacancy)
+  }
+
+  Vacancies { by_cell, all_cells, total }
+}
+
+// `depends_on` has the run's home, and all the cells that its inputs depend on.
+pub data Request { need: Room, home: Cell, depends_on: Mask }
+
+// With no_room, waiting won't help.
+pub type Decision = start(List<Share>) | wait | no_room
+
+pub fn Vacancies.place(self, policy: Policy, request: Request) -> Decision {
+  if not @total.when_idle.covers(request.need) { return :no_room }
+  if not @total.now.covers(request.need) { return :wait }
+  allowed = match policy {
+    :cautious => @widen(request.depends_on, request.need)
+    :sharing => @all_cells
+  }
+
+  if not @sum(allowed).now.covers(request.need) { return :wait }
+  :start(@divide(request, allowed))
+}
+
+fn Vacancies.sum(self, cells: Mask) -> Vacancy {
+  var sum = Vacancy { now: Room {}, when_idle: Room {} }
+  cells.each(cell => { sum = sum.plus(@by_cell[cell]) })
+  sum
+}
+
+// Adds cells, the most useful first, until they could hold the run if they were idle.
+fn Vacancies.widen(self, start: Mask, need: Room) -> Mask {
+  var cells = start, missing = @sum(start).when_idle.shortfall(need)
+  while missing != Room {} {
+    cell = @best_of(@all_cells.without(cells), vacancy => {
+      (vacancy.when_idle.help_toward(missing), vacancy.now.help_toward(missing))
+    })
+
+    cells = cells.plus(cell)
+    missing = @by_cell[cell].when_idle.shortfall(missing)
+  }
+
+  cells
+}
+
+// Takes all that the home cell can give, and then goes to the most useful of the others.
+fn Vacancies.divide(self, request: Request, allowed: Mask) -> List<Share> {
+  var shares = List<Share>(), missing = request.need, others = allowed, cell = request.home
+  loop {
+    room = @by_cell[cell].now
+    tasks = u32(min(room.cores, missing.cores))
+    pages = u32(min(room.pages, missing.pages))
+    if tasks > 0 or pages > 0 { shares.push(Share { cell, tasks, pages }) }
+    missing = room.shortfall(missing)
+    if missing == Room {} { return shares }
+    others = others.without(Mask.only(cell))
+    cell = @best_of(others, vacancy => vacancy.now.help_toward(missing))
+  }
+}
+
+// A tie goes to the lowest cell.
+fn Vacancies.best_of<S: Ordered + Plain>(self, cells: Mask, score: fn(Vacancy) -> S) -> Cell {
+  cells.cells().max_by(cell => score(@by_cell[cell]))
+    else panic("the cells were found to have enough between them")
+}
