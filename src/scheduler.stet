@@ -1,0 +1,91 @@
+// Decides when runs start. A run whose inputs have finished joins its home cell's queue, and each
+// queue is served in the order of the workload file.
+import ./kernel { Kernel, result_page }
+import ./masks { Mask }
+import ./placement { Policy, Request, Room, Vacancies, Vacancy }
+import ./runs { RunId }
+import ./workloads { Workload }
+
+pub type Scheduler {
+  policy: Policy,
+  readers: List<List<RunId>>,   // for each run, those that read its result
+  missing_inputs: List<Size>,   // for each run
+  depends_on: List<Mask>,       // for each run, once its inputs have finished
+  queues: List<Heap<RunId>>,    // for each cell
+  when_idle: List<Room>,        // for each cell, all that it has but the pages that results keep
+  too_large: List<RunId> = [],  // These are set aside, so as not to block a queue.
+}
+
+fn is_earlier(a: RunId, b: RunId) -> Bool { a < b }
+
+// Submits all of a workload's runs to a new kernel.
+pub fn Scheduler.new(policy: Policy, workload: Workload, edit kernel: Kernel) -> Scheduler {
+  var scheduler = Scheduler {
+    policy,
+    readers: List.filled(workload.jobs.size, []),
+    missing_inputs: workload.jobs.map(job => job.inputs.size),
+    depends_on: List.filled(workload.jobs.size, Mask.empty()),
+    queues: List.filled(workload.cell_sizes.size, Heap<RunId>()),
+    when_idle: workload.cell_sizes.map(size => Room { cores: size.cores, pages: size.pages }),
+  }
+
+  for job in workload.jobs {
+    id = kernel.submit(job.home, job.inputs)
+    for input in job.inputs { scheduler.readers[input].push(id) }
+    if job.inputs.is_empty() { scheduler.enqueue(kernel, id) }
+  }
+
+  scheduler
+}
+
+fn Scheduler.enqueue(edit self, kernel: Kernel, id: RunId) {
+  run = kernel.table.runs[id]
+  @depends_on[id] = run.dependencies(@depends_on)
+  @queues[run.home].push(id, is_earlier)
+}
+
+pub fn Scheduler.note_finished(edit self, kernel: Kernel, id: RunId) {
+  // A run finishes once, so its list isn't needed again.
+  for reader in replace(edit @readers[id], []) {
+    @missing_inputs[reader] -= 1
+    if @missing_inputs[reader] == 0 { @enqueue(kernel, reader) }
+  }
+}
+
+// Starts every run that can start now, and returns them. A run that has to wait holds up those
+// behind it in its own queue, and no others.
+pub fn Scheduler.start_runs(edit self, workload: Workload, edit kernel: Kernel) -> List<RunId> {
+  var started = List<RunId>(), vacancies = @vacancies(kernel)
+  var heads = Heap.of(@queues.filter_map(queue => queue.peek()), is_earlier)
+  while heads.pop(is_earlier) is some(id) {
+    job = workload.jobs[id]
+    need = Room { cores: job.tasks, pages: job.pages }
+    match vacancies.place(@policy, Request { need, home: job.home, depends_on: @depends_on[id] }) {
+      :wait => continue
+      :no_room => @too_large.push(id)
+      :start(shares) => {
+        kernel.start(id, shares)
+        @depends_on[id] = @depends_on[id].union(kernel.table.runs[id].direct)
+        @reserve_result_page(kernel, id)
+        vacancies = @vacancies(kernel)
+        started.push(id)
+      }
+    }
+
+    @queues[job.home].pop(is_earlier)
+    if @queues[job.home].peek() is some(next) { heads.push(next, is_earlier) }
+  }
+
+  started
+}
+
+fn Scheduler.reserve_result_page(edit self, kernel: Kernel, id: RunId) {
+  @when_idle[kernel.memory.tables[id][result_page].cell].pages -= 1
+}
+
+fn Scheduler.vacancies(self, kernel: Kernel) -> Vacancies {
+  Vacancies.new(List.filled_by(@queues.size, cell => Vacancy {
+    now: Room { cores: kernel.idle_cores[cell], pages: kernel.free_pages(cell) },
+    when_idle: @when_idle[cell],
+  }))
+}
