@@ -21,6 +21,11 @@ pub type Fate =
 pub data RunReport { fate: Fate, shares: List<Share>, depends_on: Mask }
 pub data Outcome { runs: List<RunReport>, ledger: Ledger }
 
+// When the last surviving run finished, if any did.
+pub fn Outcome.last_end(self) -> Tick? {
+  @runs.filter_map(run => if run.fate is :finished(_, end, _) { some(end) } else { none }).max()
+}
+
 data Ending { tick: Tick, id: RunId }
 
 fn is_sooner(a: Ending, b: Ending) -> Bool { (a.tick, a.id) < (b.tick, b.id) }

@@ -1,0 +1,47 @@
+// Puts a simulation's outcome into words.
+import unicode
+import ./masks { Mask }
+import ./runs { Share }
+import ./simulation { Outcome, RunReport, Setup }
+import ./workloads { Workload }
+
+pub fn describe(workload: Workload, setup: Setup, outcome: Outcome) -> Text {
+  var rows: List<List<Text>> = [["run", "tasks/pages", "depends on", "outcome"]]
+  for id, run in outcome.runs {
+    rows.push([
+      workload.jobs[id].name,
+      placement_text(workload, run.shares),
+      cell_names(workload, run.depends_on),
+      fate_text(workload, run),
+    ])
+  }
+
+  "With {setup.policy.title}\n\n{unicode.format_table(rows, [])}\n{summary(workload, outcome)}"
+}
+
+fn placement_text(workload: Workload, shares: [Share]) -> Text {
+  if shares.is_empty() { return "-" }
+  shares.map(share => "{workload.cell_names[share.cell]} {share.tasks}/{share.pages}").join(", ")
+}
+
+fn cell_names(workload: Workload, cells: Mask) -> Text {
+  cells.cells().map(cell => workload.cell_names[cell]).join(" ")
+}
+
+fn fate_text(workload: Workload, run: RunReport) -> Text {
+  match run.fate {
+    :finished(start, end, checksum) => "ran from {start} to {end}, result {checksum.hex(8)}"
+    :no_room => "never started: the machine has no room for it"
+    :no_input(input) => "never started: it reads {workload.jobs[input].name}"
+  }
+}
+
+fn summary(workload: Workload, outcome: Outcome) -> Text {
+  ledger = outcome.ledger
+  pages = workload.cell_sizes.sum(size => Int(size.pages))
+  finished = outcome.runs.count(run => run.fate is :finished(_, _, _))
+  var text = "Runs:  {finished} of {outcome.runs.size} finished"
+  if outcome.last_end() is some(tick) { text.add(", the last at tick {tick}") }
+  text.add("\nPages: {ledger.owned} owned + {ledger.free} free + {ledger.lost} lost = {pages}\n")
+  text
+}
