@@ -60,6 +60,10 @@ pub data Request { need: Room, home: Cell, depends_on: Mask }
 // With no_room, waiting won't help.
 pub type Decision = start(List<Share>) | wait | no_room
 
+pub fn Vacancies.fits_at_home(self, request: Request) -> Bool {
+  @by_cell[request.home].now.covers(request.need)
+}
+
 pub fn Vacancies.place(self, policy: Policy, request: Request) -> Decision {
   if not @total.when_idle.covers(request.need) { return :no_room }
   if not @total.now.covers(request.need) { return :wait }
@@ -78,12 +82,13 @@ fn Vacancies.sum(self, cells: Mask) -> Vacancy {
   sum
 }
 
-// Adds cells, the most useful first, until they could hold the run if they were idle.
+// Adds cells, the most useful first, until they could hold the run if they were idle. Between
+// equals, it takes the one that has more to spare now.
 fn Vacancies.widen(self, start: Mask, need: Room) -> Mask {
   var cells = start, missing = @sum(start).when_idle.shortfall(need)
   while missing != Room {} {
     cell = @best_of(@all_cells.without(cells), vacancy => {
-      (vacancy.when_idle.help_toward(missing), vacancy.now.help_toward(missing))
+      (vacancy.when_idle.help_toward(missing), vacancy.now.help_toward(need))
     })
 
     cells = cells.plus(cell)

@@ -52,15 +52,28 @@ pub fn Scheduler.note_finished(edit self, kernel: Kernel, id: RunId) {
   }
 }
 
-// Starts every run that can start now, and returns them. A run that has to wait holds up those
-// behind it in its own queue, and no others.
+// Starts every run that can start now, and returns them. Each cell serves its own queue before it
+// lends anything, or one borrower would push the lender's runs into borrowing too.
 pub fn Scheduler.start_runs(edit self, workload: Workload, edit kernel: Kernel) -> List<RunId> {
+  at_home = @serve_queues(workload, edit kernel, may_borrow: false)
+  at_home + @serve_queues(workload, edit kernel, may_borrow: true)
+}
+
+// A run that has to wait holds up those behind it in its own queue, and no others.
+fn Scheduler.serve_queues(
+  edit self,
+  workload: Workload,
+  edit kernel: Kernel,
+  may_borrow: Bool,
+) -> List<RunId> {
   var started = List<RunId>(), vacancies = @vacancies(kernel)
   var heads = Heap.of(@queues.filter_map(queue => queue.peek()), is_earlier)
   while heads.pop(is_earlier) is some(id) {
     job = workload.jobs[id]
     need = Room { cores: job.tasks, pages: job.pages }
-    match vacancies.place(@policy, Request { need, home: job.home, depends_on: @depends_on[id] }) {
+    request = Request { need, home: job.home, depends_on: @depends_on[id] }
+    if not may_borrow and not vacancies.fits_at_home(request) { continue }
+    match vacancies.place(@policy, request) {
       :wait => continue
       :no_room => @too_large.push(id)
       :start(shares) => {

@@ -47,3 +47,13 @@ test "a result keeps its page, so a cautious run may have to borrow one" {
   runs = ["run first home=a tasks=1 pages=10 ticks=3", "run second home=a tasks=1 pages=10 ticks=3"]
   expect timeline(play_runs(runs, Setup { policy: :cautious })) == ["0-3 on [0]", "0-3 on [0, 1]"]
 }
+
+test "a cell serves its own queue before it lends" {
+  runs = [
+    "run first home=a tasks=2 pages=1 ticks=5",
+    "run second home=a tasks=2 pages=1 ticks=5",
+    "run local home=b tasks=2 pages=1 ticks=9",
+  ]
+  expect timeline(play_runs(runs, Setup { policy: :sharing }))
+    == ["0-5 on [0]", "5-10 on [0]", "0-9 on [1]"]
+}
