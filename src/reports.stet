@@ -2,7 +2,7 @@
 import unicode
 import ./masks { Mask }
 import ./runs { Share }
-import ./simulation { Outcome, RunReport, Setup }
+import ./simulation { Loss, Outcome, RunReport, Setup }
 import ./workloads { Workload }
 
 pub fn describe(workload: Workload, setup: Setup, outcome: Outcome) -> Text {
@@ -31,9 +31,29 @@ fn cell_names(workload: Workload, cells: Mask) -> Text {
 fn fate_text(workload: Workload, run: RunReport) -> Text {
   match run.fate {
     :finished(start, end, checksum) => "ran from {start} to {end}, result {checksum.hex(8)}"
+    :lost(loss) => loss_text(workload, loss)
     :no_room => "never started: the machine has no room for it"
     :no_input(input) => "never started: it reads {workload.jobs[input].name}"
   }
+}
+
+fn loss_text(workload: Workload, loss: Loss) -> Text {
+  cell = workload.cell_names[loss.cell]
+  when = match loss.state_before {
+    :waiting => "while waiting"
+    :running => "while running"
+    :finished => "after finishing"
+    :lost => panic("a run is lost only once")
+  }
+
+  why = match loss.cause {
+    :home => "{cell} is its home"
+    :hosted_tasks => "it had tasks on {cell}"
+    :lent_pages => "it borrowed pages from {cell}"
+    :input(input) => "it reads {workload.jobs[input].name}"
+  }
+
+  "LOST {when}: {why}"
 }
 
 fn summary(workload: Workload, outcome: Outcome) -> Text {

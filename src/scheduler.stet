@@ -26,7 +26,7 @@ pub fn Scheduler.new(policy: Policy, workload: Workload, edit kernel: Kernel) ->
     missing_inputs: workload.jobs.map(job => job.inputs.size),
     depends_on: List.filled(workload.jobs.size, Mask.empty()),
     queues: List.filled(workload.cell_sizes.size, Heap<RunId>()),
-    when_idle: workload.cell_sizes.map(size => Room { cores: size.cores, pages: size.pages }),
+    when_idle: capacities(workload, Mask.empty()),
   }
 
   for job in workload.jobs {
@@ -48,8 +48,28 @@ pub fn Scheduler.note_finished(edit self, kernel: Kernel, id: RunId) {
   // A run finishes once, so its list isn't needed again.
   for reader in replace(edit @readers[id], []) {
     @missing_inputs[reader] -= 1
-    if @missing_inputs[reader] == 0 { @enqueue(kernel, reader) }
+    if @missing_inputs[reader] == 0 and is_waiting(kernel, reader) { @enqueue(kernel, reader) }
   }
+}
+
+// Forgets the runs that were lost. Their results' pages are free again, so a run that was too large
+// gets another chance.
+pub fn Scheduler.note_recovery(edit self, workload: Workload, kernel: Kernel) {
+  for id in replace(edit @too_large, []) { @enqueue(kernel, id) }
+  for edit queue in @queues { queue.retain(id => is_waiting(kernel, id), is_earlier) }
+  @when_idle = capacities(workload, kernel.table.failed)
+  for id, run in kernel.table.runs {
+    if run.state is :running | :finished { @reserve_result_page(kernel, RunId(id)) }
+  }
+}
+
+fn is_waiting(kernel: Kernel, id: RunId) -> Bool { kernel.table.runs[id].state is :waiting }
+
+fn capacities(workload: Workload, failed: Mask) -> List<Room> {
+  List.filled_by(workload.cell_sizes.size, cell => {
+    size = workload.cell_sizes[cell]
+    if failed.has(cell) { Room {} } else { Room { cores: size.cores, pages: size.pages } }
+  })
 }
 
 // Starts every run that can start now, and returns them. Each cell serves its own queue before it

@@ -1,25 +1,43 @@
 // Plays one forecast cycle on the kernel. The clock jumps from each event to the next.
 import ./banks { Word }
-import ./kernel { Kernel, result_page }
-import ./masks { Mask }
+import ./kernel { Kernel, Recovery, result_page }
+import ./masks { Cell, Mask }
 import ./memory { Ledger }
 import ./models
 import ./placement { Policy }
-import ./runs { RunId, Share }
+import ./runs { Run, RunId, Share, State }
 import ./scheduler { Scheduler }
 import ./workloads { Workload }
 
 pub type Tick = Int
 
-pub data Setup { policy: Policy }
+pub data Fault { cell: Cell, tick: u32 }
+
+pub data Setup {
+  policy: Policy,
+  faults: List<Fault> = [],  // A cell can fail only once.
+  lag: u32 = 0,              // how long a faulty cell does harm before the others notice
+  pause: u32 = 0,            // how long the survivors stand still for a recovery
+}
+
+// The closest tie between a lost run and the cell that failed.
+pub type Cause = home | hosted_tasks | lent_pages | input(RunId)
+
+pub data Loss { cell: Cell, cause: Cause, state_before: State }
 
 pub type Fate =
   | finished(start: Tick, end: Tick, checksum: Word)
+  | lost(Loss)
   | no_room          // It's alive, but the machine can't hold it.
   | no_input(RunId)  // It's alive, but this input could never start.
 
 pub data RunReport { fate: Fate, shares: List<Share>, depends_on: Mask }
-pub data Outcome { runs: List<RunReport>, ledger: Ledger }
+
+// How many pages in use a faulty cell overwrote, and from how many the firewall kept it.
+pub data Damage { corrupted: Size = 0, protected: Size = 0 }
+
+pub data Incident { fault: Fault, damage: Damage, paused_at: Tick, recovery: Recovery }
+pub data Outcome { runs: List<RunReport>, incidents: List<Incident>, ledger: Ledger }
 
 // When the last surviving run finished, if any did.
 pub fn Outcome.last_end(self) -> Tick? {
@@ -30,14 +48,24 @@ data Ending { tick: Tick, id: RunId }
 
 fn is_sooner(a: Ending, b: Ending) -> Bool { (a.tick, a.id) < (b.tick, b.id) }
 
+// A cell that has gone bad, though the kernel doesn't know it yet.
+data Rogue { fault: Fault, damage: Damage }
+
 type Simulation {
   workload: read Workload,
+  setup: read Setup,
   kernel: Kernel,
   scheduler: Scheduler,
   now: Tick = 0,
   endings: Heap<Ending> = Heap(),
   starts: List<Tick>,
   ends: List<Tick>,
+  losses: List<Loss?>,
+
+  // A fault moves through these three. All of them are in order of time.
+  coming_faults: List<Fault>,
+  rogues: List<Rogue> = [],
+  incidents: List<Incident> = [],
 }
 
 pub fn play(workload: Workload, setup: Setup) -> Outcome {
@@ -45,24 +73,36 @@ pub fn play(workload: Workload, setup: Setup) -> Outcome {
   scheduler = Scheduler.new(setup.policy, workload, edit kernel)
   var simulation = Simulation {
     workload,
+    setup,
     kernel,
     scheduler,
     starts: List.filled(workload.jobs.size, 0),
     ends: List.filled(workload.jobs.size, 0),
+    losses: List.filled(workload.jobs.size, none),
+    coming_faults: setup.faults.sorted_by(fault => fault.tick),
   }
 
   loop {
     simulation.finish_runs()
+    simulation.handle_faults()
     simulation.start_runs()
-    simulation.now = simulation.endings.peek()?.tick else break
+    simulation.now = simulation.next_event() else break
   }
 
   simulation.outcome()
 }
 
+fn Simulation.next_event(self) -> Tick? {
+  [@endings.peek()?.tick, @next_fault(), @next_alarm()].filter_map(tick => tick).min()
+}
+
+fn Simulation.next_fault(self) -> Tick? { Tick((try @coming_faults.first()).tick) }
+fn Simulation.next_alarm(self) -> Tick? { Tick((try @rogues.first()).fault.tick) + @setup.lag }
+
 fn Simulation.start_runs(edit self) {
   for id in @scheduler.start_runs(@workload, edit @kernel) {
     models.begin(edit @kernel, id)
+    for edit rogue in @rogues { rogue.scribble(edit @kernel, id) }
     @starts[id] = @now
     @endings.push(Ending { tick: @now + @workload.jobs[id].ticks, id }, is_sooner)
   }
@@ -78,6 +118,63 @@ fn Simulation.finish_runs(edit self) {
   }
 }
 
+// A recovery takes time, so more may be due by the end of one.
+fn Simulation.handle_faults(edit self) {
+  loop {
+    if @next_fault() is some(tick) and tick <= @now {
+      var rogue = Rogue { fault: @coming_faults.remove(0), damage: Damage {} }
+      for id in 0..@workload.jobs.size { rogue.scribble(edit @kernel, RunId(id)) }
+      @rogues.push(rogue)
+    } else if @next_alarm() is some(tick) and tick <= @now {
+      @recover(@rogues.remove(0))
+    } else {
+      return
+    }
+  }
+}
+
+// The worst that a faulty cell can do: it tries to overwrite every page of a run, wherever it is.
+fn Rogue.scribble(edit self, edit kernel: Kernel, id: RunId) {
+  for index in 0..kernel.memory.tables[id].size {
+    garbage = models.mix(0xdead_0000 + Word(@fault.cell), Word(index))
+    landed = kernel.wild_write(@fault.cell, kernel.memory.tables[id][index], garbage)
+    if landed { @damage.corrupted += 1 } else { @damage.protected += 1 }
+  }
+}
+
+fn Simulation.recover(edit self, rogue: Rogue) {
+  cell = rogue.fault.cell
+  states_before = @kernel.table.runs.map(run => run.state)
+  recovery = @kernel.recover(cell)
+  @scheduler.note_recovery(@workload, @kernel)
+  @incidents.push(Incident { fault: rogue.fault, damage: rogue.damage, paused_at: @now, recovery })
+  for id, state_before in states_before {
+    if state_before is not :lost and @kernel.table.runs[id].state is :lost {
+      @losses[id] = Loss { cell, cause: cause_of_loss(@kernel.table.runs, id, cell), state_before }
+    }
+  }
+
+  // The survivors make no progress while they're paused.
+  @now += @setup.pause
+  survivors = @endings.unordered().filter(ending => @losses[ending.id] is none)
+  @endings = Heap.of(
+    survivors.map(ending => Ending { ..ending, tick: ending.tick + @setup.pause }),
+    is_sooner,
+  )
+}
+
+fn cause_of_loss(runs: [Run], id: Int, cell: Cell) -> Cause {
+  run = runs[id]
+  if run.home == cell { return :home }
+  if run.shares.first_where(share => share.cell == cell) is some(share) {
+    return if share.tasks > 0 { :hosted_tasks } else { :lent_pages }
+  }
+
+  input = run.inputs.first_where(input => runs[input].state is :lost)
+    else panic("a run that didn't use the cell is lost only through an input")
+  :input(input)
+}
+
 fn Simulation.outcome(self) -> Outcome {
   masks = @kernel.table.trace()
   runs = List.filled_by(masks.size, id => RunReport {
@@ -86,7 +183,7 @@ fn Simulation.outcome(self) -> Outcome {
     depends_on: masks[id],
   })
 
-  Outcome { runs, ledger: @kernel.memory.ledger() }
+  Outcome { runs, incidents: @incidents, ledger: @kernel.memory.ledger() }
 }
 
 fn Simulation.fate(self, id: RunId) -> Fate {
@@ -97,6 +194,7 @@ fn Simulation.fate(self, id: RunId) -> Fate {
       some(input) => :no_input(input)
       none => :no_room
     }
-    :running | :lost => panic("every run that started has finished")
+    :lost => :lost(@losses[id] else panic("each loss is recorded at its recovery"))
+    :running => panic("the cycle goes on while anything is running")
   }
 }

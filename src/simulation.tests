@@ -9,6 +9,7 @@ fn play_runs(runs: [Str], setup: Setup) -> Outcome {
 fn timeline(outcome: Outcome) -> List<Text> {
   outcome.runs.map(run => match run.fate {
     :finished(start, end, _) => "{start}-{end} on {run.shares.map(share => share.cell)}"
+    :lost(loss) => "lost to {loss.cell}, {loss.state_before.name}, {loss.cause}"
     :no_room => "no room"
     :no_input(input) => "needs {input}"
   })
@@ -56,4 +57,69 @@ test "a cell serves its own queue before it lends" {
   ]
   expect timeline(play_runs(runs, Setup { policy: :sharing }))
     == ["0-5 on [0]", "5-10 on [0]", "0-9 on [1]"]
+}
+
+fn failing(policy: Policy, cell: Cell, tick: u32) -> Setup {
+  Setup { policy, faults: [Fault { cell, tick }], lag: 3, pause: 2 }
+}
+
+test "a failure takes the borrower and its reader, and the survivor only pauses" {
+  runs = [
+    "run first home=a tasks=2 pages=4 ticks=10",
+    "run second home=a tasks=2 pages=4 ticks=10",
+    "run last home=a tasks=1 pages=2 ticks=5 reads=second",
+  ]
+  sharing = play_runs(runs, failing(:sharing, 1, 4))
+  expect timeline(sharing)
+    == ["0-12 on [0]", "lost to 1, running, hosted_tasks", "lost to 1, waiting, input(1)"]
+  expect sharing.incidents == [
+    Incident {
+      fault: Fault { cell: 1, tick: 4 },
+      damage: Damage { corrupted: 4, protected: 4 },
+      paused_at: 7,
+      recovery: Recovery { lost: 10, discarded: 4 },
+    },
+  ]
+  expect sharing.ledger == Ledger { owned: 1, free: 9, lost: 10 }
+  expect timeline(play_runs(runs, failing(:cautious, 1, 4)))
+    == ["0-12 on [0]", "12-22 on [0]", "22-27 on [0]"]
+}
+
+test "a run that reads a corrupt result before the alarm doesn't survive" {
+  runs = [
+    "run source home=b tasks=1 pages=1 ticks=1",
+    "run reader home=a tasks=1 pages=1 ticks=1 reads=source",
+  ]
+  expect timeline(play_runs(runs, failing(:cautious, 1, 1)))
+    == ["lost to 1, finished, home", "lost to 1, finished, input(0)"]
+}
+
+test "until the alarm a faulty cell is still lent, and after it never" {
+  runs = ["run wide home=a tasks=1 pages=11 ticks=9"]
+  unnoticed = play_runs(runs, failing(:sharing, 1, 0))
+  expect timeline(unnoticed) == ["lost to 1, running, lent_pages"]
+  expect unnoticed.incidents[0].damage == Damage { corrupted: 1, protected: 10 }
+  expect timeline(play_runs(runs, Setup { ..failing(:sharing, 1, 0), lag: 0 })) == ["no room"]
+}
+
+test "a run that had no room gets the pages that a recovery frees" {
+  text = """
+    cell a cores=1 pages=2
+    cell b cores=1 pages=1
+    run source home=b tasks=1 pages=1 ticks=1
+    run left home=a tasks=1 pages=1 ticks=1 reads=source
+    run early home=a tasks=1 pages=1 ticks=5
+    run late home=a tasks=1 pages=1 ticks=1 reads=early
+    """
+  workload = workloads.parse(text)
+  expect timeline(play(workload, Setup { policy: :cautious }))[3] == "no room"
+  expect timeline(play(workload, failing(:cautious, 1, 20)))[3] == "25-26 on [0]"
+}
+
+test "a cell that fails during a pause is dealt with next" {
+  faults = [Fault { cell: 1, tick: 6 }, Fault { cell: 0, tick: 1 }]
+  outcome = play_runs(crowded, Setup { policy: :cautious, faults, lag: 1, pause: 10 })
+  expect outcome.incidents.map(incident => (Int(incident.fault.cell), incident.paused_at))
+    == [(0, 2), (1, 12)]
+  expect outcome.ledger == Ledger { owned: 0, free: 0, lost: 20 }
 }
