@@ -1,0 +1,132 @@
+// Checks the spec's promises on generated cycles, against a plain model of them that has no masks,
+// page tables or free lists.
+import random
+import ./kernel { CellSize }
+import ./models { mix }
+import ./placement { Policy }
+import ./simulation { Fault, Outcome, Setup, play }
+import ./workloads { Job, Workload }
+
+// Small enough that runs have to wait and borrow, and now and then don't fit.
+fn draw_workload(edit rng: random.Rng) -> Workload {
+  cell_count = rng.between(1, 6)
+  var workload = Workload { cell_names: [], cell_sizes: [], jobs: [] }
+  for cell in 0..cell_count {
+    workload.cell_names.push("c{cell}")
+    workload.cell_sizes.push(CellSize {
+      cores: u32(rng.between(1, 4)),
+      pages: u32(rng.between(1, 12)),
+    })
+  }
+
+  for id in 0..rng.between(0, 14) {
+    var inputs = List<u32>()
+    for _ in 0..min(id, rng.below(3)) { inputs.push(u32(rng.below(id))) }
+    workload.jobs.push(Job {
+      name: "r{id}",
+      home: rng.below(cell_count),
+      tasks: u32(rng.between(1, 4)),
+      pages: u32(rng.between(1, 9)),
+      ticks: u32(rng.between(1, 6)),
+      inputs,
+    })
+  }
+
+  workload
+}
+
+fn draw_setup(edit rng: random.Rng, policy: Policy, cell_count: Size) -> Setup {
+  var faults = List<Fault>()
+  for cell in 0..cell_count {
+    if rng.chance(0.3) { faults.push(Fault { cell, tick: u32(rng.below(20)) }) }
+  }
+
+  Setup { policy, faults, lag: u32(rng.below(6)), pause: u32(rng.below(3)) }
+}
+
+fn plain_depends_on(workload: Workload, outcome: Outcome, id: Int, cell: Int) -> Bool {
+  workload.jobs[id].home == cell
+    or outcome.runs[id].shares.any(share => share.cell == cell)
+    or workload.jobs[id].inputs.any(input => plain_depends_on(workload, outcome, input, cell))
+}
+
+// What each run works out on a perfect machine.
+fn plain_results(workload: Workload) -> List<u32> {
+  var results = List<u32>()
+  for id, job in workload.jobs {
+    var seed = u32(id), checksum = u32(0)
+    for input in job.inputs { seed = mix(seed, results[input]) }
+    for page in 0..job.pages { checksum = mix(checksum, mix(seed, u32(page))) }
+    results.push(checksum)
+  }
+
+  results
+}
+
+fn check_runs(workload: Workload, setup: Setup, outcome: Outcome) {
+  results = plain_results(workload)
+  for id, run in outcome.runs {
+    job = workload.jobs[id]
+    is_dependent = setup.faults.any(fault => plain_depends_on(workload, outcome, id, fault.cell))
+    expect (run.fate is :lost(_)) == is_dependent
+    match run.fate {
+      :finished(start, end, checksum) => {
+        expect checksum == results[id]
+        pauses = outcome.incidents.count(incident => start <= incident.paused_at < end)
+        expect end == start + job.ticks + pauses * setup.pause
+        expect job.inputs.all(input => {
+          outcome.runs[input].fate is :finished(_, ready, _) and ready <= start
+        })
+
+        expect run.shares.sum(share => Int(share.tasks)) == job.tasks
+        expect run.shares.sum(share => Int(share.pages)) == job.pages
+      }
+      :lost(loss) => expect plain_depends_on(workload, outcome, id, loss.cell)
+      :no_room => expect job.tasks > live_cores(workload, setup) or job.pages > outcome.ledger.free
+      :no_input(input) => {
+        expect job.inputs.has(input) and outcome.runs[input].fate is :no_room | :no_input(_)
+      }
+    }
+  }
+}
+
+fn live_cores(workload: Workload, setup: Setup) -> Int {
+  workload.cell_sizes.sum(size => Int(size.cores))
+    - setup.faults.sum(fault => Int(workload.cell_sizes[fault.cell].cores))
+}
+
+// A cell is at its busiest just as some run starts.
+fn check_cores(workload: Workload, outcome: Outcome) {
+  for run in outcome.runs {
+    :finished(tick, _, _) = run.fate else continue
+    shares = outcome.runs
+      .filter(other => other.fate is :finished(start, end, _) and start <= tick < end)
+      .flat_map(other => other.shares)
+    for cell, size in workload.cell_sizes {
+      expect shares.filter(share => share.cell == cell).sum(share => Int(share.tasks)) <= size.cores
+    }
+  }
+}
+
+fn check_ledger(workload: Workload, setup: Setup, outcome: Outcome) {
+  ledger = outcome.ledger
+  expect ledger.owned == outcome.runs.count(run => run.fate is :finished(_, _, _))
+  expect ledger.lost == setup.faults.sum(fault => Int(workload.cell_sizes[fault.cell].pages))
+  expect ledger.owned + ledger.free + ledger.lost
+    == workload.cell_sizes.sum(size => Int(size.pages))
+}
+
+test "whatever fails, just the dependent runs are lost, and the rest get the right results" (
+  seed: u64,
+  policy: Policy,
+) {
+  var rng = random.new(seed)
+  for _ in 0..10 {
+    workload = draw_workload(edit rng)
+    setup = draw_setup(edit rng, policy, workload.cell_sizes.size)
+    outcome = play(workload, setup)
+    check_runs(workload, setup, outcome)
+    check_cores(workload, outcome)
+    check_ledger(workload, setup, outcome)
+  }
+}
