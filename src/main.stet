@@ -4,30 +4,59 @@ import io
 import system
 import ./placement { Policy }
 import ./reports
-import ./simulation { Setup }
-import ./workloads { Invalid }
+import ./simulation { Fault, Setup }
+import ./workloads { Invalid, Workload }
 
 // Simulates a multiprocessor kernel whose cells lend each other cores and memory.
-data Options { command: Command }
+data Options {
+  lag: u32 = 3,    // how long a faulty cell does harm before it's noticed
+  pause: u32 = 2,  // how long the survivors pause to recover
+  command: Command,
+}
 
 type Command =
   | run(file: cli.FileOrDash, RunOptions)  // play one forecast cycle, and report on each run
 
 data RunOptions {
-  policy: Policy?,  // report on just this policy
+  faults: List<Text>,  // make this cell fail at this tick
+  policy: Policy?,     // report on just this policy
 }
 
-Options is cli.Cli { command as "COMMAND" }
-RunOptions is cli.Cli { policy as "--policy" }
+Options is cli.Cli {
+  lag as "--lag TICKS", pause as "--pause TICKS", command as "COMMAND"
+}
 
-fn read_workload(file: cli.FileOrDash) -> workloads.Workload {
+RunOptions is cli.Cli { faults as "--fail CELL@TICK", policy as "--policy" }
+
+fn read_workload(file: cli.FileOrDash) -> Workload {
   workloads.parse(io.reader_or_stdin(file.path()).read_all())
 }
 
-fn run(workload: workloads.Workload, options: RunOptions) -> Text {
-  policies = Policy.all.filter(policy => options.policy is none or options.policy == policy)
+fn parse_faults(workload: Workload, texts: [Text]) -> List<Fault> {
+  var faults = List<Fault>()
+  for text in texts {
+    (name, some(digits)) = text.cut('@')
+      else fail Invalid { message: "--fail takes CELL@TICK, and not '{text}'" }
+    cell = workload.find_cell(name) else fail Invalid { message: "no cell is named '{name}'" }
+    tick = parse_tick(digits)
+      else fail Invalid { message: "a tick is a whole number from 0 to {u32.max_value()}" }
+    if faults.any(fault => fault.cell == cell) {
+      fail Invalid { message: "{name} can fail only once" }
+    }
+
+    faults.push(Fault { cell, tick })
+  }
+
+  faults
+}
+
+fn parse_tick(digits: Str) -> u32? { u32.of(try digits.parse_digits(10)) }
+
+fn run(workload: Workload, options: Options, run_options: RunOptions) -> Text {
+  faults = parse_faults(workload, run_options.faults)
+  policies = Policy.all.filter(policy => run_options.policy is none or run_options.policy == policy)
   sections = policies.map(policy => {
-    setup = Setup { policy }
+    setup = Setup { policy, faults: copy faults, lag: options.lag, pause: options.pause }
     reports.describe(workload, setup, simulation.play(workload, setup))
   })
 
@@ -36,7 +65,7 @@ fn run(workload: workloads.Workload, options: RunOptions) -> Text {
 
 fn answer(options: Options) -> Text {
   match options.command {
-    :run(file, run_options) => run(read_workload(file), run_options)
+    :run(file, run_options) => run(read_workload(file), options, run_options)
   }
 }
 

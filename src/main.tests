@@ -22,12 +22,58 @@ test "a cycle with no failure" with scenarios {
     snow   east 0/6, west 2/2  east west   ran from 0 to 10, result 42c8822d
     river  east 1/2            east west   ran from 10 to 15, result 5484c859
 
-    Runs:  3 of 3 finished, the last at tick 15
+    Runs:  3 of 3 survived, and the last finished at tick 15
+    Tasks: 5 of 5 survived
     Pages: 3 owned + 17 free + 0 lost = 20
 
     """
   with_tool(() => {
     expect run_command("run small --policy sharing") == CommandResult { stdout: expected }
+  })
+}
+
+test "a failure, with the damage that it did and the runs that it took" with scenarios {
+  expected = """
+    With free sharing
+
+    west failed at tick 4. The others paused from 7 to 9.
+      Wild writes to pages in use: 8 landed, 4 stopped by the firewall
+      Pages: 10 lost with the cell, 6 discarded as suspect, 0 reclaimed from lost runs
+
+    run    tasks/pages         depends on  outcome
+    rain   east 2/4            east        ran from 0 to 12, result 20fa2837
+    snow   east 0/6, west 2/2  east west   LOST while running: it had tasks on west
+    river  -                   east west   LOST while waiting: it reads snow
+
+    Runs:  1 of 3 survived, and the last finished at tick 12
+    Tasks: 2 of 5 survived
+    Pages: 1 owned + 9 free + 10 lost = 20
+
+    """
+  with_tool(() => {
+    expect run_command("run small --policy sharing --fail west@4")
+      == CommandResult { stdout: expected }
+  })
+}
+
+test "the report words each fate" with scenarios {
+  input = """
+    cell a cores=1 pages=2
+    cell b cores=1 pages=2
+    run done home=b tasks=1 pages=1 ticks=1
+    run borrower home=a tasks=1 pages=3 ticks=9
+    run wide home=a tasks=2 pages=1 ticks=1
+    run reader home=a tasks=1 pages=1 ticks=1 reads=wide
+    """
+  with_tool(() => {
+    report =
+      run_command("run - --policy cautious --fail b@5 --lag 0 --pause 7", input: input).stdout
+    expect report.contains("b failed at tick 5. The others paused from 5 to 12.\n")
+    expect report.contains("LOST after finishing: b is its home\n")
+    expect report.contains("LOST while running: it borrowed pages from b\n")
+    expect report.contains("never started: the machine has no room for it\n")
+    expect report.contains("never started: it reads wide\n")
+    expect report.contains("Runs:  2 of 4 survived, but 2 never started\n")
   })
 }
 
@@ -47,5 +93,18 @@ test "a missing or mistaken workload is refused" with scenarios {
   with_tool(() => {
     expect run_command("run x") == refusal("\"x\": no such file or folder")
     expect run_command("run -", input: "cell a cores=1") == refusal("line 1: pages= is missing")
+  })
+}
+
+test "a mistaken fault is refused" with scenarios {
+  (faults, message) = each(
+    ("west", "--fail takes CELL@TICK, and not 'west'"),
+    ("north@1", "no cell is named 'north'"),
+    ("west@-1", "a tick is a whole number from 0 to 4294967295"),
+    ("west@4294967296", "a tick is a whole number from 0 to 4294967295"),
+    ("west@1 --fail west@2", "west can fail only once"),
+  )
+  with_tool(() => {
+    expect run_command("run small --fail {faults}") == refusal(message)
   })
 }

@@ -2,7 +2,7 @@
 import unicode
 import ./masks { Mask }
 import ./runs { Share }
-import ./simulation { Loss, Outcome, RunReport, Setup }
+import ./simulation { Incident, Loss, Outcome, RunReport, Setup }
 import ./workloads { Workload }
 
 pub fn describe(workload: Workload, setup: Setup, outcome: Outcome) -> Text {
@@ -16,7 +16,21 @@ pub fn describe(workload: Workload, setup: Setup, outcome: Outcome) -> Text {
     ])
   }
 
-  "With {setup.policy.title}\n\n{unicode.format_table(rows, [])}\n{summary(workload, outcome)}"
+  var text = "With {setup.policy.title}\n\n"
+  for incident in outcome.incidents { text.add(incident_text(workload, setup, incident)) }
+  text.add("{unicode.format_table(rows, [])}\n{summary(workload, outcome)}")
+  text
+}
+
+fn incident_text(workload: Workload, setup: Setup, incident: Incident) -> Text {
+  Incident { fault, damage, paused_at, recovery } = incident
+  """
+    {workload.cell_names[fault.cell]} failed at tick {fault.tick}. The others paused from {paused_at} to {paused_at + setup.pause}.
+      Wild writes to pages in use: {damage.corrupted} landed, {damage.protected} stopped by the firewall
+      Pages: {recovery.lost} lost with the cell, {recovery.discarded} discarded as suspect, {recovery.reclaimed} reclaimed from lost runs
+
+
+    """
 }
 
 fn placement_text(workload: Workload, shares: [Share]) -> Text {
@@ -57,11 +71,14 @@ fn loss_text(workload: Workload, loss: Loss) -> Text {
 }
 
 fn summary(workload: Workload, outcome: Outcome) -> Text {
+  tally = outcome.tally(workload)
   ledger = outcome.ledger
+  tasks = workload.jobs.sum(job => Int(job.tasks))
   pages = workload.cell_sizes.sum(size => Int(size.pages))
-  finished = outcome.runs.count(run => run.fate is :finished(_, _, _))
-  var text = "Runs:  {finished} of {outcome.runs.size} finished"
-  if outcome.last_end() is some(tick) { text.add(", the last at tick {tick}") }
-  text.add("\nPages: {ledger.owned} owned + {ledger.free} free + {ledger.lost} lost = {pages}\n")
+  var text = "Runs:  {tally.finished + tally.unstarted} of {workload.jobs.size} survived"
+  if tally.unstarted > 0 { text.add(", but {tally.unstarted} never started") }
+  if tally.last_end is some(tick) { text.add(", and the last finished at tick {tick}") }
+  text.add("\nTasks: {tasks - tally.lost_tasks} of {tasks} survived\n")
+  text.add("Pages: {ledger.owned} owned + {ledger.free} free + {ledger.lost} lost = {pages}\n")
   text
 }

@@ -39,9 +39,31 @@ pub data Damage { corrupted: Size = 0, protected: Size = 0 }
 pub data Incident { fault: Fault, damage: Damage, paused_at: Tick, recovery: Recovery }
 pub data Outcome { runs: List<RunReport>, incidents: List<Incident>, ledger: Ledger }
 
-// When the last surviving run finished, if any did.
-pub fn Outcome.last_end(self) -> Tick? {
-  @runs.filter_map(run => if run.fate is :finished(_, end, _) { some(end) } else { none }).max()
+pub data Tally {
+  finished: Size = 0,
+  unstarted: Size = 0,
+  lost: Size = 0,
+  lost_tasks: Int = 0,
+  last_end: Tick? = none,  // when the last survivor finished, if any did
+}
+
+pub fn Outcome.tally(self, workload: Workload) -> Tally {
+  var tally = Tally {}
+  for id, run in @runs {
+    match run.fate {
+      :finished(_, end, _) => {
+        tally.finished += 1
+        tally.last_end = max(end, tally.last_end else end)
+      }
+      :lost(_) => {
+        tally.lost += 1
+        tally.lost_tasks += workload.jobs[id].tasks
+      }
+      :no_room | :no_input(_) => tally.unstarted += 1
+    }
+  }
+
+  tally
 }
 
 data Ending { tick: Tick, id: RunId }

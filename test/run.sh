@@ -26,8 +26,12 @@ run snow home=east tasks=2 pages=8 ticks=10
 END
 
 expect_exit 0 "$PROGRAM" run small
-expect_text out '2 of 2 finished, the last at tick 20'
-expect_text out '2 of 2 finished, the last at tick 10'
+expect_text out '2 of 2 survived, and the last finished at tick 20'
+expect_text out '2 of 2 survived, and the last finished at tick 10'
+
+expect_exit 0 "$PROGRAM" run small --fail west@4
+expect_text out 'LOST while running: it had tasks on west'
+expect_text out 'Pages: 1 owned + 9 free + 10 lost = 20'
 
 expect_exit 2 "$PROGRAM" run missing
 expect_text err 'no such file or folder'
