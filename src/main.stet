@@ -2,6 +2,7 @@
 import cli
 import io
 import system
+import ./comparison
 import ./placement { Policy }
 import ./reports
 import ./simulation { Fault, Setup }
@@ -16,10 +17,15 @@ data Options {
 
 type Command =
   | run(file: cli.FileOrDash, RunOptions)  // play one forecast cycle, and report on each run
+  | compare(file: cli.FileOrDash, CompareOptions)  // fail each cell in turn, under both policies
 
 data RunOptions {
   faults: List<Text>,  // make this cell fail at this tick
   policy: Policy?,     // report on just this policy
+}
+
+data CompareOptions {
+  at: u32?,  // when the cells fail (halfway through the cycle by default)
 }
 
 Options is cli.Cli {
@@ -27,6 +33,7 @@ Options is cli.Cli {
 }
 
 RunOptions is cli.Cli { faults as "--fail CELL@TICK", policy as "--policy" }
+CompareOptions is cli.Cli { at as "--at TICK" }
 
 fn read_workload(file: cli.FileOrDash) -> Workload {
   workloads.parse(io.reader_or_stdin(file.path()).read_all())
@@ -63,9 +70,15 @@ fn run(workload: Workload, options: Options, run_options: RunOptions) -> Text {
   sections.join("\n")
 }
 
+fn compare(workload: Workload, options: Options, compare_options: CompareOptions) -> Text {
+  tick = compare_options.at.map(at => Int(at))
+  reports.contrast(workload, comparison.compare(workload, tick, options.lag, options.pause))
+}
+
 fn answer(options: Options) -> Text {
   match options.command {
     :run(file, run_options) => run(read_workload(file), options, run_options)
+    :compare(file, compare_options) => compare(read_workload(file), options, compare_options)
   }
 }
 

@@ -85,6 +85,40 @@ test "both policies are reported unless one is chosen" with scenarios {
   })
 }
 
+test "a comparison fails each cell under both policies" with scenarios {
+  expected = """
+    Each cell fails in turn, at tick 7.
+
+    failed cell  cautious placement          free sharing
+    (none)       3 of 3 survive, done at 25  3 of 3 survive, done at 15
+    east         0 of 3 survive              0 of 3 survive
+    west         3 of 3 survive, done at 27  1 of 3 survive, done at 10
+
+    Runs lost to the average failure: 1.50 with cautious placement, 2.50 with free sharing
+
+    """
+  with_tool(() => {
+    expect run_command("compare small") == CommandResult { stdout: expected }
+  })
+}
+
+test "a cell that's known to be down from the start costs sharing nothing" with scenarios {
+  with_tool(() => {
+    report = run_command("compare small --at 0 --lag 0 --pause 1").stdout
+    expect report.contains("west         3 of 3 survive, done at 26  3 of 3 survive, done at 26\n")
+  })
+}
+
+test "a machine with nothing that it can run can still be compared" with scenarios {
+  with_tool(() => {
+    machine = "cell a cores=1 pages=1\n"
+    expect run_command("compare -", input: machine).stdout.contains("0 of 0 survive")
+    input = machine + "run wide home=a tasks=2 pages=1 ticks=1"
+    expect run_command("compare -", input: input).stdout
+      .contains("1 of 1 survive (1 never started)")
+  })
+}
+
 fn refusal(message: Str) -> CommandResult {
   CommandResult { exit_code: 2, stderr: "cells: {message}\n" }
 }

@@ -1,8 +1,10 @@
 // Puts a simulation's outcome into words.
 import unicode
+import ./comparison { Comparison, Trial }
 import ./masks { Mask }
+import ./placement { Policy }
 import ./runs { Share }
-import ./simulation { Incident, Loss, Outcome, RunReport, Setup }
+import ./simulation { Incident, Loss, Outcome, RunReport, Setup, Tally }
 import ./workloads { Workload }
 
 pub fn describe(workload: Workload, setup: Setup, outcome: Outcome) -> Text {
@@ -75,10 +77,45 @@ fn summary(workload: Workload, outcome: Outcome) -> Text {
   ledger = outcome.ledger
   tasks = workload.jobs.sum(job => Int(job.tasks))
   pages = workload.cell_sizes.sum(size => Int(size.pages))
-  var text = "Runs:  {tally.finished + tally.unstarted} of {workload.jobs.size} survived"
+  var text = "Runs:  {tally.survivors()} of {workload.jobs.size} survived"
   if tally.unstarted > 0 { text.add(", but {tally.unstarted} never started") }
   if tally.last_end is some(tick) { text.add(", and the last finished at tick {tick}") }
   text.add("\nTasks: {tasks - tally.lost_tasks} of {tasks} survived\n")
   text.add("Pages: {ledger.owned} owned + {ledger.free} free + {ledger.lost} lost = {pages}\n")
   text
+}
+
+pub fn contrast(workload: Workload, comparison: Comparison) -> Text {
+  var rows: List<List<Text>> = [["failed cell", Policy.cautious.title, Policy.sharing.title]]
+  rows.push(trial_row(workload, "(none)", comparison.no_failure))
+  trials = comparison.by_failed_cell
+  for cell, trial in trials {
+    rows.push(trial_row(workload, workload.cell_names[cell], trial))
+  }
+
+  cautious = average_lost(trials.map(trial => trial.cautious))
+  sharing = average_lost(trials.map(trial => trial.sharing))
+  """
+    Each cell fails in turn, at tick {comparison.tick}.
+
+    {unicode.format_table(rows, [])}
+    Runs lost to the average failure: {cautious} with cautious placement, {sharing} with free sharing
+
+    """
+}
+
+fn trial_row(workload: Workload, label: Str, trial: Trial) -> List<Text> {
+  [label, tally_text(workload, trial.cautious), tally_text(workload, trial.sharing)]
+}
+
+fn tally_text(workload: Workload, tally: Tally) -> Text {
+  total = "{workload.jobs.size}"
+  var text = "{"{tally.survivors()}".pad_start(total.size)} of {total} survive"
+  if tally.unstarted > 0 { text.add(" ({tally.unstarted} never started)") }
+  if tally.last_end is some(tick) { text.add(", done at {tick}") }
+  text
+}
+
+fn average_lost(tallies: [Tally]) -> Text {
+  (F64(tallies.sum(tally => tally.lost)) / F64(tallies.size)).to_fixed(2)
 }

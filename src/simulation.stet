@@ -11,7 +11,7 @@ import ./workloads { Workload }
 
 pub type Tick = Int
 
-pub data Fault { cell: Cell, tick: u32 }
+pub data Fault { cell: Cell, tick: Tick }
 
 pub data Setup {
   policy: Policy,
@@ -46,6 +46,8 @@ pub data Tally {
   lost_tasks: Int = 0,
   last_end: Tick? = none,  // when the last survivor finished, if any did
 }
+
+pub fn Tally.survivors(self) -> Int { @finished + @unstarted }
 
 pub fn Outcome.tally(self, workload: Workload) -> Tally {
   var tally = Tally {}
@@ -118,8 +120,8 @@ fn Simulation.next_event(self) -> Tick? {
   [@endings.peek()?.tick, @next_fault(), @next_alarm()].filter_map(tick => tick).min()
 }
 
-fn Simulation.next_fault(self) -> Tick? { Tick((try @coming_faults.first()).tick) }
-fn Simulation.next_alarm(self) -> Tick? { Tick((try @rogues.first()).fault.tick) + @setup.lag }
+fn Simulation.next_fault(self) -> Tick? { @coming_faults.first()?.tick }
+fn Simulation.next_alarm(self) -> Tick? { (try @rogues.first()).fault.tick + @setup.lag }
 
 fn Simulation.start_runs(edit self) {
   for id in @scheduler.start_runs(@workload, edit @kernel) {

@@ -1,0 +1,38 @@
+// Sets the two policies side by side, by failing each cell in turn under both.
+import parallel
+import ./simulation { Fault, Setup, Tally, Tick, play }
+import ./workloads { Workload }
+
+pub data Trial { cautious: Tally, sharing: Tally }
+
+pub data Comparison { tick: Tick, no_failure: Trial, by_failed_cell: List<Trial> }
+
+// With no tick, the cells fail halfway through the shorter cycle, when both policies are at work.
+pub fn compare(workload: Workload, tick: Tick?, lag: u32, pause: u32) -> Comparison {
+  no_failure = try_both(workload, [[]], lag, pause)[0]
+  fault_tick = tick else { halfway(no_failure) }
+  var cases = List<List<Fault>>()
+  for cell in 0..workload.cell_sizes.size { cases.push([Fault { cell, tick: fault_tick }]) }
+  Comparison { tick: fault_tick, no_failure, by_failed_cell: try_both(workload, cases, lag, pause) }
+}
+
+fn halfway(trial: Trial) -> Tick {
+  // If no run can start, any tick is as good as another.
+  shorter = [trial.cautious.last_end, trial.sharing.last_end].filter_map(end => end).min() else 0
+  shorter / 2
+}
+
+// Each cycle has its own machine, so they're played on all of the real one's cores.
+fn try_both(workload: Workload, cases: [List<Fault>], lag: u32, pause: u32) -> List<Trial> {
+  var setups = List<Setup>()
+  for faults in cases {
+    setups.push(Setup { policy: :cautious, faults, lag, pause })
+    setups.push(Setup { policy: :sharing, faults, lag, pause })
+  }
+
+  tallies = parallel.map(setups, setup => play(workload, setup).tally(workload))
+  List.filled_by(cases.size, at => Trial {
+    cautious: tallies[2 * at],
+    sharing: tallies[2 * at + 1],
+  })
+}
