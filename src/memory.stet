@@ -67,6 +67,9 @@ pub fn Memory.grow(edit self, run: RunId, cell: Cell, hosts: Mask) {
 pub fn Memory.shrink(edit self, run: RunId) {
   address = @tables[run].pop() else panic("the run has a page to give back")
   @banks[address.cell].release(address.frame)
+
+  // A finished run keeps one page to the end, and mustn't keep room for all that it once had.
+  if @tables[run].size == 1 { @tables[run].shrink_to_fit() }
 }
 
 // A write to a physical address, as the hardware sees it. Returns false if the firewall dropped it.

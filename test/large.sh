@@ -1,0 +1,50 @@
+#!/bin/sh
+# Runs the built program, $PROGRAM, on machines of 64 cells, and checks its report from outside.
+set -eu
+
+# workload PAGES_PER_CELL RUNS MOST_PAGES_PER_RUN
+# The low cells are the busiest, and each eight runs make a river.
+workload() {
+  awk -v pages="$1" -v runs="$2" -v most="$3" 'BEGIN {
+    for (cell = 0; cell < 64; cell++) print "cell c" cell " cores=16 pages=" pages
+    for (run = 0; run < runs; run++) {
+      printf "run r%d home=c%d tasks=%d pages=%d ticks=%d", run, (run * 37 % 64) * (run % 7 + 2) / 8,
+        run * 13 % 20 + 1, run * 7919 % most + 1, run * 31 % 60 + 1
+      print (run % 8 ? " reads=r" run - 1 : "")
+    }
+  }'
+}
+
+# Lists the name and the result of each run that finished.
+results() {
+  awk '/ ran from / { print $1, $NF }' "$1" | sort
+}
+
+# check_failure WORKLOAD PAGES_PER_CELL
+check_failure() {
+  "$PROGRAM" run "$1" --policy cautious > healthy
+  "$PROGRAM" run "$1" --policy sharing --fail c63@100 --fail c9@101 --lag 20 > failed
+  results healthy > expected
+  results failed > survivors
+  test "$(wc -l < expected)" -eq "$(grep -c '^run ' "$1")"
+  test -s survivors
+  test -z "$(comm -13 expected survivors)"  # Each survivor's result is the healthy machine's.
+
+  # The lost runs are just those whose rows name a failed cell.
+  grep -E '^r[0-9]' failed > rows
+  grep LOST rows > lost
+  grep -Ew 'c63|c9' rows | cmp - lost
+
+  owned=$(($(wc -l < survivors)))
+  grep -qxF "Pages: $owned owned + $((62 * $2 - owned)) free + $((2 * $2)) lost = $((64 * $2))" failed
+}
+
+workload 262144 1000 100000 > many-pages  # This is 64 GiB, in pages of 4 KiB.
+check_failure many-pages 262144
+
+workload 16384 100000 50 > many-runs
+check_failure many-runs 16384
+
+workload 4096 2000 1000 > medium
+"$PROGRAM" compare medium > comparison
+test "$(grep -c 'of 2000 survive' comparison)" -eq 65
