@@ -79,6 +79,7 @@ pub fn Kernel.submit(edit self, home: Cell, inputs: [RunId]) -> RunId {
 pub fn Kernel.start(edit self, id: RunId, shares: [Share]) {
   // allow(slow-guard): it looks at each input and each share once.
   @table.start(id, shares)
+  @memory.reserve(id, shares.sum(share => Int(share.pages)))
   hosts = hosts_of(shares)
   for share in shares {
     invariant is_consistent(@memory, @table)

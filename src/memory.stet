@@ -56,6 +56,9 @@ pub fn Memory.frame(self, run: RunId, index: Int) -> Frame {
   @banks[address.cell].frames[address.frame]
 }
 
+// Sizes a run's table in one step, which is quicker than letting it grow.
+pub fn Memory.reserve(edit self, run: RunId, pages: Size) { @tables[run].reserve(pages) }
+
 // Adds a page from this cell to the end of a run's table. The run's hosts may write to it.
 pub fn Memory.grow(edit self, run: RunId, cell: Cell, hosts: Mask) {
   index = u32(@tables[run].size)
