@@ -23,6 +23,7 @@ pub type Kernel {
   pub readonly idle_cores: List<u32>,
 }
   claim is_consistent(@memory, @table)
+  claim every pub method { same_sizes(@memory, old @memory) }
 
 spec fn is_consistent(memory: Memory, table: RunTable) -> Bool {
   memory.tables.size == table.runs.size
@@ -69,6 +70,10 @@ pub fn Kernel.new(sizes: [CellSize]) -> Kernel {
 pub fn Kernel.free_pages(self, cell: Cell) -> Size { @memory.banks[cell].free.size }
 
 pub fn Kernel.submit(edit self, home: Cell, inputs: [RunId]) -> RunId {
+  claim result == old @table.runs.size and @table.runs[..result] == old @table.runs
+  claim @table.runs[result].home == home and @table.runs[result].inputs == inputs
+  claim @table.runs[result].shares.is_empty() and @table.runs[result].state is :waiting
+
   @memory.add_table()
 
   // allow(slow-guard): it looks at each input once.
@@ -77,6 +82,14 @@ pub fn Kernel.submit(edit self, home: Cell, inputs: [RunId]) -> RunId {
 
 // Gives a run its cores and pages. It panics if a cell doesn't have its share to give.
 pub fn Kernel.start(edit self, id: RunId, shares: [Share]) {
+  // The run is recorded as using just these shares, so it's never blamed for another cell.
+  claim @table.runs == (old @table.runs).with_item_at(id, Run {
+    ..(old @table.runs)[id],
+    shares,
+    direct: @table.runs[id].direct,
+    state: :running,
+  })
+
   // allow(slow-guard): it looks at each input and each share once.
   @table.start(id, shares)
   @memory.reserve(id, shares.sum(share => Int(share.pages)))
@@ -109,6 +122,9 @@ fn hosts_of(shares: [Share]) -> Mask {
 
 // Takes back a run's cores, and all of its pages but its result.
 pub fn Kernel.finish(edit self, id: RunId) {
+  claim @table.runs
+    == (old @table.runs).with_item_at(id, Run { ..(old @table.runs)[id], state: :finished })
+
   @table.finish(id)
   return_cores(edit @idle_cores, @table.runs[id].shares)
   while @memory.tables[id].size > result_page + 1 { @memory.shrink(id) }
@@ -162,6 +178,15 @@ pub fn Kernel.write(edit self, id: RunId, host: Cell, index: Int, word: Word) {
 
 // A faulty cell writes to any address that it likes. Returns false if the firewall stopped it.
 pub fn Kernel.wild_write(edit self, writer: Cell, address: Address, word: Word) -> Bool {
+  // It can't touch a page of any run that would outlive it.
+  claim every cell, bank in old @memory.banks {
+    every number, before in bank.frames {
+      if before.holder is :owned(id, _) and not depends_on(@table.runs, id, writer) {
+        @memory.banks[cell].frames[number] == before
+      }
+    }
+  }
+
   @memory.write(writer, address, word)
 }
 
@@ -180,8 +205,7 @@ pub fn Kernel.recover(edit self, failed: Cell) -> Recovery {
     }
   }
 
-  // No page appears or vanishes. A survivor's is as it was, and one that the failed cell could have
-  // written has been wiped.
+  // A survivor's page is as it was, and one that the failed cell could have written has been wiped.
   claim same_sizes(@memory, old @memory)
   claim every cell, bank in old @memory.banks {
     every number, before in bank.frames {
@@ -239,14 +263,14 @@ fn free_lost_runs(edit memory: Memory, runs: [Run], failed: Cell) -> Recovery {
 }
 
 spec fn same_sizes(after: Memory, before: Memory) -> Bool {
-  after.tables.size == before.tables.size
-    and after.banks.size == before.banks.size
+  after.banks.size == before.banks.size
     and every cell, bank in before.banks { after.banks[cell].frames.size == bank.frames.size }
 }
 
 spec fn only_freed_lost_runs(after: Memory, before: Memory, runs: [Run]) -> Bool {
   same_sizes(after, before)
     and before.tables.size == runs.size
+    and after.tables.size == runs.size
     and (every id, run in runs { run.state is :lost or after.tables[id] == before.tables[id] })
     and every cell, bank in before.banks {
       every number, frame in bank.frames {
