@@ -18,3 +18,20 @@
 3. Every page is counted exactly once, as owned, free or lost, and only a failed cell's are lost.
 4. No core or page is given to two runs at once, and a failed cell is given no more work.
 5. Cautious placement never makes a run depend on another cell when waiting would do.
+
+## Other rules that a user would notice
+- Every run is submitted at tick 0, so a run that's still waiting is lost if its home fails.
+- Each cell serves its ready runs in the file's order. One that has to wait holds up the rest of
+  that cell's queue, and no other's.
+- A cell starts what it can of its own queue before it lends. A run takes all that its home can
+  give, and then goes to the cells that can give the most. That's greedy, so it may not be the
+  fewest cells.
+- A run that the surviving cells can't hold is set aside, and tried again after each recovery. If it
+  never starts, it and its readers count as survivors, and the report says that they never started.
+- A page is open to writes from the cell that it's in and from the cells that host its run's tasks,
+  until it's freed.
+- A faulty cell is still given work until it's noticed, and that work is lost.
+- Within a tick, runs finish first, then cells fail and are noticed, and then runs start.
+- Each failure has its own pause. One that's due during a pause is dealt with when that ends.
+- A cell fails at most once, and never comes back. The kernel's own tables are taken to survive it.
+- A name can't have a space, `#`, `=`, `,`, `@` or a control character.
