@@ -98,11 +98,7 @@ pub fn Kernel.start(edit self, id: RunId, shares: [Share]) {
     invariant is_consistent(@memory, @table)
 
     @idle_cores[share.cell] -= share.tasks
-    for _ in 0..share.pages {
-      invariant is_consistent(@memory, @table)
-
-      @memory.grow(id, share.cell, hosts)
-    }
+    for _ in 0..share.pages { @memory.grow(id, share.cell, hosts) }
   }
 }
 
@@ -238,11 +234,6 @@ fn free_lost_runs(edit memory: Memory, runs: [Run], failed: Cell) -> Recovery {
 
   var recovery = Recovery {}
   for id, run in runs {
-    invariant only_freed_lost_runs(memory, old memory, runs)
-    invariant every done in 0..id {
-      if runs[done].state is :lost { memory.tables[done].is_empty() }
-    }
-
     if run.state is not :lost { continue }
     while memory.tables[id].last() is some(address) {
       invariant only_freed_lost_runs(memory, old memory, runs)

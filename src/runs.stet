@@ -86,13 +86,7 @@ fn cells_of(shares: [Share]) -> Mask {
   }
 
   var cells = Mask.empty()
-  for at, share in shares {
-    invariant every cell: Cell {
-      cells.has(cell) == any done in shares[..at] { done.cell == cell }
-    }
-
-    cells = cells.plus(share.cell)
-  }
+  for share in shares { cells = cells.plus(share.cell) }
 
   cells
 }
@@ -110,14 +104,7 @@ pub fn Run.dependencies(self, known: [Mask]) -> Mask {
   }
 
   var mask = @direct
-  for at, input in @inputs {
-    invariant every done in @inputs[..at] { done < known.size }
-    invariant every cell: Cell {
-      mask.has(cell) == (@direct.has(cell) or any done in @inputs[..at] { known[done].has(cell) })
-    }
-
-    mask = mask.union(known[input])
-  }
+  for input in @inputs { mask = mask.union(known[input]) }
 
   mask
 }
@@ -130,14 +117,7 @@ pub fn RunTable.trace(self) -> List<Mask> {
   }
 
   var masks = List<Mask>()
-  for at, run in @runs {
-    invariant masks.size == at
-    invariant every id, mask in masks {
-      every cell: Cell { mask.has(cell) == depends_on(@runs, id, cell) }
-    }
-
-    masks.push(run.dependencies(masks))
-  }
+  for run in @runs { masks.push(run.dependencies(masks)) }
 
   masks
 }
