@@ -16,7 +16,8 @@
 2. No survivor reads a page that the failed cell could have corrupted, or the result of a run that
    read one.
 3. Every page is counted exactly once, as owned, free or lost, and only a failed cell's are lost.
-4. No core or page is given to two runs at once, and a failed cell is given no more work.
+4. No core or page is given to two runs at once, and a cell that is known to have failed is given no
+   more work.
 5. Cautious placement never makes a run depend on another cell when waiting would do.
 
 ## Other rules that a user would notice
