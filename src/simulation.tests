@@ -123,3 +123,42 @@ test "a cell that fails during a pause is dealt with next" {
     == [(0, 2), (1, 12)]
   expect outcome.ledger == Ledger { owned: 0, free: 0, lost: 20 }
 }
+
+fn cautious_timeline(text: Str) -> List<Text> {
+  timeline(play(workloads.parse(text), Setup { policy: :cautious }))
+}
+
+test "a cautious run waits for its home, whatever the runs beside it depend on" {
+  text = """
+    cell a cores=1 pages=4
+    cell b cores=1 pages=4
+    run w home=a tasks=1 pages=1 ticks=5
+    run x home=b tasks=1 pages=1 ticks=1
+    run y home=a tasks=1 pages=1 ticks=1
+    """
+  expect cautious_timeline(text) == ["0-5 on [0]", "0-1 on [1]", "5-6 on [0]"]
+}
+
+test "a cautious run doesn't wait when its input's lender has room" {
+  text = """
+    cell a cores=1 pages=4
+    cell b cores=1 pages=4
+    run wide home=a tasks=2 pages=1 ticks=1
+    run slow home=a tasks=1 pages=1 ticks=5 reads=wide
+    run quick home=a tasks=1 pages=1 ticks=1 reads=wide
+    """
+  expect cautious_timeline(text) == ["0-1 on [0, 1]", "1-6 on [0]", "1-2 on [0, 1]"]
+}
+
+test "after a recovery, nothing waits for the page that a running run will keep" {
+  text = """
+    cell a cores=2 pages=3
+    cell b cores=1 pages=4
+    cell c cores=1 pages=1
+    run slow home=a tasks=1 pages=1 ticks=20
+    run source home=a tasks=1 pages=1 ticks=6
+    run reader home=a tasks=1 pages=2 ticks=1 reads=source
+    """
+  expect timeline(play(workloads.parse(text), failing(:cautious, 2, 0)))
+    == ["0-22 on [0]", "0-8 on [0]", "8-9 on [0, 1]"]
+}
