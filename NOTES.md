@@ -27,8 +27,9 @@
 - A cell starts what it can of its own queue before it lends. A run takes all that its home can
   give, and then goes to the cells that can give the most. That's greedy, so it may not be the
   fewest cells.
-- A run that the surviving cells can't hold is set aside, and tried again after each recovery. If it
-  never starts, it and its readers count as survivors, and the report says that they never started.
+- A run that the surviving cells can't hold is set aside at once, so it holds up nothing, and is
+  tried again after each recovery. If it never starts, it and its readers count as survivors, and
+  the report says that they never started.
 - A page is open to writes from the cell that it's in and from the cells that host its run's tasks,
   until it's freed.
 - A faulty cell is still given work until it's noticed, and that work is lost.

@@ -64,8 +64,12 @@ pub fn Vacancies.fits_at_home(self, request: Request) -> Bool {
   @by_cell[request.home].now.covers(request.need)
 }
 
+pub fn Vacancies.could_ever_hold(self, request: Request) -> Bool {
+  @total.when_idle.covers(request.need)
+}
+
 pub fn Vacancies.place(self, policy: Policy, request: Request) -> Decision {
-  if not @total.when_idle.covers(request.need) { return :no_room }
+  if not @could_ever_hold(request) { return :no_room }
   if not @total.now.covers(request.need) { return :wait }
   allowed = match policy {
     :cautious => @widen(request.depends_on, request.need)

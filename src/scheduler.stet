@@ -3,7 +3,7 @@
 import ./kernel { Kernel, result_page }
 import ./masks { Mask }
 import ./placement { Policy, Request, Room, Vacancies, Vacancy }
-import ./runs { RunId }
+import ./runs { RunId, Share }
 import ./workloads { Workload }
 
 pub type Scheduler {
@@ -72,44 +72,66 @@ fn capacities(workload: Workload, failed: Mask) -> List<Room> {
   })
 }
 
-// Starts every run that can start now, and returns them. Each cell serves its own queue before it
-// lends anything, or one borrower would push the lender's runs into borrowing too.
+// Starts every run that can start now, and returns them. Each start keeps a page for good, which
+// can change what the other runs should wait for, so the queues are looked at again after it.
 pub fn Scheduler.start_runs(edit self, workload: Workload, edit kernel: Kernel) -> List<RunId> {
-  at_home = @serve_queues(workload, edit kernel, may_borrow: false)
-  at_home + @serve_queues(workload, edit kernel, may_borrow: true)
-}
-
-// A run that has to wait holds up those behind it in its own queue, and no others.
-fn Scheduler.serve_queues(
-  edit self,
-  workload: Workload,
-  edit kernel: Kernel,
-  may_borrow: Bool,
-) -> List<RunId> {
-  var started = List<RunId>(), vacancies = @vacancies(kernel)
-  var heads = Heap.of(@queues.filter_map(queue => queue.peek()), is_earlier)
-  while heads.pop(is_earlier) is some(id) {
-    job = workload.jobs[id]
-    need = Room { cores: job.tasks, pages: job.pages }
-    request = Request { need, home: job.home, depends_on: @depends_on[id] }
-    if not may_borrow and not vacancies.fits_at_home(request) { continue }
-    match vacancies.place(@policy, request) {
-      :wait => continue
-      :no_room => @too_large.push(id)
-      :start(shares) => {
-        kernel.start(id, shares)
-        @depends_on[id] = @depends_on[id].union(kernel.table.runs[id].direct)
-        @reserve_result_page(kernel, id)
-        vacancies = @vacancies(kernel)
-        started.push(id)
-      }
+  var started = List<RunId>()
+  while @next_turn(workload, kernel) is some(turn) {
+    @queues[kernel.table.runs[turn.id].home].pop(is_earlier)
+    if turn.shares is some(shares) {
+      @start(edit kernel, turn.id, shares)
+      started.push(turn.id)
+    } else {
+      @too_large.push(turn.id)
     }
-
-    @queues[job.home].pop(is_earlier)
-    if @queues[job.home].peek() is some(next) { heads.push(next, is_earlier) }
   }
 
   started
+}
+
+// A run that leaves its queue. It has no shares if the machine has no room for it.
+data Turn { id: RunId, shares: List<Share>? }
+
+// A run that has to wait holds up those behind it in its own queue, and no others. Each cell serves
+// its own queue before it lends anything, or one borrower would push the lender's runs into
+// borrowing too.
+fn Scheduler.next_turn(self, workload: Workload, kernel: Kernel) -> Turn? {
+  vacancies = @vacancies(kernel)
+  var borrowers = List<RunId>()
+  for queue in @queues {
+    id = queue.peek() else continue
+    request = @request(workload, id)
+    if not vacancies.could_ever_hold(request) { return Turn { id, shares: none } }
+    if vacancies.fits_at_home(request) { return @offer(vacancies, id, request) }
+    borrowers.push(id)
+  }
+
+  borrowers.sort()
+  for id in borrowers {
+    if @offer(vacancies, id, @request(workload, id)) is some(turn) { return turn }
+  }
+
+  none
+}
+
+fn Scheduler.offer(self, vacancies: Vacancies, id: RunId, request: Request) -> Turn? {
+  match vacancies.place(@policy, request) {
+    :start(shares) => Turn { id, shares }
+    :no_room => Turn { id, shares: none }
+    :wait => none
+  }
+}
+
+fn Scheduler.request(self, workload: Workload, id: RunId) -> Request {
+  job = workload.jobs[id]
+  need = Room { cores: job.tasks, pages: job.pages }
+  Request { need, home: job.home, depends_on: @depends_on[id] }
+}
+
+fn Scheduler.start(edit self, edit kernel: Kernel, id: RunId, shares: [Share]) {
+  kernel.start(id, shares)
+  @depends_on[id] = @depends_on[id].union(kernel.table.runs[id].direct)
+  @reserve_result_page(kernel, id)
 }
 
 fn Scheduler.reserve_result_page(edit self, kernel: Kernel, id: RunId) {

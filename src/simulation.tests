@@ -162,3 +162,42 @@ test "after a recovery, nothing waits for the page that a running run will keep"
   expect timeline(play(workloads.parse(text), failing(:cautious, 2, 0)))
     == ["0-22 on [0]", "0-8 on [0]", "8-9 on [0, 1]"]
 }
+
+test "a cell doesn't lend first just because a run in its queue can never fit" {
+  runs = [
+    "run first home=a tasks=2 pages=1 ticks=5",
+    "run second home=a tasks=2 pages=1 ticks=5",
+    "run huge home=b tasks=5 pages=1 ticks=1",
+    "run local home=b tasks=2 pages=1 ticks=9",
+  ]
+  expect timeline(play_runs(runs, Setup { policy: :sharing }))
+    == ["0-5 on [0]", "5-10 on [0]", "no room", "0-9 on [1]"]
+}
+
+test "a run stops blocking its queue as soon as another's result leaves it no room" {
+  text = """
+    cell a cores=2 pages=4
+    cell b cores=1 pages=4
+    run busy home=a tasks=1 pages=2 ticks=50
+    run big home=a tasks=1 pages=7 ticks=1
+    run small home=a tasks=1 pages=1 ticks=1
+    run wide home=b tasks=1 pages=5 ticks=50
+    """
+  expect timeline(play(workloads.parse(text), Setup { policy: each(Policy.all) }))
+    == ["0-50 on [0]", "no room", "0-1 on [0]", "0-50 on [1, 0]"]
+}
+
+// The guest's result takes a page of a, which can then never hold the tight run.
+test "a cautious run stops waiting as soon as waiting won't do" {
+  text = """
+    cell a cores=2 pages=5
+    cell b cores=1 pages=1
+    cell c cores=1 pages=3
+    run source home=a tasks=1 pages=1 ticks=1
+    run busy home=a tasks=1 pages=2 ticks=50
+    run tight home=a tasks=1 pages=3 ticks=1 reads=source
+    run filler home=b tasks=1 pages=1 ticks=1
+    run guest home=b tasks=1 pages=1 ticks=50 reads=source
+    """
+  expect cautious_timeline(text)[2] == "1-2 on [0, 2]"
+}
