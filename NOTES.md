@@ -25,8 +25,9 @@
 - Each cell serves its ready runs in the file's order. One that has to wait holds up the rest of
   that cell's queue, and no other's.
 - A cell starts what it can of its own queue before it lends. A run takes all that its home can
-  give, and then goes to the cells that can give the most. That's greedy, so it may not be the
-  fewest cells.
+  give, and then goes to the cells that can give the most, with a tie going to the first in the file.
+  That's greedy, so it may not be the fewest cells.
+- A run's result stays in the first page that it took.
 - A run that the surviving cells can't hold is set aside at once, so it holds up nothing, and is
   tried again after each recovery. If it never starts, it and its readers count as survivors, and
   the report says that they never started.

@@ -25,13 +25,11 @@ fn Room.shortfall(self, need: Room) -> Room {
   Room { cores: max(need.cores - @cores, 0), pages: max(need.pages - @pages, 0) }
 }
 
-// The fraction of the cores that this room can supply, plus the fraction of the pages.
-fn Room.help_toward(self, need: Room) -> F64 {
-  fraction(@cores, need.cores) + fraction(@pages, need.pages)
-}
-
-fn fraction(supply: Size, need: Size) -> F64 {
-  if need == 0 { 0.0 } else { F64(min(supply, need)) / F64(need) }
+// The fraction of the cores that this room can supply, plus the fraction of the pages. It's the
+// numerator over their common denominator, since rounding would decide between equal rooms.
+fn Room.help_toward(self, need: Room) -> i128 {
+  i128(min(@cores, need.cores)) * max(need.pages, 1)
+    + i128(min(@pages, need.pages)) * max(need.cores, 1)
 }
 
 // What a cell has free now, and what it will have once the runs that are under way have finished.

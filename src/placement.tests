@@ -45,6 +45,13 @@ test "a run that's larger than the surviving cells has no room" {
   expect machine().place(each(Policy.all), request(16, 400)) == :wait
 }
 
+// In floating point, 1/2 + 5/6 is a little more than 2/2 + 2/6.
+test "a tie between lenders goes to the lowest cell" {
+  tied = Vacancies.new([vacancy(0, 0, 1, 1), vacancy(2, 2, 2, 2), vacancy(1, 5, 1, 5)])
+  expect tied.place(:sharing, request(2, 6))
+    == :start([Share { cell: 1, tasks: 2, pages: 2 }, Share { cell: 2, tasks: 0, pages: 4 }])
+}
+
 type Few = u8 where it <= 4
 type Need = u8 where 1 <= it <= 9
 data Load { cores: Few, pages: Few, busy_cores: Few, busy_pages: Few, is_depended_on: Bool }

@@ -2,9 +2,11 @@
 // page tables or free lists.
 import random
 import ./kernel { CellSize }
+import ./masks { Cell }
 import ./models { mix }
 import ./placement { Policy }
-import ./simulation { Fault, Outcome, Setup, play }
+import ./plain_cycle { play_plainly }
+import ./simulation { Fate, Fault, Outcome, Setup, play }
 import ./workloads { Job, Workload }
 
 // Small enough that runs have to wait and borrow, and now and then don't fit.
@@ -128,5 +130,40 @@ test "whatever fails, just the dependent runs are lost, and the rest get the rig
     check_runs(workload, setup, outcome)
     check_cores(workload, outcome)
     check_ledger(workload, setup, outcome)
+  }
+}
+
+fn check_against_plain_cycle(workload: Workload, setup: Setup) {
+  outcome = play(workload, setup)
+  plain = play_plainly(workload, setup)
+  results = plain_results(workload)
+  cells = List.filled_by(workload.cell_sizes.size, cell => Cell(cell))
+  for id, run in plain.runs {
+    unstarted = workload.jobs[id].inputs.first_where(input => plain.runs[input].state is :waiting)
+    fate: Fate = if run.loss is some(loss) {
+      :lost(loss)
+    } else if run.state is :finished {
+      :finished(run.start, run.end, results[id])
+    } else if unstarted is some(input) {
+      :no_input(input)
+    } else {
+      :no_room
+    }
+
+    expect (outcome.runs[id].fate, outcome.runs[id].shares) == (fate, run.shares)
+    expect outcome.runs[id].depends_on.cells() == cells.filter(cell => plain.depends_on(id, cell))
+  }
+
+  expect outcome.incidents == plain.incidents
+}
+
+test "every run starts when and where the plain cycle says, and every failure costs what it says" (
+  seed: u64,
+  policy: Policy,
+) {
+  var rng = random.new(seed)
+  for _ in 0..10 {
+    workload = draw_workload(edit rng)
+    check_against_plain_cycle(workload, draw_setup(edit rng, policy, workload.cell_sizes.size))
   }
 }

@@ -1,0 +1,224 @@
+// A slow, plain model of a whole cycle, written from README.md and NOTES.md. It steps through every
+// tick, and works each answer out afresh from the list of runs. It has no masks, page tables,
+// queues or running totals, and must never call the code that it checks.
+import ./kernel { Recovery }
+import ./runs { Share, State }
+import ./simulation { Cause, Damage, Fault, Incident, Loss, Setup }
+import ./workloads { Workload }
+
+pub data PlainRun {
+  state: State = :waiting,
+  shares: List<Share> = [],
+  start: Int = 0,
+  end: Int = 0,
+  ticks_done: Int = 0,
+  loss: Loss? = none,
+}
+
+pub data PlainCycle {
+  workload: Workload,
+  setup: Setup,
+  runs: List<PlainRun>,
+  now: Int = 0,
+  incidents: List<Incident> = [],
+  damage: Map<Int, Damage> = Map(),  // for each cell that has gone bad
+}
+
+data Amount { cores: Int, pages: Int }
+
+pub fn play_plainly(workload: Workload, setup: Setup) -> PlainCycle {
+  var cycle = PlainCycle { workload, setup, runs: List.filled(workload.jobs.size, PlainRun {}) }
+  loop {
+    cycle.finish_runs()
+    cycle.handle_faults()
+    while cycle.start_one() {}
+    is_busy = cycle.runs.any(run => run.state is :running)
+    if not is_busy and cycle.incidents.size == setup.faults.size { return cycle }
+    cycle.now += 1
+  }
+}
+
+fn PlainCycle.ids(self) -> List<Int> { List.filled_by(@runs.size, id => id) }
+
+fn PlainCycle.live_cells(self) -> List<Int> {
+  List
+    .filled_by(@workload.cell_sizes.size, cell => cell)
+    .filter(cell => not @incidents.any(incident => incident.fault.cell == cell))
+}
+
+pub fn PlainCycle.depends_on(self, id: Int, cell: Int) -> Bool {
+  @workload.jobs[id].home == cell
+    or @runs[id].shares.any(share => share.cell == cell)
+    or @workload.jobs[id].inputs.any(input => @depends_on(input, cell))
+}
+
+fn PlainCycle.finish_runs(edit self) {
+  for id, job in @workload.jobs {
+    edit run = @runs[id]
+    if run.state is not :running { continue }
+    run.ticks_done += 1
+    if run.ticks_done == job.ticks { (run.state, run.end) = (:finished, @now) }
+  }
+}
+
+// What a run has of a cell while it's in this state. Its result is the first page that it took.
+fn PlainRun.holding(self, state: State, cell: Int) -> Amount {
+  here = @shares.filter(share => share.cell == cell)
+  match state {
+    :running => Amount {
+      cores: here.sum(share => Int(share.tasks)),
+      pages: here.sum(share => Int(share.pages)),
+    }
+    :finished => Amount {
+      cores: 0,
+      pages: Int(@shares.first_where(share => share.pages > 0)?.cell == cell),
+    }
+    :waiting | :lost => Amount { cores: 0, pages: 0 }
+  }
+}
+
+// What these cells have to spare, either now or once every running run has finished.
+fn PlainCycle.spare(self, cells: [Int], when_idle: Bool) -> Amount {
+  var spare = Amount { cores: 0, pages: 0 }
+  for cell in cells {
+    held = @runs.map(run => {
+      run.holding(if when_idle and run.state is :running { :finished } else { run.state }, cell)
+    })
+
+    spare.cores += @workload.cell_sizes[cell].cores - held.sum(amount => amount.cores)
+    spare.pages += @workload.cell_sizes[cell].pages - held.sum(amount => amount.pages)
+  }
+
+  spare
+}
+
+fn PlainCycle.need(self, id: Int) -> Amount {
+  Amount { cores: @workload.jobs[id].tasks, pages: @workload.jobs[id].pages }
+}
+
+fn PlainCycle.missing(self, id: Int, cells: [Int], when_idle: Bool) -> Amount {
+  (need, spare) = (@need(id), @spare(cells, when_idle))
+  Amount { cores: max(need.cores - spare.cores, 0), pages: max(need.pages - spare.pages, 0) }
+}
+
+fn PlainCycle.fits(self, id: Int, cells: [Int], when_idle: Bool) -> Bool {
+  @missing(id, cells, when_idle) == Amount { cores: 0, pages: 0 }
+}
+
+// The part of the wanted cores that a cell can give, plus the part of the pages, as a numerator
+// that's exact.
+fn PlainCycle.help(self, cell: Int, wanted: Amount, when_idle: Bool) -> Int {
+  spare = @spare([cell], when_idle)
+  min(spare.cores, wanted.cores) * max(wanted.pages, 1)
+    + min(spare.pages, wanted.pages) * max(wanted.cores, 1)
+}
+
+fn PlainCycle.allowed_cells(self, id: Int) -> List<Int> {
+  if @setup.policy is :sharing { return @live_cells() }
+  var cells = @live_cells().filter(cell => @depends_on(id, cell))
+  while not @fits(id, cells, when_idle: true) {
+    missing = @missing(id, cells, when_idle: true)
+    others = @live_cells().filter(cell => not cells.has(cell)).sorted_by(cell => {
+      (-@help(cell, missing, when_idle: true), -@help(cell, @need(id), when_idle: false), cell)
+    })
+
+    cells.push(others[0])
+  }
+
+  cells
+}
+
+fn PlainCycle.start_one(edit self) -> Bool {
+  jobs = @workload.jobs
+  ready = @ids().filter(id => {
+    @runs[id].state is :waiting
+      and jobs[id].inputs.all(input => @runs[input].state is :finished)
+      and @fits(id, @live_cells(), when_idle: true)
+  })
+
+  heads =
+    ready.filter(id => not ready.any(other => other < id and jobs[other].home == jobs[id].home))
+  chosen = heads.first_where(id => @fits(id, [jobs[id].home], when_idle: false))
+    else heads.first_where(id => @fits(id, @allowed_cells(id), when_idle: false))
+    else return false
+  @runs[chosen] = PlainRun { state: :running, shares: @divide(chosen), start: @now }
+  for cell in @damage.keys() {
+    if @live_cells().has(cell) { @scribble(cell, chosen) }
+  }
+
+  true
+}
+
+fn PlainCycle.divide(self, id: Int) -> List<Share> {
+  var asked = List<Int>(), shares = List<Share>()
+  while not @fits(id, asked, when_idle: false) {
+    missing = @missing(id, asked, when_idle: false)
+    cell = @allowed_cells(id)
+      .filter(other => not asked.has(other))
+      .sorted_by(other => {
+        (other != @workload.jobs[id].home, -@help(other, missing, when_idle: false), other)
+      })[0]
+
+    spare = @spare([cell], when_idle: false)
+    (tasks, pages) = (u32(min(spare.cores, missing.cores)), u32(min(spare.pages, missing.pages)))
+    if tasks + pages > 0 { shares.push(Share { cell, tasks, pages }) }
+    asked.push(cell)
+  }
+
+  shares
+}
+
+fn PlainCycle.handle_faults(edit self) {
+  for fault in @setup.faults.sorted_by(fault => fault.tick) {
+    @corrupt()
+    if @live_cells().has(fault.cell) and fault.tick + @setup.lag <= @now { @recover(fault) }
+  }
+}
+
+fn PlainCycle.corrupt(edit self) {
+  for fault in copy @setup.faults {
+    if fault.tick > @now or @damage.has(fault.cell) { continue }
+    @damage[fault.cell] = Damage {}
+    for id in @ids() { @scribble(fault.cell, id) }
+  }
+}
+
+fn PlainRun.pages_in(self, cell: Int) -> Int { @holding(@state, cell).pages }
+fn PlainRun.pages(self) -> Int { @shares.sum(share => @pages_in(share.cell)) }
+fn PlainRun.is_hosted_by(self, cell: Int) -> Bool { @holding(:running, cell).cores > 0 }
+
+fn PlainCycle.scribble(edit self, cell: Int, id: Int) {
+  run = @runs[id]
+  landed = if run.is_hosted_by(cell) { run.pages() } else { run.pages_in(cell) }
+  @damage[cell].corrupted += landed
+  @damage[cell].protected += run.pages() - landed
+}
+
+fn PlainCycle.recover(edit self, fault: Fault) {
+  cell = fault.cell
+  var recovery = Recovery { lost: @workload.cell_sizes[cell].pages }
+  for id in @ids() {
+    run = @runs[id]
+    if run.state is :lost or not @depends_on(id, cell) { continue }
+    elsewhere = run.pages() - run.pages_in(cell)
+    if run.is_hosted_by(cell) {
+      recovery.discarded += elsewhere
+    } else {
+      recovery.reclaimed += elsewhere
+    }
+
+    @runs[id].loss = Loss { cell, cause: @cause(id, cell), state_before: run.state }
+    @runs[id].state = :lost
+  }
+
+  @incidents.push(Incident { fault, damage: @damage[cell], paused_at: @now, recovery })
+  @now += @setup.pause
+}
+
+fn PlainCycle.cause(self, id: Int, cell: Int) -> Cause {
+  job = @workload.jobs[id]
+  if job.home == cell { return :home }
+  if @runs[id].is_hosted_by(cell) { return :hosted_tasks }
+  if @runs[id].holding(:running, cell).pages > 0 { return :lent_pages }
+  :input(job.inputs.filter(input => @depends_on(input, cell))[0])
+}
