@@ -21,9 +21,33 @@ pub type Kernel {
   pub readonly table: RunTable,
   pub readonly memory: Memory,
   pub readonly idle_cores: List<u32>,
+  pub readonly cores: ProofOnly<List<u32>>,  // how many each cell was built with
 }
   claim is_consistent(@memory, @table)
-  claim every pub method { same_sizes(@memory, old @memory) }
+  claim every pub method { same_sizes(@memory, old @memory) and @cores == old @cores }
+
+  // Each core of a working cell is idle or has one task of a running run, and a failed cell has
+  // none to give.
+  claim @cores.size == @memory.banks.size and @idle_cores.size == @cores.size
+  claim every run in @table.runs {
+    every share in run.shares { share.cell < @cores.size }
+  }
+
+  claim every cell, idle in @idle_cores {
+    idle + busy_cores(@table.runs, cell) == if @table.failed.has(cell) { 0 } else { @cores[cell] }
+  }
+
+pub spec fn tasks_on(shares: [Share], cell: Int) -> Int {
+  claim result >= 0
+
+  shares.sum(share => if share.cell == cell { Int(share.tasks) } else { 0 })
+}
+
+pub spec fn busy_cores(runs: [Run], cell: Int) -> Int {
+  claim result >= 0
+
+  runs.sum(run => if run.state is :running { tasks_on(run.shares, cell) } else { 0 })
+}
 
 spec fn is_consistent(memory: Memory, table: RunTable) -> Bool {
   memory.tables.size == table.runs.size
@@ -59,11 +83,15 @@ spec fn only_failed_cells_lose_pages(memory: Memory, failed: Mask) -> Bool {
 
 pub fn Kernel.new(sizes: [CellSize]) -> Kernel {
   require sizes.size <= max_cells
+  claim result.cores == sizes.map(size => size.cores) and result.idle_cores == result.cores
+  claim result.memory.banks.map(bank => bank.frames.size) == sizes.map(size => Int(size.pages))
+  claim result.table.runs.is_empty() and result.table.failed == Mask.empty()
 
   Kernel {
     table: RunTable.new(),
     memory: Memory.new(sizes.map(size => size.pages)),
     idle_cores: sizes.map(size => size.cores),
+    cores: proof_only(sizes.map(size => size.cores)),
   }
 }
 
@@ -93,11 +121,11 @@ pub fn Kernel.start(edit self, id: RunId, shares: [Share]) {
   // allow(slow-guard): it looks at each input and each share once.
   @table.start(id, shares)
   @memory.reserve(id, shares.sum(share => Int(share.pages)))
+  take_cores(edit @idle_cores, shares)
   hosts = hosts_of(shares)
   for share in shares {
     invariant is_consistent(@memory, @table)
 
-    @idle_cores[share.cell] -= share.tasks
     for _ in 0..share.pages { @memory.grow(id, share.cell, hosts) }
   }
 }
@@ -126,7 +154,16 @@ pub fn Kernel.finish(edit self, id: RunId) {
   while @memory.tables[id].size > result_page + 1 { @memory.shrink(id) }
 }
 
+fn take_cores(edit idle_cores: [u32], shares: [Share]) {
+  claim every share in shares { share.cell < idle_cores.size }
+  claim every cell, idle in old idle_cores { idle_cores[cell] == idle - tasks_on(shares, cell) }
+
+  for share in shares { idle_cores[share.cell] -= share.tasks }
+}
+
 fn return_cores(edit idle_cores: [u32], shares: [Share]) {
+  claim every cell, idle in old idle_cores { idle_cores[cell] == idle + tasks_on(shares, cell) }
+
   for share in shares { idle_cores[share.cell] += share.tasks }
 }
 
@@ -216,6 +253,12 @@ pub fn Kernel.recover(edit self, failed: Cell) -> Recovery {
   had_cores = @table.runs.map(run => run.state is :running)
   @table.condemn(failed)
   for id, run in @table.runs {
+    invariant @idle_cores.size == @cores.size
+    invariant every cell, idle in old @idle_cores {
+      @idle_cores[cell] + busy_cores(@table.runs[..id], cell)
+        == idle + busy_cores((old @table.runs)[..id], cell)
+    }
+
     if had_cores[id] and run.state is :lost { return_cores(edit @idle_cores, run.shares) }
   }
 
