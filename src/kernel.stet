@@ -1,6 +1,6 @@
 // The kernel, which ties runs to their cores and pages. It carries out placements, but doesn't
 // choose them.
-import ./banks { Word }
+import ./banks { Frame, Word }
 import ./masks { Cell, Mask, max_cells }
 import ./memory { Address, Memory }
 import ./runs { Run, RunId, RunTable, Share, depends_on, survivor_is_independent }
@@ -101,6 +101,7 @@ pub fn Kernel.submit(edit self, home: Cell, inputs: [RunId]) -> RunId {
   claim result == old @table.runs.size and @table.runs[..result] == old @table.runs
   claim @table.runs[result].home == home and @table.runs[result].inputs == inputs
   claim @table.runs[result].shares.is_empty() and @table.runs[result].state is :waiting
+  claim spares_other_runs(@memory, old @memory, result)
 
   @memory.add_table()
 
@@ -118,15 +119,24 @@ pub fn Kernel.start(edit self, id: RunId, shares: [Share]) {
     state: :running,
   })
 
+  claim spares_other_runs(@memory, old @memory, id)
+  claim @memory.tables[id].size == shares.sum(share => Int(share.pages))
+
   // allow(slow-guard): it looks at each input and each share once.
   @table.start(id, shares)
   @memory.reserve(id, shares.sum(share => Int(share.pages)))
   take_cores(edit @idle_cores, shares)
   hosts = hosts_of(shares)
-  for share in shares {
+  for at, share in shares {
     invariant is_consistent(@memory, @table)
+    invariant spares_other_runs(@memory, old @memory, id)
+    invariant @memory.tables[id].size == shares[..at].sum(done => Int(done.pages))
 
-    for _ in 0..share.pages { @memory.grow(id, share.cell, hosts) }
+    for taken in 0..share.pages {
+      invariant @memory.tables[id].size == shares[..at].sum(done => Int(done.pages)) + taken
+
+      @memory.grow(id, share.cell, hosts)
+    }
   }
 }
 
@@ -148,6 +158,11 @@ fn hosts_of(shares: [Share]) -> Mask {
 pub fn Kernel.finish(edit self, id: RunId) {
   claim @table.runs
     == (old @table.runs).with_item_at(id, Run { ..(old @table.runs)[id], state: :finished })
+  claim spares_other_runs(@memory, old @memory, id)
+  claim @memory.tables[id] == (old @memory.tables)[id].first_items(result_page + 1)
+  claim every address in @memory.tables[id] {
+    frame_at(@memory, address) == frame_at(old @memory, address)
+  }
 
   @table.finish(id)
   return_cores(edit @idle_cores, @table.runs[id].shares)
@@ -204,6 +219,16 @@ spec fn Kernel.is_untainted(self, id: RunId, index: Int) -> Bool {
 
 // A run's task on the cell `host` writes to one of the run's own pages.
 pub fn Kernel.write(edit self, id: RunId, host: Cell, index: Int, word: Word) {
+  // That page gets the word, and nothing else in memory changes.
+  claim @memory.tables == old @memory.tables and @table == old @table
+  claim every cell, bank in old @memory.banks {
+    every number, before in bank.frames {
+      is_target = before.holder is :owned(owner, at) and owner == id and at == index
+      @memory.banks[cell].frames[number]
+        == if is_target { Frame { ..before, word } } else { before }
+    }
+  }
+
   if not @memory.write(host, @memory.tables[id][index], word) {
     panic("the firewall is open to each of a run's hosts")
   }
@@ -299,6 +324,24 @@ fn free_lost_runs(edit memory: Memory, runs: [Run], failed: Cell) -> Recovery {
 spec fn same_sizes(after: Memory, before: Memory) -> Bool {
   after.banks.size == before.banks.size
     and every cell, bank in before.banks { after.banks[cell].frames.size == bank.frames.size }
+}
+
+spec fn frame_at(memory: Memory, address: Address) -> Frame {
+  memory.banks[address.cell].frames[address.frame]
+}
+
+// Every run but this one has the same pages, with the same contents and firewalls.
+spec fn spares_other_runs(after: Memory, before: Memory, id: Int) -> Bool {
+  same_sizes(after, before)
+    and after.tables.size >= before.tables.size
+    and (every other, table in before.tables { other == id or after.tables[other] == table })
+    and every cell, bank in before.banks {
+      every number, frame in bank.frames {
+        if frame.holder is :owned(owner, _) and owner != id {
+          after.banks[cell].frames[number] == frame
+        }
+      }
+    }
 }
 
 spec fn only_freed_lost_runs(after: Memory, before: Memory, runs: [Run]) -> Bool {
