@@ -22,6 +22,10 @@ pub type Kernel {
   pub readonly memory: Memory,
   pub readonly idle_cores: List<u32>,
   pub readonly cores: ProofOnly<List<u32>>,  // how many each cell was built with
+
+  // The last word that each run wrote to each of its pages, and the cells that have written wildly.
+  pub readonly written: ProofOnly<SpecMap<(RunId, Int), Word>> = proof_only(SpecMap()),
+  pub readonly rogues: ProofOnly<Mask> = proof_only(Mask.empty()),
 }
   claim is_consistent(@memory, @table)
   claim every pub method { same_sizes(@memory, old @memory) and @cores == old @cores }
@@ -36,6 +40,31 @@ pub type Kernel {
   claim every cell, idle in @idle_cores {
     idle + busy_cores(@table.runs, cell) == if @table.failed.has(cell) { 0 } else { @cores[cell] }
   }
+
+  // A page holds what its run last wrote there, unless the run uses a cell that has written wildly.
+  claim holds_what_was_written(@memory, @table.runs, @written, @rogues)
+  claim every pub method except [write] { @written == old @written }
+  claim every pub method except [wild_write] { @rogues == old @rogues }
+
+spec fn holds_what_was_written(
+  memory: Memory,
+  runs: [Run],
+  written: SpecMap<(RunId, Int), Word>,
+  rogues: Mask,
+) -> Bool {
+  (every id: RunId {
+    every index: Int {
+      if written.has((id, index)) { id < runs.size and runs[id].state is not :waiting }
+    }
+  })
+    and every bank in memory.banks {
+      every frame in bank.frames {
+        if frame.holder is :owned(id, index) and id < runs.size {
+          frame.word == (written.get((id, Int(index))) else 0) or runs[id].direct.overlaps(rogues)
+        }
+      }
+    }
+}
 
 pub spec fn tasks_on(shares: [Share], cell: Int) -> Int {
   claim result >= 0
@@ -86,6 +115,7 @@ pub fn Kernel.new(sizes: [CellSize]) -> Kernel {
   claim result.cores == sizes.map(size => size.cores) and result.idle_cores == result.cores
   claim result.memory.banks.map(bank => bank.frames.size) == sizes.map(size => Int(size.pages))
   claim result.table.runs.is_empty() and result.table.failed == Mask.empty()
+  claim result.written.is_empty() and result.rogues == Mask.empty()
 
   Kernel {
     table: RunTable.new(),
@@ -124,18 +154,29 @@ pub fn Kernel.start(edit self, id: RunId, shares: [Share]) {
 
   // allow(slow-guard): it looks at each input and each share once.
   @table.start(id, shares)
-  @memory.reserve(id, shares.sum(share => Int(share.pages)))
   take_cores(edit @idle_cores, shares)
+  take_pages(edit @memory, id, shares)
+}
+
+fn take_pages(edit memory: Memory, id: RunId, shares: [Share]) {
+  require id < memory.tables.size
+  claim only_took_free_pages(memory, old memory, id, shares)
+  claim memory.tables[id].size
+    == (old memory).tables[id].size + shares.sum(share => Int(share.pages))
+
+  memory.reserve(id, shares.sum(share => Int(share.pages)))
   hosts = hosts_of(shares)
   for at, share in shares {
-    invariant is_consistent(@memory, @table)
-    invariant spares_other_runs(@memory, old @memory, id)
-    invariant @memory.tables[id].size == shares[..at].sum(done => Int(done.pages))
+    invariant only_took_free_pages(memory, old memory, id, shares)
+    invariant memory.tables[id].size
+      == (old memory).tables[id].size + shares[..at].sum(done => Int(done.pages))
 
     for taken in 0..share.pages {
-      invariant @memory.tables[id].size == shares[..at].sum(done => Int(done.pages)) + taken
+      invariant only_took_free_pages(memory, old memory, id, shares)
+      invariant memory.tables[id].size
+        == (old memory).tables[id].size + shares[..at].sum(done => Int(done.pages)) + taken
 
-      @memory.grow(id, share.cell, hosts)
+      memory.grow(id, share.cell, hosts)
     }
   }
 }
@@ -185,6 +226,7 @@ fn return_cores(edit idle_cores: [u32], shares: [Share]) {
 // A run reads one of its own pages.
 pub fn Kernel.read(self, id: RunId, index: Int) -> Word {
   claim @is_untainted(id, index) and result == @memory.frame(id, index).word
+  claim if @is_out_of_harms_way(id) { result == (@written.get((id, index)) else 0) }
 
   frame = @memory.frame(id, index)
   prove every cell: Cell {
@@ -201,8 +243,20 @@ pub fn Kernel.read_input(self, id: RunId, position: Int) -> Word {
   require @table.runs[id].state is :running
   claim @is_untainted(@table.runs[id].inputs[position], result_page)
   claim result == @memory.frame(@table.runs[id].inputs[position], result_page).word
+  claim if @is_out_of_harms_way(id) {
+    result == (@written.get((@table.runs[id].inputs[position], result_page)) else 0)
+  }
 
   @read(@table.runs[id].inputs[position], result_page)
+}
+
+// Each cell that has written wildly has been recovered from, or isn't one that the run depends on.
+spec fn Kernel.is_out_of_harms_way(self, id: RunId) -> Bool {
+  every cell: Cell {
+    if @rogues.has(cell) {
+      @table.failed.has(cell) or not depends_on(@table.runs, id, cell)
+    }
+  }
 }
 
 // No failed cell holds the page, can write to it, or had a hand in what its owner put there.
@@ -229,6 +283,9 @@ pub fn Kernel.write(edit self, id: RunId, host: Cell, index: Int, word: Word) {
     }
   }
 
+  claim @written == (old @written).with_entry((id, index), word)
+
+  @written = proof_only(@written.with_entry((id, index), word))
   if not @memory.write(host, @memory.tables[id][index], word) {
     panic("the firewall is open to each of a run's hosts")
   }
@@ -245,6 +302,9 @@ pub fn Kernel.wild_write(edit self, writer: Cell, address: Address, word: Word) 
     }
   }
 
+  claim @rogues == (old @rogues).plus(writer)
+
+  @rogues = proof_only(@rogues.plus(writer))
   @memory.write(writer, address, word)
 }
 
@@ -340,6 +400,30 @@ spec fn spares_other_runs(after: Memory, before: Memory, id: Int) -> Bool {
         if frame.holder is :owned(owner, _) and owner != id {
           after.banks[cell].frames[number] == frame
         }
+      }
+    }
+}
+
+// Each frame that changed was free, and is now a wiped page of this run that only its cells can
+// reach.
+spec fn only_took_free_pages(after: Memory, before: Memory, id: RunId, shares: [Share]) -> Bool {
+  same_sizes(after, before)
+    and after.tables.size == before.tables.size
+    and (every other, table in before.tables { other == id or after.tables[other] == table })
+    and every cell, bank in before.banks {
+      every number, frame in bank.frames {
+        now = after.banks[cell].frames[number]
+        now == frame
+          or (frame.holder is :free
+            and now.holder is :owned(owner, _)
+            and owner == id
+            and now.word == 0
+            and now.writers.has(cell)
+            and every writer: Cell {
+              if now.writers.has(writer) {
+                any share in shares { share.cell == writer }
+              }
+            })
       }
     }
 }

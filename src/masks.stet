@@ -40,6 +40,10 @@ pub fn Mask.without(self, other: Mask) -> Mask {
   Mask { bits: @bits & ~other.bits }
 }
 
+pub spec fn Mask.overlaps(self, other: Mask) -> Bool {
+  any cell: Cell { @has(cell) and other.has(cell) }
+}
+
 pub fn Mask.count(self) -> Int { @bits.count_ones() }
 
 // Visits the cells, lowest first.
