@@ -197,6 +197,9 @@ fn hosts_of(shares: [Share]) -> Mask {
 
 // Takes back a run's cores, and all of its pages but its result.
 pub fn Kernel.finish(edit self, id: RunId) {
+  require id < @table.runs.size, @table.runs[id].state is :running
+  claim never panics
+  claim terminates
   claim @table.runs
     == (old @table.runs).with_item_at(id, Run { ..(old @table.runs)[id], state: :finished })
   claim spares_other_runs(@memory, old @memory, id)
@@ -218,9 +221,20 @@ fn take_cores(edit idle_cores: [u32], shares: [Share]) {
 }
 
 fn return_cores(edit idle_cores: [u32], shares: [Share]) {
+  proved require every share in shares { share.cell < idle_cores.size }
+  proved require every cell, idle in idle_cores { idle + tasks_on(shares, cell) < 1 << 32 }
+  claim never panics
   claim every cell, idle in old idle_cores { idle_cores[cell] == idle + tasks_on(shares, cell) }
 
-  for share in shares { idle_cores[share.cell] += share.tasks }
+  for at, share in shares {
+    invariant every cell, idle in old idle_cores {
+      idle_cores[cell] == idle + tasks_on(shares[..at], cell)
+    }
+
+    prove tasks_on(shares, share.cell)
+      == tasks_on(shares[..at], share.cell) + share.tasks + tasks_on(shares[at + 1..], share.cell)
+    idle_cores[share.cell] += share.tasks
+  }
 }
 
 // A run reads one of its own pages.
@@ -313,6 +327,10 @@ pub fn Kernel.wild_write(edit self, writer: Cell, address: Address, word: Word) 
 pub fn Kernel.recover(edit self, failed: Cell) -> Recovery {
   require failed < @memory.banks.size
 
+  // A recovery always comes to its end. If it didn't, it would take every other run down too.
+  claim never panics
+  claim terminates
+
   // The runs that depended on the cell are lost, and nothing happens to the others.
   claim @table.failed == (old @table.failed).plus(failed)
   claim every id, run in old @table.runs {
@@ -354,16 +372,23 @@ pub fn Kernel.recover(edit self, failed: Cell) -> Recovery {
 }
 
 fn free_lost_runs(edit memory: Memory, runs: [Run], failed: Cell) -> Recovery {
-  require memory.tables.size == runs.size
+  require memory.tables.size == runs.size, runs.size <= 1 << 32
+  claim never panics
   claim only_freed_lost_runs(memory, old memory, runs)
   claim every id, run in runs {
     if run.state is :lost { memory.tables[id].is_empty() }
   }
 
+  proof memory.pages_owned_is_bounded()
   var recovery = Recovery {}
   for id, run in runs {
+    invariant recovery.discarded + recovery.reclaimed + memory.pages_owned()
+      <= (old memory).pages_owned()
+
     if run.state is not :lost { continue }
     while memory.tables[id].last() is some(address) {
+      invariant recovery.discarded + recovery.reclaimed + memory.pages_owned()
+        <= (old memory).pages_owned()
       invariant only_freed_lost_runs(memory, old memory, runs)
       invariant every done in 0..id {
         if runs[done].state is :lost { memory.tables[done].is_empty() }

@@ -38,6 +38,14 @@ pub type Memory { pub readonly banks: List<Bank>, pub readonly tables: List<List
   claim @tables.sum(table => table.size)
     == @banks.sum(bank => bank.frames.count(frame => frame.holder is :owned(_, _)))
 
+pub spec fn Memory.pages_owned(self) -> Int {
+  claim result >= 0
+
+  @tables.sum(table => table.size)
+}
+
+pub proof fn Memory.pages_owned_is_bounded(self) { claim @pages_owned() <= max_cells << 32 }
+
 // Takes the number of pages in each cell.
 pub fn Memory.new(sizes: [u32]) -> Memory {
   require sizes.size <= max_cells
@@ -68,6 +76,10 @@ pub fn Memory.grow(edit self, run: RunId, cell: Cell, hosts: Mask) {
 
 // Gives a run's last page back to the cell that it came from.
 pub fn Memory.shrink(edit self, run: RunId) {
+  require run < @tables.size, not @tables[run].is_empty()
+  claim never panics
+  claim @pages_owned() == (old self).pages_owned() - 1
+
   address = @tables[run].pop() else panic("the run has a page to give back")
   @banks[address.cell].release(address.frame)
 
