@@ -3,7 +3,9 @@
 import ./banks { Frame, Word }
 import ./masks { Cell, Mask, max_cells }
 import ./memory { Address, Memory }
-import ./runs { Run, RunId, RunTable, Share, depends_on, survivor_is_independent }
+import ./runs {
+  Run, RunId, RunTable, Share, depends_on, pages_on, survivor_is_independent, tasks_on,
+}
 
 // A finished run keeps only this page of its table.
 pub const result_page = 0
@@ -64,12 +66,6 @@ spec fn holds_what_was_written(
         }
       }
     }
-}
-
-pub spec fn tasks_on(shares: [Share], cell: Int) -> Int {
-  claim result >= 0
-
-  shares.sum(share => if share.cell == cell { Int(share.tasks) } else { 0 })
 }
 
 pub spec fn busy_cores(runs: [Run], cell: Int) -> Int {
@@ -139,8 +135,23 @@ pub fn Kernel.submit(edit self, home: Cell, inputs: [RunId]) -> RunId {
   @table.submit(home, inputs)
 }
 
-// Gives a run its cores and pages. It panics if a cell doesn't have its share to give.
+// Each share comes out of the idle cores and free pages of a cell that hasn't failed.
+pub spec fn Kernel.can_give(self, shares: [Share]) -> Bool {
+  (every share in shares {
+    share.cell < @cores.size and not @table.failed.has(share.cell)
+  })
+    and (every cell, idle in @idle_cores { tasks_on(shares, cell) <= idle })
+    and (every cell, bank in @memory.banks { pages_on(shares, cell) <= bank.free.size })
+    and shares.sum(share => Int(share.pages)) < 1 << 32
+}
+
+// Gives a run its cores and pages.
 pub fn Kernel.start(edit self, id: RunId, shares: [Share]) {
+  require id < @table.runs.size, @table.runs[id].state is :waiting
+  require @table.runs[id].inputs.all(input => @table.runs[input].state is :finished)
+  proved require @can_give(shares)
+  claim never panics
+
   // The run is recorded as using just these shares, so it's never blamed for another cell.
   claim @table.runs == (old @table.runs).with_item_at(id, Run {
     ..(old @table.runs)[id],
@@ -159,22 +170,33 @@ pub fn Kernel.start(edit self, id: RunId, shares: [Share]) {
 }
 
 fn take_pages(edit memory: Memory, id: RunId, shares: [Share]) {
-  require id < memory.tables.size
+  proved require id < memory.tables.size and memory.tables[id].is_empty()
+  proved require every share in shares { share.cell < memory.banks.size }
+  proved require every cell, bank in memory.banks { pages_on(shares, cell) <= bank.free.size }
+  proved require shares.sum(share => Int(share.pages)) < 1 << 32
+  claim never panics
   claim only_took_free_pages(memory, old memory, id, shares)
-  claim memory.tables[id].size
-    == (old memory).tables[id].size + shares.sum(share => Int(share.pages))
+  claim memory.tables[id].size == shares.sum(share => Int(share.pages))
 
   memory.reserve(id, shares.sum(share => Int(share.pages)))
   hosts = hosts_of(shares)
   for at, share in shares {
     invariant only_took_free_pages(memory, old memory, id, shares)
-    invariant memory.tables[id].size
-      == (old memory).tables[id].size + shares[..at].sum(done => Int(done.pages))
+    invariant memory.tables[id].size == shares[..at].sum(done => Int(done.pages))
+    invariant every cell, bank in old memory.banks {
+      memory.banks[cell].free.size == bank.free.size - pages_on(shares[..at], cell)
+    }
 
+    prove pages_on(shares, share.cell)
+      == pages_on(shares[..at], share.cell) + share.pages + pages_on(shares[at + 1..], share.cell)
+    prove shares[..at].sum(done => Int(done.pages)) + share.pages < 1 << 32
     for taken in 0..share.pages {
       invariant only_took_free_pages(memory, old memory, id, shares)
-      invariant memory.tables[id].size
-        == (old memory).tables[id].size + shares[..at].sum(done => Int(done.pages)) + taken
+      invariant memory.tables[id].size == shares[..at].sum(done => Int(done.pages)) + taken
+      invariant every cell, bank in old memory.banks {
+        memory.banks[cell].free.size + (if cell == share.cell { Int(taken) } else { 0 })
+          == bank.free.size - pages_on(shares[..at], cell)
+      }
 
       memory.grow(id, share.cell, hosts)
     }
@@ -214,10 +236,20 @@ pub fn Kernel.finish(edit self, id: RunId) {
 }
 
 fn take_cores(edit idle_cores: [u32], shares: [Share]) {
-  claim every share in shares { share.cell < idle_cores.size }
+  proved require every share in shares { share.cell < idle_cores.size }
+  proved require every cell, idle in idle_cores { tasks_on(shares, cell) <= idle }
+  claim never panics
   claim every cell, idle in old idle_cores { idle_cores[cell] == idle - tasks_on(shares, cell) }
 
-  for share in shares { idle_cores[share.cell] -= share.tasks }
+  for at, share in shares {
+    invariant every cell, idle in old idle_cores {
+      idle_cores[cell] == idle - tasks_on(shares[..at], cell)
+    }
+
+    prove tasks_on(shares, share.cell)
+      == tasks_on(shares[..at], share.cell) + share.tasks + tasks_on(shares[at + 1..], share.cell)
+    idle_cores[share.cell] -= share.tasks
+  }
 }
 
 fn return_cores(edit idle_cores: [u32], shares: [Share]) {

@@ -46,17 +46,26 @@ pub spec fn Mask.overlaps(self, other: Mask) -> Bool {
 
 pub fn Mask.count(self) -> Int { @bits.count_ones() }
 
-// Visits the cells, lowest first.
-pub inline fn Mask.each(self, visit: fn(Cell)) {
-  var rest = @bits
-  while rest != 0 {
-    visit(rest.trailing_zeros())
-    rest &= rest - 1  // This clears the lowest bit that's set.
+pub fn Mask.lowest(self) -> Cell? {
+  claim match result {
+    some(cell) => @has(cell)
+    none => every cell: Cell { not @has(cell) }
   }
+
+  if @bits == 0 { none } else { @bits.trailing_zeros() }
 }
 
+// Lists the cells, lowest first.
 pub fn Mask.cells(self) -> List<Cell> {
-  var cells = List<Cell>()
-  @each(cell => cells.push(cell))
+  claim every cell: Cell { result.has(cell) == @has(cell) }
+
+  var cells = List<Cell>(), rest = self
+  while rest.lowest() is some(next) {
+    invariant every cell: Cell { (cells.has(cell) or rest.has(cell)) == @has(cell) }
+
+    cells.push(next)
+    rest = rest.without(Mask.only(next))
+  }
+
   cells
 }

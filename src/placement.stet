@@ -1,7 +1,7 @@
 // Chooses which cells give a run its cores and pages. The kernel checks what's chosen here, so a
 // poor choice can cost time or risk, but can't break isolation.
-import ./masks { Cell, Mask }
-import ./runs { Share }
+import ./masks { Cell, Mask, max_cells }
+import ./runs { Share, pages_on, tasks_on }
 
 pub table Policy | title: Str {
   // A run waits for the cells that it depends on anyway, and only takes in others if those could
@@ -40,9 +40,11 @@ fn Vacancy.plus(self, other: Vacancy) -> Vacancy {
   Vacancy { now: @now.plus(other.now), when_idle: @when_idle.plus(other.when_idle) }
 }
 
-pub type Vacancies { by_cell: List<Vacancy>, all_cells: Mask, total: Vacancy }
+pub type Vacancies { pub readonly by_cell: List<Vacancy>, all_cells: Mask, total: Vacancy }
 
 pub fn Vacancies.new(take by_cell: List<Vacancy>) -> Vacancies {
+  claim result.by_cell == old by_cell
+
   var all_cells = Mask.empty(), total = Vacancy { now: Room {}, when_idle: Room {} }
   for cell, vacancy in by_cell {
     all_cells = all_cells.plus(cell)
@@ -66,7 +68,22 @@ pub fn Vacancies.could_ever_hold(self, request: Request) -> Bool {
   @total.when_idle.covers(request.need)
 }
 
+// The shares add up to the need. Each is from a cell with something free, and none gives more
+// than that.
+pub spec fn meets_need(shares: [Share], need: Room, by_cell: [Vacancy]) -> Bool {
+  shares.sum(share => Int(share.tasks)) == need.cores
+    and shares.sum(share => Int(share.pages)) == need.pages
+    and (every share in shares {
+      share.cell < by_cell.size and by_cell[share.cell].now != Room {}
+    })
+    and every cell, vacancy in by_cell {
+      tasks_on(shares, cell) <= vacancy.now.cores and pages_on(shares, cell) <= vacancy.now.pages
+    }
+}
+
 pub fn Vacancies.place(self, policy: Policy, request: Request) -> Decision {
+  claim if result is :start(shares) { meets_need(shares, request.need, @by_cell) }
+
   if not @could_ever_hold(request) { return :no_room }
   if not @total.now.covers(request.need) { return :wait }
   allowed = match policy {
@@ -79,8 +96,12 @@ pub fn Vacancies.place(self, policy: Policy, request: Request) -> Decision {
 }
 
 fn Vacancies.sum(self, cells: Mask) -> Vacancy {
-  var sum = Vacancy { now: Room {}, when_idle: Room {} }
-  cells.each(cell => { sum = sum.plus(@by_cell[cell]) })
+  var sum = Vacancy { now: Room {}, when_idle: Room {} }, rest = cells
+  while rest.lowest() is some(cell) {
+    sum = sum.plus(@by_cell[cell])
+    rest = rest.without(Mask.only(cell))
+  }
+
   sum
 }
 
@@ -102,8 +123,22 @@ fn Vacancies.widen(self, start: Mask, need: Room) -> Mask {
 
 // Takes all that the home cell can give, and then goes to the most useful of the others.
 fn Vacancies.divide(self, request: Request, allowed: Mask) -> List<Share> {
+  claim meets_need(result, request.need, @by_cell)
+
   var shares = List<Share>(), missing = request.need, others = allowed, cell = request.home
   loop {
+    invariant shares.sum(share => Int(share.tasks)) + missing.cores == request.need.cores
+    invariant shares.sum(share => Int(share.pages)) + missing.pages == request.need.pages
+    invariant every share in shares {
+      share.cell < @by_cell.size and @by_cell[share.cell].now != Room {}
+    }
+
+    invariant every giver, vacancy in @by_cell {
+      is_unasked = giver == cell or (giver < max_cells and others.has(giver))
+      room = if is_unasked { Room {} } else { vacancy.now }
+      tasks_on(shares, giver) <= room.cores and pages_on(shares, giver) <= room.pages
+    }
+
     room = @by_cell[cell].now
     tasks = u32(min(room.cores, missing.cores))
     pages = u32(min(room.pages, missing.pages))
@@ -117,6 +152,8 @@ fn Vacancies.divide(self, request: Request, allowed: Mask) -> List<Share> {
 
 // A tie goes to the lowest cell.
 fn Vacancies.best_of<S: Ordered + Plain>(self, cells: Mask, score: fn(Vacancy) -> S) -> Cell {
+  claim cells.has(result)
+
   cells.cells().max_by(cell => score(@by_cell[cell]))
     else panic("the cells were found to have enough between them")
 }

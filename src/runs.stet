@@ -7,6 +7,18 @@ pub type RunId = u32
 // What one cell gives to a run. Each task takes a core.
 pub data Share { cell: Cell, tasks: u32, pages: u32 }
 
+pub spec fn tasks_on(shares: [Share], cell: Int) -> Int {
+  claim result >= 0
+
+  shares.sum(share => if share.cell == cell { Int(share.tasks) } else { 0 })
+}
+
+pub spec fn pages_on(shares: [Share], cell: Int) -> Int {
+  claim result >= 0
+
+  shares.sum(share => if share.cell == cell { Int(share.pages) } else { 0 })
+}
+
 pub type State = waiting | running | finished | lost
 
 pub data Run {
@@ -22,6 +34,10 @@ pub type RunTable { pub readonly runs: List<Run>, pub readonly failed: Mask }
   claim inputs_come_first(@runs)
   claim every run in @runs {
     every cell: Cell { run.direct.has(cell) == uses_cell(run, cell) }
+  }
+
+  claim every run in @runs {
+    if run.state is :waiting { run.shares.is_empty() }
   }
 
   // No survivor uses a failed cell, or reads from a run that was lost.

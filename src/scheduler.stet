@@ -96,6 +96,8 @@ data Turn { id: RunId, shares: List<Share>? }
 // its own queue before it lends anything, or one borrower would push the lender's runs into
 // borrowing too.
 fn Scheduler.next_turn(self, workload: Workload, kernel: Kernel) -> Turn? {
+  claim if result is some(turn) and turn.shares is some(shares) { kernel.can_give(shares) }
+
   vacancies = @vacancies(kernel)
   var borrowers = List<RunId>()
   for queue in @queues {
@@ -129,6 +131,8 @@ fn Scheduler.request(self, workload: Workload, id: RunId) -> Request {
 }
 
 fn Scheduler.start(edit self, edit kernel: Kernel, id: RunId, shares: [Share]) {
+  proved require kernel.can_give(shares)
+
   kernel.start(id, shares)
   @depends_on[id] = @depends_on[id].union(kernel.table.runs[id].direct)
   @reserve_result_page(kernel, id)
@@ -139,7 +143,7 @@ fn Scheduler.reserve_result_page(edit self, kernel: Kernel, id: RunId) {
 }
 
 fn Scheduler.vacancies(self, kernel: Kernel) -> Vacancies {
-  Vacancies.new(List.filled_by(@queues.size, cell => Vacancy {
+  Vacancies.new(List.filled_by(kernel.idle_cores.size, cell => Vacancy {
     now: Room { cores: kernel.idle_cores[cell], pages: kernel.free_pages(cell) },
     when_idle: @when_idle[cell],
   }))
