@@ -41,8 +41,10 @@ fn Vacancy.plus(self, other: Vacancy) -> Vacancy {
 }
 
 pub type Vacancies { pub readonly by_cell: List<Vacancy>, all_cells: Mask, total: Vacancy }
+  claim @by_cell.size <= max_cells
 
 pub fn Vacancies.new(take by_cell: List<Vacancy>) -> Vacancies {
+  require by_cell.size <= max_cells
   claim result.by_cell == old by_cell
 
   var all_cells = Mask.empty(), total = Vacancy { now: Room {}, when_idle: Room {} }
@@ -55,7 +57,7 @@ pub fn Vacancies.new(take by_cell: List<Vacancy>) -> Vacancies {
 }
 
 // `depends_on` has the run's home, and all the cells that its inputs depend on.
-pub data Request { need: Room, home: Cell, depends_on: Mask }
+pub data Request { need: Room, home: Cell, depends_on: Mask } where depends_on.has(home)
 
 // With no_room, waiting won't help.
 pub type Decision = start(List<Share>) | wait | no_room
@@ -81,8 +83,48 @@ pub spec fn meets_need(shares: [Share], need: Room, by_cell: [Vacancy]) -> Bool 
     }
 }
 
+// Adds up one amount over some of the cells.
+spec fn total_of(by_cell: [Vacancy], cells: Mask, amount: fn(Vacancy) -> Int) -> Int {
+  range_list(0, by_cell.size).sum(cell => {
+    if cell < max_cells and cells.has(cell) { amount(by_cell[cell]) } else { 0 }
+  })
+}
+
+proof fn total_without(by_cell: [Vacancy], cells: Mask, gone: Cell, amount: fn(Vacancy) -> Int) {
+  require gone < by_cell.size, cells.has(gone)
+  claim total_of(by_cell, cells, amount)
+    == total_of(by_cell, cells.without(Mask.only(gone)), amount) + amount(by_cell[gone])
+
+  rest = cells.without(Mask.only(gone))
+  sum_differs_at(
+    range_list(0, by_cell.size),
+    gone,
+    cell => if 0 <= cell < by_cell.size and cell < max_cells and cells.has(cell) {
+      amount(by_cell[cell])
+    } else {
+      0
+    },
+    cell => if 0 <= cell < by_cell.size and cell < max_cells and rest.has(cell) {
+      amount(by_cell[cell])
+    } else {
+      0
+    },
+  )
+}
+
+// These cells could meet the need by themselves, once the runs that are under way have finished.
+pub spec fn waiting_would_do(by_cell: [Vacancy], cells: Mask, need: Room) -> Bool {
+  total_of(by_cell, cells, vacancy => vacancy.when_idle.cores) >= need.cores
+    and total_of(by_cell, cells, vacancy => vacancy.when_idle.pages) >= need.pages
+}
+
 pub fn Vacancies.place(self, policy: Policy, request: Request) -> Decision {
   claim if result is :start(shares) { meets_need(shares, request.need, @by_cell) }
+  claim if policy is :cautious and result is :start(shares) {
+    if waiting_would_do(@by_cell, request.depends_on, request.need) {
+      every share in shares { request.depends_on.has(share.cell) }
+    }
+  }
 
   if not @could_ever_hold(request) { return :no_room }
   if not @total.now.covers(request.need) { return :wait }
@@ -96,9 +138,19 @@ pub fn Vacancies.place(self, policy: Policy, request: Request) -> Decision {
 }
 
 fn Vacancies.sum(self, cells: Mask) -> Vacancy {
+  claim result.when_idle.cores == total_of(@by_cell, cells, vacancy => vacancy.when_idle.cores)
+  claim result.when_idle.pages == total_of(@by_cell, cells, vacancy => vacancy.when_idle.pages)
+
   var sum = Vacancy { now: Room {}, when_idle: Room {} }, rest = cells
   while rest.lowest() is some(cell) {
+    invariant sum.when_idle.cores + total_of(@by_cell, rest, vacancy => vacancy.when_idle.cores)
+      == total_of(@by_cell, cells, vacancy => vacancy.when_idle.cores)
+    invariant sum.when_idle.pages + total_of(@by_cell, rest, vacancy => vacancy.when_idle.pages)
+      == total_of(@by_cell, cells, vacancy => vacancy.when_idle.pages)
+
     sum = sum.plus(@by_cell[cell])
+    proof total_without(@by_cell, rest, cell, vacancy => vacancy.when_idle.cores)
+    proof total_without(@by_cell, rest, cell, vacancy => vacancy.when_idle.pages)
     rest = rest.without(Mask.only(cell))
   }
 
@@ -108,6 +160,8 @@ fn Vacancies.sum(self, cells: Mask) -> Vacancy {
 // Adds cells, the most useful first, until they could hold the run if they were idle. Between
 // equals, it takes the one that has more to spare now.
 fn Vacancies.widen(self, start: Mask, need: Room) -> Mask {
+  claim if waiting_would_do(@by_cell, start, need) { result == start }
+
   var cells = start, missing = @sum(start).when_idle.shortfall(need)
   while missing != Room {} {
     cell = @best_of(@all_cells.without(cells), vacancy => {
@@ -124,6 +178,7 @@ fn Vacancies.widen(self, start: Mask, need: Room) -> Mask {
 // Takes all that the home cell can give, and then goes to the most useful of the others.
 fn Vacancies.divide(self, request: Request, allowed: Mask) -> List<Share> {
   claim meets_need(result, request.need, @by_cell)
+  claim every share in result { share.cell == request.home or allowed.has(share.cell) }
 
   var shares = List<Share>(), missing = request.need, others = allowed, cell = request.home
   loop {
@@ -133,6 +188,12 @@ fn Vacancies.divide(self, request: Request, allowed: Mask) -> List<Share> {
       share.cell < @by_cell.size and @by_cell[share.cell].now != Room {}
     }
 
+    invariant cell == request.home or allowed.has(cell)
+    invariant every other: Cell {
+      if others.has(other) { allowed.has(other) }
+    }
+
+    invariant every share in shares { share.cell == request.home or allowed.has(share.cell) }
     invariant every giver, vacancy in @by_cell {
       is_unasked = giver == cell or (giver < max_cells and others.has(giver))
       room = if is_unasked { Room {} } else { vacancy.now }
