@@ -45,7 +45,7 @@ pub type Kernel {
 
   // A page holds what its run last wrote there, unless the run uses a cell that has written wildly.
   claim holds_what_was_written(@memory, @table.runs, @written, @rogues)
-  claim every pub method except [write] { @written == old @written }
+  claim every pub method except [write] { identical(@written, old @written) }
   claim every pub method except [wild_write] { @rogues == old @rogues }
 
 spec fn holds_what_was_written(
@@ -329,7 +329,7 @@ pub fn Kernel.write(edit self, id: RunId, host: Cell, index: Int, word: Word) {
     }
   }
 
-  claim @written == (old @written).with_entry((id, index), word)
+  claim identical(@written, (old @written).with_entry((id, index), word))
 
   @written = proof_only(@written.with_entry((id, index), word))
   if not @memory.write(host, @memory.tables[id][index], word) {

@@ -1,9 +1,9 @@
 // Decides when runs start. A run whose inputs have finished joins its home cell's queue, and each
 // queue is served in the order of the workload file.
 import ./kernel { Kernel, result_page }
-import ./masks { Mask }
+import ./masks { Cell, Mask }
 import ./placement { Policy, Request, Room, Vacancies, Vacancy }
-import ./runs { RunId, Share }
+import ./runs { Run, RunId, RunTable, Share, depends_on, inputs_come_first }
 import ./workloads { Workload }
 
 pub type Scheduler {
@@ -16,10 +16,48 @@ pub type Scheduler {
   too_large: List<RunId> = [],  // These are set aside, so as not to block a queue.
 }
 
+// What the scheduler remembers is what it would find by looking at the kernel afresh.
+pub spec fn Scheduler.agrees_with(self, kernel: Kernel) -> Bool {
+  masks_are_current(@depends_on, kernel.table.runs)
+}
+
+// A run has a mask from when it's first queued, and none of its inputs can be placed after that.
+spec fn masks_are_current(masks: [Mask], runs: [Run]) -> Bool {
+  masks.size == runs.size and inputs_come_first(runs) and every id, run in runs {
+    if masks[id].has(run.home) {
+      (every input in run.inputs {
+        masks[input].has(runs[input].home) and runs[input].state is not :waiting
+      })
+        and every cell: Cell {
+          masks[id].has(cell)
+            == (run.direct.has(cell) or any input in run.inputs { masks[input].has(cell) })
+        }
+    } else {
+      run.state is :waiting | :lost
+    }
+  }
+}
+
+pub proof fn mask_is_exact(masks: [Mask], table: RunTable, id: Int, cell: Cell) {
+  require masks_are_current(masks, table.runs)
+  require 0 <= id < masks.size, masks[id].has(table.runs[id].home)
+  claim masks[id].has(cell) == depends_on(table.runs, id, cell)
+  decreases id
+
+  prove every input in table.runs[id].inputs {
+    masks[input].has(cell) == depends_on(table.runs, input, cell)
+  } by {
+    mask_is_exact(masks, table, input, cell)
+  }
+}
+
 fn is_earlier(a: RunId, b: RunId) -> Bool { a < b }
 
 // Submits all of a workload's runs to a new kernel.
 pub fn Scheduler.new(policy: Policy, workload: Workload, edit kernel: Kernel) -> Scheduler {
+  require kernel.table.runs.is_empty()
+  claim result.agrees_with(kernel)
+
   var scheduler = Scheduler {
     policy,
     readers: List.filled(workload.jobs.size, []),
@@ -29,22 +67,38 @@ pub fn Scheduler.new(policy: Policy, workload: Workload, edit kernel: Kernel) ->
     when_idle: capacities(workload, Mask.empty()),
   }
 
-  for job in workload.jobs {
+  for at, job in workload.jobs {
+    invariant kernel.table.runs.size == at
+    invariant every run in kernel.table.runs { run.state is :waiting }
+
     id = kernel.submit(job.home, job.inputs)
     for input in job.inputs { scheduler.readers[input].push(id) }
-    if job.inputs.is_empty() { scheduler.enqueue(kernel, id) }
+  }
+
+  for id, job in workload.jobs {
+    invariant masks_are_current(scheduler.depends_on, kernel.table.runs)
+
+    if job.inputs.is_empty() { scheduler.enqueue(kernel, RunId(id)) }
   }
 
   scheduler
 }
 
 fn Scheduler.enqueue(edit self, kernel: Kernel, id: RunId) {
+  require is_waiting(kernel, id)
+  require kernel.table.runs[id].inputs.all(input => kernel.table.runs[input].state is :finished)
+  proved require masks_are_current(@depends_on, kernel.table.runs)
+  claim masks_are_current(@depends_on, kernel.table.runs)
+
   run = kernel.table.runs[id]
   @depends_on[id] = run.dependencies(@depends_on)
   @queues[run.home].push(id, is_earlier)
 }
 
 pub fn Scheduler.note_finished(edit self, kernel: Kernel, id: RunId) {
+  proved require @agrees_with(kernel)
+  claim @agrees_with(kernel)
+
   // A run finishes once, so its list isn't needed again.
   for reader in replace(edit @readers[id], []) {
     @missing_inputs[reader] -= 1
@@ -55,7 +109,13 @@ pub fn Scheduler.note_finished(edit self, kernel: Kernel, id: RunId) {
 // Forgets the runs that were lost. Their results' pages are free again, so a run that was too large
 // gets another chance.
 pub fn Scheduler.note_recovery(edit self, workload: Workload, kernel: Kernel) {
-  for id in replace(edit @too_large, []) { @enqueue(kernel, id) }
+  proved require masks_are_current(@depends_on, kernel.table.runs)
+  claim @agrees_with(kernel)
+
+  for id in replace(edit @too_large, []) {
+    if is_waiting(kernel, id) { @enqueue(kernel, id) }
+  }
+
   for edit queue in @queues { queue.retain(id => is_waiting(kernel, id), is_earlier) }
   @when_idle = capacities(workload, kernel.table.failed)
   for id, run in kernel.table.runs {
@@ -75,8 +135,13 @@ fn capacities(workload: Workload, failed: Mask) -> List<Room> {
 // Starts every run that can start now, and returns them. Each start keeps a page for good, which
 // can change what the other runs should wait for, so the queues are looked at again after it.
 pub fn Scheduler.start_runs(edit self, workload: Workload, edit kernel: Kernel) -> List<RunId> {
+  proved require @agrees_with(kernel)
+  claim @agrees_with(kernel)
+
   var started = List<RunId>()
   while @next_turn(workload, kernel) is some(turn) {
+    invariant @agrees_with(kernel)
+
     @queues[kernel.table.runs[turn.id].home].pop(is_earlier)
     if turn.shares is some(shares) {
       @start(edit kernel, turn.id, shares)
@@ -131,7 +196,9 @@ fn Scheduler.request(self, workload: Workload, id: RunId) -> Request {
 }
 
 fn Scheduler.start(edit self, edit kernel: Kernel, id: RunId, shares: [Share]) {
-  proved require kernel.can_give(shares)
+  require @depends_on[id].has(kernel.table.runs[id].home)
+  proved require @agrees_with(kernel) and kernel.can_give(shares)
+  claim @agrees_with(kernel)
 
   kernel.start(id, shares)
   @depends_on[id] = @depends_on[id].union(kernel.table.runs[id].direct)

@@ -91,6 +91,7 @@ type Simulation {
   rogues: List<Rogue> = [],
   incidents: List<Incident> = [],
 }
+  claim @scheduler.agrees_with(@kernel)
 
 pub fn play(workload: Workload, setup: Setup) -> Outcome {
   var kernel = Kernel.new(workload.cell_sizes)
