@@ -123,6 +123,20 @@ pub fn Kernel.new(sizes: [CellSize]) -> Kernel {
 
 pub fn Kernel.free_pages(self, cell: Cell) -> Size { @memory.banks[cell].free.size }
 
+// What a cell will have to give once the runs that are under way have finished.
+pub spec fn Kernel.cores_when_idle(self, cell: Cell) -> Int {
+  if @table.failed.has(cell) { 0 } else { @cores[cell] }
+}
+
+pub spec fn Kernel.pages_when_idle(self, cell: Cell) -> Int {
+  size = if @table.failed.has(cell) { 0 } else { @memory.banks[cell].frames.size }
+  size - results_in(@memory.tables, cell)
+}
+
+pub spec fn results_in(tables: [List<Address>], cell: Int) -> Int {
+  tables.count(table => table.size > result_page and table[result_page].cell == cell)
+}
+
 pub fn Kernel.submit(edit self, home: Cell, inputs: [RunId]) -> RunId {
   claim result == old @table.runs.size and @table.runs[..result] == old @table.runs
   claim @table.runs[result].home == home and @table.runs[result].inputs == inputs
@@ -161,6 +175,7 @@ pub fn Kernel.start(edit self, id: RunId, shares: [Share]) {
   })
 
   claim spares_other_runs(@memory, old @memory, id)
+  claim @memory.tables == (old @memory.tables).with_item_at(id, @memory.tables[id])
   claim @memory.tables[id].size == shares.sum(share => Int(share.pages))
 
   // allow(slow-guard): it looks at each input and each share once.
@@ -225,6 +240,7 @@ pub fn Kernel.finish(edit self, id: RunId) {
   claim @table.runs
     == (old @table.runs).with_item_at(id, Run { ..(old @table.runs)[id], state: :finished })
   claim spares_other_runs(@memory, old @memory, id)
+  claim @memory.tables == (old @memory.tables).with_item_at(id, @memory.tables[id])
   claim @memory.tables[id] == (old @memory.tables)[id].first_items(result_page + 1)
   claim every address in @memory.tables[id] {
     frame_at(@memory, address) == frame_at(old @memory, address)

@@ -1,6 +1,6 @@
 // Decides when runs start. A run whose inputs have finished joins its home cell's queue, and each
 // queue is served in the order of the workload file.
-import ./kernel { Kernel, result_page }
+import ./kernel { Kernel, result_page, results_in }
 import ./masks { Cell, Mask }
 import ./placement { Policy, Request, Room, Vacancies, Vacancy }
 import ./runs { Run, RunId, RunTable, Share, depends_on, inputs_come_first }
@@ -19,6 +19,17 @@ pub type Scheduler {
 // What the scheduler remembers is what it would find by looking at the kernel afresh.
 pub spec fn Scheduler.agrees_with(self, kernel: Kernel) -> Bool {
   masks_are_current(@depends_on, kernel.table.runs)
+    and @when_idle.size == kernel.cores.size
+    and every cell, room in @when_idle {
+      room.cores == kernel.cores_when_idle(cell) and room.pages == kernel.pages_when_idle(cell)
+    }
+}
+
+// The kernel runs on the workload's machine.
+pub spec fn is_machine_of(kernel: Kernel, workload: Workload) -> Bool {
+  kernel.cores.size == workload.cell_sizes.size and every cell, size in workload.cell_sizes {
+    kernel.cores[cell] == size.cores and kernel.memory.banks[cell].frames.size == size.pages
+  }
 }
 
 // A run has a mask from when it's first queued, and none of its inputs can be placed after that.
@@ -55,8 +66,9 @@ fn is_earlier(a: RunId, b: RunId) -> Bool { a < b }
 
 // Submits all of a workload's runs to a new kernel.
 pub fn Scheduler.new(policy: Policy, workload: Workload, edit kernel: Kernel) -> Scheduler {
-  require kernel.table.runs.is_empty()
-  claim result.agrees_with(kernel)
+  proved require kernel.table.runs.is_empty() and kernel.table.failed == Mask.empty()
+  proved require is_machine_of(kernel, workload)
+  claim result.agrees_with(kernel) and is_machine_of(kernel, workload)
 
   var scheduler = Scheduler {
     policy,
@@ -68,13 +80,14 @@ pub fn Scheduler.new(policy: Policy, workload: Workload, edit kernel: Kernel) ->
   }
 
   for at, job in workload.jobs {
-    invariant kernel.table.runs.size == at
+    invariant kernel.table.runs.size == at and is_machine_of(kernel, workload)
     invariant every run in kernel.table.runs { run.state is :waiting }
 
     id = kernel.submit(job.home, job.inputs)
     for input in job.inputs { scheduler.readers[input].push(id) }
   }
 
+  prove every table in kernel.memory.tables { table.is_empty() }
   for id, job in workload.jobs {
     invariant masks_are_current(scheduler.depends_on, kernel.table.runs)
 
@@ -110,6 +123,7 @@ pub fn Scheduler.note_finished(edit self, kernel: Kernel, id: RunId) {
 // gets another chance.
 pub fn Scheduler.note_recovery(edit self, workload: Workload, kernel: Kernel) {
   proved require masks_are_current(@depends_on, kernel.table.runs)
+  proved require is_machine_of(kernel, workload)
   claim @agrees_with(kernel)
 
   for id in replace(edit @too_large, []) {
@@ -119,6 +133,12 @@ pub fn Scheduler.note_recovery(edit self, workload: Workload, kernel: Kernel) {
   for edit queue in @queues { queue.retain(id => is_waiting(kernel, id), is_earlier) }
   @when_idle = capacities(workload, kernel.table.failed)
   for id, run in kernel.table.runs {
+    invariant @when_idle.size == kernel.cores.size and every cell, room in @when_idle {
+      room.cores == kernel.cores_when_idle(cell)
+        and room.pages
+          == kernel.pages_when_idle(cell) + results_in(kernel.memory.tables[id..], cell)
+    }
+
     if run.state is :running | :finished { @reserve_result_page(kernel, RunId(id)) }
   }
 }
@@ -135,12 +155,12 @@ fn capacities(workload: Workload, failed: Mask) -> List<Room> {
 // Starts every run that can start now, and returns them. Each start keeps a page for good, which
 // can change what the other runs should wait for, so the queues are looked at again after it.
 pub fn Scheduler.start_runs(edit self, workload: Workload, edit kernel: Kernel) -> List<RunId> {
-  proved require @agrees_with(kernel)
-  claim @agrees_with(kernel)
+  proved require @agrees_with(kernel) and is_machine_of(kernel, workload)
+  claim @agrees_with(kernel) and is_machine_of(kernel, workload)
 
   var started = List<RunId>()
   while @next_turn(workload, kernel) is some(turn) {
-    invariant @agrees_with(kernel)
+    invariant @agrees_with(kernel) and is_machine_of(kernel, workload)
 
     @queues[kernel.table.runs[turn.id].home].pop(is_earlier)
     if turn.shares is some(shares) {

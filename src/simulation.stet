@@ -6,7 +6,7 @@ import ./memory { Ledger }
 import ./models
 import ./placement { Policy }
 import ./runs { Run, RunId, Share, State }
-import ./scheduler { Scheduler }
+import ./scheduler { Scheduler, is_machine_of }
 import ./workloads { Workload }
 
 pub type Tick = Int
@@ -91,7 +91,7 @@ type Simulation {
   rogues: List<Rogue> = [],
   incidents: List<Incident> = [],
 }
-  claim @scheduler.agrees_with(@kernel)
+  claim @scheduler.agrees_with(@kernel) and is_machine_of(@kernel, @workload)
 
 pub fn play(workload: Workload, setup: Setup) -> Outcome {
   var kernel = Kernel.new(workload.cell_sizes)
