@@ -84,7 +84,7 @@ pub spec fn meets_need(shares: [Share], need: Room, by_cell: [Vacancy]) -> Bool 
 }
 
 // Adds up one amount over some of the cells.
-spec fn total_of(by_cell: [Vacancy], cells: Mask, amount: fn(Vacancy) -> Int) -> Int {
+pub spec fn total_of(by_cell: [Vacancy], cells: Mask, amount: fn(Vacancy) -> Int) -> Int {
   range_list(0, by_cell.size).sum(cell => {
     if cell < max_cells and cells.has(cell) { amount(by_cell[cell]) } else { 0 }
   })

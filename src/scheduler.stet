@@ -1,19 +1,49 @@
 // Decides when runs start. A run whose inputs have finished joins its home cell's queue, and each
 // queue is served in the order of the workload file.
 import ./kernel { Kernel, result_page, results_in }
-import ./masks { Cell, Mask }
-import ./placement { Policy, Request, Room, Vacancies, Vacancy }
+import ./masks { Cell, Mask, max_cells }
+import ./placement { Policy, Request, Room, Vacancies, Vacancy, total_of }
 import ./runs { Run, RunId, RunTable, Share, depends_on, inputs_come_first }
-import ./workloads { Workload }
+import ./workloads { Job, Workload }
 
 pub type Scheduler {
-  policy: Policy,
+  pub readonly policy: Policy,
   readers: List<List<RunId>>,   // for each run, those that read its result
   missing_inputs: List<Size>,   // for each run
   depends_on: List<Mask>,       // for each run, once its inputs have finished
   queues: List<Heap<RunId>>,    // for each cell
   when_idle: List<Room>,        // for each cell, all that it has but the pages that results keep
   too_large: List<RunId> = [],  // These are set aside, so as not to block a queue.
+}
+  claim every pub method { @policy == old @policy }
+
+// A run gets just the cores and pages that it asked for. If the policy is cautious, and the cells
+// that it depends on already could hold it once they were idle, it gets them from those alone.
+pub spec fn is_true_to(
+  policy: Policy,
+  workload: Workload,
+  kernel: Kernel,
+  id: RunId,
+  shares: [Share],
+) -> Bool {
+  id < workload.jobs.size
+    and shares.sum(share => Int(share.tasks)) == workload.jobs[id].tasks
+    and shares.sum(share => Int(share.pages)) == workload.jobs[id].pages
+    and if policy is :cautious and own_cells_would_do(kernel, id, workload.jobs[id]) {
+      every share in shares { depends_on(kernel.table.runs, id, share.cell) }
+    }
+}
+
+spec fn own_cells_would_do(kernel: Kernel, id: RunId, job: Job) -> Bool {
+  own_total(kernel, id, cell => kernel.cores_when_idle(cell)) >= job.tasks
+    and own_total(kernel, id, cell => kernel.pages_when_idle(cell)) >= job.pages
+}
+
+// Adds up one amount over the cells that a run depends on.
+spec fn own_total(kernel: Kernel, id: RunId, amount: fn(Cell) -> Int) -> Int {
+  range_list(0, kernel.cores.size).sum(cell => {
+    if 0 <= cell < max_cells and depends_on(kernel.table.runs, id, cell) { amount(cell) } else { 0 }
+  })
 }
 
 // What the scheduler remembers is what it would find by looking at the kernel afresh.
@@ -49,7 +79,7 @@ spec fn masks_are_current(masks: [Mask], runs: [Run]) -> Bool {
   }
 }
 
-pub proof fn mask_is_exact(masks: [Mask], table: RunTable, id: Int, cell: Cell) {
+proof fn mask_is_exact(masks: [Mask], table: RunTable, id: Int, cell: Cell) {
   require masks_are_current(masks, table.runs)
   require 0 <= id < masks.size, masks[id].has(table.runs[id].home)
   claim masks[id].has(cell) == depends_on(table.runs, id, cell)
@@ -68,6 +98,12 @@ fn is_earlier(a: RunId, b: RunId) -> Bool { a < b }
 pub fn Scheduler.new(policy: Policy, workload: Workload, edit kernel: Kernel) -> Scheduler {
   proved require kernel.table.runs.is_empty() and kernel.table.failed == Mask.empty()
   proved require is_machine_of(kernel, workload)
+  claim result.policy == policy
+  claim kernel.table.runs.size == workload.jobs.size
+  claim every id, job in workload.jobs {
+    kernel.table.runs[id].home == job.home and kernel.table.runs[id].inputs == job.inputs
+  }
+
   claim result.agrees_with(kernel) and is_machine_of(kernel, workload)
 
   var scheduler = Scheduler {
@@ -157,6 +193,9 @@ fn capacities(workload: Workload, failed: Mask) -> List<Room> {
 pub fn Scheduler.start_runs(edit self, workload: Workload, edit kernel: Kernel) -> List<RunId> {
   proved require @agrees_with(kernel) and is_machine_of(kernel, workload)
   claim @agrees_with(kernel) and is_machine_of(kernel, workload)
+  claim before Kernel.start(before_start, id, shares) {
+    is_true_to(old @policy, workload, before_start, id, shares)
+  }
 
   var started = List<RunId>()
   while @next_turn(workload, kernel) is some(turn) {
@@ -181,27 +220,46 @@ data Turn { id: RunId, shares: List<Share>? }
 // its own queue before it lends anything, or one borrower would push the lender's runs into
 // borrowing too.
 fn Scheduler.next_turn(self, workload: Workload, kernel: Kernel) -> Turn? {
-  claim if result is some(turn) and turn.shares is some(shares) { kernel.can_give(shares) }
+  proved require @agrees_with(kernel)
+  claim if result is some(turn) and turn.shares is some(shares) {
+    kernel.can_give(shares) and is_true_to(@policy, workload, kernel, turn.id, shares)
+  }
 
   vacancies = @vacancies(kernel)
   var borrowers = List<RunId>()
   for queue in @queues {
     id = queue.peek() else continue
-    request = @request(workload, id)
+    request = @request(workload, kernel, id)
     if not vacancies.could_ever_hold(request) { return Turn { id, shares: none } }
-    if vacancies.fits_at_home(request) { return @offer(vacancies, id, request) }
+    if vacancies.fits_at_home(request) { return @offer(workload, kernel, vacancies, id) }
     borrowers.push(id)
   }
 
   borrowers.sort()
   for id in borrowers {
-    if @offer(vacancies, id, @request(workload, id)) is some(turn) { return turn }
+    if @offer(workload, kernel, vacancies, id) is some(turn) { return turn }
   }
 
   none
 }
 
-fn Scheduler.offer(self, vacancies: Vacancies, id: RunId, request: Request) -> Turn? {
+fn Scheduler.offer(
+  self,
+  workload: Workload,
+  kernel: Kernel,
+  vacancies: Vacancies,
+  id: RunId,
+) -> Turn? {
+  proved require @agrees_with(kernel) and are_current(vacancies.by_cell, kernel)
+  claim if result is some(turn) and turn.shares is some(shares) {
+    kernel.can_give(shares) and is_true_to(@policy, workload, kernel, turn.id, shares)
+  }
+
+  request = @request(workload, kernel, id)
+  prove total_of(vacancies.by_cell, request.depends_on, vacancy => vacancy.when_idle.cores)
+    == own_total(kernel, id, cell => kernel.cores_when_idle(cell))
+  prove total_of(vacancies.by_cell, request.depends_on, vacancy => vacancy.when_idle.pages)
+    == own_total(kernel, id, cell => kernel.pages_when_idle(cell))
   match vacancies.place(@policy, request) {
     :start(shares) => Turn { id, shares }
     :no_room => Turn { id, shares: none }
@@ -209,10 +267,24 @@ fn Scheduler.offer(self, vacancies: Vacancies, id: RunId, request: Request) -> T
   }
 }
 
-fn Scheduler.request(self, workload: Workload, id: RunId) -> Request {
+fn Scheduler.request(self, workload: Workload, kernel: Kernel, id: RunId) -> Request {
+  proved require @agrees_with(kernel)
+  claim id < workload.jobs.size
+  claim result.need == Room { cores: workload.jobs[id].tasks, pages: workload.jobs[id].pages }
+  claim every cell: Cell {
+    result.depends_on.has(cell) == depends_on(kernel.table.runs, id, cell)
+  }
+
   job = workload.jobs[id]
   need = Room { cores: job.tasks, pages: job.pages }
-  Request { need, home: job.home, depends_on: @depends_on[id] }
+  request = Request { need, home: kernel.table.runs[id].home, depends_on: @depends_on[id] }
+  prove every cell: Cell {
+    request.depends_on.has(cell) == depends_on(kernel.table.runs, id, cell)
+  } by {
+    mask_is_exact(@depends_on, kernel.table, id, cell)
+  }
+
+  request
 }
 
 fn Scheduler.start(edit self, edit kernel: Kernel, id: RunId, shares: [Share]) {
@@ -229,7 +301,19 @@ fn Scheduler.reserve_result_page(edit self, kernel: Kernel, id: RunId) {
   @when_idle[kernel.memory.tables[id][result_page].cell].pages -= 1
 }
 
+spec fn are_current(by_cell: [Vacancy], kernel: Kernel) -> Bool {
+  by_cell.size == kernel.cores.size and every cell, vacancy in by_cell {
+    vacancy.now.cores == kernel.idle_cores[cell]
+      and vacancy.now.pages == kernel.memory.banks[cell].free.size
+      and vacancy.when_idle.cores == kernel.cores_when_idle(cell)
+      and vacancy.when_idle.pages == kernel.pages_when_idle(cell)
+  }
+}
+
 fn Scheduler.vacancies(self, kernel: Kernel) -> Vacancies {
+  proved require @agrees_with(kernel)
+  claim are_current(result.by_cell, kernel)
+
   Vacancies.new(List.filled_by(kernel.idle_cores.size, cell => Vacancy {
     now: Room { cores: kernel.idle_cores[cell], pages: kernel.free_pages(cell) },
     when_idle: @when_idle[cell],

@@ -6,7 +6,7 @@ import ./memory { Ledger }
 import ./models
 import ./placement { Policy }
 import ./runs { Run, RunId, Share, State }
-import ./scheduler { Scheduler, is_machine_of }
+import ./scheduler { Scheduler, is_machine_of, is_true_to }
 import ./workloads { Workload }
 
 pub type Tick = Int
@@ -92,8 +92,13 @@ type Simulation {
   incidents: List<Incident> = [],
 }
   claim @scheduler.agrees_with(@kernel) and is_machine_of(@kernel, @workload)
+  claim @scheduler.policy == @setup.policy
 
 pub fn play(workload: Workload, setup: Setup) -> Outcome {
+  claim before Kernel.start(before_start, id, shares) {
+    is_true_to(setup.policy, workload, before_start, id, shares)
+  }
+
   var kernel = Kernel.new(workload.cell_sizes)
   scheduler = Scheduler.new(setup.policy, workload, edit kernel)
   var simulation = Simulation {
