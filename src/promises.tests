@@ -6,6 +6,7 @@ import ./masks { Cell }
 import ./models { mix }
 import ./placement { Policy }
 import ./plain_cycle { play_plainly }
+import ./runs { Share }
 import ./simulation { Fate, Fault, Outcome, Setup, play }
 import ./workloads { Job, Workload }
 
@@ -166,4 +167,47 @@ test "every run starts when and where the plain cycle says, and every failure co
     workload = draw_workload(edit rng)
     check_against_plain_cycle(workload, draw_setup(edit rng, policy, workload.cell_sizes.size))
   }
+}
+
+// A center that gives each river a cell large enough for it must not lose one river to another's
+// failure, however busy the cells are.
+test "under caution, a river that fits in its own cell is lost only with that cell" (seed: u64) {
+  var rng = random.new(seed)
+  for _ in 0..10 {
+    var workload = draw_workload(edit rng)
+    homes = workload.jobs.map(job => job.home)
+    for id, home in homes {
+      edit job = workload.jobs[id]
+      job.inputs.retain(input => homes[input] == home)
+      edit size = workload.cell_sizes[home]
+      size.cores = max(size.cores, job.tasks)
+      size.pages = max(size.pages, job.pages + u32(homes.count(other => other == home) - 1))
+    }
+
+    setup = draw_setup(edit rng, :cautious, workload.cell_sizes.size)
+    for id, run in play(workload, setup).runs {
+      is_home_lost = setup.faults.any(fault => fault.cell == homes[id])
+      expect (run.fate is :finished(_, _, _)) == not is_home_lost
+    }
+  }
+}
+
+test "a run that can never fit makes no difference to the others" (seed: u64, policy: Policy) {
+  var rng = random.new(seed)
+  for _ in 0..10 {
+    var workload = draw_workload(edit rng)
+    setup = draw_setup(edit rng, policy, workload.cell_sizes.size)
+    home = rng.below(workload.cell_sizes.size)
+    without = play(workload, setup)
+    for edit job in workload.jobs { job.inputs = job.inputs.map(input => input + 1) }
+    workload.jobs.insert(0, Job { name: "huge", home, tasks: 99, pages: 1, ticks: 1, inputs: [] })
+    expect schedule(play(workload, setup))[1..] == schedule(without)
+  }
+}
+
+// When and where each run ran. A result is left out, since it depends on its run's number.
+fn schedule(outcome: Outcome) -> List<(Int?, List<Share>)> {
+  outcome.runs.map(run => {
+    (if run.fate is :finished(start, _, _) { some(start) } else { none }, copy run.shares)
+  })
 }
