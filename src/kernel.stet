@@ -31,6 +31,7 @@ pub type Kernel {
 }
   claim is_consistent(@memory, @table)
   claim every pub method { same_sizes(@memory, old @memory) and @cores == old @cores }
+  claim every pub method except [recover] { @table.failed == old @table.failed }
 
   // Each core of a working cell is idle or has one task of a running run, and a failed cell has
   // none to give.
@@ -356,6 +357,7 @@ pub fn Kernel.write(edit self, id: RunId, host: Cell, index: Int, word: Word) {
 // A faulty cell writes to any address that it likes. Returns false if the firewall stopped it.
 pub fn Kernel.wild_write(edit self, writer: Cell, address: Address, word: Word) -> Bool {
   // It can't touch a page of any run that would outlive it.
+  claim @memory.tables == old @memory.tables and @table == old @table
   claim every cell, bank in old @memory.banks {
     every number, before in bank.frames {
       if before.holder is :owned(id, _) and not depends_on(@table.runs, id, writer) {

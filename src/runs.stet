@@ -48,6 +48,13 @@ pub type RunTable { pub readonly runs: List<Run>, pub readonly failed: Mask }
     }
   }
 
+  // And nothing else loses a run.
+  claim every run in @runs {
+    if run.state is :lost {
+      run.direct.overlaps(@failed) or any input in run.inputs { @runs[input].state is :lost }
+    }
+  }
+
 // The spec's "direct dependence": the cell owns the run, hosts a task of it or lends it a page.
 pub spec fn uses_cell(run: Run, cell: Cell) -> Bool {
   run.home == cell or any share in run.shares { share.cell == cell }
@@ -160,5 +167,20 @@ pub proof fn survivor_is_independent(table: RunTable, id: Int, cell: Cell) {
 
   prove every input in table.runs[id].inputs { not depends_on(table.runs, input, cell) } by {
     survivor_is_independent(table, input, cell)
+  }
+}
+
+// The spec's first promise, for any table that could ever exist.
+pub proof fn independent_run_survives(table: RunTable, id: Int) {
+  require 0 <= id < table.runs.size
+  require every cell: Cell {
+    not (table.failed.has(cell) and depends_on(table.runs, id, cell))
+  }
+
+  claim table.runs[id].state is not :lost
+  decreases id
+
+  prove every input in table.runs[id].inputs { table.runs[input].state is not :lost } by {
+    independent_run_survives(table, input)
   }
 }
