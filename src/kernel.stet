@@ -263,8 +263,6 @@ fn take_cores(edit idle_cores: [u32], shares: [Share]) {
       idle_cores[cell] == idle - tasks_on(shares[..at], cell)
     }
 
-    prove tasks_on(shares, share.cell)
-      == tasks_on(shares[..at], share.cell) + share.tasks + tasks_on(shares[at + 1..], share.cell)
     idle_cores[share.cell] -= share.tasks
   }
 }

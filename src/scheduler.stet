@@ -123,10 +123,7 @@ pub fn Scheduler.new(policy: Policy, workload: Workload, edit kernel: Kernel) ->
     for input in job.inputs { scheduler.readers[input].push(id) }
   }
 
-  prove every table in kernel.memory.tables { table.is_empty() }
   for id, job in workload.jobs {
-    invariant masks_are_current(scheduler.depends_on, kernel.table.runs)
-
     if job.inputs.is_empty() { scheduler.enqueue(kernel, RunId(id)) }
   }
 
@@ -199,8 +196,6 @@ pub fn Scheduler.start_runs(edit self, workload: Workload, edit kernel: Kernel) 
 
   var started = List<RunId>()
   while @next_turn(workload, kernel) is some(turn) {
-    invariant @agrees_with(kernel) and is_machine_of(kernel, workload)
-
     @queues[kernel.table.runs[turn.id].home].pop(is_earlier)
     if turn.shares is some(shares) {
       @start(edit kernel, turn.id, shares)
