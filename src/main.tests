@@ -77,6 +77,28 @@ test "the report words each fate" with scenarios {
   })
 }
 
+test "each of two failures is reported, with its own pages" with scenarios {
+  input = """
+    cell a cores=1 pages=4
+    cell b cores=1 pages=3
+    cell c cores=1 pages=1
+    run borrower home=a tasks=1 pages=6 ticks=9
+    """
+  expected = """
+    b failed at tick 1. The others paused from 4 to 6.
+      Wild writes to pages in use: 2 landed, 4 stopped by the firewall
+      Pages: 3 lost with the cell, 0 discarded as suspect, 4 reclaimed from lost runs
+
+    c failed at tick 2. The others paused from 6 to 8.
+      Wild writes to pages in use: 0 landed, 6 stopped by the firewall
+      Pages: 1 lost with the cell, 0 discarded as suspect, 0 reclaimed from lost runs
+    """
+  with_tool(() => {
+    report = run_command("run - --policy cautious --fail c@2 --fail b@1", input: input).stdout
+    expect report.contains(expected)
+  })
+}
+
 test "both policies are reported unless one is chosen" with scenarios {
   with_tool(() => {
     cautious = run_command("run small --policy cautious").stdout
@@ -116,6 +138,14 @@ test "a machine with nothing that it can run can still be compared" with scenari
     input = machine + "run wide home=a tasks=2 pages=1 ticks=1"
     expect run_command("compare -", input: input).stdout
       .contains("1 of 1 survive (1 never started)")
+  })
+}
+
+test "a run that never started counts as lost only when its home fails" with scenarios {
+  input = "cell a cores=1 pages=1\ncell b cores=1 pages=1\nrun wide home=a tasks=3 pages=1 ticks=1"
+  with_tool(() => {
+    expect run_command("compare -", input: input).stdout
+      .contains("failure: 0.50 with cautious placement, 0.50 with free sharing\n")
   })
 }
 

@@ -1,13 +1,14 @@
 // Checks the spec's promises on generated cycles, against a plain model of them that has no masks,
 // page tables or free lists.
 import random
+import ./comparison { Trial, compare }
 import ./kernel { CellSize }
 import ./masks { Cell }
 import ./models { mix }
 import ./placement { Policy }
 import ./plain_cycle { play_plainly }
 import ./runs { Share }
-import ./simulation { Fate, Fault, Outcome, Setup, play }
+import ./simulation { Fate, Fault, Outcome, Setup, Tally, play }
 import ./workloads { Job, Workload }
 
 // Small enough that runs have to wait and borrow, and now and then don't fit.
@@ -209,5 +210,40 @@ test "a run that can never fit makes no difference to the others" (seed: u64, po
 fn schedule(outcome: Outcome) -> List<(Int?, List<Share>)> {
   outcome.runs.map(run => {
     (if run.fate is :finished(start, _, _) { some(start) } else { none }, copy run.shares)
+  })
+}
+
+fn plain_tally(workload: Workload, setup: Setup) -> Tally {
+  runs = play_plainly(workload, setup).runs
+  ends = runs.filter(run => run.state is :finished).map(run => run.end)
+  lost = List.filled_by(runs.size, id => id).filter(id => runs[id].state is :lost)
+  Tally {
+    finished: ends.size,
+    unstarted: runs.count(run => run.state is :waiting),
+    lost: lost.size,
+    lost_tasks: lost.sum(id => Int(workload.jobs[id].tasks)),
+    last_end: ends.max(),
+  }
+}
+
+fn plain_trial(workload: Workload, setup: Setup) -> Trial {
+  Trial {
+    cautious: plain_tally(workload, Setup { ..setup, policy: :cautious }),
+    sharing: plain_tally(workload, Setup { ..setup, policy: :sharing }),
+  }
+}
+
+test "a comparison fails each cell in turn, on the same terms for both policies" (seed: u64) {
+  var rng = random.new(seed)
+  workload = draw_workload(edit rng)
+  healthy = Setup { policy: :cautious, lag: u32(rng.below(6)), pause: u32(rng.below(3)) }
+  no_failure = plain_trial(workload, healthy)
+  halfway = min(no_failure.cautious.last_end else 0, no_failure.sharing.last_end else 0) / 2
+  at = if rng.chance(0.3) { some(rng.below(20)) } else { none }
+  tick = at else halfway
+  actual = compare(workload, at, healthy.lag, healthy.pause)
+  expect actual.tick == tick and actual.no_failure == no_failure
+  expect actual.by_failed_cell == List.filled_by(workload.cell_sizes.size, cell => {
+    plain_trial(workload, Setup { ..healthy, faults: [Fault { cell, tick }] })
   })
 }
