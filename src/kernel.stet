@@ -413,6 +413,16 @@ pub fn Kernel.recover(edit self, failed: Cell) -> Recovery {
     if had_cores[id] and run.state is :lost { return_cores(edit @idle_cores, run.shares) }
   }
 
+  // Every run that had a task on the failed cell has been lost.
+  prove every run in @table.runs {
+    if run.state is :running { tasks_on(run.shares, failed) == 0 }
+  }
+
+  // Each cell has got back just the cores that the lost runs had.
+  prove every cell, idle in old @idle_cores {
+    @idle_cores[cell] + busy_cores(@table.runs, cell) == idle + busy_cores(old @table.runs, cell)
+  }
+
   @idle_cores[failed] = 0
   recovery = free_lost_runs(edit @memory, @table.runs, failed)
   @memory.lose_bank(failed)
