@@ -60,6 +60,7 @@ pub fn Mask.cells(self) -> List<Cell> {
   claim every cell: Cell { result.has(cell) == @has(cell) }
 
   var cells = List<Cell>(), rest = self
+  cells.reserve(@count())
   while rest.lowest() is some(next) {
     invariant every cell: Cell { (cells.has(cell) or rest.has(cell)) == @has(cell) }
 

@@ -222,6 +222,7 @@ fn Scheduler.next_turn(self, workload: Workload, kernel: Kernel) -> Turn? {
 
   vacancies = @vacancies(kernel)
   var borrowers = List<RunId>()
+  borrowers.reserve(@queues.size)
   for queue in @queues {
     id = queue.peek() else continue
     request = @request(workload, kernel, id)
