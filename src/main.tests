@@ -124,6 +124,23 @@ test "a comparison fails each cell under both policies" with scenarios {
   })
 }
 
+test "the cells fail halfway through the cautious cycle when that's the shorter" with scenarios {
+  input = """
+    cell a cores=2 pages=9
+    cell b cores=2 pages=9
+    run rain home=b tasks=1 pages=1 ticks=4
+    run upper home=a tasks=2 pages=1 ticks=8 reads=rain
+    run lower home=a tasks=1 pages=1 ticks=4 reads=upper
+    run snow home=b tasks=1 pages=1 ticks=8
+    run wide home=b tasks=2 pages=1 ticks=8
+    """
+  with_tool(() => {
+    report = run_command("compare -", input: input).stdout
+    expect report.contains("5 of 5 survive, done at 16  5 of 5 survive, done at 20\n")
+    expect report.starts_with("Each cell fails in turn, at tick 8.\n")
+  })
+}
+
 test "a cell that's known to be down from the start costs sharing nothing" with scenarios {
   with_tool(() => {
     report = run_command("compare small --at 0 --lag 0 --pause 1").stdout
