@@ -60,29 +60,61 @@ all that its inputs depend on.
 
 ## What's proved
 
-These hold of the kernel, for any machine, placement and series of failures, in every call that
-returns.
+These hold of the kernel, for any machine, placement and series of failures.
 
 - A run's mask has exactly the cells that it depends on, directly or through any chain of inputs.
-- Recovery loses exactly the runs that depend on the failed cell. Every other run keeps its state
-  and its pages, with their contents.
-- A faulty cell's wild write can't change a page of a run that doesn't depend on it.
+- Recovery loses exactly the runs that depend on the failed cell, and nothing else ever loses a run.
+  Every other run keeps its state and its pages, with their contents.
+- The kernel's recovery always returns: it can't panic or loop forever. The same goes for taking
+  back a finished run's cores and pages.
+- Submitting, starting or finishing a run, or writing to its pages, changes no other run's pages. A
+  faulty cell's wild write can't change a page of a run that doesn't depend on it.
+- A survivor reads what it last wrote to a page, or 0 if it wrote nothing, and reads from an input
+  what that run last wrote as its result. The one exception is a run that depends on a faulty cell
+  that hasn't been noticed yet, and the recovery from that cell loses it.
 - Recovery wipes every page in use that the failed cell could write to. After that, no read returns
   a page that's in a failed cell, is open to one, or belongs to a run that depends on one.
 - Every page is owned, free or lost, and the three counts add up to the machine's size. An owned
   page is in one page table, once, and a free page is on its cell's free list, once. The lost pages
   are exactly those of the failed cells.
+- A working cell's idle cores and the tasks running on it always add up to its cores, counting the
+  runs that will later be lost. A cell that's known to have failed has no idle cores and no tasks.
 
-## What's only checked or tested
+These hold of every start in a cycle, for any workload and failures.
 
-The kernel checks on every call that a run starts after its inputs, on cells that haven't failed,
-and with cores and pages that are free. It panics otherwise.
+- The run gets just as many cores and pages as it asked for, out of what's free in cells that aren't
+  known to have failed. So the kernel can't panic for want of them.
+- Under cautious placement, if the cells that the run already depends on could hold it once the
+  running runs had finished, it's placed on those alone.
 
-The two policies, the queues, the clock, giving cores back, reading the file and wording the report
-are only tested, and so is that nothing panics. src/promises.tests plays generated cycles with
-overlapping failures. It compares who survives with a plain model that has no masks, and each
-survivor's result with what a perfect machine would give. test/large.sh checks the built program's
-reports on 64 cells, with 16 million pages and with 100,000 runs.
+Where the proofs stop:
+
+- Apart from the kernel's recovering, finishing and starting, nothing is proved not to panic, and a
+  claim is only about the calls that return. That leaves out reads and writes, and the updates to
+  the queues, the clock and the report that follow a recovery.
+- They say where a run may start, and not that it does. A scheduler that started nothing would pass.
+- They take the parsed workload as given, and end before the kernel's state is turned into a report.
+- They don't cover running out of real memory.
+
+## What's checked as it runs
+
+The program panics if a run is queued or started when it isn't waiting or its inputs haven't
+finished, is finished when it isn't running, or uses a page that it doesn't have or that the
+firewall keeps from it. That none of this happens is only tested.
+
+## What's only tested
+
+When each run starts, which cells lend to it, the clock, the faults, the counts in the reports,
+`compare`, reading the file and wording the report.
+
+- src/plain_cycle.tests is a slow model of a whole cycle, with no masks, queues or running totals.
+- src/promises.tests plays generated cycles of up to 6 cells and 14 runs, with overlapping failures.
+  Each run's placement and fate, each survivor's times, each failure's page counts and each
+  comparison have to match that model, and each result what a perfect machine would give. It also
+  checks that a cautious river that fits in its own cell is lost only with that cell, and that a run
+  that can never fit makes no difference to the rest.
+- test/large.sh checks the built program's reports on 64 cells, with 16 million pages and with
+  100,000 runs.
 
 ## Size and speed
 
