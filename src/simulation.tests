@@ -201,3 +201,15 @@ test "a cautious run stops waiting as soon as waiting won't do" {
     """
   expect cautious_timeline(text)[2] == "1-2 on [0, 2]"
 }
+
+// The balanced cell is the most useful on its own, but the run needs both of the others anyway.
+test "a cautious run isn't lost to a lender that it could do without" {
+  text = """
+    cell home cores=1 pages=1
+    cell balanced cores=6 pages=6
+    cell fast cores=10 pages=1
+    cell roomy cores=1 pages=10
+    run surge home=home tasks=11 pages=11 ticks=10
+    """
+  expect timeline(play(workloads.parse(text), failing(:cautious, 1, 3))) == ["0-12 on [0, 2, 3]"]
+}
