@@ -1,7 +1,7 @@
 // Chooses which cells give a run its cores and pages. The kernel checks what's chosen here, so a
 // poor choice can cost time or risk, but can't break isolation.
 import ./masks { Cell, Mask, max_cells }
-import ./runs { Share, pages_on, tasks_on }
+import ./runs { Share, gives, pages_on, tasks_on }
 
 pub table Policy | title: Str {
   // A run waits for the cells that it depends on anyway, and only takes in others if those could
@@ -118,11 +118,48 @@ pub spec fn waiting_would_do(by_cell: [Vacancy], cells: Mask, need: Room) -> Boo
     and total_of(by_cell, cells, vacancy => vacancy.when_idle.pages) >= need.pages
 }
 
+// The run's own cells and its other lenders could meet the need without this one, once idle.
+pub spec fn could_spare(
+  by_cell: [Vacancy],
+  request: Request,
+  shares: [Share],
+  lender: Cell,
+) -> Bool {
+  total_besides(by_cell, request.depends_on, shares, lender, vacancy => vacancy.when_idle.cores)
+      >= request.need.cores
+    and total_besides(
+      by_cell,
+      request.depends_on,
+      shares,
+      lender,
+      vacancy => vacancy.when_idle.pages,
+    ) >= request.need.pages
+}
+
+pub spec fn total_besides(
+  by_cell: [Vacancy],
+  own: Mask,
+  shares: [Share],
+  lender: Cell,
+  amount: fn(Vacancy) -> Int,
+) -> Int {
+  range_list(0, by_cell.size).sum(cell => {
+    is_kept = cell < max_cells and cell != lender and (own.has(cell) or gives(shares, cell))
+    if is_kept { amount(by_cell[cell]) } else { 0 }
+  })
+}
+
 pub fn Vacancies.place(self, policy: Policy, request: Request) -> Decision {
   claim if result is :start(shares) { meets_need(shares, request.need, @by_cell) }
   claim if policy is :cautious and result is :start(shares) {
     if waiting_would_do(@by_cell, request.depends_on, request.need) {
       every share in shares { request.depends_on.has(share.cell) }
+    }
+  }
+
+  claim if policy is :cautious and result is :start(shares) {
+    every share in shares {
+      request.depends_on.has(share.cell) or not could_spare(@by_cell, request, shares, share.cell)
     }
   }
 

@@ -7,6 +7,10 @@ pub type RunId = u32
 // What one cell gives to a run. Each task takes a core.
 pub data Share { cell: Cell, tasks: u32, pages: u32 }
 
+pub spec fn gives(shares: [Share], cell: Int) -> Bool {
+  any share in shares { share.cell == cell }
+}
+
 pub spec fn tasks_on(shares: [Share], cell: Int) -> Int {
   claim result >= 0
 

@@ -3,7 +3,7 @@
 import ./kernel { Kernel, result_page, results_in }
 import ./masks { Cell, Mask, max_cells }
 import ./placement { Policy, Request, Room, Vacancies, Vacancy, total_of }
-import ./runs { Run, RunId, RunTable, Share, depends_on, inputs_come_first }
+import ./runs { Run, RunId, RunTable, Share, depends_on, gives, inputs_come_first }
 import ./workloads { Job, Workload }
 
 pub type Scheduler {
@@ -19,6 +19,7 @@ pub type Scheduler {
 
 // A run gets just the cores and pages that it asked for. If the policy is cautious, and the cells
 // that it depends on already could hold it once they were idle, it gets them from those alone.
+// If they couldn't, it adds no cell that the rest could do without.
 pub spec fn is_true_to(
   policy: Policy,
   workload: Workload,
@@ -29,8 +30,14 @@ pub spec fn is_true_to(
   id < workload.jobs.size
     and shares.sum(share => Int(share.tasks)) == workload.jobs[id].tasks
     and shares.sum(share => Int(share.pages)) == workload.jobs[id].pages
-    and if policy is :cautious and own_cells_would_do(kernel, id, workload.jobs[id]) {
+    and (if policy is :cautious and own_cells_would_do(kernel, id, workload.jobs[id]) {
       every share in shares { depends_on(kernel.table.runs, id, share.cell) }
+    })
+    and if policy is :cautious {
+      every share in shares {
+        depends_on(kernel.table.runs, id, share.cell)
+          or not others_would_do(kernel, id, workload.jobs[id], shares, share.cell)
+      }
     }
 }
 
@@ -43,6 +50,33 @@ spec fn own_cells_would_do(kernel: Kernel, id: RunId, job: Job) -> Bool {
 spec fn own_total(kernel: Kernel, id: RunId, amount: fn(Cell) -> Int) -> Int {
   range_list(0, kernel.cores.size).sum(cell => {
     if 0 <= cell < max_cells and depends_on(kernel.table.runs, id, cell) { amount(cell) } else { 0 }
+  })
+}
+
+spec fn others_would_do(
+  kernel: Kernel,
+  id: RunId,
+  job: Job,
+  shares: [Share],
+  lender: Cell,
+) -> Bool {
+  others_total(kernel, id, shares, lender, cell => kernel.cores_when_idle(cell)) >= job.tasks
+    and others_total(kernel, id, shares, lender, cell => kernel.pages_when_idle(cell)) >= job.pages
+}
+
+// Adds up one amount over the cells that a run would depend on with these shares, but for one.
+spec fn others_total(
+  kernel: Kernel,
+  id: RunId,
+  shares: [Share],
+  lender: Cell,
+  amount: fn(Cell) -> Int,
+) -> Int {
+  range_list(0, kernel.cores.size).sum(cell => {
+    is_kept = 0 <= cell < max_cells
+      and cell != lender
+      and (depends_on(kernel.table.runs, id, cell) or gives(shares, cell))
+    if is_kept { amount(cell) } else { 0 }
   })
 }
 
