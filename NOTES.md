@@ -9,11 +9,9 @@
 - **What is a task?** One part of a run, on one core. A run's tasks share its memory, so each
   depends on the others, and they survive or are lost together.
 - **Are lost runs started again?** No. The report says what the failure cost.
-- **Must caution use the fewest cells for a run that has to borrow?** No. Rule 5 is taken to mean
-  that it adds no cell if those that the run depends on could hold it when idle. Otherwise it picks
-  greedily, and can keep a cell that its later picks made unnecessary. A run of 11 tasks and 11
-  pages, whose home has 1/1, uses all three lenders with 6/6, 10/1 and 1/10, though the last two
-  would do.
+- **Must caution use the fewest cells for a run that has to borrow?** No. It takes no lender that
+  the rest could do without, but it picks greedily, so a different and smaller set may exist. Finding
+  the smallest is a knapsack problem.
 
 ## Rules that always hold
 1. A run that didn't depend on the failed cell, directly or through its inputs, survives, and keeps

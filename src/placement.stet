@@ -149,6 +149,39 @@ pub spec fn total_besides(
   })
 }
 
+proof fn fewer_have_less(
+  by_cell: [Vacancy],
+  request: Request,
+  shares: [Share],
+  allowed: Mask,
+  lender: Cell,
+) {
+  require every cell: Cell {
+    if request.depends_on.has(cell) { allowed.has(cell) }
+  }
+
+  require every share in shares { allowed.has(share.cell) }
+  claim if could_spare(by_cell, request, shares, lender) {
+    waiting_would_do(by_cell, allowed.without(Mask.only(lender)), request.need)
+  }
+
+  rest = allowed.without(Mask.only(lender))
+  prove total_besides(
+    by_cell,
+    request.depends_on,
+    shares,
+    lender,
+    vacancy => vacancy.when_idle.cores,
+  ) <= total_of(by_cell, rest, vacancy => vacancy.when_idle.cores)
+  prove total_besides(
+    by_cell,
+    request.depends_on,
+    shares,
+    lender,
+    vacancy => vacancy.when_idle.pages,
+  ) <= total_of(by_cell, rest, vacancy => vacancy.when_idle.pages)
+}
+
 pub fn Vacancies.place(self, policy: Policy, request: Request) -> Decision {
   claim if result is :start(shares) { meets_need(shares, request.need, @by_cell) }
   claim if policy is :cautious and result is :start(shares) {
@@ -171,10 +204,23 @@ pub fn Vacancies.place(self, policy: Policy, request: Request) -> Decision {
   }
 
   if not @sum(allowed).now.covers(request.need) { return :wait }
-  :start(@divide(request, allowed))
+  shares = @divide(request, allowed)
+  prove every share in shares {
+    if policy is :cautious and not request.depends_on.has(share.cell) {
+      not could_spare(@by_cell, request, shares, share.cell)
+    }
+  } by {
+    fewer_have_less(@by_cell, request, shares, allowed, share.cell)
+  }
+
+  :start(shares)
 }
 
 fn Vacancies.sum(self, cells: Mask) -> Vacancy {
+  claim every cell: Cell {
+    if cells.has(cell) { cell < @by_cell.size }
+  }
+
   claim result.when_idle.cores == total_of(@by_cell, cells, vacancy => vacancy.when_idle.cores)
   claim result.when_idle.pages == total_of(@by_cell, cells, vacancy => vacancy.when_idle.pages)
 
@@ -198,6 +244,10 @@ fn Vacancies.sum(self, cells: Mask) -> Vacancy {
 // equals, it takes the one that has more to spare now.
 fn Vacancies.widen(self, start: Mask, need: Room) -> Mask {
   claim if waiting_would_do(@by_cell, start, need) { result == start }
+  claim needs_each(@by_cell, result, start, need)
+  claim every cell: Cell {
+    if start.has(cell) { result.has(cell) }
+  }
 
   var cells = start, missing = @sum(start).when_idle.shortfall(need)
   while missing != Room {} {
@@ -209,7 +259,60 @@ fn Vacancies.widen(self, start: Mask, need: Room) -> Mask {
     missing = @by_cell[cell].when_idle.shortfall(missing)
   }
 
-  cells
+  @trim(cells, start, need)
+}
+
+// Waiting wouldn't do without any one of these cells, apart from the run's own.
+spec fn needs_each(by_cell: [Vacancy], cells: Mask, own: Mask, need: Room) -> Bool {
+  every cell: Cell {
+    if cells.has(cell) and not own.has(cell) {
+      not waiting_would_do(by_cell, cells.without(Mask.only(cell)), need)
+    }
+  }
+}
+
+// Drops each lender that the rest could do without, beginning with the last in the file.
+fn Vacancies.trim(self, cells: Mask, own: Mask, need: Room) -> Mask {
+  claim needs_each(@by_cell, result, own, need)
+  claim every cell: Cell {
+    if own.has(cell) { result.has(cell) == cells.has(cell) }
+  }
+
+  claim if cells == own { result == own }
+
+  var kept = cells, surplus = need.shortfall(@sum(cells).when_idle)
+  for lender in reverse 0..@by_cell.size {
+    invariant total_of(@by_cell, kept, vacancy => vacancy.when_idle.cores)
+      <= need.cores + surplus.cores
+    invariant total_of(@by_cell, kept, vacancy => vacancy.when_idle.pages)
+      <= need.pages + surplus.pages
+    invariant every cell: Cell {
+      if kept.has(cell) { cells.has(cell) }
+    }
+
+    invariant every done in lender..@by_cell.size {
+      if kept.has(done) and not own.has(done) { not surplus.covers(@by_cell[done].when_idle) }
+    }
+
+    room = @by_cell[lender].when_idle
+    if kept.has(lender) and not own.has(lender) and surplus.covers(room) {
+      proof total_without(@by_cell, kept, lender, vacancy => vacancy.when_idle.cores)
+      proof total_without(@by_cell, kept, lender, vacancy => vacancy.when_idle.pages)
+      kept = kept.without(Mask.only(lender))
+      surplus = room.shortfall(surplus)
+    }
+  }
+
+  prove every cell: Cell {
+    if kept.has(cell) and not own.has(cell) {
+      not waiting_would_do(@by_cell, kept.without(Mask.only(cell)), need)
+    }
+  } by {
+    total_without(@by_cell, kept, cell, vacancy => vacancy.when_idle.cores)
+    total_without(@by_cell, kept, cell, vacancy => vacancy.when_idle.pages)
+  }
+
+  kept
 }
 
 // Takes all that the home cell can give, and then goes to the most useful of the others.

@@ -125,6 +125,11 @@ fn PlainCycle.allowed_cells(self, id: Int) -> List<Int> {
     cells.push(others[0])
   }
 
+  for lender in reverse cells.filter(cell => not @depends_on(id, cell)).sorted() {
+    rest = cells.filter(cell => cell != lender)
+    if @fits(id, rest, when_idle: true) { cells = rest }
+  }
+
   cells
 }
 
