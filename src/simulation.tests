@@ -213,3 +213,28 @@ test "a cautious run isn't lost to a lender that it could do without" {
     """
   expect timeline(play(workloads.parse(text), failing(:cautious, 1, 3))) == ["0-12 on [0, 2, 3]"]
 }
+
+// The busy cell has the most to spare, but none of what the wide run is short of.
+test "a cautious run borrows a free core, and doesn't wait for a busy one" {
+  text = """
+    cell home cores=8 pages=80
+    cell busy cores=8 pages=80
+    cell calm cores=8 pages=80
+    run long home=busy tasks=8 pages=1 ticks=1000
+    run light home=calm tasks=4 pages=70 ticks=1000
+    run wide home=home tasks=10 pages=80 ticks=10
+    """
+  expect cautious_timeline(text)[2] == "0-10 on [0, 2]"
+}
+
+test "a cautious run doesn't wait for a larger lender if it would need as many anyway" {
+  text = """
+    cell home cores=8 pages=100
+    cell busy cores=8 pages=100
+    cell east cores=8 pages=98
+    cell west cores=8 pages=98
+    run long home=busy tasks=1 pages=90 ticks=1000
+    run deep home=home tasks=1 pages=250 ticks=10
+    """
+  expect cautious_timeline(text)[1] == "0-10 on [0, 2, 3]"
+}
