@@ -56,6 +56,12 @@ type Few = u8 where it <= 4
 type Need = u8 where 1 <= it <= 9
 data Load { cores: Few, pages: Few, busy_cores: Few, busy_pages: Few, is_depended_on: Bool }
 
+fn vacancies_of(loads: [Load]) -> Vacancies {
+  Vacancies.new(loads.map(load => {
+    vacancy(load.cores, load.pages, load.cores + load.busy_cores, load.pages + load.busy_pages)
+  }))
+}
+
 fn fits_now(loads: [Load], need: Room) -> Bool {
   loads.sum(load => Int(load.cores)) >= need.cores
     and loads.sum(load => Int(load.pages)) >= need.pages
@@ -79,11 +85,7 @@ test "any decision is exact, affordable and true to its policy" (
 
   own = depends_on.cells().map(cell => loads[cell])
   need = Room { cores, pages }
-  by_cell = loads.map(load => {
-    vacancy(load.cores, load.pages, load.cores + load.busy_cores, load.pages + load.busy_pages)
-  })
-
-  match Vacancies.new(by_cell).place(policy, Request { need, home: 1, depends_on }) {
+  match vacancies_of(loads).place(policy, Request { need, home: 1, depends_on }) {
     :no_room => expect not fits_when_idle(loads, need)
     :wait => {
       expect fits_when_idle(loads, need)
@@ -100,5 +102,32 @@ test "any decision is exact, affordable and true to its policy" (
         if policy is :cautious and fits_when_idle(own, need) { expect depends_on.has(share.cell) }
       }
     }
+  }
+}
+
+// Tries every set of lenders.
+fn fewest_lenders(own: Load, others: [Load], fits: fn([Load]) -> Bool) -> Int? {
+  var sets: List<List<Load>> = [[own]]
+  for load in others { sets += sets.map(set => set + [load]) }
+  sets.filter(set => fits(set)).map(set => set.size - 1).min()
+}
+
+test "caution takes the fewest lenders, and waits only if that spares it one" (
+  own: Load,
+  others: [Load; 5],
+  cores: Need,
+  pages: Need,
+) {
+  need = Room { cores, pages }
+  when_idle = fewest_lenders(own, others, loads => fits_when_idle(loads, need))
+  now = fewest_lenders(own, others, loads => fits_now(loads, need))
+
+  // To make up both cores and pages from several cells is a knapsack problem, where greed can miss.
+  lacks_both = own.cores < cores and own.pages < pages
+  is_hard = lacks_both and when_idle is some(lenders) and lenders > 1
+  match vacancies_of([own] + others).place(:cautious, request(cores, pages)) {
+    :no_room => expect when_idle is none
+    :wait => expect when_idle != now or is_hard
+    :start(shares) => expect shares.count(share => share.cell != 0) == when_idle or is_hard
   }
 }
