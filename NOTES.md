@@ -30,6 +30,8 @@
 - A cell starts what it can of its own queue before it lends. A run takes all that its home can
   give, and then goes to the cells that can give the most, with a tie going to the first in the file.
   That's greedy, so it may not be the fewest cells.
+- A cautious run that has to borrow picks its lenders by what they'd have when idle. If they're
+  busy, it picks again by what's free now, and waits only if that would take more lenders.
 - A run's result stays in the first page that it took.
 - A run that the surviving cells can't hold is set aside at once, so it holds up nothing, and is
   tried again after each recovery. If it never starts, it and its readers count as survivors, and

@@ -240,26 +240,35 @@ fn Vacancies.sum(self, cells: Mask) -> Vacancy {
   sum
 }
 
-// Adds cells, the most useful first, until they could hold the run if they were idle. Between
-// equals, it takes the one that has more to spare now.
-fn Vacancies.widen(self, start: Mask, need: Room) -> Mask {
-  claim if waiting_would_do(@by_cell, start, need) { result == start }
-  claim needs_each(@by_cell, result, start, need)
+// The cells that a cautious run may use. Its lenders are chosen by what they'll have when idle, but
+// if it would have to wait for them, and as few others have room now, it takes those.
+fn Vacancies.widen(self, own: Mask, need: Room) -> Mask {
+  claim if waiting_would_do(@by_cell, own, need) { result == own }
+  claim needs_each(@by_cell, result, own, need)
   claim every cell: Cell {
-    if start.has(cell) { result.has(cell) }
+    if own.has(cell) { result.has(cell) }
   }
 
-  var cells = start, missing = @sum(start).when_idle.shortfall(need)
+  patient = @gather(own, need, vacancy => vacancy.when_idle)
+  if patient == own or @sum(patient).now.covers(need) { return patient }
+  prompt = @gather(own, need, vacancy => vacancy.now)
+  if prompt.count() <= patient.count() { prompt } else { patient }
+}
+
+// Adds cells, the most useful first, until their room could hold the run. Between equals, it takes
+// the one that has more to spare now.
+fn Vacancies.gather(self, own: Mask, need: Room, room_of: fn(Vacancy) -> Room) -> Mask {
+  var cells = own, missing = room_of(@sum(own)).shortfall(need)
   while missing != Room {} {
     cell = @best_of(@all_cells.without(cells), vacancy => {
-      (vacancy.when_idle.help_toward(missing), vacancy.now.help_toward(need))
+      (room_of(vacancy).help_toward(missing), vacancy.now.help_toward(need))
     })
 
     cells = cells.plus(cell)
-    missing = @by_cell[cell].when_idle.shortfall(missing)
+    missing = room_of(@by_cell[cell]).shortfall(missing)
   }
 
-  @trim(cells, start, need)
+  @trim(cells, own, need)
 }
 
 // Waiting wouldn't do without any one of these cells, apart from the run's own.

@@ -115,11 +115,21 @@ fn PlainCycle.help(self, cell: Int, wanted: Amount, when_idle: Bool) -> Int {
 
 fn PlainCycle.allowed_cells(self, id: Int) -> List<Int> {
   if @setup.policy is :sharing { return @live_cells() }
+  patient = @gather(id, when_idle: true)
+  if @fits(id, patient, when_idle: false) or not @fits(id, @live_cells(), when_idle: false) {
+    return patient
+  }
+
+  prompt = @gather(id, when_idle: false)
+  if prompt.size <= patient.size { prompt } else { patient }
+}
+
+fn PlainCycle.gather(self, id: Int, when_idle: Bool) -> List<Int> {
   var cells = @live_cells().filter(cell => @depends_on(id, cell))
-  while not @fits(id, cells, when_idle: true) {
-    missing = @missing(id, cells, when_idle: true)
+  while not @fits(id, cells, when_idle) {
+    missing = @missing(id, cells, when_idle)
     others = @live_cells().filter(cell => not cells.has(cell)).sorted_by(cell => {
-      (-@help(cell, missing, when_idle: true), -@help(cell, @need(id), when_idle: false), cell)
+      (-@help(cell, missing, when_idle), -@help(cell, @need(id), when_idle: false), cell)
     })
 
     cells.push(others[0])
