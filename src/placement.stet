@@ -360,10 +360,21 @@ fn Vacancies.divide(self, request: Request, allowed: Mask) -> List<Share> {
   }
 }
 
-// A tie goes to the lowest cell.
+// A tie goes to the lowest cell. This is the hottest loop while runs wait, so it makes no list.
 fn Vacancies.best_of<S: Ordered + Plain>(self, cells: Mask, score: fn(Vacancy) -> S) -> Cell {
   claim cells.has(result)
 
-  cells.cells().max_by(cell => score(@by_cell[cell]))
-    else panic("the cells were found to have enough between them")
+  var best = cells.lowest() else panic("the cells were found to have enough between them")
+  var best_score = score(@by_cell[best]), rest = cells.without(Mask.only(best))
+  while rest.lowest() is some(cell) {
+    invariant cells.has(best) and every other: Cell {
+      if rest.has(other) { cells.has(other) }
+    }
+
+    cell_score = score(@by_cell[cell])
+    if cell_score > best_score { (best, best_score) = (cell, cell_score) }
+    rest = rest.without(Mask.only(cell))
+  }
+
+  best
 }
