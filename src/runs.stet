@@ -4,8 +4,9 @@ import ./masks { Cell, Mask }
 // Runs are numbered in the order they were submitted.
 pub type RunId = u32
 
-// What one cell gives to a run. Each task takes a core.
-pub data Share { cell: Cell, tasks: u32, pages: u32 }
+// What one cell gives to a run. Each task takes a core. An empty share would make the run depend on
+// a cell that gave it nothing.
+pub data Share { cell: Cell, tasks: u32, pages: u32 } where tasks > 0 or pages > 0
 
 pub spec fn gives(shares: [Share], cell: Int) -> Bool {
   any share in shares { share.cell == cell }
