@@ -93,6 +93,16 @@ type Simulation {
 }
   claim @scheduler.agrees_with(@kernel) and is_machine_of(@kernel, @workload)
   claim @scheduler.policy == @setup.policy
+  claim are_accounted_for(@kernel, @rogues)
+
+// Each cell that has written wildly has been recovered from, or has its alarm still to come.
+spec fn are_accounted_for(kernel: Kernel, rogues: [Rogue]) -> Bool {
+  every cell: Cell {
+    if kernel.rogues.has(cell) {
+      kernel.table.failed.has(cell) or any rogue in rogues { rogue.fault.cell == cell }
+    }
+  }
+}
 
 pub fn play(workload: Workload, setup: Setup) -> Outcome {
   claim before Kernel.start(before_start, id, shares) {
@@ -152,15 +162,24 @@ fn Simulation.finish_runs(edit self) {
 fn Simulation.handle_faults(edit self) {
   loop {
     if @next_fault() is some(tick) and tick <= @now {
-      var rogue = Rogue { fault: @coming_faults.remove(0), damage: Damage {} }
-      for id in 0..@workload.jobs.size { rogue.scribble(edit @kernel, RunId(id)) }
-      @rogues.push(rogue)
+      @go_bad(@coming_faults.remove(0))
     } else if @next_alarm() is some(tick) and tick <= @now {
-      @recover(@rogues.remove(0))
+      @recover()
     } else {
       return
     }
   }
+}
+
+fn Simulation.go_bad(edit self, fault: Fault) {
+  var rogue = Rogue { fault, damage: Damage {} }
+  for id in 0..@workload.jobs.size {
+    invariant rogue.fault == fault and are_accounted_for(@kernel, @rogues + [rogue])
+
+    rogue.scribble(edit @kernel, RunId(id))
+  }
+
+  @rogues.push(rogue)
 }
 
 // The worst that a faulty cell can do: it tries to overwrite every page of a run, wherever it is.
@@ -172,7 +191,9 @@ fn Rogue.scribble(edit self, edit kernel: Kernel, id: RunId) {
   }
 }
 
-fn Simulation.recover(edit self, rogue: Rogue) {
+// Recovers from the cell that went bad first.
+fn Simulation.recover(edit self) {
+  rogue = @rogues.remove(0)
   cell = rogue.fault.cell
   states_before = @kernel.table.runs.map(run => run.state)
   recovery = @kernel.recover(cell)
@@ -206,6 +227,9 @@ fn cause_of_loss(runs: [Run], id: Int, cell: Cell) -> Cause {
 }
 
 fn Simulation.outcome(self) -> Outcome {
+  // Nothing is reported until every cell that wrote wildly has been recovered from.
+  proved require are_accounted_for(@kernel, [])
+
   masks = @kernel.table.trace()
   runs = List.filled_by(masks.size, id => RunReport {
     fate: @fate(RunId(id)),
