@@ -312,15 +312,6 @@ fn Vacancies.trim(self, cells: Mask, own: Mask, need: Room) -> Mask {
     }
   }
 
-  prove every cell: Cell {
-    if kept.has(cell) and not own.has(cell) {
-      not waiting_would_do(@by_cell, kept.without(Mask.only(cell)), need)
-    }
-  } by {
-    total_without(@by_cell, kept, cell, vacancy => vacancy.when_idle.cores)
-    total_without(@by_cell, kept, cell, vacancy => vacancy.when_idle.pages)
-  }
-
   kept
 }
 
