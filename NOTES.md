@@ -1,6 +1,16 @@
 # Notes
 
 ## Open questions about the spec
+- **Does a run survive if a failure leaves it no room to start?** Yes, since it didn't depend on the
+  cell. The report says that it never started, but `compare` leaves it out of the runs lost to the
+  average failure. That can flatter caution, whose runs wait longer. The alternative is to count
+  every run that has no result.
+- **When does a cycle end?** After its last run and its last failure. So a cell that fails long
+  after every run has finished still loses results: in examples/rivers.txt, `compare --at 100`
+  charges sharing 6.17 runs, though it was done at 90. The alternative is to ignore such a failure.
+- **Should room be kept for a large run?** No. Each result keeps a page, so a run that needs nearly
+  all of the machine's memory never starts if a small one gets in ahead of it, even from later in
+  the file.
 - **How many cells?** The spec asks for compact masks and gives no size. A mask is one 64-bit word,
   so a machine has at most 64 cells.
 - **Can a run be lost after it has finished?** Yes. The survivors can't tell how long a cell has
@@ -10,8 +20,9 @@
   depends on the others, and they survive or are lost together.
 - **Are lost runs started again?** No. The report says what the failure cost.
 - **Must caution use the fewest cells for a run that has to borrow?** No. It takes no lender that
-  the rest could do without, but it picks greedily, so a different and smaller set may exist. Finding
-  the smallest is a knapsack problem.
+  the rest could do without, but it picks greedily. So a run that lacks both cores and pages, and
+  needs several lenders, may miss a smaller set, or wait though as small a set is free. Finding the
+  best is a knapsack problem.
 
 ## Rules that always hold
 1. A run that didn't depend on the failed cell, directly or through its inputs, survives, and keeps
@@ -28,10 +39,11 @@
 - Each cell serves its ready runs in the file's order. One that has to wait holds up the rest of
   that cell's queue, and no other's.
 - A cell starts what it can of its own queue before it lends. A run takes all that its home can
-  give, and then goes to the cells that can give the most, with a tie going to the first in the file.
-  That's greedy, so it may not be the fewest cells.
+  give, and then goes to the cells that can give the most, with a tie going to the first in the
+  file. That's greedy, so it may not be the fewest cells.
 - A cautious run that has to borrow picks its lenders by what they'd have when idle. If they're
-  busy, it picks again by what's free now, and waits only if that would take more lenders.
+  busy, it picks again by what's free now, and waits unless that takes no more lenders and it would
+  need each of them even when idle.
 - A run's result stays in the first page that it took.
 - A run that the surviving cells can't hold is set aside at once, so it holds up nothing, and is
   tried again after each recovery. If it never starts, it and its readers count as survivors, and

@@ -36,7 +36,8 @@ A faulty cell overwrites every page in use that the firewall lets it, until it's
 ticks later (3 by default). The survivors then stand still for `--pause` ticks (2 by default).
 
 The exit code is 0 even if runs were lost, 2 for a mistake in the options or the file, 3 if the
-report couldn't be written, and 102 if the simulated machine doesn't fit in the real one's memory.
+report couldn't be written, and 102 if the system refuses it memory. Nothing checks the simulated
+machine's size beforehand, so a system that promises more memory than it has may kill it instead.
 
 ## The workload file
 
@@ -55,7 +56,7 @@ A run **depends on** its home, on each cell that hosts one of its tasks or lends
 all that its inputs depend on.
 
 - **Cautious placement** waits for the cells that a run depends on anyway. It adds others only if
-  those couldn't hold the run even when idle.
+  those couldn't hold the run even when idle, and then none that it could do without.
 - **Free sharing** starts a run as soon as the machine as a whole has room for it.
 
 ## What's proved
@@ -80,12 +81,14 @@ These hold of the kernel, for any machine, placement and series of failures.
 - A working cell's idle cores and the tasks running on it always add up to its cores, counting the
   runs that will later be lost. A cell that's known to have failed has no idle cores and no tasks.
 
-These hold of every start in a cycle, for any workload and failures.
+These hold of a whole cycle, for any workload and failures.
 
-- The run gets just as many cores and pages as it asked for, out of what's free in cells that aren't
-  known to have failed. So the kernel can't panic for want of them.
-- Under cautious placement, if the cells that the run already depends on could hold it once the
-  running runs had finished, it's placed on those alone.
+- Each run that starts gets just as many cores and pages as it asked for, out of what's free in
+  cells that aren't known to have failed. So the kernel can't panic for want of them.
+- Under cautious placement, if the cells that a run already depends on could hold it once the
+  running runs had finished, it's placed on those alone. If they couldn't, it needs each cell that's
+  added: without that one, the rest couldn't hold it either.
+- Nothing is reported until every cell that wrote wildly has been recovered from.
 
 Where the proofs stop:
 
@@ -93,6 +96,7 @@ Where the proofs stop:
   claim is only about the calls that return. That leaves out reads and writes, and the updates to
   the queues, the clock and the report that follow a recovery.
 - They say where a run may start, and not that it does. A scheduler that started nothing would pass.
+- A cautious run needs each of its lenders, but a different and smaller set may exist.
 - They take the parsed workload as given, and end before the kernel's state is turned into a report.
 - They don't cover running out of real memory.
 
@@ -113,6 +117,9 @@ When each run starts, which cells lend to it, the clock, the faults, the counts 
   comparison have to match that model, and each result what a perfect machine would give. It also
   checks that a cautious river that fits in its own cell is lost only with that cell, and that a run
   that can never fit makes no difference to the rest.
+- src/placement.tests tries every set of lenders on a small machine. A cautious run has to take the
+  fewest, and may wait for them only if that spares it one. This leaves out a run that lacks both
+  cores and pages and needs several lenders.
 - test/large.sh checks the built program's reports on 64 cells, with 16 million pages and with
   100,000 runs.
 
@@ -121,6 +128,10 @@ When each run starts, which cells lend to it, the clock, the faults, the counts 
 A simulated page takes about 32 bytes. With 64 cells of 262,144 pages and 2,000 runs, `run` took 2
 seconds and 520 MB. `compare` plays 130 such cycles, one on each real core at a time, and took 35
 seconds and 2 GB on four.
+
+Caution is slow when many wide runs are waiting, since each one's lenders are chosen again at every
+event. With 63 runs that each wait for half of the machine while 100,000 small ones go by, `run`
+took 20 seconds and `compare` 5 minutes.
 
 ## The code
 
