@@ -8,21 +8,6 @@
 - **When does a cycle end?** After its last run and its last failure. So a cell that fails long
   after every run has finished still loses results: in examples/rivers.txt, `compare --at 100`
   charges sharing 6.17 runs, though it was done at 90. The alternative is to ignore such a failure.
-- **Should room be kept for a large run?** No. Each result keeps a page, so a run that needs nearly
-  all of the machine's memory never starts if a small one gets in ahead of it, even from later in
-  the file.
-- **How many cells?** The spec asks for compact masks and gives no size. A mask is one 64-bit word,
-  so a machine has at most 64 cells.
-- **Can a run be lost after it has finished?** Yes. The survivors can't tell how long a cell has
-  been bad, so they distrust all that it ever touched. Results stay in memory until the forecast
-  cycle ends, and a finished run that depended on the cell is lost along with its result.
-- **What is a task?** One part of a run, on one core. A run's tasks share its memory, so each
-  depends on the others, and they survive or are lost together.
-- **Are lost runs started again?** No. The report says what the failure cost.
-- **Must caution use the fewest cells for a run that has to borrow?** No. It takes no lender that
-  the rest could do without, but it picks greedily. So a run that lacks both cores and pages, and
-  needs several lenders, may miss a smaller set, or wait though as small a set is free. Finding the
-  best is a knapsack problem.
 
 ## Rules that always hold
 1. A run that didn't depend on the failed cell, directly or through its inputs, survives, and keeps
@@ -35,6 +20,17 @@
 5. Cautious placement never makes a run depend on another cell when waiting would do.
 
 ## Other rules that a user would notice
+- A machine has at most 64 cells, since a mask is one 64-bit word.
+- A machine has at most 50,000,000 pages in all. The cell that takes it past that is a mistake in
+  the file, unless its line has another mistake, which is reported instead. A run may ask for more,
+  and never starts.
+- A task is one part of a run, on one core. A run's tasks share its memory, so they survive or are
+  lost together.
+- A finished run can be lost until its cycle ends. The survivors can't tell how long a cell has been
+  bad, so they distrust all that it ever touched.
+- A lost run isn't started again.
+- No room is kept for a large run. Each result keeps a page, so a run that needs nearly all of the
+  memory never starts if a small one gets in ahead of it, even from later in the file.
 - Every run is submitted at tick 0, so a run that's still waiting is lost if its home fails.
 - Each cell serves its ready runs in the file's order. One that has to wait holds up the rest of
   that cell's queue, and no other's.
@@ -44,6 +40,8 @@
 - A cautious run that has to borrow picks its lenders by what they'd have when idle. If they're
   busy, it picks again by what's free now, and waits unless that takes no more lenders and it would
   need each of them even when idle.
+- Lenders are picked greedily. A cautious run takes none that the rest could do without, but one
+  that lacks both cores and pages may miss a smaller set, or wait though as small a set is free.
 - A run's result stays in the first page that it took.
 - A run that the surviving cells can't hold is set aside at once, so it holds up nothing, and is
   tried again after each recovery. If it never starts, it and its readers count as survivors, and
