@@ -166,6 +166,139 @@ test "a run that never started counts as lost only when its home fails" with sce
   })
 }
 
+// Caution is done with these at tick 20, and sharing at 10.
+const one_busy_home = """
+  cell east cores=2 pages=10
+  cell west cores=2 pages=10
+  run rain home=east tasks=2 pages=4 ticks=10
+  run snow home=east tasks=2 pages=8 ticks=10
+  """
+
+test "a cell that's to fail between the two cycles' ends fails only in the longer" with scenarios {
+  expected = """
+    With cautious placement
+
+    east failed at tick 15. The others paused from 18 to 20.
+      Wild writes to pages in use: 9 landed, 0 stopped by the firewall
+      Pages: 10 lost with the cell, 0 discarded as suspect, 0 reclaimed from lost runs
+
+    run   tasks/pages  depends on  outcome
+    rain  east 2/4     east        LOST after finishing: east is its home
+    snow  east 2/8     east        LOST while running: east is its home
+
+    Runs:  0 of 2 survived
+    Tasks: 0 of 4 survived
+    Pages: 0 owned + 10 free + 10 lost = 20
+
+    With free sharing
+
+    east was to fail at tick 15, but the cycle ended at 10.
+
+    run   tasks/pages         depends on  outcome
+    rain  east 2/4            east        ran from 0 to 10, result 20fa2837
+    snow  east 0/6, west 2/2  east west   ran from 0 to 10, result 42c8822d
+
+    Runs:  2 of 2 survived, and the last finished at tick 10
+    Tasks: 4 of 4 survived
+    Pages: 2 owned + 18 free + 0 lost = 20
+
+    """
+  with_tool(() => {
+    expect run_command("run - --fail east@15", input: one_busy_home)
+      == CommandResult { stdout: expected }
+  })
+}
+
+test "a comparison charges nothing for a failure after a cycle's end" with scenarios {
+  expected = """
+    (none)       2 of 2 survive, done at 20  2 of 2 survive, done at 10
+    east         0 of 2 survive              2 of 2 survive, done at 10
+    west         2 of 2 survive, done at 22  2 of 2 survive, done at 10
+    """
+  with_tool(() => {
+    expect run_command("compare - --at 15", input: one_busy_home).stdout.contains(expected)
+  })
+}
+
+const four_homes = """
+  cell north cores=2 pages=10
+  cell south cores=2 pages=10
+  cell east cores=2 pages=10
+  cell west cores=2 pages=10
+  run rain home=north tasks=2 pages=4 ticks=10
+  run snow home=south tasks=2 pages=4 ticks=10
+  run tide home=east tasks=2 pages=4 ticks=10
+  run soil home=west tasks=2 pages=4 ticks=10
+  """
+
+test "a cycle goes on through each pause, and while a faulty cell is unnoticed" with scenarios {
+  faults = "--fail west@40 --fail east@16 --fail south@15 --fail north@10"
+  expected = """
+    With cautious placement
+
+    north failed at tick 10. The others paused from 13 to 15.
+      Wild writes to pages in use: 1 landed, 3 stopped by the firewall
+      Pages: 10 lost with the cell, 0 discarded as suspect, 0 reclaimed from lost runs
+
+    south failed at tick 15. The others paused from 18 to 20.
+      Wild writes to pages in use: 1 landed, 2 stopped by the firewall
+      Pages: 10 lost with the cell, 0 discarded as suspect, 0 reclaimed from lost runs
+
+    east failed at tick 16. The others paused from 20 to 22.
+      Wild writes to pages in use: 1 landed, 2 stopped by the firewall
+      Pages: 10 lost with the cell, 0 discarded as suspect, 0 reclaimed from lost runs
+
+    west was to fail at tick 40, but the cycle ended at 22.
+
+    run   tasks/pages  depends on  outcome
+    rain  north 2/4    north       LOST after finishing: north is its home
+    snow  south 2/4    south       LOST after finishing: south is its home
+    tide  east 2/4     east        LOST after finishing: east is its home
+    soil  west 2/4     west        ran from 0 to 10, result 438fb315
+
+    Runs:  1 of 4 survived, and the last finished at tick 10
+    Tasks: 2 of 8 survived
+    Pages: 1 owned + 9 free + 30 lost = 40
+
+    """
+  with_tool(() => {
+    expect run_command("run - {faults} --policy cautious", input: four_homes)
+      == CommandResult { stdout: expected }
+  })
+}
+
+test "failures that come too late are listed by tick, and then as given" with scenarios {
+  faults = "--fail west@16 --fail east@40 --fail south@16 --fail north@10"
+  expected = """
+    With cautious placement
+
+    north failed at tick 10. The others paused from 13 to 15.
+      Wild writes to pages in use: 1 landed, 3 stopped by the firewall
+      Pages: 10 lost with the cell, 0 discarded as suspect, 0 reclaimed from lost runs
+
+    west was to fail at tick 16, but the cycle ended at 15.
+
+    south was to fail at tick 16, but the cycle ended at 15.
+
+    east was to fail at tick 40, but the cycle ended at 15.
+
+    run   tasks/pages  depends on  outcome
+    rain  north 2/4    north       LOST after finishing: north is its home
+    snow  south 2/4    south       ran from 0 to 10, result e358db34
+    tide  east 2/4     east        ran from 0 to 10, result 91fae018
+    soil  west 2/4     west        ran from 0 to 10, result 438fb315
+
+    Runs:  3 of 4 survived, and the last finished at tick 10
+    Tasks: 6 of 8 survived
+    Pages: 3 owned + 27 free + 10 lost = 40
+
+    """
+  with_tool(() => {
+    expect run_command("run - {faults} --policy cautious", input: four_homes)
+      == CommandResult { stdout: expected }
+  })
+}
+
 fn refusal(message: Str) -> CommandResult {
   CommandResult { exit_code: 2, stderr: "cells: {message}\n" }
 }
