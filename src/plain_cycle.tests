@@ -33,7 +33,11 @@ pub fn play_plainly(workload: Workload, setup: Setup) -> PlainCycle {
     cycle.handle_faults()
     while cycle.start_one() {}
     is_busy = cycle.runs.any(run => run.state is :running)
-    if not is_busy and cycle.incidents.size == setup.faults.size { return cycle }
+    has_unnoticed_fault = setup.faults.any(fault => {
+      fault.tick <= cycle.now and cycle.live_cells().has(fault.cell)
+    })
+
+    if not is_busy and not has_unnoticed_fault { return cycle }
     cycle.now += 1
   }
 }

@@ -7,6 +7,7 @@ import ./masks { Cell }
 import ./models { mix }
 import ./placement { Policy }
 import ./plain_cycle { play_plainly }
+import ./reports
 import ./runs { Share }
 import ./simulation { Fate, Fault, Outcome, Setup, Tally, play }
 import ./workloads { Job, Workload }
@@ -46,6 +47,11 @@ fn draw_setup(edit rng: random.Rng, policy: Policy, cell_count: Size) -> Setup {
   }
 
   Setup { policy, faults, lag: u32(rng.below(6)), pause: u32(rng.below(3)) }
+}
+
+fn without_late_faults(workload: Workload, setup: Setup) -> Setup {
+  end = play_plainly(workload, setup).now
+  Setup { ..setup, faults: setup.faults.filter(fault => fault.tick <= end) }
 }
 
 fn plain_depends_on(workload: Workload, outcome: Outcome, id: Int, cell: Int) -> Bool {
@@ -129,9 +135,10 @@ test "whatever fails, just the dependent runs are lost, and the rest get the rig
     workload = draw_workload(edit rng)
     setup = draw_setup(edit rng, policy, workload.cell_sizes.size)
     outcome = play(workload, setup)
-    check_runs(workload, setup, outcome)
+    timely = without_late_faults(workload, setup)
+    check_runs(workload, timely, outcome)
     check_cores(workload, outcome)
-    check_ledger(workload, setup, outcome)
+    check_ledger(workload, timely, outcome)
   }
 }
 
@@ -170,6 +177,37 @@ test "every run starts when and where the plain cycle says, and every failure co
   }
 }
 
+fn report_on(workload: Workload, setup: Setup) -> Text {
+  reports.describe(workload, setup, play(workload, setup))
+}
+
+test "a failure set for after the cycle's end changes nothing in the report but its own line" (
+  seed: u64,
+  policy: Policy,
+) {
+  var rng = random.new(seed)
+  for _ in 0..10 {
+    workload = draw_workload(edit rng)
+    timely = without_late_faults(workload, draw_setup(edit rng, policy, workload.cell_sizes.size))
+    end = play_plainly(workload, timely).now
+    var faults = copy timely.faults
+    for cell in 0..workload.cell_sizes.size {
+      if faults.any(fault => fault.cell == cell) or rng.chance(0.3) { continue }
+      faults.insert(rng.below(faults.size + 1), Fault { cell, tick: end + rng.between(1, 3) })
+    }
+
+    var lines = ""
+    for tick in end + 1..=end + 3 {
+      for fault in faults.filter(fault => fault.tick == tick) {
+        lines.add("c{fault.cell} was to fail at tick {tick}, but the cycle ended at {end}.\n\n")
+      }
+    }
+
+    expect report_on(workload, Setup { ..timely, faults })
+      == report_on(workload, timely).replace("\nrun ", "\n{lines}run ")
+  }
+}
+
 // A center that gives each river a cell large enough for it must not lose one river to another's
 // failure, however busy the cells are.
 test "under caution, a river that fits in its own cell is lost only with that cell" (seed: u64) {
@@ -186,8 +224,9 @@ test "under caution, a river that fits in its own cell is lost only with that ce
     }
 
     setup = draw_setup(edit rng, :cautious, workload.cell_sizes.size)
+    timely = without_late_faults(workload, setup)
     for id, run in play(workload, setup).runs {
-      is_home_lost = setup.faults.any(fault => fault.cell == homes[id])
+      is_home_lost = timely.faults.any(fault => fault.cell == homes[id])
       expect (run.fate is :finished(_, _, _)) == not is_home_lost
     }
   }
