@@ -5,9 +5,6 @@
   cell. The report says that it never started, but `compare` leaves it out of the runs lost to the
   average failure. That can flatter caution, whose runs wait longer. The alternative is to count
   every run that has no result.
-- **When does a cycle end?** After its last run and its last failure. So a cell that fails long
-  after every run has finished still loses results: in examples/rivers.txt, `compare --at 100`
-  charges sharing 6.17 runs, though it was done at 90. The alternative is to ignore such a failure.
 
 ## Rules that always hold
 1. A run that didn't depend on the failed cell, directly or through its inputs, survives, and keeps
@@ -18,6 +15,8 @@
 4. No core or page is given to two runs at once, and a cell that is known to have failed is given no
    more work.
 5. Cautious placement never makes a run depend on another cell when waiting would do.
+6. A failure set for after the cycle's end changes nothing in the report but its own line.
+7. A cell that fails by the cycle's end is always recovered from before anything is reported.
 
 ## Other rules that a user would notice
 - A machine has at most 64 cells, since a mask is one 64-bit word.

@@ -35,6 +35,14 @@ loses fewer runs, and takes 130 ticks where sharing takes 90:
 A faulty cell overwrites every page in use that the firewall lets it, until it's noticed `--lag`
 ticks later (3 by default). The survivors then stand still for `--pause` ticks (2 by default).
 
+A cycle's results are delivered when it ends. That's the first tick at which, after that tick's
+finishes, failures, pauses and starts, nothing is running and no faulty cell is still unnoticed. So
+each policy has its own end. A failure set for that tick or earlier happens, even if it's noticed
+after the last run has finished. One set for later doesn't. In `compare` its entry reads as the
+`(none)` row's does, and `run` lists it after those that happened, by tick and then as given:
+
+    east was to fail at tick 15, but the cycle ended at 10.
+
 The exit code is 0 even if runs were lost, 2 for a mistake in the options or the file, 3 if the
 report couldn't be written, and 102 if the system refuses it memory. Nothing checks the simulated
 machine's size beforehand, so a system that promises more memory than it has may kill it instead.
@@ -115,8 +123,9 @@ When each run starts, which cells lend to it, the clock, the faults, the counts 
 - src/promises.tests plays generated cycles of up to 6 cells and 14 runs, with overlapping failures.
   Each run's placement and fate, each survivor's times, each failure's page counts and each
   comparison have to match that model, and each result what a perfect machine would give. It also
-  checks that a cautious river that fits in its own cell is lost only with that cell, and that a run
-  that can never fit makes no difference to the rest.
+  checks that a cautious river that fits in its own cell is lost only with that cell, that a run
+  that can never fit makes no difference to the rest, and that a failure set for after the cycle's
+  end changes nothing in the report but its own line.
 - src/placement.tests tries every set of lenders on a small machine. A cautious run has to take the
   fewest, and may wait for them only if that spares it one. This leaves out a run that lacks both
   cores and pages and needs several lenders.

@@ -163,7 +163,7 @@ fn check_against_plain_cycle(workload: Workload, setup: Setup) {
     expect outcome.runs[id].depends_on.cells() == cells.filter(cell => plain.depends_on(id, cell))
   }
 
-  expect outcome.incidents == plain.incidents
+  expect outcome.incidents == plain.incidents and outcome.end == plain.now
 }
 
 test "every run starts when and where the plain cycle says, and every failure costs what it says" (

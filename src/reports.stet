@@ -4,7 +4,7 @@ import ./comparison { Comparison, Trial }
 import ./masks { Mask }
 import ./placement { Policy }
 import ./runs { Share }
-import ./simulation { Incident, Loss, Outcome, RunReport, Setup, Tally }
+import ./simulation { Fault, Incident, Loss, Outcome, RunReport, Setup, Tally, Tick }
 import ./workloads { Workload }
 
 pub fn describe(workload: Workload, setup: Setup, outcome: Outcome) -> Text {
@@ -20,6 +20,7 @@ pub fn describe(workload: Workload, setup: Setup, outcome: Outcome) -> Text {
 
   var text = "With {setup.policy.title}\n\n"
   for incident in outcome.incidents { text.add(incident_text(workload, setup, incident)) }
+  for fault in outcome.late_faults { text.add(late_fault_text(workload, fault, outcome.end)) }
   text.add("{unicode.format_table(rows, [])}\n{summary(workload, outcome)}")
   text
 }
@@ -33,6 +34,11 @@ fn incident_text(workload: Workload, setup: Setup, incident: Incident) -> Text {
 
 
     """
+}
+
+fn late_fault_text(workload: Workload, fault: Fault, end: Tick) -> Text {
+  cell = workload.cell_names[fault.cell]
+  "{cell} was to fail at tick {fault.tick}, but the cycle ended at {end}.\n\n"
 }
 
 fn placement_text(workload: Workload, shares: [Share]) -> Text {

@@ -37,7 +37,14 @@ pub data RunReport { fate: Fate, shares: List<Share>, depends_on: Mask }
 pub data Damage { corrupted: Size = 0, protected: Size = 0 }
 
 pub data Incident { fault: Fault, damage: Damage, paused_at: Tick, recovery: Recovery }
-pub data Outcome { runs: List<RunReport>, incidents: List<Incident>, ledger: Ledger }
+
+pub data Outcome {
+  runs: List<RunReport>,
+  incidents: List<Incident>,
+  end: Tick,
+  late_faults: List<Fault>,  // These were set for after the end, so they didn't happen.
+  ledger: Ledger,
+}
 
 pub data Tally {
   finished: Size = 0,
@@ -132,7 +139,10 @@ pub fn play(workload: Workload, setup: Setup) -> Outcome {
   simulation.outcome()
 }
 
+// The cycle ends once nothing is running and no faulty cell is unnoticed. A fault that's still to
+// come doesn't keep it going.
 fn Simulation.next_event(self) -> Tick? {
+  if @endings.is_empty() and @rogues.is_empty() { return none }
   [@endings.peek()?.tick, @next_fault(), @next_alarm()].filter_map(tick => tick).min()
 }
 
@@ -237,7 +247,13 @@ fn Simulation.outcome(self) -> Outcome {
     depends_on: masks[id],
   })
 
-  Outcome { runs, incidents: @incidents, ledger: @kernel.memory.ledger() }
+  Outcome {
+    runs,
+    incidents: @incidents,
+    end: @now,
+    late_faults: @coming_faults,
+    ledger: @kernel.memory.ledger(),
+  }
 }
 
 fn Simulation.fate(self, id: RunId) -> Fate {

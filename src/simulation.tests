@@ -113,7 +113,7 @@ test "a run that had no room gets the pages that a recovery frees" {
     """
   workload = workloads.parse(text)
   expect timeline(play(workload, Setup { policy: :cautious }))[3] == "no room"
-  expect timeline(play(workload, failing(:cautious, 1, 20)))[3] == "25-26 on [0]"
+  expect timeline(play(workload, failing(:cautious, 1, 5)))[3] == "10-11 on [0]"
 }
 
 test "a cell that fails during a pause is dealt with next" {
