@@ -166,6 +166,30 @@ test "a run that never started counts as lost only when its home fails" with sce
   })
 }
 
+test "the average counts the runs that a failure leaves no room for" with scenarios {
+  input = """
+    cell a cores=4 pages=100
+    cell b cores=4 pages=100
+    run first home=a tasks=4 pages=10 ticks=10
+    run wide home=a tasks=6 pages=10 ticks=10 reads=first
+    run after home=a tasks=1 pages=10 ticks=10 reads=wide
+    """
+  expected = """
+    Each cell fails in turn, at tick 2.
+
+    failed cell  cautious placement                            free sharing
+    (none)       3 of 3 survive, done at 30                    3 of 3 survive, done at 30
+    a            0 of 3 survive                                0 of 3 survive
+    b            3 of 3 survive (2 never started), done at 12  3 of 3 survive (2 never started), done at 12
+
+    Runs with no result after the average failure: 2.50 with cautious placement, 2.50 with free sharing
+
+    """
+  with_tool(() => {
+    expect run_command("compare - --at 2", input: input) == CommandResult { stdout: expected }
+  })
+}
+
 // Caution is done with these at tick 20, and sharing at 10.
 const one_busy_home = """
   cell east cores=2 pages=10
