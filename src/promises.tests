@@ -286,3 +286,27 @@ test "a comparison fails each cell in turn, on the same terms for both policies"
     plain_trial(workload, Setup { ..healthy, faults: [Fault { cell, tick }] })
   })
 }
+
+// Reads the reports as a user would, so it doesn't care why a run has no result.
+fn average_missing_results(workload: Workload, setup: Setup, tick: Int) -> Text {
+  cells = workload.cell_sizes.size
+  var missing = 0
+  for cell in 0..cells {
+    report = report_on(workload, Setup { ..setup, faults: [Fault { cell, tick }] })
+    missing += workload.jobs.size - report.count(", result ")
+  }
+
+  hundredths = (200 * missing + cells) / (2 * cells)
+  "{hundredths / 100}.{(hundredths % 100).zero_pad(2)}"
+}
+
+test "a comparison's average counts each run that `run` would show no result for" (seed: u64) {
+  var rng = random.new(seed)
+  workload = draw_workload(edit rng)
+  (tick, lag, pause) = (rng.below(20), u32(rng.below(6)), u32(rng.below(3)))
+  cautious = average_missing_results(workload, Setup { policy: :cautious, lag, pause }, tick)
+  sharing = average_missing_results(workload, Setup { policy: :sharing, lag, pause }, tick)
+  report = reports.contrast(workload, compare(workload, tick, lag, pause))
+  expect report.cut_text(" the average failure: ").1
+    == "{cautious} with cautious placement, {sharing} with free sharing\n"
+}
