@@ -1,10 +1,7 @@
 # Notes
 
 ## Open questions about the spec
-- **Does a run survive if a failure leaves it no room to start?** Yes, since it didn't depend on the
-  cell. The report says that it never started, but `compare` leaves it out of the runs lost to the
-  average failure. That can flatter caution, whose runs wait longer. The alternative is to count
-  every run that has no result.
+None.
 
 ## Rules that always hold
 1. A run that didn't depend on the failed cell, directly or through its inputs, survives, and keeps
@@ -45,6 +42,8 @@
 - A run that the surviving cells can't hold is set aside at once, so it holds up nothing, and is
   tried again after each recovery. If it never starts, it and its readers count as survivors, and
   the report says that they never started.
+- `compare`'s average counts a run that never started even if no failure was to blame, so a failure
+  that comes after the cycle's end counts the `(none)` row's.
 - A page is open to writes from the cell that it's in and from the cells that host its run's tasks,
   until it's freed.
 - A faulty cell is still given work until it's noticed, and that work is lost.

@@ -30,7 +30,10 @@ loses fewer runs, and takes 130 ticks where sharing takes 90:
     elm          14 of 17 survive, done at 117  10 of 17 survive, done at 57
     fir          14 of 17 survive, done at 97   12 of 17 survive, done at 57
 
-    Runs lost to the average failure: 3.83 with cautious placement, 6.17 with free sharing
+    Runs with no result after the average failure: 3.83 with cautious placement, 6.17 with free sharing
+
+That average counts each run that was lost or never started, for whatever reason. Everywhere else, a
+run that never started is a survivor.
 
 A faulty cell overwrites every page in use that the firewall lets it, until it's noticed `--lag`
 ticks later (3 by default). The survivors then stand still for `--pause` ticks (2 by default).

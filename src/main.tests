@@ -116,7 +116,7 @@ test "a comparison fails each cell under both policies" with scenarios {
     east         0 of 3 survive              0 of 3 survive
     west         3 of 3 survive, done at 27  1 of 3 survive, done at 10
 
-    Runs lost to the average failure: 1.50 with cautious placement, 2.50 with free sharing
+    Runs with no result after the average failure: 1.50 with cautious placement, 2.50 with free sharing
 
     """
   with_tool(() => {
@@ -158,11 +158,12 @@ test "a machine with nothing that it can run can still be compared" with scenari
   })
 }
 
-test "a run that never started counts as lost only when its home fails" with scenarios {
+test "a run that could never start counts once in the average, whether or not it's lost"
+    with scenarios {
   input = "cell a cores=1 pages=1\ncell b cores=1 pages=1\nrun wide home=a tasks=3 pages=1 ticks=1"
   with_tool(() => {
     expect run_command("compare -", input: input).stdout
-      .contains("failure: 0.50 with cautious placement, 0.50 with free sharing\n")
+      .contains("failure: 1.00 with cautious placement, 1.00 with free sharing\n")
   })
 }
 

@@ -99,13 +99,13 @@ pub fn contrast(workload: Workload, comparison: Comparison) -> Text {
     rows.push(trial_row(workload, workload.cell_names[cell], trial))
   }
 
-  cautious = average_lost(trials.map(trial => trial.cautious))
-  sharing = average_lost(trials.map(trial => trial.sharing))
+  cautious = average_without_result(trials.map(trial => trial.cautious))
+  sharing = average_without_result(trials.map(trial => trial.sharing))
   """
     Each cell fails in turn, at tick {comparison.tick}.
 
     {unicode.format_table(rows, [])}
-    Runs lost to the average failure: {cautious} with cautious placement, {sharing} with free sharing
+    Runs with no result after the average failure: {cautious} with cautious placement, {sharing} with free sharing
 
     """
 }
@@ -122,6 +122,6 @@ fn tally_text(workload: Workload, tally: Tally) -> Text {
   text
 }
 
-fn average_lost(tallies: [Tally]) -> Text {
-  (F64(tallies.sum(tally => tally.lost)) / F64(tallies.size)).to_fixed(2)
+fn average_without_result(tallies: [Tally]) -> Text {
+  (F64(tallies.sum(tally => tally.without_result())) / F64(tallies.size)).to_fixed(2)
 }

@@ -55,6 +55,7 @@ pub data Tally {
 }
 
 pub fn Tally.survivors(self) -> Int { @finished + @unstarted }
+pub fn Tally.without_result(self) -> Int { @lost + @unstarted }
 
 pub fn Outcome.tally(self, workload: Workload) -> Tally {
   var tally = Tally {}
