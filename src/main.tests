@@ -324,6 +324,25 @@ test "failures that come too late are listed by tick, and then as given" with sc
   })
 }
 
+test "a comment ends at a bare carriage return" with scenarios {
+  input = "cell a cores=2 pages=10 # the only cell\rrun r home=a tasks=1 pages=1 ticks=5\r"
+  expected = """
+    With cautious placement
+
+    run  tasks/pages  depends on  outcome
+    r    a 1/1        a           ran from 0 to 5, result 9e1e4612
+
+    Runs:  1 of 1 survived, and the last finished at tick 5
+    Tasks: 1 of 1 survived
+    Pages: 1 owned + 9 free + 0 lost = 10
+
+    """
+  with_tool(() => {
+    expect run_command("run - --policy cautious", input: input)
+      == CommandResult { stdout: expected }
+  })
+}
+
 fn refusal(message: Str) -> CommandResult {
   CommandResult { exit_code: 2, stderr: "cells: {message}\n" }
 }
@@ -332,6 +351,15 @@ test "a missing or mistaken workload is refused" with scenarios {
   with_tool(() => {
     expect run_command("run x") == refusal("\"x\": no such file or folder")
     expect run_command("run -", input: "cell a cores=1") == refusal("line 1: pages= is missing")
+  })
+}
+
+test "a mistake's line number counts each kind of line end once" with scenarios {
+  input = "# two cells\r\ncell a cores=2 pages=10 # first\rcell b cores=2 pages=10\n\r"
+    + "run r home=c tasks=1 pages=1 ticks=5\r"
+  with_tool(() => {
+    expect run_command("run -", input: input)
+      == refusal("line 5: no cell named 'c' comes before this line")
   })
 }
 
