@@ -48,6 +48,32 @@ test "a mistake is reported with its line" {
   expect complaint("{start}{line}") == "line 3: {message}"
 }
 
+table LineEnd | characters: Str {
+  feed        | "\n"
+  bare_return | "\r"
+  both        | "\r\n"
+}
+
+data Line { has_run: Bool, has_comment: Bool, end: LineEnd }
+
+test "every run is read, and every line counted, however the lines end" (lines: List<Line>) {
+  var text = "cell a cores=1 pages=1\n", line_count = 1, names = List<Text>()
+  for at, line in lines {
+    if line.has_run {
+      text.add("run r{at} home=a tasks=1 pages=1 ticks=1")
+      names.push("r{at}")
+    }
+
+    if line.has_comment { text.add("# a comment") }
+    completes_last_end = text.ends_with("\r") and line.end is :feed
+    if not completes_last_end { line_count += 1 }
+    text.add(line.end.characters)
+  }
+
+  expect parse(text).jobs.map(job => job.name) == names
+  expect complaint("{text}oops").starts_with("line {line_count + 1}: ")
+}
+
 test "a machine has from 1 to 64 cells" {
   lines = List.filled_by(65, n => "cell c{n} cores=1 pages=1")
   expect complaint("") == "the machine has no cells"
