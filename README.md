@@ -59,6 +59,8 @@ machine's size beforehand, so a system that promises more memory than it has may
     run rainfall home=north tasks=8 pages=2000 ticks=10
     run river home=south tasks=6 pages=3000 ticks=40 reads=snowmelt,rainfall
 
+A line ends at a line feed, a carriage return, or a carriage return and line feed together.
+
 There are 1 to 64 cells, and each number is from 1 to 4,294,967,295. A line can name only what's
 above it. Each task takes a core. A run starts once the runs that it reads have finished, and at its
 end gives back all but one page, which holds its result. That's a checksum of its pages and inputs.

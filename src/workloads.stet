@@ -32,7 +32,7 @@ pub fn Workload.find_cell(self, name: Str) -> Cell? {
 pub fn parse(contents: [u8]) -> Workload {
   var workload = Workload { cell_names: [], cell_sizes: [], jobs: [] }
   var run_ids = Map<Text, RunId>(), line_number = 0
-  for line in (contents.strip_prefix(byte_order_mark) else contents).split('\n') {
+  for line in with_line_feeds(contents.strip_prefix(byte_order_mark) else contents).split('\n') {
     line_number += 1
     add_line(edit workload, edit run_ids, line) catch problem {
       fail Invalid { message: "line {line_number}: {problem.message}" }
@@ -41,6 +41,11 @@ pub fn parse(contents: [u8]) -> Workload {
 
   if workload.cell_names.is_empty() { fail Invalid { message: "the machine has no cells" } }
   workload
+}
+
+// A line ends at a line feed, a carriage return, or a carriage return and line feed together.
+fn with_line_feeds(contents: [u8]) -> List<u8> {
+  contents.replace("\r\n", "\n").replace("\r", "\n")
 }
 
 fn add_line(edit workload: Workload, edit run_ids: Map<Text, RunId>, line: [u8]) {
