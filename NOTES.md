@@ -1,7 +1,9 @@
 # Notes
 
 ## Open questions about the spec
-None.
+- **Should `compare` play fewer cycles at once on a large machine?** It plays one on each real core,
+  as before, since the limit on pages is the only one that was asked for. At that limit each takes
+  up to 1.7 GB, so a computer with 32 cores could still be asked for over 50 GB.
 
 ## Rules that always hold
 1. A run that didn't depend on the failed cell, directly or through its inputs, survives, and keeps

@@ -47,8 +47,8 @@ after the last run has finished. One set for later doesn't. In `compare` its ent
     east was to fail at tick 15, but the cycle ended at 10.
 
 The exit code is 0 even if runs were lost, 2 for a mistake in the options or the file, 3 if the
-report couldn't be written, and 102 if the system refuses it memory. Nothing checks the simulated
-machine's size beforehand, so a system that promises more memory than it has may kill it instead.
+report couldn't be written, and 102 if the system refuses it memory. A system that promises more
+memory than it has may kill it instead, so see "Size and speed" before you enter a large machine.
 
 ## The workload file
 
@@ -61,9 +61,11 @@ machine's size beforehand, so a system that promises more memory than it has may
 
 A line ends at a line feed, a carriage return, or a carriage return and line feed together.
 
-There are 1 to 64 cells, and each number is from 1 to 4,294,967,295. A line can name only what's
-above it. Each task takes a core. A run starts once the runs that it reads have finished, and at its
-end gives back all but one page, which holds its result. That's a checksum of its pages and inputs.
+There are 1 to 64 cells, with at most 50,000,000 pages in all, and each number is from 1 to
+4,294,967,295. A run may ask for more pages than that limit, and never starts. A line can name only
+what's above it. Each task takes a core. A run starts once the runs that it reads have finished, and
+at its end gives back all but one page, which holds its result. That's a checksum of its pages and
+inputs.
 
 A run **depends on** its home, on each cell that hosts one of its tasks or lends it a page, and on
 all that its inputs depend on.
@@ -134,14 +136,19 @@ When each run starts, which cells lend to it, the clock, the faults, the counts 
 - src/placement.tests tries every set of lenders on a small machine. A cautious run has to take the
   fewest, and may wait for them only if that spares it one. This leaves out a run that lacks both
   cores and pages and needs several lenders.
-- test/large.sh checks the built program's reports on 64 cells, with 16 million pages and with
-  100,000 runs.
+- test/large.sh checks the built program's reports on 64 cells, with 16 million pages, with the
+  limit of 50 million, and with 100,000 runs.
 
 ## Size and speed
 
 A simulated page takes about 32 bytes. With 64 cells of 262,144 pages and 2,000 runs, `run` took 2
 seconds and 520 MB. `compare` plays 130 such cycles, one on each real core at a time, and took 35
 seconds and 2 GB on four.
+
+At the limit of 50,000,000 pages, `run` takes 1.4 to 1.7 GB, by how many are in use. `compare` takes
+that much for each real core: with 64 full cells, it took a minute and 6.7 GB on four. To model a
+larger computer, or to use less memory, count in larger pages, for the cells and the runs alike. A
+terabyte is 268 million pages of 4 KiB, but only 524,288 of 2 MiB.
 
 Caution is slow when many wide runs are waiting, since each one's lenders are chosen again at every
 event. With 63 runs that each wait for half of the machine while 100,000 small ones go by, `run`

@@ -363,6 +363,28 @@ test "a mistake's line number counts each kind of line end once" with scenarios 
   })
 }
 
+test "a machine with too many pages is refused" with scenarios {
+  input = """
+    cell a cores=8 pages=25000000
+    cell b cores=8 pages=25000000
+    cell c cores=8 pages=1
+    run r home=a tasks=1 pages=1 ticks=5
+    """
+  command = each("run", "compare")
+  with_tool(() => {
+    expect run_command("{command} -", input: input)
+      == refusal("line 3: a machine can have at most 50000000 pages")
+  })
+}
+
+test "a run may ask for more pages than any machine can have" with scenarios {
+  input = "cell a cores=1 pages=1\nrun vast home=a tasks=1 pages=4294967295 ticks=1"
+  with_tool(() => {
+    expect run_command("run -", input: input).stdout
+      .contains("never started: the machine has no room for it\n")
+  })
+}
+
 test "a mistaken fault is refused" with scenarios {
   (faults, message) = each(
     ("west", "--fail takes CELL@TICK, and not 'west'"),

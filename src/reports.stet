@@ -82,7 +82,7 @@ fn summary(workload: Workload, outcome: Outcome) -> Text {
   tally = outcome.tally(workload)
   ledger = outcome.ledger
   tasks = workload.jobs.sum(job => Int(job.tasks))
-  pages = workload.cell_sizes.sum(size => Int(size.pages))
+  pages = workload.total_pages()
   var text = "Runs:  {tally.survivors()} of {workload.jobs.size} survived"
   if tally.unstarted > 0 { text.add(", but {tally.unstarted} never started") }
   if tally.last_end is some(tick) { text.add(", and the last finished at tick {tick}") }

@@ -9,6 +9,9 @@ import ./runs { RunId }
 
 const byte_order_mark: [u8; 3] = [0xef, 0xbb, 0xbf]
 
+// A simulated page takes real memory, so a much larger machine could get the program killed.
+const max_pages = 50_000_000
+
 pub type Count = u32 where it >= 1
 
 pub data Job {
@@ -29,7 +32,11 @@ pub fn Workload.find_cell(self, name: Str) -> Cell? {
   Cell(try @cell_names.find_where(known => known == name))
 }
 
+pub fn Workload.total_pages(self) -> Int { @cell_sizes.sum(size => Int(size.pages)) }
+
 pub fn parse(contents: [u8]) -> Workload {
+  claim if succeeds { result.cell_sizes.sum(size => Int(size.pages)) <= 50_000_000 }
+
   var workload = Workload { cell_names: [], cell_sizes: [], jobs: [] }
   var run_ids = Map<Text, RunId>(), line_number = 0
   for line in with_line_feeds(contents.strip_prefix(byte_order_mark) else contents).split('\n') {
@@ -70,7 +77,12 @@ fn add_cell(edit workload: Workload, name: Str, words: [Str]) {
   }
 
   fields = Fields.parse(words, ["cores", "pages"])
-  workload.cell_sizes.push(CellSize { cores: fields.count("cores"), pages: fields.count("pages") })
+  size = CellSize { cores: fields.count("cores"), pages: fields.count("pages") }
+  if workload.total_pages() + size.pages > max_pages {
+    fail Invalid { message: "a machine can have at most {max_pages} pages" }
+  }
+
+  workload.cell_sizes.push(size)
   workload.cell_names.push(name)
 }
 

@@ -79,6 +79,23 @@ test "a machine has from 1 to 64 cells" {
   expect complaint("") == "the machine has no cells"
   expect complaint(lines[..64].join("\n")) == "none"
   expect complaint(lines.join("\n")) == "line 65: a machine can have at most 64 cells"
+  expect complaint(lines[..64].join("\n") + "\ncell large cores=1 pages=50000000")
+    == "line 65: a machine can have at most 64 cells"
+}
+
+test "a machine has at most 50,000,000 pages, and a line's other mistakes come first" {
+  too_large = "a machine can have at most 50000000 pages"
+  (line, message) = each(
+    ("cell b cores=1 pages=1", "none"),
+    ("cell b cores=1 pages=2", "line 2: {too_large}"),
+    ("cell b cores=1 pages=4294967295", "line 2: {too_large}"),
+    ("cell b cores=1 pages=2\noops", "line 2: {too_large}"),
+    ("cell a cores=1 pages=2", "line 2: there's already a cell named a"),
+    ("cell b pages=2", "line 2: cores= is missing"),
+    ("cell b pages=2 cpus=1", "line 2: 'cpus' isn't one of cores, pages"),
+  )
+  expect complaint("cell a cores=1 pages=49999999\n{line}") == message
+  expect complaint("cell a cores=1 pages=50000001") == "line 1: {too_large}"
 }
 
 expect complaint([0xff]) == "line 1: it isn't UTF-8"

@@ -42,6 +42,9 @@ check_failure() {
 workload 262144 1000 100000 > many-pages  # This is 64 GiB, in pages of 4 KiB.
 check_failure many-pages 262144
 
+workload 781250 100 1000000 > most-pages  # This is the limit of 50,000,000 pages.
+check_failure most-pages 781250
+
 workload 16384 100000 50 > many-runs
 check_failure many-runs 16384
 
