@@ -104,6 +104,10 @@ These hold of a whole cycle, for any workload and failures.
   running runs had finished, it's placed on those alone. If they couldn't, it needs each cell that's
   added: without that one, the rest couldn't hold it either.
 - Nothing is reported until every cell that wrote wildly has been recovered from.
+- By then the kernel has recovered from each cell that was set to fail by the cycle's end, and from
+  no other. Just those failures are recorded as having happened, and just the rest as too late.
+
+And no file is accepted whose machine has more than 50,000,000 pages.
 
 Where the proofs stop:
 
@@ -111,20 +115,23 @@ Where the proofs stop:
   claim is only about the calls that return. That leaves out reads and writes, and the updates to
   the queues, the clock and the report that follow a recovery.
 - They say where a run may start, and not that it does. A scheduler that started nothing would pass.
+- They take the tick at which a cycle ends as given. That it's the right one is only tested.
 - A cautious run needs each of its lenders, but a different and smaller set may exist.
-- They take the parsed workload as given, and end before the kernel's state is turned into a report.
+- Apart from the limit on pages, they take the parsed workload as given. Apart from which failures
+  happened, they end before the kernel's state is turned into a report.
 - They don't cover running out of real memory.
 
 ## What's checked as it runs
 
 The program panics if a run is queued or started when it isn't waiting or its inputs haven't
 finished, is finished when it isn't running, or uses a page that it doesn't have or that the
-firewall keeps from it. That none of this happens is only tested.
+firewall keeps from it. It also panics if the next event isn't later than the last. That none of
+this happens is only tested.
 
 ## What's only tested
 
-When each run starts, which cells lend to it, the clock, the faults, the counts in the reports,
-`compare`, reading the file and wording the report.
+When each run starts, which cells lend to it, the clock, when a cycle ends, a fault's timing and
+damage, the counts in the reports, `compare`, reading the file and wording the report.
 
 - src/plain_cycle.tests is a slow model of a whole cycle, with no masks, queues or running totals.
 - src/promises.tests plays generated cycles of up to 6 cells and 14 runs, with overlapping failures.
@@ -132,7 +139,8 @@ When each run starts, which cells lend to it, the clock, the faults, the counts 
   comparison have to match that model, and each result what a perfect machine would give. It also
   checks that a cautious river that fits in its own cell is lost only with that cell, that a run
   that can never fit makes no difference to the rest, and that a failure set for after the cycle's
-  end changes nothing in the report but its own line.
+  end changes nothing in the report but its own line. `compare`'s average has to match the results
+  that are missing from `run`'s reports.
 - src/placement.tests tries every set of lenders on a small machine. A cautious run has to take the
   fewest, and may wait for them only if that spares it one. This leaves out a run that lacks both
   cores and pages and needs several lenders.

@@ -103,6 +103,28 @@ type Simulation {
   claim @scheduler.policy == @setup.policy
   claim are_accounted_for(@kernel, @rogues)
 
+  // No fault is dropped, made up or early, and a cell has failed only if an incident says so.
+  claim every fault in @setup.faults {
+    @coming_faults.has(fault)
+      or (any rogue in @rogues { rogue.fault == fault })
+      or any incident in @incidents { incident.fault == fault }
+  }
+
+  claim every fault in @coming_faults { @setup.faults.has(fault) }
+  claim every at, fault in @coming_faults {
+    every earlier in 0..at { @coming_faults[earlier].tick <= fault.tick }
+  }
+
+  claim every rogue in @rogues { @setup.is_due(rogue.fault, @now) }
+  claim every incident in @incidents { @setup.is_due(incident.fault, @now) }
+  claim every cell: Cell {
+    @kernel.table.failed.has(cell) == any incident in @incidents { incident.fault.cell == cell }
+  }
+
+spec fn Setup.is_due(self, fault: Fault, now: Tick) -> Bool {
+  @faults.has(fault) and fault.tick <= now
+}
+
 // Each cell that has written wildly has been recovered from, or has its alarm still to come.
 spec fn are_accounted_for(kernel: Kernel, rogues: [Rogue]) -> Bool {
   every cell: Cell {
@@ -115,6 +137,16 @@ spec fn are_accounted_for(kernel: Kernel, rogues: [Rogue]) -> Bool {
 pub fn play(workload: Workload, setup: Setup) -> Outcome {
   claim before Kernel.start(before_start, id, shares) {
     is_true_to(setup.policy, workload, before_start, id, shares)
+  }
+
+  // The faults that were set for the end or earlier are the incidents, and the rest are late.
+  claim every fault: Fault {
+    (any incident in result.incidents { incident.fault == fault })
+      == (setup.faults.has(fault) and fault.tick <= result.end)
+  }
+
+  claim every fault: Fault {
+    result.late_faults.has(fault) == (setup.faults.has(fault) and fault.tick > result.end)
   }
 
   var kernel = Kernel.new(workload.cell_sizes)
@@ -134,10 +166,16 @@ pub fn play(workload: Workload, setup: Setup) -> Outcome {
     simulation.finish_runs()
     simulation.handle_faults()
     simulation.start_runs()
-    simulation.now = simulation.next_event() else break
+    simulation.advance_to(simulation.next_event() else break)
   }
 
   simulation.outcome()
+}
+
+fn Simulation.advance_to(edit self, tick: Tick) {
+  require tick > @now
+
+  @now = tick
 }
 
 // The cycle ends once nothing is running and no faulty cell is unnoticed. A fault that's still to
@@ -171,9 +209,11 @@ fn Simulation.finish_runs(edit self) {
 
 // A recovery takes time, so more may be due by the end of one.
 fn Simulation.handle_faults(edit self) {
+  claim every fault in @coming_faults { fault.tick > @now }
+
   loop {
     if @next_fault() is some(tick) and tick <= @now {
-      @go_bad(@coming_faults.remove(0))
+      @go_bad()
     } else if @next_alarm() is some(tick) and tick <= @now {
       @recover()
     } else {
@@ -182,7 +222,11 @@ fn Simulation.handle_faults(edit self) {
   }
 }
 
-fn Simulation.go_bad(edit self, fault: Fault) {
+// Lets the next fault happen.
+fn Simulation.go_bad(edit self) {
+  proved require @next_fault() is some(tick) and tick <= @now
+
+  fault = @coming_faults.remove(0)
   var rogue = Rogue { fault, damage: Damage {} }
   for id in 0..@workload.jobs.size {
     invariant rogue.fault == fault and are_accounted_for(@kernel, @rogues + [rogue])
@@ -240,6 +284,12 @@ fn cause_of_loss(runs: [Run], id: Int, cell: Cell) -> Cause {
 fn Simulation.outcome(self) -> Outcome {
   // Nothing is reported until every cell that wrote wildly has been recovered from.
   proved require are_accounted_for(@kernel, [])
+
+  // The kernel has recovered from each cell that was to fail by now, and from no other.
+  proved require every cell: Cell {
+    @kernel.table.failed.has(cell)
+      == any fault in @setup.faults { fault.cell == cell and fault.tick <= @now }
+  }
 
   masks = @kernel.table.trace()
   runs = List.filled_by(masks.size, id => RunReport {
