@@ -43,7 +43,7 @@ fn draw_workload(edit rng: random.Rng) -> Workload {
 fn draw_setup(edit rng: random.Rng, policy: Policy, cell_count: Size) -> Setup {
   var faults = List<Fault>()
   for cell in 0..cell_count {
-    if rng.chance(0.3) { faults.push(Fault { cell, tick: rng.below(20) }) }
+    if rng.chance(0.5) { faults.push(Fault { cell, tick: rng.below(20) }) }
   }
 
   Setup { policy, faults, lag: u32(rng.below(6)), pause: u32(rng.below(3)) }
