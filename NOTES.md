@@ -1,9 +1,10 @@
 # Notes
 
 ## Open questions about the spec
-- **Should `compare` play fewer cycles at once on a large machine?** It plays one on each real core,
-  as before, since the limit on pages is the only one that was asked for. At that limit each takes
-  up to 1.7 GB, so a computer with 32 cores could still be asked for over 50 GB.
+- **Should `compare` round a half up without `--rerun` too?** The ticket wants every average exact,
+  and also every report without the option to stay as it is. These clash only on a machine of 40
+  cells, where 3 runs with no result in 40 failures have always been shown as 0.07. That's kept, and
+  with `--rerun` it's 0.08.
 
 ## Rules that always hold
 1. A run that didn't depend on the failed cell, directly or through its inputs, survives, and keeps
@@ -16,6 +17,11 @@
 5. Cautious placement never makes a run depend on another cell when waiting would do.
 6. A failure set for after the cycle's end changes nothing in the report but its own line.
 7. A cell that fails by the cycle's end is always recovered from before anything is reported.
+8. However many attempts a run takes, its result is the one that it would have on a machine where
+   nothing fails.
+9. A run is attempted again only when a recovery has lost it, so it never has two live attempts, and
+   a survivor is never restarted or moved.
+10. With `--rerun`, no run's last attempt is lost unless every cell has failed.
 
 ## Other rules that a user would notice
 - A machine has at most 64 cells, since a mask is one 64-bit word.
@@ -26,7 +32,16 @@
   lost together.
 - A finished run can be lost until its cycle ends. The survivors can't tell how long a cell has been
   bad, so they distrust all that it ever touched.
-- A lost run isn't started again.
+- With `--rerun`, each recovery gives every run that it lost a new attempt, before the next failure
+  is dealt with, unless every cell is known to have failed. The attempt keeps the run's place in the
+  file's order, reads the latest attempt of each input, and inherits no dependence.
+- Runs whose home failed all move to one cell for good. Of those not known to have failed, it has
+  the most idle cores once the lost runs are cleared away, then the most free pages, and then comes
+  first in the file. It may be faulty and not yet noticed.
+- A lost attempt throws away its tasks times the ticks that it had worked, pauses left out. That
+  counts even if no cell is left to run it again.
+- A lost attempt's "depends on" is worked out at the cycle's end, like any other's. So it has the
+  cells that an input it was waiting for went on to borrow from.
 - No room is kept for a large run. Each result keeps a page, so a run that needs nearly all of the
   memory never starts if a small one gets in ahead of it, even from later in the file.
 - Every run is submitted at tick 0, so a run that's still waiting is lost if its home fails.
@@ -45,7 +60,8 @@
   tried again after each recovery. If it never starts, it and its readers count as survivors, and
   the report says that they never started.
 - `compare`'s average counts a run that never started even if no failure was to blame, so a failure
-  that comes after the cycle's end counts the `(none)` row's.
+  that comes after the cycle's end counts the `(none)` row's. With `--rerun`, such a failure also
+  counts that row's end, and no core-ticks.
 - A page is open to writes from the cell that it's in and from the cells that host its run's tasks,
   until it's freed.
 - A faulty cell is still given work until it's noticed, and that work is lost.
