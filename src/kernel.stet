@@ -4,7 +4,7 @@ import ./banks { Frame, Word }
 import ./masks { Cell, Mask, max_cells }
 import ./memory { Address, Memory }
 import ./runs {
-  Run, RunId, RunTable, Share, depends_on, pages_on, survivor_is_independent, tasks_on,
+  JobId, Run, RunId, RunTable, Share, depends_on, pages_on, survivor_is_independent, tasks_on,
 }
 
 // A finished run keeps only this page of its table.
@@ -148,6 +148,12 @@ pub fn Kernel.submit(edit self, home: Cell, inputs: [RunId]) -> RunId {
 
   // allow(slow-guard): it looks at each input once.
   @table.submit(home, inputs)
+}
+
+// Gives a lost job a new attempt, which waits and holds nothing.
+pub fn Kernel.resubmit(edit self, job: JobId, home: Cell) -> RunId {
+  @memory.add_table()
+  @table.resubmit(job, home)
 }
 
 // Each share comes out of the idle cores and free pages of a cell that hasn't failed.

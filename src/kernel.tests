@@ -75,3 +75,15 @@ test "a second failure doesn't give a lost run's cores back again" {
   expect kernel.idle_cores == [2, 0, 0]
   expect kernel.memory.ledger() == Ledger { owned: 0, free: 4, lost: 8 }
 }
+
+test "a new attempt holds nothing until it starts, and sees nothing that the lost one wrote" {
+  var kernel = three_cells()
+  lost = kernel.submit(0, [])
+  kernel.start(lost, spread)
+  kernel.write(lost, 0, result_page, 42)
+  _ = kernel.recover(2)
+  again = kernel.resubmit(0, 0)
+  expect kernel.idle_cores == [2, 2, 0] and kernel.memory.ledger().owned == 0
+  kernel.start(again, [Share { cell: 0, tasks: 2, pages: 4 }])
+  expect kernel.read(again, result_page) == 0
+}

@@ -4,6 +4,10 @@ import ./masks { Cell, Mask }
 // Runs are numbered in the order they were submitted.
 pub type RunId = u32
 
+// A job is one forecast. The kernel sees each attempt at it as a run of its own, so a lost run
+// stays lost. Jobs are numbered in the order of their first attempts.
+pub type JobId = u32
+
 // What one cell gives to a run. Each task takes a core. An empty share would make the run depend on
 // a cell that gave it nothing.
 pub data Share { cell: Cell, tasks: u32, pages: u32 } where tasks > 0 or pages > 0
@@ -27,6 +31,7 @@ pub spec fn pages_on(shares: [Share], cell: Int) -> Int {
 pub type State = waiting | running | finished | lost
 
 pub data Run {
+  job: JobId,
   home: Cell,
   inputs: List<RunId>,  // It reads these runs' results.
   shares: List<Share>,  // These are kept after it ends, since they may have shaped its result.
@@ -34,7 +39,11 @@ pub data Run {
   state: State,
 }
 
-pub type RunTable { pub readonly runs: List<Run>, pub readonly failed: Mask }
+pub type RunTable {
+  pub readonly runs: List<Run>,
+  pub readonly latest: List<RunId>,  // for each job, its last attempt so far
+  pub readonly failed: Mask,
+}
   claim @runs.size <= 1 << 32
   claim inputs_come_first(@runs)
   claim every run in @runs {
@@ -83,17 +92,37 @@ pub spec fn inputs_come_first(runs: [Run]) -> Bool {
 pub fn RunTable.new() -> RunTable {
   claim result.runs.is_empty() and result.failed == Mask.empty()
 
-  RunTable { runs: [], failed: Mask.empty() }
+  RunTable { runs: [], latest: [], failed: Mask.empty() }
 }
 
+// Adds a job, with its first attempt.
 pub fn RunTable.submit(edit self, home: Cell, inputs: [RunId]) -> RunId {
   require not @failed.has(home)
   require inputs.all(input => input < @runs.size and @runs[input].state is not :lost)
   claim result == old @runs.size
 
   id = RunId(@runs.size)
-  @runs.push(Run { home, inputs, shares: [], direct: Mask.only(home), state: :waiting })
+  @runs.push(waiting_run(JobId(@latest.size), home, inputs))
+  @latest.push(id)
   id
+}
+
+// Gives a lost job a new attempt, which reads the latest attempt of each input. So any inputs that
+// were lost with it have to be resubmitted first.
+pub fn RunTable.resubmit(edit self, job: JobId, home: Cell) -> RunId {
+  require job < @latest.size, @runs[@latest[job]].state is :lost
+  require not @failed.has(home)
+
+  inputs = @runs[@latest[job]].inputs.map(input => @latest[@runs[input].job])
+  if inputs.any(input => @runs[input].state is :lost) { panic("a job is rerun after its inputs") }
+  id = RunId(@runs.size)
+  @runs.push(waiting_run(job, home, inputs))
+  @latest[job] = id
+  id
+}
+
+fn waiting_run(job: JobId, home: Cell, inputs: [RunId]) -> Run {
+  Run { job, home, inputs, shares: [], direct: Mask.only(home), state: :waiting }
 }
 
 pub fn RunTable.start(edit self, id: RunId, shares: [Share]) {

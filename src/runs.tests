@@ -31,3 +31,22 @@ test "a finished run still depends on the cells that it used" {
   table.condemn(1)
   expect lost_runs(table) == [0, 1, 2]
 }
+
+test "a new attempt reads the latest attempt of its input, and inherits no dependence" {
+  var table = chain()
+  table.condemn(1)
+  for job, home in [0, 2, 3] { _ = table.resubmit(JobId(job), home) }
+  expect table.latest == [4, 5, 6, 3] and lost_runs(table) == [0, 1, 2]
+  expect table.runs[4..].map(run => copy run.inputs) == [[], [4], [5]]
+  expect table.trace()[4..].map(mask => mask.cells()) == [[0], [0, 2], [0, 2, 3]]
+}
+
+test "a new attempt goes on reading an input that survived, and can be lost in turn" {
+  var table = chain()
+  table.condemn(3)
+  second_attempt = table.resubmit(2, 4)
+  table.condemn(4)
+  third_attempt = table.resubmit(2, 5)
+  expect lost_runs(table) == [2, Int(second_attempt)] and table.latest == [0, 1, third_attempt, 3]
+  expect table.runs[third_attempt].inputs == [1]
+}
