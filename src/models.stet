@@ -1,6 +1,6 @@
 // A stand-in for a river model. It fills its pages from its inputs when it starts, and boils them
-// down to a checksum when it ends. So its result is the same wherever it runs, and damage to any of
-// its pages, or to anything upstream, shows there.
+// down to a checksum when it ends. So its result is the same wherever it runs and in any attempt,
+// and damage to any of its pages, or to anything upstream, shows there.
 import ./banks { Word }
 import ./kernel { Kernel, result_page }
 import ./masks { Cell }
@@ -10,7 +10,7 @@ import ./runs { RunId }
 pub fn mix(state: Word, word: Word) -> Word { (state.rotate_left(13) +% word +% 1) *% 0x9e37_79b1 }
 
 pub fn begin(edit kernel: Kernel, id: RunId) {
-  var seed: Word = id
+  var seed: Word = kernel.table.runs[id].job
   for position in 0..kernel.table.runs[id].inputs.size {
     seed = mix(seed, kernel.read_input(id, position))
   }

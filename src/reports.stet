@@ -26,7 +26,7 @@ pub fn describe(workload: Workload, setup: Setup, outcome: Outcome) -> Text {
 }
 
 fn incident_text(workload: Workload, setup: Setup, incident: Incident) -> Text {
-  Incident { fault, damage, paused_at, recovery } = incident
+  Incident { fault, damage, paused_at, recovery, reruns: _ } = incident
   """
     {workload.cell_names[fault.cell]} failed at tick {fault.tick}. The others paused from {paused_at} to {paused_at + setup.pause}.
       Wild writes to pages in use: {damage.corrupted} landed, {damage.protected} stopped by the firewall

@@ -3,16 +3,16 @@
 import ./kernel { Kernel, result_page, results_in }
 import ./masks { Cell, Mask, max_cells }
 import ./placement { Policy, Request, Room, Vacancies, Vacancy, total_of }
-import ./runs { Run, RunId, RunTable, Share, depends_on, gives, inputs_come_first }
+import ./runs { JobId, Run, RunId, RunTable, Share, depends_on, gives, inputs_come_first }
 import ./workloads { Job, Workload }
 
 pub type Scheduler {
   pub readonly policy: Policy,
-  readers: List<List<RunId>>,   // for each run, those that read its result
-  missing_inputs: List<Size>,   // for each run
-  depends_on: List<Mask>,       // for each run, once its inputs have finished
-  queues: List<Heap<RunId>>,    // for each cell
-  when_idle: List<Room>,        // for each cell, all that it has but the pages that results keep
+  readers: List<List<RunId>> = [],  // for each run, those that read its result
+  missing_inputs: List<Size> = [],  // for each run
+  depends_on: List<Mask> = [],  // for each run, once its inputs have finished
+  queues: List<Heap<Queued>>,  // for each cell
+  when_idle: List<Room>,  // for each cell, all that it has but the pages that results keep
   too_large: List<RunId> = [],  // These are set aside, so as not to block a queue.
 }
   claim every pub method { @policy == old @policy }
@@ -27,16 +27,17 @@ pub spec fn is_true_to(
   id: RunId,
   shares: [Share],
 ) -> Bool {
-  id < workload.jobs.size
-    and shares.sum(share => Int(share.tasks)) == workload.jobs[id].tasks
-    and shares.sum(share => Int(share.pages)) == workload.jobs[id].pages
-    and (if policy is :cautious and own_cells_would_do(kernel, id, workload.jobs[id]) {
+  if id >= kernel.table.runs.size { return false }
+  job = workload.jobs.get(kernel.table.runs[id].job) else return false
+  shares.sum(share => Int(share.tasks)) == job.tasks
+    and shares.sum(share => Int(share.pages)) == job.pages
+    and (if policy is :cautious and own_cells_would_do(kernel, id, job) {
       every share in shares { depends_on(kernel.table.runs, id, share.cell) }
     })
     and if policy is :cautious {
       every share in shares {
         depends_on(kernel.table.runs, id, share.cell)
-          or not others_would_do(kernel, id, workload.jobs[id], shares, share.cell)
+          or not others_would_do(kernel, id, job, shares, share.cell)
       }
     }
 }
@@ -126,7 +127,10 @@ proof fn mask_is_exact(masks: [Mask], table: RunTable, id: Int, cell: Cell) {
   }
 }
 
-fn is_earlier(a: RunId, b: RunId) -> Bool { a < b }
+// Every attempt at a job has the job's place in the file's order.
+data Queued { job: JobId, id: RunId }
+
+fn is_earlier(a: Queued, b: Queued) -> Bool { a.job < b.job }
 
 // Submits all of a workload's runs to a new kernel.
 pub fn Scheduler.new(policy: Policy, workload: Workload, edit kernel: Kernel) -> Scheduler {
@@ -142,10 +146,7 @@ pub fn Scheduler.new(policy: Policy, workload: Workload, edit kernel: Kernel) ->
 
   var scheduler = Scheduler {
     policy,
-    readers: List.filled(workload.jobs.size, []),
-    missing_inputs: workload.jobs.map(job => job.inputs.size),
-    depends_on: List.filled(workload.jobs.size, Mask.empty()),
-    queues: List.filled(workload.cell_sizes.size, Heap<RunId>()),
+    queues: List.filled(workload.cell_sizes.size, Heap<Queued>()),
     when_idle: capacities(workload, Mask.empty()),
   }
 
@@ -154,14 +155,25 @@ pub fn Scheduler.new(policy: Policy, workload: Workload, edit kernel: Kernel) ->
     invariant every run in kernel.table.runs { run.state is :waiting }
 
     id = kernel.submit(job.home, job.inputs)
-    for input in job.inputs { scheduler.readers[input].push(id) }
-  }
-
-  for id, job in workload.jobs {
-    if job.inputs.is_empty() { scheduler.enqueue(kernel, RunId(id)) }
+    scheduler.admit(kernel, id)
   }
 
   scheduler
+}
+
+// Takes in the run that was just submitted.
+fn Scheduler.admit(edit self, kernel: Kernel, id: RunId) {
+  var missing: Size = 0
+  for input in kernel.table.runs[id].inputs {
+    if kernel.table.runs[input].state is :finished { continue }
+    @readers[input].push(id)
+    missing += 1
+  }
+
+  @readers.push([])
+  @missing_inputs.push(missing)
+  @depends_on.push(Mask.empty())
+  if missing == 0 { @enqueue(kernel, id) }
 }
 
 fn Scheduler.enqueue(edit self, kernel: Kernel, id: RunId) {
@@ -172,7 +184,7 @@ fn Scheduler.enqueue(edit self, kernel: Kernel, id: RunId) {
 
   run = kernel.table.runs[id]
   @depends_on[id] = run.dependencies(@depends_on)
-  @queues[run.home].push(id, is_earlier)
+  @queues[run.home].push(Queued { job: run.job, id }, is_earlier)
 }
 
 pub fn Scheduler.note_finished(edit self, kernel: Kernel, id: RunId) {
@@ -197,7 +209,10 @@ pub fn Scheduler.note_recovery(edit self, workload: Workload, kernel: Kernel) {
     if is_waiting(kernel, id) { @enqueue(kernel, id) }
   }
 
-  for edit queue in @queues { queue.retain(id => is_waiting(kernel, id), is_earlier) }
+  for edit queue in @queues {
+    queue.retain(queued => is_waiting(kernel, queued.id), is_earlier)
+  }
+
   @when_idle = capacities(workload, kernel.table.failed)
   for id, run in kernel.table.runs {
     invariant @when_idle.size == kernel.cores.size and every cell, room in @when_idle {
@@ -208,6 +223,47 @@ pub fn Scheduler.note_recovery(edit self, workload: Workload, kernel: Kernel) {
 
     if run.state is :running | :finished { @reserve_result_page(kernel, RunId(id)) }
   }
+}
+
+// How many new attempts a recovery made, and where the failed cell's runs went, if it had any.
+pub data Reruns { count: Size = 0, new_home: Cell? = none }
+
+// Gives each job that was lost a new attempt, unless no cell is left.
+pub fn Scheduler.rerun_lost(edit self, edit kernel: Kernel) -> Reruns {
+  var reruns = Reruns {}
+  refuge = roomiest_cell(kernel) else return reruns
+  for job in 0..kernel.table.latest.size {
+    last = kernel.table.latest[job]
+    if kernel.table.runs[last].state is not :lost { continue }
+    var home = kernel.table.runs[last].home
+    if kernel.table.failed.has(home) {
+      home = refuge
+      reruns.new_home = refuge
+    }
+
+    id = kernel.resubmit(JobId(job), home)
+    @admit(kernel, id)
+    reruns.count += 1
+  }
+
+  reruns
+}
+
+// Of the cells that aren't known to have failed, the one with the most idle cores, and then the
+// most free pages. A tie goes to the first in the file.
+fn roomiest_cell(kernel: Kernel) -> Cell? {
+  var best: Cell? = none
+  for cell in 0..kernel.idle_cores.size {
+    if kernel.table.failed.has(cell) { continue }
+    if best is some(rival) and room_now(kernel, rival) >= room_now(kernel, cell) { continue }
+    best = cell
+  }
+
+  best
+}
+
+fn room_now(kernel: Kernel, cell: Cell) -> (u32, Size) {
+  (kernel.idle_cores[cell], kernel.free_pages(cell))
 }
 
 fn is_waiting(kernel: Kernel, id: RunId) -> Bool { kernel.table.runs[id].state is :waiting }
@@ -255,19 +311,20 @@ fn Scheduler.next_turn(self, workload: Workload, kernel: Kernel) -> Turn? {
   }
 
   vacancies = @vacancies(kernel)
-  var borrowers = List<RunId>()
+  var borrowers = List<Queued>()
   borrowers.reserve(@queues.size)
   for queue in @queues {
-    id = queue.peek() else continue
+    head = queue.peek() else continue
+    id = head.id
     request = @request(workload, kernel, id)
     if not vacancies.could_ever_hold(request) { return Turn { id, shares: none } }
     if vacancies.fits_at_home(request) { return @offer(workload, kernel, vacancies, id) }
-    borrowers.push(id)
+    borrowers.push(head)
   }
 
-  borrowers.sort()
-  for id in borrowers {
-    if @offer(workload, kernel, vacancies, id) is some(turn) { return turn }
+  borrowers.sort_with(is_earlier)
+  for borrower in borrowers {
+    if @offer(workload, kernel, vacancies, borrower.id) is some(turn) { return turn }
   }
 
   none
@@ -299,13 +356,14 @@ fn Scheduler.offer(
 
 fn Scheduler.request(self, workload: Workload, kernel: Kernel, id: RunId) -> Request {
   proved require @agrees_with(kernel)
-  claim id < workload.jobs.size
-  claim result.need == Room { cores: workload.jobs[id].tasks, pages: workload.jobs[id].pages }
+  claim id < kernel.table.runs.size and kernel.table.runs[id].job < workload.jobs.size
+  claim result.need.cores == workload.jobs[kernel.table.runs[id].job].tasks
+  claim result.need.pages == workload.jobs[kernel.table.runs[id].job].pages
   claim every cell: Cell {
     result.depends_on.has(cell) == depends_on(kernel.table.runs, id, cell)
   }
 
-  job = workload.jobs[id]
+  job = workload.jobs[kernel.table.runs[id].job]
   need = Room { cores: job.tasks, pages: job.pages }
   request = Request { need, home: kernel.table.runs[id].home, depends_on: @depends_on[id] }
   prove every cell: Cell {

@@ -5,8 +5,8 @@ import ./masks { Cell, Mask }
 import ./memory { Ledger }
 import ./models
 import ./placement { Policy }
-import ./runs { Run, RunId, Share, State }
-import ./scheduler { Scheduler, is_machine_of, is_true_to }
+import ./runs { JobId, Run, RunId, Share, State }
+import ./scheduler { Reruns, Scheduler, is_machine_of, is_true_to }
 import ./workloads { Workload }
 
 pub type Tick = Int
@@ -18,10 +18,11 @@ pub data Setup {
   faults: List<Fault> = [],  // A cell can fail only once.
   lag: u32 = 0,              // how long a faulty cell does harm before the others notice
   pause: u32 = 0,            // how long the survivors stand still for a recovery
+  rerun: Bool = false,       // whether a lost run gets a new attempt
 }
 
 // The closest tie between a lost run and the cell that failed.
-pub type Cause = home | hosted_tasks | lent_pages | input(RunId)
+pub type Cause = home | hosted_tasks | lent_pages | input(JobId)
 
 pub data Loss { cell: Cell, cause: Cause, state_before: State }
 
@@ -29,17 +30,24 @@ pub type Fate =
   | finished(start: Tick, end: Tick, checksum: Word)
   | lost(Loss)
   | no_room          // It's alive, but the machine can't hold it.
-  | no_input(RunId)  // It's alive, but this input could never start.
+  | no_input(JobId)  // It's alive, but this input could never start.
 
 pub data RunReport { fate: Fate, shares: List<Share>, depends_on: Mask }
 
 // How many pages in use a faulty cell overwrote, and from how many the firewall kept it.
 pub data Damage { corrupted: Size = 0, protected: Size = 0 }
 
-pub data Incident { fault: Fault, damage: Damage, paused_at: Tick, recovery: Recovery }
+pub data Incident {
+  fault: Fault,
+  damage: Damage,
+  paused_at: Tick,
+  recovery: Recovery,
+  reruns: Reruns = Reruns {},
+}
 
 pub data Outcome {
-  runs: List<RunReport>,
+  runs: List<RunReport>,                    // for each job, its last attempt
+  earlier_attempts: List<List<RunReport>>,  // for each job, in order
   incidents: List<Incident>,
   end: Tick,
   late_faults: List<Fault>,  // These were set for after the end, so they didn't happen.
@@ -90,7 +98,7 @@ type Simulation {
   scheduler: Scheduler,
   now: Tick = 0,
   endings: Heap<Ending> = Heap(),
-  starts: List<Tick>,
+  starts: List<Tick>,  // These three have an item for each of the kernel's runs.
   ends: List<Tick>,
   losses: List<Loss?>,
 
@@ -193,7 +201,10 @@ fn Simulation.start_runs(edit self) {
     models.begin(edit @kernel, id)
     for edit rogue in @rogues { rogue.scribble(edit @kernel, id) }
     @starts[id] = @now
-    @endings.push(Ending { tick: @now + @workload.jobs[id].ticks, id }, is_sooner)
+    @endings.push(
+      Ending { tick: @now + @workload.jobs[@kernel.table.runs[id].job].ticks, id },
+      is_sooner,
+    )
   }
 }
 
@@ -228,7 +239,7 @@ fn Simulation.go_bad(edit self) {
 
   fault = @coming_faults.remove(0)
   var rogue = Rogue { fault, damage: Damage {} }
-  for id in 0..@workload.jobs.size {
+  for id in 0..@kernel.table.runs.size {
     invariant rogue.fault == fault and are_accounted_for(@kernel, @rogues + [rogue])
 
     rogue.scribble(edit @kernel, RunId(id))
@@ -253,7 +264,18 @@ fn Simulation.recover(edit self) {
   states_before = @kernel.table.runs.map(run => run.state)
   recovery = @kernel.recover(cell)
   @scheduler.note_recovery(@workload, @kernel)
-  @incidents.push(Incident { fault: rogue.fault, damage: rogue.damage, paused_at: @now, recovery })
+  reruns = if @setup.rerun { @scheduler.rerun_lost(edit @kernel) } else { Reruns {} }
+  @starts.grow_by(reruns.count, 0)
+  @ends.grow_by(reruns.count, 0)
+  @losses.grow_by(reruns.count, none)
+  @incidents.push(Incident {
+    fault: rogue.fault,
+    damage: rogue.damage,
+    paused_at: @now,
+    recovery,
+    reruns,
+  })
+
   for id, state_before in states_before {
     if state_before is not :lost and @kernel.table.runs[id].state is :lost {
       @losses[id] = Loss { cell, cause: cause_of_loss(@kernel.table.runs, id, cell), state_before }
@@ -278,7 +300,7 @@ fn cause_of_loss(runs: [Run], id: Int, cell: Cell) -> Cause {
 
   input = run.inputs.first_where(input => runs[input].state is :lost)
     else panic("a run that didn't use the cell is lost only through an input")
-  :input(input)
+  :input(runs[input].job)
 }
 
 fn Simulation.outcome(self) -> Outcome {
@@ -292,14 +314,17 @@ fn Simulation.outcome(self) -> Outcome {
   }
 
   masks = @kernel.table.trace()
-  runs = List.filled_by(masks.size, id => RunReport {
-    fate: @fate(RunId(id)),
-    shares: @kernel.table.runs[id].shares,
-    depends_on: masks[id],
-  })
+  latest = @kernel.table.latest
+  var earlier_attempts = List.filled(latest.size, List<RunReport>())
+  for id, run in @kernel.table.runs {
+    if id != latest[run.job] {
+      earlier_attempts[run.job].push(@report(RunId(id), masks[id]))
+    }
+  }
 
   Outcome {
-    runs,
+    runs: latest.map(id => @report(id, masks[id])),
+    earlier_attempts,
     incidents: @incidents,
     end: @now,
     late_faults: @coming_faults,
@@ -307,12 +332,16 @@ fn Simulation.outcome(self) -> Outcome {
   }
 }
 
+fn Simulation.report(self, id: RunId, depends_on: Mask) -> RunReport {
+  RunReport { fate: @fate(id), shares: @kernel.table.runs[id].shares, depends_on }
+}
+
 fn Simulation.fate(self, id: RunId) -> Fate {
   runs = @kernel.table.runs
   match runs[id].state {
     :finished => :finished(@starts[id], @ends[id], @kernel.read(id, result_page))
     :waiting => match runs[id].inputs.first_where(input => runs[input].state is :waiting) {
-      some(input) => :no_input(input)
+      some(input) => :no_input(runs[input].job)
       none => :no_room
     }
     :lost => :lost(@losses[id] else panic("each loss is recorded at its recovery"))

@@ -238,3 +238,43 @@ test "a cautious run doesn't wait for a larger lender if it would need as many a
     """
   expect cautious_timeline(text)[1] == "0-10 on [0, 2, 3]"
 }
+
+fn rerunning(policy: Policy, cell: Cell, tick: u32) -> Setup {
+  Setup { ..failing(policy, cell, tick), rerun: true }
+}
+
+test "lost runs are attempted again after the pause, and get the same results" {
+  outcome = play_runs(crowded, rerunning(:sharing, 1, 4))
+  expect timeline(outcome) == ["0-12 on [0]", "12-22 on [0]", "22-27 on [0]"]
+  expect outcome.earlier_attempts.map(attempts => attempts.size) == [0, 1, 1]
+  expect outcome.incidents[0].reruns == Reruns { count: 2, new_home: 0 }
+  expect checksums(outcome) == checksums(play_runs(crowded, Setup { policy: :sharing }))
+}
+
+test "a new attempt goes ahead of a waiting run from later in the file" {
+  runs = [
+    "run first home=a tasks=2 pages=1 ticks=10",
+    "run second home=a tasks=2 pages=1 ticks=10",
+    "run third home=a tasks=2 pages=1 ticks=10",
+  ]
+  outcome = play_runs(runs, rerunning(:sharing, 1, 0))
+  expect timeline(outcome) == ["0-12 on [0]", "12-22 on [0]", "22-32 on [0]"]
+  expect outcome.incidents[0].reruns == Reruns { count: 1, new_home: none }
+}
+
+test "the new home has the most idle cores, then the most free pages, and then comes first" {
+  (b, c, new_home) = each<(Str, Str, Cell)>(
+    ("cores=1 pages=9", "cores=2 pages=1", 2),
+    ("cores=2 pages=1", "cores=2 pages=2", 2),
+    ("cores=2 pages=2", "cores=2 pages=2", 1),
+  )
+  text = "cell a cores=9 pages=9\ncell b {b}\ncell c {c}\nrun r home=a tasks=1 pages=1 ticks=9"
+  expect play(workloads.parse(text), rerunning(:cautious, 0, 0)).incidents[0].reruns.new_home
+    == new_home
+}
+
+// The failed cell has nothing free either, and comes first.
+test "a cell that's full can be the new home" {
+  runs = ["run mover home=a tasks=1 pages=1 ticks=5", "run full home=b tasks=2 pages=10 ticks=9"]
+  expect timeline(play_runs(runs, rerunning(:cautious, 0, 0))) == ["11-16 on [1]", "0-11 on [1]"]
+}
