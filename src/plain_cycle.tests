@@ -3,10 +3,14 @@
 // queues or running totals, and must never call the code that it checks.
 import ./kernel { Recovery }
 import ./runs { Share, State }
+import ./scheduler { Reruns }
 import ./simulation { Cause, Damage, Fault, Incident, Loss, Setup }
 import ./workloads { Workload }
 
+// One attempt at a run.
 pub data PlainRun {
+  home: Int,
+  reads: List<Int>,  // which attempt of each input, counting from 0
   state: State = :waiting,
   shares: List<Share> = [],
   start: Int = 0,
@@ -18,7 +22,8 @@ pub data PlainRun {
 pub data PlainCycle {
   workload: Workload,
   setup: Setup,
-  runs: List<PlainRun>,
+  runs: List<PlainRun>,  // the latest attempts
+  earlier: List<List<PlainRun>>,
   now: Int = 0,
   incidents: List<Incident> = [],
   damage: Map<Int, Damage> = Map(),  // for each cell that has gone bad
@@ -27,7 +32,8 @@ pub data PlainCycle {
 data Amount { cores: Int, pages: Int }
 
 pub fn play_plainly(workload: Workload, setup: Setup) -> PlainCycle {
-  var cycle = PlainCycle { workload, setup, runs: List.filled(workload.jobs.size, PlainRun {}) }
+  runs = workload.jobs.map(job => PlainRun { home: job.home, reads: job.inputs.map(_ => 0) })
+  var cycle = PlainCycle { workload, setup, runs, earlier: List.filled(workload.jobs.size, []) }
   loop {
     cycle.finish_runs()
     cycle.handle_faults()
@@ -50,10 +56,19 @@ fn PlainCycle.live_cells(self) -> List<Int> {
     .filter(cell => not @incidents.any(incident => incident.fault.cell == cell))
 }
 
-pub fn PlainCycle.depends_on(self, id: Int, cell: Int) -> Bool {
-  @workload.jobs[id].home == cell
-    or @runs[id].shares.any(share => share.cell == cell)
-    or @workload.jobs[id].inputs.any(input => @depends_on(input, cell))
+pub fn PlainCycle.attempts(self, id: Int) -> List<PlainRun> { @earlier[id] + [@runs[id]] }
+
+fn PlainCycle.depends_on(self, id: Int, cell: Int) -> Bool {
+  @attempt_depends_on(id, @earlier[id].size, cell)
+}
+
+pub fn PlainCycle.attempt_depends_on(self, id: Int, attempt: Int, cell: Int) -> Bool {
+  run = if attempt < @earlier[id].size { @earlier[id][attempt] } else { @runs[id] }
+  for at, input in @workload.jobs[id].inputs {
+    if @attempt_depends_on(input, run.reads[at], cell) { return true }
+  }
+
+  run.home == cell or run.shares.any(share => share.cell == cell)
 }
 
 fn PlainCycle.finish_runs(edit self) {
@@ -156,11 +171,17 @@ fn PlainCycle.start_one(edit self) -> Bool {
   })
 
   heads =
-    ready.filter(id => not ready.any(other => other < id and jobs[other].home == jobs[id].home))
-  chosen = heads.first_where(id => @fits(id, [jobs[id].home], when_idle: false))
+    ready.filter(id => not ready.any(other => other < id and @runs[other].home == @runs[id].home))
+  chosen = heads.first_where(id => @fits(id, [@runs[id].home], when_idle: false))
     else heads.first_where(id => @fits(id, @allowed_cells(id), when_idle: false))
     else return false
-  @runs[chosen] = PlainRun { state: :running, shares: @divide(chosen), start: @now }
+  @runs[chosen] = PlainRun {
+    ..@runs[chosen],
+    state: :running,
+    shares: @divide(chosen),
+    start: @now,
+  }
+
   for cell in @damage.keys() {
     if @live_cells().has(cell) { @scribble(cell, chosen) }
   }
@@ -175,7 +196,7 @@ fn PlainCycle.divide(self, id: Int) -> List<Share> {
     cell = @allowed_cells(id)
       .filter(other => not asked.has(other))
       .sorted_by(other => {
-        (other != @workload.jobs[id].home, -@help(other, missing, when_idle: false), other)
+        (other != @runs[id].home, -@help(other, missing, when_idle: false), other)
       })[0]
 
     spare = @spare([cell], when_idle: false)
@@ -231,12 +252,37 @@ fn PlainCycle.recover(edit self, fault: Fault) {
   }
 
   @incidents.push(Incident { fault, damage: @damage[cell], paused_at: @now, recovery })
+  if @setup.rerun and not @live_cells().is_empty() {
+    reruns = @rerun(cell)
+    @incidents[@incidents.size - 1].reruns = reruns
+  }
+
   @now += @setup.pause
+}
+
+fn PlainCycle.rerun(edit self, failed: Int) -> Reruns {
+  new_home = @live_cells()
+    .sorted_by(cell => {
+      spare = @spare([cell], when_idle: false)
+      (-spare.cores, -spare.pages, cell)
+    })[0]
+
+  lost = @ids().filter(id => @runs[id].state is :lost)
+  has_mover = lost.any(id => @runs[id].home == failed)
+  for id in lost { @earlier[id].push(@runs[id]) }
+  for id in lost {
+    @runs[id] = PlainRun {
+      home: if @runs[id].home == failed { new_home } else { @runs[id].home },
+      reads: @workload.jobs[id].inputs.map(input => @earlier[input].size),
+    }
+  }
+
+  Reruns { count: lost.size, new_home: if has_mover { some(new_home) } else { none } }
 }
 
 fn PlainCycle.cause(self, id: Int, cell: Int) -> Cause {
   job = @workload.jobs[id]
-  if job.home == cell { return :home }
+  if @runs[id].home == cell { return :home }
   if @runs[id].is_hosted_by(cell) { return :hosted_tasks }
   if @runs[id].holding(:running, cell).pages > 0 { return :lent_pages }
   :input(job.inputs.filter(input => @depends_on(input, cell))[0])

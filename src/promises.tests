@@ -9,7 +9,7 @@ import ./placement { Policy }
 import ./plain_cycle { play_plainly }
 import ./reports
 import ./runs { Share }
-import ./simulation { Fate, Fault, Outcome, Setup, Tally, play }
+import ./simulation { Fate, Fault, Outcome, RunReport, Setup, Tally, play }
 import ./workloads { Job, Workload }
 
 // Small enough that runs have to wait and borrow, and now and then don't fit.
@@ -142,25 +142,34 @@ test "whatever fails, just the dependent runs are lost, and the rest get the rig
   }
 }
 
+fn all_attempts(outcome: Outcome, id: Int) -> List<RunReport> {
+  outcome.earlier_attempts[id] + [outcome.runs[id]]
+}
+
 fn check_against_plain_cycle(workload: Workload, setup: Setup) {
   outcome = play(workload, setup)
   plain = play_plainly(workload, setup)
   results = plain_results(workload)
   cells = List.filled_by(workload.cell_sizes.size, cell => Cell(cell))
-  for id, run in plain.runs {
-    unstarted = workload.jobs[id].inputs.first_where(input => plain.runs[input].state is :waiting)
-    fate: Fate = if run.loss is some(loss) {
-      :lost(loss)
-    } else if run.state is :finished {
-      :finished(run.start, run.end, results[id])
-    } else if unstarted is some(input) {
-      :no_input(input)
-    } else {
-      :no_room
-    }
+  for id, job in workload.jobs {
+    attempts = all_attempts(outcome, id)
+    expect attempts.size == plain.attempts(id).size
+    unstarted = job.inputs.first_where(input => plain.runs[input].state is :waiting)
+    for number, run in plain.attempts(id) {
+      fate: Fate = if run.loss is some(loss) {
+        :lost(loss)
+      } else if run.state is :finished {
+        :finished(run.start, run.end, results[id])
+      } else if unstarted is some(input) {
+        :no_input(input)
+      } else {
+        :no_room
+      }
 
-    expect (outcome.runs[id].fate, outcome.runs[id].shares) == (fate, run.shares)
-    expect outcome.runs[id].depends_on.cells() == cells.filter(cell => plain.depends_on(id, cell))
+      expect (attempts[number].fate, attempts[number].shares) == (fate, run.shares)
+      expect attempts[number].depends_on.cells()
+        == cells.filter(cell => plain.attempt_depends_on(id, number, cell))
+    }
   }
 
   expect outcome.incidents == plain.incidents and outcome.end == plain.now
@@ -174,6 +183,51 @@ test "every run starts when and where the plain cycle says, and every failure co
   for _ in 0..10 {
     workload = draw_workload(edit rng)
     check_against_plain_cycle(workload, draw_setup(edit rng, policy, workload.cell_sizes.size))
+  }
+}
+
+fn draw_rerun_setup(edit rng: random.Rng, policy: Policy, cell_count: Size) -> Setup {
+  Setup { ..draw_setup(edit rng, policy, cell_count), rerun: true }
+}
+
+test "every new attempt starts when and where the plain cycle says" (seed: u64, policy: Policy) {
+  var rng = random.new(seed)
+  for _ in 0..10 {
+    workload = draw_workload(edit rng)
+    check_against_plain_cycle(
+      workload,
+      draw_rerun_setup(edit rng, policy, workload.cell_sizes.size),
+    )
+  }
+}
+
+// This doesn't use the plain cycle, which could share a misreading of the rules.
+test "only lost runs are attempted again, none stays lost while a cell works, and results are right" (
+  seed: u64,
+  policy: Policy,
+) {
+  var rng = random.new(seed)
+  for _ in 0..10 {
+    workload = draw_workload(edit rng)
+    outcome = play(workload, draw_rerun_setup(edit rng, policy, workload.cell_sizes.size))
+    failed = outcome.incidents.map(incident => incident.fault.cell)
+    results = plain_results(workload)
+    for id, run in outcome.runs {
+      expect outcome.earlier_attempts[id].all(earlier => {
+        earlier.fate is :lost(loss) and failed.has(loss.cell) and earlier.depends_on.has(loss.cell)
+      })
+
+      expect (run.fate is :lost(_)) == (failed.size == workload.cell_sizes.size)
+      if run.fate is :finished(_, _, checksum) { expect checksum == results[id] }
+      if run.fate is :no_room {
+        job = workload.jobs[id]
+        timely = Setup { policy, faults: outcome.incidents.map(incident => incident.fault) }
+        expect job.tasks > live_cores(workload, timely) or job.pages > outcome.ledger.free
+      }
+    }
+
+    check_cores(workload, outcome)
+    expect outcome.ledger.owned == outcome.runs.count(run => run.fate is :finished(_, _, _))
   }
 }
 
