@@ -247,7 +247,13 @@ fn PlainCycle.recover(edit self, fault: Fault) {
       recovery.reclaimed += elsewhere
     }
 
-    @runs[id].loss = Loss { cell, cause: @cause(id, cell), state_before: run.state }
+    @runs[id].loss = Loss {
+      cell,
+      cause: @cause(id, cell),
+      state_before: run.state,
+      ticks_worked: run.ticks_done,
+    }
+
     @runs[id].state = :lost
   }
 

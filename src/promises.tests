@@ -173,6 +173,7 @@ fn check_against_plain_cycle(workload: Workload, setup: Setup) {
   }
 
   expect outcome.incidents == plain.incidents and outcome.end == plain.now
+  expect outcome.tally(workload) == plain_tally(workload, setup)
 }
 
 test "every run starts when and where the plain cycle says, and every failure costs what it says" (
@@ -307,7 +308,15 @@ fn schedule(outcome: Outcome) -> List<(Int?, List<Share>)> {
 }
 
 fn plain_tally(workload: Workload, setup: Setup) -> Tally {
-  runs = play_plainly(workload, setup).runs
+  plain = play_plainly(workload, setup)
+  runs = plain.runs
+  var wasted = 0
+  for id, job in workload.jobs {
+    for attempt in plain.attempts(id) {
+      if attempt.state is :lost { wasted += job.tasks * attempt.ticks_done }
+    }
+  }
+
   ends = runs.filter(run => run.state is :finished).map(run => run.end)
   lost = List.filled_by(runs.size, id => id).filter(id => runs[id].state is :lost)
   Tally {
@@ -316,6 +325,9 @@ fn plain_tally(workload: Workload, setup: Setup) -> Tally {
     lost: lost.size,
     lost_tasks: lost.sum(id => Int(workload.jobs[id].tasks)),
     last_end: ends.max(),
+    rerun: plain.earlier.count(attempts => not attempts.is_empty()),
+    wasted,
+    cycle_end: plain.now,
   }
 }
 

@@ -24,7 +24,7 @@ pub data Setup {
 // The closest tie between a lost run and the cell that failed.
 pub type Cause = home | hosted_tasks | lent_pages | input(JobId)
 
-pub data Loss { cell: Cell, cause: Cause, state_before: State }
+pub data Loss { cell: Cell, cause: Cause, state_before: State, ticks_worked: Int }
 
 pub type Fate =
   | finished(start: Tick, end: Tick, checksum: Word)
@@ -60,14 +60,23 @@ pub data Tally {
   lost: Size = 0,
   lost_tasks: Int = 0,
   last_end: Tick? = none,  // when the last survivor finished, if any did
+  rerun: Size = 0,  // how many runs had more than one attempt
+  wasted: i128 = 0,  // the core-ticks of all lost attempts, each of which can have nearly 2^64
+  cycle_end: Tick,
 }
 
 pub fn Tally.survivors(self) -> Int { @finished + @unstarted }
 pub fn Tally.without_result(self) -> Int { @lost + @unstarted }
 
+// A run's fate is that of its last attempt.
 pub fn Outcome.tally(self, workload: Workload) -> Tally {
-  var tally = Tally {}
+  var tally = Tally { cycle_end: @end }
   for id, run in @runs {
+    job = workload.jobs[id]
+    earlier = @earlier_attempts[id]
+    if not earlier.is_empty() { tally.rerun += 1 }
+    ticks_lost = earlier.sum(attempt => attempt.ticks_lost()) + run.ticks_lost()
+    tally.wasted += i128(job.tasks) * ticks_lost
     match run.fate {
       :finished(_, end, _) => {
         tally.finished += 1
@@ -75,13 +84,17 @@ pub fn Outcome.tally(self, workload: Workload) -> Tally {
       }
       :lost(_) => {
         tally.lost += 1
-        tally.lost_tasks += workload.jobs[id].tasks
+        tally.lost_tasks += job.tasks
       }
       :no_room | :no_input(_) => tally.unstarted += 1
     }
   }
 
   tally
+}
+
+fn RunReport.ticks_lost(self) -> Int {
+  if @fate is :lost(loss) { loss.ticks_worked } else { 0 }
 }
 
 data Ending { tick: Tick, id: RunId }
@@ -276,11 +289,7 @@ fn Simulation.recover(edit self) {
     reruns,
   })
 
-  for id, state_before in states_before {
-    if state_before is not :lost and @kernel.table.runs[id].state is :lost {
-      @losses[id] = Loss { cell, cause: cause_of_loss(@kernel.table.runs, id, cell), state_before }
-    }
-  }
+  @record_losses(cell, states_before)
 
   // The survivors make no progress while they're paused.
   @now += @setup.pause
@@ -289,6 +298,19 @@ fn Simulation.recover(edit self) {
     survivors.map(ending => Ending { ..ending, tick: ending.tick + @setup.pause }),
     is_sooner,
   )
+}
+
+// Each pause puts off a run's ending, so the ticks that it has left are all work.
+fn Simulation.record_losses(edit self, cell: Cell, states_before: [State]) {
+  var ticks_left = List.filled(states_before.size, 0)
+  for ending in @endings.unordered() { ticks_left[ending.id] = ending.tick - @now }
+  runs = @kernel.table.runs
+  for id, state_before in states_before {
+    if state_before is :lost or runs[id].state is not :lost { continue }
+    ticks = @workload.jobs[runs[id].job].ticks
+    ticks_worked = if state_before is :waiting { 0 } else { ticks - ticks_left[id] }
+    @losses[id] = Loss { cell, cause: cause_of_loss(runs, id, cell), state_before, ticks_worked }
+  }
 }
 
 fn cause_of_loss(runs: [Run], id: Int, cell: Cell) -> Cause {

@@ -278,3 +278,16 @@ test "a cell that's full can be the new home" {
   runs = ["run mover home=a tasks=1 pages=1 ticks=5", "run full home=b tasks=2 pages=10 ticks=9"]
   expect timeline(play_runs(runs, rerunning(:cautious, 0, 0))) == ["11-16 on [1]", "0-11 on [1]"]
 }
+
+test "a lost attempt throws away its work, and not the pauses that it sat through" {
+  workload = workloads.parse("""
+    cell a cores=9 pages=9
+    cell b cores=1 pages=1
+    run done home=a tasks=2 pages=1 ticks=6
+    run busy home=a tasks=3 pages=1 ticks=50
+    run later home=a tasks=1 pages=1 ticks=1 reads=busy
+    """)
+  faults = [Fault { cell: 1, tick: 1 }, Fault { cell: 0, tick: 20 }]
+  outcome = play(workload, Setup { policy: :cautious, faults, pause: 10, rerun: true })
+  expect outcome.tally(workload).wasted == 2 * 6 + 3 * 10
+}
