@@ -22,6 +22,7 @@ type Command =
 data RunOptions {
   faults: List<Text>,  // make this cell fail at this tick
   policy: Policy?,     // report on just this policy
+  rerun: Bool,         // run each lost forecast again
 }
 
 data CompareOptions {
@@ -63,7 +64,14 @@ fn run(workload: Workload, options: Options, run_options: RunOptions) -> Text {
   faults = parse_faults(workload, run_options.faults)
   policies = Policy.all.filter(policy => run_options.policy is none or run_options.policy == policy)
   sections = policies.map(policy => {
-    setup = Setup { policy, faults: copy faults, lag: options.lag, pause: options.pause }
+    setup = Setup {
+      policy,
+      faults: copy faults,
+      lag: options.lag,
+      pause: options.pause,
+      rerun: run_options.rerun,
+    }
+
     reports.describe(workload, setup, simulation.play(workload, setup))
   })
 

@@ -240,10 +240,12 @@ test "a failure set for after the cycle's end changes nothing in the report but 
   seed: u64,
   policy: Policy,
 ) {
+  rerun = each(false, true)
   var rng = random.new(seed)
   for _ in 0..10 {
     workload = draw_workload(edit rng)
-    timely = without_late_faults(workload, draw_setup(edit rng, policy, workload.cell_sizes.size))
+    setup = Setup { ..draw_setup(edit rng, policy, workload.cell_sizes.size), rerun }
+    timely = without_late_faults(workload, setup)
     end = play_plainly(workload, timely).now
     var faults = copy timely.faults
     for cell in 0..workload.cell_sizes.size {

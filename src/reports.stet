@@ -4,36 +4,55 @@ import ./comparison { Comparison, Trial }
 import ./masks { Mask }
 import ./placement { Policy }
 import ./runs { Share }
+import ./scheduler { Reruns }
 import ./simulation { Fault, Incident, Loss, Outcome, RunReport, Setup, Tally, Tick }
 import ./workloads { Workload }
 
 pub fn describe(workload: Workload, setup: Setup, outcome: Outcome) -> Text {
   var rows: List<List<Text>> = [["run", "tasks/pages", "depends on", "outcome"]]
   for id, run in outcome.runs {
-    rows.push([
-      workload.jobs[id].name,
-      placement_text(workload, run.shares),
-      cell_names(workload, run.depends_on),
-      fate_text(workload, run),
-    ])
+    earlier = outcome.earlier_attempts[id]
+    for at, attempt in earlier { rows.push(attempt_row(workload, id, at + 1, attempt)) }
+    rows.push(attempt_row(workload, id, earlier.size + 1, run))
   }
 
   var text = "With {setup.policy.title}\n\n"
   for incident in outcome.incidents { text.add(incident_text(workload, setup, incident)) }
   for fault in outcome.late_faults { text.add(late_fault_text(workload, fault, outcome.end)) }
-  text.add("{unicode.format_table(rows, [])}\n{summary(workload, outcome)}")
+  text.add("{unicode.format_table(rows, [])}\n{summary(workload, setup, outcome)}")
   text
 }
 
+fn attempt_row(workload: Workload, id: Int, number: Int, attempt: RunReport) -> List<Text> {
+  name = workload.jobs[id].name
+  [
+    if number == 1 { name } else { "{name} #{number}" },
+    placement_text(workload, attempt.shares),
+    cell_names(workload, attempt.depends_on),
+    fate_text(workload, attempt),
+  ]
+}
+
 fn incident_text(workload: Workload, setup: Setup, incident: Incident) -> Text {
-  Incident { fault, damage, paused_at, recovery, reruns: _ } = incident
+  Incident { fault, damage, paused_at, recovery, reruns } = incident
+  rerun_line = if setup.rerun { reruns_text(workload, fault, reruns) } else { "" }
   """
     {workload.cell_names[fault.cell]} failed at tick {fault.tick}. The others paused from {paused_at} to {paused_at + setup.pause}.
       Wild writes to pages in use: {damage.corrupted} landed, {damage.protected} stopped by the firewall
       Pages: {recovery.lost} lost with the cell, {recovery.discarded} discarded as suspect, {recovery.reclaimed} reclaimed from lost runs
-
+    {rerun_line}
 
     """
+}
+
+fn reruns_text(workload: Workload, fault: Fault, reruns: Reruns) -> Text {
+  names = workload.cell_names
+  var text = "  To run again: {reruns.count}"
+  if reruns.new_home is some(home) {
+    text.add(", with {names[fault.cell]}'s runs moving to {names[home]}")
+  }
+
+  text + "\n"
 }
 
 fn late_fault_text(workload: Workload, fault: Fault, end: Tick) -> Text {
@@ -78,7 +97,7 @@ fn loss_text(workload: Workload, loss: Loss) -> Text {
   "LOST {when}: {why}"
 }
 
-fn summary(workload: Workload, outcome: Outcome) -> Text {
+fn summary(workload: Workload, setup: Setup, outcome: Outcome) -> Text {
   tally = outcome.tally(workload)
   ledger = outcome.ledger
   tasks = workload.jobs.sum(job => Int(job.tasks))
@@ -87,6 +106,11 @@ fn summary(workload: Workload, outcome: Outcome) -> Text {
   if tally.unstarted > 0 { text.add(", but {tally.unstarted} never started") }
   if tally.last_end is some(tick) { text.add(", and the last finished at tick {tick}") }
   text.add("\nTasks: {tasks - tally.lost_tasks} of {tasks} survived\n")
+  if setup.rerun {
+    text.add("Rerun: {tally.rerun} of {workload.jobs.size}, ")
+    text.add("with {tally.wasted} core-ticks thrown away\n")
+  }
+
   text.add("Pages: {ledger.owned} owned + {ledger.free} free + {ledger.lost} lost = {pages}\n")
   text
 }
