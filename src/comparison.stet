@@ -5,15 +5,22 @@ import ./workloads { Workload }
 
 pub data Trial { cautious: Tally, sharing: Tally }
 
-pub data Comparison { tick: Tick, no_failure: Trial, by_failed_cell: List<Trial> }
+pub data Comparison { tick: Tick, rerun: Bool, no_failure: Trial, by_failed_cell: List<Trial> }
 
 // With no tick, the cells fail halfway through the shorter cycle, when both policies are at work.
-pub fn compare(workload: Workload, tick: Tick?, lag: u32, pause: u32) -> Comparison {
-  no_failure = try_both(workload, [[]], lag, pause)[0]
+pub fn compare(
+  workload: Workload,
+  tick: Tick?,
+  lag: u32,
+  pause: u32,
+  rerun: Bool = false,
+) -> Comparison {
+  no_failure = try_both(workload, [[]], lag, pause, rerun)[0]
   fault_tick = tick else { halfway(no_failure) }
   var cases = List<List<Fault>>()
   for cell in 0..workload.cell_sizes.size { cases.push([Fault { cell, tick: fault_tick }]) }
-  Comparison { tick: fault_tick, no_failure, by_failed_cell: try_both(workload, cases, lag, pause) }
+  by_failed_cell = try_both(workload, cases, lag, pause, rerun)
+  Comparison { tick: fault_tick, rerun, no_failure, by_failed_cell }
 }
 
 fn halfway(trial: Trial) -> Tick {
@@ -23,11 +30,17 @@ fn halfway(trial: Trial) -> Tick {
 }
 
 // Each cycle has its own machine, so they're played on all of the real one's cores.
-fn try_both(workload: Workload, cases: [List<Fault>], lag: u32, pause: u32) -> List<Trial> {
+fn try_both(
+  workload: Workload,
+  cases: [List<Fault>],
+  lag: u32,
+  pause: u32,
+  rerun: Bool,
+) -> List<Trial> {
   var setups = List<Setup>()
   for faults in cases {
-    setups.push(Setup { policy: :cautious, faults, lag, pause })
-    setups.push(Setup { policy: :sharing, faults, lag, pause })
+    setups.push(Setup { policy: :cautious, faults, lag, pause, rerun })
+    setups.push(Setup { policy: :sharing, faults, lag, pause, rerun })
   }
 
   tallies = parallel.map(setups, setup => play(workload, setup).tally(workload))

@@ -12,6 +12,7 @@ import ./workloads { Invalid, Workload }
 data Options {
   lag: u32 = 3,    // how long a faulty cell does harm before it's noticed
   pause: u32 = 2,  // how long the survivors pause to recover
+  rerun: Bool,     // run each lost forecast again, and say what that costs
   command: Command,
 }
 
@@ -22,7 +23,6 @@ type Command =
 data RunOptions {
   faults: List<Text>,  // make this cell fail at this tick
   policy: Policy?,     // report on just this policy
-  rerun: Bool,         // run each lost forecast again
 }
 
 data CompareOptions {
@@ -69,7 +69,7 @@ fn run(workload: Workload, options: Options, run_options: RunOptions) -> Text {
       faults: copy faults,
       lag: options.lag,
       pause: options.pause,
-      rerun: run_options.rerun,
+      rerun: options.rerun,
     }
 
     reports.describe(workload, setup, simulation.play(workload, setup))
@@ -80,7 +80,8 @@ fn run(workload: Workload, options: Options, run_options: RunOptions) -> Text {
 
 fn compare(workload: Workload, options: Options, compare_options: CompareOptions) -> Text {
   tick = compare_options.at.map(at => Int(at))
-  reports.contrast(workload, comparison.compare(workload, tick, options.lag, options.pause))
+  compared = comparison.compare(workload, tick, options.lag, options.pause, options.rerun)
+  reports.contrast(workload, compared)
 }
 
 fn answer(options: Options) -> Text {

@@ -669,3 +669,90 @@ test "the core-ticks thrown away can be too many for 64 bits" with scenarios {
       .contains("Rerun: 1 of 2, with 36893488130239234050 core-ticks thrown away\n")
   })
 }
+
+const rivers = embed "../examples/rivers.txt"
+
+test "a comparison with reruns says what each failure costs in time" with scenarios {
+  expected = """
+    Each cell fails in turn, at tick 45.
+
+    failed cell  cautious placement                      free sharing
+    (none)       17 of 17 survive, done at 130           17 of 17 survive, done at 90
+    alder        17 of 17 survive, done at 180, 7 rerun  17 of 17 survive, done at 140, 7 rerun
+    birch        17 of 17 survive, done at 150, 5 rerun  17 of 17 survive, done at 130, 5 rerun
+    cedar        17 of 17 survive, done at 132, 3 rerun  17 of 17 survive, done at 140, 7 rerun
+    dogwood      17 of 17 survive, done at 132, 2 rerun  17 of 17 survive, done at 130, 6 rerun
+    elm          17 of 17 survive, done at 132, 3 rerun  17 of 17 survive, done at 130, 7 rerun
+    fir          17 of 17 survive, done at 132, 3 rerun  17 of 17 survive, done at 100, 5 rerun
+
+    Runs with no result after the average failure: 0.00 with cautious placement, 0.00 with free sharing
+    Core-ticks thrown away by the average failure: 213.33 with cautious placement, 471.33 with free sharing
+    End of the cycle after the average failure: 143.00 with cautious placement, 128.33 with free sharing
+    Latest end of the cycle after a failure: 180 with cautious placement, 140 with free sharing
+
+    """
+  command = "compare - --rerun"
+  with_tool(() => {
+    expect run_command(command, input: rivers) == CommandResult { stdout: expected }
+  })
+}
+
+test "a failure that comes too late costs nothing, and counts the cycle's own end" with scenarios {
+  input = """
+    cell north cores=2 pages=100
+    cell south cores=2 pages=100
+    cell east cores=1 pages=100
+    run snow home=north tasks=2 pages=10 ticks=10
+    run rain home=north tasks=2 pages=10 ticks=8
+    """
+  expected = """
+    Each cell fails in turn, at tick 17.
+
+    failed cell  cautious placement                   free sharing
+    (none)       2 of 2 survive, done at 18           2 of 2 survive, done at 10
+    north        2 of 2 survive, done at 40, 2 rerun  2 of 2 survive, done at 10
+    south        2 of 2 survive, done at 18           2 of 2 survive, done at 10
+    east         2 of 2 survive, done at 18           2 of 2 survive, done at 10
+
+    Runs with no result after the average failure: 0.00 with cautious placement, 0.00 with free sharing
+    Core-ticks thrown away by the average failure: 12.00 with cautious placement, 0.00 with free sharing
+    End of the cycle after the average failure: 28.00 with cautious placement, 10.00 with free sharing
+    Latest end of the cycle after a failure: 40 with cautious placement, 10 with free sharing
+
+    """
+  command = "compare - --rerun --at 17"
+  with_tool(() => {
+    expect run_command(command, input: input) == CommandResult { stdout: expected }
+  })
+}
+
+test "a comparison uses the cycle's end, which can be after the last run's" with scenarios {
+  input = "cell a cores=1 pages=1\ncell b cores=1 pages=1\nrun r home=a tasks=1 pages=1 ticks=4"
+  with_tool(() => {
+    report = run_command("compare - --rerun --at 4", input: input).stdout
+    expect report.contains("b            1 of 1 survive, done at 4  ")
+    expect report.contains("End of the cycle after the average failure: 11.00 with cautious")
+  })
+}
+
+test "an average is exact however large it is" with scenarios {
+  with_tool(() => {
+    report = run_command("compare - --rerun --at 4294967295", input: vast_run).stdout
+    expect report.contains("by the average failure: 9223372032559808512.50 with cautious")
+  })
+}
+
+// The run can't do without any of the first three cells, so the average is 3 / 40.
+test "a half is rounded up with --rerun, and as it always was without" with scenarios {
+  var input = ""
+  for cell in 0..40 {
+    input.add("cell c{cell} cores={if cell < 3 { 99 } else { 1 }} pages=1\n")
+  }
+
+  input.add("run wide home=c0 tasks=297 pages=1 ticks=9\n")
+  (option, average) = each(("", "0.07"), (" --rerun", "0.08"))
+  with_tool(() => {
+    expect run_command("compare -{option}", input: input).stdout
+      .contains("no result after the average failure: {average} with cautious placement")
+  })
+}

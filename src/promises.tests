@@ -343,12 +343,13 @@ fn plain_trial(workload: Workload, setup: Setup) -> Trial {
 test "a comparison fails each cell in turn, on the same terms for both policies" (seed: u64) {
   var rng = random.new(seed)
   workload = draw_workload(edit rng)
-  healthy = Setup { policy: :cautious, lag: u32(rng.below(6)), pause: u32(rng.below(3)) }
+  rerun = each(false, true)
+  healthy = Setup { policy: :cautious, lag: u32(rng.below(6)), pause: u32(rng.below(3)), rerun }
   no_failure = plain_trial(workload, healthy)
   halfway = min(no_failure.cautious.last_end else 0, no_failure.sharing.last_end else 0) / 2
   at = if rng.chance(0.3) { some(rng.below(20)) } else { none }
   tick = at else halfway
-  actual = compare(workload, at, healthy.lag, healthy.pause)
+  actual = compare(workload, at, healthy.lag, healthy.pause, rerun)
   expect actual.tick == tick and actual.no_failure == no_failure
   expect actual.by_failed_cell == List.filled_by(workload.cell_sizes.size, cell => {
     plain_trial(workload, Setup { ..healthy, faults: [Fault { cell, tick }] })

@@ -123,15 +123,37 @@ pub fn contrast(workload: Workload, comparison: Comparison) -> Text {
     rows.push(trial_row(workload, workload.cell_names[cell], trial))
   }
 
-  cautious = average_without_result(trials.map(trial => trial.cautious))
-  sharing = average_without_result(trials.map(trial => trial.sharing))
-  """
-    Each cell fails in turn, at tick {comparison.tick}.
+  var text = "Each cell fails in turn, at tick {comparison.tick}.\n\n"
+  text.add("{unicode.format_table(rows, [])}\n")
+  text.add(figure_line("Runs with no result after the average failure", trials, tallies => {
+    counts = tallies.map(tally => i128(tally.without_result()))
+    if comparison.rerun { average(counts) } else { inexact_average(counts) }
+  }))
 
-    {unicode.format_table(rows, [])}
-    Runs with no result after the average failure: {cautious} with cautious placement, {sharing} with free sharing
+  if comparison.rerun { text.add(cost_lines(trials)) }
+  text
+}
 
-    """
+fn cost_lines(trials: [Trial]) -> Text {
+  wasted = figure_line("Core-ticks thrown away by the average failure", trials, tallies => {
+    average(tallies.map(tally => tally.wasted))
+  })
+
+  average_end = figure_line("End of the cycle after the average failure", trials, tallies => {
+    average(tallies.map(tally => i128(tally.cycle_end)))
+  })
+
+  latest_end = figure_line("Latest end of the cycle after a failure", trials, tallies => {
+    "{tallies.map(tally => tally.cycle_end).max() else panic("a machine has a cell")}"
+  })
+
+  wasted + average_end + latest_end
+}
+
+fn figure_line(label: Str, trials: [Trial], figure: fn([Tally]) -> Text) -> Text {
+  cautious = figure(trials.map(trial => trial.cautious))
+  sharing = figure(trials.map(trial => trial.sharing))
+  "{label}: {cautious} with cautious placement, {sharing} with free sharing\n"
 }
 
 fn trial_row(workload: Workload, label: Str, trial: Trial) -> List<Text> {
@@ -143,9 +165,18 @@ fn tally_text(workload: Workload, tally: Tally) -> Text {
   var text = "{"{tally.survivors()}".pad_start(total.size)} of {total} survive"
   if tally.unstarted > 0 { text.add(" ({tally.unstarted} never started)") }
   if tally.last_end is some(tick) { text.add(", done at {tick}") }
+  if tally.rerun > 0 { text.add(", {tally.rerun} rerun") }
   text
 }
 
-fn average_without_result(tallies: [Tally]) -> Text {
-  (F64(tallies.sum(tally => tally.without_result())) / F64(tallies.size)).to_fixed(2)
+// It's exact to two places, with a half rounded up.
+fn average(amounts: [i128]) -> Text {
+  hundredths =
+    (amounts.sum() * 100).div_round(amounts.size, :half_up) else panic("a machine has a cell")
+  "{hundredths / 100}.{Int(hundredths % 100).zero_pad(2)}"
+}
+
+// Reports without --rerun have to stay as they were, though this shows 3 / 40 as 0.07.
+fn inexact_average(counts: [i128]) -> Text {
+  (F64(Int(counts.sum())) / F64(counts.size)).to_fixed(2)
 }
