@@ -4,7 +4,8 @@ import ./banks { Frame, Word }
 import ./masks { Cell, Mask, max_cells }
 import ./memory { Address, Memory }
 import ./runs {
-  JobId, Run, RunId, RunTable, Share, depends_on, pages_on, survivor_is_independent, tasks_on,
+  JobId, Run, RunId, RunTable, Share, depends_on, is_new_attempt, pages_on, survivor_is_independent,
+  tasks_on,
 }
 
 // A finished run keeps only this page of its table.
@@ -32,6 +33,9 @@ pub type Kernel {
   claim is_consistent(@memory, @table)
   claim every pub method { same_sizes(@memory, old @memory) and @cores == old @cores }
   claim every pub method except [recover] { @table.failed == old @table.failed }
+  claim every pub method except [recover] {
+    if (old @table).has_no_lost_job() { @table.has_no_lost_job() }
+  }
 
   // Each core of a working cell is idle or has one task of a running run, and a failed cell has
   // none to give.
@@ -152,6 +156,10 @@ pub fn Kernel.submit(edit self, home: Cell, inputs: [RunId]) -> RunId {
 
 // Gives a lost job a new attempt, which waits and holds nothing.
 pub fn Kernel.resubmit(edit self, job: JobId, home: Cell) -> RunId {
+  claim is_new_attempt(@table, old @table, job, home) and result == old @table.runs.size
+  claim @memory.banks == old @memory.banks and @idle_cores == old @idle_cores
+  claim @memory.tables == old @memory.tables + [[]]
+
   @memory.add_table()
   @table.resubmit(job, home)
 }

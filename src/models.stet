@@ -10,6 +10,8 @@ import ./runs { RunId }
 pub fn mix(state: Word, word: Word) -> Word { (state.rotate_left(13) +% word +% 1) *% 0x9e37_79b1 }
 
 pub fn begin(edit kernel: Kernel, id: RunId) {
+  claim kernel.table == old kernel.table
+
   var seed: Word = kernel.table.runs[id].job
   for position in 0..kernel.table.runs[id].inputs.size {
     seed = mix(seed, kernel.read_input(id, position))
@@ -22,6 +24,8 @@ pub fn begin(edit kernel: Kernel, id: RunId) {
 }
 
 pub fn conclude(edit kernel: Kernel, id: RunId) {
+  claim kernel.table == old kernel.table
+
   var checksum: Word = 0
   for index in 0..kernel.memory.tables[id].size { checksum = mix(checksum, kernel.read(id, index)) }
   kernel.write(id, first_host(kernel, id), result_page, checksum)

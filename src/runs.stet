@@ -69,6 +69,13 @@ pub type RunTable {
     }
   }
 
+  // A job has at most one live attempt, since all but its latest were lost.
+  claim @latest.size <= @runs.size
+  claim every job, id in @latest { id < @runs.size and @runs[id].job == job }
+  claim every id, run in @runs {
+    run.job < @latest.size and (run.state is :lost or @latest[run.job] == id)
+  }
+
 // The spec's "direct dependence": the cell owns the run, hosts a task of it or lends it a page.
 pub spec fn uses_cell(run: Run, cell: Cell) -> Bool {
   run.home == cell or any share in run.shares { share.cell == cell }
@@ -87,6 +94,10 @@ pub spec fn inputs_come_first(runs: [Run]) -> Bool {
   every id, run in runs {
     every input in run.inputs { input < id }
   }
+}
+
+pub spec fn RunTable.has_no_lost_job(self) -> Bool {
+  every id in @latest { @runs[id].state is not :lost }
 }
 
 pub fn RunTable.new() -> RunTable {
@@ -112,6 +123,7 @@ pub fn RunTable.submit(edit self, home: Cell, inputs: [RunId]) -> RunId {
 pub fn RunTable.resubmit(edit self, job: JobId, home: Cell) -> RunId {
   require job < @latest.size, @runs[@latest[job]].state is :lost
   require not @failed.has(home)
+  claim is_new_attempt(self, old self, job, home) and result == old @runs.size
 
   inputs = @runs[@latest[job]].inputs.map(input => @latest[@runs[input].job])
   if inputs.any(input => @runs[input].state is :lost) { panic("a job is rerun after its inputs") }
@@ -119,6 +131,20 @@ pub fn RunTable.resubmit(edit self, job: JobId, home: Cell) -> RunId {
   @runs.push(waiting_run(job, home, inputs))
   @latest[job] = id
   id
+}
+
+// The table has gained one run, which waits and reads the same jobs as the attempt before it.
+pub spec fn is_new_attempt(after: RunTable, before: RunTable, job: JobId, home: Cell) -> Bool {
+  id = before.runs.size
+  if after.runs.size != id + 1 or job >= before.latest.size { return false }
+  (run, lost) = (after.runs[id], before.runs[before.latest[job]])
+  after.runs[..id] == before.runs
+    and after.failed == before.failed
+    and after.latest == before.latest.with_item_at(job, RunId(id))
+    and run.job == job
+    and run.home == home
+    and run.state is :waiting
+    and run.inputs == lost.inputs.map(input => before.latest[before.runs[input].job])
 }
 
 fn waiting_run(job: JobId, home: Cell, inputs: [RunId]) -> Run {

@@ -2,7 +2,7 @@
 // queue is served in the order of the workload file.
 import ./kernel { Kernel, result_page, results_in }
 import ./masks { Cell, Mask, max_cells }
-import ./placement { Policy, Request, Room, Vacancies, Vacancy, total_of }
+import ./placement { Policy, Request, Room, Vacancies, Vacancy, total_besides, total_of }
 import ./runs { JobId, Run, RunId, RunTable, Share, depends_on, gives, inputs_come_first }
 import ./workloads { Job, Workload }
 
@@ -27,8 +27,11 @@ pub spec fn is_true_to(
   id: RunId,
   shares: [Share],
 ) -> Bool {
-  if id >= kernel.table.runs.size { return false }
-  job = workload.jobs.get(kernel.table.runs[id].job) else return false
+  if id >= kernel.table.runs.size or kernel.table.runs[id].job >= workload.jobs.size {
+    return false
+  }
+
+  job = workload.jobs[kernel.table.runs[id].job]
   shares.sum(share => Int(share.tasks)) == job.tasks
     and shares.sum(share => Int(share.pages)) == job.pages
     and (if policy is :cautious and own_cells_would_do(kernel, id, job) {
@@ -142,6 +145,8 @@ pub fn Scheduler.new(policy: Policy, workload: Workload, edit kernel: Kernel) ->
     kernel.table.runs[id].home == job.home and kernel.table.runs[id].inputs == job.inputs
   }
 
+  claim every id, run in kernel.table.runs { run.job == id and run.state is :waiting }
+  claim kernel.table.has_no_lost_job()
   claim result.agrees_with(kernel) and is_machine_of(kernel, workload)
 
   var scheduler = Scheduler {
@@ -152,7 +157,9 @@ pub fn Scheduler.new(policy: Policy, workload: Workload, edit kernel: Kernel) ->
 
   for at, job in workload.jobs {
     invariant kernel.table.runs.size == at and is_machine_of(kernel, workload)
-    invariant every run in kernel.table.runs { run.state is :waiting }
+    invariant kernel.table.latest.size == at
+    invariant every done, run in kernel.table.runs { run.job == done and run.state is :waiting }
+    invariant masks_are_current(scheduler.depends_on, kernel.table.runs)
 
     id = kernel.submit(job.home, job.inputs)
     scheduler.admit(kernel, id)
@@ -163,6 +170,9 @@ pub fn Scheduler.new(policy: Policy, workload: Workload, edit kernel: Kernel) ->
 
 // Takes in the run that was just submitted.
 fn Scheduler.admit(edit self, kernel: Kernel, id: RunId) {
+  proved require masks_are_current(@depends_on + [Mask.empty()], kernel.table.runs)
+  claim masks_are_current(@depends_on, kernel.table.runs)
+
   var missing: Size = 0
   for input in kernel.table.runs[id].inputs {
     if kernel.table.runs[input].state is :finished { continue }
@@ -230,9 +240,31 @@ pub data Reruns { count: Size = 0, new_home: Cell? = none }
 
 // Gives each job that was lost a new attempt, unless no cell is left.
 pub fn Scheduler.rerun_lost(edit self, edit kernel: Kernel) -> Reruns {
+  proved require @agrees_with(kernel)
+  claim @agrees_with(kernel)
+
+  // The runs that there were, and their pages and cores, are left alone.
+  claim only_gained_runs(kernel, old kernel)
+  claim result.count == kernel.table.runs.size - (old kernel).table.runs.size
+  claim has_no_cell_left(kernel) or kernel.table.has_no_lost_job()
+  claim every job, id in kernel.table.latest {
+    is_kept_or_rerun(old kernel, job, id, kernel.table.runs[id].home)
+  }
+
   var reruns = Reruns {}
   refuge = roomiest_cell(kernel) else return reruns
   for job in 0..kernel.table.latest.size {
+    invariant @agrees_with(kernel) and only_gained_runs(kernel, old kernel)
+    invariant reruns.count == kernel.table.runs.size - (old kernel).table.runs.size
+    invariant every other, id in kernel.table.latest {
+      if other < job {
+        kernel.table.runs[id].state is not :lost
+          and is_kept_or_rerun(old kernel, other, id, kernel.table.runs[id].home)
+      } else {
+        id == (old kernel).table.latest[other]
+      }
+    }
+
     last = kernel.table.latest[job]
     if kernel.table.runs[last].state is not :lost { continue }
     var home = kernel.table.runs[last].home
@@ -249,17 +281,82 @@ pub fn Scheduler.rerun_lost(edit self, edit kernel: Kernel) -> Reruns {
   reruns
 }
 
+spec fn only_gained_runs(after: Kernel, before: Kernel) -> Bool {
+  after.table.runs.size >= before.table.runs.size
+    and after.table.runs[..before.table.runs.size] == before.table.runs
+    and after.table.latest.size == before.table.latest.size
+    and after.table.failed == before.table.failed
+    and after.memory.tables[..before.table.runs.size] == before.memory.tables
+    and after.memory.banks == before.memory.banks
+    and after.idle_cores == before.idle_cores
+    and after.cores == before.cores
+    and after.rogues == before.rogues
+}
+
+// A job has another attempt only if it was lost, and another home only if its own has failed.
+spec fn is_kept_or_rerun(before: Kernel, job: Int, id: RunId, home: Cell) -> Bool {
+  if not 0 <= job < before.table.latest.size { return false }
+  last = before.table.runs[before.table.latest[job]]
+  id == before.table.latest[job]
+    or (last.state is :lost
+      and if before.table.failed.has(last.home) {
+        is_roomiest(before, home)
+      } else {
+        home == last.home
+      })
+}
+
 // Of the cells that aren't known to have failed, the one with the most idle cores, and then the
 // most free pages. A tie goes to the first in the file.
 fn roomiest_cell(kernel: Kernel) -> Cell? {
+  claim (result is none) == has_no_cell_left(kernel)
+  claim if result is some(cell) { is_roomiest(kernel, cell) }
+
   var best: Cell? = none
   for cell in 0..kernel.idle_cores.size {
+    invariant match best {
+      some(leader) => leader < cell and not kernel.table.failed.has(leader)
+      none => every other in 0..cell { kernel.table.failed.has(other) }
+    }
+
+    invariant every other in 0..cell {
+      if best is some(leader) and not kernel.table.failed.has(other) {
+        ranks_first(kernel, leader, other)
+      }
+    }
+
     if kernel.table.failed.has(cell) { continue }
     if best is some(rival) and room_now(kernel, rival) >= room_now(kernel, cell) { continue }
     best = cell
   }
 
   best
+}
+
+pub spec fn has_no_cell_left(kernel: Kernel) -> Bool {
+  every cell: Cell {
+    if cell < kernel.cores.size { kernel.table.failed.has(cell) }
+  }
+}
+
+spec fn is_roomiest(kernel: Kernel, cell: Cell) -> Bool {
+  cell < kernel.cores.size
+    and not kernel.table.failed.has(cell)
+    and every other in 0..kernel.cores.size {
+      kernel.table.failed.has(other) or ranks_first(kernel, cell, other)
+    }
+}
+
+spec fn ranks_first(kernel: Kernel, cell: Int, other: Int) -> Bool {
+  more_cores = Int(kernel.idle_cores[cell]) - kernel.idle_cores[other]
+  more_pages = kernel.memory.banks[cell].free.size - kernel.memory.banks[other].free.size
+  if more_cores != 0 {
+    more_cores > 0
+  } else if more_pages != 0 {
+    more_pages > 0
+  } else {
+    cell <= other
+  }
 }
 
 fn room_now(kernel: Kernel, cell: Cell) -> (u32, Size) {
@@ -280,12 +377,15 @@ fn capacities(workload: Workload, failed: Mask) -> List<Room> {
 pub fn Scheduler.start_runs(edit self, workload: Workload, edit kernel: Kernel) -> List<RunId> {
   proved require @agrees_with(kernel) and is_machine_of(kernel, workload)
   claim @agrees_with(kernel) and is_machine_of(kernel, workload)
+  claim if (old kernel).table.has_no_lost_job() { kernel.table.has_no_lost_job() }
   claim before Kernel.start(before_start, id, shares) {
     is_true_to(old @policy, workload, before_start, id, shares)
   }
 
   var started = List<RunId>()
   while @next_turn(workload, kernel) is some(turn) {
+    invariant if (old kernel).table.has_no_lost_job() { kernel.table.has_no_lost_job() }
+
     @queues[kernel.table.runs[turn.id].home].pop(is_earlier)
     if turn.shares is some(shares) {
       @start(edit kernel, turn.id, shares)
@@ -348,7 +448,29 @@ fn Scheduler.offer(
   prove total_of(vacancies.by_cell, request.depends_on, vacancy => vacancy.when_idle.pages)
     == own_total(kernel, id, cell => kernel.pages_when_idle(cell))
   match vacancies.place(@policy, request) {
-    :start(shares) => Turn { id, shares }
+    :start(shares) => {
+      prove every share in shares {
+        total_besides(
+          vacancies.by_cell,
+          request.depends_on,
+          shares,
+          share.cell,
+          vacancy => vacancy.when_idle.cores,
+        ) == others_total(kernel, id, shares, share.cell, cell => kernel.cores_when_idle(cell))
+      }
+
+      prove every share in shares {
+        total_besides(
+          vacancies.by_cell,
+          request.depends_on,
+          shares,
+          share.cell,
+          vacancy => vacancy.when_idle.pages,
+        ) == others_total(kernel, id, shares, share.cell, cell => kernel.pages_when_idle(cell))
+      }
+
+      Turn { id, shares }
+    }
     :no_room => Turn { id, shares: none }
     :wait => none
   }

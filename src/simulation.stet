@@ -6,7 +6,7 @@ import ./memory { Ledger }
 import ./models
 import ./placement { Policy }
 import ./runs { JobId, Run, RunId, Share, State }
-import ./scheduler { Reruns, Scheduler, is_machine_of, is_true_to }
+import ./scheduler { Reruns, Scheduler, has_no_cell_left, is_machine_of, is_true_to }
 import ./workloads { Workload }
 
 pub type Tick = Int
@@ -123,6 +123,7 @@ type Simulation {
   claim @scheduler.agrees_with(@kernel) and is_machine_of(@kernel, @workload)
   claim @scheduler.policy == @setup.policy
   claim are_accounted_for(@kernel, @rogues)
+  claim if @setup.rerun { has_no_cell_left(@kernel) or @kernel.table.has_no_lost_job() }
 
   // No fault is dropped, made up or early, and a cell has failed only if an incident says so.
   claim every fault in @setup.faults {
@@ -170,6 +171,13 @@ pub fn play(workload: Workload, setup: Setup) -> Outcome {
     result.late_faults.has(fault) == (setup.faults.has(fault) and fault.tick > result.end)
   }
 
+  // With reruns, a center is left with a lost forecast only if its whole machine has failed.
+  claim if setup.rerun and (any run in result.runs { run.fate is :lost(_) }) {
+    every cell in 0..workload.cell_sizes.size {
+      any incident in result.incidents { incident.fault.cell == cell }
+    }
+  }
+
   var kernel = Kernel.new(workload.cell_sizes)
   scheduler = Scheduler.new(setup.policy, workload, edit kernel)
   var simulation = Simulation {
@@ -210,6 +218,8 @@ fn Simulation.next_fault(self) -> Tick? { @coming_faults.first()?.tick }
 fn Simulation.next_alarm(self) -> Tick? { (try @rogues.first()).fault.tick + @setup.lag }
 
 fn Simulation.start_runs(edit self) {
+  claim @now == old @now and @coming_faults == old @coming_faults
+
   for id in @scheduler.start_runs(@workload, edit @kernel) {
     models.begin(edit @kernel, id)
     for edit rogue in @rogues { rogue.scribble(edit @kernel, id) }
@@ -222,6 +232,8 @@ fn Simulation.start_runs(edit self) {
 }
 
 fn Simulation.finish_runs(edit self) {
+  claim @now == old @now
+
   while @endings.peek() is some(ending) and ending.tick <= @now {
     @endings.pop(is_sooner)
     models.conclude(edit @kernel, ending.id)
@@ -263,6 +275,9 @@ fn Simulation.go_bad(edit self) {
 
 // The worst that a faulty cell can do: it tries to overwrite every page of a run, wherever it is.
 fn Rogue.scribble(edit self, edit kernel: Kernel, id: RunId) {
+  claim kernel.table == old kernel.table and kernel.memory.tables == old kernel.memory.tables
+  claim @fault == old @fault
+
   for index in 0..kernel.memory.tables[id].size {
     garbage = models.mix(0xdead_0000 + Word(@fault.cell), Word(index))
     landed = kernel.wild_write(@fault.cell, kernel.memory.tables[id][index], garbage)
@@ -335,6 +350,13 @@ fn Simulation.outcome(self) -> Outcome {
       == any fault in @setup.faults { fault.cell == cell and fault.tick <= @now }
   }
 
+  claim result.incidents == @incidents
+    and result.late_faults == @coming_faults
+    and result.end == @now
+  claim if @kernel.table.has_no_lost_job() {
+    every run in result.runs { run.fate is not :lost(_) }
+  }
+
   masks = @kernel.table.trace()
   latest = @kernel.table.latest
   var earlier_attempts = List.filled(latest.size, List<RunReport>())
@@ -355,6 +377,9 @@ fn Simulation.outcome(self) -> Outcome {
 }
 
 fn Simulation.report(self, id: RunId, depends_on: Mask) -> RunReport {
+  claim id < @kernel.table.runs.size
+    and (result.fate is :lost(_)) == (@kernel.table.runs[id].state is :lost)
+
   RunReport { fate: @fate(id), shares: @kernel.table.runs[id].shares, depends_on }
 }
 
