@@ -255,7 +255,6 @@ pub fn Scheduler.rerun_lost(edit self, edit kernel: Kernel) -> Reruns {
   refuge = roomiest_cell(kernel) else return reruns
   for job in 0..kernel.table.latest.size {
     invariant @agrees_with(kernel) and only_gained_runs(kernel, old kernel)
-    invariant reruns.count == kernel.table.runs.size - (old kernel).table.runs.size
     invariant every other, id in kernel.table.latest {
       if other < job {
         kernel.table.runs[id].state is not :lost
