@@ -39,15 +39,32 @@ check_failure() {
   grep -qxF "Pages: $owned owned + $((62 * $2 - owned)) free + $((2 * $2)) lost = $((64 * $2))" failed
 }
 
+# check_rerun WORKLOAD, which has to follow its check_failure
+check_rerun() {
+  "$PROGRAM" run "$1" --policy sharing --fail c63@100 --fail c9@101 --lag 20 --rerun > rerun
+  results rerun | cmp - expected  # Each run has just one result, and it's the healthy machine's.
+
+  # Each lost attempt has a new one, and the lost ones are just those that name a failed cell.
+  grep -E '^r[0-9]' rerun > rows
+  grep LOST rows > lost
+  grep -Ew 'c63|c9' rows | cmp - lost
+  test "$(grep -c ' #' rows)" -eq "$(wc -l < lost)"
+  grep -q "^Rerun: $(grep -c ' #2 ' rows) of " rerun
+}
+
 workload 262144 1000 100000 > many-pages  # This is 64 GiB, in pages of 4 KiB.
 check_failure many-pages 262144
 
 workload 781250 100 1000000 > most-pages  # This is the limit of 50,000,000 pages.
 check_failure most-pages 781250
+check_rerun most-pages
 
 workload 16384 100000 50 > many-runs
 check_failure many-runs 16384
+check_rerun many-runs
 
 workload 4096 2000 1000 > medium
 "$PROGRAM" compare medium > comparison
 test "$(grep -c 'of 2000 survive' comparison)" -eq 65
+"$PROGRAM" compare medium --rerun > comparison
+test "$(grep -c '2000 of 2000 survive, done.*2000 of 2000 survive, done' comparison)" -eq 65
