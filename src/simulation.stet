@@ -277,6 +277,7 @@ fn Simulation.go_bad(edit self) {
 fn Rogue.scribble(edit self, edit kernel: Kernel, id: RunId) {
   claim kernel.table == old kernel.table and kernel.memory.tables == old kernel.memory.tables
   claim @fault == old @fault
+  claim kernel.rogues == old kernel.rogues or kernel.rogues == (old kernel.rogues).plus(@fault.cell)
 
   for index in 0..kernel.memory.tables[id].size {
     garbage = models.mix(0xdead_0000 + Word(@fault.cell), Word(index))
@@ -293,6 +294,9 @@ fn Simulation.recover(edit self) {
   recovery = @kernel.recover(cell)
   @scheduler.note_recovery(@workload, @kernel)
   reruns = if @setup.rerun { @scheduler.rerun_lost(edit @kernel) } else { Reruns {} }
+
+  // The faulty cell is now known to have failed, and the others are still to be noticed.
+  prove are_accounted_for(@kernel, @rogues)
   @starts.grow_by(reruns.count, 0)
   @ends.grow_by(reruns.count, 0)
   @losses.grow_by(reruns.count, none)
