@@ -50,6 +50,49 @@ The exit code is 0 even if runs were lost, 2 for a mistake in the options or the
 report couldn't be written, and 102 if the system refuses it memory. A system that promises more
 memory than it has may kill it instead, so see "Size and speed" before you enter a large machine.
 
+## Running lost forecasts again
+
+With `--rerun`, which both commands take, each recovery gives every run that it lost a new attempt.
+That waits in the run's own place in the file's order, is placed like any run, and takes its full
+ticks. It can be lost and rerun in turn, until no cell is left. The failed cell's own runs all move
+to the cell with the most idle cores, then the most free pages, and then the first in the file.
+
+`run` gives each attempt a row, and its totals go by each run's last. Here is part of
+`tmp/cells run examples/rivers.txt --rerun --fail cedar@30 --policy cautious`:
+
+      To run again: 3, with cedar's runs moving to fir
+    ...
+    cedar-rainfall      cedar 4/3000             cedar                LOST after finishing: cedar is its home
+    cedar-rainfall #2   fir 4/3000               fir                  ran from 35 to 50, result 63a6b213
+    ...
+    Runs:  17 of 17 survived, and the last finished at tick 132
+    Tasks: 81 of 81 survived
+    Rerun: 3 of 17, with 96 core-ticks thrown away
+
+A lost attempt throws away its tasks times the ticks that it had worked, pauses left out. Those are
+its **core-ticks**. `tmp/cells compare examples/rivers.txt --rerun` shows that caution throws away
+less than half as many, and that sharing still has the forecasts ready sooner on average:
+
+    Each cell fails in turn, at tick 45.
+
+    failed cell  cautious placement                      free sharing
+    (none)       17 of 17 survive, done at 130           17 of 17 survive, done at 90
+    alder        17 of 17 survive, done at 180, 7 rerun  17 of 17 survive, done at 140, 7 rerun
+    birch        17 of 17 survive, done at 150, 5 rerun  17 of 17 survive, done at 130, 5 rerun
+    cedar        17 of 17 survive, done at 132, 3 rerun  17 of 17 survive, done at 140, 7 rerun
+    dogwood      17 of 17 survive, done at 132, 2 rerun  17 of 17 survive, done at 130, 6 rerun
+    elm          17 of 17 survive, done at 132, 3 rerun  17 of 17 survive, done at 130, 7 rerun
+    fir          17 of 17 survive, done at 132, 3 rerun  17 of 17 survive, done at 100, 5 rerun
+
+    Runs with no result after the average failure: 0.00 with cautious placement, 0.00 with free sharing
+    Core-ticks thrown away by the average failure: 213.33 with cautious placement, 471.33 with free sharing
+    End of the cycle after the average failure: 143.00 with cautious placement, 128.33 with free sharing
+    Latest end of the cycle after a failure: 180 with cautious placement, 140 with free sharing
+
+The last four lines cover every cell's row, and not `(none)`. A cycle's end can be later than "done
+at", since it waits for a fault to be noticed and for the pause. These averages are exact to two
+places, with a half rounded up.
+
 ## The workload file
 
     # Use - as the file's name to read standard input.
@@ -76,7 +119,8 @@ all that its inputs depend on.
 
 ## What's proved
 
-These hold of the kernel, for any machine, placement and series of failures.
+These hold of the kernel, for any machine, placement and series of failures. The kernel counts each
+attempt as a run of its own.
 
 - A run's mask has exactly the cells that it depends on, directly or through any chain of inputs.
 - Recovery loses exactly the runs that depend on the failed cell, and nothing else ever loses a run.
@@ -107,6 +151,14 @@ These hold of a whole cycle, for any workload and failures.
 - By then the kernel has recovered from each cell that was set to fail by the cycle's end, and from
   no other. Just those failures are recorded as having happened, and just the rest as too late.
 
+These hold of reruns.
+
+- A run never has two live attempts: all but its last were lost.
+- Making new attempts changes no earlier attempt, page or core. A run gets one only if it was lost,
+  and a new home only if its own has failed. That home is the cell that the rule above names.
+- A new attempt waits, holds nothing, and reads the latest attempt of each input of the lost one.
+- When a cycle with reruns ends, no run's last attempt is lost unless every cell has failed.
+
 And no file is accepted whose machine has more than 50,000,000 pages.
 
 Where the proofs stop:
@@ -118,20 +170,23 @@ Where the proofs stop:
 - They take the tick at which a cycle ends as given. That it's the right one is only tested.
 - A cautious run needs each of its lenders, but a different and smaller set may exist.
 - Apart from the limit on pages, they take the parsed workload as given. Apart from which failures
-  happened, they end before the kernel's state is turned into a report.
+  happened and whether a last attempt was lost, they end before the kernel's state is turned into a
+  report.
+- That a new attempt gets the same result as on a machine where nothing fails is only tested.
 - They don't cover running out of real memory.
 
 ## What's checked as it runs
 
 The program panics if a run is queued or started when it isn't waiting or its inputs haven't
 finished, is finished when it isn't running, or uses a page that it doesn't have or that the
-firewall keeps from it. It also panics if the next event isn't later than the last. That none of
-this happens is only tested.
+firewall keeps from it. It also panics if the next event isn't later than the last, or if a new
+attempt would read a lost one or have a failed home. That none of this happens is only tested.
 
 ## What's only tested
 
 When each run starts, which cells lend to it, the clock, when a cycle ends, a fault's timing and
-damage, the counts in the reports, `compare`, reading the file and wording the report.
+damage, core-ticks and the other counts in the reports, `compare`, reading the file and wording the
+report.
 
 - src/plain_cycle.tests is a slow model of a whole cycle, with no masks, queues or running totals.
 - src/promises.tests plays generated cycles of up to 6 cells and 14 runs, with overlapping failures.
@@ -140,12 +195,13 @@ damage, the counts in the reports, `compare`, reading the file and wording the r
   checks that a cautious river that fits in its own cell is lost only with that cell, that a run
   that can never fit makes no difference to the rest, and that a failure set for after the cycle's
   end changes nothing in the report but its own line. `compare`'s average has to match the results
-  that are missing from `run`'s reports.
+  that are missing from `run`'s reports. With reruns, every attempt and the core-ticks have to match
+  the model too, and each result a perfect machine's.
 - src/placement.tests tries every set of lenders on a small machine. A cautious run has to take the
   fewest, and may wait for them only if that spares it one. This leaves out a run that lacks both
   cores and pages and needs several lenders.
 - test/large.sh checks the built program's reports on 64 cells, with 16 million pages, with the
-  limit of 50 million, and with 100,000 runs.
+  limit of 50 million, and with 100,000 runs. It tries the last two with `--rerun` too.
 
 ## Size and speed
 
@@ -158,6 +214,10 @@ that much for each real core: with 64 full cells, it took a minute and 6.7 GB on
 larger computer, or to use less memory, count in larger pages, for the cells and the runs alike. A
 terabyte is 268 million pages of 4 KiB, but only 524,288 of 2 MiB.
 
+`--rerun` keeps every attempt for the report, so its cost grows with the failures. With 100,000 runs,
+`run` took 2 seconds and 140 MB for one failure. For 63 failures, which made 2.6 million rows, it
+took 10 seconds and 1.2 GB.
+
 Caution is slow when many wide runs are waiting, since each one's lenders are chosen again at every
 event. With 63 runs that each wait for half of the machine while 100,000 small ones go by, `run`
 took 20 seconds and `compare` 5 minutes.
@@ -167,7 +227,7 @@ took 20 seconds and `compare` 5 minutes.
 | In src/ | What it has |
 |-|-|
 | masks, banks, memory | Sets of cells, each cell's frames and firewall, and the page tables |
-| runs, kernel | Dependency tracing, and starting, finishing and recovery |
-| placement, scheduler | Where and when a run starts |
+| runs, kernel | Attempts and dependency tracing, and starting, finishing and recovery |
+| placement, scheduler | Where and when a run starts, and which are run again |
 | models, simulation, comparison | The stand-in river model, the clock and the faults |
 | workloads, reports, main | Input and output |
