@@ -203,7 +203,7 @@ test "every new attempt starts when and where the plain cycle says" (seed: u64, 
 }
 
 // This doesn't use the plain cycle, which could share a misreading of the rules.
-test "only lost runs are attempted again, none stays lost while a cell works, and results are right" (
+test "just the lost runs are attempted again while a cell works, and their results are right" (
   seed: u64,
   policy: Policy,
 ) {
