@@ -1,10 +1,12 @@
 # Notes
 
 ## Open questions about the spec
-- **Should `compare` round a half up without `--rerun` too?** The ticket wants every average exact,
-  and also every report without the option to stay as it is. These clash only on a machine of 40
-  cells, where 3 runs with no result in 40 failures have always been shown as 0.07. That's kept, and
-  with `--rerun` it's 0.08.
+- **What about a cell that has failed by the deadline, but hasn't been noticed yet?** The ticket has
+  the ready results delivered at the deadline, but that cell may have corrupted some, and rules 2 and
+  7 outrank it. So the cell is still noticed `--lag` ticks after it failed, and the runs that depend
+  on it are lost, even if they had finished. The report can then show a pause that begins after the
+  deadline, which is still given as the cycle's end. Should the cell be noticed at the deadline
+  instead? That would change only the ticks shown for the pauses.
 
 ## Rules that always hold
 1. A run that didn't depend on the failed cell, directly or through its inputs, survives, and keeps
@@ -22,6 +24,9 @@
 9. A run is attempted again only when a recovery has lost it, so it never has two live attempts, and
    a survivor is never restarted or moved.
 10. With `--rerun`, no run's last attempt is lost unless every cell has failed.
+11. A deadline that the cycle meets changes nothing in its report.
+12. No run starts or finishes after the deadline, and up to it each starts and finishes just when it
+    would without one.
 
 ## Other rules that a user would notice
 - A machine has at most 64 cells, since a mask is one 64-bit word.
@@ -39,7 +44,11 @@
   the most idle cores once the lost runs are cleared away, then the most free pages, and then comes
   first in the file. It may be faulty and not yet noticed.
 - A lost attempt throws away its tasks times the ticks that it had worked, pauses left out. That
-  counts even if no cell is left to run it again.
+  counts even if no cell is left to run it again. No work is done after the deadline.
+- A cycle is cut off if it would have ended after the deadline, even if only a pause or an unnoticed
+  fault kept it going. A pause that crosses the deadline is shown in full.
+- A recovery after the deadline finds each run as the deadline left it. With `--rerun` it still makes
+  new attempts, which miss the deadline while waiting.
 - A lost attempt's "depends on" is worked out at the cycle's end, like any other's. So it has the
   cells that an input it was waiting for went on to borrow from.
 - No room is kept for a large run. Each result keeps a page, so a run that needs nearly all of the
@@ -58,10 +67,12 @@
 - A run's result stays in the first page that it took.
 - A run that the surviving cells can't hold is set aside at once, so it holds up nothing, and is
   tried again after each recovery. If it never starts, it and its readers count as survivors, and
-  the report says that they never started.
-- `compare`'s average counts a run that never started even if no failure was to blame, so a failure
-  that comes after the cycle's end counts the `(none)` row's. With `--rerun`, such a failure also
-  counts that row's end, and no core-ticks.
+  the report says that they never started, or that they missed the deadline if the cycle is cut off.
+- `compare`'s average counts a run that never started or missed the deadline even if no failure was
+  to blame, so a failure that comes after the cycle's end counts the `(none)` row's. With `--rerun`,
+  such a failure also counts that row's end, and no core-ticks.
+- If only one policy has a "done at" in the `(none)` row, `compare`'s default tick is half of that.
+  If neither has, it's 0.
 - A page is open to writes from the cell that it's in and from the cells that host its run's tasks,
   until it's freed.
 - A faulty cell is still given work until it's noticed, and that work is lost.
