@@ -33,7 +33,7 @@ loses fewer runs, and takes 130 ticks where sharing takes 90:
     Runs with no result after the average failure: 3.83 with cautious placement, 6.17 with free sharing
 
 That average counts each run that was lost or never started, for whatever reason. Everywhere else, a
-run that never started is a survivor.
+run that never started is a survivor. Every average is exact to two places, with a half rounded up.
 
 A faulty cell overwrites every page in use that the firewall lets it, until it's noticed `--lag`
 ticks later (3 by default). The survivors then stand still for `--pause` ticks (2 by default).
@@ -90,8 +90,7 @@ less than half as many, and that sharing still has the forecasts ready sooner on
     Latest end of the cycle after a failure: 180 with cautious placement, 140 with free sharing
 
 The last four lines cover every cell's row, and not `(none)`. A cycle's end can be later than "done
-at", since it waits for a fault to be noticed and for the pause. These averages are exact to two
-places, with a half rounded up.
+at", since it waits for a fault to be noticed and for the pause.
 
 ## The workload file
 

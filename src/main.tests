@@ -743,16 +743,39 @@ test "an average is exact however large it is" with scenarios {
 }
 
 // The run can't do without any of the first three cells, so the average is 3 / 40.
-test "a half is rounded up with --rerun, and as it always was without" with scenarios {
+test "a half is rounded up, with or without --rerun" with scenarios {
   var input = ""
   for cell in 0..40 {
     input.add("cell c{cell} cores={if cell < 3 { 99 } else { 1 }} pages=1\n")
   }
 
   input.add("run wide home=c0 tasks=297 pages=1 ticks=9\n")
-  (option, average) = each(("", "0.07"), (" --rerun", "0.08"))
+  option = each("", " --rerun")
   with_tool(() => {
     expect run_command("compare -{option}", input: input).stdout
-      .contains("no result after the average failure: {average} with cautious placement")
+      .contains("no result after the average failure: 0.08 with cautious placement")
+  })
+}
+
+test "3 runs lost in 40 failures average 0.08" with scenarios {
+  var input = "", rows = ""
+  for cell in 0..40 {
+    input.add("cell c{cell} cores=1 pages=1\n")
+    entry = "{if cell < 3 { 2 } else { 3 }} of 3 survive, done at 22"
+    rows.add("{"c{cell}".pad_end(11)}  {entry}  {entry}\n")
+  }
+
+  for id in 0..3 { input.add("run r{id} home=c{id} tasks=1 pages=1 ticks=20\n") }
+  expected = """
+    Each cell fails in turn, at tick 10.
+
+    failed cell  cautious placement          free sharing
+    (none)       3 of 3 survive, done at 20  3 of 3 survive, done at 20
+    {rows}
+    Runs with no result after the average failure: 0.08 with cautious placement, 0.08 with free sharing
+
+    """
+  with_tool(() => {
+    expect run_command("compare -", input: input) == CommandResult { stdout: expected }
   })
 }

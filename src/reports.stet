@@ -126,8 +126,7 @@ pub fn contrast(workload: Workload, comparison: Comparison) -> Text {
   var text = "Each cell fails in turn, at tick {comparison.tick}.\n\n"
   text.add("{unicode.format_table(rows, [])}\n")
   text.add(figure_line("Runs with no result after the average failure", trials, tallies => {
-    counts = tallies.map(tally => i128(tally.without_result()))
-    if comparison.rerun { average(counts) } else { inexact_average(counts) }
+    average(tallies.map(tally => i128(tally.without_result())))
   }))
 
   if comparison.rerun { text.add(cost_lines(trials)) }
@@ -174,9 +173,4 @@ fn average(amounts: [i128]) -> Text {
   hundredths =
     (amounts.sum() * 100).div_round(amounts.size, :half_up) else panic("a machine has a cell")
   "{hundredths / 100}.{Int(hundredths % 100).zero_pad(2)}"
-}
-
-// Reports without --rerun have to stay as they were, though this shows 3 / 40 as 0.07.
-fn inexact_average(counts: [i128]) -> Text {
-  (F64(Int(counts.sum())) / F64(counts.size)).to_fixed(2)
 }
