@@ -96,6 +96,7 @@ fn check_runs(workload: Workload, setup: Setup, outcome: Outcome) {
       :no_input(input) => {
         expect job.inputs.has(input) and outcome.runs[input].fate is :no_room | :no_input(_)
       }
+      :missed_running | :missed_waiting => expect setup.deadline == u32.of(outcome.end)
     }
   }
 }

@@ -75,6 +75,8 @@ fn fate_text(workload: Workload, run: RunReport) -> Text {
     :lost(loss) => loss_text(workload, loss)
     :no_room => "never started: the machine has no room for it"
     :no_input(input) => "never started: it reads {workload.jobs[input].name}"
+    :missed_running => "missed the deadline while running"
+    :missed_waiting => "missed the deadline while waiting"
   }
 }
 
@@ -104,6 +106,7 @@ fn summary(workload: Workload, setup: Setup, outcome: Outcome) -> Text {
   pages = workload.total_pages()
   var text = "Runs:  {tally.survivors()} of {workload.jobs.size} survived"
   if tally.unstarted > 0 { text.add(", but {tally.unstarted} never started") }
+  if tally.missed > 0 { text.add(", but {tally.missed} missed the deadline") }
   if tally.last_end is some(tick) { text.add(", and the last finished at tick {tick}") }
   text.add("\nTasks: {tasks - tally.lost_tasks} of {tasks} survived\n")
   if setup.rerun {

@@ -19,6 +19,14 @@ pub data Setup {
   lag: u32 = 0,              // how long a faulty cell does harm before the others notice
   pause: u32 = 0,            // how long the survivors stand still for a recovery
   rerun: Bool = false,       // whether a lost run gets a new attempt
+  deadline: u32? = none,     // when the cycle is cut off, if it hasn't ended by then
+}
+
+fn Setup.is_in_time(self, tick: Tick) -> Bool { @capped(tick) == tick }
+
+// The tick itself, or the deadline if that's sooner.
+fn Setup.capped(self, tick: Tick) -> Tick {
+  if @deadline is some(deadline) { min(tick, Int(deadline)) } else { tick }
 }
 
 // The closest tie between a lost run and the cell that failed.
@@ -31,6 +39,8 @@ pub type Fate =
   | lost(Loss)
   | no_room          // It's alive, but the machine can't hold it.
   | no_input(JobId)  // It's alive, but this input could never start.
+  | missed_running   // It's alive, and the deadline came before it finished.
+  | missed_waiting   // It's alive, and the deadline came before it started.
 
 pub data RunReport { fate: Fate, shares: List<Share>, depends_on: Mask }
 
@@ -57,6 +67,7 @@ pub data Outcome {
 pub data Tally {
   finished: Size = 0,
   unstarted: Size = 0,
+  missed: Size = 0,  // A cycle that's cut off has these in place of unstarted runs.
   lost: Size = 0,
   lost_tasks: Int = 0,
   last_end: Tick? = none,  // when the last survivor finished, if any did
@@ -65,8 +76,8 @@ pub data Tally {
   cycle_end: Tick,
 }
 
-pub fn Tally.survivors(self) -> Int { @finished + @unstarted }
-pub fn Tally.without_result(self) -> Int { @lost + @unstarted }
+pub fn Tally.survivors(self) -> Int { @finished + @unstarted + @missed }
+pub fn Tally.without_result(self) -> Int { @lost + @unstarted + @missed }
 
 // A run's fate is that of its last attempt.
 pub fn Outcome.tally(self, workload: Workload) -> Tally {
@@ -87,6 +98,7 @@ pub fn Outcome.tally(self, workload: Workload) -> Tally {
         tally.lost_tasks += job.tasks
       }
       :no_room | :no_input(_) => tally.unstarted += 1
+      :missed_running | :missed_waiting => tally.missed += 1
     }
   }
 
@@ -191,30 +203,50 @@ pub fn play(workload: Workload, setup: Setup) -> Outcome {
     coming_faults: setup.faults.sorted_by(fault => fault.tick),
   }
 
+  // The clock may pass the deadline, but only to recover from the cells that had failed by then.
+  // Until that's done, nobody knows which of the results they corrupted.
   loop {
-    simulation.finish_runs()
+    if not simulation.is_cut_off() { simulation.finish_runs() }
     simulation.handle_faults()
-    simulation.start_runs()
+    if not simulation.is_cut_off() { simulation.start_runs() }
     simulation.advance_to(simulation.next_event() else break)
   }
 
   simulation.outcome()
 }
 
+fn Simulation.is_cut_off(self) -> Bool { not @setup.is_in_time(@now) }
+
+// The runs work until the deadline, and no later.
 fn Simulation.advance_to(edit self, tick: Tick) {
   require tick > @now
 
-  @now = tick
+  @now = max(@now, @setup.capped(tick))
+  if tick > @now { @stand_still(tick - @now) }
+}
+
+// Lets time pass while the survivors make no progress.
+fn Simulation.stand_still(edit self, ticks: Int) {
+  @now += ticks
+  survivors = @endings.unordered().filter(ending => @losses[ending.id] is none)
+  @endings =
+    Heap.of(survivors.map(ending => Ending { ..ending, tick: ending.tick + ticks }), is_sooner)
 }
 
 // The cycle ends once nothing is running and no faulty cell is unnoticed. A fault that's still to
 // come doesn't keep it going.
 fn Simulation.next_event(self) -> Tick? {
+  if @is_cut_off() { return @next_alarm() }
   if @endings.is_empty() and @rogues.is_empty() { return none }
   [@endings.peek()?.tick, @next_fault(), @next_alarm()].filter_map(tick => tick).min()
 }
 
-fn Simulation.next_fault(self) -> Tick? { @coming_faults.first()?.tick }
+// A fault that's set for after the deadline never comes.
+fn Simulation.next_fault(self) -> Tick? {
+  tick = (try @coming_faults.first()).tick
+  if @setup.is_in_time(tick) { tick } else { none }
+}
+
 fn Simulation.next_alarm(self) -> Tick? { (try @rogues.first()).fault.tick + @setup.lag }
 
 fn Simulation.start_runs(edit self) {
@@ -309,17 +341,10 @@ fn Simulation.recover(edit self) {
   })
 
   @record_losses(cell, states_before)
-
-  // The survivors make no progress while they're paused.
-  @now += @setup.pause
-  survivors = @endings.unordered().filter(ending => @losses[ending.id] is none)
-  @endings = Heap.of(
-    survivors.map(ending => Ending { ..ending, tick: ending.tick + @setup.pause }),
-    is_sooner,
-  )
+  @stand_still(@setup.pause)
 }
 
-// Each pause puts off a run's ending, so the ticks that it has left are all work.
+// Standing still puts off a run's ending, so the ticks that it has left are all work.
 fn Simulation.record_losses(edit self, cell: Cell, states_before: [State]) {
   var ticks_left = List.filled(states_before.size, 0)
   for ending in @endings.unordered() { ticks_left[ending.id] = ending.tick - @now }
@@ -374,7 +399,7 @@ fn Simulation.outcome(self) -> Outcome {
     runs: latest.map(id => @report(id, masks[id])),
     earlier_attempts,
     incidents: @incidents,
-    end: @now,
+    end: @setup.capped(@now),
     late_faults: @coming_faults,
     ledger: @kernel.memory.ledger(),
   }
@@ -391,11 +416,13 @@ fn Simulation.fate(self, id: RunId) -> Fate {
   runs = @kernel.table.runs
   match runs[id].state {
     :finished => :finished(@starts[id], @ends[id], @kernel.read(id, result_page))
+    :running if @is_cut_off() => :missed_running
+    :waiting if @is_cut_off() => :missed_waiting
     :waiting => match runs[id].inputs.first_where(input => runs[input].state is :waiting) {
       some(input) => :no_input(runs[input].job)
       none => :no_room
     }
     :lost => :lost(@losses[id] else panic("each loss is recorded at its recovery"))
-    :running => panic("the cycle goes on while anything is running")
+    :running => panic("until its deadline, the cycle goes on while anything is running")
   }
 }

@@ -12,6 +12,8 @@ fn timeline(outcome: Outcome) -> List<Text> {
     :lost(loss) => "lost to {loss.cell}, {loss.state_before.name}, {loss.cause}"
     :no_room => "no room"
     :no_input(input) => "needs {input}"
+    :missed_running => "cut off on {run.shares.map(share => share.cell)}"
+    :missed_waiting => "cut off waiting"
   })
 }
 
@@ -290,4 +292,63 @@ test "a lost attempt throws away its work, and not the pauses that it sat throug
   faults = [Fault { cell: 1, tick: 1 }, Fault { cell: 0, tick: 20 }]
   outcome = play(workload, Setup { policy: :cautious, faults, pause: 10, rerun: true })
   expect outcome.tally(workload).wasted == 2 * 6 + 3 * 10
+}
+
+test "a run may finish or start at the very tick of the deadline" {
+  (deadline, expected) = each<(u32, List<Text>)>(
+    (0, ["cut off on [0]", "cut off waiting", "cut off waiting"]),
+    (9, ["cut off on [0]", "cut off waiting", "cut off waiting"]),
+    (10, ["0-10 on [0]", "cut off on [0]", "cut off waiting"]),
+    (24, ["0-10 on [0]", "10-20 on [0]", "cut off on [1]"]),
+    (25, ["0-10 on [0]", "10-20 on [0]", "20-25 on [1]"]),
+  )
+  outcome = play_runs(crowded, Setup { policy: :cautious, deadline })
+  expect timeline(outcome) == expected and outcome.end == deadline
+}
+
+// The pause is from 10 to 12.
+test "a pause doesn't move the deadline, and nothing starts after one that crosses it" {
+  (deadline, second) = each<(u32, Str)>((11, "cut off waiting"), (12, "cut off on [0]"))
+  outcome = play_runs(crowded[..2], Setup { ..failing(:cautious, 1, 7), deadline })
+  expect timeline(outcome) == ["0-10 on [0]", "{second}"] and outcome.end == deadline
+}
+
+test "a cycle is cut off even if only its last pause is unfinished" {
+  runs = ["run huge home=a tasks=5 pages=1 ticks=1"]
+  (deadline, fate) =
+    each<(u32, Str)>((2, "cut off waiting"), (4, "cut off waiting"), (5, "no room"))
+  expect timeline(play_runs(runs, Setup { ..failing(:cautious, 1, 0), deadline })) == ["{fate}"]
+}
+
+test "a failure that's due during a pause happens only if it's due by the deadline" {
+  faults = [Fault { cell: 0, tick: 1 }, Fault { cell: 1, tick: 6 }]
+  setup = Setup { policy: :cautious, faults, lag: 1, pause: 10 }
+  expect play_runs(crowded, Setup { ..setup, deadline: 5 }).late_faults == faults[1..]
+  expect play_runs(crowded, Setup { ..setup, deadline: 6 }).ledger.lost == 20
+}
+
+const sourced_from_b = [
+  "run source home=b tasks=1 pages=1 ticks=1",
+  "run reader home=a tasks=1 pages=1 ticks=1 reads=source",
+  "run busy home=b tasks=1 pages=1 ticks=3",
+  "run apart home=a tasks=1 pages=1 ticks=3",
+]
+
+test "a result that an unnoticed fault corrupted isn't delivered at the deadline" {
+  outcome = play_runs(sourced_from_b, Setup { ..failing(:cautious, 1, 1), deadline: 2 })
+  expect timeline(outcome) == [
+    "lost to 1, finished, home",
+    "lost to 1, finished, input(0)",
+    "lost to 1, running, home",
+    "cut off on [0]",
+  ]
+  expect outcome.end == 2 and outcome.incidents.map(incident => incident.paused_at) == [4]
+}
+
+test "an attempt that's lost after the deadline worked only until then, and its rerun waits" {
+  workload = workloads.parse(two_cells + sourced_from_b.join("\n"))
+  outcome = play(workload, Setup { ..rerunning(:cautious, 1, 1), deadline: 2 })
+  expect timeline(outcome)
+    == ["cut off waiting", "cut off waiting", "cut off waiting", "cut off on [0]"]
+  expect outcome.tally(workload).wasted == 1 + 1 + 2
 }
