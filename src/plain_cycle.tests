@@ -25,6 +25,7 @@ pub data PlainCycle {
   runs: List<PlainRun>,  // the latest attempts
   earlier: List<List<PlainRun>>,
   now: Int = 0,
+  is_cut_off: Bool = false,
   incidents: List<Incident> = [],
   damage: Map<Int, Damage> = Map(),  // for each cell that has gone bad
 }
@@ -34,9 +35,12 @@ data Amount { cores: Int, pages: Int }
 pub fn play_plainly(workload: Workload, setup: Setup) -> PlainCycle {
   runs = workload.jobs.map(job => PlainRun { home: job.home, reads: job.inputs.map(_ => 0) })
   var cycle = PlainCycle { workload, setup, runs, earlier: List.filled(workload.jobs.size, []) }
+  deadline = setup.deadline.map(tick => Int(tick)) else Int.max_value()
+  cycle.setup.faults.retain(fault => fault.tick <= deadline)
   loop {
     cycle.finish_runs()
     cycle.handle_faults()
+    if cycle.now > deadline { break }
     while cycle.start_one() {}
     is_busy = cycle.runs.any(run => run.state is :running)
     has_unnoticed_fault = setup.faults.any(fault => {
@@ -44,8 +48,17 @@ pub fn play_plainly(workload: Workload, setup: Setup) -> PlainCycle {
     })
 
     if not is_busy and not has_unnoticed_fault { return cycle }
+    if cycle.now == deadline { break }
     cycle.now += 1
   }
+
+  // Nothing more runs, but each cell that has failed is noticed in its own time.
+  while cycle.incidents.size < cycle.setup.faults.size {
+    cycle.handle_faults()
+    cycle.now += 1
+  }
+
+  PlainCycle { ..cycle, now: deadline, is_cut_off: true }
 }
 
 fn PlainCycle.ids(self) -> List<Int> { List.filled_by(@runs.size, id => id) }

@@ -161,6 +161,10 @@ fn check_against_plain_cycle(workload: Workload, setup: Setup) {
         :lost(loss)
       } else if run.state is :finished {
         :finished(run.start, run.end, results[id])
+      } else if run.state is :running {
+        :missed_running
+      } else if plain.is_cut_off {
+        :missed_waiting
       } else if unstarted is some(input) {
         :no_input(input)
       } else {
@@ -230,6 +234,101 @@ test "just the lost runs are attempted again while a cell works, and their resul
 
     check_cores(workload, outcome)
     expect outcome.ledger.owned == outcome.runs.count(run => run.fate is :finished(_, _, _))
+  }
+}
+
+fn draw_deadline_setup(edit rng: random.Rng, policy: Policy, cell_count: Size) -> Setup {
+  setup = draw_setup(edit rng, policy, cell_count)
+  Setup { ..setup, rerun: rng.chance(0.5), deadline: u32(rng.below(25)) }
+}
+
+test "a deadline leaves each attempt as the plain cycle says" (seed: u64, policy: Policy) {
+  var rng = random.new(seed)
+  for _ in 0..10 {
+    workload = draw_workload(edit rng)
+    check_against_plain_cycle(
+      workload,
+      draw_deadline_setup(edit rng, policy, workload.cell_sizes.size),
+    )
+  }
+}
+
+// This and the next two tests don't use the plain cycle either.
+test "a deadline delivers no result that a failed cell touched, and loses no other run" (
+  seed: u64,
+  policy: Policy,
+) {
+  var rng = random.new(seed)
+  for _ in 0..10 {
+    workload = draw_workload(edit rng)
+    setup = Setup {
+      ..draw_deadline_setup(edit rng, policy, workload.cell_sizes.size),
+      rerun: false,
+    }
+
+    outcome = play(workload, setup)
+    timely = setup.faults.filter(fault => fault.tick <= outcome.end)
+    check_runs(workload, Setup { ..setup, faults: timely }, outcome)
+    var owned = 0
+    for id, run in outcome.runs {
+      if run.fate is :finished(_, _, _) { owned += 1 }
+      if run.fate is :missed_running { owned += workload.jobs[id].pages }
+    }
+
+    expect outcome.ledger.owned == owned
+    expect outcome.ledger.lost == timely.sum(fault => Int(workload.cell_sizes[fault.cell].pages))
+  }
+}
+
+test "a deadline changes a report only if the cycle doesn't meet it" (seed: u64, policy: Policy) {
+  var rng = random.new(seed)
+  for _ in 0..10 {
+    workload = draw_workload(edit rng)
+    setup = Setup {
+      ..draw_deadline_setup(edit rng, policy, workload.cell_sizes.size),
+      deadline: none,
+    }
+
+    end = u32(play(workload, setup).end)
+    for deadline in [end, end + 1, u32.max_value()] {
+      expect report_on(workload, Setup { ..setup, deadline }) == report_on(workload, setup)
+    }
+
+    if end == 0 { continue }
+    cut_off = play(workload, Setup { ..setup, deadline: end - 1 })
+    expect cut_off.end == end - 1 and cut_off.tally(workload).unstarted == 0
+  }
+}
+
+// What can be seen of an attempt at the deadline, given how it went without one.
+fn fate_at(deadline: Int, start: Int, end: Int, checksum: u32) -> Fate {
+  if end <= deadline { return :finished(start, end, checksum) }
+  if start <= deadline { :missed_running } else { :missed_waiting }
+}
+
+test "up to the deadline, each run starts and finishes as it would without one" (
+  seed: u64,
+  policy: Policy,
+) {
+  var rng = random.new(seed)
+  for _ in 0..10 {
+    workload = draw_workload(edit rng)
+    setup = draw_deadline_setup(edit rng, policy, workload.cell_sizes.size)
+    deadline = setup.deadline else panic("it was drawn with one")
+    outcome = play(workload, setup)
+
+    // A later failure could lose a run, and its times with it.
+    faults = setup.faults.filter(fault => fault.tick <= deadline)
+    unhurried = play(workload, Setup { ..setup, faults, deadline: none })
+    for id, run in outcome.runs {
+      twin = all_attempts(unhurried, id)[outcome.earlier_attempts[id].size]
+      if twin.fate is :finished(start, end, checksum) {
+        expect run.fate == fate_at(deadline, start, end, checksum)
+        expect run.shares == if start <= deadline { twin.shares } else { [] }
+      } else {
+        expect run.fate is not :finished(_, _, _) | :missed_running
+      }
+    }
   }
 }
 
@@ -322,9 +421,11 @@ fn plain_tally(workload: Workload, setup: Setup) -> Tally {
 
   ends = runs.filter(run => run.state is :finished).map(run => run.end)
   lost = List.filled_by(runs.size, id => id).filter(id => runs[id].state is :lost)
+  unfinished = runs.count(run => run.state is :waiting | :running)
   Tally {
     finished: ends.size,
-    unstarted: runs.count(run => run.state is :waiting),
+    unstarted: if plain.is_cut_off { 0 } else { unfinished },
+    missed: if plain.is_cut_off { unfinished } else { 0 },
     lost: lost.size,
     lost_tasks: lost.sum(id => Int(workload.jobs[id].tasks)),
     last_end: ends.max(),
