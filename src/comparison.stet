@@ -14,17 +14,18 @@ pub fn compare(
   lag: u32,
   pause: u32,
   rerun: Bool = false,
+  deadline: u32? = none,
 ) -> Comparison {
-  no_failure = try_both(workload, [[]], lag, pause, rerun)[0]
+  no_failure = try_both(workload, [[]], lag, pause, rerun, deadline)[0]
   fault_tick = tick else { halfway(no_failure) }
   var cases = List<List<Fault>>()
   for cell in 0..workload.cell_sizes.size { cases.push([Fault { cell, tick: fault_tick }]) }
-  by_failed_cell = try_both(workload, cases, lag, pause, rerun)
+  by_failed_cell = try_both(workload, cases, lag, pause, rerun, deadline)
   Comparison { tick: fault_tick, rerun, no_failure, by_failed_cell }
 }
 
 fn halfway(trial: Trial) -> Tick {
-  // If no run can start, any tick is as good as another.
+  // If no run finishes, there's no halfway, and the cells fail at the start.
   shorter = [trial.cautious.last_end, trial.sharing.last_end].filter_map(end => end).min() else 0
   shorter / 2
 }
@@ -36,11 +37,12 @@ fn try_both(
   lag: u32,
   pause: u32,
   rerun: Bool,
+  deadline: u32?,
 ) -> List<Trial> {
   var setups = List<Setup>()
   for faults in cases {
-    setups.push(Setup { policy: :cautious, faults, lag, pause, rerun })
-    setups.push(Setup { policy: :sharing, faults, lag, pause, rerun })
+    setups.push(Setup { policy: :cautious, faults, lag, pause, rerun, deadline })
+    setups.push(Setup { policy: :sharing, faults, lag, pause, rerun, deadline })
   }
 
   tallies = parallel.map(setups, setup => play(workload, setup).tally(workload))

@@ -446,12 +446,19 @@ test "a comparison fails each cell in turn, on the same terms for both policies"
   var rng = random.new(seed)
   workload = draw_workload(edit rng)
   rerun = each(false, true)
-  healthy = Setup { policy: :cautious, lag: u32(rng.below(6)), pause: u32(rng.below(3)), rerun }
+  deadline = each(none, some(u32(rng.below(20))))
+  (lag, pause) = (u32(rng.below(6)), u32(rng.below(3)))
+  healthy = Setup { policy: :cautious, lag, pause, rerun, deadline }
   no_failure = plain_trial(workload, healthy)
-  halfway = min(no_failure.cautious.last_end else 0, no_failure.sharing.last_end else 0) / 2
+  halfway = match (no_failure.cautious.last_end, no_failure.sharing.last_end) {
+    (some(cautious), some(sharing)) => min(cautious, sharing) / 2
+    (some(only), none) | (none, some(only)) => only / 2
+    (none, none) => 0
+  }
+
   at = if rng.chance(0.3) { some(rng.below(20)) } else { none }
   tick = at else halfway
-  actual = compare(workload, at, healthy.lag, healthy.pause, rerun)
+  actual = compare(workload, at, lag, pause, rerun, deadline)
   expect actual.tick == tick and actual.no_failure == no_failure
   expect actual.by_failed_cell == List.filled_by(workload.cell_sizes.size, cell => {
     plain_trial(workload, Setup { ..healthy, faults: [Fault { cell, tick }] })
@@ -475,9 +482,11 @@ test "a comparison's average counts each run that `run` would show no result for
   var rng = random.new(seed)
   workload = draw_workload(edit rng)
   (tick, lag, pause) = (rng.below(20), u32(rng.below(6)), u32(rng.below(3)))
-  cautious = average_missing_results(workload, Setup { policy: :cautious, lag, pause }, tick)
-  sharing = average_missing_results(workload, Setup { policy: :sharing, lag, pause }, tick)
-  report = reports.contrast(workload, compare(workload, tick, lag, pause))
+  deadline = each(none, some(u32(rng.below(20))))
+  setup = Setup { policy: :cautious, lag, pause, deadline }
+  cautious = average_missing_results(workload, setup, tick)
+  sharing = average_missing_results(workload, Setup { ..setup, policy: :sharing }, tick)
+  report = reports.contrast(workload, compare(workload, tick, lag, pause, deadline: deadline))
   expect report.cut_text(" the average failure: ").1
     == "{cautious} with cautious placement, {sharing} with free sharing\n"
 }

@@ -166,6 +166,7 @@ fn tally_text(workload: Workload, tally: Tally) -> Text {
   total = "{workload.jobs.size}"
   var text = "{"{tally.survivors()}".pad_start(total.size)} of {total} survive"
   if tally.unstarted > 0 { text.add(" ({tally.unstarted} never started)") }
+  if tally.missed > 0 { text.add(" ({tally.missed} missed the deadline)") }
   if tally.last_end is some(tick) { text.add(", done at {tick}") }
   if tally.rerun > 0 { text.add(", {tally.rerun} rerun") }
   text
