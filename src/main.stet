@@ -13,6 +13,7 @@ data Options {
   lag: u32 = 3,    // how long a faulty cell does harm before it's noticed
   pause: u32 = 2,  // how long the survivors pause to recover
   rerun: Bool,     // run each lost forecast again, and say what that costs
+  deadline: u32?,  // cut the cycle off at this tick, and say which forecasts are ready
   command: Command,
 }
 
@@ -30,7 +31,10 @@ data CompareOptions {
 }
 
 Options is cli.Cli {
-  lag as "--lag TICKS", pause as "--pause TICKS", command as "COMMAND"
+  lag as "--lag TICKS",
+  pause as "--pause TICKS",
+  deadline as "--deadline TICK",
+  command as "COMMAND"
 }
 
 RunOptions is cli.Cli { faults as "--fail CELL@TICK", policy as "--policy" }
@@ -70,6 +74,7 @@ fn run(workload: Workload, options: Options, run_options: RunOptions) -> Text {
       lag: options.lag,
       pause: options.pause,
       rerun: options.rerun,
+      deadline: options.deadline,
     }
 
     reports.describe(workload, setup, simulation.play(workload, setup))
@@ -80,7 +85,8 @@ fn run(workload: Workload, options: Options, run_options: RunOptions) -> Text {
 
 fn compare(workload: Workload, options: Options, compare_options: CompareOptions) -> Text {
   tick = compare_options.at.map(at => Int(at))
-  compared = comparison.compare(workload, tick, options.lag, options.pause, options.rerun)
+  compared =
+    comparison.compare(workload, tick, options.lag, options.pause, options.rerun, options.deadline)
   reports.contrast(workload, compared)
 }
 

@@ -779,3 +779,248 @@ test "3 runs lost in 40 failures average 0.08" with scenarios {
     expect run_command("compare -", input: input) == CommandResult { stdout: expected }
   })
 }
+
+const with_giant = """
+  cell north cores=4 pages=100
+  cell south cores=4 pages=100
+  run snow home=north tasks=4 pages=30 ticks=10
+  run rain home=north tasks=4 pages=20 ticks=15
+  run river home=north tasks=2 pages=40 ticks=10 reads=snow,rain
+  run giant home=south tasks=9 pages=10 ticks=5
+  """
+
+test "a deadline finds each late run running or waiting, even one that has no room" with scenarios {
+  expected = """
+    With cautious placement
+
+    run    tasks/pages  depends on  outcome
+    snow   north 4/30   north       ran from 0 to 10, result 0ab83d13
+    rain   north 4/20   north       missed the deadline while running
+    river  -            north       missed the deadline while waiting
+    giant  -            south       missed the deadline while waiting
+
+    Runs:  4 of 4 survived, but 3 missed the deadline, and the last finished at tick 10
+    Tasks: 19 of 19 survived
+    Pages: 21 owned + 179 free + 0 lost = 200
+
+    With free sharing
+
+    run    tasks/pages            depends on   outcome
+    snow   north 4/30             north        ran from 0 to 10, result 0ab83d13
+    rain   north 0/20, south 4/0  north south  ran from 0 to 15, result 4fbe07de
+    river  north 2/40             north south  missed the deadline while running
+    giant  -                      south        missed the deadline while waiting
+
+    Runs:  4 of 4 survived, but 2 missed the deadline, and the last finished at tick 15
+    Tasks: 19 of 19 survived
+    Pages: 42 owned + 158 free + 0 lost = 200
+
+    """
+  command = "run - --deadline 15"
+  with_tool(() => {
+    expect run_command(command, input: with_giant) == CommandResult { stdout: expected }
+  })
+}
+
+test "a deadline cuts off one policy's cycle, and the other meets it" with scenarios {
+  expected = """
+    With cautious placement
+
+    run    tasks/pages  depends on  outcome
+    snow   north 4/30   north       ran from 0 to 10, result 0ab83d13
+    rain   north 4/20   north       ran from 10 to 25, result 4fbe07de
+    river  north 2/40   north       missed the deadline while running
+    giant  -            south       missed the deadline while waiting
+
+    Runs:  4 of 4 survived, but 2 missed the deadline, and the last finished at tick 25
+    Tasks: 19 of 19 survived
+    Pages: 42 owned + 158 free + 0 lost = 200
+
+    With free sharing
+
+    run    tasks/pages            depends on   outcome
+    snow   north 4/30             north        ran from 0 to 10, result 0ab83d13
+    rain   north 0/20, south 4/0  north south  ran from 0 to 15, result 4fbe07de
+    river  north 2/40             north south  ran from 15 to 25, result e43dc84f
+    giant  -                      south        never started: the machine has no room for it
+
+    Runs:  4 of 4 survived, but 1 never started, and the last finished at tick 25
+    Tasks: 19 of 19 survived
+    Pages: 3 owned + 197 free + 0 lost = 200
+
+    """
+  command = "run - --deadline 25"
+  with_tool(() => {
+    expect run_command(command, input: with_giant) == CommandResult { stdout: expected }
+  })
+}
+
+const long_tide = """
+  cell north cores=4 pages=100
+  cell south cores=4 pages=100
+  run snow home=north tasks=2 pages=30 ticks=12
+  run river home=north tasks=2 pages=40 ticks=20 reads=snow
+  run tide home=south tasks=2 pages=10 ticks=29
+  """
+
+test "a pause can make a survivor miss the deadline" with scenarios {
+  expected = """
+    With cautious placement
+
+    north failed at tick 5. The others paused from 8 to 10.
+      Wild writes to pages in use: 30 landed, 10 stopped by the firewall
+      Pages: 100 lost with the cell, 0 discarded as suspect, 0 reclaimed from lost runs
+
+    run    tasks/pages  depends on  outcome
+    snow   north 2/30   north       LOST while running: north is its home
+    river  -            north       LOST while waiting: north is its home
+    tide   south 2/10   south       missed the deadline while running
+
+    Runs:  1 of 3 survived, but 1 missed the deadline
+    Tasks: 2 of 6 survived
+    Pages: 10 owned + 90 free + 100 lost = 200
+
+    """
+  command = "run - --deadline 30 --fail north@5 --policy cautious"
+  with_tool(() => {
+    expect run_command(command, input: long_tide) == CommandResult { stdout: expected }
+  })
+}
+
+test "a new attempt can miss the deadline, and a later failure doesn't happen" with scenarios {
+  expected = """
+    With cautious placement
+
+    north failed at tick 5. The others paused from 8 to 10.
+      Wild writes to pages in use: 30 landed, 10 stopped by the firewall
+      Pages: 100 lost with the cell, 0 discarded as suspect, 0 reclaimed from lost runs
+      To run again: 2, with north's runs moving to south
+
+    south was to fail at tick 31, but the cycle ended at 30.
+
+    run       tasks/pages  depends on  outcome
+    snow      north 2/30   north       LOST while running: north is its home
+    snow #2   south 2/30   south       ran from 10 to 22, result 0ab83d13
+    river     -            north       LOST while waiting: north is its home
+    river #2  south 2/40   south       missed the deadline while running
+    tide      south 2/10   south       missed the deadline while running
+
+    Runs:  3 of 3 survived, but 2 missed the deadline, and the last finished at tick 22
+    Tasks: 6 of 6 survived
+    Rerun: 2 of 3, with 16 core-ticks thrown away
+    Pages: 51 owned + 49 free + 100 lost = 200
+
+    """
+  command = "run - --deadline 30 --fail south@31 --fail north@5 --rerun --policy cautious"
+  with_tool(() => {
+    expect run_command(command, input: long_tide) == CommandResult { stdout: expected }
+  })
+}
+
+test "a comparison counts the runs that miss the deadline as having no result" with scenarios {
+  expected = """
+    Each cell fails in turn, at tick 45.
+
+    failed cell  cautious placement                                              free sharing
+    (none)       17 of 17 survive, done at 130                                   17 of 17 survive, done at 90
+    alder        17 of 17 survive (3 missed the deadline), done at 115, 7 rerun  17 of 17 survive (1 missed the deadline), done at 125, 7 rerun
+    birch        17 of 17 survive (1 missed the deadline), done at 135, 5 rerun  17 of 17 survive, done at 130, 5 rerun
+    cedar        17 of 17 survive, done at 132, 3 rerun                          17 of 17 survive (1 missed the deadline), done at 125, 7 rerun
+    dogwood      17 of 17 survive, done at 132, 2 rerun                          17 of 17 survive, done at 130, 6 rerun
+    elm          17 of 17 survive, done at 132, 3 rerun                          17 of 17 survive, done at 130, 7 rerun
+    fir          17 of 17 survive, done at 132, 3 rerun                          17 of 17 survive, done at 100, 5 rerun
+
+    Runs with no result after the average failure: 0.67 with cautious placement, 0.33 with free sharing
+    Core-ticks thrown away by the average failure: 213.33 with cautious placement, 471.33 with free sharing
+    End of the cycle after the average failure: 133.00 with cautious placement, 126.67 with free sharing
+    Latest end of the cycle after a failure: 135 with cautious placement, 135 with free sharing
+
+    """
+  command = "compare - --deadline 135 --rerun"
+  with_tool(() => {
+    expect run_command(command, input: rivers) == CommandResult { stdout: expected }
+  })
+}
+
+const long_river = """
+  cell north cores=4 pages=100
+  cell south cores=4 pages=100
+  run snow home=north tasks=2 pages=30 ticks=12
+  run river home=north tasks=2 pages=40 ticks=40 reads=snow
+  run tide home=south tasks=2 pages=10 ticks=20
+  """
+
+test "the cells fail halfway to the last finish that the deadline allows" with scenarios {
+  expected = """
+    Each cell fails in turn, at tick 10.
+
+    failed cell  cautious placement                                  free sharing
+    (none)       3 of 3 survive (1 missed the deadline), done at 20  3 of 3 survive (1 missed the deadline), done at 20
+    north        1 of 3 survive, done at 22                          1 of 3 survive, done at 22
+    south        2 of 3 survive (1 missed the deadline), done at 12  2 of 3 survive (1 missed the deadline), done at 12
+
+    Runs with no result after the average failure: 2.00 with cautious placement, 2.00 with free sharing
+
+    """
+  command = "compare - --deadline 30"
+  with_tool(() => {
+    expect run_command(command, input: long_river) == CommandResult { stdout: expected }
+  })
+}
+
+test "the cells fail at 0 if nothing meets the deadline, or else by the policy that has a result"
+    with scenarios {
+  input = """
+    cell a cores=1 pages=9
+    cell b cores=1 pages=9
+    run slow home=a tasks=1 pages=1 ticks=50
+    run quick home=a tasks=1 pages=1 ticks=8
+    """
+  (deadline, tick) = each((7, 0), (8, 4))
+  with_tool(() => {
+    expect run_command("compare - --deadline {deadline}", input: input).stdout
+      .starts_with("Each cell fails in turn, at tick {tick}.\n")
+  })
+}
+
+test "a cell that's unnoticed at the deadline is recovered from before the report" with scenarios {
+  expected = """
+    With cautious placement
+
+    north failed at tick 29. The others paused from 32 to 34.
+      Wild writes to pages in use: 41 landed, 1 stopped by the firewall
+      Pages: 100 lost with the cell, 0 discarded as suspect, 0 reclaimed from lost runs
+
+    south was to fail at tick 31, but the cycle ended at 30.
+
+    run    tasks/pages  depends on  outcome
+    snow   north 2/30   north       LOST after finishing: north is its home
+    river  north 2/40   north       LOST while running: north is its home
+    tide   south 2/10   south       ran from 0 to 29, result 5c9a1865
+
+    Runs:  1 of 3 survived, and the last finished at tick 29
+    Tasks: 2 of 6 survived
+    Pages: 1 owned + 99 free + 100 lost = 200
+
+    """
+  command = "run - --deadline 30 --fail north@29 --fail south@31 --policy cautious"
+  with_tool(() => {
+    expect run_command(command, input: long_tide) == CommandResult { stdout: expected }
+  })
+}
+
+test "a deadline can be from 0 to 4,294,967,295" with scenarios {
+  with_tool(() => {
+    expect run_command("run small --deadline 0").stdout
+      .contains("Runs:  3 of 3 survived, but 3 missed the deadline\n")
+    expect run_command("run small --deadline 4294967295") == run_command("run small")
+  })
+}
+
+test "any other deadline is refused" with scenarios {
+  command = "{each("run", "compare")} - --deadline {each("4294967296", "-1", "1.5", "noon", "")}"
+  with_tool(() => {
+    refused = run_command(command, input: long_tide)
+    expect refused.exit_code == 2 and refused.stdout == "" and refused.stderr.contains("--deadline")
+  })
+}
