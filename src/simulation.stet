@@ -5,7 +5,7 @@ import ./masks { Cell, Mask }
 import ./memory { Ledger }
 import ./models
 import ./placement { Policy }
-import ./runs { JobId, Run, RunId, Share, State }
+import ./runs { JobId, Run, RunId, Share, State, survivor_is_independent }
 import ./scheduler { Reruns, Scheduler, has_no_cell_left, is_machine_of, is_true_to }
 import ./workloads { Workload }
 
@@ -155,8 +155,16 @@ type Simulation {
     @kernel.table.failed.has(cell) == any incident in @incidents { incident.fault.cell == cell }
   }
 
+  // No attempt starts or finishes after the deadline.
+  claim every tick in @starts { @setup.allows(tick) }
+  claim every tick in @ends { @setup.allows(tick) }
+
 spec fn Setup.is_due(self, fault: Fault, now: Tick) -> Bool {
-  @faults.has(fault) and fault.tick <= now
+  @faults.has(fault) and fault.tick <= now and @allows(fault.tick)
+}
+
+spec fn Setup.allows(self, tick: Int) -> Bool {
+  if @deadline is some(deadline) { tick <= deadline }
 }
 
 // Each cell that has written wildly has been recovered from, or has its alarm still to come.
@@ -165,6 +173,15 @@ spec fn are_accounted_for(kernel: Kernel, rogues: [Rogue]) -> Bool {
     if kernel.rogues.has(cell) {
       kernel.table.failed.has(cell) or any rogue in rogues { rogue.fault.cell == cell }
     }
+  }
+}
+
+// A result was made in time, and a run misses the deadline only in a cycle that lasted until then.
+spec fn is_true_to_deadline(fate: Fate, setup: Setup, cycle_end: Tick) -> Bool {
+  match fate {
+    :finished(start, end, _) => setup.allows(start) and setup.allows(end)
+    :missed_running | :missed_waiting => setup.deadline is some(deadline) and cycle_end == deadline
+    :lost(_) | :no_room | :no_input(_) => true
   }
 }
 
@@ -187,6 +204,17 @@ pub fn play(workload: Workload, setup: Setup) -> Outcome {
   claim if setup.rerun and (any run in result.runs { run.fate is :lost(_) }) {
     every cell in 0..workload.cell_sizes.size {
       any incident in result.incidents { incident.fault.cell == cell }
+    }
+  }
+
+  // The cycle ends by its deadline, and no result that it delivers is late.
+  claim setup.allows(result.end)
+  claim every run in result.runs { is_true_to_deadline(run.fate, setup, result.end) }
+
+  // Even at a deadline, a run is lost if it depends on a cell that was to fail by the end.
+  claim every run in result.runs {
+    every fault in setup.faults {
+      if fault.tick <= result.end and run.depends_on.has(fault.cell) { run.fate is :lost(_) }
     }
   }
 
@@ -227,6 +255,8 @@ fn Simulation.advance_to(edit self, tick: Tick) {
 
 // Lets time pass while the survivors make no progress.
 fn Simulation.stand_still(edit self, ticks: Int) {
+  proved require ticks >= 0
+
   @now += ticks
   survivors = @endings.unordered().filter(ending => @losses[ending.id] is none)
   @endings =
@@ -250,6 +280,7 @@ fn Simulation.next_fault(self) -> Tick? {
 fn Simulation.next_alarm(self) -> Tick? { (try @rogues.first()).fault.tick + @setup.lag }
 
 fn Simulation.start_runs(edit self) {
+  proved require @setup.allows(@now)
   claim @now == old @now and @coming_faults == old @coming_faults
 
   for id in @scheduler.start_runs(@workload, edit @kernel) {
@@ -264,6 +295,7 @@ fn Simulation.start_runs(edit self) {
 }
 
 fn Simulation.finish_runs(edit self) {
+  proved require @setup.allows(@now)
   claim @now == old @now
 
   while @endings.peek() is some(ending) and ending.tick <= @now {
@@ -277,7 +309,7 @@ fn Simulation.finish_runs(edit self) {
 
 // A recovery takes time, so more may be due by the end of one.
 fn Simulation.handle_faults(edit self) {
-  claim every fault in @coming_faults { fault.tick > @now }
+  claim every fault in @coming_faults { not @setup.is_due(fault, @now) }
 
   loop {
     if @next_fault() is some(tick) and tick <= @now {
@@ -373,20 +405,33 @@ fn Simulation.outcome(self) -> Outcome {
   // Nothing is reported until every cell that wrote wildly has been recovered from.
   proved require are_accounted_for(@kernel, [])
 
-  // The kernel has recovered from each cell that was to fail by now, and from no other.
+  // The kernel has recovered from each cell that was to fail by the end, and from no other.
   proved require every cell: Cell {
     @kernel.table.failed.has(cell)
-      == any fault in @setup.faults { fault.cell == cell and fault.tick <= @now }
+      == any fault in @setup.faults { fault.cell == cell and @setup.is_due(fault, @now) }
   }
 
   claim result.incidents == @incidents
     and result.late_faults == @coming_faults
-    and result.end == @now
+    and result.end == @setup.capped(@now)
+  claim every run in result.runs { is_true_to_deadline(run.fate, @setup, result.end) }
+  claim every run in result.runs {
+    run.fate is :lost(_) or not run.depends_on.overlaps(@kernel.table.failed)
+  }
+
   claim if @kernel.table.has_no_lost_job() {
     every run in result.runs { run.fate is not :lost(_) }
   }
 
   masks = @kernel.table.trace()
+  prove every id, run in @kernel.table.runs {
+    every cell: Cell {
+      if run.state is not :lost and @kernel.table.failed.has(cell) { not masks[id].has(cell) }
+    }
+  } by {
+    survivor_is_independent(@kernel.table, id, cell)
+  }
+
   latest = @kernel.table.latest
   var earlier_attempts = List.filled(latest.size, List<RunReport>())
   for id, run in @kernel.table.runs {
@@ -408,6 +453,8 @@ fn Simulation.outcome(self) -> Outcome {
 fn Simulation.report(self, id: RunId, depends_on: Mask) -> RunReport {
   claim id < @kernel.table.runs.size
     and (result.fate is :lost(_)) == (@kernel.table.runs[id].state is :lost)
+  claim result.depends_on == depends_on
+  claim is_true_to_deadline(result.fate, @setup, @setup.capped(@now))
 
   RunReport { fate: @fate(id), shares: @kernel.table.runs[id].shares, depends_on }
 }
