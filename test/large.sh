@@ -52,19 +52,40 @@ check_rerun() {
   grep -q "^Rerun: $(grep -c ' #2 ' rows) of " rerun
 }
 
+# check_deadline WORKLOAD, which has to follow its check_failure
+# Both cells have failed by the deadline, and neither has been noticed.
+check_deadline() {
+  "$PROGRAM" run "$1" --policy sharing --fail c63@100 --fail c9@101 --lag 20 --deadline 110 > cut
+  results cut > ready
+  test -s ready
+  test -z "$(comm -13 expected ready)"  # Each result is the healthy machine's.
+  awk '/ ran from / && $(NF - 2) + 0 > 110 { exit 1 }' cut
+
+  # The lost runs are just those that name a failed cell, and each other is ready or has missed it.
+  grep -E '^r[0-9]' cut > rows
+  grep LOST rows > lost
+  grep -Ew 'c63|c9' rows | cmp - lost
+  missed=$(grep -c 'missed the deadline while' rows)
+  grep -q "^Runs:  $(($(wc -l < ready) + missed)) of .*, but $missed missed the deadline" cut
+}
+
 workload 262144 1000 100000 > many-pages  # This is 64 GiB, in pages of 4 KiB.
 check_failure many-pages 262144
 
 workload 781250 100 1000000 > most-pages  # This is the limit of 50,000,000 pages.
 check_failure most-pages 781250
 check_rerun most-pages
+check_deadline most-pages
 
 workload 16384 100000 50 > many-runs
 check_failure many-runs 16384
 check_rerun many-runs
+check_deadline many-runs
 
 workload 4096 2000 1000 > medium
 "$PROGRAM" compare medium > comparison
 test "$(grep -c 'of 2000 survive' comparison)" -eq 65
 "$PROGRAM" compare medium --rerun > comparison
 test "$(grep -c '2000 of 2000 survive, done.*2000 of 2000 survive, done' comparison)" -eq 65
+"$PROGRAM" compare medium --rerun --deadline 110 > comparison
+test "$(grep -c '2000 survive (.* missed the deadline).* missed the deadline)' comparison)" -eq 65
