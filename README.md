@@ -92,6 +92,50 @@ less than half as many, and that sharing still has the forecasts ready sooner on
 The last four lines cover every cell's row, and not `(none)`. A cycle's end can be later than "done
 at", since it waits for a fault to be noticed and for the pause.
 
+## Meeting a deadline
+
+`--deadline TICK`, which both commands take, is from 0 to 4,294,967,295. A cycle that ends by then is
+reported as usual. Any other is cut off: the deadline is its end, and the results that are ready are
+delivered. A run may still finish or start at that very tick, a pause doesn't move it, and a failure
+set for later doesn't happen. Here is the end of
+`tmp/cells run examples/rivers.txt --deadline 100 --policy cautious`:
+
+    coast-surge       elm 6/8191, fir 0/1809  elm fir              ran from 10 to 45, result e9b47570
+    main-stem         fir 6/5000              alder birch fir      missed the deadline while running
+    estuary           -                       alder birch elm fir  missed the deadline while waiting
+
+    Runs:  17 of 17 survived, but 2 missed the deadline, and the last finished at tick 95
+    Tasks: 81 of 81 survived
+    Pages: 5015 owned + 44137 free + 0 lost = 49152
+
+In a cycle that's cut off, each survivor with no result has missed the deadline, even if the machine
+has no room for it. It isn't rerun for being late, and throws away no core-ticks. If it's running,
+all of its pages count as owned.
+
+A cell that has failed by the deadline may have corrupted results that look ready. So it's still
+noticed after its lag and recovered from, even if that's after the deadline, and the runs that
+depend on it are lost. No run does any work in that time.
+
+`compare` gives every row the deadline, and counts the runs that miss it as having no result. Its
+default tick is half of the earlier "done at" in the `(none)` row, which a deadline can bring
+forward. Here is `tmp/cells compare examples/rivers.txt --deadline 135 --rerun`:
+
+    Each cell fails in turn, at tick 45.
+
+    failed cell  cautious placement                                              free sharing
+    (none)       17 of 17 survive, done at 130                                   17 of 17 survive, done at 90
+    alder        17 of 17 survive (3 missed the deadline), done at 115, 7 rerun  17 of 17 survive (1 missed the deadline), done at 125, 7 rerun
+    birch        17 of 17 survive (1 missed the deadline), done at 135, 5 rerun  17 of 17 survive, done at 130, 5 rerun
+    cedar        17 of 17 survive, done at 132, 3 rerun                          17 of 17 survive (1 missed the deadline), done at 125, 7 rerun
+    dogwood      17 of 17 survive, done at 132, 2 rerun                          17 of 17 survive, done at 130, 6 rerun
+    elm          17 of 17 survive, done at 132, 3 rerun                          17 of 17 survive, done at 130, 7 rerun
+    fir          17 of 17 survive, done at 132, 3 rerun                          17 of 17 survive, done at 100, 5 rerun
+
+    Runs with no result after the average failure: 0.67 with cautious placement, 0.33 with free sharing
+    Core-ticks thrown away by the average failure: 213.33 with cautious placement, 471.33 with free sharing
+    End of the cycle after the average failure: 133.00 with cautious placement, 126.67 with free sharing
+    Latest end of the cycle after a failure: 135 with cautious placement, 135 with free sharing
+
 ## The workload file
 
     # Use - as the file's name to read standard input.
@@ -158,6 +202,13 @@ These hold of reruns.
 - A new attempt waits, holds nothing, and reads the latest attempt of each input of the lost one.
 - When a cycle with reruns ends, no run's last attempt is lost unless every cell has failed.
 
+These hold of a deadline.
+
+- No attempt starts or finishes after it, and the cycle's end is no later than it.
+- A run is recorded as having missed it only in a cycle that ends at just that tick.
+- With or without one, a run's last attempt is recorded as lost if it depends on a cell that was set
+  to fail by the cycle's end, even one that hadn't been noticed by then.
+
 And no file is accepted whose machine has more than 50,000,000 pages.
 
 Where the proofs stop:
@@ -167,10 +218,11 @@ Where the proofs stop:
   the queues, the clock and the report that follow a recovery.
 - They say where a run may start, and not that it does. A scheduler that started nothing would pass.
 - They take the tick at which a cycle ends as given. That it's the right one is only tested.
+- That a deadline changes nothing before it, and nothing at all if it's met, is only tested.
 - A cautious run needs each of its lenders, but a different and smaller set may exist.
 - Apart from the limit on pages, they take the parsed workload as given. Apart from which failures
-  happened and whether a last attempt was lost, they end before the kernel's state is turned into a
-  report.
+  happened, whether a last attempt was lost and what's said above of a deadline, they end before the
+  kernel's state is turned into a report.
 - That a new attempt gets the same result as on a machine where nothing fails is only tested.
 - They don't cover running out of real memory.
 
@@ -178,8 +230,9 @@ Where the proofs stop:
 
 The program panics if a run is queued or started when it isn't waiting or its inputs haven't
 finished, is finished when it isn't running, or uses a page that it doesn't have or that the
-firewall keeps from it. It also panics if the next event isn't later than the last, or if a new
-attempt would read a lost one or have a failed home. That none of this happens is only tested.
+firewall keeps from it. It also panics if the next event isn't later than the last, if a new attempt
+would read a lost one or have a failed home, or if a run is still running at the end of a cycle that
+wasn't cut off. That none of this happens is only tested.
 
 ## What's only tested
 
@@ -195,12 +248,14 @@ report.
   that can never fit makes no difference to the rest, and that a failure set for after the cycle's
   end changes nothing in the report but its own line. `compare`'s average has to match the results
   that are missing from `run`'s reports. With reruns, every attempt and the core-ticks have to match
-  the model too, and each result a perfect machine's.
+  the model too, and each result a perfect machine's. So do cycles with a deadline, each of which is
+  also set beside the same cycle without one.
 - src/placement.tests tries every set of lenders on a small machine. A cautious run has to take the
   fewest, and may wait for them only if that spares it one. This leaves out a run that lacks both
   cores and pages and needs several lenders.
 - test/large.sh checks the built program's reports on 64 cells, with 16 million pages, with the
-  limit of 50 million, and with 100,000 runs. It tries the last two with `--rerun` too.
+  limit of 50 million, and with 100,000 runs. It tries the last two with `--rerun` and with
+  `--deadline` too.
 
 ## Size and speed
 
