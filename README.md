@@ -38,11 +38,12 @@ run that never started is a survivor. Every average is exact to two places, with
 A faulty cell overwrites every page in use that the firewall lets it, until it's noticed `--lag`
 ticks later (3 by default). The survivors then stand still for `--pause` ticks (2 by default).
 
-A cycle's results are delivered when it ends. That's the first tick at which, after that tick's
-finishes, failures, pauses and starts, nothing is running and no faulty cell is still unnoticed. So
-each policy has its own end. A failure set for that tick or earlier happens, even if it's noticed
-after the last run has finished. One set for later doesn't. In `compare` its entry reads as the
-`(none)` row's does, and `run` lists it after those that happened, by tick and then as given:
+A cycle's results are delivered when it ends. Unless a deadline comes sooner, that's the first tick
+at which, after that tick's finishes, failures, pauses and starts, nothing is running and no faulty
+cell is still unnoticed. So each policy has its own end. A failure set for that tick or earlier
+happens, even if it's noticed after the last run has finished. One set for later doesn't. In
+`compare` its entry reads as the `(none)` row's does, and `run` lists it after those that happened,
+by tick and then as given:
 
     east was to fail at tick 15, but the cycle ended at 10.
 
