@@ -163,21 +163,24 @@ all that its inputs depend on.
 
 ## What's proved
 
-These hold of the kernel, for any machine, placement and series of failures. The kernel counts each
-attempt as a run of its own.
+The proofs are about what happens inside the simulated machine. That the report shows it faithfully
+is only tested.
 
-- A run's mask has exactly the cells that it depends on, directly or through any chain of inputs.
+These hold of the kernel, for any machine, placement and series of failures. Here each attempt
+counts as a run of its own.
+
+- The kernel finds exactly the cells that a run depends on, directly or through any chain of inputs.
 - Recovery loses exactly the runs that depend on the failed cell, and nothing else ever loses a run.
   Every other run keeps its state and its pages, with their contents.
-- The kernel's recovery always returns: it can't panic or loop forever. The same goes for taking
+- The kernel's recovery always completes: it can't crash or loop forever. The same goes for taking
   back a finished run's cores and pages.
 - Submitting, starting or finishing a run, or writing to its pages, changes no other run's pages. A
-  faulty cell's wild write can't change a page of a run that doesn't depend on it.
+  faulty cell can't change a page of a run that doesn't depend on it.
 - A survivor reads what it last wrote to a page, or 0 if it wrote nothing, and reads from an input
   what that run last wrote as its result. The one exception is a run that depends on a faulty cell
   that hasn't been noticed yet, and the recovery from that cell loses it.
-- Recovery wipes every page in use that the failed cell could write to. After that, no read returns
-  a page that's in a failed cell, is open to one, or belongs to a run that depends on one.
+- Recovery wipes every page in use that the failed cell could write to. After that, no run reads a
+  page that's in a failed cell, that one could write to, or whose run depends on one.
 - Every page is owned, free or lost, and the three counts add up to the machine's size. An owned
   page is in one page table, once, and a free page is on its cell's free list, once. The lost pages
   are exactly those of the failed cells.
@@ -187,43 +190,42 @@ attempt as a run of its own.
 These hold of a whole cycle, for any workload and failures.
 
 - Each run that starts gets just as many cores and pages as it asked for, out of what's free in
-  cells that aren't known to have failed. So the kernel can't panic for want of them.
+  cells that aren't known to have failed. So the kernel can't crash for want of them.
 - Under cautious placement, if the cells that a run already depends on could hold it once the
   running runs had finished, it's placed on those alone. If they couldn't, it needs each cell that's
   added: without that one, the rest couldn't hold it either.
-- Nothing is reported until every cell that wrote wildly has been recovered from.
-- By then the kernel has recovered from each cell that was set to fail by the cycle's end, and from
-  no other. Just those failures are recorded as having happened, and just the rest as too late.
+- Before anything is reported, the kernel has recovered from each cell that was set to fail by the
+  cycle's end, and from no other. That takes in every cell that tried to corrupt a page.
+- Those failures are recorded as having happened, and all the others as set for too late.
 
 These hold of reruns.
 
 - A run never has two live attempts: all but its last were lost.
 - Making new attempts changes no earlier attempt, page or core. A run gets one only if it was lost,
-  and a new home only if its own has failed. That home is the cell that the rule above names.
+  and a new home only if its own has failed. Of the cells not known to have failed, that home has
+  the most idle cores, then the most free pages, and then comes first in the file.
 - A new attempt waits, holds nothing, and reads the latest attempt of each input of the lost one.
 - When a cycle with reruns ends, no run's last attempt is lost unless every cell has failed.
 
 These hold of a deadline.
 
 - No attempt starts or finishes after it, and the cycle's end is no later than it.
-- A run is recorded as having missed it only in a cycle that ends at just that tick.
-- With or without one, a run's last attempt is recorded as lost if it depends on a cell that was set
-  to fail by the cycle's end, even one that hadn't been noticed by then.
+- A run can miss it only in a cycle that ends at that very tick.
+- No survivor depends on a cell that was set to fail by the cycle's end, even if that cell hadn't
+  been noticed by the deadline.
 
 And no file is accepted whose machine has more than 50,000,000 pages.
 
 Where the proofs stop:
 
-- Apart from the kernel's recovering, finishing and starting, nothing is proved not to panic, and a
-  claim is only about the calls that return. That leaves out reads and writes, and the updates to
-  the queues, the clock and the report that follow a recovery.
+- They don't rule out a crash, except while the kernel starts a run, finishes one or recovers. Nor
+  do they rule out a cycle that never ends. The rules above hold as long as neither happens.
 - They say where a run may start, and not that it does. A scheduler that started nothing would pass.
 - They take the tick at which a cycle ends as given. That it's the right one is only tested.
-- That a deadline changes nothing before it, and nothing at all if it's met, is only tested.
+- That a deadline changes nothing before it, and nothing at all if it's met, is only tested. So is
+  that each result that's ready is delivered, and that just the other survivors miss the deadline.
 - A cautious run needs each of its lenders, but a different and smaller set may exist.
-- Apart from the limit on pages, they take the parsed workload as given. Apart from which failures
-  happened, whether a last attempt was lost and what's said above of a deadline, they end before the
-  kernel's state is turned into a report.
+- Reading the options and the file is only tested, apart from the limit on pages.
 - That a new attempt gets the same result as on a machine where nothing fails is only tested.
 - They don't cover running out of real memory.
 
@@ -238,8 +240,8 @@ wasn't cut off. That none of this happens is only tested.
 ## What's only tested
 
 When each run starts, which cells lend to it, the clock, when a cycle ends, a fault's timing and
-damage, core-ticks and the other counts in the reports, `compare`, reading the file and wording the
-report.
+damage, `compare`, and reading the options and the file. So is the report: that each run has its own
+row, with the right cells, outcome and result, and the core-ticks, the other counts and the wording.
 
 - src/plain_cycle.tests is a slow model of a whole cycle, with no masks, queues or running totals.
 - src/promises.tests plays generated cycles of up to 6 cells and 14 runs, with overlapping failures.
