@@ -45,3 +45,57 @@ These follow the rules as written, but could hurt a user.
 Two gaps that you've settled are as NOTES.md gives them. No room is kept for a large run, and greedy
 lending can add a cell. For the second, take cells whose cores/pages are 1/1 (the home), 3/8, 4/7,
 6/3 and 5/3. A cautious run of 12 tasks and 5 pages takes three lenders, where the last two would do.
+
+## 2027-01-09, at 917b7cc
+
+**No bug was found.** This second review looked where the one above didn't.
+
+### What was tried, on the built program
+- 3,000 random cycles of 20 to 300 runs, two thirds of them on 9 to 63 cells. No model of the
+  scheduler was used. Each printed report was checked against the rules: what each run depends on,
+  which are lost, the survivors' cores and pages at every tick, their times and results, the page
+  counts and the column padding.
+- Those reports were also set beside each other. Each cycle was played with its times scaled up to
+  the limit, and with deadlines on and next to its failures, its pauses and its end, 13,477 in all.
+  For 300 of them, each cell's row of `compare` and the averages of missing results and core-ticks
+  were rebuilt from `run`. All agreed. The README's reports on examples/rivers.txt match too.
+- Named and slow pipes, a folder, odd file names, UTF-16, a Latin-1 comment, trailing NULs, Unicode
+  line separators, names that look like options or keywords, and wide and joined characters. A full
+  disk gives exit code 3 and refused memory gives 102, as the README says.
+- A million runs (13 seconds and 1.1 GB for `run`), 3,000 runs that each read all before them, and
+  100,000 runs as a grid, all reading one run, on uneven cells, and with results that fill the memory.
+
+### For the owner to decide
+These follow the rules as written, but could hurt a user.
+
+1. **`--rerun` can cost forecasts that had nothing to do with the failure.** A new attempt keeps its
+   place in the file, even when it can't finish by the deadline. Here `--fail a@1 --deadline 50`
+   delivers x, y and z. Adding `--rerun` delivers only x, since `long #2` takes b's core:
+
+       cell a cores=1 pages=9
+       cell b cores=1 pages=9
+       run long home=a tasks=1 pages=1 ticks=100
+       run x home=b tasks=1 pages=1 ticks=10
+       run y home=b tasks=1 pages=1 ticks=10
+       run z home=b tasks=1 pages=1 ticks=10
+
+   With no deadline, a new attempt's result page can likewise leave a survivor with no room, so that
+   it never starts. On examples/rivers.txt, `--rerun` never gave fewer results, in 5,460 tries.
+2. **Free sharing can leave the machine nearly idle until the deadline.** The README says that it
+   starts a run as soon as the machine has room. Only NOTES.md adds that a waiting run holds up its
+   cell's queue. Take two cells of 8 cores, where the first has runs of 1 task for 100 ticks, 16 tasks
+   for 5, and 1 task for 1. With `--deadline 99` the last one misses it, with 15 cores idle throughout.
+3. **Caution is slow even when no run is wide.** Take 64 cells whose cores/pages are 1/100,000 and
+   64/10 in turn, and 100,000 runs of 2 to 64 tasks and 11 to 200 pages, so that each needs just one
+   lender. `run` took 9 seconds with caution and 0.7 with sharing, and `compare` nearly 3 minutes.
+   That's within the figures that you accepted, but the README gives them only for wide runs.
+4. **One wide run pads every row of the report.** With 64 cells whose names have 17 characters, and
+   100,000 runs that fit at home, `run` printed 18 MB. Adding one run that uses every cell made that
+   548 MB, nearly all of it spaces, and took 1 GB of memory where it had taken 77 MB.
+5. **Attempts made after the deadline count as reruns and as survivors.** On examples/rivers.txt,
+   `--fail cedar@29 --deadline 30 --rerun --policy cautious` gives "17 of 17 survived" and
+   "Rerun: 3 of 17", though those three attempts were made at tick 32 and could never start. They do
+   count as having missed the deadline. This belongs with the open question in NOTES.md.
+6. **`compare` can pick a tick that `run` refuses.** Three runs of 4,294,967,295 ticks on one core
+   give a default tick of 6,442,450,942, which is too large for `--fail`. So those rows can't be
+   looked at in detail.
