@@ -983,6 +983,55 @@ test "the cells fail at 0 if nothing meets the deadline, or else by the policy t
   })
 }
 
+test "a deadline that only sharing meets doesn't move the default tick" with scenarios {
+  expected = """
+    Each cell fails in turn, at tick 45.
+
+    failed cell  cautious placement                                             free sharing
+    (none)       17 of 17 survive (3 missed the deadline), done at 65           17 of 17 survive, done at 90
+    alder        17 of 17 survive (6 missed the deadline), done at 70, 7 rerun  17 of 17 survive (3 missed the deadline), done at 75, 7 rerun
+    birch        17 of 17 survive (4 missed the deadline), done at 90, 5 rerun  17 of 17 survive (3 missed the deadline), done at 70, 5 rerun
+    cedar        17 of 17 survive (5 missed the deadline), done at 67, 3 rerun  17 of 17 survive (4 missed the deadline), done at 80, 7 rerun
+    dogwood      17 of 17 survive (4 missed the deadline), done at 70, 2 rerun  17 of 17 survive (4 missed the deadline), done at 70, 6 rerun
+    elm          17 of 17 survive (4 missed the deadline), done at 67, 3 rerun  17 of 17 survive (4 missed the deadline), done at 70, 7 rerun
+    fir          17 of 17 survive (3 missed the deadline), done at 85, 3 rerun  17 of 17 survive (2 missed the deadline), done at 85, 5 rerun
+
+    Runs with no result after the average failure: 4.33 with cautious placement, 3.33 with free sharing
+    Core-ticks thrown away by the average failure: 213.33 with cautious placement, 471.33 with free sharing
+    End of the cycle after the average failure: 90.00 with cautious placement, 90.00 with free sharing
+    Latest end of the cycle after a failure: 90 with cautious placement, 90 with free sharing
+
+    """
+  command = "compare - --rerun --deadline 90"
+  with_tool(() => {
+    expect run_command(command, input: rivers) == CommandResult { stdout: expected }
+  })
+}
+
+test "the cells fail halfway to the deadline even if no run finishes by then" with scenarios {
+  input = """
+    cell north cores=2 pages=10
+    cell south cores=2 pages=10
+    run snow home=north tasks=2 pages=4 ticks=40
+    run rain home=south tasks=1 pages=4 ticks=30
+    """
+  expected = """
+    Each cell fails in turn, at tick 7.
+
+    failed cell  cautious placement                      free sharing
+    (none)       2 of 2 survive (2 missed the deadline)  2 of 2 survive (2 missed the deadline)
+    north        1 of 2 survive (1 missed the deadline)  1 of 2 survive (1 missed the deadline)
+    south        1 of 2 survive (1 missed the deadline)  1 of 2 survive (1 missed the deadline)
+
+    Runs with no result after the average failure: 2.00 with cautious placement, 2.00 with free sharing
+
+    """
+  command = "compare - --deadline 15"
+  with_tool(() => {
+    expect run_command(command, input: input) == CommandResult { stdout: expected }
+  })
+}
+
 test "a cell that's unnoticed at the deadline is recovered from before the report" with scenarios {
   expected = """
     With cautious placement
