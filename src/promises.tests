@@ -465,6 +465,24 @@ test "a comparison fails each cell in turn, on the same terms for both policies"
   })
 }
 
+// Two deadlines can be set side by side only if the cells fail at the same tick under both.
+test "a deadline that's met leaves the default tick alone, and a later one never brings it forward" (
+  seed: u64,
+) {
+  var rng = random.new(seed)
+  workload = draw_workload(edit rng)
+  (lag, pause, rerun) = (u32(rng.below(6)), u32(rng.below(3)), rng.chance(0.5))
+  unhurried = compare(workload, none, lag, pause, rerun)
+  ends = Policy.all.map(policy => play(workload, Setup { policy }).end)
+  var last_tick = 0
+  for deadline in 0..=ends.sum() + 1 {
+    tick = compare(workload, none, lag, pause, rerun, u32(deadline)).tick
+    if ends.any(end => end <= deadline) { expect tick == unhurried.tick }
+    expect tick >= last_tick
+    last_tick = tick
+  }
+}
+
 // Reads the reports as a user would, so it doesn't care why a run has no result.
 fn average_missing_results(workload: Workload, setup: Setup, tick: Int) -> Text {
   cells = workload.cell_sizes.size
