@@ -27,6 +27,8 @@
 11. A deadline that the cycle meets changes nothing in its report.
 12. No run starts or finishes after the deadline, and up to it each starts and finishes just when it
     would without one.
+13. A deadline that either policy meets with no failure doesn't move `compare`'s default tick, and a
+    later deadline never gives an earlier one.
 
 ## Other rules that a user would notice
 - A machine has at most 64 cells, since a mask is one 64-bit word.
@@ -71,8 +73,7 @@
 - `compare`'s average counts a run that never started or missed the deadline even if no failure was
   to blame, so a failure that comes after the cycle's end counts the `(none)` row's. With `--rerun`,
   such a failure also counts that row's end, and no core-ticks.
-- If only one policy has a "done at" in the `(none)` row, `compare`'s default tick is half of that.
-  If neither has, it's 0.
+- If no run can ever start, `compare`'s default tick is 0.
 - A page is open to writes from the cell that it's in and from the cells that host its run's tasks,
   until it's freed.
 - A faulty cell is still given work until it's noticed, and that work is lost.

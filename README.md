@@ -118,8 +118,10 @@ noticed after its lag and recovered from, even if that's after the deadline, and
 depend on it are lost. No run does any work in that time.
 
 `compare` gives every row the deadline, and counts the runs that miss it as having no result. Its
-default tick is half of the earlier "done at" in the `(none)` row, which a deadline can bring
-forward. Here is `tmp/cells compare examples/rivers.txt --deadline 135 --rerun`:
+default tick is the earlier of the one that it picks with no deadline, and half of the deadline,
+rounded down. So a deadline that either policy meets doesn't move it. To compare tighter deadlines
+on the same failure, give `--at`. Here is
+`tmp/cells compare examples/rivers.txt --deadline 135 --rerun`:
 
     Each cell fails in turn, at tick 45.
 

@@ -24,10 +24,10 @@ pub fn compare(
   Comparison { tick: fault_tick, rerun, no_failure, by_failed_cell }
 }
 
-fn halfway(trial: Trial) -> Tick {
-  // If no run finishes, there's no halfway, and the cells fail at the start.
-  shorter = [trial.cautious.last_end, trial.sharing.last_end].filter_map(end => end).min() else 0
-  shorter / 2
+// With no failure, a cycle ends at its last finish or at the deadline, whichever is earlier. So
+// there's no need to play it again without the deadline.
+fn halfway(no_failure: Trial) -> Tick {
+  min(no_failure.cautious.cycle_end, no_failure.sharing.cycle_end) / 2
 }
 
 // Each cycle has its own machine, so they're played on all of the real one's cores.

@@ -950,9 +950,9 @@ const long_river = """
   run tide home=south tasks=2 pages=10 ticks=20
   """
 
-test "the cells fail halfway to the last finish that the deadline allows" with scenarios {
+test "the cells fail halfway to a deadline that cuts off both cycles" with scenarios {
   expected = """
-    Each cell fails in turn, at tick 10.
+    Each cell fails in turn, at tick 15.
 
     failed cell  cautious placement                                  free sharing
     (none)       3 of 3 survive (1 missed the deadline), done at 20  3 of 3 survive (1 missed the deadline), done at 20
@@ -968,15 +968,14 @@ test "the cells fail halfway to the last finish that the deadline allows" with s
   })
 }
 
-test "the cells fail at 0 if nothing meets the deadline, or else by the policy that has a result"
-    with scenarios {
+test "half of the deadline is rounded down, whether or not a result is ready" with scenarios {
   input = """
     cell a cores=1 pages=9
     cell b cores=1 pages=9
     run slow home=a tasks=1 pages=1 ticks=50
     run quick home=a tasks=1 pages=1 ticks=8
     """
-  (deadline, tick) = each((7, 0), (8, 4))
+  (deadline, tick) = each((7, 3), (8, 4))
   with_tool(() => {
     expect run_command("compare - --deadline {deadline}", input: input).stdout
       .starts_with("Each cell fails in turn, at tick {tick}.\n")

@@ -450,12 +450,14 @@ test "a comparison fails each cell in turn, on the same terms for both policies"
   (lag, pause) = (u32(rng.below(6)), u32(rng.below(3)))
   healthy = Setup { policy: :cautious, lag, pause, rerun, deadline }
   no_failure = plain_trial(workload, healthy)
-  halfway = match (no_failure.cautious.last_end, no_failure.sharing.last_end) {
+  unhurried = plain_trial(workload, Setup { ..healthy, deadline: none })
+  var halfway = match (unhurried.cautious.last_end, unhurried.sharing.last_end) {
     (some(cautious), some(sharing)) => min(cautious, sharing) / 2
     (some(only), none) | (none, some(only)) => only / 2
     (none, none) => 0
   }
 
+  if deadline is some(last) { halfway = min(halfway, Int(last) / 2) }
   at = if rng.chance(0.3) { some(rng.below(20)) } else { none }
   tick = at else halfway
   actual = compare(workload, at, lag, pause, rerun, deadline)
