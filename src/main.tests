@@ -141,6 +141,29 @@ test "the cells fail halfway through the cautious cycle when that's the shorter"
   })
 }
 
+test "the default tick is at most 4,294,967,295" with scenarios {
+  input = """
+    cell north cores=1 pages=9
+    run first home=north tasks=1 pages=1 ticks=4294967295
+    run second home=north tasks=1 pages=1 ticks=4294967295
+    run third home=north tasks=1 pages=1 ticks=4294967295
+    """
+  expected = """
+    Each cell fails in turn, at tick 4294967295.
+
+    failed cell  cautious placement                   free sharing
+    (none)       3 of 3 survive, done at 12884901885  3 of 3 survive, done at 12884901885
+    north        0 of 3 survive                       0 of 3 survive
+
+    Runs with no result after the average failure: 3.00 with cautious placement, 3.00 with free sharing
+
+    """
+  command = "compare -"
+  with_tool(() => {
+    expect run_command(command, input: input) == CommandResult { stdout: expected }
+  })
+}
+
 test "a cell that's known to be down from the start costs sharing nothing" with scenarios {
   with_tool(() => {
     report = run_command("compare small --at 0 --lag 0 --pause 1").stdout
