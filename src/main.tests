@@ -164,6 +164,29 @@ test "the default tick is at most 4,294,967,295" with scenarios {
   })
 }
 
+test "--at and --fail take the default tick, and --at gives the same report" (
+  lengths: [u32; 6],
+  deadline: u32?,
+  rerun: Bool,
+) with scenarios {
+  // Drawn numbers tend to be small, so these count down from the limit too.
+  is_long = each(false, true)
+  var input = "cell a cores=1 pages=9\ncell b cores=1 pages=9\n"
+  for id, length in lengths {
+    ticks = max(if is_long { u32.max_value() - length } else { length }, 1)
+    input.add("run r{id} home=a tasks=1 pages=1 ticks={ticks}\n")
+  }
+
+  var command = if rerun { "compare - --rerun" } else { "compare -" }
+  if deadline is some(last) { command.add(" --deadline {last}") }
+  with_tool(() => {
+    report = run_command(command, input: input).stdout
+    tick = report.cut('.').0.trim_prefix("Each cell fails in turn, at tick ")
+    expect run_command("{command} --at {tick}", input: input) == CommandResult { stdout: report }
+    expect run_command("run - --fail a@{tick}", input: input).exit_code == 0
+  })
+}
+
 test "a cell that's known to be down from the start costs sharing nothing" with scenarios {
   with_tool(() => {
     report = run_command("compare small --at 0 --lag 0 --pause 1").stdout
