@@ -29,6 +29,7 @@
     would without one.
 13. A deadline that either policy meets with no failure doesn't move `compare`'s default tick, and a
     later deadline never gives an earlier one.
+14. `--at` and `--fail` take `compare`'s default tick, and `--at` gives the same report with it.
 
 ## Other rules that a user would notice
 - A machine has at most 64 cells, since a mask is one 64-bit word.

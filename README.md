@@ -16,8 +16,9 @@ saves and costs beside free sharing.
 `--policy sharing`. It shows where each run was placed, what it depends on, and its result or why it
 was lost. Repeat `--fail CELL@TICK` to fail several cells.
 
-`compare` fails each cell in turn, halfway through the shorter cycle or `--at TICK`. Here caution
-loses fewer runs, and takes 130 ticks where sharing takes 90:
+`compare` fails each cell in turn, halfway through the shorter cycle or `--at TICK`. Either way, the
+tick is at most 4,294,967,295. Here caution loses fewer runs, and takes 130 ticks where sharing
+takes 90:
 
     Each cell fails in turn, at tick 45.
 

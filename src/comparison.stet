@@ -1,16 +1,16 @@
 // Sets the two policies side by side, by failing each cell in turn under both.
 import parallel
-import ./simulation { Fault, Setup, Tally, Tick, play }
+import ./simulation { Fault, Setup, Tally, play }
 import ./workloads { Workload }
 
 pub data Trial { cautious: Tally, sharing: Tally }
 
-pub data Comparison { tick: Tick, rerun: Bool, no_failure: Trial, by_failed_cell: List<Trial> }
+pub data Comparison { tick: u32, rerun: Bool, no_failure: Trial, by_failed_cell: List<Trial> }
 
 // With no tick, the cells fail halfway through the shorter cycle, when both policies are at work.
 pub fn compare(
   workload: Workload,
-  tick: Tick?,
+  tick: u32?,
   lag: u32,
   pause: u32,
   rerun: Bool = false,
@@ -25,9 +25,10 @@ pub fn compare(
 }
 
 // With no failure, a cycle ends at its last finish or at the deadline, whichever is earlier. So
-// there's no need to play it again without the deadline.
-fn halfway(no_failure: Trial) -> Tick {
-  min(no_failure.cautious.cycle_end, no_failure.sharing.cycle_end) / 2
+// there's no need to play it again without the deadline. --at and --fail take only a u32.
+fn halfway(no_failure: Trial) -> u32 {
+  shorter = min(no_failure.cautious.cycle_end, no_failure.sharing.cycle_end)
+  u32(min(shorter / 2, Int(u32.max_value())))
 }
 
 // Each cycle has its own machine, so they're played on all of the real one's cores.

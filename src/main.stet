@@ -84,7 +84,7 @@ fn run(workload: Workload, options: Options, run_options: RunOptions) -> Text {
 }
 
 fn compare(workload: Workload, options: Options, compare_options: CompareOptions) -> Text {
-  tick = compare_options.at.map(at => Int(at))
+  tick = compare_options.at
   compared =
     comparison.compare(workload, tick, options.lag, options.pause, options.rerun, options.deadline)
   reports.contrast(workload, compared)

@@ -458,8 +458,8 @@ test "a comparison fails each cell in turn, on the same terms for both policies"
   }
 
   if deadline is some(last) { halfway = min(halfway, Int(last) / 2) }
-  at = if rng.chance(0.3) { some(rng.below(20)) } else { none }
-  tick = at else halfway
+  at = if rng.chance(0.3) { some(u32(rng.below(20))) } else { none }
+  tick = at else u32(min(halfway, 4_294_967_295))
   actual = compare(workload, at, lag, pause, rerun, deadline)
   expect actual.tick == tick and actual.no_failure == no_failure
   expect actual.by_failed_cell == List.filled_by(workload.cell_sizes.size, cell => {
@@ -501,7 +501,7 @@ fn average_missing_results(workload: Workload, setup: Setup, tick: Int) -> Text 
 test "a comparison's average counts each run that `run` would show no result for" (seed: u64) {
   var rng = random.new(seed)
   workload = draw_workload(edit rng)
-  (tick, lag, pause) = (rng.below(20), u32(rng.below(6)), u32(rng.below(3)))
+  (tick, lag, pause) = (u32(rng.below(20)), u32(rng.below(6)), u32(rng.below(3)))
   deadline = each(none, some(u32(rng.below(20))))
   setup = Setup { policy: :cautious, lag, pause, deadline }
   cautious = average_missing_results(workload, setup, tick)
