@@ -14,7 +14,9 @@ saves and costs beside free sharing.
 
 `run` plays one forecast cycle under each policy, or under just `--policy cautious` or
 `--policy sharing`. It shows where each run was placed, what it depends on, and its result or why it
-was lost. Repeat `--fail CELL@TICK` to fail several cells.
+was lost. Repeat `--fail CELL@TICK` to fail several cells. Each column of its table is as wide as
+its widest entry of at most 60 characters, counted in terminal columns. A longer entry is printed
+whole, and pushes the rest of its own row to the right.
 
 `compare` fails each cell in turn, halfway through the shorter cycle or `--at TICK`. Either way, the
 tick is at most 4,294,967,295. Here caution loses fewer runs, and takes 130 ticks where sharing

@@ -8,6 +8,9 @@ import ./scheduler { Reruns }
 import ./simulation { Fault, Incident, Loss, Outcome, RunReport, Setup, Tally, Tick }
 import ./workloads { Workload }
 
+// In terminal columns. A wider entry in `run`'s table doesn't widen its column.
+const max_column_width = 60
+
 pub fn describe(workload: Workload, setup: Setup, outcome: Outcome) -> Text {
   var rows: List<List<Text>> = [["run", "tasks/pages", "depends on", "outcome"]]
   for id, run in outcome.runs {
@@ -19,7 +22,26 @@ pub fn describe(workload: Workload, setup: Setup, outcome: Outcome) -> Text {
   var text = "With {setup.policy.title}\n\n"
   for incident in outcome.incidents { text.add(incident_text(workload, setup, incident)) }
   for fault in outcome.late_faults { text.add(late_fault_text(workload, fault, outcome.end)) }
-  text.add("{unicode.format_table(rows, [])}\n{summary(workload, setup, outcome)}")
+  text.add("{attempts_table(rows)}\n{summary(workload, setup, outcome)}")
+  text
+}
+
+// An entry that's too wide for its column pushes the rest of its own row to the right.
+fn attempts_table(rows: [List<Text>]) -> Text {
+  var widths = List.filled(rows[0].size - 1, 0)  // The last column isn't padded.
+  for row in rows {
+    for column, edit widest in widths {
+      width = unicode.display_width(row[column])
+      if width <= max_column_width { widest = max(widest, width) }
+    }
+  }
+
+  var text = ""
+  for row in rows {
+    for column, width in widths { text.add("{unicode.pad_end(row[column], width)}  ") }
+    text.add("{row[widths.size]}\n")
+  }
+
   text
 }
 
