@@ -57,3 +57,36 @@ awk -v seed=1 "$helpers"'BEGIN {
 }' > one-lender
 check_speed one-lender
 check_report "598115526 7328491"
+
+# Long runs keep part of most cells busy, and a wide run waits behind each. It lacks cores, or pages
+# too, and short runs go by on the other cells.
+held_up='BEGIN {
+  cores = between(8, 32); quick = between(1, 4)
+  for (id = 0; id < 64; id++) cell(id, cores, 200000)
+  for (id = quick; id < 64; id++) {
+    run(id, int(cores / 2) + between(-1, 1), 1, 1000000)
+    run(id, between(20, 30) * cores, between(0, 1) * 200000 + 1, 5)
+  }
+
+  for (n = 0; n < 100000; n++) {
+    home = between(0, quick - 1); tasks = between(1, cores)
+    run(home, tasks, 1, between(1, 9))
+  }
+}'
+
+# Most runs are wider than their homes, and the cells may differ.
+crowded='BEGIN {
+  fewest = between(1, 16); most = fewest * between(1, 4); widest = most * between(2, 12)
+  for (id = 0; id < 64; id++) cell(id, between(fewest, most), 100000)
+  for (n = 0; n < 100000; n++) {
+    home = between(0, 63); tasks = between(1, widest); pages = between(1, 200)
+    run(home, tasks, pages, between(1, 60))
+  }
+}'
+
+for seed in 20270109 31415926 27182818; do
+  awk -v seed="$seed" "$helpers$held_up" > "held-up-$seed"
+  check_speed "held-up-$seed"
+  awk -v seed="$seed" "$helpers$crowded" > "crowded-$seed"
+  check_speed "crowded-$seed"
+done
