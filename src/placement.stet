@@ -18,10 +18,10 @@ fn Room.plus(self, other: Room) -> Room {
   Room { cores: @cores + other.cores, pages: @pages + other.pages }
 }
 
-fn Room.covers(self, need: Room) -> Bool { @cores >= need.cores and @pages >= need.pages }
+pub fn Room.covers(self, need: Room) -> Bool { @cores >= need.cores and @pages >= need.pages }
 
 // The part of a need that this room can't meet.
-fn Room.shortfall(self, need: Room) -> Room {
+pub fn Room.shortfall(self, need: Room) -> Room {
   Room { cores: max(need.cores - @cores, 0), pages: max(need.pages - @pages, 0) }
 }
 
@@ -40,7 +40,11 @@ fn Vacancy.plus(self, other: Vacancy) -> Vacancy {
   Vacancy { now: @now.plus(other.now), when_idle: @when_idle.plus(other.when_idle) }
 }
 
-pub type Vacancies { pub readonly by_cell: List<Vacancy>, all_cells: Mask, total: Vacancy }
+pub type Vacancies {
+  pub readonly by_cell: List<Vacancy>,
+  all_cells: Mask,
+  pub readonly total: Vacancy,
+}
   claim @by_cell.size <= max_cells
 
 pub fn Vacancies.new(take by_cell: List<Vacancy>) -> Vacancies {
@@ -216,7 +220,7 @@ pub fn Vacancies.place(self, policy: Policy, request: Request) -> Decision {
   :start(shares)
 }
 
-fn Vacancies.sum(self, cells: Mask) -> Vacancy {
+pub fn Vacancies.sum(self, cells: Mask) -> Vacancy {
   claim every cell: Cell {
     if cells.has(cell) { cell < @by_cell.size }
   }
@@ -242,6 +246,7 @@ fn Vacancies.sum(self, cells: Mask) -> Vacancy {
 
 // The cells that a cautious run may use. Its lenders are chosen by what they'll have when idle, but
 // if it would have to wait for them, and as few others have room now, it takes those.
+// `Lenders.must_wait` relies on its never taking more.
 fn Vacancies.widen(self, own: Mask, need: Room) -> Mask {
   claim if waiting_would_do(@by_cell, own, need) { result == own }
   claim needs_each(@by_cell, result, own, need)
@@ -257,7 +262,7 @@ fn Vacancies.widen(self, own: Mask, need: Room) -> Mask {
 
 // Adds cells, the most useful first, until their room could hold the run. Between equals, it takes
 // the one that has more to spare now.
-fn Vacancies.gather(self, own: Mask, need: Room, room_of: fn(Vacancy) -> Room) -> Mask {
+pub fn Vacancies.gather(self, own: Mask, need: Room, room_of: fn(Vacancy) -> Room) -> Mask {
   var cells = own, missing = room_of(@sum(own)).shortfall(need)
   while missing != Room {} {
     cell = @best_of(@all_cells.without(cells), vacancy => {

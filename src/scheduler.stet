@@ -1,6 +1,7 @@
 // Decides when runs start. A run whose inputs have finished joins its home cell's queue, and each
 // queue is served in the order of the workload file.
 import ./kernel { Kernel, result_page, results_in }
+import ./lenders { Lenders }
 import ./masks { Cell, Mask, max_cells }
 import ./placement { Policy, Request, Room, Vacancies, Vacancy, total_besides, total_of }
 import ./runs { JobId, Run, RunId, RunTable, Share, depends_on, gives, inputs_come_first }
@@ -422,7 +423,12 @@ fn Scheduler.next_turn(self, workload: Workload, kernel: Kernel) -> Turn? {
   }
 
   borrowers.sort_with(is_earlier)
+  var lenders = Lenders.new(vacancies)
   for borrower in borrowers {
+    if @policy is :cautious and lenders.must_wait(@request(workload, kernel, borrower.id)) {
+      continue
+    }
+
     if @offer(workload, kernel, vacancies, borrower.id) is some(turn) { return turn }
   }
 
