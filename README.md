@@ -261,6 +261,11 @@ row, with the right cells, outcome and result, and the core-ticks, the other cou
 - src/placement.tests tries every set of lenders on a small machine. A cautious run has to take the
   fewest, and may wait for them only if that spares it one. This leaves out a run that lacks both
   cores and pages and needs several lenders.
+- src/lenders.tests checks the shortcut that tells a cautious run to wait without choosing its
+  lenders. On generated machines of up to 64 cells, it must never hold back a run that could start.
+- src/reports.tests checks the padding of generated tables, with long names and wide characters.
+- test/speed.sh checks that caution takes at most five times as long as sharing, on eight workloads
+  of 64 cells and about 100,000 runs.
 - test/large.sh checks the built program's reports on 64 cells, with 16 million pages, with the
   limit of 50 million, and with 100,000 runs. It tries the last two with `--rerun` and with
   `--deadline` too.
@@ -280,9 +285,22 @@ terabyte is 268 million pages of 4 KiB, but only 524,288 of 2 MiB.
 `run` took 2 seconds and 140 MB for one failure. For 63 failures, which made 2.6 million rows, it
 took 10 seconds and 1.2 GB.
 
-Caution is slow when many wide runs are waiting, since each one's lenders are chosen again at every
-event. With 63 runs that each wait for half of the machine while 100,000 small ones go by, `run`
-took 20 seconds and `compare` 5 minutes.
+Caution usually takes no more than two or three times as long as sharing, even if a run is waiting
+for lenders in every queue. It's slow when many waiting runs are short of both cores and pages,
+since their lenders may be chosen again at every event. Each of these has 64 cells, and the times
+are for `run`:
+
+| Cells' cores/pages | Runs | Caution | Sharing |
+|-|-|-|-|
+| 16/200,000 | 100,000 small ones at the first cell. At each other, one of 500 tasks and a page waits behind a long run of 8 tasks | 1.0 s | 0.5 s |
+| 1/100,000 and 64/10 in turn | 100,000 with random homes, 2 to 64 tasks and 11 to 200 pages | 1.1 s | 0.8 s |
+| 2/10 and 64/100,000 in turn | 100,000 at the small cells, with 3 to 64 tasks and 11 to 200 pages | 3.2 s | 0.7 s |
+| 1/100,000 and 64/10 in turn | 100,000 with random homes, 65 to 200 tasks and 11 to 200 pages | 7 s | 0.8 s |
+| 16/200,000 | 100,000 small ones at the first cell. At each other, one of 180 tasks and 1,000 pages waits behind a long run, which has all the cores or nearly all the pages, in turn | 29 s | 0.7 s |
+| 16/200,000 and 1/100,000 in turn | 100,000 small ones at the first cell. At each other, one of 256 tasks and 200,001 pages waits, while long runs have 8 cores of each large cell | 40 s | 0.8 s |
+
+`compare` plays each policy 65 times. On four real cores it took 28 and 44 seconds for the first two
+of those, and 3 minutes for the fourth.
 
 ## The code
 
@@ -290,6 +308,6 @@ took 20 seconds and `compare` 5 minutes.
 |-|-|
 | masks, banks, memory | Sets of cells, each cell's frames and firewall, and the page tables |
 | runs, kernel | Attempts and dependency tracing, and starting, finishing and recovery |
-| placement, scheduler | Where and when a run starts, and which are run again |
+| placement, lenders, scheduler | Where and when a run starts, and which are run again |
 | models, simulation, comparison | The stand-in river model, the clock and the faults |
 | workloads, reports, main | Input and output |
