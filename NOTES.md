@@ -57,8 +57,6 @@
 - No room is kept for a large run. Each result keeps a page, so a run that needs nearly all of the
   memory never starts if a small one gets in ahead of it, even from later in the file.
 - Every run is submitted at tick 0, so a run that's still waiting is lost if its home fails.
-- Each cell serves its ready runs in the file's order. One that has to wait holds up the rest of
-  that cell's queue, and no other's.
 - A cell starts what it can of its own queue before it lends. A run takes all that its home can
   give, and then goes to the cells that can give the most, with a tie going to the first in the
   file. That's greedy, so it may not be the fewest cells.

@@ -164,7 +164,12 @@ all that its inputs depend on.
 
 - **Cautious placement** waits for the cells that a run depends on anyway. It adds others only if
   those couldn't hold the run even when idle, and then none that it could do without.
-- **Free sharing** starts a run as soon as the machine as a whole has room for it.
+- **Free sharing** starts the run at the head of a queue as soon as the machine as a whole has room
+  for it.
+
+Each cell has a queue of its runs whose inputs have finished, which it serves in the file's order.
+Under both policies, a run that has to wait holds up its own cell's queue, and no other's. So a
+small run can miss a deadline behind a wide one, while most of the machine is idle.
 
 ## What's proved
 

@@ -964,6 +964,36 @@ test "a deadline cuts off one policy's cycle, and the other meets it" with scena
   })
 }
 
+test "even with sharing, a run that waits holds up its own cell's queue, and no other's"
+    with scenarios {
+  input = """
+    cell north cores=8 pages=9
+    cell south cores=8 pages=9
+    run slow home=north tasks=1 pages=1 ticks=100
+    run wide home=north tasks=16 pages=1 ticks=5
+    run quick home=north tasks=1 pages=1 ticks=1
+    run other home=south tasks=1 pages=1 ticks=1
+    """
+  expected = """
+    With free sharing
+
+    run    tasks/pages  depends on  outcome
+    slow   north 1/1    north       missed the deadline while running
+    wide   -            north       missed the deadline while waiting
+    quick  -            north       missed the deadline while waiting
+    other  south 1/1    south       ran from 0 to 1, result 2ac2a612
+
+    Runs:  4 of 4 survived, but 3 missed the deadline, and the last finished at tick 1
+    Tasks: 19 of 19 survived
+    Pages: 2 owned + 16 free + 0 lost = 18
+
+    """
+  command = "run - --policy sharing --deadline 99"
+  with_tool(() => {
+    expect run_command(command, input: input) == CommandResult { stdout: expected }
+  })
+}
+
 const long_tide = """
   cell north cores=4 pages=100
   cell south cores=4 pages=100

@@ -8,7 +8,7 @@ pub table Policy | title: Str {
   // never hold it.
   cautious       | "cautious placement"
 
-  // A run starts as soon as the machine as a whole has room.
+  // The run at the head of a queue starts as soon as the machine as a whole has room.
   sharing        | "free sharing"
 }
 
