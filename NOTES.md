@@ -1,12 +1,7 @@
 # Notes
 
 ## Open questions about the spec
-- **What about a cell that has failed by the deadline, but hasn't been noticed yet?** The ticket has
-  the ready results delivered at the deadline, but that cell may have corrupted some, and rules 2 and
-  7 outrank it. So the cell is still noticed `--lag` ticks after it failed, and the runs that depend
-  on it are lost, even if they had finished. The report can then show a pause that begins after the
-  deadline, which is still given as the cycle's end. Should the cell be noticed at the deadline
-  instead? That would change only the ticks shown for the pauses.
+None.
 
 ## Rules that always hold
 1. A run that didn't depend on the failed cell, directly or through its inputs, survives, and keeps
@@ -50,8 +45,7 @@
   counts even if no cell is left to run it again. No work is done after the deadline.
 - A cycle is cut off if it would have ended after the deadline, even if only a pause or an unnoticed
   fault kept it going. A pause that crosses the deadline is shown in full.
-- A recovery after the deadline finds each run as the deadline left it. With `--rerun` it still makes
-  new attempts, which miss the deadline while waiting.
+- A recovery after the deadline finds each run as the deadline left it.
 - A lost attempt's "depends on" is worked out at the cycle's end, like any other's. So it has the
   cells that an input it was waiting for went on to borrow from.
 - No room is kept for a large run. Each result keeps a page, so a run that needs nearly all of the

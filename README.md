@@ -118,7 +118,8 @@ all of its pages count as owned.
 
 A cell that has failed by the deadline may have corrupted results that look ready. So it's still
 noticed after its lag and recovered from, even if that's after the deadline, and the runs that
-depend on it are lost. No run does any work in that time.
+depend on it are lost. No run does any work in that time, and the deadline stays the cycle's end.
+With `--rerun`, the attempts that are made then count as reruns, and miss the deadline while waiting.
 
 `compare` gives every row the deadline, and counts the runs that miss it as having no result. Its
 default tick is the earlier of the one that it picks with no deadline, and half of the deadline,

@@ -1196,6 +1196,53 @@ test "a cell that's unnoticed at the deadline is recovered from before the repor
   })
 }
 
+test "attempts that are made after the deadline count as reruns that missed it" with scenarios {
+  input = """
+    cell north cores=2 pages=10
+    cell south cores=2 pages=10
+    cell east cores=2 pages=10
+    run snow home=north tasks=2 pages=4 ticks=5
+    run rain home=south tasks=1 pages=3 ticks=8
+    run river home=south tasks=1 pages=3 ticks=2 reads=snow
+    run soil home=south tasks=1 pages=2 ticks=20
+    run tide home=east tasks=2 pages=2 ticks=20
+    """
+  expected = """
+    With cautious placement
+
+    east failed at tick 6. The others paused from 9 to 11.
+      Wild writes to pages in use: 2 landed, 9 stopped by the firewall
+      Pages: 10 lost with the cell, 0 discarded as suspect, 0 reclaimed from lost runs
+      To run again: 1, with east's runs moving to north
+
+    north failed at tick 9. The others paused from 12 to 14.
+      Wild writes to pages in use: 2 landed, 5 stopped by the firewall
+      Pages: 10 lost with the cell, 1 discarded as suspect, 0 reclaimed from lost runs
+      To run again: 3, with north's runs moving to south
+
+    run       tasks/pages           depends on   outcome
+    snow      north 2/4             north        LOST after finishing: north is its home
+    snow #2   -                     south        missed the deadline while waiting
+    rain      south 1/3             south        ran from 0 to 8, result 057da41f
+    river     south 0/3, north 1/0  north south  LOST after finishing: it had tasks on north
+    river #2  -                     south        missed the deadline while waiting
+    soil      south 1/2             south        missed the deadline while running
+    tide      east 2/2              east         LOST while running: east is its home
+    tide #2   -                     north        LOST while waiting: north is its home
+    tide #3   -                     south        missed the deadline while waiting
+
+    Runs:  5 of 5 survived, but 4 missed the deadline, and the last finished at tick 8
+    Tasks: 7 of 7 survived
+    Rerun: 3 of 5, with 30 core-ticks thrown away
+    Pages: 3 owned + 7 free + 20 lost = 30
+
+    """
+  command = "run - --policy cautious --rerun --deadline 10 --fail east@6 --fail north@9"
+  with_tool(() => {
+    expect run_command(command, input: input) == CommandResult { stdout: expected }
+  })
+}
+
 test "a deadline can be from 0 to 4,294,967,295" with scenarios {
   with_tool(() => {
     expect run_command("run small --deadline 0").stdout
