@@ -1,76 +1,67 @@
 # Notes
 
-## Open questions about the spec
-None.
-
 ## Rules that always hold
 1. A run that didn't depend on the failed cell, directly or through its inputs, survives, and keeps
    all of its pages.
 2. No survivor reads a page that the failed cell could have corrupted, or the result of a run that
-   read one.
+   read one. However many attempts a run takes, its result is the one that it would have on a
+   machine where nothing fails.
 3. Every page is counted exactly once, as owned, free or lost, and only a failed cell's are lost.
 4. No core or page is given to two runs at once, and a cell that is known to have failed is given no
    more work.
 5. Cautious placement never makes a run depend on another cell when waiting would do.
-6. A failure set for after the cycle's end changes nothing in the report but its own line.
-7. A cell that fails by the cycle's end is always recovered from before anything is reported.
-8. However many attempts a run takes, its result is the one that it would have on a machine where
-   nothing fails.
-9. A run is attempted again only when a recovery has lost it, so it never has two live attempts, and
-   a survivor is never restarted or moved.
-10. With `--rerun`, no run's last attempt is lost unless every cell has failed.
-11. A deadline that the cycle meets changes nothing in its report.
-12. No run starts or finishes after the deadline, and up to it each starts and finishes just when it
-    would without one.
-13. A deadline that either policy meets with no failure doesn't move `compare`'s default tick, and a
-    later deadline never gives an earlier one.
-14. `--at` and `--fail` take `compare`'s default tick, and `--at` gives the same report with it.
+6. A cell that fails by the cycle's end is always recovered from before anything is reported. A
+   failure set for later changes nothing in the report but its own line.
+7. A run is attempted again only when a recovery has lost it, so it never has two live attempts, and
+   a survivor is never restarted or moved. With `--rerun`, no run's last attempt is lost unless
+   every cell has failed.
+8. No run starts or finishes after the deadline, and up to it each starts and finishes just when it
+   would without one. A deadline that the cycle meets changes nothing in its report.
+9. `--at` and `--fail` take `compare`'s default tick, and `--at` gives the same report with it. A
+   deadline that either policy meets with no failure doesn't move that tick, and a later deadline
+   never gives an earlier one.
 
 ## Other rules that a user would notice
-- A machine has at most 64 cells, since a mask is one 64-bit word.
-- A machine has at most 50,000,000 pages in all. The cell that takes it past that is a mistake in
-  the file, unless its line has another mistake, which is reported instead. A run may ask for more,
-  and never starts.
-- A task is one part of a run, on one core. A run's tasks share its memory, so they survive or are
-  lost together.
-- A finished run can be lost until its cycle ends. The survivors can't tell how long a cell has been
-  bad, so they distrust all that it ever touched.
-- With `--rerun`, each recovery gives every run that it lost a new attempt, before the next failure
-  is dealt with, unless every cell is known to have failed. The attempt keeps the run's place in the
-  file's order, reads the latest attempt of each input, and inherits no dependence.
-- Runs whose home failed all move to one cell for good. Of those not known to have failed, it has
-  the most idle cores once the lost runs are cleared away, then the most free pages, and then comes
-  first in the file. It may be faulty and not yet noticed.
-- A lost attempt throws away its tasks times the ticks that it had worked, pauses left out. That
-  counts even if no cell is left to run it again. No work is done after the deadline.
-- A cycle is cut off if it would have ended after the deadline, even if only a pause or an unnoticed
-  fault kept it going. A pause that crosses the deadline is shown in full.
-- A recovery after the deadline finds each run as the deadline left it.
-- A lost attempt's "depends on" is worked out at the cycle's end, like any other's. So it has the
-  cells that an input it was waiting for went on to borrow from.
-- No room is kept for a large run. Each result keeps a page, so a run that needs nearly all of the
-  memory never starts if a small one gets in ahead of it, even from later in the file.
-- Every run is submitted at tick 0, so a run that's still waiting is lost if its home fails.
+
+The file
+- A name can't have a space, `#`, `=`, `,`, `@` or a control character.
+- The cell that takes a machine past its limit of pages is a mistake in the file, unless its line
+  has another mistake, which is reported instead.
+
+Placement
 - A cell starts what it can of its own queue before it lends. A run takes all that its home can
   give, and then goes to the cells that can give the most, with a tie going to the first in the
-  file. That's greedy, so it may not be the fewest cells.
+  file. Its result stays in the first page that it took.
 - A cautious run that has to borrow picks its lenders by what they'd have when idle. If they're
   busy, it picks again by what's free now, and waits unless that takes no more lenders and it would
-  need each of them even when idle.
-- Lenders are picked greedily. A cautious run takes none that the rest could do without, but one
-  that lacks both cores and pages may miss a smaller set, or wait though as small a set is free.
-- A run's result stays in the first page that it took.
+  need each of them even when idle. Both policies pick greedily, so they may not take the fewest
+  cells. A cautious run that lacks both cores and pages may miss a smaller set, or wait though as
+  small a set is free.
+- No room is kept for a large run. Each result keeps a page, so a run that needs nearly all of the
+  memory never starts if a small one gets in ahead of it, even from later in the file.
 - A run that the surviving cells can't hold is set aside at once, so it holds up nothing, and is
-  tried again after each recovery. If it never starts, it and its readers count as survivors, and
-  the report says that they never started, or that they missed the deadline if the cycle is cut off.
+  tried again after each recovery. If it never starts, nor do its readers, and the report says so.
+
+Failures
+- Within a tick, runs finish first, then cells fail and are noticed, and then runs start.
+- A cell fails at most once, and never comes back. The kernel's own tables are taken to survive it.
+- A faulty cell is given work until it's noticed, even as a new home, and that work is lost.
+- A page is open to writes from the cell that it's in and from the cells that host its run's tasks,
+  until it's freed.
+- A run's tasks share its memory, so they survive or are lost together.
+- A run can be lost from tick 0, while it's still waiting, until its cycle ends, even after it has
+  finished. The survivors can't tell how long a cell has been bad, so they distrust all that it ever
+  touched.
+- Each failure has its own pause. One that's due during a pause is dealt with when that ends.
+- A recovery makes its new attempts before the next failure is dealt with. Each reads the latest
+  attempt of each input, and inherits no dependence.
+
+Reports
+- A cycle is cut off if it would have ended after the deadline, even if only a pause or an unnoticed
+  fault kept it going. A pause that crosses the deadline is shown in full.
+- A lost attempt's "depends on" is worked out at the cycle's end, like any other's. So it has the
+  cells that an input it was waiting for went on to borrow from.
 - `compare`'s average counts a run that never started or missed the deadline even if no failure was
   to blame, so a failure that comes after the cycle's end counts the `(none)` row's. With `--rerun`,
   such a failure also counts that row's end, and no core-ticks.
 - If no run can ever start, `compare`'s default tick is 0.
-- A page is open to writes from the cell that it's in and from the cells that host its run's tasks,
-  until it's freed.
-- A faulty cell is still given work until it's noticed, and that work is lost.
-- Within a tick, runs finish first, then cells fail and are noticed, and then runs start.
-- Each failure has its own pause. One that's due during a pause is dealt with when that ends.
-- A cell fails at most once, and never comes back. The kernel's own tables are taken to survive it.
-- A name can't have a space, `#`, `=`, `,`, `@` or a control character.

@@ -59,7 +59,8 @@ memory than it has may kill it instead, so see "Size and speed" before you enter
 With `--rerun`, which both commands take, each recovery gives every run that it lost a new attempt.
 That waits in the run's own place in the file's order, is placed like any run, and takes its full
 ticks. It can be lost and rerun in turn, until no cell is left. The failed cell's own runs all move
-to the cell with the most idle cores, then the most free pages, and then the first in the file.
+for good to one cell that isn't known to have failed. It's the one with the most idle cores once the
+lost runs are cleared away, then the most free pages, and then the first in the file.
 
 `run` gives each attempt a row, and its totals go by each run's last. Here is part of
 `tmp/cells run examples/rivers.txt --rerun --fail cedar@30 --policy cautious`:
@@ -73,8 +74,9 @@ to the cell with the most idle cores, then the most free pages, and then the fir
     Tasks: 81 of 81 survived
     Rerun: 3 of 17, with 96 core-ticks thrown away
 
-A lost attempt throws away its tasks times the ticks that it had worked, pauses left out. Those are
-its **core-ticks**. `tmp/cells compare examples/rivers.txt --rerun` shows that caution throws away
+A lost attempt throws away its tasks times the ticks that it had worked, pauses left out, even if no
+cell is left to run it again. Those are its **core-ticks**.
+`tmp/cells compare examples/rivers.txt --rerun` shows that caution throws away
 less than half as many, and that sharing still has the forecasts ready sooner on average:
 
     Each cell fails in turn, at tick 45.
