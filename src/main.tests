@@ -1,6 +1,8 @@
 // These tests run the real main on a simulated machine.
 import server/scenarios { CommandResult, run_command }
 
+with scenarios
+
 const small = """
   cell east cores=2 pages=10
   cell west cores=2 pages=10
@@ -9,11 +11,17 @@ const small = """
   run river home=east tasks=1 pages=2 ticks=5 reads=snow
   """
 
-fn with_tool(scene: fn()) {
-  scenarios.run(main, autostart: false, files: [("small", small)], scene)
+// Runs one command, with `input` as its standard input and `small` in a file of that name.
+fn cells(arguments: Str, input: [u8] = []) -> CommandResult {
+  var result = CommandResult {}
+  scenarios.run(main, autostart: false, files: [("small", small)], () => {
+    result = run_command(arguments, input: input)
+  })
+
+  result
 }
 
-test "a cycle with no failure" with scenarios {
+test "a cycle with no failure" {
   expected = """
     With free sharing
 
@@ -27,12 +35,10 @@ test "a cycle with no failure" with scenarios {
     Pages: 3 owned + 17 free + 0 lost = 20
 
     """
-  with_tool(() => {
-    expect run_command("run small --policy sharing") == CommandResult { stdout: expected }
-  })
+  expect cells("run small --policy sharing") == CommandResult { stdout: expected }
 }
 
-test "a failure, with the damage that it did and the runs that it took" with scenarios {
+test "a failure, with the damage that it did and the runs that it took" {
   expected = """
     With free sharing
 
@@ -50,13 +56,10 @@ test "a failure, with the damage that it did and the runs that it took" with sce
     Pages: 1 owned + 9 free + 10 lost = 20
 
     """
-  with_tool(() => {
-    expect run_command("run small --policy sharing --fail west@4")
-      == CommandResult { stdout: expected }
-  })
+  expect cells("run small --policy sharing --fail west@4") == CommandResult { stdout: expected }
 }
 
-test "the report words each fate" with scenarios {
+test "the report words each fate" {
   input = """
     cell a cores=1 pages=2
     cell b cores=1 pages=2
@@ -65,19 +68,16 @@ test "the report words each fate" with scenarios {
     run wide home=a tasks=2 pages=1 ticks=1
     run reader home=a tasks=1 pages=1 ticks=1 reads=wide
     """
-  with_tool(() => {
-    report =
-      run_command("run - --policy cautious --fail b@5 --lag 0 --pause 7", input: input).stdout
-    expect report.contains("b failed at tick 5. The others paused from 5 to 12.\n")
-    expect report.contains("LOST after finishing: b is its home\n")
-    expect report.contains("LOST while running: it borrowed pages from b\n")
-    expect report.contains("never started: the machine has no room for it\n")
-    expect report.contains("never started: it reads wide\n")
-    expect report.contains("Runs:  2 of 4 survived, but 2 never started\n")
-  })
+  report = cells("run - --policy cautious --fail b@5 --lag 0 --pause 7", input).stdout
+  expect report.contains("b failed at tick 5. The others paused from 5 to 12.\n")
+  expect report.contains("LOST after finishing: b is its home\n")
+  expect report.contains("LOST while running: it borrowed pages from b\n")
+  expect report.contains("never started: the machine has no room for it\n")
+  expect report.contains("never started: it reads wide\n")
+  expect report.contains("Runs:  2 of 4 survived, but 2 never started\n")
 }
 
-test "an entry of 60 characters widens its column, and one of 61 doesn't" with scenarios {
+test "an entry of 60 characters widens its column, and one of 61 doesn't" {
   input = """
     cell upper-alder-fork cores=2 pages=20
     cell upper-birch-fork cores=2 pages=20
@@ -103,12 +103,10 @@ test "an entry of 60 characters widens its column, and one of 61 doesn't" with s
 
     """
   command = "run - --policy sharing"
-  with_tool(() => {
-    expect run_command(command, input: input) == CommandResult { stdout: expected }
-  })
+  expect cells(command, input) == CommandResult { stdout: expected }
 }
 
-test "a long name pushes only its own row to the right" with scenarios {
+test "a long name pushes only its own row to the right" {
   input = """
     cell north cores=2 pages=10
     cell south cores=2 pages=10
@@ -135,12 +133,10 @@ test "a long name pushes only its own row to the right" with scenarios {
 
     """
   command = "run - --policy cautious --fail north@2 --rerun"
-  with_tool(() => {
-    expect run_command(command, input: input) == CommandResult { stdout: expected }
-  })
+  expect cells(command, input) == CommandResult { stdout: expected }
 }
 
-test "each of two failures is reported, with its own pages" with scenarios {
+test "each of two failures is reported, with its own pages" {
   input = """
     cell a cores=1 pages=4
     cell b cores=1 pages=3
@@ -156,21 +152,17 @@ test "each of two failures is reported, with its own pages" with scenarios {
       Wild writes to pages in use: 0 landed, 6 stopped by the firewall
       Pages: 1 lost with the cell, 0 discarded as suspect, 0 reclaimed from lost runs
     """
-  with_tool(() => {
-    report = run_command("run - --policy cautious --fail c@2 --fail b@1", input: input).stdout
-    expect report.contains(expected)
-  })
+  report = cells("run - --policy cautious --fail c@2 --fail b@1", input).stdout
+  expect report.contains(expected)
 }
 
-test "both policies are reported unless one is chosen" with scenarios {
-  with_tool(() => {
-    cautious = run_command("run small --policy cautious").stdout
-    sharing = run_command("run small --policy sharing").stdout
-    expect run_command("run -", input: small) == CommandResult { stdout: "{cautious}\n{sharing}" }
-  })
+test "both policies are reported unless one is chosen" {
+  cautious = cells("run small --policy cautious").stdout
+  sharing = cells("run small --policy sharing").stdout
+  expect cells("run -", small) == CommandResult { stdout: "{cautious}\n{sharing}" }
 }
 
-test "a comparison fails each cell under both policies" with scenarios {
+test "a comparison fails each cell under both policies" {
   expected = """
     Each cell fails in turn, at tick 7.
 
@@ -182,12 +174,10 @@ test "a comparison fails each cell under both policies" with scenarios {
     Runs with no result after the average failure: 1.50 with cautious placement, 2.50 with free sharing
 
     """
-  with_tool(() => {
-    expect run_command("compare small") == CommandResult { stdout: expected }
-  })
+  expect cells("compare small") == CommandResult { stdout: expected }
 }
 
-test "the cells fail halfway through the cautious cycle when that's the shorter" with scenarios {
+test "the cells fail halfway through the cautious cycle when that's the shorter" {
   input = """
     cell a cores=2 pages=9
     cell b cores=2 pages=9
@@ -197,14 +187,12 @@ test "the cells fail halfway through the cautious cycle when that's the shorter"
     run snow home=b tasks=1 pages=1 ticks=8
     run wide home=b tasks=2 pages=1 ticks=8
     """
-  with_tool(() => {
-    report = run_command("compare -", input: input).stdout
-    expect report.contains("5 of 5 survive, done at 16  5 of 5 survive, done at 20\n")
-    expect report.starts_with("Each cell fails in turn, at tick 8.\n")
-  })
+  report = cells("compare -", input).stdout
+  expect report.contains("5 of 5 survive, done at 16  5 of 5 survive, done at 20\n")
+  expect report.starts_with("Each cell fails in turn, at tick 8.\n")
 }
 
-test "the default tick is at most 4,294,967,295" with scenarios {
+test "the default tick is at most 4,294,967,295" {
   input = """
     cell north cores=1 pages=9
     run first home=north tasks=1 pages=1 ticks=4294967295
@@ -222,16 +210,14 @@ test "the default tick is at most 4,294,967,295" with scenarios {
 
     """
   command = "compare -"
-  with_tool(() => {
-    expect run_command(command, input: input) == CommandResult { stdout: expected }
-  })
+  expect cells(command, input) == CommandResult { stdout: expected }
 }
 
 test "--at and --fail take the default tick, and --at gives the same report" (
   lengths: [u32; 6],
   deadline: u32?,
   rerun: Bool,
-) with scenarios {
+) {
   // Drawn numbers tend to be small, so these count down from the limit too.
   is_long = each(false, true)
   var input = "cell a cores=1 pages=9\ncell b cores=1 pages=9\n"
@@ -242,41 +228,31 @@ test "--at and --fail take the default tick, and --at gives the same report" (
 
   var command = if rerun { "compare - --rerun" } else { "compare -" }
   if deadline is some(last) { command.add(" --deadline {last}") }
-  with_tool(() => {
-    report = run_command(command, input: input).stdout
-    tick = report.cut('.').0.trim_prefix("Each cell fails in turn, at tick ")
-    expect run_command("{command} --at {tick}", input: input) == CommandResult { stdout: report }
-    expect run_command("run - --fail a@{tick}", input: input).exit_code == 0
-  })
+  report = cells(command, input).stdout
+  tick = report.cut('.').0.trim_prefix("Each cell fails in turn, at tick ")
+  expect cells("{command} --at {tick}", input) == CommandResult { stdout: report }
+  expect cells("run - --fail a@{tick}", input).exit_code == 0
 }
 
-test "a cell that's known to be down from the start costs sharing nothing" with scenarios {
-  with_tool(() => {
-    report = run_command("compare small --at 0 --lag 0 --pause 1").stdout
-    expect report.contains("west         3 of 3 survive, done at 26  3 of 3 survive, done at 26\n")
-  })
+test "a cell that's known to be down from the start costs sharing nothing" {
+  report = cells("compare small --at 0 --lag 0 --pause 1").stdout
+  expect report.contains("west         3 of 3 survive, done at 26  3 of 3 survive, done at 26\n")
 }
 
-test "a machine with nothing that it can run can still be compared" with scenarios {
-  with_tool(() => {
-    machine = "cell a cores=1 pages=1\n"
-    expect run_command("compare -", input: machine).stdout.contains("0 of 0 survive")
-    input = machine + "run wide home=a tasks=2 pages=1 ticks=1"
-    expect run_command("compare -", input: input).stdout
-      .contains("1 of 1 survive (1 never started)")
-  })
+test "a machine with nothing that it can run can still be compared" {
+  machine = "cell a cores=1 pages=1\n"
+  expect cells("compare -", machine).stdout.contains("0 of 0 survive")
+  input = machine + "run wide home=a tasks=2 pages=1 ticks=1"
+  expect cells("compare -", input).stdout.contains("1 of 1 survive (1 never started)")
 }
 
-test "a run that could never start counts once in the average, whether or not it's lost"
-    with scenarios {
+test "a run that could never start counts once in the average, whether or not it's lost" {
   input = "cell a cores=1 pages=1\ncell b cores=1 pages=1\nrun wide home=a tasks=3 pages=1 ticks=1"
-  with_tool(() => {
-    expect run_command("compare -", input: input).stdout
-      .contains("failure: 1.00 with cautious placement, 1.00 with free sharing\n")
-  })
+  expect cells("compare -", input).stdout
+    .contains("failure: 1.00 with cautious placement, 1.00 with free sharing\n")
 }
 
-test "the average counts the runs that a failure leaves no room for" with scenarios {
+test "the average counts the runs that a failure leaves no room for" {
   input = """
     cell a cores=4 pages=100
     cell b cores=4 pages=100
@@ -295,9 +271,7 @@ test "the average counts the runs that a failure leaves no room for" with scenar
     Runs with no result after the average failure: 2.50 with cautious placement, 2.50 with free sharing
 
     """
-  with_tool(() => {
-    expect run_command("compare - --at 2", input: input) == CommandResult { stdout: expected }
-  })
+  expect cells("compare - --at 2", input) == CommandResult { stdout: expected }
 }
 
 // Caution is done with these at tick 20, and sharing at 10.
@@ -308,7 +282,7 @@ const one_busy_home = """
   run snow home=east tasks=2 pages=8 ticks=10
   """
 
-test "a cell that's to fail between the two cycles' ends fails only in the longer" with scenarios {
+test "a cell that's to fail between the two cycles' ends fails only in the longer" {
   expected = """
     With cautious placement
 
@@ -337,21 +311,16 @@ test "a cell that's to fail between the two cycles' ends fails only in the longe
     Pages: 2 owned + 18 free + 0 lost = 20
 
     """
-  with_tool(() => {
-    expect run_command("run - --fail east@15", input: one_busy_home)
-      == CommandResult { stdout: expected }
-  })
+  expect cells("run - --fail east@15", one_busy_home) == CommandResult { stdout: expected }
 }
 
-test "a comparison charges nothing for a failure after a cycle's end" with scenarios {
+test "a comparison charges nothing for a failure after a cycle's end" {
   expected = """
     (none)       2 of 2 survive, done at 20  2 of 2 survive, done at 10
     east         0 of 2 survive              2 of 2 survive, done at 10
     west         2 of 2 survive, done at 22  2 of 2 survive, done at 10
     """
-  with_tool(() => {
-    expect run_command("compare - --at 15", input: one_busy_home).stdout.contains(expected)
-  })
+  expect cells("compare - --at 15", one_busy_home).stdout.contains(expected)
 }
 
 const four_homes = """
@@ -365,7 +334,7 @@ const four_homes = """
   run soil home=west tasks=2 pages=4 ticks=10
   """
 
-test "a cycle goes on through each pause, and while a faulty cell is unnoticed" with scenarios {
+test "a cycle goes on through each pause, and while a faulty cell is unnoticed" {
   faults = "--fail west@40 --fail east@16 --fail south@15 --fail north@10"
   expected = """
     With cautious placement
@@ -395,13 +364,10 @@ test "a cycle goes on through each pause, and while a faulty cell is unnoticed" 
     Pages: 1 owned + 9 free + 30 lost = 40
 
     """
-  with_tool(() => {
-    expect run_command("run - {faults} --policy cautious", input: four_homes)
-      == CommandResult { stdout: expected }
-  })
+  expect cells("run - {faults} --policy cautious", four_homes) == CommandResult { stdout: expected }
 }
 
-test "failures that come too late are listed by tick, and then as given" with scenarios {
+test "failures that come too late are listed by tick, and then as given" {
   faults = "--fail west@16 --fail east@40 --fail south@16 --fail north@10"
   expected = """
     With cautious placement
@@ -427,13 +393,10 @@ test "failures that come too late are listed by tick, and then as given" with sc
     Pages: 3 owned + 27 free + 10 lost = 40
 
     """
-  with_tool(() => {
-    expect run_command("run - {faults} --policy cautious", input: four_homes)
-      == CommandResult { stdout: expected }
-  })
+  expect cells("run - {faults} --policy cautious", four_homes) == CommandResult { stdout: expected }
 }
 
-test "a comment ends at a bare carriage return" with scenarios {
+test "a comment ends at a bare carriage return" {
   input = "cell a cores=2 pages=10 # the only cell\rrun r home=a tasks=1 pages=1 ticks=5\r"
   expected = """
     With cautious placement
@@ -446,33 +409,25 @@ test "a comment ends at a bare carriage return" with scenarios {
     Pages: 1 owned + 9 free + 0 lost = 10
 
     """
-  with_tool(() => {
-    expect run_command("run - --policy cautious", input: input)
-      == CommandResult { stdout: expected }
-  })
+  expect cells("run - --policy cautious", input) == CommandResult { stdout: expected }
 }
 
 fn refusal(message: Str) -> CommandResult {
   CommandResult { exit_code: 2, stderr: "cells: {message}\n" }
 }
 
-test "a missing or mistaken workload is refused" with scenarios {
-  with_tool(() => {
-    expect run_command("run x") == refusal("\"x\": no such file or folder")
-    expect run_command("run -", input: "cell a cores=1") == refusal("line 1: pages= is missing")
-  })
+test "a missing or mistaken workload is refused" {
+  expect cells("run x") == refusal("\"x\": no such file or folder")
+  expect cells("run -", "cell a cores=1") == refusal("line 1: pages= is missing")
 }
 
-test "a mistake's line number counts each kind of line end once" with scenarios {
+test "a mistake's line number counts each kind of line end once" {
   input = "# two cells\r\ncell a cores=2 pages=10 # first\rcell b cores=2 pages=10\n\r"
     + "run r home=c tasks=1 pages=1 ticks=5\r"
-  with_tool(() => {
-    expect run_command("run -", input: input)
-      == refusal("line 5: no cell named 'c' comes before this line")
-  })
+  expect cells("run -", input) == refusal("line 5: no cell named 'c' comes before this line")
 }
 
-test "a machine with too many pages is refused" with scenarios {
+test "a machine with too many pages is refused" {
   input = """
     cell a cores=8 pages=25000000
     cell b cores=8 pages=25000000
@@ -480,21 +435,15 @@ test "a machine with too many pages is refused" with scenarios {
     run r home=a tasks=1 pages=1 ticks=5
     """
   command = each("run", "compare")
-  with_tool(() => {
-    expect run_command("{command} -", input: input)
-      == refusal("line 3: a machine can have at most 50000000 pages")
-  })
+  expect cells("{command} -", input) == refusal("line 3: a machine can have at most 50000000 pages")
 }
 
-test "a run may ask for more pages than any machine can have" with scenarios {
+test "a run may ask for more pages than any machine can have" {
   input = "cell a cores=1 pages=1\nrun vast home=a tasks=1 pages=4294967295 ticks=1"
-  with_tool(() => {
-    expect run_command("run -", input: input).stdout
-      .contains("never started: the machine has no room for it\n")
-  })
+  expect cells("run -", input).stdout.contains("never started: the machine has no room for it\n")
 }
 
-test "a mistaken fault is refused" with scenarios {
+test "a mistaken fault is refused" {
   (faults, message) = each(
     ("west", "--fail takes CELL@TICK, and not 'west'"),
     ("north@1", "no cell is named 'north'"),
@@ -502,13 +451,10 @@ test "a mistaken fault is refused" with scenarios {
     ("west@4294967296", "a tick is a whole number from 0 to 4294967295"),
     ("west@1 --fail west@2", "west can fail only once"),
   )
-  with_tool(() => {
-    expect run_command("run small --fail {faults}") == refusal(message)
-  })
+  expect cells("run small --fail {faults}") == refusal(message)
 }
 
-test "each lost run is run again, whether it had finished, was running or was waiting"
-    with scenarios {
+test "each lost run is run again, whether it had finished, was running or was waiting" {
   input = """
     cell north cores=4 pages=100
     cell south cores=4 pages=100
@@ -542,12 +488,10 @@ test "each lost run is run again, whether it had finished, was running or was wa
 
     """
   command = "run - --rerun --fail north@6 --policy cautious"
-  with_tool(() => {
-    expect run_command(command, input: input) == CommandResult { stdout: expected }
-  })
+  expect cells(command, input) == CommandResult { stdout: expected }
 }
 
-test "a borrower is run again at its own home, and in its own place in the queue" with scenarios {
+test "a borrower is run again at its own home, and in its own place in the queue" {
   input = """
     cell north cores=2 pages=100
     cell south cores=2 pages=100
@@ -593,12 +537,10 @@ test "a borrower is run again at its own home, and in its own place in the queue
 
     """
   command = "run - --rerun --fail south@2"
-  with_tool(() => {
-    expect run_command(command, input: input) == CommandResult { stdout: expected }
-  })
+  expect cells(command, input) == CommandResult { stdout: expected }
 }
 
-test "runs that move to a faulty cell are lost again, and move again" with scenarios {
+test "runs that move to a faulty cell are lost again, and move again" {
   input = """
     cell north cores=2 pages=50
     cell south cores=2 pages=50
@@ -637,12 +579,10 @@ test "runs that move to a faulty cell are lost again, and move again" with scena
 
     """
   command = "run - --rerun --fail north@1 --fail east@5 --fail west@23 --policy sharing"
-  with_tool(() => {
-    expect run_command(command, input: input) == CommandResult { stdout: expected }
-  })
+  expect cells(command, input) == CommandResult { stdout: expected }
 }
 
-test "a new attempt may have no room" with scenarios {
+test "a new attempt may have no room" {
   input = """
     cell north cores=4 pages=100
     cell south cores=2 pages=30
@@ -673,12 +613,10 @@ test "a new attempt may have no room" with scenarios {
 
     """
   command = "run - --rerun --fail north@2 --policy cautious"
-  with_tool(() => {
-    expect run_command(command, input: input) == CommandResult { stdout: expected }
-  })
+  expect cells(command, input) == CommandResult { stdout: expected }
 }
 
-test "nothing is run again once every cell has failed" with scenarios {
+test "nothing is run again once every cell has failed" {
   input = """
     cell north cores=2 pages=20
     cell south cores=2 pages=20
@@ -710,12 +648,10 @@ test "nothing is run again once every cell has failed" with scenarios {
 
     """
   command = "run - --rerun --fail north@4 --fail south@4 --policy cautious --lag 0"
-  with_tool(() => {
-    expect run_command(command, input: input) == CommandResult { stdout: expected }
-  })
+  expect cells(command, input) == CommandResult { stdout: expected }
 }
 
-test "new attempts keep a cycle going until a later failure" with scenarios {
+test "new attempts keep a cycle going until a later failure" {
   input = """
     cell north cores=4 pages=40
     cell south cores=2 pages=40
@@ -750,17 +686,13 @@ test "new attempts keep a cycle going until a later failure" with scenarios {
 
     """
   command = "run - --rerun --fail north@1 --fail west@15 --policy cautious"
-  with_tool(() => {
-    expect run_command(command, input: input) == CommandResult { stdout: expected }
-  })
+  expect cells(command, input) == CommandResult { stdout: expected }
 }
 
-test "with no failure, --rerun adds just its count" with scenarios {
-  with_tool(() => {
-    line = "Rerun: 0 of 3, with 0 core-ticks thrown away"
-    expect run_command("run small --rerun").stdout
-      == run_command("run small").stdout.replace("\nPages: ", "\n{line}\nPages: ")
-  })
+test "with no failure, --rerun adds just its count" {
+  line = "Rerun: 0 of 3, with 0 core-ticks thrown away"
+  expect cells("run small --rerun").stdout
+    == cells("run small").stdout.replace("\nPages: ", "\n{line}\nPages: ")
 }
 
 // The vast run has finished when its home fails, so all of its work is thrown away.
@@ -770,18 +702,16 @@ const vast_run = """
   run vast home=a tasks=4294967295 pages=1 ticks=4294967295
   """
 
-test "the core-ticks thrown away can be too many for 64 bits" with scenarios {
+test "the core-ticks thrown away can be too many for 64 bits" {
   command = "run - --rerun --fail a@4294967295 --fail b@4294967295 --lag 0"
   input = vast_run + "\nrun twin home=b tasks=4294967295 pages=1 ticks=4294967295"
-  with_tool(() => {
-    expect run_command(command, input: input).stdout
-      .contains("Rerun: 1 of 2, with 36893488130239234050 core-ticks thrown away\n")
-  })
+  expect cells(command, input).stdout
+    .contains("Rerun: 1 of 2, with 36893488130239234050 core-ticks thrown away\n")
 }
 
 const rivers = embed "../examples/rivers.txt"
 
-test "a comparison with reruns says what each failure costs in time" with scenarios {
+test "a comparison with reruns says what each failure costs in time" {
   expected = """
     Each cell fails in turn, at tick 45.
 
@@ -801,12 +731,10 @@ test "a comparison with reruns says what each failure costs in time" with scenar
 
     """
   command = "compare - --rerun"
-  with_tool(() => {
-    expect run_command(command, input: rivers) == CommandResult { stdout: expected }
-  })
+  expect cells(command, rivers) == CommandResult { stdout: expected }
 }
 
-test "a failure that comes too late costs nothing, and counts the cycle's own end" with scenarios {
+test "a failure that comes too late costs nothing, and counts the cycle's own end" {
   input = """
     cell north cores=2 pages=100
     cell south cores=2 pages=100
@@ -830,29 +758,23 @@ test "a failure that comes too late costs nothing, and counts the cycle's own en
 
     """
   command = "compare - --rerun --at 17"
-  with_tool(() => {
-    expect run_command(command, input: input) == CommandResult { stdout: expected }
-  })
+  expect cells(command, input) == CommandResult { stdout: expected }
 }
 
-test "a comparison uses the cycle's end, which can be after the last run's" with scenarios {
+test "a comparison uses the cycle's end, which can be after the last run's" {
   input = "cell a cores=1 pages=1\ncell b cores=1 pages=1\nrun r home=a tasks=1 pages=1 ticks=4"
-  with_tool(() => {
-    report = run_command("compare - --rerun --at 4", input: input).stdout
-    expect report.contains("b            1 of 1 survive, done at 4  ")
-    expect report.contains("End of the cycle after the average failure: 11.00 with cautious")
-  })
+  report = cells("compare - --rerun --at 4", input).stdout
+  expect report.contains("b            1 of 1 survive, done at 4  ")
+  expect report.contains("End of the cycle after the average failure: 11.00 with cautious")
 }
 
-test "an average is exact however large it is" with scenarios {
-  with_tool(() => {
-    report = run_command("compare - --rerun --at 4294967295", input: vast_run).stdout
-    expect report.contains("by the average failure: 9223372032559808512.50 with cautious")
-  })
+test "an average is exact however large it is" {
+  report = cells("compare - --rerun --at 4294967295", vast_run).stdout
+  expect report.contains("by the average failure: 9223372032559808512.50 with cautious")
 }
 
 // The run can't do without any of the first three cells, so the average is 3 / 40.
-test "a half is rounded up, with or without --rerun" with scenarios {
+test "a half is rounded up, with or without --rerun" {
   var input = ""
   for cell in 0..40 {
     input.add("cell c{cell} cores={if cell < 3 { 99 } else { 1 }} pages=1\n")
@@ -860,13 +782,11 @@ test "a half is rounded up, with or without --rerun" with scenarios {
 
   input.add("run wide home=c0 tasks=297 pages=1 ticks=9\n")
   option = each("", " --rerun")
-  with_tool(() => {
-    expect run_command("compare -{option}", input: input).stdout
-      .contains("no result after the average failure: 0.08 with cautious placement")
-  })
+  expect cells("compare -{option}", input).stdout
+    .contains("no result after the average failure: 0.08 with cautious placement")
 }
 
-test "3 runs lost in 40 failures average 0.08" with scenarios {
+test "3 runs lost in 40 failures average 0.08" {
   var input = "", rows = ""
   for cell in 0..40 {
     input.add("cell c{cell} cores=1 pages=1\n")
@@ -884,9 +804,7 @@ test "3 runs lost in 40 failures average 0.08" with scenarios {
     Runs with no result after the average failure: 0.08 with cautious placement, 0.08 with free sharing
 
     """
-  with_tool(() => {
-    expect run_command("compare -", input: input) == CommandResult { stdout: expected }
-  })
+  expect cells("compare -", input) == CommandResult { stdout: expected }
 }
 
 const with_giant = """
@@ -898,7 +816,7 @@ const with_giant = """
   run giant home=south tasks=9 pages=10 ticks=5
   """
 
-test "a deadline finds each late run running or waiting, even one that has no room" with scenarios {
+test "a deadline finds each late run running or waiting, even one that has no room" {
   expected = """
     With cautious placement
 
@@ -926,12 +844,10 @@ test "a deadline finds each late run running or waiting, even one that has no ro
 
     """
   command = "run - --deadline 15"
-  with_tool(() => {
-    expect run_command(command, input: with_giant) == CommandResult { stdout: expected }
-  })
+  expect cells(command, with_giant) == CommandResult { stdout: expected }
 }
 
-test "a deadline cuts off one policy's cycle, and the other meets it" with scenarios {
+test "a deadline cuts off one policy's cycle, and the other meets it" {
   expected = """
     With cautious placement
 
@@ -959,13 +875,10 @@ test "a deadline cuts off one policy's cycle, and the other meets it" with scena
 
     """
   command = "run - --deadline 25"
-  with_tool(() => {
-    expect run_command(command, input: with_giant) == CommandResult { stdout: expected }
-  })
+  expect cells(command, with_giant) == CommandResult { stdout: expected }
 }
 
-test "even with sharing, a run that waits holds up its own cell's queue, and no other's"
-    with scenarios {
+test "even with sharing, a run that waits holds up its own cell's queue, and no other's" {
   input = """
     cell north cores=8 pages=9
     cell south cores=8 pages=9
@@ -989,9 +902,7 @@ test "even with sharing, a run that waits holds up its own cell's queue, and no 
 
     """
   command = "run - --policy sharing --deadline 99"
-  with_tool(() => {
-    expect run_command(command, input: input) == CommandResult { stdout: expected }
-  })
+  expect cells(command, input) == CommandResult { stdout: expected }
 }
 
 const long_tide = """
@@ -1002,7 +913,7 @@ const long_tide = """
   run tide home=south tasks=2 pages=10 ticks=29
   """
 
-test "a pause can make a survivor miss the deadline" with scenarios {
+test "a pause can make a survivor miss the deadline" {
   expected = """
     With cautious placement
 
@@ -1021,12 +932,10 @@ test "a pause can make a survivor miss the deadline" with scenarios {
 
     """
   command = "run - --deadline 30 --fail north@5 --policy cautious"
-  with_tool(() => {
-    expect run_command(command, input: long_tide) == CommandResult { stdout: expected }
-  })
+  expect cells(command, long_tide) == CommandResult { stdout: expected }
 }
 
-test "a new attempt can miss the deadline, and a later failure doesn't happen" with scenarios {
+test "a new attempt can miss the deadline, and a later failure doesn't happen" {
   expected = """
     With cautious placement
 
@@ -1051,12 +960,10 @@ test "a new attempt can miss the deadline, and a later failure doesn't happen" w
 
     """
   command = "run - --deadline 30 --fail south@31 --fail north@5 --rerun --policy cautious"
-  with_tool(() => {
-    expect run_command(command, input: long_tide) == CommandResult { stdout: expected }
-  })
+  expect cells(command, long_tide) == CommandResult { stdout: expected }
 }
 
-test "a comparison counts the runs that miss the deadline as having no result" with scenarios {
+test "a comparison counts the runs that miss the deadline as having no result" {
   expected = """
     Each cell fails in turn, at tick 45.
 
@@ -1076,9 +983,7 @@ test "a comparison counts the runs that miss the deadline as having no result" w
 
     """
   command = "compare - --deadline 135 --rerun"
-  with_tool(() => {
-    expect run_command(command, input: rivers) == CommandResult { stdout: expected }
-  })
+  expect cells(command, rivers) == CommandResult { stdout: expected }
 }
 
 const long_river = """
@@ -1089,7 +994,7 @@ const long_river = """
   run tide home=south tasks=2 pages=10 ticks=20
   """
 
-test "the cells fail halfway to a deadline that cuts off both cycles" with scenarios {
+test "the cells fail halfway to a deadline that cuts off both cycles" {
   expected = """
     Each cell fails in turn, at tick 15.
 
@@ -1102,12 +1007,10 @@ test "the cells fail halfway to a deadline that cuts off both cycles" with scena
 
     """
   command = "compare - --deadline 30"
-  with_tool(() => {
-    expect run_command(command, input: long_river) == CommandResult { stdout: expected }
-  })
+  expect cells(command, long_river) == CommandResult { stdout: expected }
 }
 
-test "half of the deadline is rounded down, whether or not a result is ready" with scenarios {
+test "half of the deadline is rounded down, whether or not a result is ready" {
   input = """
     cell a cores=1 pages=9
     cell b cores=1 pages=9
@@ -1115,13 +1018,11 @@ test "half of the deadline is rounded down, whether or not a result is ready" wi
     run quick home=a tasks=1 pages=1 ticks=8
     """
   (deadline, tick) = each((7, 3), (8, 4))
-  with_tool(() => {
-    expect run_command("compare - --deadline {deadline}", input: input).stdout
-      .starts_with("Each cell fails in turn, at tick {tick}.\n")
-  })
+  expect cells("compare - --deadline {deadline}", input).stdout
+    .starts_with("Each cell fails in turn, at tick {tick}.\n")
 }
 
-test "a deadline that only sharing meets doesn't move the default tick" with scenarios {
+test "a deadline that only sharing meets doesn't move the default tick" {
   expected = """
     Each cell fails in turn, at tick 45.
 
@@ -1141,12 +1042,10 @@ test "a deadline that only sharing meets doesn't move the default tick" with sce
 
     """
   command = "compare - --rerun --deadline 90"
-  with_tool(() => {
-    expect run_command(command, input: rivers) == CommandResult { stdout: expected }
-  })
+  expect cells(command, rivers) == CommandResult { stdout: expected }
 }
 
-test "the cells fail halfway to the deadline even if no run finishes by then" with scenarios {
+test "the cells fail halfway to the deadline even if no run finishes by then" {
   input = """
     cell north cores=2 pages=10
     cell south cores=2 pages=10
@@ -1165,12 +1064,10 @@ test "the cells fail halfway to the deadline even if no run finishes by then" wi
 
     """
   command = "compare - --deadline 15"
-  with_tool(() => {
-    expect run_command(command, input: input) == CommandResult { stdout: expected }
-  })
+  expect cells(command, input) == CommandResult { stdout: expected }
 }
 
-test "a cell that's unnoticed at the deadline is recovered from before the report" with scenarios {
+test "a cell that's unnoticed at the deadline is recovered from before the report" {
   expected = """
     With cautious placement
 
@@ -1191,12 +1088,10 @@ test "a cell that's unnoticed at the deadline is recovered from before the repor
 
     """
   command = "run - --deadline 30 --fail north@29 --fail south@31 --policy cautious"
-  with_tool(() => {
-    expect run_command(command, input: long_tide) == CommandResult { stdout: expected }
-  })
+  expect cells(command, long_tide) == CommandResult { stdout: expected }
 }
 
-test "attempts that are made after the deadline count as reruns that missed it" with scenarios {
+test "attempts that are made after the deadline count as reruns that missed it" {
   input = """
     cell north cores=2 pages=10
     cell south cores=2 pages=10
@@ -1238,23 +1133,17 @@ test "attempts that are made after the deadline count as reruns that missed it" 
 
     """
   command = "run - --policy cautious --rerun --deadline 10 --fail east@6 --fail north@9"
-  with_tool(() => {
-    expect run_command(command, input: input) == CommandResult { stdout: expected }
-  })
+  expect cells(command, input) == CommandResult { stdout: expected }
 }
 
-test "a deadline can be from 0 to 4,294,967,295" with scenarios {
-  with_tool(() => {
-    expect run_command("run small --deadline 0").stdout
-      .contains("Runs:  3 of 3 survived, but 3 missed the deadline\n")
-    expect run_command("run small --deadline 4294967295") == run_command("run small")
-  })
+test "a deadline can be from 0 to 4,294,967,295" {
+  expect cells("run small --deadline 0").stdout
+    .contains("Runs:  3 of 3 survived, but 3 missed the deadline\n")
+  expect cells("run small --deadline 4294967295") == cells("run small")
 }
 
-test "any other deadline is refused" with scenarios {
+test "any other deadline is refused" {
   command = "{each("run", "compare")} - --deadline {each("4294967296", "-1", "1.5", "noon", "")}"
-  with_tool(() => {
-    refused = run_command(command, input: long_tide)
-    expect refused.exit_code == 2 and refused.stdout == "" and refused.stderr.contains("--deadline")
-  })
+  refused = cells(command, long_tide)
+  expect refused.exit_code == 2 and refused.stdout == "" and refused.stderr.contains("--deadline")
 }
