@@ -3,7 +3,7 @@ import server/scenarios { CommandResult, run_command }
 
 with scenarios
 
-const small = """
+pub const small = """
   cell east cores=2 pages=10
   cell west cores=2 pages=10
   run rain home=east tasks=2 pages=4 ticks=10
@@ -11,8 +11,34 @@ const small = """
   run river home=east tasks=1 pages=2 ticks=5 reads=snow
   """
 
+// Caution is done with these at tick 20, and sharing at 10.
+pub const one_busy_home = """
+  cell east cores=2 pages=10
+  cell west cores=2 pages=10
+  run rain home=east tasks=2 pages=4 ticks=10
+  run snow home=east tasks=2 pages=8 ticks=10
+  """
+
+// The vast run has finished when its home fails, so all of its work is thrown away.
+pub const vast_run = """
+  cell a cores=4294967295 pages=1
+  cell b cores=4294967295 pages=1
+  run vast home=a tasks=4294967295 pages=1 ticks=4294967295
+  """
+
+// The river reads the snow's result, and the tide has the other cell to itself.
+pub fn river_and_tide(river_ticks: Int, tide_ticks: Int) -> Text {
+  """
+    cell north cores=4 pages=100
+    cell south cores=4 pages=100
+    run snow home=north tasks=2 pages=30 ticks=12
+    run river home=north tasks=2 pages=40 ticks={river_ticks} reads=snow
+    run tide home=south tasks=2 pages=10 ticks={tide_ticks}
+    """
+}
+
 // Runs one command, with `input` as its standard input and `small` in a file of that name.
-fn cells(arguments: Str, input: [u8] = []) -> CommandResult {
+pub fn cells(arguments: Str, input: [u8] = []) -> CommandResult {
   var result = CommandResult {}
   scenarios.run(main, autostart: false, files: [("small", small)], () => {
     result = run_command(arguments, input: input)
@@ -273,14 +299,6 @@ test "the average counts the runs that a failure leaves no room for" {
     """
   expect cells("compare - --at 2", input) == CommandResult { stdout: expected }
 }
-
-// Caution is done with these at tick 20, and sharing at 10.
-const one_busy_home = """
-  cell east cores=2 pages=10
-  cell west cores=2 pages=10
-  run rain home=east tasks=2 pages=4 ticks=10
-  run snow home=east tasks=2 pages=8 ticks=10
-  """
 
 test "a cell that's to fail between the two cycles' ends fails only in the longer" {
   expected = """
@@ -695,13 +713,6 @@ test "with no failure, --rerun adds just its count" {
     == cells("run small").stdout.replace("\nPages: ", "\n{line}\nPages: ")
 }
 
-// The vast run has finished when its home fails, so all of its work is thrown away.
-const vast_run = """
-  cell a cores=4294967295 pages=1
-  cell b cores=4294967295 pages=1
-  run vast home=a tasks=4294967295 pages=1 ticks=4294967295
-  """
-
 test "the core-ticks thrown away can be too many for 64 bits" {
   command = "run - --rerun --fail a@4294967295 --fail b@4294967295 --lag 0"
   input = vast_run + "\nrun twin home=b tasks=4294967295 pages=1 ticks=4294967295"
@@ -905,14 +916,6 @@ test "even with sharing, a run that waits holds up its own cell's queue, and no 
   expect cells(command, input) == CommandResult { stdout: expected }
 }
 
-const long_tide = """
-  cell north cores=4 pages=100
-  cell south cores=4 pages=100
-  run snow home=north tasks=2 pages=30 ticks=12
-  run river home=north tasks=2 pages=40 ticks=20 reads=snow
-  run tide home=south tasks=2 pages=10 ticks=29
-  """
-
 test "a pause can make a survivor miss the deadline" {
   expected = """
     With cautious placement
@@ -932,7 +935,8 @@ test "a pause can make a survivor miss the deadline" {
 
     """
   command = "run - --deadline 30 --fail north@5 --policy cautious"
-  expect cells(command, long_tide) == CommandResult { stdout: expected }
+  expect cells(command, river_and_tide(river_ticks: 20, tide_ticks: 29))
+    == CommandResult { stdout: expected }
 }
 
 test "a new attempt can miss the deadline, and a later failure doesn't happen" {
@@ -960,7 +964,8 @@ test "a new attempt can miss the deadline, and a later failure doesn't happen" {
 
     """
   command = "run - --deadline 30 --fail south@31 --fail north@5 --rerun --policy cautious"
-  expect cells(command, long_tide) == CommandResult { stdout: expected }
+  expect cells(command, river_and_tide(river_ticks: 20, tide_ticks: 29))
+    == CommandResult { stdout: expected }
 }
 
 test "a comparison counts the runs that miss the deadline as having no result" {
@@ -986,14 +991,6 @@ test "a comparison counts the runs that miss the deadline as having no result" {
   expect cells(command, rivers) == CommandResult { stdout: expected }
 }
 
-const long_river = """
-  cell north cores=4 pages=100
-  cell south cores=4 pages=100
-  run snow home=north tasks=2 pages=30 ticks=12
-  run river home=north tasks=2 pages=40 ticks=40 reads=snow
-  run tide home=south tasks=2 pages=10 ticks=20
-  """
-
 test "the cells fail halfway to a deadline that cuts off both cycles" {
   expected = """
     Each cell fails in turn, at tick 15.
@@ -1007,7 +1004,8 @@ test "the cells fail halfway to a deadline that cuts off both cycles" {
 
     """
   command = "compare - --deadline 30"
-  expect cells(command, long_river) == CommandResult { stdout: expected }
+  expect cells(command, river_and_tide(river_ticks: 40, tide_ticks: 20))
+    == CommandResult { stdout: expected }
 }
 
 test "half of the deadline is rounded down, whether or not a result is ready" {
@@ -1088,7 +1086,8 @@ test "a cell that's unnoticed at the deadline is recovered from before the repor
 
     """
   command = "run - --deadline 30 --fail north@29 --fail south@31 --policy cautious"
-  expect cells(command, long_tide) == CommandResult { stdout: expected }
+  expect cells(command, river_and_tide(river_ticks: 20, tide_ticks: 29))
+    == CommandResult { stdout: expected }
 }
 
 test "attempts that are made after the deadline count as reruns that missed it" {
@@ -1144,6 +1143,6 @@ test "a deadline can be from 0 to 4,294,967,295" {
 
 test "any other deadline is refused" {
   command = "{each("run", "compare")} - --deadline {each("4294967296", "-1", "1.5", "noon", "")}"
-  refused = cells(command, long_tide)
+  refused = cells(command, river_and_tide(river_ticks: 20, tide_ticks: 29))
   expect refused.exit_code == 2 and refused.stdout == "" and refused.stderr.contains("--deadline")
 }
