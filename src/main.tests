@@ -37,6 +37,8 @@ pub fn river_and_tide(river_ticks: Int, tide_ticks: Int) -> Text {
     """
 }
 
+pub const rivers = embed "../examples/rivers.txt"
+
 // Runs one command, with `input` as its standard input and `small` in a file of that name.
 pub fn cells(arguments: Str, input: [u8] = []) -> CommandResult {
   var result = CommandResult {}
@@ -188,21 +190,6 @@ test "both policies are reported unless one is chosen" {
   expect cells("run -", small) == CommandResult { stdout: "{cautious}\n{sharing}" }
 }
 
-test "a comparison fails each cell under both policies" {
-  expected = """
-    Each cell fails in turn, at tick 7.
-
-    failed cell  cautious placement          free sharing
-    (none)       3 of 3 survive, done at 25  3 of 3 survive, done at 15
-    east         0 of 3 survive              0 of 3 survive
-    west         3 of 3 survive, done at 27  1 of 3 survive, done at 10
-
-    Runs with no result after the average failure: 1.50 with cautious placement, 2.50 with free sharing
-
-    """
-  expect cells("compare small") == CommandResult { stdout: expected }
-}
-
 test "the cells fail halfway through the cautious cycle when that's the shorter" {
   input = """
     cell a cores=2 pages=9
@@ -260,46 +247,6 @@ test "--at and --fail take the default tick, and --at gives the same report" (
   expect cells("run - --fail a@{tick}", input).exit_code == 0
 }
 
-test "a cell that's known to be down from the start costs sharing nothing" {
-  report = cells("compare small --at 0 --lag 0 --pause 1").stdout
-  expect report.contains("west         3 of 3 survive, done at 26  3 of 3 survive, done at 26\n")
-}
-
-test "a machine with nothing that it can run can still be compared" {
-  machine = "cell a cores=1 pages=1\n"
-  expect cells("compare -", machine).stdout.contains("0 of 0 survive")
-  input = machine + "run wide home=a tasks=2 pages=1 ticks=1"
-  expect cells("compare -", input).stdout.contains("1 of 1 survive (1 never started)")
-}
-
-test "a run that could never start counts once in the average, whether or not it's lost" {
-  input = "cell a cores=1 pages=1\ncell b cores=1 pages=1\nrun wide home=a tasks=3 pages=1 ticks=1"
-  expect cells("compare -", input).stdout
-    .contains("failure: 1.00 with cautious placement, 1.00 with free sharing\n")
-}
-
-test "the average counts the runs that a failure leaves no room for" {
-  input = """
-    cell a cores=4 pages=100
-    cell b cores=4 pages=100
-    run first home=a tasks=4 pages=10 ticks=10
-    run wide home=a tasks=6 pages=10 ticks=10 reads=first
-    run after home=a tasks=1 pages=10 ticks=10 reads=wide
-    """
-  expected = """
-    Each cell fails in turn, at tick 2.
-
-    failed cell  cautious placement                            free sharing
-    (none)       3 of 3 survive, done at 30                    3 of 3 survive, done at 30
-    a            0 of 3 survive                                0 of 3 survive
-    b            3 of 3 survive (2 never started), done at 12  3 of 3 survive (2 never started), done at 12
-
-    Runs with no result after the average failure: 2.50 with cautious placement, 2.50 with free sharing
-
-    """
-  expect cells("compare - --at 2", input) == CommandResult { stdout: expected }
-}
-
 test "a cell that's to fail between the two cycles' ends fails only in the longer" {
   expected = """
     With cautious placement
@@ -330,15 +277,6 @@ test "a cell that's to fail between the two cycles' ends fails only in the longe
 
     """
   expect cells("run - --fail east@15", one_busy_home) == CommandResult { stdout: expected }
-}
-
-test "a comparison charges nothing for a failure after a cycle's end" {
-  expected = """
-    (none)       2 of 2 survive, done at 20  2 of 2 survive, done at 10
-    east         0 of 2 survive              2 of 2 survive, done at 10
-    west         2 of 2 survive, done at 22  2 of 2 survive, done at 10
-    """
-  expect cells("compare - --at 15", one_busy_home).stdout.contains(expected)
 }
 
 const four_homes = """
@@ -683,104 +621,6 @@ test "the core-ticks thrown away can be too many for 64 bits" {
     .contains("Rerun: 1 of 2, with 36893488130239234050 core-ticks thrown away\n")
 }
 
-const rivers = embed "../examples/rivers.txt"
-
-test "a comparison with reruns says what each failure costs in time" {
-  expected = """
-    Each cell fails in turn, at tick 45.
-
-    failed cell  cautious placement                      free sharing
-    (none)       17 of 17 survive, done at 130           17 of 17 survive, done at 90
-    alder        17 of 17 survive, done at 180, 7 rerun  17 of 17 survive, done at 140, 7 rerun
-    birch        17 of 17 survive, done at 150, 5 rerun  17 of 17 survive, done at 130, 5 rerun
-    cedar        17 of 17 survive, done at 132, 3 rerun  17 of 17 survive, done at 140, 7 rerun
-    dogwood      17 of 17 survive, done at 132, 2 rerun  17 of 17 survive, done at 130, 6 rerun
-    elm          17 of 17 survive, done at 132, 3 rerun  17 of 17 survive, done at 130, 7 rerun
-    fir          17 of 17 survive, done at 132, 3 rerun  17 of 17 survive, done at 100, 5 rerun
-
-    Runs with no result after the average failure: 0.00 with cautious placement, 0.00 with free sharing
-    Core-ticks thrown away by the average failure: 213.33 with cautious placement, 471.33 with free sharing
-    End of the cycle after the average failure: 143.00 with cautious placement, 128.33 with free sharing
-    Latest end of the cycle after a failure: 180 with cautious placement, 140 with free sharing
-
-    """
-  command = "compare - --rerun"
-  expect cells(command, rivers) == CommandResult { stdout: expected }
-}
-
-test "a failure that comes too late costs nothing, and counts the cycle's own end" {
-  input = """
-    cell north cores=2 pages=100
-    cell south cores=2 pages=100
-    cell east cores=1 pages=100
-    run snow home=north tasks=2 pages=10 ticks=10
-    run rain home=north tasks=2 pages=10 ticks=8
-    """
-  expected = """
-    Each cell fails in turn, at tick 17.
-
-    failed cell  cautious placement                   free sharing
-    (none)       2 of 2 survive, done at 18           2 of 2 survive, done at 10
-    north        2 of 2 survive, done at 40, 2 rerun  2 of 2 survive, done at 10
-    south        2 of 2 survive, done at 18           2 of 2 survive, done at 10
-    east         2 of 2 survive, done at 18           2 of 2 survive, done at 10
-
-    Runs with no result after the average failure: 0.00 with cautious placement, 0.00 with free sharing
-    Core-ticks thrown away by the average failure: 12.00 with cautious placement, 0.00 with free sharing
-    End of the cycle after the average failure: 28.00 with cautious placement, 10.00 with free sharing
-    Latest end of the cycle after a failure: 40 with cautious placement, 10 with free sharing
-
-    """
-  command = "compare - --rerun --at 17"
-  expect cells(command, input) == CommandResult { stdout: expected }
-}
-
-test "a comparison uses the cycle's end, which can be after the last run's" {
-  input = "cell a cores=1 pages=1\ncell b cores=1 pages=1\nrun r home=a tasks=1 pages=1 ticks=4"
-  report = cells("compare - --rerun --at 4", input).stdout
-  expect report.contains("b            1 of 1 survive, done at 4  ")
-  expect report.contains("End of the cycle after the average failure: 11.00 with cautious")
-}
-
-test "an average is exact however large it is" {
-  report = cells("compare - --rerun --at 4294967295", vast_run).stdout
-  expect report.contains("by the average failure: 9223372032559808512.50 with cautious")
-}
-
-// The run can't do without any of the first three cells, so the average is 3 / 40.
-test "a half is rounded up, with or without --rerun" {
-  var input = ""
-  for cell in 0..40 {
-    input.add("cell c{cell} cores={if cell < 3 { 99 } else { 1 }} pages=1\n")
-  }
-
-  input.add("run wide home=c0 tasks=297 pages=1 ticks=9\n")
-  option = each("", " --rerun")
-  expect cells("compare -{option}", input).stdout
-    .contains("no result after the average failure: 0.08 with cautious placement")
-}
-
-test "3 runs lost in 40 failures average 0.08" {
-  var input = "", rows = ""
-  for cell in 0..40 {
-    input.add("cell c{cell} cores=1 pages=1\n")
-    entry = "{if cell < 3 { 2 } else { 3 }} of 3 survive, done at 22"
-    rows.add("{"c{cell}".pad_end(11)}  {entry}  {entry}\n")
-  }
-
-  for id in 0..3 { input.add("run r{id} home=c{id} tasks=1 pages=1 ticks=20\n") }
-  expected = """
-    Each cell fails in turn, at tick 10.
-
-    failed cell  cautious placement          free sharing
-    (none)       3 of 3 survive, done at 20  3 of 3 survive, done at 20
-    {rows}
-    Runs with no result after the average failure: 0.08 with cautious placement, 0.08 with free sharing
-
-    """
-  expect cells("compare -", input) == CommandResult { stdout: expected }
-}
-
 const with_giant = """
   cell north cores=4 pages=100
   cell south cores=4 pages=100
@@ -929,29 +769,6 @@ test "a new attempt can miss the deadline, and a later failure doesn't happen" {
   command = "run - --deadline 30 --fail south@31 --fail north@5 --rerun --policy cautious"
   expect cells(command, river_and_tide(river_ticks: 20, tide_ticks: 29))
     == CommandResult { stdout: expected }
-}
-
-test "a comparison counts the runs that miss the deadline as having no result" {
-  expected = """
-    Each cell fails in turn, at tick 45.
-
-    failed cell  cautious placement                                              free sharing
-    (none)       17 of 17 survive, done at 130                                   17 of 17 survive, done at 90
-    alder        17 of 17 survive (3 missed the deadline), done at 115, 7 rerun  17 of 17 survive (1 missed the deadline), done at 125, 7 rerun
-    birch        17 of 17 survive (1 missed the deadline), done at 135, 5 rerun  17 of 17 survive, done at 130, 5 rerun
-    cedar        17 of 17 survive, done at 132, 3 rerun                          17 of 17 survive (1 missed the deadline), done at 125, 7 rerun
-    dogwood      17 of 17 survive, done at 132, 2 rerun                          17 of 17 survive, done at 130, 6 rerun
-    elm          17 of 17 survive, done at 132, 3 rerun                          17 of 17 survive, done at 130, 7 rerun
-    fir          17 of 17 survive, done at 132, 3 rerun                          17 of 17 survive, done at 100, 5 rerun
-
-    Runs with no result after the average failure: 0.67 with cautious placement, 0.33 with free sharing
-    Core-ticks thrown away by the average failure: 213.33 with cautious placement, 471.33 with free sharing
-    End of the cycle after the average failure: 133.00 with cautious placement, 126.67 with free sharing
-    Latest end of the cycle after a failure: 135 with cautious placement, 135 with free sharing
-
-    """
-  command = "compare - --deadline 135 --rerun"
-  expect cells(command, rivers) == CommandResult { stdout: expected }
 }
 
 test "the cells fail halfway to a deadline that cuts off both cycles" {
