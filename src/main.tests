@@ -1,8 +1,6 @@
 // The tests in src/command/ run the real main on a simulated machine, and share what's here.
 import server/scenarios { CommandResult, run_command }
 
-with scenarios
-
 pub const small = """
   cell east cores=2 pages=10
   cell west cores=2 pages=10

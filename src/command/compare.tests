@@ -157,36 +157,26 @@ test "an average is exact however large it is" {
   expect report.contains("by the average failure: 9223372032559808512.50 with cautious")
 }
 
-// The run can't do without any of the first three cells, so the average is 3 / 40.
-test "a half is rounded up, with or without --rerun" {
-  var input = ""
-  for cell in 0..40 {
-    input.add("cell c{cell} cores={if cell < 3 { 99 } else { 1 }} pages=1\n")
-  }
-
-  input.add("run wide home=c0 tasks=297 pages=1 ticks=9\n")
-  option = each("", " --rerun")
-  expect cells("compare -{option}", input).stdout
-    .contains("no result after the average failure: 0.08 with cautious placement")
-}
-
-test "3 runs lost in 40 failures average 0.08" {
-  var input = "", rows = ""
-  for cell in 0..40 {
+// Only c0 can hold the three runs, so a new attempt never starts, and the average is 3 / 40.
+test "3 runs lost in 40 failures average 0.08, since a half is rounded up" {
+  var input = "cell c0 cores=297 pages=3\n", rows = ""
+  for cell in 1..40 {
     input.add("cell c{cell} cores=1 pages=1\n")
-    entry = "{if cell < 3 { 2 } else { 3 }} of 3 survive, done at 22"
-    rows.add("{"c{cell}".pad_end(11)}  {entry}  {entry}\n")
+    rows.add("{"c{cell}".pad_end(11)}  3 of 3 survive, done at 22  3 of 3 survive, done at 22\n")
   }
 
-  for id in 0..3 { input.add("run r{id} home=c{id} tasks=1 pages=1 ticks=20\n") }
+  for id in 0..3 { input.add("run r{id} home=c0 tasks=99 pages=1 ticks=20\n") }
+  average = "average failure: 0.08 with cautious placement, 0.08 with free sharing"
   expected = """
     Each cell fails in turn, at tick 10.
 
     failed cell  cautious placement          free sharing
     (none)       3 of 3 survive, done at 20  3 of 3 survive, done at 20
+    c0           0 of 3 survive              0 of 3 survive
     {rows}
-    Runs with no result after the average failure: 0.08 with cautious placement, 0.08 with free sharing
+    Runs with no result after the {average}
 
     """
   expect cells("compare -", input) == CommandResult { stdout: expected }
+  expect cells("compare - --rerun", input).stdout.contains("no result after the {average}\n")
 }
