@@ -115,6 +115,34 @@ test "a comparison counts the runs that miss the deadline as having no result" {
   expect cells(command, rivers) == CommandResult { stdout: expected }
 }
 
+test "a comparison gives every row its lag, pause, reruns and deadline" {
+  input = """
+    cell north cores=2 pages=40
+    cell south cores=2 pages=40
+    cell east cores=2 pages=40
+    run snow home=north tasks=2 pages=10 ticks=10
+    run rain home=north tasks=2 pages=10 ticks=8
+    run river home=south tasks=1 pages=10 ticks=6 reads=snow,rain
+    """
+  expected = """
+    Each cell fails in turn, at tick 4.
+
+    failed cell  cautious placement                                           free sharing
+    (none)       3 of 3 survive, done at 24                                   3 of 3 survive, done at 16
+    north        3 of 3 survive (1 missed the deadline), done at 29, 3 rerun  3 of 3 survive, done at 27, 3 rerun
+    south        3 of 3 survive, done at 30, 1 rerun                          3 of 3 survive, done at 25, 2 rerun
+    east         3 of 3 survive, done at 30                                   3 of 3 survive, done at 22
+
+    Runs with no result after the average failure: 0.33 with cautious placement, 0.00 with free sharing
+    Core-ticks thrown away by the average failure: 3.33 with cautious placement, 10.00 with free sharing
+    End of the cycle after the average failure: 30.00 with cautious placement, 24.67 with free sharing
+    Latest end of the cycle after a failure: 30 with cautious placement, 27 with free sharing
+
+    """
+  command = "compare - --at 4 --lag 1 --pause 6 --rerun --deadline 30"
+  expect cells(command, input) == CommandResult { stdout: expected }
+}
+
 // The averages
 
 test "a run that could never start counts once in the average, whether or not it's lost" {

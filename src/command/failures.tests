@@ -36,6 +36,35 @@ test "a failure, with the damage that it did and the runs that it took" {
   expect cells("run small --policy sharing --fail west@4") == CommandResult { stdout: expected }
 }
 
+test "a fault is noticed after --lag, and nothing starts until --pause is over" {
+  input = """
+    cell north cores=4 pages=20
+    cell south cores=4 pages=20
+    run surge home=north tasks=2 pages=26 ticks=12
+    run tide home=north tasks=1 pages=1 ticks=3 reads=surge
+    run gauge home=north tasks=1 pages=1 ticks=4
+    """
+  expected = """
+    With cautious placement
+
+    south failed at tick 3. The others paused from 4 to 9.
+      Wild writes to pages in use: 6 landed, 20 stopped by the firewall
+      Pages: 20 lost with the cell, 0 discarded as suspect, 20 reclaimed from lost runs
+
+    run    tasks/pages            depends on   outcome
+    surge  north 2/20, south 0/6  north south  LOST while running: it borrowed pages from south
+    tide   -                      north south  LOST while waiting: it reads surge
+    gauge  north 1/1              north        ran from 9 to 13, result 51368612
+
+    Runs:  1 of 3 survived, and the last finished at tick 13
+    Tasks: 1 of 4 survived
+    Pages: 1 owned + 19 free + 20 lost = 40
+
+    """
+  command = "run - --fail south@3 --lag 1 --pause 5 --policy cautious"
+  expect cells(command, input) == CommandResult { stdout: expected }
+}
+
 test "the report words each fate" {
   input = """
     cell a cores=1 pages=2
@@ -52,6 +81,37 @@ test "the report words each fate" {
   expect report.contains("never started: the machine has no room for it\n")
   expect report.contains("never started: it reads wide\n")
   expect report.contains("Runs:  2 of 4 survived, but 2 never started\n")
+}
+
+test "a run that had no room starts once a recovery has freed a page" {
+  input = """
+    cell north cores=1 pages=2
+    cell south cores=1 pages=1
+    run source home=south tasks=1 pages=1 ticks=1
+    run reader home=north tasks=1 pages=1 ticks=1 reads=source
+    run early home=north tasks=1 pages=1 ticks=5
+    run late home=north tasks=1 pages=1 ticks=1 reads=early
+    """
+  expected = """
+    With cautious placement
+
+    south failed at tick 5. The others paused from 8 to 10.
+      Wild writes to pages in use: 2 landed, 1 stopped by the firewall
+      Pages: 1 lost with the cell, 1 discarded as suspect, 0 reclaimed from lost runs
+
+    run     tasks/pages           depends on   outcome
+    source  south 1/1             south        LOST after finishing: south is its home
+    reader  north 0/1, south 1/0  north south  LOST after finishing: it had tasks on south
+    early   north 1/1             north        ran from 0 to 5, result 51368612
+    late    north 1/1             north        ran from 10 to 11, result 56cd2fab
+
+    Runs:  2 of 4 survived, and the last finished at tick 11
+    Tasks: 2 of 4 survived
+    Pages: 2 owned + 0 free + 1 lost = 3
+
+    """
+  command = "run - --policy cautious --fail south@5"
+  expect cells(command, input) == CommandResult { stdout: expected }
 }
 
 test "each of two failures is reported, with its own pages" {

@@ -41,7 +41,12 @@ test "a mistaken fault is refused" {
   expect cells("run small --fail {faults}") == refusal(message)
 }
 
-test "any other deadline is refused" {
+test "a machine's only cell can't fail twice either" {
+  expect cells("run - --fail north@1 --fail north@9", "cell north cores=1 pages=1\n")
+    == refusal("north can fail only once")
+}
+
+test "a deadline that isn't from 0 to 4,294,967,295 is refused" {
   command = "{each("run", "compare")} - --deadline {each("4294967296", "-1", "1.5", "noon", "")}"
   refused = cells(command, river_and_tide(river_ticks: 20, tide_ticks: 29))
   expect refused.exit_code == 2 and refused.stdout == "" and refused.stderr.contains("--deadline")

@@ -43,9 +43,95 @@ test "a comment ends at a bare carriage return" {
   expect cells("run - --policy cautious", input) == CommandResult { stdout: expected }
 }
 
+test "a file from Windows can have names in any script, and keys in any order" {
+  input = "\u{feff}cell 利根 pages=10 cores=2\r\ncell Rhône cores=2 pages=10\r\n"
+    + "run 雪解け ticks=5 pages=4 tasks=3 home=利根\r\n"
+    + "run crue reads=雪解け home=Rhône tasks=1 pages=2 ticks=3\r\n"
+  expected = """
+    With free sharing
+
+    run     tasks/pages          depends on  outcome
+    雪解け  利根 2/4, Rhône 1/0  利根 Rhône  ran from 0 to 5, result 20fa2837
+    crue    Rhône 1/2            利根 Rhône  ran from 5 to 8, result a4250850
+
+    Runs:  2 of 2 survived, and the last finished at tick 8
+    Tasks: 4 of 4 survived
+    Pages: 2 owned + 18 free + 0 lost = 20
+
+    """
+  command = "run - --policy sharing"
+  expect cells(command, input) == CommandResult { stdout: expected }
+}
+
 test "a run may ask for more pages than any machine can have" {
   input = "cell a cores=1 pages=1\nrun vast home=a tasks=1 pages=4294967295 ticks=1"
   expect cells("run -", input).stdout.contains("never started: the machine has no room for it\n")
+}
+
+test "caution waits for one large lender, where sharing takes two small ones" {
+  input = """
+    cell home cores=2 pages=10
+    cell large cores=8 pages=10
+    cell east cores=3 pages=10
+    cell west cores=3 pages=10
+    run long home=large tasks=8 pages=1 ticks=20
+    run wide home=home tasks=8 pages=2 ticks=5
+    run narrow home=east tasks=5 pages=2 ticks=30 reads=wide
+    """
+  expected = """
+    With cautious placement
+
+    run     tasks/pages          depends on       outcome
+    long    large 8/1            large            ran from 0 to 20, result 9e1e4612
+    wide    home 2/2, large 6/0  home large       ran from 20 to 25, result 8dde96d8
+    narrow  east 3/2, home 2/0   home large east  ran from 25 to 55, result 41849edd
+
+    Runs:  3 of 3 survived, and the last finished at tick 55
+    Tasks: 21 of 21 survived
+    Pages: 3 owned + 37 free + 0 lost = 40
+
+    With free sharing
+
+    run     tasks/pages                   depends on      outcome
+    long    large 8/1                     large           ran from 0 to 20, result 9e1e4612
+    wide    home 2/2, east 3/0, west 3/0  home east west  ran from 0 to 5, result 8dde96d8
+    narrow  east 3/2, home 2/0            home east west  ran from 5 to 35, result 41849edd
+
+    Runs:  3 of 3 survived, and the last finished at tick 35
+    Tasks: 21 of 21 survived
+    Pages: 3 owned + 37 free + 0 lost = 40
+
+    """
+  command = "run -"
+  expect cells(command, input) == CommandResult { stdout: expected }
+}
+
+test "caution takes two free lenders, and doesn't wait for two larger ones" {
+  input = """
+    cell home cores=1 pages=1
+    cell big cores=9 pages=9
+    cell huge cores=9 pages=9
+    cell east cores=6 pages=6
+    cell west cores=6 pages=6
+    run hold home=big tasks=9 pages=1 ticks=40
+    run keep home=huge tasks=9 pages=1 ticks=40
+    run surge home=home tasks=12 pages=12 ticks=10
+    """
+  expected = """
+    With cautious placement
+
+    run    tasks/pages                   depends on      outcome
+    hold   big 9/1                       big             ran from 0 to 40, result 9e1e4612
+    keep   huge 9/1                      huge            ran from 0 to 40, result 77aa6612
+    surge  home 1/1, east 6/6, west 5/5  home east west  ran from 0 to 10, result 5d067ba2
+
+    Runs:  3 of 3 survived, and the last finished at tick 40
+    Tasks: 30 of 30 survived
+    Pages: 3 owned + 28 free + 0 lost = 31
+
+    """
+  command = "run - --policy cautious"
+  expect cells(command, input) == CommandResult { stdout: expected }
 }
 
 test "an entry of 60 characters widens its column, and one of 61 doesn't" {
