@@ -1,10 +1,12 @@
 // A slow, plain model of a whole cycle, written from README.md and NOTES.md. It steps through every
 // tick, and works each answer out afresh from the list of runs. It has no masks, page tables,
 // queues or running totals, and must never call the code that it checks.
+import ./comparison { Trial }
 import ./kernel { Recovery }
+import ./models { mix }
 import ./runs { Share, State }
 import ./scheduler { Reruns }
-import ./simulation { Cause, Damage, Fault, Incident, Loss, Setup }
+import ./simulation { Cause, Damage, Fault, Incident, Loss, Outcome, Setup, Tally }
 import ./workloads { Workload }
 
 // One attempt at a run.
@@ -305,4 +307,62 @@ fn PlainCycle.cause(self, id: Int, cell: Int) -> Cause {
   if @runs[id].is_hosted_by(cell) { return :hosted_tasks }
   if @runs[id].holding(:running, cell).pages > 0 { return :lent_pages }
   :input(job.inputs.filter(input => @depends_on(input, cell))[0])
+}
+
+pub fn plain_tally(workload: Workload, setup: Setup) -> Tally {
+  plain = play_plainly(workload, setup)
+  runs = plain.runs
+  var wasted = 0
+  for id, job in workload.jobs {
+    for attempt in plain.attempts(id) {
+      if attempt.state is :lost { wasted += job.tasks * attempt.ticks_done }
+    }
+  }
+
+  ends = runs.filter(run => run.state is :finished).map(run => run.end)
+  lost = List.filled_by(runs.size, id => id).filter(id => runs[id].state is :lost)
+  unfinished = runs.count(run => run.state is :waiting | :running)
+  Tally {
+    finished: ends.size,
+    unstarted: if plain.is_cut_off { 0 } else { unfinished },
+    missed: if plain.is_cut_off { unfinished } else { 0 },
+    lost: lost.size,
+    lost_tasks: lost.sum(id => Int(workload.jobs[id].tasks)),
+    last_end: ends.max(),
+    rerun: plain.earlier.count(attempts => not attempts.is_empty()),
+    wasted,
+    cycle_end: plain.now,
+  }
+}
+
+pub fn plain_trial(workload: Workload, setup: Setup) -> Trial {
+  Trial {
+    cautious: plain_tally(workload, Setup { ..setup, policy: :cautious }),
+    sharing: plain_tally(workload, Setup { ..setup, policy: :sharing }),
+  }
+}
+
+pub fn without_late_faults(workload: Workload, setup: Setup) -> Setup {
+  end = play_plainly(workload, setup).now
+  Setup { ..setup, faults: setup.faults.filter(fault => fault.tick <= end) }
+}
+
+// What each run works out on a perfect machine. `mix` is the river model's, and isn't checked here.
+pub fn plain_results(workload: Workload) -> List<u32> {
+  var results = List<u32>()
+  for id, job in workload.jobs {
+    var seed = u32(id), checksum = u32(0)
+    for input in job.inputs { seed = mix(seed, results[input]) }
+    for page in 0..job.pages { checksum = mix(checksum, mix(seed, u32(page))) }
+    results.push(checksum)
+  }
+
+  results
+}
+
+// What a run depends on by the spec's words, going by where an outcome says that each run was.
+pub fn plain_depends_on(workload: Workload, outcome: Outcome, id: Int, cell: Int) -> Bool {
+  workload.jobs[id].home == cell
+    or outcome.runs[id].shares.any(share => share.cell == cell)
+    or workload.jobs[id].inputs.any(input => plain_depends_on(workload, outcome, input, cell))
 }

@@ -1,15 +1,16 @@
 // Checks the spec's promises on generated cycles, against a plain model of them that has no masks,
 // page tables or free lists.
 import random
-import ./comparison { Trial, compare }
+import ./comparison { compare }
 import ./kernel { CellSize }
 import ./masks { Cell }
-import ./models { mix }
 import ./placement { Policy }
-import ./plain_cycle { play_plainly }
+import ./plain_cycle {
+  plain_depends_on, plain_results, plain_tally, plain_trial, play_plainly, without_late_faults,
+}
 import ./reports
 import ./runs { Share }
-import ./simulation { Fate, Fault, Outcome, RunReport, Setup, Tally, play }
+import ./simulation { Fate, Fault, Outcome, RunReport, Setup, play }
 import ./workloads { Job, Workload }
 
 // Small enough that runs have to wait and borrow, and now and then don't fit.
@@ -47,30 +48,6 @@ fn draw_setup(edit rng: random.Rng, policy: Policy, cell_count: Size) -> Setup {
   }
 
   Setup { policy, faults, lag: u32(rng.below(6)), pause: u32(rng.below(3)) }
-}
-
-fn without_late_faults(workload: Workload, setup: Setup) -> Setup {
-  end = play_plainly(workload, setup).now
-  Setup { ..setup, faults: setup.faults.filter(fault => fault.tick <= end) }
-}
-
-fn plain_depends_on(workload: Workload, outcome: Outcome, id: Int, cell: Int) -> Bool {
-  workload.jobs[id].home == cell
-    or outcome.runs[id].shares.any(share => share.cell == cell)
-    or workload.jobs[id].inputs.any(input => plain_depends_on(workload, outcome, input, cell))
-}
-
-// What each run works out on a perfect machine.
-fn plain_results(workload: Workload) -> List<u32> {
-  var results = List<u32>()
-  for id, job in workload.jobs {
-    var seed = u32(id), checksum = u32(0)
-    for input in job.inputs { seed = mix(seed, results[input]) }
-    for page in 0..job.pages { checksum = mix(checksum, mix(seed, u32(page))) }
-    results.push(checksum)
-  }
-
-  results
 }
 
 fn check_runs(workload: Workload, setup: Setup, outcome: Outcome) {
@@ -407,39 +384,6 @@ fn schedule(outcome: Outcome) -> List<(Int?, List<Share>)> {
   outcome.runs.map(run => {
     (if run.fate is :finished(start, _, _) { some(start) } else { none }, copy run.shares)
   })
-}
-
-fn plain_tally(workload: Workload, setup: Setup) -> Tally {
-  plain = play_plainly(workload, setup)
-  runs = plain.runs
-  var wasted = 0
-  for id, job in workload.jobs {
-    for attempt in plain.attempts(id) {
-      if attempt.state is :lost { wasted += job.tasks * attempt.ticks_done }
-    }
-  }
-
-  ends = runs.filter(run => run.state is :finished).map(run => run.end)
-  lost = List.filled_by(runs.size, id => id).filter(id => runs[id].state is :lost)
-  unfinished = runs.count(run => run.state is :waiting | :running)
-  Tally {
-    finished: ends.size,
-    unstarted: if plain.is_cut_off { 0 } else { unfinished },
-    missed: if plain.is_cut_off { unfinished } else { 0 },
-    lost: lost.size,
-    lost_tasks: lost.sum(id => Int(workload.jobs[id].tasks)),
-    last_end: ends.max(),
-    rerun: plain.earlier.count(attempts => not attempts.is_empty()),
-    wasted,
-    cycle_end: plain.now,
-  }
-}
-
-fn plain_trial(workload: Workload, setup: Setup) -> Trial {
-  Trial {
-    cautious: plain_tally(workload, Setup { ..setup, policy: :cautious }),
-    sharing: plain_tally(workload, Setup { ..setup, policy: :sharing }),
-  }
 }
 
 test "a comparison fails each cell in turn, on the same terms for both policies" (seed: u64) {
