@@ -2,7 +2,7 @@
 // page tables or free lists.
 import random
 import ./comparison { compare }
-import ./kernel { CellSize }
+import ./drawn_cycles { Extras, draw_cycles, draw_workload, report_on }
 import ./masks { Cell }
 import ./placement { Policy }
 import ./plain_cycle {
@@ -12,43 +12,6 @@ import ./reports
 import ./runs { Share }
 import ./simulation { Fate, Fault, Outcome, RunReport, Setup, play }
 import ./workloads { Job, Workload }
-
-// Small enough that runs have to wait and borrow, and now and then don't fit.
-fn draw_workload(edit rng: random.Rng) -> Workload {
-  cell_count = rng.between(1, 6)
-  var workload = Workload { cell_names: [], cell_sizes: [], jobs: [] }
-  for cell in 0..cell_count {
-    workload.cell_names.push("c{cell}")
-    workload.cell_sizes.push(CellSize {
-      cores: u32(rng.between(1, 4)),
-      pages: u32(rng.between(1, 12)),
-    })
-  }
-
-  for id in 0..rng.between(0, 14) {
-    var inputs = List<u32>()
-    for _ in 0..min(id, rng.below(3)) { inputs.push(u32(rng.below(id))) }
-    workload.jobs.push(Job {
-      name: "r{id}",
-      home: rng.below(cell_count),
-      tasks: u32(rng.between(1, 4)),
-      pages: u32(rng.between(1, 9)),
-      ticks: u32(rng.between(1, 6)),
-      inputs,
-    })
-  }
-
-  workload
-}
-
-fn draw_setup(edit rng: random.Rng, policy: Policy, cell_count: Size) -> Setup {
-  var faults = List<Fault>()
-  for cell in 0..cell_count {
-    if rng.chance(0.5) { faults.push(Fault { cell, tick: rng.below(20) }) }
-  }
-
-  Setup { policy, faults, lag: u32(rng.below(6)), pause: u32(rng.below(3)) }
-}
 
 fn check_runs(workload: Workload, setup: Setup, outcome: Outcome) {
   results = plain_results(workload)
@@ -108,10 +71,7 @@ test "whatever fails, just the dependent runs are lost, and the rest get the rig
   seed: u64,
   policy: Policy,
 ) {
-  var rng = random.new(seed)
-  for _ in 0..10 {
-    workload = draw_workload(edit rng)
-    setup = draw_setup(edit rng, policy, workload.cell_sizes.size)
+  for (workload, setup) in draw_cycles(seed, policy, :nothing) {
     outcome = play(workload, setup)
     timely = without_late_faults(workload, setup)
     check_runs(workload, timely, outcome)
@@ -158,30 +118,23 @@ fn check_against_plain_cycle(workload: Workload, setup: Setup) {
   expect outcome.tally(workload) == plain_tally(workload, setup)
 }
 
-test "every run starts when and where the plain cycle says, and every failure costs what it says" (
-  seed: u64,
-  policy: Policy,
-) {
-  var rng = random.new(seed)
-  for _ in 0..10 {
-    workload = draw_workload(edit rng)
-    check_against_plain_cycle(workload, draw_setup(edit rng, policy, workload.cell_sizes.size))
+fn check_drawn_cycles(seed: u64, policy: Policy, extras: Extras) {
+  for (workload, setup) in draw_cycles(seed, policy, extras) {
+    check_against_plain_cycle(workload, setup)
   }
 }
 
-fn draw_rerun_setup(edit rng: random.Rng, policy: Policy, cell_count: Size) -> Setup {
-  Setup { ..draw_setup(edit rng, policy, cell_count), rerun: true }
+// Each test gets a fixed allowance of work, so one test for all three would play a third as many.
+test "a cycle goes as the plain one does" (seed: u64, policy: Policy) {
+  check_drawn_cycles(seed, policy, :nothing)
 }
 
-test "every new attempt starts when and where the plain cycle says" (seed: u64, policy: Policy) {
-  var rng = random.new(seed)
-  for _ in 0..10 {
-    workload = draw_workload(edit rng)
-    check_against_plain_cycle(
-      workload,
-      draw_rerun_setup(edit rng, policy, workload.cell_sizes.size),
-    )
-  }
+test "a cycle with reruns goes as the plain one does" (seed: u64, policy: Policy) {
+  check_drawn_cycles(seed, policy, :reruns)
+}
+
+test "a cycle with a deadline goes as the plain one does" (seed: u64, policy: Policy) {
+  check_drawn_cycles(seed, policy, :deadline)
 }
 
 // This doesn't use the plain cycle, which could share a misreading of the rules.
@@ -189,10 +142,8 @@ test "just the lost runs are attempted again while a cell works, and their resul
   seed: u64,
   policy: Policy,
 ) {
-  var rng = random.new(seed)
-  for _ in 0..10 {
-    workload = draw_workload(edit rng)
-    outcome = play(workload, draw_rerun_setup(edit rng, policy, workload.cell_sizes.size))
+  for (workload, setup) in draw_cycles(seed, policy, :reruns) {
+    outcome = play(workload, setup)
     failed = outcome.incidents.map(incident => incident.fault.cell)
     results = plain_results(workload)
     for id, run in outcome.runs {
@@ -214,35 +165,13 @@ test "just the lost runs are attempted again while a cell works, and their resul
   }
 }
 
-fn draw_deadline_setup(edit rng: random.Rng, policy: Policy, cell_count: Size) -> Setup {
-  setup = draw_setup(edit rng, policy, cell_count)
-  Setup { ..setup, rerun: rng.chance(0.5), deadline: u32(rng.below(25)) }
-}
-
-test "a deadline leaves each attempt as the plain cycle says" (seed: u64, policy: Policy) {
-  var rng = random.new(seed)
-  for _ in 0..10 {
-    workload = draw_workload(edit rng)
-    check_against_plain_cycle(
-      workload,
-      draw_deadline_setup(edit rng, policy, workload.cell_sizes.size),
-    )
-  }
-}
-
 // This and the next two tests don't use the plain cycle either.
 test "a deadline delivers no result that a failed cell touched, and loses no other run" (
   seed: u64,
   policy: Policy,
 ) {
-  var rng = random.new(seed)
-  for _ in 0..10 {
-    workload = draw_workload(edit rng)
-    setup = Setup {
-      ..draw_deadline_setup(edit rng, policy, workload.cell_sizes.size),
-      rerun: false,
-    }
-
+  for (workload, drawn) in draw_cycles(seed, policy, :deadline) {
+    setup = Setup { ..drawn, rerun: false }
     outcome = play(workload, setup)
     timely = setup.faults.filter(fault => fault.tick <= outcome.end)
     check_runs(workload, Setup { ..setup, faults: timely }, outcome)
@@ -258,14 +187,8 @@ test "a deadline delivers no result that a failed cell touched, and loses no oth
 }
 
 test "a deadline changes a report only if the cycle doesn't meet it" (seed: u64, policy: Policy) {
-  var rng = random.new(seed)
-  for _ in 0..10 {
-    workload = draw_workload(edit rng)
-    setup = Setup {
-      ..draw_deadline_setup(edit rng, policy, workload.cell_sizes.size),
-      deadline: none,
-    }
-
+  for (workload, drawn) in draw_cycles(seed, policy, :deadline) {
+    setup = Setup { ..drawn, deadline: none }
     end = u32(play(workload, setup).end)
     for deadline in [end, end + 1, u32.max_value()] {
       expect report_on(workload, Setup { ..setup, deadline }) == report_on(workload, setup)
@@ -287,10 +210,7 @@ test "up to the deadline, each run starts and finishes as it would without one" 
   seed: u64,
   policy: Policy,
 ) {
-  var rng = random.new(seed)
-  for _ in 0..10 {
-    workload = draw_workload(edit rng)
-    setup = draw_deadline_setup(edit rng, policy, workload.cell_sizes.size)
+  for (workload, setup) in draw_cycles(seed, policy, :deadline) {
     deadline = setup.deadline else panic("it was drawn with one")
     outcome = play(workload, setup)
 
@@ -309,19 +229,12 @@ test "up to the deadline, each run starts and finishes as it would without one" 
   }
 }
 
-fn report_on(workload: Workload, setup: Setup) -> Text {
-  reports.describe(workload, setup, play(workload, setup))
-}
-
 test "a failure set for after the cycle's end changes nothing in the report but its own line" (
   seed: u64,
   policy: Policy,
 ) {
-  rerun = each(false, true)
-  var rng = random.new(seed)
-  for _ in 0..10 {
-    workload = draw_workload(edit rng)
-    setup = Setup { ..draw_setup(edit rng, policy, workload.cell_sizes.size), rerun }
+  var rng = random.new(~seed)
+  for (workload, setup) in draw_cycles(seed, policy, each(:nothing, :reruns)) {
     timely = without_late_faults(workload, setup)
     end = play_plainly(workload, timely).now
     var faults = copy timely.faults
@@ -345,9 +258,8 @@ test "a failure set for after the cycle's end changes nothing in the report but 
 // A center that gives each river a cell large enough for it must not lose one river to another's
 // failure, however busy the cells are.
 test "under caution, a river that fits in its own cell is lost only with that cell" (seed: u64) {
-  var rng = random.new(seed)
-  for _ in 0..10 {
-    var workload = draw_workload(edit rng)
+  for (drawn, setup) in draw_cycles(seed, :cautious, :nothing) {
+    var workload = copy drawn
     homes = workload.jobs.map(job => job.home)
     for id, home in homes {
       edit job = workload.jobs[id]
@@ -357,7 +269,6 @@ test "under caution, a river that fits in its own cell is lost only with that ce
       size.pages = max(size.pages, job.pages + u32(homes.count(other => other == home) - 1))
     }
 
-    setup = draw_setup(edit rng, :cautious, workload.cell_sizes.size)
     timely = without_late_faults(workload, setup)
     for id, run in play(workload, setup).runs {
       is_home_lost = timely.faults.any(fault => fault.cell == homes[id])
@@ -367,10 +278,9 @@ test "under caution, a river that fits in its own cell is lost only with that ce
 }
 
 test "a run that can never fit makes no difference to the others" (seed: u64, policy: Policy) {
-  var rng = random.new(seed)
-  for _ in 0..10 {
-    var workload = draw_workload(edit rng)
-    setup = draw_setup(edit rng, policy, workload.cell_sizes.size)
+  var rng = random.new(~seed)
+  for (drawn, setup) in draw_cycles(seed, policy, :nothing) {
+    var workload = copy drawn
     home = rng.below(workload.cell_sizes.size)
     without = play(workload, setup)
     for edit job in workload.jobs { job.inputs = job.inputs.map(input => input + 1) }

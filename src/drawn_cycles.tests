@@ -1,0 +1,67 @@
+// Draws the small cycles that the generated tests play.
+import random
+import ./kernel { CellSize }
+import ./placement { Policy }
+import ./reports
+import ./simulation { Fault, Setup, play }
+import ./workloads { Job, Workload }
+
+// What a cycle has besides its failures. One with a deadline may have reruns too.
+pub type Extras = nothing | reruns | deadline
+
+pub fn draw_cycles(seed: u64, policy: Policy, extras: Extras) -> List<(Workload, Setup)> {
+  var rng = random.new(seed)
+  List.filled_by(10, _ => {
+    workload = draw_workload(edit rng)
+    setup = draw_setup(edit rng, policy, workload.cell_sizes.size)
+    (
+      workload,
+      match extras {
+        :nothing => setup
+        :reruns => Setup { ..setup, rerun: true }
+        :deadline => Setup { ..setup, rerun: rng.chance(0.5), deadline: u32(rng.below(25)) }
+      },
+    )
+  })
+}
+
+// Small enough that runs have to wait and borrow, and now and then don't fit.
+pub fn draw_workload(edit rng: random.Rng) -> Workload {
+  cell_count = rng.between(1, 6)
+  var workload = Workload { cell_names: [], cell_sizes: [], jobs: [] }
+  for cell in 0..cell_count {
+    workload.cell_names.push("c{cell}")
+    workload.cell_sizes.push(CellSize {
+      cores: u32(rng.between(1, 4)),
+      pages: u32(rng.between(1, 12)),
+    })
+  }
+
+  for id in 0..rng.between(0, 14) {
+    var inputs = List<u32>()
+    for _ in 0..min(id, rng.below(3)) { inputs.push(u32(rng.below(id))) }
+    workload.jobs.push(Job {
+      name: "r{id}",
+      home: rng.below(cell_count),
+      tasks: u32(rng.between(1, 4)),
+      pages: u32(rng.between(1, 9)),
+      ticks: u32(rng.between(1, 6)),
+      inputs,
+    })
+  }
+
+  workload
+}
+
+fn draw_setup(edit rng: random.Rng, policy: Policy, cell_count: Size) -> Setup {
+  var faults = List<Fault>()
+  for cell in 0..cell_count {
+    if rng.chance(0.5) { faults.push(Fault { cell, tick: rng.below(20) }) }
+  }
+
+  Setup { policy, faults, lag: u32(rng.below(6)), pause: u32(rng.below(3)) }
+}
+
+pub fn report_on(workload: Workload, setup: Setup) -> Text {
+  reports.describe(workload, setup, play(workload, setup))
+}
