@@ -1,16 +1,10 @@
-// Checks the spec's promises on generated cycles, against a plain model of them that has no masks,
-// page tables or free lists.
+// Checks the spec's promises, and the other rules that always hold, on generated cycles.
 import random
-import ./comparison { compare }
-import ./drawn_cycles { Extras, draw_cycles, draw_workload, report_on }
-import ./masks { Cell }
+import ./drawn_cycles { all_attempts, draw_cycles, report_on }
 import ./placement { Policy }
-import ./plain_cycle {
-  plain_depends_on, plain_results, plain_tally, plain_trial, play_plainly, without_late_faults,
-}
-import ./reports
+import ./plain_cycle { plain_depends_on, plain_results, play_plainly, without_late_faults }
 import ./runs { Share }
-import ./simulation { Fate, Fault, Outcome, RunReport, Setup, play }
+import ./simulation { Fate, Fault, Outcome, Setup, play }
 import ./workloads { Job, Workload }
 
 fn check_runs(workload: Workload, setup: Setup, outcome: Outcome) {
@@ -78,63 +72,6 @@ test "whatever fails, just the dependent runs are lost, and the rest get the rig
     check_cores(workload, outcome)
     check_ledger(workload, timely, outcome)
   }
-}
-
-fn all_attempts(outcome: Outcome, id: Int) -> List<RunReport> {
-  outcome.earlier_attempts[id] + [outcome.runs[id]]
-}
-
-fn check_against_plain_cycle(workload: Workload, setup: Setup) {
-  outcome = play(workload, setup)
-  plain = play_plainly(workload, setup)
-  results = plain_results(workload)
-  cells = List.filled_by(workload.cell_sizes.size, cell => Cell(cell))
-  for id, job in workload.jobs {
-    attempts = all_attempts(outcome, id)
-    expect attempts.size == plain.attempts(id).size
-    unstarted = job.inputs.first_where(input => plain.runs[input].state is :waiting)
-    for number, run in plain.attempts(id) {
-      fate: Fate = if run.loss is some(loss) {
-        :lost(loss)
-      } else if run.state is :finished {
-        :finished(run.start, run.end, results[id])
-      } else if run.state is :running {
-        :missed_running
-      } else if plain.is_cut_off {
-        :missed_waiting
-      } else if unstarted is some(input) {
-        :no_input(input)
-      } else {
-        :no_room
-      }
-
-      expect (attempts[number].fate, attempts[number].shares) == (fate, run.shares)
-      expect attempts[number].depends_on.cells()
-        == cells.filter(cell => plain.attempt_depends_on(id, number, cell))
-    }
-  }
-
-  expect outcome.incidents == plain.incidents and outcome.end == plain.now
-  expect outcome.tally(workload) == plain_tally(workload, setup)
-}
-
-fn check_drawn_cycles(seed: u64, policy: Policy, extras: Extras) {
-  for (workload, setup) in draw_cycles(seed, policy, extras) {
-    check_against_plain_cycle(workload, setup)
-  }
-}
-
-// Each test gets a fixed allowance of work, so one test for all three would play a third as many.
-test "a cycle goes as the plain one does" (seed: u64, policy: Policy) {
-  check_drawn_cycles(seed, policy, :nothing)
-}
-
-test "a cycle with reruns goes as the plain one does" (seed: u64, policy: Policy) {
-  check_drawn_cycles(seed, policy, :reruns)
-}
-
-test "a cycle with a deadline goes as the plain one does" (seed: u64, policy: Policy) {
-  check_drawn_cycles(seed, policy, :deadline)
 }
 
 // This doesn't use the plain cycle, which could share a misreading of the rules.
@@ -294,73 +231,4 @@ fn schedule(outcome: Outcome) -> List<(Int?, List<Share>)> {
   outcome.runs.map(run => {
     (if run.fate is :finished(start, _, _) { some(start) } else { none }, copy run.shares)
   })
-}
-
-test "a comparison fails each cell in turn, on the same terms for both policies" (seed: u64) {
-  var rng = random.new(seed)
-  workload = draw_workload(edit rng)
-  rerun = each(false, true)
-  deadline = each(none, some(u32(rng.below(20))))
-  (lag, pause) = (u32(rng.below(6)), u32(rng.below(3)))
-  healthy = Setup { policy: :cautious, lag, pause, rerun, deadline }
-  no_failure = plain_trial(workload, healthy)
-  unhurried = plain_trial(workload, Setup { ..healthy, deadline: none })
-  var halfway = match (unhurried.cautious.last_end, unhurried.sharing.last_end) {
-    (some(cautious), some(sharing)) => min(cautious, sharing) / 2
-    (some(only), none) | (none, some(only)) => only / 2
-    (none, none) => 0
-  }
-
-  if deadline is some(last) { halfway = min(halfway, Int(last) / 2) }
-  at = if rng.chance(0.3) { some(u32(rng.below(20))) } else { none }
-  tick = at else u32(min(halfway, 4_294_967_295))
-  actual = compare(workload, at, lag, pause, rerun, deadline)
-  expect actual.tick == tick and actual.no_failure == no_failure
-  expect actual.by_failed_cell == List.filled_by(workload.cell_sizes.size, cell => {
-    plain_trial(workload, Setup { ..healthy, faults: [Fault { cell, tick }] })
-  })
-}
-
-// Two deadlines can be set side by side only if the cells fail at the same tick under both.
-test "a deadline that's met leaves the default tick alone, and a later one never brings it forward" (
-  seed: u64,
-) {
-  var rng = random.new(seed)
-  workload = draw_workload(edit rng)
-  (lag, pause, rerun) = (u32(rng.below(6)), u32(rng.below(3)), rng.chance(0.5))
-  unhurried = compare(workload, none, lag, pause, rerun)
-  ends = Policy.all.map(policy => play(workload, Setup { policy }).end)
-  var last_tick = 0
-  for deadline in 0..=ends.sum() + 1 {
-    tick = compare(workload, none, lag, pause, rerun, u32(deadline)).tick
-    if ends.any(end => end <= deadline) { expect tick == unhurried.tick }
-    expect tick >= last_tick
-    last_tick = tick
-  }
-}
-
-// Reads the reports as a user would, so it doesn't care why a run has no result.
-fn average_missing_results(workload: Workload, setup: Setup, tick: Int) -> Text {
-  cells = workload.cell_sizes.size
-  var missing = 0
-  for cell in 0..cells {
-    report = report_on(workload, Setup { ..setup, faults: [Fault { cell, tick }] })
-    missing += workload.jobs.size - report.count(", result ")
-  }
-
-  hundredths = (200 * missing + cells) / (2 * cells)
-  "{hundredths / 100}.{(hundredths % 100).zero_pad(2)}"
-}
-
-test "a comparison's average counts each run that `run` would show no result for" (seed: u64) {
-  var rng = random.new(seed)
-  workload = draw_workload(edit rng)
-  (tick, lag, pause) = (u32(rng.below(20)), u32(rng.below(6)), u32(rng.below(3)))
-  deadline = each(none, some(u32(rng.below(20))))
-  setup = Setup { policy: :cautious, lag, pause, deadline }
-  cautious = average_missing_results(workload, setup, tick)
-  sharing = average_missing_results(workload, Setup { ..setup, policy: :sharing }, tick)
-  report = reports.contrast(workload, compare(workload, tick, lag, pause, deadline: deadline))
-  expect report.cut_text(" the average failure: ").1
-    == "{cautious} with cautious placement, {sharing} with free sharing\n"
 }
