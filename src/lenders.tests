@@ -30,38 +30,37 @@ fn draw_request(edit rng: random.Rng, machine: Vacancies) -> Request {
   Request { need, home, depends_on }
 }
 
-test "no run is told to wait that caution would start" (seed: u64) {
+// Passes on each request with the shortcut's answer. Those on one machine share its rankings.
+fn for_drawn_requests(seed: u64, check: fn(Vacancies, Request, Bool)) {
   var rng = random.new(seed)
   for _ in 0..20 {
     machine = draw_machine(edit rng)
     var lenders = Lenders.new(machine)
     for _ in 0..20 {
       request = draw_request(edit rng, machine)
-      if lenders.must_wait(request) { expect machine.place(:cautious, request) is not :start(_) }
+      check(machine, request, lenders.must_wait(request))
     }
   }
+}
+
+test "no run is told to wait that caution would start" (seed: u64) {
+  for_drawn_requests(seed, (machine, request, must_wait) => {
+    if must_wait { expect machine.place(:cautious, request) is not :start(_) }
+  })
 }
 
 // This is what keeps caution quick, and unlike test/speed.sh it needs no clock.
 test "a run that has to wait is told so, if it's short of just one thing or needs just one lender" (
   seed: u64,
 ) {
-  var rng = random.new(seed)
-  for _ in 0..20 {
-    machine = draw_machine(edit rng)
-    var lenders = Lenders.new(machine)
-    for _ in 0..20 {
-      request = draw_request(edit rng, machine)
-      if machine.place(:cautious, request) is not :wait { continue }
-      own = machine.sum(request.depends_on)
-      missing = own.now.shortfall(request.need)
-      one_would_do = List.filled_by(machine.by_cell.size, cell => Cell(cell)).any(lender => {
-        machine.sum(request.depends_on.plus(lender)).when_idle.covers(request.need)
-      })
+  for_drawn_requests(seed, (machine, request, must_wait) => {
+    if machine.place(:cautious, request) is not :wait { return }
+    own = machine.sum(request.depends_on)
+    missing = own.now.shortfall(request.need)
+    one_would_do = List.filled_by(machine.by_cell.size, cell => Cell(cell)).any(lender => {
+      machine.sum(request.depends_on.plus(lender)).when_idle.covers(request.need)
+    })
 
-      if missing.cores == 0 or missing.pages == 0 or one_would_do {
-        expect lenders.must_wait(request)
-      }
-    }
-  }
+    if missing.cores == 0 or missing.pages == 0 or one_would_do { expect must_wait }
+  })
 }
