@@ -20,67 +20,74 @@ results() {
   awk '/ ran from / { print $1, $NF }' "$1" | sort
 }
 
-# check_failure WORKLOAD PAGES_PER_CELL
-check_failure() {
+# healthy_results WORKLOAD
+# Lists the results on a machine where nothing fails, which has one for every run.
+healthy_results() {
   "$PROGRAM" run "$1" --policy cautious > healthy
-  "$PROGRAM" run "$1" --policy sharing --fail c63@100 --fail c9@101 --lag 20 > failed
-  results healthy > expected
-  results failed > survivors
-  test "$(wc -l < expected)" -eq "$(grep -c '^run ' "$1")"
-  test -s survivors
-  test -z "$(comm -13 expected survivors)"  # Each survivor's result is the healthy machine's.
+  test "$(results healthy | wc -l)" -eq "$(grep -c '^run ' "$1")"
+  results healthy
+}
 
-  # The lost runs are just those whose rows name a failed cell.
-  grep -E '^r[0-9]' failed > rows
+# run_with_failures WORKLOAD [OPTION...]
+# Prints the report, in which the lost rows have to be just those that name a failed cell.
+run_with_failures() {
+  "$PROGRAM" run "$@" --policy sharing --fail c63@100 --fail c9@101 --lag 20 > report
+  grep -E '^r[0-9]' report > rows
   grep LOST rows > lost
-  grep -Ew 'c63|c9' rows | cmp - lost
+  grep -Ew 'c63|c9' rows | cmp - lost >&2
+  cat report
+}
+
+# check_failure WORKLOAD HEALTHY_RESULTS PAGES_PER_CELL
+check_failure() {
+  run_with_failures "$1" > failed
+  results failed > survivors
+  test -s survivors
+  test -z "$(comm -13 "$2" survivors)"  # Each survivor's result is the healthy machine's.
 
   owned=$(($(wc -l < survivors)))
-  grep -qxF "Pages: $owned owned + $((62 * $2 - owned)) free + $((2 * $2)) lost = $((64 * $2))" failed
+  grep -qxF "Pages: $owned owned + $((62 * $3 - owned)) free + $((2 * $3)) lost = $((64 * $3))" failed
 }
 
-# check_rerun WORKLOAD, which has to follow its check_failure
+# check_rerun WORKLOAD HEALTHY_RESULTS
 check_rerun() {
-  "$PROGRAM" run "$1" --policy sharing --fail c63@100 --fail c9@101 --lag 20 --rerun > rerun
-  results rerun | cmp - expected  # Each run has just one result, and it's the healthy machine's.
+  run_with_failures "$1" --rerun > rerun
+  results rerun | cmp - "$2"  # Each run has just one result, and it's the healthy machine's.
 
-  # Each lost attempt has a new one, and the lost ones are just those that name a failed cell.
-  grep -E '^r[0-9]' rerun > rows
-  grep LOST rows > lost
-  grep -Ew 'c63|c9' rows | cmp - lost
-  test "$(grep -c ' #' rows)" -eq "$(wc -l < lost)"
-  grep -q "^Rerun: $(grep -c ' #2 ' rows) of " rerun
+  # Each lost attempt has a new one.
+  test "$(grep -c ' #' rerun)" -eq "$(grep -c LOST rerun)"
+  grep -q "^Rerun: $(grep -c ' #2 ' rerun) of " rerun
 }
 
-# check_deadline WORKLOAD, which has to follow its check_failure
+# check_deadline WORKLOAD HEALTHY_RESULTS
 # Both cells have failed by the deadline, and neither has been noticed.
 check_deadline() {
-  "$PROGRAM" run "$1" --policy sharing --fail c63@100 --fail c9@101 --lag 20 --deadline 110 > cut
+  run_with_failures "$1" --deadline 110 > cut
   results cut > ready
   test -s ready
-  test -z "$(comm -13 expected ready)"  # Each result is the healthy machine's.
+  test -z "$(comm -13 "$2" ready)"  # Each result is the healthy machine's.
   awk '/ ran from / && $(NF - 2) + 0 > 110 { exit 1 }' cut
 
-  # The lost runs are just those that name a failed cell, and each other is ready or has missed it.
-  grep -E '^r[0-9]' cut > rows
-  grep LOST rows > lost
-  grep -Ew 'c63|c9' rows | cmp - lost
-  missed=$(grep -c 'missed the deadline while' rows)
+  # Each run that isn't lost is ready or has missed the deadline.
+  missed=$(grep -c 'missed the deadline while' cut)
   grep -q "^Runs:  $(($(wc -l < ready) + missed)) of .*, but $missed missed the deadline" cut
 }
 
 workload 262144 1000 100000 > many-pages  # This is 64 GiB, in pages of 4 KiB.
-check_failure many-pages 262144
+healthy_results many-pages > expected
+check_failure many-pages expected 262144
 
 workload 781250 100 1000000 > most-pages  # This is the limit of 50,000,000 pages.
-check_failure most-pages 781250
-check_rerun most-pages
-check_deadline most-pages
+healthy_results most-pages > expected
+check_failure most-pages expected 781250
+check_rerun most-pages expected
+check_deadline most-pages expected
 
 workload 16384 100000 50 > many-runs
-check_failure many-runs 16384
-check_rerun many-runs
-check_deadline many-runs
+healthy_results many-runs > expected
+check_failure many-runs expected 16384
+check_rerun many-runs expected
+check_deadline many-runs expected
 
 workload 4096 2000 1000 > medium
 "$PROGRAM" compare medium > comparison
