@@ -3,9 +3,9 @@
 import ./banks { Frame, Word }
 import ./masks { Cell, Mask, max_cells }
 import ./memory { Address, Memory }
-import ./runs {
-  JobId, Run, RunId, RunTable, Share, depends_on, is_new_attempt, pages_on, survivor_is_independent,
-  tasks_on,
+import ./attempts {
+  JobId, Attempt, AttemptId, AttemptTable, Share, depends_on, is_new_attempt, pages_on,
+  survivor_is_independent, tasks_on,
 }
 
 // A finished run keeps only this page of its table.
@@ -21,13 +21,13 @@ pub data Recovery {
 }
 
 pub type Kernel {
-  pub readonly table: RunTable,
+  pub readonly table: AttemptTable,
   pub readonly memory: Memory,
   pub readonly idle_cores: List<u32>,
   pub readonly cores: ProofOnly<List<u32>>,  // how many each cell was built with
 
   // The last word that each run wrote to each of its pages, and the cells that have written wildly.
-  pub readonly written: ProofOnly<SpecMap<(RunId, Int), Word>> = proof_only(SpecMap()),
+  pub readonly written: ProofOnly<SpecMap<(AttemptId, Int), Word>> = proof_only(SpecMap()),
   pub readonly rogues: ProofOnly<Mask> = proof_only(Mask.empty()),
 }
   claim is_consistent(@memory, @table)
@@ -40,26 +40,27 @@ pub type Kernel {
   // Each core of a working cell is idle or has one task of a running run, and a failed cell has
   // none to give.
   claim @cores.size == @memory.banks.size and @idle_cores.size == @cores.size
-  claim every run in @table.runs {
+  claim every run in @table.attempts {
     every share in run.shares { share.cell < @cores.size }
   }
 
   claim every cell, idle in @idle_cores {
-    idle + busy_cores(@table.runs, cell) == if @table.failed.has(cell) { 0 } else { @cores[cell] }
+    idle + busy_cores(@table.attempts, cell)
+      == if @table.failed.has(cell) { 0 } else { @cores[cell] }
   }
 
   // A page holds what its run last wrote there, unless the run uses a cell that has written wildly.
-  claim holds_what_was_written(@memory, @table.runs, @written, @rogues)
+  claim holds_what_was_written(@memory, @table.attempts, @written, @rogues)
   claim every pub method except [write] { identical(@written, old @written) }
   claim every pub method except [wild_write] { @rogues == old @rogues }
 
 spec fn holds_what_was_written(
   memory: Memory,
-  runs: [Run],
-  written: SpecMap<(RunId, Int), Word>,
+  runs: [Attempt],
+  written: SpecMap<(AttemptId, Int), Word>,
   rogues: Mask,
 ) -> Bool {
-  (every id: RunId {
+  (every id: AttemptId {
     every index: Int {
       if written.has((id, index)) { id < runs.size and runs[id].state is not :waiting }
     }
@@ -73,32 +74,32 @@ spec fn holds_what_was_written(
     }
 }
 
-pub spec fn busy_cores(runs: [Run], cell: Int) -> Int {
+pub spec fn busy_cores(runs: [Attempt], cell: Int) -> Int {
   claim result >= 0
 
   runs.sum(run => if run.state is :running { tasks_on(run.shares, cell) } else { 0 })
 }
 
-spec fn is_consistent(memory: Memory, table: RunTable) -> Bool {
-  memory.tables.size == table.runs.size
+spec fn is_consistent(memory: Memory, table: AttemptTable) -> Bool {
+  memory.tables.size == table.attempts.size
     and owners_are_alive(memory, table)
     and firewalls_match_masks(memory, table)
     and only_failed_cells_lose_pages(memory, table.failed)
 }
 
-spec fn owners_are_alive(memory: Memory, table: RunTable) -> Bool {
-  every id, run in table.runs {
+spec fn owners_are_alive(memory: Memory, table: AttemptTable) -> Bool {
+  every id, run in table.attempts {
     if run.state is :waiting | :lost { id < memory.tables.size and memory.tables[id].is_empty() }
   }
 }
 
 // A page's owner depends on the cell that it's in, and on every cell that can write to it.
-spec fn firewalls_match_masks(memory: Memory, table: RunTable) -> Bool {
+spec fn firewalls_match_masks(memory: Memory, table: AttemptTable) -> Bool {
   every bank in memory.banks {
     every frame in bank.frames {
       if frame.holder is :owned(id, _) {
-        id < table.runs.size and table.runs[id].direct.has(bank.cell) and every cell: Cell {
-          if frame.writers.has(cell) { table.runs[id].direct.has(cell) }
+        id < table.attempts.size and table.attempts[id].direct.has(bank.cell) and every cell: Cell {
+          if frame.writers.has(cell) { table.attempts[id].direct.has(cell) }
         }
       }
     }
@@ -115,11 +116,11 @@ pub fn Kernel.new(sizes: [CellSize]) -> Kernel {
   require sizes.size <= max_cells
   claim result.cores == sizes.map(size => size.cores) and result.idle_cores == result.cores
   claim result.memory.banks.map(bank => bank.frames.size) == sizes.map(size => Int(size.pages))
-  claim result.table.runs.is_empty() and result.table.failed == Mask.empty()
+  claim result.table.attempts.is_empty() and result.table.failed == Mask.empty()
   claim result.written.is_empty() and result.rogues == Mask.empty()
 
   Kernel {
-    table: RunTable.new(),
+    table: AttemptTable.new(),
     memory: Memory.new(sizes.map(size => size.pages)),
     idle_cores: sizes.map(size => size.cores),
     cores: proof_only(sizes.map(size => size.cores)),
@@ -142,10 +143,10 @@ pub spec fn results_in(tables: [List<Address>], cell: Int) -> Int {
   tables.count(table => table.size > result_page and table[result_page].cell == cell)
 }
 
-pub fn Kernel.submit(edit self, home: Cell, inputs: [RunId]) -> RunId {
-  claim result == old @table.runs.size and @table.runs[..result] == old @table.runs
-  claim @table.runs[result].home == home and @table.runs[result].inputs == inputs
-  claim @table.runs[result].shares.is_empty() and @table.runs[result].state is :waiting
+pub fn Kernel.submit(edit self, home: Cell, inputs: [AttemptId]) -> AttemptId {
+  claim result == old @table.attempts.size and @table.attempts[..result] == old @table.attempts
+  claim @table.attempts[result].home == home and @table.attempts[result].inputs == inputs
+  claim @table.attempts[result].shares.is_empty() and @table.attempts[result].state is :waiting
   claim spares_other_runs(@memory, old @memory, result)
 
   @memory.add_table()
@@ -155,8 +156,8 @@ pub fn Kernel.submit(edit self, home: Cell, inputs: [RunId]) -> RunId {
 }
 
 // Gives a lost job a new attempt, which waits and holds nothing.
-pub fn Kernel.resubmit(edit self, job: JobId, home: Cell) -> RunId {
-  claim is_new_attempt(@table, old @table, job, home) and result == old @table.runs.size
+pub fn Kernel.resubmit(edit self, job: JobId, home: Cell) -> AttemptId {
+  claim is_new_attempt(@table, old @table, job, home) and result == old @table.attempts.size
   claim @memory.banks == old @memory.banks and @idle_cores == old @idle_cores
   claim @memory.tables == old @memory.tables + [[]]
 
@@ -175,17 +176,17 @@ pub spec fn Kernel.can_give(self, shares: [Share]) -> Bool {
 }
 
 // Gives a run its cores and pages.
-pub fn Kernel.start(edit self, id: RunId, shares: [Share]) {
-  require id < @table.runs.size, @table.runs[id].state is :waiting
-  require @table.runs[id].inputs.all(input => @table.runs[input].state is :finished)
+pub fn Kernel.start(edit self, id: AttemptId, shares: [Share]) {
+  require id < @table.attempts.size, @table.attempts[id].state is :waiting
+  require @table.attempts[id].inputs.all(input => @table.attempts[input].state is :finished)
   proved require @can_give(shares)
   claim never panics
 
   // The run is recorded as using just these shares, so it's never blamed for another cell.
-  claim @table.runs == (old @table.runs).with_item_at(id, Run {
-    ..(old @table.runs)[id],
+  claim @table.attempts == (old @table.attempts).with_item_at(id, Attempt {
+    ..(old @table.attempts)[id],
     shares,
-    direct: @table.runs[id].direct,
+    direct: @table.attempts[id].direct,
     state: :running,
   })
 
@@ -199,7 +200,7 @@ pub fn Kernel.start(edit self, id: RunId, shares: [Share]) {
   take_pages(edit @memory, id, shares)
 }
 
-fn take_pages(edit memory: Memory, id: RunId, shares: [Share]) {
+fn take_pages(edit memory: Memory, id: AttemptId, shares: [Share]) {
   proved require id < memory.tables.size and memory.tables[id].is_empty()
   proved require every share in shares { share.cell < memory.banks.size }
   proved require every cell, bank in memory.banks { pages_on(shares, cell) <= bank.free.size }
@@ -248,12 +249,15 @@ fn hosts_of(shares: [Share]) -> Mask {
 }
 
 // Takes back a run's cores, and all of its pages but its result.
-pub fn Kernel.finish(edit self, id: RunId) {
-  require id < @table.runs.size, @table.runs[id].state is :running
+pub fn Kernel.finish(edit self, id: AttemptId) {
+  require id < @table.attempts.size, @table.attempts[id].state is :running
   claim never panics
   claim terminates
-  claim @table.runs
-    == (old @table.runs).with_item_at(id, Run { ..(old @table.runs)[id], state: :finished })
+  claim @table.attempts == (old @table.attempts).with_item_at(id, Attempt {
+    ..(old @table.attempts)[id],
+    state: :finished,
+  })
+
   claim spares_other_runs(@memory, old @memory, id)
   claim @memory.tables == (old @memory.tables).with_item_at(id, @memory.tables[id])
   claim @memory.tables[id] == (old @memory.tables)[id].first_items(result_page + 1)
@@ -262,7 +266,7 @@ pub fn Kernel.finish(edit self, id: RunId) {
   }
 
   @table.finish(id)
-  return_cores(edit @idle_cores, @table.runs[id].shares)
+  return_cores(edit @idle_cores, @table.attempts[id].shares)
   while @memory.tables[id].size > result_page + 1 { @memory.shrink(id) }
 }
 
@@ -299,13 +303,13 @@ fn return_cores(edit idle_cores: [u32], shares: [Share]) {
 }
 
 // A run reads one of its own pages.
-pub fn Kernel.read(self, id: RunId, index: Int) -> Word {
+pub fn Kernel.read(self, id: AttemptId, index: Int) -> Word {
   claim @is_untainted(id, index) and result == @memory.frame(id, index).word
   claim if @is_out_of_harms_way(id) { result == (@written.get((id, index)) else 0) }
 
   frame = @memory.frame(id, index)
   prove every cell: Cell {
-    if @table.failed.has(cell) { not depends_on(@table.runs, id, cell) }
+    if @table.failed.has(cell) { not depends_on(@table.attempts, id, cell) }
   } by {
     survivor_is_independent(@table, id, cell)
   }
@@ -314,40 +318,40 @@ pub fn Kernel.read(self, id: RunId, index: Int) -> Word {
 }
 
 // A run reads the result of one of its inputs. Runs have no other way to see each other's pages.
-pub fn Kernel.read_input(self, id: RunId, position: Int) -> Word {
-  require @table.runs[id].state is :running
-  claim @is_untainted(@table.runs[id].inputs[position], result_page)
-  claim result == @memory.frame(@table.runs[id].inputs[position], result_page).word
+pub fn Kernel.read_input(self, id: AttemptId, position: Int) -> Word {
+  require @table.attempts[id].state is :running
+  claim @is_untainted(@table.attempts[id].inputs[position], result_page)
+  claim result == @memory.frame(@table.attempts[id].inputs[position], result_page).word
   claim if @is_out_of_harms_way(id) {
-    result == (@written.get((@table.runs[id].inputs[position], result_page)) else 0)
+    result == (@written.get((@table.attempts[id].inputs[position], result_page)) else 0)
   }
 
-  @read(@table.runs[id].inputs[position], result_page)
+  @read(@table.attempts[id].inputs[position], result_page)
 }
 
 // Each cell that has written wildly has been recovered from, or isn't one that the run depends on.
-spec fn Kernel.is_out_of_harms_way(self, id: RunId) -> Bool {
+spec fn Kernel.is_out_of_harms_way(self, id: AttemptId) -> Bool {
   every cell: Cell {
     if @rogues.has(cell) {
-      @table.failed.has(cell) or not depends_on(@table.runs, id, cell)
+      @table.failed.has(cell) or not depends_on(@table.attempts, id, cell)
     }
   }
 }
 
 // No failed cell holds the page, can write to it, or had a hand in what its owner put there.
-spec fn Kernel.is_untainted(self, id: RunId, index: Int) -> Bool {
+spec fn Kernel.is_untainted(self, id: AttemptId, index: Int) -> Bool {
   address = @memory.tables[id][index]
   every cell: Cell {
     if @table.failed.has(cell) {
       cell != address.cell
         and not @memory.banks[address.cell].frames[address.frame].writers.has(cell)
-        and not depends_on(@table.runs, id, cell)
+        and not depends_on(@table.attempts, id, cell)
     }
   }
 }
 
 // A run's task on the cell `host` writes to one of the run's own pages.
-pub fn Kernel.write(edit self, id: RunId, host: Cell, index: Int, word: Word) {
+pub fn Kernel.write(edit self, id: AttemptId, host: Cell, index: Int, word: Word) {
   // That page gets the word, and nothing else in memory changes.
   claim @memory.tables == old @memory.tables and @table == old @table
   claim every cell, bank in old @memory.banks {
@@ -372,7 +376,7 @@ pub fn Kernel.wild_write(edit self, writer: Cell, address: Address, word: Word) 
   claim @memory.tables == old @memory.tables and @table == old @table
   claim every cell, bank in old @memory.banks {
     every number, before in bank.frames {
-      if before.holder is :owned(id, _) and not depends_on(@table.runs, id, writer) {
+      if before.holder is :owned(id, _) and not depends_on(@table.attempts, id, writer) {
         @memory.banks[cell].frames[number] == before
       }
     }
@@ -395,11 +399,11 @@ pub fn Kernel.recover(edit self, failed: Cell) -> Recovery {
 
   // The runs that depended on the cell are lost, and nothing happens to the others.
   claim @table.failed == (old @table.failed).plus(failed)
-  claim every id, run in old @table.runs {
-    if depends_on(old @table.runs, id, failed) {
-      @table.runs[id].state is :lost
+  claim every id, run in old @table.attempts {
+    if depends_on(old @table.attempts, id, failed) {
+      @table.attempts[id].state is :lost
     } else {
-      @table.runs[id] == run and @memory.tables[id] == (old @memory.tables)[id]
+      @table.attempts[id] == run and @memory.tables[id] == (old @memory.tables)[id]
     }
   }
 
@@ -409,41 +413,42 @@ pub fn Kernel.recover(edit self, failed: Cell) -> Recovery {
     every number, before in bank.frames {
       if before.holder is :owned(id, _) {
         after = @memory.banks[cell].frames[number]
-        (depends_on(old @table.runs, id, failed) or after == before)
+        (depends_on(old @table.attempts, id, failed) or after == before)
           and if before.writers.has(failed) { after.holder is :free | :lost and after.word == 0 }
       }
     }
   }
 
-  had_cores = @table.runs.map(run => run.state is :running)
+  had_cores = @table.attempts.map(run => run.state is :running)
   @table.condemn(failed)
-  for id, run in @table.runs {
+  for id, run in @table.attempts {
     invariant @idle_cores.size == @cores.size
     invariant every cell, idle in old @idle_cores {
-      @idle_cores[cell] + busy_cores(@table.runs[..id], cell)
-        == idle + busy_cores((old @table.runs)[..id], cell)
+      @idle_cores[cell] + busy_cores(@table.attempts[..id], cell)
+        == idle + busy_cores((old @table.attempts)[..id], cell)
     }
 
     if had_cores[id] and run.state is :lost { return_cores(edit @idle_cores, run.shares) }
   }
 
   // Every run that had a task on the failed cell has been lost.
-  prove every run in @table.runs {
+  prove every run in @table.attempts {
     if run.state is :running { tasks_on(run.shares, failed) == 0 }
   }
 
   // Each cell has got back just the cores that the lost runs had.
   prove every cell, idle in old @idle_cores {
-    @idle_cores[cell] + busy_cores(@table.runs, cell) == idle + busy_cores(old @table.runs, cell)
+    @idle_cores[cell] + busy_cores(@table.attempts, cell)
+      == idle + busy_cores(old @table.attempts, cell)
   }
 
   @idle_cores[failed] = 0
-  recovery = free_lost_runs(edit @memory, @table.runs, failed)
+  recovery = free_lost_runs(edit @memory, @table.attempts, failed)
   @memory.lose_bank(failed)
   Recovery { ..recovery, lost: @memory.banks[failed].frames.size }
 }
 
-fn free_lost_runs(edit memory: Memory, runs: [Run], failed: Cell) -> Recovery {
+fn free_lost_runs(edit memory: Memory, runs: [Attempt], failed: Cell) -> Recovery {
   require memory.tables.size == runs.size, runs.size <= 1 << 32
   claim never panics
   claim only_freed_lost_runs(memory, old memory, runs)
@@ -471,7 +476,7 @@ fn free_lost_runs(edit memory: Memory, runs: [Run], failed: Cell) -> Recovery {
         if was_exposed { recovery.discarded += 1 } else { recovery.reclaimed += 1 }
       }
 
-      memory.shrink(RunId(id))
+      memory.shrink(AttemptId(id))
     }
   }
 
@@ -503,7 +508,12 @@ spec fn spares_other_runs(after: Memory, before: Memory, id: Int) -> Bool {
 
 // Each frame that changed was free, and is now a wiped page of this run that only its cells can
 // reach.
-spec fn only_took_free_pages(after: Memory, before: Memory, id: RunId, shares: [Share]) -> Bool {
+spec fn only_took_free_pages(
+  after: Memory,
+  before: Memory,
+  id: AttemptId,
+  shares: [Share],
+) -> Bool {
   same_sizes(after, before)
     and after.tables.size == before.tables.size
     and (every other, table in before.tables { other == id or after.tables[other] == table })
@@ -525,7 +535,7 @@ spec fn only_took_free_pages(after: Memory, before: Memory, id: RunId, shares: [
     }
 }
 
-spec fn only_freed_lost_runs(after: Memory, before: Memory, runs: [Run]) -> Bool {
+spec fn only_freed_lost_runs(after: Memory, before: Memory, runs: [Attempt]) -> Bool {
   same_sizes(after, before)
     and before.tables.size == runs.size
     and after.tables.size == runs.size

@@ -63,7 +63,7 @@ test "a run that shares a healthy cell with a lost one keeps its core and its da
   kernel.write(neighbor, 0, 1, 42)
   expect not kernel.wild_write(1, kernel.memory.tables[neighbor][1], 9)
   _ = kernel.recover(1)
-  expect kernel.table.runs.map(run => run.state) == [:lost, :running]
+  expect kernel.table.attempts.map(run => run.state) == [:lost, :running]
   expect kernel.read(neighbor, 1) == 42 and kernel.idle_cores == [1, 0, 2]
 }
 

@@ -2,7 +2,7 @@
 // page by its index in that table, and the page can be in any cell's bank.
 import ./banks { Bank, Frame, Word }
 import ./masks { Cell, Mask, max_cells }
-import ./runs { RunId }
+import ./attempts { AttemptId }
 
 pub data Address { cell: u8, frame: u32 }
 
@@ -59,23 +59,23 @@ pub fn Memory.new(sizes: [u32]) -> Memory {
 
 pub fn Memory.add_table(edit self) { @tables.push([]) }
 
-pub fn Memory.frame(self, run: RunId, index: Int) -> Frame {
+pub fn Memory.frame(self, run: AttemptId, index: Int) -> Frame {
   address = @tables[run][index]
   @banks[address.cell].frames[address.frame]
 }
 
 // Sizes a run's table in one step, which is quicker than letting it grow.
-pub fn Memory.reserve(edit self, run: RunId, pages: Size) { @tables[run].reserve(pages) }
+pub fn Memory.reserve(edit self, run: AttemptId, pages: Size) { @tables[run].reserve(pages) }
 
 // Adds a page from this cell to the end of a run's table. The run's hosts may write to it.
-pub fn Memory.grow(edit self, run: RunId, cell: Cell, hosts: Mask) {
+pub fn Memory.grow(edit self, run: AttemptId, cell: Cell, hosts: Mask) {
   index = u32(@tables[run].size)
   frame = @banks[cell].allocate(run, index, hosts)
   @tables[run].push(Address { cell: u8(cell), frame })
 }
 
 // Gives a run's last page back to the cell that it came from.
-pub fn Memory.shrink(edit self, run: RunId) {
+pub fn Memory.shrink(edit self, run: AttemptId) {
   require run < @tables.size, not @tables[run].is_empty()
   claim never panics
   claim @pages_owned() == (old self).pages_owned() - 1

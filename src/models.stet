@@ -4,16 +4,16 @@
 import ./banks { Word }
 import ./kernel { Kernel, result_page }
 import ./masks { Cell }
-import ./runs { RunId }
+import ./attempts { AttemptId }
 
 // A change to either argument alone always changes the answer.
 pub fn mix(state: Word, word: Word) -> Word { (state.rotate_left(13) +% word +% 1) *% 0x9e37_79b1 }
 
-pub fn begin(edit kernel: Kernel, id: RunId) {
+pub fn begin(edit kernel: Kernel, id: AttemptId) {
   claim kernel.table == old kernel.table
 
-  var seed: Word = kernel.table.runs[id].job
-  for position in 0..kernel.table.runs[id].inputs.size {
+  var seed: Word = kernel.table.attempts[id].job
+  for position in 0..kernel.table.attempts[id].inputs.size {
     seed = mix(seed, kernel.read_input(id, position))
   }
 
@@ -23,7 +23,7 @@ pub fn begin(edit kernel: Kernel, id: RunId) {
   }
 }
 
-pub fn conclude(edit kernel: Kernel, id: RunId) {
+pub fn conclude(edit kernel: Kernel, id: AttemptId) {
   claim kernel.table == old kernel.table
 
   var checksum: Word = 0
@@ -31,7 +31,7 @@ pub fn conclude(edit kernel: Kernel, id: RunId) {
   kernel.write(id, first_host(kernel, id), result_page, checksum)
 }
 
-fn first_host(kernel: Kernel, id: RunId) -> Cell {
-  kernel.table.runs[id].shares.first_where(share => share.tasks > 0)?.cell
+fn first_host(kernel: Kernel, id: AttemptId) -> Cell {
+  kernel.table.attempts[id].shares.first_where(share => share.tasks > 0)?.cell
     else panic("a run has at least one task")
 }

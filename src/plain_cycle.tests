@@ -4,7 +4,7 @@
 import ./comparison { Trial }
 import ./kernel { Recovery }
 import ./models { mix }
-import ./runs { Share, State }
+import ./attempts as runs { Share, State }
 import ./scheduler { Reruns }
 import ./simulation { Cause, Damage, Fault, Incident, Loss, Outcome, Setup, Tally }
 import ./workloads { Workload }

@@ -3,7 +3,7 @@ import random
 import ./drawn_cycles { all_attempts, draw_cycles, report_on }
 import ./placement { Policy }
 import ./plain_cycle { plain_depends_on, plain_results, play_plainly, without_late_faults }
-import ./runs { Share }
+import ./attempts { Share }
 import ./simulation { Fate, Fault, Outcome, Setup, play }
 import ./workloads { Job, Workload }
 

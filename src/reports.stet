@@ -3,7 +3,7 @@ import unicode
 import ./comparison { Comparison, Trial }
 import ./masks { Mask }
 import ./placement { Policy }
-import ./runs { Share }
+import ./attempts { Share }
 import ./scheduler { Reruns }
 import ./simulation { Fault, Incident, Loss, Outcome, RunReport, Setup, Tally, Tick }
 import ./workloads { Workload }

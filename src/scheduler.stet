@@ -4,17 +4,19 @@ import ./kernel { Kernel, result_page, results_in }
 import ./lenders { Lenders }
 import ./masks { Cell, Mask, max_cells }
 import ./placement { Policy, Request, Room, Vacancies, Vacancy, total_besides, total_of }
-import ./runs { JobId, Run, RunId, RunTable, Share, depends_on, gives, inputs_come_first }
+import ./attempts {
+  JobId, Attempt, AttemptId, AttemptTable, Share, depends_on, gives, inputs_come_first,
+}
 import ./workloads { Job, Workload }
 
 pub type Scheduler {
   pub readonly policy: Policy,
-  readers: List<List<RunId>> = [],  // for each run, those that read its result
+  readers: List<List<AttemptId>> = [],  // for each run, those that read its result
   missing_inputs: List<Size> = [],  // for each run
   depends_on: List<Mask> = [],  // for each run, once its inputs have finished
   queues: List<Heap<Queued>>,  // for each cell
   when_idle: List<Room>,  // for each cell, all that it has but the pages that results keep
-  too_large: List<RunId> = [],  // These are set aside, so as not to block a queue.
+  too_large: List<AttemptId> = [],  // These are set aside, so as not to block a queue.
 }
   claim every pub method { @policy == old @policy }
 
@@ -25,42 +27,46 @@ pub spec fn is_true_to(
   policy: Policy,
   workload: Workload,
   kernel: Kernel,
-  id: RunId,
+  id: AttemptId,
   shares: [Share],
 ) -> Bool {
-  if id >= kernel.table.runs.size or kernel.table.runs[id].job >= workload.jobs.size {
+  if id >= kernel.table.attempts.size or kernel.table.attempts[id].job >= workload.jobs.size {
     return false
   }
 
-  job = workload.jobs[kernel.table.runs[id].job]
+  job = workload.jobs[kernel.table.attempts[id].job]
   shares.sum(share => Int(share.tasks)) == job.tasks
     and shares.sum(share => Int(share.pages)) == job.pages
     and (if policy is :cautious and own_cells_would_do(kernel, id, job) {
-      every share in shares { depends_on(kernel.table.runs, id, share.cell) }
+      every share in shares { depends_on(kernel.table.attempts, id, share.cell) }
     })
     and if policy is :cautious {
       every share in shares {
-        depends_on(kernel.table.runs, id, share.cell)
+        depends_on(kernel.table.attempts, id, share.cell)
           or not others_would_do(kernel, id, job, shares, share.cell)
       }
     }
 }
 
-spec fn own_cells_would_do(kernel: Kernel, id: RunId, job: Job) -> Bool {
+spec fn own_cells_would_do(kernel: Kernel, id: AttemptId, job: Job) -> Bool {
   own_total(kernel, id, cell => kernel.cores_when_idle(cell)) >= job.tasks
     and own_total(kernel, id, cell => kernel.pages_when_idle(cell)) >= job.pages
 }
 
 // Adds up one amount over the cells that a run depends on.
-spec fn own_total(kernel: Kernel, id: RunId, amount: fn(Cell) -> Int) -> Int {
+spec fn own_total(kernel: Kernel, id: AttemptId, amount: fn(Cell) -> Int) -> Int {
   range_list(0, kernel.cores.size).sum(cell => {
-    if 0 <= cell < max_cells and depends_on(kernel.table.runs, id, cell) { amount(cell) } else { 0 }
+    if 0 <= cell < max_cells and depends_on(kernel.table.attempts, id, cell) {
+      amount(cell)
+    } else {
+      0
+    }
   })
 }
 
 spec fn others_would_do(
   kernel: Kernel,
-  id: RunId,
+  id: AttemptId,
   job: Job,
   shares: [Share],
   lender: Cell,
@@ -72,7 +78,7 @@ spec fn others_would_do(
 // Adds up one amount over the cells that a run would depend on with these shares, but for one.
 spec fn others_total(
   kernel: Kernel,
-  id: RunId,
+  id: AttemptId,
   shares: [Share],
   lender: Cell,
   amount: fn(Cell) -> Int,
@@ -80,14 +86,14 @@ spec fn others_total(
   range_list(0, kernel.cores.size).sum(cell => {
     is_kept = 0 <= cell < max_cells
       and cell != lender
-      and (depends_on(kernel.table.runs, id, cell) or gives(shares, cell))
+      and (depends_on(kernel.table.attempts, id, cell) or gives(shares, cell))
     if is_kept { amount(cell) } else { 0 }
   })
 }
 
 // What the scheduler remembers is what it would find by looking at the kernel afresh.
 pub spec fn Scheduler.agrees_with(self, kernel: Kernel) -> Bool {
-  masks_are_current(@depends_on, kernel.table.runs)
+  masks_are_current(@depends_on, kernel.table.attempts)
     and @when_idle.size == kernel.cores.size
     and every cell, room in @when_idle {
       room.cores == kernel.cores_when_idle(cell) and room.pages == kernel.pages_when_idle(cell)
@@ -102,7 +108,7 @@ pub spec fn is_machine_of(kernel: Kernel, workload: Workload) -> Bool {
 }
 
 // A run has a mask from when it's first queued, and none of its inputs can be placed after that.
-spec fn masks_are_current(masks: [Mask], runs: [Run]) -> Bool {
+spec fn masks_are_current(masks: [Mask], runs: [Attempt]) -> Bool {
   masks.size == runs.size and inputs_come_first(runs) and every id, run in runs {
     if masks[id].has(run.home) {
       (every input in run.inputs {
@@ -118,35 +124,35 @@ spec fn masks_are_current(masks: [Mask], runs: [Run]) -> Bool {
   }
 }
 
-proof fn mask_is_exact(masks: [Mask], table: RunTable, id: Int, cell: Cell) {
-  require masks_are_current(masks, table.runs)
-  require 0 <= id < masks.size, masks[id].has(table.runs[id].home)
-  claim masks[id].has(cell) == depends_on(table.runs, id, cell)
+proof fn mask_is_exact(masks: [Mask], table: AttemptTable, id: Int, cell: Cell) {
+  require masks_are_current(masks, table.attempts)
+  require 0 <= id < masks.size, masks[id].has(table.attempts[id].home)
+  claim masks[id].has(cell) == depends_on(table.attempts, id, cell)
   decreases id
 
-  prove every input in table.runs[id].inputs {
-    masks[input].has(cell) == depends_on(table.runs, input, cell)
+  prove every input in table.attempts[id].inputs {
+    masks[input].has(cell) == depends_on(table.attempts, input, cell)
   } by {
     mask_is_exact(masks, table, input, cell)
   }
 }
 
 // Every attempt at a job has the job's place in the file's order.
-data Queued { job: JobId, id: RunId }
+data Queued { job: JobId, id: AttemptId }
 
 fn is_earlier(a: Queued, b: Queued) -> Bool { a.job < b.job }
 
 // Submits all of a workload's runs to a new kernel.
 pub fn Scheduler.new(policy: Policy, workload: Workload, edit kernel: Kernel) -> Scheduler {
-  proved require kernel.table.runs.is_empty() and kernel.table.failed == Mask.empty()
+  proved require kernel.table.attempts.is_empty() and kernel.table.failed == Mask.empty()
   proved require is_machine_of(kernel, workload)
   claim result.policy == policy
-  claim kernel.table.runs.size == workload.jobs.size
+  claim kernel.table.attempts.size == workload.jobs.size
   claim every id, job in workload.jobs {
-    kernel.table.runs[id].home == job.home and kernel.table.runs[id].inputs == job.inputs
+    kernel.table.attempts[id].home == job.home and kernel.table.attempts[id].inputs == job.inputs
   }
 
-  claim every id, run in kernel.table.runs { run.job == id and run.state is :waiting }
+  claim every id, run in kernel.table.attempts { run.job == id and run.state is :waiting }
   claim kernel.table.has_no_lost_job()
   claim result.agrees_with(kernel) and is_machine_of(kernel, workload)
 
@@ -157,10 +163,10 @@ pub fn Scheduler.new(policy: Policy, workload: Workload, edit kernel: Kernel) ->
   }
 
   for at, job in workload.jobs {
-    invariant kernel.table.runs.size == at and is_machine_of(kernel, workload)
+    invariant kernel.table.attempts.size == at and is_machine_of(kernel, workload)
     invariant kernel.table.latest.size == at
-    invariant every done, run in kernel.table.runs { run.job == done and run.state is :waiting }
-    invariant masks_are_current(scheduler.depends_on, kernel.table.runs)
+    invariant every done, run in kernel.table.attempts { run.job == done and run.state is :waiting }
+    invariant masks_are_current(scheduler.depends_on, kernel.table.attempts)
 
     id = kernel.submit(job.home, job.inputs)
     scheduler.admit(kernel, id)
@@ -170,13 +176,13 @@ pub fn Scheduler.new(policy: Policy, workload: Workload, edit kernel: Kernel) ->
 }
 
 // Takes in the run that was just submitted.
-fn Scheduler.admit(edit self, kernel: Kernel, id: RunId) {
-  proved require masks_are_current(@depends_on + [Mask.empty()], kernel.table.runs)
-  claim masks_are_current(@depends_on, kernel.table.runs)
+fn Scheduler.admit(edit self, kernel: Kernel, id: AttemptId) {
+  proved require masks_are_current(@depends_on + [Mask.empty()], kernel.table.attempts)
+  claim masks_are_current(@depends_on, kernel.table.attempts)
 
   var missing: Size = 0
-  for input in kernel.table.runs[id].inputs {
-    if kernel.table.runs[input].state is :finished { continue }
+  for input in kernel.table.attempts[id].inputs {
+    if kernel.table.attempts[input].state is :finished { continue }
     @readers[input].push(id)
     missing += 1
   }
@@ -187,18 +193,20 @@ fn Scheduler.admit(edit self, kernel: Kernel, id: RunId) {
   if missing == 0 { @enqueue(kernel, id) }
 }
 
-fn Scheduler.enqueue(edit self, kernel: Kernel, id: RunId) {
+fn Scheduler.enqueue(edit self, kernel: Kernel, id: AttemptId) {
   require is_waiting(kernel, id)
-  require kernel.table.runs[id].inputs.all(input => kernel.table.runs[input].state is :finished)
-  proved require masks_are_current(@depends_on, kernel.table.runs)
-  claim masks_are_current(@depends_on, kernel.table.runs)
+  require kernel.table.attempts[id].inputs.all(
+    input => kernel.table.attempts[input].state is :finished
+  )
+  proved require masks_are_current(@depends_on, kernel.table.attempts)
+  claim masks_are_current(@depends_on, kernel.table.attempts)
 
-  run = kernel.table.runs[id]
+  run = kernel.table.attempts[id]
   @depends_on[id] = run.dependencies(@depends_on)
   @queues[run.home].push(Queued { job: run.job, id }, is_earlier)
 }
 
-pub fn Scheduler.note_finished(edit self, kernel: Kernel, id: RunId) {
+pub fn Scheduler.note_finished(edit self, kernel: Kernel, id: AttemptId) {
   proved require @agrees_with(kernel)
   claim @agrees_with(kernel)
 
@@ -212,7 +220,7 @@ pub fn Scheduler.note_finished(edit self, kernel: Kernel, id: RunId) {
 // Forgets the runs that were lost. Their results' pages are free again, so a run that was too large
 // gets another chance.
 pub fn Scheduler.note_recovery(edit self, workload: Workload, kernel: Kernel) {
-  proved require masks_are_current(@depends_on, kernel.table.runs)
+  proved require masks_are_current(@depends_on, kernel.table.attempts)
   proved require is_machine_of(kernel, workload)
   claim @agrees_with(kernel)
 
@@ -225,14 +233,14 @@ pub fn Scheduler.note_recovery(edit self, workload: Workload, kernel: Kernel) {
   }
 
   @when_idle = capacities(workload, kernel.table.failed)
-  for id, run in kernel.table.runs {
+  for id, run in kernel.table.attempts {
     invariant @when_idle.size == kernel.cores.size and every cell, room in @when_idle {
       room.cores == kernel.cores_when_idle(cell)
         and room.pages
           == kernel.pages_when_idle(cell) + results_in(kernel.memory.tables[id..], cell)
     }
 
-    if run.state is :running | :finished { @reserve_result_page(kernel, RunId(id)) }
+    if run.state is :running | :finished { @reserve_result_page(kernel, AttemptId(id)) }
   }
 }
 
@@ -246,10 +254,10 @@ pub fn Scheduler.rerun_lost(edit self, edit kernel: Kernel) -> Reruns {
 
   // The runs that there were, and their pages and cores, are left alone.
   claim only_gained_runs(kernel, old kernel)
-  claim result.count == kernel.table.runs.size - (old kernel).table.runs.size
+  claim result.count == kernel.table.attempts.size - (old kernel).table.attempts.size
   claim has_no_cell_left(kernel) or kernel.table.has_no_lost_job()
   claim every job, id in kernel.table.latest {
-    is_kept_or_rerun(old kernel, job, id, kernel.table.runs[id].home)
+    is_kept_or_rerun(old kernel, job, id, kernel.table.attempts[id].home)
   }
 
   var reruns = Reruns {}
@@ -258,16 +266,16 @@ pub fn Scheduler.rerun_lost(edit self, edit kernel: Kernel) -> Reruns {
     invariant @agrees_with(kernel) and only_gained_runs(kernel, old kernel)
     invariant every other, id in kernel.table.latest {
       if other < job {
-        kernel.table.runs[id].state is not :lost
-          and is_kept_or_rerun(old kernel, other, id, kernel.table.runs[id].home)
+        kernel.table.attempts[id].state is not :lost
+          and is_kept_or_rerun(old kernel, other, id, kernel.table.attempts[id].home)
       } else {
         id == (old kernel).table.latest[other]
       }
     }
 
     last = kernel.table.latest[job]
-    if kernel.table.runs[last].state is not :lost { continue }
-    var home = kernel.table.runs[last].home
+    if kernel.table.attempts[last].state is not :lost { continue }
+    var home = kernel.table.attempts[last].home
     if kernel.table.failed.has(home) {
       home = refuge
       reruns.new_home = refuge
@@ -282,11 +290,11 @@ pub fn Scheduler.rerun_lost(edit self, edit kernel: Kernel) -> Reruns {
 }
 
 spec fn only_gained_runs(after: Kernel, before: Kernel) -> Bool {
-  after.table.runs.size >= before.table.runs.size
-    and after.table.runs[..before.table.runs.size] == before.table.runs
+  after.table.attempts.size >= before.table.attempts.size
+    and after.table.attempts[..before.table.attempts.size] == before.table.attempts
     and after.table.latest.size == before.table.latest.size
     and after.table.failed == before.table.failed
-    and after.memory.tables[..before.table.runs.size] == before.memory.tables
+    and after.memory.tables[..before.table.attempts.size] == before.memory.tables
     and after.memory.banks == before.memory.banks
     and after.idle_cores == before.idle_cores
     and after.cores == before.cores
@@ -294,9 +302,9 @@ spec fn only_gained_runs(after: Kernel, before: Kernel) -> Bool {
 }
 
 // A job has another attempt only if it was lost, and another home only if its own has failed.
-spec fn is_kept_or_rerun(before: Kernel, job: Int, id: RunId, home: Cell) -> Bool {
+spec fn is_kept_or_rerun(before: Kernel, job: Int, id: AttemptId, home: Cell) -> Bool {
   if not 0 <= job < before.table.latest.size { return false }
-  last = before.table.runs[before.table.latest[job]]
+  last = before.table.attempts[before.table.latest[job]]
   id == before.table.latest[job]
     or (last.state is :lost
       and if before.table.failed.has(last.home) {
@@ -363,7 +371,7 @@ fn room_now(kernel: Kernel, cell: Cell) -> (u32, Size) {
   (kernel.idle_cores[cell], kernel.free_pages(cell))
 }
 
-fn is_waiting(kernel: Kernel, id: RunId) -> Bool { kernel.table.runs[id].state is :waiting }
+fn is_waiting(kernel: Kernel, id: AttemptId) -> Bool { kernel.table.attempts[id].state is :waiting }
 
 fn capacities(workload: Workload, failed: Mask) -> List<Room> {
   List.filled_by(workload.cell_sizes.size, cell => {
@@ -374,7 +382,7 @@ fn capacities(workload: Workload, failed: Mask) -> List<Room> {
 
 // Starts every run that can start now, and returns them. Each start keeps a page for good, which
 // can change what the other runs should wait for, so the queues are looked at again after it.
-pub fn Scheduler.start_runs(edit self, workload: Workload, edit kernel: Kernel) -> List<RunId> {
+pub fn Scheduler.start_runs(edit self, workload: Workload, edit kernel: Kernel) -> List<AttemptId> {
   proved require @agrees_with(kernel) and is_machine_of(kernel, workload)
   claim @agrees_with(kernel) and is_machine_of(kernel, workload)
   claim if (old kernel).table.has_no_lost_job() { kernel.table.has_no_lost_job() }
@@ -382,11 +390,11 @@ pub fn Scheduler.start_runs(edit self, workload: Workload, edit kernel: Kernel) 
     is_true_to(old @policy, workload, before_start, id, shares)
   }
 
-  var started = List<RunId>()
+  var started = List<AttemptId>()
   while @next_turn(workload, kernel) is some(turn) {
     invariant if (old kernel).table.has_no_lost_job() { kernel.table.has_no_lost_job() }
 
-    @queues[kernel.table.runs[turn.id].home].pop(is_earlier)
+    @queues[kernel.table.attempts[turn.id].home].pop(is_earlier)
     if turn.shares is some(shares) {
       @start(edit kernel, turn.id, shares)
       started.push(turn.id)
@@ -399,7 +407,7 @@ pub fn Scheduler.start_runs(edit self, workload: Workload, edit kernel: Kernel) 
 }
 
 // A run that leaves its queue. It has no shares if the machine has no room for it.
-data Turn { id: RunId, shares: List<Share>? }
+data Turn { id: AttemptId, shares: List<Share>? }
 
 // A run that has to wait holds up those behind it in its own queue, and no others. Each cell serves
 // its own queue before it lends anything, or one borrower would push the lender's runs into
@@ -440,7 +448,7 @@ fn Scheduler.offer(
   workload: Workload,
   kernel: Kernel,
   vacancies: Vacancies,
-  id: RunId,
+  id: AttemptId,
 ) -> Turn? {
   proved require @agrees_with(kernel) and are_current(vacancies.by_cell, kernel)
   claim if result is some(turn) and turn.shares is some(shares) {
@@ -481,20 +489,20 @@ fn Scheduler.offer(
   }
 }
 
-fn Scheduler.request(self, workload: Workload, kernel: Kernel, id: RunId) -> Request {
+fn Scheduler.request(self, workload: Workload, kernel: Kernel, id: AttemptId) -> Request {
   proved require @agrees_with(kernel)
-  claim id < kernel.table.runs.size and kernel.table.runs[id].job < workload.jobs.size
-  claim result.need.cores == workload.jobs[kernel.table.runs[id].job].tasks
-  claim result.need.pages == workload.jobs[kernel.table.runs[id].job].pages
+  claim id < kernel.table.attempts.size and kernel.table.attempts[id].job < workload.jobs.size
+  claim result.need.cores == workload.jobs[kernel.table.attempts[id].job].tasks
+  claim result.need.pages == workload.jobs[kernel.table.attempts[id].job].pages
   claim every cell: Cell {
-    result.depends_on.has(cell) == depends_on(kernel.table.runs, id, cell)
+    result.depends_on.has(cell) == depends_on(kernel.table.attempts, id, cell)
   }
 
-  job = workload.jobs[kernel.table.runs[id].job]
+  job = workload.jobs[kernel.table.attempts[id].job]
   need = Room { cores: job.tasks, pages: job.pages }
-  request = Request { need, home: kernel.table.runs[id].home, depends_on: @depends_on[id] }
+  request = Request { need, home: kernel.table.attempts[id].home, depends_on: @depends_on[id] }
   prove every cell: Cell {
-    request.depends_on.has(cell) == depends_on(kernel.table.runs, id, cell)
+    request.depends_on.has(cell) == depends_on(kernel.table.attempts, id, cell)
   } by {
     mask_is_exact(@depends_on, kernel.table, id, cell)
   }
@@ -502,17 +510,17 @@ fn Scheduler.request(self, workload: Workload, kernel: Kernel, id: RunId) -> Req
   request
 }
 
-fn Scheduler.start(edit self, edit kernel: Kernel, id: RunId, shares: [Share]) {
-  require @depends_on[id].has(kernel.table.runs[id].home)
+fn Scheduler.start(edit self, edit kernel: Kernel, id: AttemptId, shares: [Share]) {
+  require @depends_on[id].has(kernel.table.attempts[id].home)
   proved require @agrees_with(kernel) and kernel.can_give(shares)
   claim @agrees_with(kernel)
 
   kernel.start(id, shares)
-  @depends_on[id] = @depends_on[id].union(kernel.table.runs[id].direct)
+  @depends_on[id] = @depends_on[id].union(kernel.table.attempts[id].direct)
   @reserve_result_page(kernel, id)
 }
 
-fn Scheduler.reserve_result_page(edit self, kernel: Kernel, id: RunId) {
+fn Scheduler.reserve_result_page(edit self, kernel: Kernel, id: AttemptId) {
   @when_idle[kernel.memory.tables[id][result_page].cell].pages -= 1
 }
 

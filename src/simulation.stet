@@ -5,7 +5,7 @@ import ./masks { Cell, Mask }
 import ./memory { Ledger }
 import ./models
 import ./placement { Policy }
-import ./runs { JobId, Run, RunId, Share, State, survivor_is_independent }
+import ./attempts as runs { JobId, Attempt, AttemptId, Share, State, survivor_is_independent }
 import ./scheduler { Reruns, Scheduler, has_no_cell_left, is_machine_of, is_true_to }
 import ./workloads { Workload }
 
@@ -109,7 +109,7 @@ fn RunReport.ticks_lost(self) -> Int {
   if @fate is :lost(loss) { loss.ticks_worked } else { 0 }
 }
 
-data Ending { tick: Tick, id: RunId }
+data Ending { tick: Tick, id: AttemptId }
 
 fn is_sooner(a: Ending, b: Ending) -> Bool { (a.tick, a.id) < (b.tick, b.id) }
 
@@ -288,7 +288,7 @@ fn Simulation.start_runs(edit self) {
     for edit rogue in @rogues { rogue.scribble(edit @kernel, id) }
     @starts[id] = @now
     @endings.push(
-      Ending { tick: @now + @workload.jobs[@kernel.table.runs[id].job].ticks, id },
+      Ending { tick: @now + @workload.jobs[@kernel.table.attempts[id].job].ticks, id },
       is_sooner,
     )
   }
@@ -328,17 +328,17 @@ fn Simulation.go_bad(edit self) {
 
   fault = @coming_faults.remove(0)
   var rogue = Rogue { fault, damage: Damage {} }
-  for id in 0..@kernel.table.runs.size {
+  for id in 0..@kernel.table.attempts.size {
     invariant rogue.fault == fault and are_accounted_for(@kernel, @rogues + [rogue])
 
-    rogue.scribble(edit @kernel, RunId(id))
+    rogue.scribble(edit @kernel, AttemptId(id))
   }
 
   @rogues.push(rogue)
 }
 
 // The worst that a faulty cell can do: it tries to overwrite every page of a run, wherever it is.
-fn Rogue.scribble(edit self, edit kernel: Kernel, id: RunId) {
+fn Rogue.scribble(edit self, edit kernel: Kernel, id: AttemptId) {
   claim kernel.table == old kernel.table and kernel.memory.tables == old kernel.memory.tables
   claim @fault == old @fault
   claim kernel.rogues == old kernel.rogues or kernel.rogues == (old kernel.rogues).plus(@fault.cell)
@@ -354,7 +354,7 @@ fn Rogue.scribble(edit self, edit kernel: Kernel, id: RunId) {
 fn Simulation.recover(edit self) {
   rogue = @rogues.remove(0)
   cell = rogue.fault.cell
-  states_before = @kernel.table.runs.map(run => run.state)
+  states_before = @kernel.table.attempts.map(run => run.state)
   recovery = @kernel.recover(cell)
   @scheduler.note_recovery(@workload, @kernel)
   reruns = if @setup.rerun { @scheduler.rerun_lost(edit @kernel) } else { Reruns {} }
@@ -380,7 +380,7 @@ fn Simulation.recover(edit self) {
 fn Simulation.record_losses(edit self, cell: Cell, states_before: [State]) {
   var ticks_left = List.filled(states_before.size, 0)
   for ending in @endings.unordered() { ticks_left[ending.id] = ending.tick - @now }
-  runs = @kernel.table.runs
+  runs = @kernel.table.attempts
   for id, state_before in states_before {
     if state_before is :lost or runs[id].state is not :lost { continue }
     ticks = @workload.jobs[runs[id].job].ticks
@@ -389,7 +389,7 @@ fn Simulation.record_losses(edit self, cell: Cell, states_before: [State]) {
   }
 }
 
-fn cause_of_loss(runs: [Run], id: Int, cell: Cell) -> Cause {
+fn cause_of_loss(runs: [Attempt], id: Int, cell: Cell) -> Cause {
   run = runs[id]
   if run.home == cell { return :home }
   if run.shares.first_where(share => share.cell == cell) is some(share) {
@@ -424,7 +424,7 @@ fn Simulation.outcome(self) -> Outcome {
   }
 
   masks = @kernel.table.trace()
-  prove every id, run in @kernel.table.runs {
+  prove every id, run in @kernel.table.attempts {
     every cell: Cell {
       if run.state is not :lost and @kernel.table.failed.has(cell) { not masks[id].has(cell) }
     }
@@ -434,9 +434,9 @@ fn Simulation.outcome(self) -> Outcome {
 
   latest = @kernel.table.latest
   var earlier_attempts = List.filled(latest.size, List<RunReport>())
-  for id, run in @kernel.table.runs {
+  for id, run in @kernel.table.attempts {
     if id != latest[run.job] {
-      earlier_attempts[run.job].push(@report(RunId(id), masks[id]))
+      earlier_attempts[run.job].push(@report(AttemptId(id), masks[id]))
     }
   }
 
@@ -450,17 +450,17 @@ fn Simulation.outcome(self) -> Outcome {
   }
 }
 
-fn Simulation.report(self, id: RunId, depends_on: Mask) -> RunReport {
-  claim id < @kernel.table.runs.size
-    and (result.fate is :lost(_)) == (@kernel.table.runs[id].state is :lost)
+fn Simulation.report(self, id: AttemptId, depends_on: Mask) -> RunReport {
+  claim id < @kernel.table.attempts.size
+    and (result.fate is :lost(_)) == (@kernel.table.attempts[id].state is :lost)
   claim result.depends_on == depends_on
   claim is_true_to_deadline(result.fate, @setup, @setup.capped(@now))
 
-  RunReport { fate: @fate(id), shares: @kernel.table.runs[id].shares, depends_on }
+  RunReport { fate: @fate(id), shares: @kernel.table.attempts[id].shares, depends_on }
 }
 
-fn Simulation.fate(self, id: RunId) -> Fate {
-  runs = @kernel.table.runs
+fn Simulation.fate(self, id: AttemptId) -> Fate {
+  runs = @kernel.table.attempts
   match runs[id].state {
     :finished => :finished(@starts[id], @ends[id], @kernel.read(id, result_page))
     :running if @is_cut_off() => :missed_running

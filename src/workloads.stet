@@ -5,7 +5,7 @@
 //   run upper-fork home=north tasks=6 pages=3000 ticks=40 reads=snowmelt  # a comment
 import ./kernel { CellSize }
 import ./masks { Cell, max_cells }
-import ./runs { JobId }
+import ./attempts { JobId }
 
 const byte_order_mark: [u8; 3] = [0xef, 0xbb, 0xbf]
 

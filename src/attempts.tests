@@ -1,11 +1,11 @@
-fn lost_runs(table: RunTable) -> List<Int> {
-  List.filled_by(table.runs.size, id => id).filter(id => table.runs[id].state is :lost)
+fn lost_attempts(table: AttemptTable) -> List<Int> {
+  List.filled_by(table.attempts.size, id => id).filter(id => table.attempts[id].state is :lost)
 }
 
-// Run 0 lives on cell 0 and borrows from cell 1. Run 1 reads it, run 2 reads run 1, and run 3 is
-// on its own.
-fn chain() -> RunTable {
-  var table = RunTable.new()
+// Attempt 0 lives on cell 0 and borrows from cell 1. Attempt 1 reads it, attempt 2 reads attempt 1,
+// and attempt 3 is on its own.
+fn chain() -> AttemptTable {
+  var table = AttemptTable.new()
   first = table.submit(0, [])
   second = table.submit(2, [first])
   _ = table.submit(3, [second])
@@ -14,7 +14,7 @@ fn chain() -> RunTable {
   table
 }
 
-test "a mask has the cells of a run and of all that's upstream" {
+test "a mask has the cells of an attempt and of all that's upstream" {
   expect chain().trace().map(mask => mask.cells()) == [[0, 1], [0, 1, 2], [0, 1, 2, 3], [2]]
 }
 
@@ -22,22 +22,22 @@ test "damage flows downstream, and never upstream" {
   (cell, lost) = each<(Cell, List<Int>)>((1, [0, 1, 2]), (2, [1, 2, 3]), (3, [2]), (63, []))
   var table = chain()
   table.condemn(cell)
-  expect lost_runs(table) == lost
+  expect lost_attempts(table) == lost
 }
 
-test "a finished run still depends on the cells that it used" {
+test "a finished attempt still depends on the cells that it used" {
   var table = chain()
   table.finish(0)
   table.condemn(1)
-  expect lost_runs(table) == [0, 1, 2]
+  expect lost_attempts(table) == [0, 1, 2]
 }
 
 test "a new attempt reads the latest attempt of its input, and inherits no dependence" {
   var table = chain()
   table.condemn(1)
   for job, home in [0, 2, 3] { _ = table.resubmit(JobId(job), home) }
-  expect table.latest == [4, 5, 6, 3] and lost_runs(table) == [0, 1, 2]
-  expect table.runs[4..].map(run => copy run.inputs) == [[], [4], [5]]
+  expect table.latest == [4, 5, 6, 3] and lost_attempts(table) == [0, 1, 2]
+  expect table.attempts[4..].map(attempt => copy attempt.inputs) == [[], [4], [5]]
   expect table.trace()[4..].map(mask => mask.cells()) == [[0], [0, 2], [0, 2, 3]]
 }
 
@@ -47,6 +47,7 @@ test "a new attempt goes on reading an input that survived, and can be lost in t
   second_attempt = table.resubmit(2, 4)
   table.condemn(4)
   third_attempt = table.resubmit(2, 5)
-  expect lost_runs(table) == [2, Int(second_attempt)] and table.latest == [0, 1, third_attempt, 3]
-  expect table.runs[third_attempt].inputs == [1]
+  expect lost_attempts(table) == [2, Int(second_attempt)]
+    and table.latest == [0, 1, third_attempt, 3]
+  expect table.attempts[third_attempt].inputs == [1]
 }
