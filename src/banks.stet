@@ -4,8 +4,8 @@ import ./masks { Cell, Mask }
 // One word stands for all that a page holds.
 pub type Word = u32
 
-// A frame that's in use says which page of which run it holds.
-pub type Holder = free | owned(run: u32, index: u32) | lost
+// A frame that's in use says which page of which attempt it holds.
+pub type Holder = free | owned(attempt: u32, index: u32) | lost
 
 // `writers` is the firewall: the hardware drops a write from any other cell.
 pub data Frame { holder: Holder, word: Word, writers: Mask }
@@ -42,19 +42,19 @@ pub fn Bank.new(cell: Cell, size: u32) -> Bank {
 // A free frame has been wiped, and only its own cell can write to it.
 fn blank(cell: Cell) -> Frame { Frame { holder: :free, word: 0, writers: Mask.only(cell) } }
 
-// Gives a free frame to a run, and opens its firewall to the cells that the run is on. No firewall
-// can keep a cell out of its own memory.
-pub fn Bank.allocate(edit self, run: u32, index: u32, hosts: Mask) -> u32 {
+// Gives a free frame to an attempt, and opens its firewall to the cells that the attempt is on. No
+// firewall can keep a cell out of its own memory.
+pub fn Bank.allocate(edit self, attempt: u32, index: u32, hosts: Mask) -> u32 {
   require not @free.is_empty()
   claim result < @frames.size and (old @frames)[result].holder is :free
   claim @frames == (old @frames).with_item_at(result, Frame {
-    holder: :owned(run, index),
+    holder: :owned(attempt, index),
     word: 0,
     writers: hosts.plus(@cell),
   })
 
   number = @free.pop() else panic("the free list isn't empty")
-  @frames[number] = Frame { holder: :owned(run, index), word: 0, writers: hosts.plus(@cell) }
+  @frames[number] = Frame { holder: :owned(attempt, index), word: 0, writers: hosts.plus(@cell) }
   number
 }
 

@@ -1,4 +1,4 @@
-test "the firewall admits the run's hosts and the frame's own cell, and nobody else" {
+test "the firewall admits the attempt's hosts and the frame's own cell, and nobody else" {
   var bank = Bank.new(1, 2)
   number = bank.allocate(0, 0, Mask.only(3))
   expect bank.write(3, number, 30) and bank.write(1, number, 10)
@@ -15,7 +15,7 @@ test "a released frame is wiped, and closed to its borrower" {
   expect bank.frames[number].word == 0 and bank.free == [number]
 }
 
-test "what a cell left in a free frame doesn't reach the next run" {
+test "what a cell left in a free frame doesn't reach the next attempt" {
   var bank = Bank.new(1, 1)
   expect bank.write(1, 0, 99)
   number = bank.allocate(0, 0, Mask.only(1))

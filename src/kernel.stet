@@ -1,4 +1,4 @@
-// The kernel, which ties runs to their cores and pages. It carries out placements, but doesn't
+// The kernel, which ties attempts to their cores and pages. It carries out placements, but doesn't
 // choose them.
 import ./banks { Frame, Word }
 import ./masks { Cell, Mask, max_cells }
@@ -8,7 +8,7 @@ import ./attempts {
   survivor_is_independent, tasks_on,
 }
 
-// A finished run keeps only this page of its table.
+// A finished attempt keeps only this page of its table.
 pub const result_page = 0
 
 pub data CellSize { cores: u32, pages: u32 }
@@ -17,7 +17,7 @@ pub data CellSize { cores: u32, pages: u32 }
 pub data Recovery {
   lost: Size = 0,       // They were in the failed cell.
   discarded: Size = 0,  // They were elsewhere, but the failed cell could write to them.
-  reclaimed: Size = 0,  // They were out of its reach, but their run was lost.
+  reclaimed: Size = 0,  // They were out of its reach, but their attempt was lost.
 }
 
 pub type Kernel {
@@ -26,7 +26,8 @@ pub type Kernel {
   pub readonly idle_cores: List<u32>,
   pub readonly cores: ProofOnly<List<u32>>,  // how many each cell was built with
 
-  // The last word that each run wrote to each of its pages, and the cells that have written wildly.
+  // The last word that each attempt wrote to each of its pages, and the cells that have written
+  // wildly.
   pub readonly written: ProofOnly<SpecMap<(AttemptId, Int), Word>> = proof_only(SpecMap()),
   pub readonly rogues: ProofOnly<Mask> = proof_only(Mask.empty()),
 }
@@ -37,11 +38,11 @@ pub type Kernel {
     if (old @table).has_no_lost_job() { @table.has_no_lost_job() }
   }
 
-  // Each core of a working cell is idle or has one task of a running run, and a failed cell has
+  // Each core of a working cell is idle or has one task of a running attempt, and a failed cell has
   // none to give.
   claim @cores.size == @memory.banks.size and @idle_cores.size == @cores.size
-  claim every run in @table.attempts {
-    every share in run.shares { share.cell < @cores.size }
+  claim every attempt in @table.attempts {
+    every share in attempt.shares { share.cell < @cores.size }
   }
 
   claim every cell, idle in @idle_cores {
@@ -49,35 +50,41 @@ pub type Kernel {
       == if @table.failed.has(cell) { 0 } else { @cores[cell] }
   }
 
-  // A page holds what its run last wrote there, unless the run uses a cell that has written wildly.
+  // A page holds what its attempt last wrote there, unless the attempt uses a cell that has written
+  // wildly.
   claim holds_what_was_written(@memory, @table.attempts, @written, @rogues)
   claim every pub method except [write] { identical(@written, old @written) }
   claim every pub method except [wild_write] { @rogues == old @rogues }
 
 spec fn holds_what_was_written(
   memory: Memory,
-  runs: [Attempt],
+  attempts: [Attempt],
   written: SpecMap<(AttemptId, Int), Word>,
   rogues: Mask,
 ) -> Bool {
   (every id: AttemptId {
     every index: Int {
-      if written.has((id, index)) { id < runs.size and runs[id].state is not :waiting }
+      if written.has((id, index)) { id < attempts.size and attempts[id].state is not :waiting }
     }
   })
     and every bank in memory.banks {
       every frame in bank.frames {
-        if frame.holder is :owned(id, index) and id < runs.size {
-          frame.word == (written.get((id, Int(index))) else 0) or runs[id].direct.overlaps(rogues)
+        if frame.holder is :owned(id, index) and id < attempts.size {
+          frame.word == (written.get((id, Int(index))) else 0)
+            or attempts[id].direct.overlaps(rogues)
         }
       }
     }
 }
 
-pub spec fn busy_cores(runs: [Attempt], cell: Int) -> Int {
+pub spec fn busy_cores(attempts: [Attempt], cell: Int) -> Int {
   claim result >= 0
 
-  runs.sum(run => if run.state is :running { tasks_on(run.shares, cell) } else { 0 })
+  attempts.sum(attempt => if attempt.state is :running {
+    tasks_on(attempt.shares, cell)
+  } else {
+    0
+  })
 }
 
 spec fn is_consistent(memory: Memory, table: AttemptTable) -> Bool {
@@ -88,8 +95,10 @@ spec fn is_consistent(memory: Memory, table: AttemptTable) -> Bool {
 }
 
 spec fn owners_are_alive(memory: Memory, table: AttemptTable) -> Bool {
-  every id, run in table.attempts {
-    if run.state is :waiting | :lost { id < memory.tables.size and memory.tables[id].is_empty() }
+  every id, attempt in table.attempts {
+    if attempt.state is :waiting | :lost {
+      id < memory.tables.size and memory.tables[id].is_empty()
+    }
   }
 }
 
@@ -129,7 +138,7 @@ pub fn Kernel.new(sizes: [CellSize]) -> Kernel {
 
 pub fn Kernel.free_pages(self, cell: Cell) -> Size { @memory.banks[cell].free.size }
 
-// What a cell will have to give once the runs that are under way have finished.
+// What a cell will have to give once the attempts that are under way have finished.
 pub spec fn Kernel.cores_when_idle(self, cell: Cell) -> Int {
   if @table.failed.has(cell) { 0 } else { @cores[cell] }
 }
@@ -147,7 +156,7 @@ pub fn Kernel.submit(edit self, home: Cell, inputs: [AttemptId]) -> AttemptId {
   claim result == old @table.attempts.size and @table.attempts[..result] == old @table.attempts
   claim @table.attempts[result].home == home and @table.attempts[result].inputs == inputs
   claim @table.attempts[result].shares.is_empty() and @table.attempts[result].state is :waiting
-  claim spares_other_runs(@memory, old @memory, result)
+  claim spares_other_attempts(@memory, old @memory, result)
 
   @memory.add_table()
 
@@ -175,14 +184,14 @@ pub spec fn Kernel.can_give(self, shares: [Share]) -> Bool {
     and shares.sum(share => Int(share.pages)) < 1 << 32
 }
 
-// Gives a run its cores and pages.
+// Gives an attempt its cores and pages.
 pub fn Kernel.start(edit self, id: AttemptId, shares: [Share]) {
   require id < @table.attempts.size, @table.attempts[id].state is :waiting
   require @table.attempts[id].inputs.all(input => @table.attempts[input].state is :finished)
   proved require @can_give(shares)
   claim never panics
 
-  // The run is recorded as using just these shares, so it's never blamed for another cell.
+  // The attempt is recorded as using just these shares, so it's never blamed for another cell.
   claim @table.attempts == (old @table.attempts).with_item_at(id, Attempt {
     ..(old @table.attempts)[id],
     shares,
@@ -190,7 +199,7 @@ pub fn Kernel.start(edit self, id: AttemptId, shares: [Share]) {
     state: :running,
   })
 
-  claim spares_other_runs(@memory, old @memory, id)
+  claim spares_other_attempts(@memory, old @memory, id)
   claim @memory.tables == (old @memory.tables).with_item_at(id, @memory.tables[id])
   claim @memory.tables[id].size == shares.sum(share => Int(share.pages))
 
@@ -248,7 +257,7 @@ fn hosts_of(shares: [Share]) -> Mask {
   hosts
 }
 
-// Takes back a run's cores, and all of its pages but its result.
+// Takes back an attempt's cores, and all of its pages but its result.
 pub fn Kernel.finish(edit self, id: AttemptId) {
   require id < @table.attempts.size, @table.attempts[id].state is :running
   claim never panics
@@ -258,7 +267,7 @@ pub fn Kernel.finish(edit self, id: AttemptId) {
     state: :finished,
   })
 
-  claim spares_other_runs(@memory, old @memory, id)
+  claim spares_other_attempts(@memory, old @memory, id)
   claim @memory.tables == (old @memory.tables).with_item_at(id, @memory.tables[id])
   claim @memory.tables[id] == (old @memory.tables)[id].first_items(result_page + 1)
   claim every address in @memory.tables[id] {
@@ -302,7 +311,7 @@ fn return_cores(edit idle_cores: [u32], shares: [Share]) {
   }
 }
 
-// A run reads one of its own pages.
+// An attempt reads one of its own pages.
 pub fn Kernel.read(self, id: AttemptId, index: Int) -> Word {
   claim @is_untainted(id, index) and result == @memory.frame(id, index).word
   claim if @is_out_of_harms_way(id) { result == (@written.get((id, index)) else 0) }
@@ -317,7 +326,8 @@ pub fn Kernel.read(self, id: AttemptId, index: Int) -> Word {
   frame.word
 }
 
-// A run reads the result of one of its inputs. Runs have no other way to see each other's pages.
+// An attempt reads the result of one of its inputs. Attempts have no other way to see each other's
+// pages.
 pub fn Kernel.read_input(self, id: AttemptId, position: Int) -> Word {
   require @table.attempts[id].state is :running
   claim @is_untainted(@table.attempts[id].inputs[position], result_page)
@@ -329,7 +339,8 @@ pub fn Kernel.read_input(self, id: AttemptId, position: Int) -> Word {
   @read(@table.attempts[id].inputs[position], result_page)
 }
 
-// Each cell that has written wildly has been recovered from, or isn't one that the run depends on.
+// Each cell that has written wildly has been recovered from, or isn't one that the attempt depends
+// on.
 spec fn Kernel.is_out_of_harms_way(self, id: AttemptId) -> Bool {
   every cell: Cell {
     if @rogues.has(cell) {
@@ -350,7 +361,7 @@ spec fn Kernel.is_untainted(self, id: AttemptId, index: Int) -> Bool {
   }
 }
 
-// A run's task on the cell `host` writes to one of the run's own pages.
+// An attempt's task on the cell `host` writes to one of the attempt's own pages.
 pub fn Kernel.write(edit self, id: AttemptId, host: Cell, index: Int, word: Word) {
   // That page gets the word, and nothing else in memory changes.
   claim @memory.tables == old @memory.tables and @table == old @table
@@ -366,13 +377,13 @@ pub fn Kernel.write(edit self, id: AttemptId, host: Cell, index: Int, word: Word
 
   @written = proof_only(@written.with_entry((id, index), word))
   if not @memory.write(host, @memory.tables[id][index], word) {
-    panic("the firewall is open to each of a run's hosts")
+    panic("the firewall is open to each of an attempt's hosts")
   }
 }
 
 // A faulty cell writes to any address that it likes. Returns false if the firewall stopped it.
 pub fn Kernel.wild_write(edit self, writer: Cell, address: Address, word: Word) -> Bool {
-  // It can't touch a page of any run that would outlive it.
+  // It can't touch a page of any attempt that would outlive it.
   claim @memory.tables == old @memory.tables and @table == old @table
   claim every cell, bank in old @memory.banks {
     every number, before in bank.frames {
@@ -389,21 +400,22 @@ pub fn Kernel.wild_write(edit self, writer: Cell, address: Address, word: Word) 
 }
 
 // The survivors' work while they're paused. They trace the damage, and free every page of each lost
-// run, which takes in all that the failed cell could have written. Then they write off its memory.
+// attempt, which takes in all that the failed cell could have written. Then they write off its
+// memory.
 pub fn Kernel.recover(edit self, failed: Cell) -> Recovery {
   require failed < @memory.banks.size
 
-  // A recovery always comes to its end. If it didn't, it would take every other run down too.
+  // A recovery always comes to its end. If it didn't, it would take every other attempt down too.
   claim never panics
   claim terminates
 
-  // The runs that depended on the cell are lost, and nothing happens to the others.
+  // The attempts that depended on the cell are lost, and nothing happens to the others.
   claim @table.failed == (old @table.failed).plus(failed)
-  claim every id, run in old @table.attempts {
+  claim every id, attempt in old @table.attempts {
     if depends_on(old @table.attempts, id, failed) {
       @table.attempts[id].state is :lost
     } else {
-      @table.attempts[id] == run and @memory.tables[id] == (old @memory.tables)[id]
+      @table.attempts[id] == attempt and @memory.tables[id] == (old @memory.tables)[id]
     }
   }
 
@@ -419,56 +431,56 @@ pub fn Kernel.recover(edit self, failed: Cell) -> Recovery {
     }
   }
 
-  had_cores = @table.attempts.map(run => run.state is :running)
+  had_cores = @table.attempts.map(attempt => attempt.state is :running)
   @table.condemn(failed)
-  for id, run in @table.attempts {
+  for id, attempt in @table.attempts {
     invariant @idle_cores.size == @cores.size
     invariant every cell, idle in old @idle_cores {
       @idle_cores[cell] + busy_cores(@table.attempts[..id], cell)
         == idle + busy_cores((old @table.attempts)[..id], cell)
     }
 
-    if had_cores[id] and run.state is :lost { return_cores(edit @idle_cores, run.shares) }
+    if had_cores[id] and attempt.state is :lost { return_cores(edit @idle_cores, attempt.shares) }
   }
 
-  // Every run that had a task on the failed cell has been lost.
-  prove every run in @table.attempts {
-    if run.state is :running { tasks_on(run.shares, failed) == 0 }
+  // Every attempt that had a task on the failed cell has been lost.
+  prove every attempt in @table.attempts {
+    if attempt.state is :running { tasks_on(attempt.shares, failed) == 0 }
   }
 
-  // Each cell has got back just the cores that the lost runs had.
+  // Each cell has got back just the cores that the lost attempts had.
   prove every cell, idle in old @idle_cores {
     @idle_cores[cell] + busy_cores(@table.attempts, cell)
       == idle + busy_cores(old @table.attempts, cell)
   }
 
   @idle_cores[failed] = 0
-  recovery = free_lost_runs(edit @memory, @table.attempts, failed)
+  recovery = free_lost_attempts(edit @memory, @table.attempts, failed)
   @memory.lose_bank(failed)
   Recovery { ..recovery, lost: @memory.banks[failed].frames.size }
 }
 
-fn free_lost_runs(edit memory: Memory, runs: [Attempt], failed: Cell) -> Recovery {
-  require memory.tables.size == runs.size, runs.size <= 1 << 32
+fn free_lost_attempts(edit memory: Memory, attempts: [Attempt], failed: Cell) -> Recovery {
+  require memory.tables.size == attempts.size, attempts.size <= 1 << 32
   claim never panics
-  claim only_freed_lost_runs(memory, old memory, runs)
-  claim every id, run in runs {
-    if run.state is :lost { memory.tables[id].is_empty() }
+  claim only_freed_lost_attempts(memory, old memory, attempts)
+  claim every id, attempt in attempts {
+    if attempt.state is :lost { memory.tables[id].is_empty() }
   }
 
   proof memory.pages_owned_is_bounded()
   var recovery = Recovery {}
-  for id, run in runs {
+  for id, attempt in attempts {
     invariant recovery.discarded + recovery.reclaimed + memory.pages_owned()
       <= (old memory).pages_owned()
 
-    if run.state is not :lost { continue }
+    if attempt.state is not :lost { continue }
     while memory.tables[id].last() is some(address) {
       invariant recovery.discarded + recovery.reclaimed + memory.pages_owned()
         <= (old memory).pages_owned()
-      invariant only_freed_lost_runs(memory, old memory, runs)
+      invariant only_freed_lost_attempts(memory, old memory, attempts)
       invariant every done in 0..id {
-        if runs[done].state is :lost { memory.tables[done].is_empty() }
+        if attempts[done].state is :lost { memory.tables[done].is_empty() }
       }
 
       if address.cell != failed {
@@ -492,8 +504,8 @@ spec fn frame_at(memory: Memory, address: Address) -> Frame {
   memory.banks[address.cell].frames[address.frame]
 }
 
-// Every run but this one has the same pages, with the same contents and firewalls.
-spec fn spares_other_runs(after: Memory, before: Memory, id: Int) -> Bool {
+// Every attempt but this one has the same pages, with the same contents and firewalls.
+spec fn spares_other_attempts(after: Memory, before: Memory, id: Int) -> Bool {
   same_sizes(after, before)
     and after.tables.size >= before.tables.size
     and (every other, table in before.tables { other == id or after.tables[other] == table })
@@ -506,7 +518,7 @@ spec fn spares_other_runs(after: Memory, before: Memory, id: Int) -> Bool {
     }
 }
 
-// Each frame that changed was free, and is now a wiped page of this run that only its cells can
+// Each frame that changed was free, and is now a wiped page of this attempt that only its cells can
 // reach.
 spec fn only_took_free_pages(
   after: Memory,
@@ -535,18 +547,20 @@ spec fn only_took_free_pages(
     }
 }
 
-spec fn only_freed_lost_runs(after: Memory, before: Memory, runs: [Attempt]) -> Bool {
+spec fn only_freed_lost_attempts(after: Memory, before: Memory, attempts: [Attempt]) -> Bool {
   same_sizes(after, before)
-    and before.tables.size == runs.size
-    and after.tables.size == runs.size
-    and (every id, run in runs { run.state is :lost or after.tables[id] == before.tables[id] })
+    and before.tables.size == attempts.size
+    and after.tables.size == attempts.size
+    and (every id, attempt in attempts {
+      attempt.state is :lost or after.tables[id] == before.tables[id]
+    })
     and every cell, bank in before.banks {
       every number, frame in bank.frames {
         now = after.banks[cell].frames[number]
         now == frame
           or (frame.holder is :owned(id, _)
-            and id < runs.size
-            and runs[id].state is :lost
+            and id < attempts.size
+            and attempts[id].state is :lost
             and now.holder is :free
             and now.word == 0)
       }

@@ -9,7 +9,7 @@ const spread = [
   Share { cell: 2, tasks: 0, pages: 2 },
 ]
 
-test "a run takes its shares, and gives back all but its result" {
+test "an attempt takes its shares, and gives back all but its result" {
   var kernel = three_cells()
   id = kernel.submit(0, [])
   kernel.start(id, spread)
@@ -20,7 +20,7 @@ test "a run takes its shares, and gives back all but its result" {
   expect kernel.memory.ledger() == Ledger { owned: 1, free: 11, lost: 0 }
 }
 
-test "a run reads the result of its input from another cell" {
+test "an attempt reads the result of its input from another cell" {
   var kernel = three_cells()
   upstream = kernel.submit(0, [])
   downstream = kernel.submit(2, [upstream])
@@ -41,7 +41,7 @@ test "a lender can damage only the pages that it lent, and a host all of them" {
   }
 }
 
-test "recovery sorts a lost run's pages by what the failed cell could reach" {
+test "recovery sorts a lost attempt's pages by what the failed cell could reach" {
   (failed, recovery, idle_cores) = each<(Cell, Recovery, [u32; 3])>(
     (0, Recovery { lost: 4, discarded: 2 }, [0, 2, 2]),
     (1, Recovery { lost: 4, discarded: 4 }, [2, 0, 2]),
@@ -54,7 +54,7 @@ test "recovery sorts a lost run's pages by what the failed cell could reach" {
   expect kernel.idle_cores == idle_cores
 }
 
-test "a run that shares a healthy cell with a lost one keeps its core and its data" {
+test "an attempt that shares a healthy cell with a lost one keeps its core and its data" {
   var kernel = three_cells()
   borrower = kernel.submit(0, [])
   neighbor = kernel.submit(0, [])
@@ -63,11 +63,11 @@ test "a run that shares a healthy cell with a lost one keeps its core and its da
   kernel.write(neighbor, 0, 1, 42)
   expect not kernel.wild_write(1, kernel.memory.tables[neighbor][1], 9)
   _ = kernel.recover(1)
-  expect kernel.table.attempts.map(run => run.state) == [:lost, :running]
+  expect kernel.table.attempts.map(attempt => attempt.state) == [:lost, :running]
   expect kernel.read(neighbor, 1) == 42 and kernel.idle_cores == [1, 0, 2]
 }
 
-test "a second failure doesn't give a lost run's cores back again" {
+test "a second failure doesn't give a lost attempt's cores back again" {
   var kernel = three_cells()
   kernel.start(kernel.submit(0, []), spread)
   _ = kernel.recover(2)

@@ -1,5 +1,5 @@
-// The whole machine's memory: a bank in each cell, and a page table for each run. A run names a
-// page by its index in that table, and the page can be in any cell's bank.
+// The whole machine's memory: a bank in each cell, and a page table for each attempt. An attempt
+// names a page by its index in that table, and the page can be in any cell's bank.
 import ./banks { Bank, Frame, Word }
 import ./masks { Cell, Mask, max_cells }
 import ./attempts { AttemptId }
@@ -13,12 +13,12 @@ pub type Memory { pub readonly banks: List<Bank>, pub readonly tables: List<List
   claim every cell, bank in @banks { bank.cell == cell }
 
   // Each entry of a page table leads to a frame that points back at it, so no two share a frame.
-  claim every run, table in @tables {
+  claim every attempt, table in @tables {
     every index, address in table {
       address.cell < @banks.size
         and address.frame < @banks[address.cell].frames.size
         and @banks[address.cell].frames[address.frame].holder is :owned(owner, at)
-        and owner == run
+        and owner == attempt
         and at == index
     }
   }
@@ -26,11 +26,11 @@ pub type Memory { pub readonly banks: List<Bank>, pub readonly tables: List<List
   // And each owned frame is in its owner's table, so none leaks.
   claim every cell, bank in @banks {
     every number, frame in bank.frames {
-      if frame.holder is :owned(run, index) {
-        run < @tables.size
-          and index < @tables[run].size
-          and @tables[run][index].cell == cell
-          and @tables[run][index].frame == number
+      if frame.holder is :owned(attempt, index) {
+        attempt < @tables.size
+          and index < @tables[attempt].size
+          and @tables[attempt][index].cell == cell
+          and @tables[attempt][index].frame == number
       }
     }
   }
@@ -59,32 +59,34 @@ pub fn Memory.new(sizes: [u32]) -> Memory {
 
 pub fn Memory.add_table(edit self) { @tables.push([]) }
 
-pub fn Memory.frame(self, run: AttemptId, index: Int) -> Frame {
-  address = @tables[run][index]
+pub fn Memory.frame(self, attempt: AttemptId, index: Int) -> Frame {
+  address = @tables[attempt][index]
   @banks[address.cell].frames[address.frame]
 }
 
-// Sizes a run's table in one step, which is quicker than letting it grow.
-pub fn Memory.reserve(edit self, run: AttemptId, pages: Size) { @tables[run].reserve(pages) }
-
-// Adds a page from this cell to the end of a run's table. The run's hosts may write to it.
-pub fn Memory.grow(edit self, run: AttemptId, cell: Cell, hosts: Mask) {
-  index = u32(@tables[run].size)
-  frame = @banks[cell].allocate(run, index, hosts)
-  @tables[run].push(Address { cell: u8(cell), frame })
+// Sizes an attempt's table in one step, which is quicker than letting it grow.
+pub fn Memory.reserve(edit self, attempt: AttemptId, pages: Size) {
+  @tables[attempt].reserve(pages)
 }
 
-// Gives a run's last page back to the cell that it came from.
-pub fn Memory.shrink(edit self, run: AttemptId) {
-  require run < @tables.size, not @tables[run].is_empty()
+// Adds a page from this cell to the end of an attempt's table. The attempt's hosts may write to it.
+pub fn Memory.grow(edit self, attempt: AttemptId, cell: Cell, hosts: Mask) {
+  index = u32(@tables[attempt].size)
+  frame = @banks[cell].allocate(attempt, index, hosts)
+  @tables[attempt].push(Address { cell: u8(cell), frame })
+}
+
+// Gives an attempt's last page back to the cell that it came from.
+pub fn Memory.shrink(edit self, attempt: AttemptId) {
+  require attempt < @tables.size, not @tables[attempt].is_empty()
   claim never panics
   claim @pages_owned() == (old self).pages_owned() - 1
 
-  address = @tables[run].pop() else panic("the run has a page to give back")
+  address = @tables[attempt].pop() else panic("the attempt has a page to give back")
   @banks[address.cell].release(address.frame)
 
-  // A finished run keeps one page to the end, and mustn't keep room for all that it once had.
-  if @tables[run].size == 1 { @tables[run].shrink_to_fit() }
+  // A finished attempt keeps one page to the end, and mustn't keep room for all that it once had.
+  if @tables[attempt].size == 1 { @tables[attempt].shrink_to_fit() }
 }
 
 // A write to a physical address, as the hardware sees it. Returns false if the firewall dropped it.
@@ -92,7 +94,7 @@ pub fn Memory.write(edit self, writer: Cell, address: Address, word: Word) -> Bo
   @banks[address.cell].write(writer, address.frame, word)
 }
 
-// Writes off a failed cell's bank, once no run has a page in it.
+// Writes off a failed cell's bank, once no attempt has a page in it.
 pub fn Memory.lose_bank(edit self, cell: Cell) {
   proved require cell < @banks.size
   proved require every frame in @banks[cell].frames { frame.holder is not :owned(_, _) }

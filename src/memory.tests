@@ -1,15 +1,15 @@
 type Small = u8 where it < 3
-type Step = grow(run: Small, cell: Small) | shrink(run: Small)
+type Step = grow(attempt: Small, cell: Small) | shrink(attempt: Small)
 
 test "every frame is in exactly one page table or free list" (steps: List<Step>) {
   var memory = Memory.new([2, 0, 4])
   for _ in 0..3 { memory.add_table() }
   for step in steps {
     match step {
-      :grow(run, cell) => if not memory.banks[cell].free.is_empty() {
-        memory.grow(run, cell, Mask.only(cell))
+      :grow(attempt, cell) => if not memory.banks[cell].free.is_empty() {
+        memory.grow(attempt, cell, Mask.only(cell))
       }
-      :shrink(run) => if not memory.tables[run].is_empty() { memory.shrink(run) }
+      :shrink(attempt) => if not memory.tables[attempt].is_empty() { memory.shrink(attempt) }
     }
 
     owned =

@@ -33,5 +33,5 @@ pub fn conclude(edit kernel: Kernel, id: AttemptId) {
 
 fn first_host(kernel: Kernel, id: AttemptId) -> Cell {
   kernel.table.attempts[id].shares.first_where(share => share.tasks > 0)?.cell
-    else panic("a run has at least one task")
+    else panic("an attempt has at least one task")
 }
