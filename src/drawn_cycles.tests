@@ -3,7 +3,7 @@ import random
 import ./kernel { CellSize }
 import ./placement { Policy }
 import ./reports
-import ./simulation { Fault, Outcome, RunReport, Setup, play }
+import ./simulation { Fault, Outcome, AttemptReport, Setup, play }
 import ./workloads { Job, Workload }
 
 // What a cycle has besides its failures. One with a deadline may have reruns too.
@@ -66,6 +66,6 @@ pub fn report_on(workload: Workload, setup: Setup) -> Text {
   reports.describe(workload, setup, play(workload, setup))
 }
 
-pub fn all_attempts(outcome: Outcome, id: Int) -> List<RunReport> {
+pub fn all_attempts(outcome: Outcome, id: Int) -> List<AttemptReport> {
   outcome.earlier_attempts[id] + [outcome.runs[id]]
 }

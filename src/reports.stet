@@ -5,7 +5,7 @@ import ./masks { Mask }
 import ./placement { Policy }
 import ./attempts { Share }
 import ./scheduler { Reruns }
-import ./simulation { Fault, Incident, Loss, Outcome, RunReport, Setup, Tally, Tick }
+import ./simulation { Fault, Incident, Loss, Outcome, AttemptReport, Setup, Tally, Tick }
 import ./workloads { Workload }
 
 // In terminal columns. A wider entry in `run`'s table doesn't widen its column.
@@ -45,7 +45,7 @@ fn attempts_table(rows: [List<Text>]) -> Text {
   text
 }
 
-fn attempt_row(workload: Workload, id: Int, number: Int, attempt: RunReport) -> List<Text> {
+fn attempt_row(workload: Workload, id: Int, number: Int, attempt: AttemptReport) -> List<Text> {
   name = workload.jobs[id].name
   [
     if number == 1 { name } else { "{name} #{number}" },
@@ -91,8 +91,8 @@ fn cell_names(workload: Workload, cells: Mask) -> Text {
   cells.cells().map(cell => workload.cell_names[cell]).join(" ")
 }
 
-fn fate_text(workload: Workload, run: RunReport) -> Text {
-  match run.fate {
+fn fate_text(workload: Workload, attempt: AttemptReport) -> Text {
+  match attempt.fate {
     :finished(start, end, checksum) => "ran from {start} to {end}, result {checksum.hex(8)}"
     :lost(loss) => loss_text(workload, loss)
     :no_room => "never started: the machine has no room for it"
@@ -108,7 +108,7 @@ fn loss_text(workload: Workload, loss: Loss) -> Text {
     :waiting => "while waiting"
     :running => "while running"
     :finished => "after finishing"
-    :lost => panic("a run is lost only once")
+    :lost => panic("an attempt is lost only once")
   }
 
   why = match loss.cause {

@@ -1,5 +1,5 @@
-// Decides when runs start. A run whose inputs have finished joins its home cell's queue, and each
-// queue is served in the order of the workload file.
+// Decides when attempts start. An attempt whose inputs have finished joins its home cell's queue,
+// and each queue is served in the order of the workload file.
 import ./kernel { Kernel, result_page, results_in }
 import ./lenders { Lenders }
 import ./masks { Cell, Mask, max_cells }
@@ -11,18 +11,18 @@ import ./workloads { Job, Workload }
 
 pub type Scheduler {
   pub readonly policy: Policy,
-  readers: List<List<AttemptId>> = [],  // for each run, those that read its result
-  missing_inputs: List<Size> = [],  // for each run
-  depends_on: List<Mask> = [],  // for each run, once its inputs have finished
+  readers: List<List<AttemptId>> = [],  // for each attempt, those that read its result
+  missing_inputs: List<Size> = [],  // for each attempt
+  depends_on: List<Mask> = [],  // for each attempt, once its inputs have finished
   queues: List<Heap<Queued>>,  // for each cell
   when_idle: List<Room>,  // for each cell, all that it has but the pages that results keep
   too_large: List<AttemptId> = [],  // These are set aside, so as not to block a queue.
 }
   claim every pub method { @policy == old @policy }
 
-// A run gets just the cores and pages that it asked for. If the policy is cautious, and the cells
-// that it depends on already could hold it once they were idle, it gets them from those alone.
-// If they couldn't, it adds no cell that the rest could do without.
+// An attempt gets just the cores and pages that it asked for. If the policy is cautious, and the
+// cells that it depends on already could hold it once they were idle, it gets them from those
+// alone. If they couldn't, it adds no cell that the rest could do without.
 pub spec fn is_true_to(
   policy: Policy,
   workload: Workload,
@@ -53,7 +53,7 @@ spec fn own_cells_would_do(kernel: Kernel, id: AttemptId, job: Job) -> Bool {
     and own_total(kernel, id, cell => kernel.pages_when_idle(cell)) >= job.pages
 }
 
-// Adds up one amount over the cells that a run depends on.
+// Adds up one amount over the cells that an attempt depends on.
 spec fn own_total(kernel: Kernel, id: AttemptId, amount: fn(Cell) -> Int) -> Int {
   range_list(0, kernel.cores.size).sum(cell => {
     if 0 <= cell < max_cells and depends_on(kernel.table.attempts, id, cell) {
@@ -75,7 +75,7 @@ spec fn others_would_do(
     and others_total(kernel, id, shares, lender, cell => kernel.pages_when_idle(cell)) >= job.pages
 }
 
-// Adds up one amount over the cells that a run would depend on with these shares, but for one.
+// Adds up one amount over the cells that an attempt would depend on with these shares, but for one.
 spec fn others_total(
   kernel: Kernel,
   id: AttemptId,
@@ -100,26 +100,27 @@ pub spec fn Scheduler.agrees_with(self, kernel: Kernel) -> Bool {
     }
 }
 
-// The kernel runs on the workload's machine.
+// The kernel is on the workload's machine.
 pub spec fn is_machine_of(kernel: Kernel, workload: Workload) -> Bool {
   kernel.cores.size == workload.cell_sizes.size and every cell, size in workload.cell_sizes {
     kernel.cores[cell] == size.cores and kernel.memory.banks[cell].frames.size == size.pages
   }
 }
 
-// A run has a mask from when it's first queued, and none of its inputs can be placed after that.
-spec fn masks_are_current(masks: [Mask], runs: [Attempt]) -> Bool {
-  masks.size == runs.size and inputs_come_first(runs) and every id, run in runs {
-    if masks[id].has(run.home) {
-      (every input in run.inputs {
-        masks[input].has(runs[input].home) and runs[input].state is not :waiting
+// An attempt has a mask from when it's first queued, and none of its inputs can be placed after
+// that.
+spec fn masks_are_current(masks: [Mask], attempts: [Attempt]) -> Bool {
+  masks.size == attempts.size and inputs_come_first(attempts) and every id, attempt in attempts {
+    if masks[id].has(attempt.home) {
+      (every input in attempt.inputs {
+        masks[input].has(attempts[input].home) and attempts[input].state is not :waiting
       })
         and every cell: Cell {
           masks[id].has(cell)
-            == (run.direct.has(cell) or any input in run.inputs { masks[input].has(cell) })
+            == (attempt.direct.has(cell) or any input in attempt.inputs { masks[input].has(cell) })
         }
     } else {
-      run.state is :waiting | :lost
+      attempt.state is :waiting | :lost
     }
   }
 }
@@ -142,7 +143,8 @@ data Queued { job: JobId, id: AttemptId }
 
 fn is_earlier(a: Queued, b: Queued) -> Bool { a.job < b.job }
 
-// Submits all of a workload's runs to a new kernel.
+// Submits each job's first attempt to a new kernel. It gets the job's own number, so the job's
+// inputs name the attempts that it reads.
 pub fn Scheduler.new(policy: Policy, workload: Workload, edit kernel: Kernel) -> Scheduler {
   proved require kernel.table.attempts.is_empty() and kernel.table.failed == Mask.empty()
   proved require is_machine_of(kernel, workload)
@@ -152,7 +154,10 @@ pub fn Scheduler.new(policy: Policy, workload: Workload, edit kernel: Kernel) ->
     kernel.table.attempts[id].home == job.home and kernel.table.attempts[id].inputs == job.inputs
   }
 
-  claim every id, run in kernel.table.attempts { run.job == id and run.state is :waiting }
+  claim every id, attempt in kernel.table.attempts {
+    attempt.job == id and attempt.state is :waiting
+  }
+
   claim kernel.table.has_no_lost_job()
   claim result.agrees_with(kernel) and is_machine_of(kernel, workload)
 
@@ -165,7 +170,10 @@ pub fn Scheduler.new(policy: Policy, workload: Workload, edit kernel: Kernel) ->
   for at, job in workload.jobs {
     invariant kernel.table.attempts.size == at and is_machine_of(kernel, workload)
     invariant kernel.table.latest.size == at
-    invariant every done, run in kernel.table.attempts { run.job == done and run.state is :waiting }
+    invariant every done, attempt in kernel.table.attempts {
+      attempt.job == done and attempt.state is :waiting
+    }
+
     invariant masks_are_current(scheduler.depends_on, kernel.table.attempts)
 
     id = kernel.submit(job.home, job.inputs)
@@ -175,7 +183,7 @@ pub fn Scheduler.new(policy: Policy, workload: Workload, edit kernel: Kernel) ->
   scheduler
 }
 
-// Takes in the run that was just submitted.
+// Takes in the attempt that was just submitted.
 fn Scheduler.admit(edit self, kernel: Kernel, id: AttemptId) {
   proved require masks_are_current(@depends_on + [Mask.empty()], kernel.table.attempts)
   claim masks_are_current(@depends_on, kernel.table.attempts)
@@ -201,24 +209,24 @@ fn Scheduler.enqueue(edit self, kernel: Kernel, id: AttemptId) {
   proved require masks_are_current(@depends_on, kernel.table.attempts)
   claim masks_are_current(@depends_on, kernel.table.attempts)
 
-  run = kernel.table.attempts[id]
-  @depends_on[id] = run.dependencies(@depends_on)
-  @queues[run.home].push(Queued { job: run.job, id }, is_earlier)
+  attempt = kernel.table.attempts[id]
+  @depends_on[id] = attempt.dependencies(@depends_on)
+  @queues[attempt.home].push(Queued { job: attempt.job, id }, is_earlier)
 }
 
 pub fn Scheduler.note_finished(edit self, kernel: Kernel, id: AttemptId) {
   proved require @agrees_with(kernel)
   claim @agrees_with(kernel)
 
-  // A run finishes once, so its list isn't needed again.
+  // An attempt finishes once, so its list isn't needed again.
   for reader in replace(edit @readers[id], []) {
     @missing_inputs[reader] -= 1
     if @missing_inputs[reader] == 0 and is_waiting(kernel, reader) { @enqueue(kernel, reader) }
   }
 }
 
-// Forgets the runs that were lost. Their results' pages are free again, so a run that was too large
-// gets another chance.
+// Forgets the attempts that were lost. Their results' pages are free again, so an attempt that was
+// too large gets another chance.
 pub fn Scheduler.note_recovery(edit self, workload: Workload, kernel: Kernel) {
   proved require masks_are_current(@depends_on, kernel.table.attempts)
   proved require is_machine_of(kernel, workload)
@@ -233,18 +241,18 @@ pub fn Scheduler.note_recovery(edit self, workload: Workload, kernel: Kernel) {
   }
 
   @when_idle = capacities(workload, kernel.table.failed)
-  for id, run in kernel.table.attempts {
+  for id, attempt in kernel.table.attempts {
     invariant @when_idle.size == kernel.cores.size and every cell, room in @when_idle {
       room.cores == kernel.cores_when_idle(cell)
         and room.pages
           == kernel.pages_when_idle(cell) + results_in(kernel.memory.tables[id..], cell)
     }
 
-    if run.state is :running | :finished { @reserve_result_page(kernel, AttemptId(id)) }
+    if attempt.state is :running | :finished { @reserve_result_page(kernel, AttemptId(id)) }
   }
 }
 
-// How many new attempts a recovery made, and where the failed cell's runs went, if it had any.
+// How many new attempts a recovery made, and where the failed cell's jobs went, if it had any.
 pub data Reruns { count: Size = 0, new_home: Cell? = none }
 
 // Gives each job that was lost a new attempt, unless no cell is left.
@@ -252,8 +260,8 @@ pub fn Scheduler.rerun_lost(edit self, edit kernel: Kernel) -> Reruns {
   proved require @agrees_with(kernel)
   claim @agrees_with(kernel)
 
-  // The runs that there were, and their pages and cores, are left alone.
-  claim only_gained_runs(kernel, old kernel)
+  // The attempts that there were, and their pages and cores, are left alone.
+  claim only_gained_attempts(kernel, old kernel)
   claim result.count == kernel.table.attempts.size - (old kernel).table.attempts.size
   claim has_no_cell_left(kernel) or kernel.table.has_no_lost_job()
   claim every job, id in kernel.table.latest {
@@ -263,7 +271,7 @@ pub fn Scheduler.rerun_lost(edit self, edit kernel: Kernel) -> Reruns {
   var reruns = Reruns {}
   refuge = roomiest_cell(kernel) else return reruns
   for job in 0..kernel.table.latest.size {
-    invariant @agrees_with(kernel) and only_gained_runs(kernel, old kernel)
+    invariant @agrees_with(kernel) and only_gained_attempts(kernel, old kernel)
     invariant every other, id in kernel.table.latest {
       if other < job {
         kernel.table.attempts[id].state is not :lost
@@ -289,7 +297,7 @@ pub fn Scheduler.rerun_lost(edit self, edit kernel: Kernel) -> Reruns {
   reruns
 }
 
-spec fn only_gained_runs(after: Kernel, before: Kernel) -> Bool {
+spec fn only_gained_attempts(after: Kernel, before: Kernel) -> Bool {
   after.table.attempts.size >= before.table.attempts.size
     and after.table.attempts[..before.table.attempts.size] == before.table.attempts
     and after.table.latest.size == before.table.latest.size
@@ -380,9 +388,14 @@ fn capacities(workload: Workload, failed: Mask) -> List<Room> {
   })
 }
 
-// Starts every run that can start now, and returns them. Each start keeps a page for good, which
-// can change what the other runs should wait for, so the queues are looked at again after it.
-pub fn Scheduler.start_runs(edit self, workload: Workload, edit kernel: Kernel) -> List<AttemptId> {
+// Starts every attempt that can start now, and returns them. Each start keeps a page for good,
+// which can change what the other attempts should wait for, so the queues are looked at again after
+// it.
+pub fn Scheduler.start_attempts(
+  edit self,
+  workload: Workload,
+  edit kernel: Kernel,
+) -> List<AttemptId> {
   proved require @agrees_with(kernel) and is_machine_of(kernel, workload)
   claim @agrees_with(kernel) and is_machine_of(kernel, workload)
   claim if (old kernel).table.has_no_lost_job() { kernel.table.has_no_lost_job() }
@@ -406,12 +419,12 @@ pub fn Scheduler.start_runs(edit self, workload: Workload, edit kernel: Kernel) 
   started
 }
 
-// A run that leaves its queue. It has no shares if the machine has no room for it.
+// An attempt that leaves its queue. It has no shares if the machine has no room for it.
 data Turn { id: AttemptId, shares: List<Share>? }
 
-// A run that has to wait holds up those behind it in its own queue, and no others. Each cell serves
-// its own queue before it lends anything, or one borrower would push the lender's runs into
-// borrowing too.
+// An attempt that has to wait holds up those behind it in its own queue, and no others. Each cell
+// serves its own queue before it lends anything, or one borrower would push the lender's attempts
+// into borrowing too.
 fn Scheduler.next_turn(self, workload: Workload, kernel: Kernel) -> Turn? {
   proved require @agrees_with(kernel)
   claim if result is some(turn) and turn.shares is some(shares) {

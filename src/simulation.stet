@@ -29,7 +29,7 @@ fn Setup.capped(self, tick: Tick) -> Tick {
   if @deadline is some(deadline) { min(tick, Int(deadline)) } else { tick }
 }
 
-// The closest tie between a lost run and the cell that failed.
+// The closest tie between a lost attempt and the cell that failed.
 pub type Cause = home | hosted_tasks | lent_pages | input(JobId)
 
 pub data Loss { cell: Cell, cause: Cause, state_before: State, ticks_worked: Int }
@@ -42,7 +42,7 @@ pub type Fate =
   | missed_running   // It's alive, and the deadline came before it finished.
   | missed_waiting   // It's alive, and the deadline came before it started.
 
-pub data RunReport { fate: Fate, shares: List<Share>, depends_on: Mask }
+pub data AttemptReport { fate: Fate, shares: List<Share>, depends_on: Mask }
 
 // How many pages in use a faulty cell overwrote, and from how many the firewall kept it.
 pub data Damage { corrupted: Size = 0, protected: Size = 0 }
@@ -56,8 +56,8 @@ pub data Incident {
 }
 
 pub data Outcome {
-  runs: List<RunReport>,                    // for each job, its last attempt
-  earlier_attempts: List<List<RunReport>>,  // for each job, in order
+  runs: List<AttemptReport>,                    // for each job, its last attempt
+  earlier_attempts: List<List<AttemptReport>>,  // for each job, in order
   incidents: List<Incident>,
   end: Tick,
   late_faults: List<Fault>,  // These were set for after the end, so they didn't happen.
@@ -105,7 +105,7 @@ pub fn Outcome.tally(self, workload: Workload) -> Tally {
   tally
 }
 
-fn RunReport.ticks_lost(self) -> Int {
+fn AttemptReport.ticks_lost(self) -> Int {
   if @fate is :lost(loss) { loss.ticks_worked } else { 0 }
 }
 
@@ -123,7 +123,7 @@ type Simulation {
   scheduler: Scheduler,
   now: Tick = 0,
   endings: Heap<Ending> = Heap(),
-  starts: List<Tick>,  // These three have an item for each of the kernel's runs.
+  starts: List<Tick>,  // These three have an item for each of the kernel's attempts.
   ends: List<Tick>,
   losses: List<Loss?>,
 
@@ -201,7 +201,7 @@ pub fn play(workload: Workload, setup: Setup) -> Outcome {
   }
 
   // With reruns, a center is left with a lost forecast only if its whole machine has failed.
-  claim if setup.rerun and (any run in result.runs { run.fate is :lost(_) }) {
+  claim if setup.rerun and (any attempt in result.runs { attempt.fate is :lost(_) }) {
     every cell in 0..workload.cell_sizes.size {
       any incident in result.incidents { incident.fault.cell == cell }
     }
@@ -209,12 +209,14 @@ pub fn play(workload: Workload, setup: Setup) -> Outcome {
 
   // The cycle ends by its deadline, and no result that it delivers is late.
   claim setup.allows(result.end)
-  claim every run in result.runs { is_true_to_deadline(run.fate, setup, result.end) }
+  claim every attempt in result.runs { is_true_to_deadline(attempt.fate, setup, result.end) }
 
   // Even at a deadline, a run is lost if it depends on a cell that was to fail by the end.
-  claim every run in result.runs {
+  claim every attempt in result.runs {
     every fault in setup.faults {
-      if fault.tick <= result.end and run.depends_on.has(fault.cell) { run.fate is :lost(_) }
+      if fault.tick <= result.end and attempt.depends_on.has(fault.cell) {
+        attempt.fate is :lost(_)
+      }
     }
   }
 
@@ -234,9 +236,9 @@ pub fn play(workload: Workload, setup: Setup) -> Outcome {
   // The clock may pass the deadline, but only to recover from the cells that had failed by then.
   // Until that's done, nobody knows which of the results they corrupted.
   loop {
-    if not simulation.is_cut_off() { simulation.finish_runs() }
+    if not simulation.is_cut_off() { simulation.finish_attempts() }
     simulation.handle_faults()
-    if not simulation.is_cut_off() { simulation.start_runs() }
+    if not simulation.is_cut_off() { simulation.start_attempts() }
     simulation.advance_to(simulation.next_event() else break)
   }
 
@@ -245,7 +247,7 @@ pub fn play(workload: Workload, setup: Setup) -> Outcome {
 
 fn Simulation.is_cut_off(self) -> Bool { not @setup.is_in_time(@now) }
 
-// The runs work until the deadline, and no later.
+// The attempts work until the deadline, and no later.
 fn Simulation.advance_to(edit self, tick: Tick) {
   require tick > @now
 
@@ -279,11 +281,11 @@ fn Simulation.next_fault(self) -> Tick? {
 
 fn Simulation.next_alarm(self) -> Tick? { (try @rogues.first()).fault.tick + @setup.lag }
 
-fn Simulation.start_runs(edit self) {
+fn Simulation.start_attempts(edit self) {
   proved require @setup.allows(@now)
   claim @now == old @now and @coming_faults == old @coming_faults
 
-  for id in @scheduler.start_runs(@workload, edit @kernel) {
+  for id in @scheduler.start_attempts(@workload, edit @kernel) {
     models.begin(edit @kernel, id)
     for edit rogue in @rogues { rogue.scribble(edit @kernel, id) }
     @starts[id] = @now
@@ -294,7 +296,7 @@ fn Simulation.start_runs(edit self) {
   }
 }
 
-fn Simulation.finish_runs(edit self) {
+fn Simulation.finish_attempts(edit self) {
   proved require @setup.allows(@now)
   claim @now == old @now
 
@@ -337,7 +339,8 @@ fn Simulation.go_bad(edit self) {
   @rogues.push(rogue)
 }
 
-// The worst that a faulty cell can do: it tries to overwrite every page of a run, wherever it is.
+// The worst that a faulty cell can do: it tries to overwrite every page of an attempt, wherever it
+// is.
 fn Rogue.scribble(edit self, edit kernel: Kernel, id: AttemptId) {
   claim kernel.table == old kernel.table and kernel.memory.tables == old kernel.memory.tables
   claim @fault == old @fault
@@ -354,7 +357,7 @@ fn Rogue.scribble(edit self, edit kernel: Kernel, id: AttemptId) {
 fn Simulation.recover(edit self) {
   rogue = @rogues.remove(0)
   cell = rogue.fault.cell
-  states_before = @kernel.table.attempts.map(run => run.state)
+  states_before = @kernel.table.attempts.map(attempt => attempt.state)
   recovery = @kernel.recover(cell)
   @scheduler.note_recovery(@workload, @kernel)
   reruns = if @setup.rerun { @scheduler.rerun_lost(edit @kernel) } else { Reruns {} }
@@ -376,29 +379,34 @@ fn Simulation.recover(edit self) {
   @stand_still(@setup.pause)
 }
 
-// Standing still puts off a run's ending, so the ticks that it has left are all work.
+// Standing still puts off an attempt's ending, so the ticks that it has left are all work.
 fn Simulation.record_losses(edit self, cell: Cell, states_before: [State]) {
   var ticks_left = List.filled(states_before.size, 0)
   for ending in @endings.unordered() { ticks_left[ending.id] = ending.tick - @now }
-  runs = @kernel.table.attempts
+  attempts = @kernel.table.attempts
   for id, state_before in states_before {
-    if state_before is :lost or runs[id].state is not :lost { continue }
-    ticks = @workload.jobs[runs[id].job].ticks
+    if state_before is :lost or attempts[id].state is not :lost { continue }
+    ticks = @workload.jobs[attempts[id].job].ticks
     ticks_worked = if state_before is :waiting { 0 } else { ticks - ticks_left[id] }
-    @losses[id] = Loss { cell, cause: cause_of_loss(runs, id, cell), state_before, ticks_worked }
+    @losses[id] = Loss {
+      cell,
+      cause: cause_of_loss(attempts, id, cell),
+      state_before,
+      ticks_worked,
+    }
   }
 }
 
-fn cause_of_loss(runs: [Attempt], id: Int, cell: Cell) -> Cause {
-  run = runs[id]
-  if run.home == cell { return :home }
-  if run.shares.first_where(share => share.cell == cell) is some(share) {
+fn cause_of_loss(attempts: [Attempt], id: Int, cell: Cell) -> Cause {
+  attempt = attempts[id]
+  if attempt.home == cell { return :home }
+  if attempt.shares.first_where(share => share.cell == cell) is some(share) {
     return if share.tasks > 0 { :hosted_tasks } else { :lent_pages }
   }
 
-  input = run.inputs.first_where(input => runs[input].state is :lost)
-    else panic("a run that didn't use the cell is lost only through an input")
-  :input(runs[input].job)
+  input = attempt.inputs.first_where(input => attempts[input].state is :lost)
+    else panic("an attempt that didn't use the cell is lost only through an input")
+  :input(attempts[input].job)
 }
 
 fn Simulation.outcome(self) -> Outcome {
@@ -414,29 +422,29 @@ fn Simulation.outcome(self) -> Outcome {
   claim result.incidents == @incidents
     and result.late_faults == @coming_faults
     and result.end == @setup.capped(@now)
-  claim every run in result.runs { is_true_to_deadline(run.fate, @setup, result.end) }
-  claim every run in result.runs {
-    run.fate is :lost(_) or not run.depends_on.overlaps(@kernel.table.failed)
+  claim every attempt in result.runs { is_true_to_deadline(attempt.fate, @setup, result.end) }
+  claim every attempt in result.runs {
+    attempt.fate is :lost(_) or not attempt.depends_on.overlaps(@kernel.table.failed)
   }
 
   claim if @kernel.table.has_no_lost_job() {
-    every run in result.runs { run.fate is not :lost(_) }
+    every attempt in result.runs { attempt.fate is not :lost(_) }
   }
 
   masks = @kernel.table.trace()
-  prove every id, run in @kernel.table.attempts {
+  prove every id, attempt in @kernel.table.attempts {
     every cell: Cell {
-      if run.state is not :lost and @kernel.table.failed.has(cell) { not masks[id].has(cell) }
+      if attempt.state is not :lost and @kernel.table.failed.has(cell) { not masks[id].has(cell) }
     }
   } by {
     survivor_is_independent(@kernel.table, id, cell)
   }
 
   latest = @kernel.table.latest
-  var earlier_attempts = List.filled(latest.size, List<RunReport>())
-  for id, run in @kernel.table.attempts {
-    if id != latest[run.job] {
-      earlier_attempts[run.job].push(@report(AttemptId(id), masks[id]))
+  var earlier_attempts = List.filled(latest.size, List<AttemptReport>())
+  for id, attempt in @kernel.table.attempts {
+    if id != latest[attempt.job] {
+      earlier_attempts[attempt.job].push(@report(AttemptId(id), masks[id]))
     }
   }
 
@@ -450,23 +458,23 @@ fn Simulation.outcome(self) -> Outcome {
   }
 }
 
-fn Simulation.report(self, id: AttemptId, depends_on: Mask) -> RunReport {
+fn Simulation.report(self, id: AttemptId, depends_on: Mask) -> AttemptReport {
   claim id < @kernel.table.attempts.size
     and (result.fate is :lost(_)) == (@kernel.table.attempts[id].state is :lost)
   claim result.depends_on == depends_on
   claim is_true_to_deadline(result.fate, @setup, @setup.capped(@now))
 
-  RunReport { fate: @fate(id), shares: @kernel.table.attempts[id].shares, depends_on }
+  AttemptReport { fate: @fate(id), shares: @kernel.table.attempts[id].shares, depends_on }
 }
 
 fn Simulation.fate(self, id: AttemptId) -> Fate {
-  runs = @kernel.table.attempts
-  match runs[id].state {
+  attempts = @kernel.table.attempts
+  match attempts[id].state {
     :finished => :finished(@starts[id], @ends[id], @kernel.read(id, result_page))
     :running if @is_cut_off() => :missed_running
     :waiting if @is_cut_off() => :missed_waiting
-    :waiting => match runs[id].inputs.first_where(input => runs[input].state is :waiting) {
-      some(input) => :no_input(runs[input].job)
+    :waiting => match attempts[id].inputs.first_where(input => attempts[input].state is :waiting) {
+      some(input) => :no_input(attempts[input].job)
       none => :no_room
     }
     :lost => :lost(@losses[id] else panic("each loss is recorded at its recovery"))
