@@ -113,6 +113,9 @@ data Ending { tick: Tick, id: AttemptId }
 
 fn is_sooner(a: Ending, b: Ending) -> Bool { (a.tick, a.id) < (b.tick, b.id) }
 
+// What the kernel doesn't keep about an attempt. A tick is 0 until it has come.
+data AttemptLog { start: Tick = 0, end: Tick = 0, loss: Loss? = none }
+
 // A cell that has gone bad, though the kernel doesn't know it yet.
 data Rogue { fault: Fault, damage: Damage }
 
@@ -123,9 +126,7 @@ type Simulation {
   scheduler: Scheduler,
   now: Tick = 0,
   endings: Heap<Ending> = Heap(),
-  starts: List<Tick>,  // These three have an item for each of the kernel's attempts.
-  ends: List<Tick>,
-  losses: List<Loss?>,
+  logs: List<AttemptLog>,  // for each of the kernel's attempts
 
   // A fault moves through these three. All of them are in order of time.
   coming_faults: List<Fault>,
@@ -156,8 +157,7 @@ type Simulation {
   }
 
   // No attempt starts or finishes after the deadline.
-  claim every tick in @starts { @setup.allows(tick) }
-  claim every tick in @ends { @setup.allows(tick) }
+  claim every log in @logs { @setup.allows(log.start) and @setup.allows(log.end) }
 
 spec fn Setup.is_due(self, fault: Fault, now: Tick) -> Bool {
   @faults.has(fault) and fault.tick <= now and @allows(fault.tick)
@@ -227,9 +227,7 @@ pub fn play(workload: Workload, setup: Setup) -> Outcome {
     setup,
     kernel,
     scheduler,
-    starts: List.filled(workload.jobs.size, 0),
-    ends: List.filled(workload.jobs.size, 0),
-    losses: List.filled(workload.jobs.size, none),
+    logs: List.filled(workload.jobs.size, AttemptLog {}),
     coming_faults: setup.faults.sorted_by(fault => fault.tick),
   }
 
@@ -260,7 +258,7 @@ fn Simulation.stand_still(edit self, ticks: Int) {
   proved require ticks >= 0
 
   @now += ticks
-  survivors = @endings.unordered().filter(ending => @losses[ending.id] is none)
+  survivors = @endings.unordered().filter(ending => @logs[ending.id].loss is none)
   @endings =
     Heap.of(survivors.map(ending => Ending { ..ending, tick: ending.tick + ticks }), is_sooner)
 }
@@ -288,7 +286,7 @@ fn Simulation.start_attempts(edit self) {
   for id in @scheduler.start_attempts(@workload, edit @kernel) {
     models.begin(edit @kernel, id)
     for edit rogue in @rogues { rogue.scribble(edit @kernel, id) }
-    @starts[id] = @now
+    @logs[id].start = @now
     @endings.push(
       Ending { tick: @now + @workload.jobs[@kernel.table.attempts[id].job].ticks, id },
       is_sooner,
@@ -305,7 +303,7 @@ fn Simulation.finish_attempts(edit self) {
     models.conclude(edit @kernel, ending.id)
     @kernel.finish(ending.id)
     @scheduler.note_finished(@kernel, ending.id)
-    @ends[ending.id] = @now
+    @logs[ending.id].end = @now
   }
 }
 
@@ -364,9 +362,7 @@ fn Simulation.recover(edit self) {
 
   // The faulty cell is now known to have failed, and the others are still to be noticed.
   prove are_accounted_for(@kernel, @rogues)
-  @starts.grow_by(reruns.count, 0)
-  @ends.grow_by(reruns.count, 0)
-  @losses.grow_by(reruns.count, none)
+  @logs.grow_to(@kernel.table.attempts.size, AttemptLog {})
   @incidents.push(Incident {
     fault: rogue.fault,
     damage: rogue.damage,
@@ -388,7 +384,7 @@ fn Simulation.record_losses(edit self, cell: Cell, states_before: [State]) {
     if state_before is :lost or attempts[id].state is not :lost { continue }
     ticks = @workload.jobs[attempts[id].job].ticks
     ticks_worked = if state_before is :waiting { 0 } else { ticks - ticks_left[id] }
-    @losses[id] = Loss {
+    @logs[id].loss = Loss {
       cell,
       cause: cause_of_loss(attempts, id, cell),
       state_before,
@@ -470,14 +466,14 @@ fn Simulation.report(self, id: AttemptId, depends_on: Mask) -> AttemptReport {
 fn Simulation.fate(self, id: AttemptId) -> Fate {
   attempts = @kernel.table.attempts
   match attempts[id].state {
-    :finished => :finished(@starts[id], @ends[id], @kernel.read(id, result_page))
+    :finished => :finished(@logs[id].start, @logs[id].end, @kernel.read(id, result_page))
     :running if @is_cut_off() => :missed_running
     :waiting if @is_cut_off() => :missed_waiting
     :waiting => match attempts[id].inputs.first_where(input => attempts[input].state is :waiting) {
       some(input) => :no_input(attempts[input].job)
       none => :no_room
     }
-    :lost => :lost(@losses[id] else panic("each loss is recorded at its recovery"))
+    :lost => :lost(@logs[id].loss else panic("each loss is recorded at its recovery"))
     :running => panic("until its deadline, the cycle goes on while anything is running")
   }
 }
