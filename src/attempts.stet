@@ -77,6 +77,8 @@ pub type AttemptTable {
     attempt.job < @latest.size and (attempt.state is :lost or @latest[attempt.job] == id)
   }
 
+  claim every id, attempt in @attempts { id <= @latest[attempt.job] }
+
 // The spec's "direct dependence": the cell owns the attempt, hosts a task of it or lends it a page.
 pub spec fn uses_cell(attempt: Attempt, cell: Cell) -> Bool {
   attempt.home == cell or any share in attempt.shares { share.cell == cell }

@@ -3,7 +3,7 @@ import random
 import ./kernel { CellSize }
 import ./placement { Policy }
 import ./reports
-import ./simulation { Fault, Outcome, AttemptReport, Setup, play }
+import ./simulation { Fault, Setup, play }
 import ./workloads { Job, Workload }
 
 // What a cycle has besides its failures. One with a deadline may have reruns too.
@@ -64,8 +64,4 @@ fn draw_setup(edit rng: random.Rng, policy: Policy, cell_count: Size) -> Setup {
 
 pub fn report_on(workload: Workload, setup: Setup) -> Text {
   reports.describe(workload, setup, play(workload, setup))
-}
-
-pub fn all_attempts(outcome: Outcome, id: Int) -> List<AttemptReport> {
-  outcome.earlier_attempts[id] + [outcome.runs[id]]
 }

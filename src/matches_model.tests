@@ -1,6 +1,6 @@
 // Plays generated cycles on the program and on the slow model, which have to agree on every attempt
 // and every failure.
-import ./drawn_cycles { Extras, all_attempts, draw_cycles }
+import ./drawn_cycles { Extras, draw_cycles }
 import ./masks { Cell }
 import ./placement { Policy }
 import ./plain_cycle { plain_results, plain_tally, play_plainly }
@@ -13,7 +13,7 @@ fn check_against_plain_cycle(workload: Workload, setup: Setup) {
   results = plain_results(workload)
   cells = List.filled_by(workload.cell_sizes.size, cell => Cell(cell))
   for id, job in workload.jobs {
-    attempts = all_attempts(outcome, id)
+    attempts = outcome.runs[id].attempts
     expect attempts.size == plain.attempts(id).size
     unstarted = job.inputs.first_where(input => plain.runs[input].state is :waiting)
     for number, run in plain.attempts(id) {

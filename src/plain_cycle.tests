@@ -363,6 +363,6 @@ pub fn plain_results(workload: Workload) -> List<u32> {
 // What a run depends on by the spec's words, going by where an outcome says that each run was.
 pub fn plain_depends_on(workload: Workload, outcome: Outcome, id: Int, cell: Int) -> Bool {
   workload.jobs[id].home == cell
-    or outcome.runs[id].shares.any(share => share.cell == cell)
+    or outcome.runs[id].last().shares.any(share => share.cell == cell)
     or workload.jobs[id].inputs.any(input => plain_depends_on(workload, outcome, input, cell))
 }

@@ -1,6 +1,6 @@
 // Checks the spec's promises, and the other rules that always hold, on generated cycles.
 import random
-import ./drawn_cycles { all_attempts, draw_cycles, report_on }
+import ./drawn_cycles { draw_cycles, report_on }
 import ./placement { Policy }
 import ./plain_cycle { plain_depends_on, plain_results, play_plainly, without_late_faults }
 import ./attempts { Share }
@@ -12,23 +12,23 @@ fn check_runs(workload: Workload, setup: Setup, outcome: Outcome) {
   for id, run in outcome.runs {
     job = workload.jobs[id]
     is_dependent = setup.faults.any(fault => plain_depends_on(workload, outcome, id, fault.cell))
-    expect (run.fate is :lost(_)) == is_dependent
-    match run.fate {
+    expect (run.last().fate is :lost(_)) == is_dependent
+    match run.last().fate {
       :finished(start, end, checksum) => {
         expect checksum == results[id]
         pauses = outcome.incidents.count(incident => start <= incident.paused_at < end)
         expect end == start + job.ticks + pauses * setup.pause
         expect job.inputs.all(input => {
-          outcome.runs[input].fate is :finished(_, ready, _) and ready <= start
+          outcome.runs[input].last().fate is :finished(_, ready, _) and ready <= start
         })
 
-        expect run.shares.sum(share => Int(share.tasks)) == job.tasks
-        expect run.shares.sum(share => Int(share.pages)) == job.pages
+        expect run.last().shares.sum(share => Int(share.tasks)) == job.tasks
+        expect run.last().shares.sum(share => Int(share.pages)) == job.pages
       }
       :lost(loss) => expect plain_depends_on(workload, outcome, id, loss.cell)
       :no_room => expect job.tasks > live_cores(workload, setup) or job.pages > outcome.ledger.free
       :no_input(input) => {
-        expect job.inputs.has(input) and outcome.runs[input].fate is :no_room | :no_input(_)
+        expect job.inputs.has(input) and outcome.runs[input].last().fate is :no_room | :no_input(_)
       }
       :missed_running | :missed_waiting => expect setup.deadline == u32.of(outcome.end)
     }
@@ -43,10 +43,10 @@ fn live_cores(workload: Workload, setup: Setup) -> Int {
 // A cell is at its busiest just as some run starts.
 fn check_cores(workload: Workload, outcome: Outcome) {
   for run in outcome.runs {
-    :finished(tick, _, _) = run.fate else continue
+    :finished(tick, _, _) = run.last().fate else continue
     shares = outcome.runs
-      .filter(other => other.fate is :finished(start, end, _) and start <= tick < end)
-      .flat_map(other => other.shares)
+      .filter(other => other.last().fate is :finished(start, end, _) and start <= tick < end)
+      .flat_map(other => other.last().shares)
     for cell, size in workload.cell_sizes {
       expect shares.filter(share => share.cell == cell).sum(share => Int(share.tasks)) <= size.cores
     }
@@ -55,7 +55,7 @@ fn check_cores(workload: Workload, outcome: Outcome) {
 
 fn check_ledger(workload: Workload, setup: Setup, outcome: Outcome) {
   ledger = outcome.ledger
-  expect ledger.owned == outcome.runs.count(run => run.fate is :finished(_, _, _))
+  expect ledger.owned == outcome.runs.count(run => run.last().fate is :finished(_, _, _))
   expect ledger.lost == setup.faults.sum(fault => Int(workload.cell_sizes[fault.cell].pages))
   expect ledger.owned + ledger.free + ledger.lost
     == workload.cell_sizes.sum(size => Int(size.pages))
@@ -84,13 +84,13 @@ test "just the lost runs are attempted again while a cell works, and their resul
     failed = outcome.incidents.map(incident => incident.fault.cell)
     results = plain_results(workload)
     for id, run in outcome.runs {
-      expect outcome.earlier_attempts[id].all(earlier => {
+      expect run.attempts[..run.attempts.size - 1].all(earlier => {
         earlier.fate is :lost(loss) and failed.has(loss.cell) and earlier.depends_on.has(loss.cell)
       })
 
-      expect (run.fate is :lost(_)) == (failed.size == workload.cell_sizes.size)
-      if run.fate is :finished(_, _, checksum) { expect checksum == results[id] }
-      if run.fate is :no_room {
+      expect (run.last().fate is :lost(_)) == (failed.size == workload.cell_sizes.size)
+      if run.last().fate is :finished(_, _, checksum) { expect checksum == results[id] }
+      if run.last().fate is :no_room {
         job = workload.jobs[id]
         timely = Setup { policy, faults: outcome.incidents.map(incident => incident.fault) }
         expect job.tasks > live_cores(workload, timely) or job.pages > outcome.ledger.free
@@ -98,7 +98,7 @@ test "just the lost runs are attempted again while a cell works, and their resul
     }
 
     check_cores(workload, outcome)
-    expect outcome.ledger.owned == outcome.runs.count(run => run.fate is :finished(_, _, _))
+    expect outcome.ledger.owned == outcome.runs.count(run => run.last().fate is :finished(_, _, _))
   }
 }
 
@@ -114,8 +114,8 @@ test "a deadline delivers no result that a failed cell touched, and loses no oth
     check_runs(workload, Setup { ..setup, faults: timely }, outcome)
     var owned = 0
     for id, run in outcome.runs {
-      if run.fate is :finished(_, _, _) { owned += 1 }
-      if run.fate is :missed_running { owned += workload.jobs[id].pages }
+      if run.last().fate is :finished(_, _, _) { owned += 1 }
+      if run.last().fate is :missed_running { owned += workload.jobs[id].pages }
     }
 
     expect outcome.ledger.owned == owned
@@ -155,12 +155,12 @@ test "up to the deadline, each run starts and finishes as it would without one" 
     faults = setup.faults.filter(fault => fault.tick <= deadline)
     unhurried = play(workload, Setup { ..setup, faults, deadline: none })
     for id, run in outcome.runs {
-      twin = all_attempts(unhurried, id)[outcome.earlier_attempts[id].size]
+      twin = unhurried.runs[id].attempts[run.attempts.size - 1]
       if twin.fate is :finished(start, end, checksum) {
-        expect run.fate == fate_at(deadline, start, end, checksum)
-        expect run.shares == if start <= deadline { twin.shares } else { [] }
+        expect run.last().fate == fate_at(deadline, start, end, checksum)
+        expect run.last().shares == if start <= deadline { twin.shares } else { [] }
       } else {
-        expect run.fate is not :finished(_, _, _) | :missed_running
+        expect run.last().fate is not :finished(_, _, _) | :missed_running
       }
     }
   }
@@ -209,7 +209,7 @@ test "under caution, a river that fits in its own cell is lost only with that ce
     timely = without_late_faults(workload, setup)
     for id, run in play(workload, setup).runs {
       is_home_lost = timely.faults.any(fault => fault.cell == homes[id])
-      expect (run.fate is :finished(_, _, _)) == not is_home_lost
+      expect (run.last().fate is :finished(_, _, _)) == not is_home_lost
     }
   }
 }
@@ -229,6 +229,9 @@ test "a run that can never fit makes no difference to the others" (seed: u64, po
 // When and where each run ran. A result is left out, since it depends on its run's number.
 fn schedule(outcome: Outcome) -> List<(Int?, List<Share>)> {
   outcome.runs.map(run => {
-    (if run.fate is :finished(start, _, _) { some(start) } else { none }, copy run.shares)
+    (
+      if run.last().fate is :finished(start, _, _) { some(start) } else { none },
+      copy run.last().shares,
+    )
   })
 }

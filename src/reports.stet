@@ -13,10 +13,8 @@ const max_column_width = 60
 
 pub fn describe(workload: Workload, setup: Setup, outcome: Outcome) -> Text {
   var rows: List<List<Text>> = [["run", "tasks/pages", "depends on", "outcome"]]
-  for id, run in outcome.runs {
-    earlier = outcome.earlier_attempts[id]
-    for at, attempt in earlier { rows.push(attempt_row(workload, id, at + 1, attempt)) }
-    rows.push(attempt_row(workload, id, earlier.size + 1, run))
+  for run_id, run in outcome.runs {
+    for at, attempt in run.attempts { rows.push(attempt_row(workload, run_id, at + 1, attempt)) }
   }
 
   var text = "With {setup.policy.title}\n\n"
@@ -45,8 +43,8 @@ fn attempts_table(rows: [List<Text>]) -> Text {
   text
 }
 
-fn attempt_row(workload: Workload, id: Int, number: Int, attempt: AttemptReport) -> List<Text> {
-  name = workload.jobs[id].name
+fn attempt_row(workload: Workload, run_id: Int, number: Int, attempt: AttemptReport) -> List<Text> {
+  name = workload.jobs[run_id].name
   [
     if number == 1 { name } else { "{name} #{number}" },
     placement_text(workload, attempt.shares),

@@ -44,6 +44,11 @@ pub type Fate =
 
 pub data AttemptReport { fate: Fate, shares: List<Share>, depends_on: Mask }
 
+// Every attempt at one run, in order. There's at least one, and all but the last were lost.
+pub data RunReport { attempts: List<AttemptReport> }
+
+pub fn RunReport.last(self) -> read AttemptReport { @attempts[@attempts.size - 1] }
+
 // How many pages in use a faulty cell overwrote, and from how many the firewall kept it.
 pub data Damage { corrupted: Size = 0, protected: Size = 0 }
 
@@ -56,8 +61,7 @@ pub data Incident {
 }
 
 pub data Outcome {
-  runs: List<AttemptReport>,                    // for each job, its last attempt
-  earlier_attempts: List<List<AttemptReport>>,  // for each job, in order
+  runs: List<RunReport>,  // in the workload's order
   incidents: List<Incident>,
   end: Tick,
   late_faults: List<Fault>,  // These were set for after the end, so they didn't happen.
@@ -82,20 +86,18 @@ pub fn Tally.without_result(self) -> Int { @lost + @unstarted + @missed }
 // A run's fate is that of its last attempt.
 pub fn Outcome.tally(self, workload: Workload) -> Tally {
   var tally = Tally { cycle_end: @end }
-  for id, run in @runs {
-    job = workload.jobs[id]
-    earlier = @earlier_attempts[id]
-    if not earlier.is_empty() { tally.rerun += 1 }
-    ticks_lost = earlier.sum(attempt => attempt.ticks_lost()) + run.ticks_lost()
-    tally.wasted += i128(job.tasks) * ticks_lost
-    match run.fate {
+  for run_id, run in @runs {
+    tasks = workload.jobs[run_id].tasks
+    if run.attempts.size > 1 { tally.rerun += 1 }
+    tally.wasted += i128(tasks) * run.attempts.sum(attempt => attempt.ticks_lost())
+    match run.last().fate {
       :finished(_, end, _) => {
         tally.finished += 1
         tally.last_end = max(end, tally.last_end else end)
       }
       :lost(_) => {
         tally.lost += 1
-        tally.lost_tasks += job.tasks
+        tally.lost_tasks += tasks
       }
       :no_room | :no_input(_) => tally.unstarted += 1
       :missed_running | :missed_waiting => tally.missed += 1
@@ -185,6 +187,16 @@ spec fn is_true_to_deadline(fate: Fate, setup: Setup, cycle_end: Tick) -> Bool {
   }
 }
 
+spec fn survives(run: RunReport) -> Bool {
+  run.attempts.last() is some(last) and last.fate is not :lost(_)
+}
+
+spec fn every_attempt(runs: [RunReport], holds: fn(AttemptReport) -> Bool) -> Bool {
+  every run in runs {
+    every attempt in run.attempts { holds(attempt) }
+  }
+}
+
 pub fn play(workload: Workload, setup: Setup) -> Outcome {
   claim before Kernel.start(before_start, id, shares) {
     is_true_to(setup.policy, workload, before_start, id, shares)
@@ -201,7 +213,7 @@ pub fn play(workload: Workload, setup: Setup) -> Outcome {
   }
 
   // With reruns, a center is left with a lost forecast only if its whole machine has failed.
-  claim if setup.rerun and (any attempt in result.runs { attempt.fate is :lost(_) }) {
+  claim if setup.rerun and (any run in result.runs { not survives(run) }) {
     every cell in 0..workload.cell_sizes.size {
       any incident in result.incidents { incident.fault.cell == cell }
     }
@@ -209,16 +221,12 @@ pub fn play(workload: Workload, setup: Setup) -> Outcome {
 
   // The cycle ends by its deadline, and no result that it delivers is late.
   claim setup.allows(result.end)
-  claim every attempt in result.runs { is_true_to_deadline(attempt.fate, setup, result.end) }
+  claim every_attempt(result.runs, attempt => is_true_to_deadline(attempt.fate, setup, result.end))
 
-  // Even at a deadline, a run is lost if it depends on a cell that was to fail by the end.
-  claim every attempt in result.runs {
-    every fault in setup.faults {
-      if fault.tick <= result.end and attempt.depends_on.has(fault.cell) {
-        attempt.fate is :lost(_)
-      }
-    }
-  }
+  // Even at a deadline, an attempt is lost if it depends on a cell that was to fail by the end.
+  claim every_attempt(result.runs, attempt => every fault in setup.faults {
+    if fault.tick <= result.end and attempt.depends_on.has(fault.cell) { attempt.fate is :lost(_) }
+  })
 
   var kernel = Kernel.new(workload.cell_sizes)
   scheduler = Scheduler.new(setup.policy, workload, edit kernel)
@@ -418,13 +426,9 @@ fn Simulation.outcome(self) -> Outcome {
   claim result.incidents == @incidents
     and result.late_faults == @coming_faults
     and result.end == @setup.capped(@now)
-  claim every attempt in result.runs { is_true_to_deadline(attempt.fate, @setup, result.end) }
-  claim every attempt in result.runs {
-    attempt.fate is :lost(_) or not attempt.depends_on.overlaps(@kernel.table.failed)
-  }
-
+  claim every_attempt(result.runs, attempt => @is_sound(attempt))
   claim if @kernel.table.has_no_lost_job() {
-    every attempt in result.runs { attempt.fate is not :lost(_) }
+    every run in result.runs { survives(run) }
   }
 
   masks = @kernel.table.trace()
@@ -436,22 +440,30 @@ fn Simulation.outcome(self) -> Outcome {
     survivor_is_independent(@kernel.table, id, cell)
   }
 
-  latest = @kernel.table.latest
-  var earlier_attempts = List.filled(latest.size, List<AttemptReport>())
+  var runs = List.filled(@kernel.table.latest.size, RunReport { attempts: [] })
   for id, attempt in @kernel.table.attempts {
-    if id != latest[attempt.job] {
-      earlier_attempts[attempt.job].push(@report(AttemptId(id), masks[id]))
+    invariant runs.size == @kernel.table.latest.size
+    invariant every_attempt(runs, report => @is_sound(report))
+    invariant every run_id, last in @kernel.table.latest {
+      if last < id and @kernel.table.attempts[last].state is not :lost { survives(runs[run_id]) }
     }
+
+    runs[attempt.job].attempts.push(@report(AttemptId(id), masks[id]))
   }
 
   Outcome {
-    runs: latest.map(id => @report(id, masks[id])),
-    earlier_attempts,
+    runs,
     incidents: @incidents,
     end: @setup.capped(@now),
     late_faults: @coming_faults,
     ledger: @kernel.memory.ledger(),
   }
+}
+
+// The attempt kept to the deadline, and if it depends on a failed cell then it was lost.
+spec fn Simulation.is_sound(self, report: AttemptReport) -> Bool {
+  is_true_to_deadline(report.fate, @setup, @setup.capped(@now))
+    and (report.fate is :lost(_) or not report.depends_on.overlaps(@kernel.table.failed))
 }
 
 fn Simulation.report(self, id: AttemptId, depends_on: Mask) -> AttemptReport {

@@ -7,18 +7,22 @@ fn play_runs(runs: [Str], setup: Setup) -> Outcome {
 }
 
 fn timeline(outcome: Outcome) -> List<Text> {
-  outcome.runs.map(run => match run.fate {
-    :finished(start, end, _) => "{start}-{end} on {run.shares.map(share => share.cell)}"
+  outcome.runs.map(run => match run.last().fate {
+    :finished(start, end, _) => "{start}-{end} on {run.last().shares.map(share => share.cell)}"
     :lost(loss) => "lost to {loss.cell}, {loss.state_before.name}, {loss.cause}"
     :no_room => "no room"
     :no_input(input) => "needs {input}"
-    :missed_running => "cut off on {run.shares.map(share => share.cell)}"
+    :missed_running => "cut off on {run.last().shares.map(share => share.cell)}"
     :missed_waiting => "cut off waiting"
   })
 }
 
 fn checksums(outcome: Outcome) -> List<Word> {
-  outcome.runs.filter_map(run => if run.fate is :finished(_, _, word) { some(word) } else { none })
+  outcome.runs.filter_map(run => if run.last().fate is :finished(_, _, word) {
+    some(word)
+  } else {
+    none
+  })
 }
 
 const crowded = [
@@ -248,7 +252,7 @@ fn rerunning(policy: Policy, cell: Cell, tick: u32) -> Setup {
 test "lost runs are attempted again after the pause, and get the same results" {
   outcome = play_runs(crowded, rerunning(:sharing, 1, 4))
   expect timeline(outcome) == ["0-12 on [0]", "12-22 on [0]", "22-27 on [0]"]
-  expect outcome.earlier_attempts.map(attempts => attempts.size) == [0, 1, 1]
+  expect outcome.runs.map(run => run.attempts.size) == [1, 2, 2]
   expect outcome.incidents[0].reruns == Reruns { count: 2, new_home: 0 }
   expect checksums(outcome) == checksums(play_runs(crowded, Setup { policy: :sharing }))
 }
