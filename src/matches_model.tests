@@ -12,16 +12,16 @@ fn check_against_plain_cycle(workload: Workload, setup: Setup) {
   plain = play_plainly(workload, setup)
   results = plain_results(workload)
   cells = List.filled_by(workload.cell_sizes.size, cell => Cell(cell))
-  for id, job in workload.jobs {
-    attempts = outcome.runs[id].attempts
-    expect attempts.size == plain.attempts(id).size
-    unstarted = job.inputs.first_where(input => plain.runs[input].state is :waiting)
-    for number, run in plain.attempts(id) {
-      fate: Fate = if run.loss is some(loss) {
+  for run_id, job in workload.jobs {
+    attempts = outcome.runs[run_id].attempts
+    expect attempts.size == plain.attempts(run_id).size
+    unstarted = job.inputs.first_where(input => plain.latest[input].state is :waiting)
+    for number, attempt in plain.attempts(run_id) {
+      fate: Fate = if attempt.loss is some(loss) {
         :lost(loss)
-      } else if run.state is :finished {
-        :finished(run.start, run.end, results[id])
-      } else if run.state is :running {
+      } else if attempt.state is :finished {
+        :finished(attempt.start, attempt.end, results[run_id])
+      } else if attempt.state is :running {
         :missed_running
       } else if plain.is_cut_off {
         :missed_waiting
@@ -31,9 +31,9 @@ fn check_against_plain_cycle(workload: Workload, setup: Setup) {
         :no_room
       }
 
-      expect (attempts[number].fate, attempts[number].shares) == (fate, run.shares)
+      expect (attempts[number].fate, attempts[number].shares) == (fate, attempt.shares)
       expect attempts[number].depends_on.cells()
-        == cells.filter(cell => plain.attempt_depends_on(id, number, cell))
+        == cells.filter(cell => plain.attempt_depends_on(run_id, number, cell))
     }
   }
 

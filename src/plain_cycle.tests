@@ -4,7 +4,7 @@
 import ./comparison { Trial }
 import ./kernel { Recovery }
 import ./models { mix }
-import ./attempts as runs { Share, State }
+import ./attempts as latest { Share, State }
 import ./scheduler { Reruns }
 import ./simulation { Cause, Damage, Fault, Incident, Loss, Outcome, Setup, Tally }
 import ./workloads { Workload }
@@ -24,7 +24,7 @@ pub data PlainRun {
 pub data PlainCycle {
   workload: Workload,
   setup: Setup,
-  runs: List<PlainRun>,  // the latest attempts
+  latest: List<PlainRun>,  // for each run
   earlier: List<List<PlainRun>>,
   now: Int = 0,
   is_cut_off: Bool = false,
@@ -35,16 +35,16 @@ pub data PlainCycle {
 data Amount { cores: Int, pages: Int }
 
 pub fn play_plainly(workload: Workload, setup: Setup) -> PlainCycle {
-  runs = workload.jobs.map(job => PlainRun { home: job.home, reads: job.inputs.map(_ => 0) })
-  var cycle = PlainCycle { workload, setup, runs, earlier: List.filled(workload.jobs.size, []) }
+  latest = workload.jobs.map(job => PlainRun { home: job.home, reads: job.inputs.map(_ => 0) })
+  var cycle = PlainCycle { workload, setup, latest, earlier: List.filled(workload.jobs.size, []) }
   deadline = setup.deadline.map(tick => Int(tick)) else Int.max_value()
   cycle.setup.faults.retain(fault => fault.tick <= deadline)
   loop {
-    cycle.finish_runs()
+    cycle.finish_attempts()
     cycle.handle_faults()
     if cycle.now > deadline { break }
     while cycle.start_one() {}
-    is_busy = cycle.runs.any(run => run.state is :running)
+    is_busy = cycle.latest.any(attempt => attempt.state is :running)
     has_unnoticed_fault = setup.faults.any(fault => {
       fault.tick <= cycle.now and cycle.live_cells().has(fault.cell)
     })
@@ -63,7 +63,7 @@ pub fn play_plainly(workload: Workload, setup: Setup) -> PlainCycle {
   PlainCycle { ..cycle, now: deadline, is_cut_off: true }
 }
 
-fn PlainCycle.ids(self) -> List<Int> { List.filled_by(@runs.size, id => id) }
+fn PlainCycle.run_ids(self) -> List<Int> { List.filled_by(@latest.size, run_id => run_id) }
 
 fn PlainCycle.live_cells(self) -> List<Int> {
   List
@@ -71,31 +71,34 @@ fn PlainCycle.live_cells(self) -> List<Int> {
     .filter(cell => not @incidents.any(incident => incident.fault.cell == cell))
 }
 
-pub fn PlainCycle.attempts(self, id: Int) -> List<PlainRun> { @earlier[id] + [@runs[id]] }
-
-fn PlainCycle.depends_on(self, id: Int, cell: Int) -> Bool {
-  @attempt_depends_on(id, @earlier[id].size, cell)
+pub fn PlainCycle.attempts(self, run_id: Int) -> List<PlainRun> {
+  @earlier[run_id] + [@latest[run_id]]
 }
 
-pub fn PlainCycle.attempt_depends_on(self, id: Int, attempt: Int, cell: Int) -> Bool {
-  run = if attempt < @earlier[id].size { @earlier[id][attempt] } else { @runs[id] }
-  for at, input in @workload.jobs[id].inputs {
-    if @attempt_depends_on(input, run.reads[at], cell) { return true }
+fn PlainCycle.depends_on(self, run_id: Int, cell: Int) -> Bool {
+  @attempt_depends_on(run_id, @earlier[run_id].size, cell)
+}
+
+pub fn PlainCycle.attempt_depends_on(self, run_id: Int, number: Int, cell: Int) -> Bool {
+  attempt = if number < @earlier[run_id].size { @earlier[run_id][number] } else { @latest[run_id] }
+  for at, input in @workload.jobs[run_id].inputs {
+    if @attempt_depends_on(input, attempt.reads[at], cell) { return true }
   }
 
-  run.home == cell or run.shares.any(share => share.cell == cell)
+  attempt.home == cell or attempt.shares.any(share => share.cell == cell)
 }
 
-fn PlainCycle.finish_runs(edit self) {
-  for id, job in @workload.jobs {
-    edit run = @runs[id]
-    if run.state is not :running { continue }
-    run.ticks_done += 1
-    if run.ticks_done == job.ticks { (run.state, run.end) = (:finished, @now) }
+fn PlainCycle.finish_attempts(edit self) {
+  for run_id, job in @workload.jobs {
+    edit attempt = @latest[run_id]
+    if attempt.state is not :running { continue }
+    attempt.ticks_done += 1
+    if attempt.ticks_done == job.ticks { (attempt.state, attempt.end) = (:finished, @now) }
   }
 }
 
-// What a run has of a cell while it's in this state. Its result is the first page that it took.
+// What an attempt has of a cell while it's in this state. Its result is the first page that it
+// took.
 fn PlainRun.holding(self, state: State, cell: Int) -> Amount {
   here = @shares.filter(share => share.cell == cell)
   match state {
@@ -115,8 +118,11 @@ fn PlainRun.holding(self, state: State, cell: Int) -> Amount {
 fn PlainCycle.spare(self, cells: [Int], when_idle: Bool) -> Amount {
   var spare = Amount { cores: 0, pages: 0 }
   for cell in cells {
-    held = @runs.map(run => {
-      run.holding(if when_idle and run.state is :running { :finished } else { run.state }, cell)
+    held = @latest.map(attempt => {
+      attempt.holding(
+        if when_idle and attempt.state is :running { :finished } else { attempt.state },
+        cell,
+      )
     })
 
     spare.cores += @workload.cell_sizes[cell].cores - held.sum(amount => amount.cores)
@@ -126,17 +132,17 @@ fn PlainCycle.spare(self, cells: [Int], when_idle: Bool) -> Amount {
   spare
 }
 
-fn PlainCycle.need(self, id: Int) -> Amount {
-  Amount { cores: @workload.jobs[id].tasks, pages: @workload.jobs[id].pages }
+fn PlainCycle.need(self, run_id: Int) -> Amount {
+  Amount { cores: @workload.jobs[run_id].tasks, pages: @workload.jobs[run_id].pages }
 }
 
-fn PlainCycle.missing(self, id: Int, cells: [Int], when_idle: Bool) -> Amount {
-  (need, spare) = (@need(id), @spare(cells, when_idle))
+fn PlainCycle.missing(self, run_id: Int, cells: [Int], when_idle: Bool) -> Amount {
+  (need, spare) = (@need(run_id), @spare(cells, when_idle))
   Amount { cores: max(need.cores - spare.cores, 0), pages: max(need.pages - spare.pages, 0) }
 }
 
-fn PlainCycle.fits(self, id: Int, cells: [Int], when_idle: Bool) -> Bool {
-  @missing(id, cells, when_idle) == Amount { cores: 0, pages: 0 }
+fn PlainCycle.fits(self, run_id: Int, cells: [Int], when_idle: Bool) -> Bool {
+  @missing(run_id, cells, when_idle) == Amount { cores: 0, pages: 0 }
 }
 
 // The part of the wanted cores that a cell can give, plus the part of the pages, as a numerator
@@ -147,31 +153,32 @@ fn PlainCycle.help(self, cell: Int, wanted: Amount, when_idle: Bool) -> Int {
     + min(spare.pages, wanted.pages) * max(wanted.cores, 1)
 }
 
-fn PlainCycle.allowed_cells(self, id: Int) -> List<Int> {
+fn PlainCycle.allowed_cells(self, run_id: Int) -> List<Int> {
   if @setup.policy is :sharing { return @live_cells() }
-  patient = @gather(id, when_idle: true)
-  if @fits(id, patient, when_idle: false) or not @fits(id, @live_cells(), when_idle: false) {
+  patient = @gather(run_id, when_idle: true)
+  if @fits(run_id, patient, when_idle: false)
+      or not @fits(run_id, @live_cells(), when_idle: false) {
     return patient
   }
 
-  prompt = @gather(id, when_idle: false)
+  prompt = @gather(run_id, when_idle: false)
   if prompt.size <= patient.size { prompt } else { patient }
 }
 
-fn PlainCycle.gather(self, id: Int, when_idle: Bool) -> List<Int> {
-  var cells = @live_cells().filter(cell => @depends_on(id, cell))
-  while not @fits(id, cells, when_idle) {
-    missing = @missing(id, cells, when_idle)
+fn PlainCycle.gather(self, run_id: Int, when_idle: Bool) -> List<Int> {
+  var cells = @live_cells().filter(cell => @depends_on(run_id, cell))
+  while not @fits(run_id, cells, when_idle) {
+    missing = @missing(run_id, cells, when_idle)
     others = @live_cells().filter(cell => not cells.has(cell)).sorted_by(cell => {
-      (-@help(cell, missing, when_idle), -@help(cell, @need(id), when_idle: false), cell)
+      (-@help(cell, missing, when_idle), -@help(cell, @need(run_id), when_idle: false), cell)
     })
 
     cells.push(others[0])
   }
 
-  for lender in reverse cells.filter(cell => not @depends_on(id, cell)).sorted() {
+  for lender in reverse cells.filter(cell => not @depends_on(run_id, cell)).sorted() {
     rest = cells.filter(cell => cell != lender)
-    if @fits(id, rest, when_idle: true) { cells = rest }
+    if @fits(run_id, rest, when_idle: true) { cells = rest }
   }
 
   cells
@@ -179,19 +186,20 @@ fn PlainCycle.gather(self, id: Int, when_idle: Bool) -> List<Int> {
 
 fn PlainCycle.start_one(edit self) -> Bool {
   jobs = @workload.jobs
-  ready = @ids().filter(id => {
-    @runs[id].state is :waiting
-      and jobs[id].inputs.all(input => @runs[input].state is :finished)
-      and @fits(id, @live_cells(), when_idle: true)
+  ready = @run_ids().filter(run_id => {
+    @latest[run_id].state is :waiting
+      and jobs[run_id].inputs.all(input => @latest[input].state is :finished)
+      and @fits(run_id, @live_cells(), when_idle: true)
   })
 
-  heads =
-    ready.filter(id => not ready.any(other => other < id and @runs[other].home == @runs[id].home))
-  chosen = heads.first_where(id => @fits(id, [@runs[id].home], when_idle: false))
-    else heads.first_where(id => @fits(id, @allowed_cells(id), when_idle: false))
+  heads = ready.filter(
+    run_id => not ready.any(other => other < run_id and @latest[other].home == @latest[run_id].home)
+  )
+  chosen = heads.first_where(run_id => @fits(run_id, [@latest[run_id].home], when_idle: false))
+    else heads.first_where(run_id => @fits(run_id, @allowed_cells(run_id), when_idle: false))
     else return false
-  @runs[chosen] = PlainRun {
-    ..@runs[chosen],
+  @latest[chosen] = PlainRun {
+    ..@latest[chosen],
     state: :running,
     shares: @divide(chosen),
     start: @now,
@@ -204,14 +212,14 @@ fn PlainCycle.start_one(edit self) -> Bool {
   true
 }
 
-fn PlainCycle.divide(self, id: Int) -> List<Share> {
+fn PlainCycle.divide(self, run_id: Int) -> List<Share> {
   var asked = List<Int>(), shares = List<Share>()
-  while not @fits(id, asked, when_idle: false) {
-    missing = @missing(id, asked, when_idle: false)
-    cell = @allowed_cells(id)
+  while not @fits(run_id, asked, when_idle: false) {
+    missing = @missing(run_id, asked, when_idle: false)
+    cell = @allowed_cells(run_id)
       .filter(other => not asked.has(other))
       .sorted_by(other => {
-        (other != @runs[id].home, -@help(other, missing, when_idle: false), other)
+        (other != @latest[run_id].home, -@help(other, missing, when_idle: false), other)
       })[0]
 
     spare = @spare([cell], when_idle: false)
@@ -234,7 +242,7 @@ fn PlainCycle.corrupt(edit self) {
   for fault in copy @setup.faults {
     if fault.tick > @now or @damage.has(fault.cell) { continue }
     @damage[fault.cell] = Damage {}
-    for id in @ids() { @scribble(fault.cell, id) }
+    for run_id in @run_ids() { @scribble(fault.cell, run_id) }
   }
 }
 
@@ -242,34 +250,34 @@ fn PlainRun.pages_in(self, cell: Int) -> Int { @holding(@state, cell).pages }
 fn PlainRun.pages(self) -> Int { @shares.sum(share => @pages_in(share.cell)) }
 fn PlainRun.is_hosted_by(self, cell: Int) -> Bool { @holding(:running, cell).cores > 0 }
 
-fn PlainCycle.scribble(edit self, cell: Int, id: Int) {
-  run = @runs[id]
-  landed = if run.is_hosted_by(cell) { run.pages() } else { run.pages_in(cell) }
+fn PlainCycle.scribble(edit self, cell: Int, run_id: Int) {
+  attempt = @latest[run_id]
+  landed = if attempt.is_hosted_by(cell) { attempt.pages() } else { attempt.pages_in(cell) }
   @damage[cell].corrupted += landed
-  @damage[cell].protected += run.pages() - landed
+  @damage[cell].protected += attempt.pages() - landed
 }
 
 fn PlainCycle.recover(edit self, fault: Fault) {
   cell = fault.cell
   var recovery = Recovery { lost: @workload.cell_sizes[cell].pages }
-  for id in @ids() {
-    run = @runs[id]
-    if run.state is :lost or not @depends_on(id, cell) { continue }
-    elsewhere = run.pages() - run.pages_in(cell)
-    if run.is_hosted_by(cell) {
+  for run_id in @run_ids() {
+    attempt = @latest[run_id]
+    if attempt.state is :lost or not @depends_on(run_id, cell) { continue }
+    elsewhere = attempt.pages() - attempt.pages_in(cell)
+    if attempt.is_hosted_by(cell) {
       recovery.discarded += elsewhere
     } else {
       recovery.reclaimed += elsewhere
     }
 
-    @runs[id].loss = Loss {
+    @latest[run_id].loss = Loss {
       cell,
-      cause: @cause(id, cell),
-      state_before: run.state,
-      ticks_worked: run.ticks_done,
+      cause: @cause(run_id, cell),
+      state_before: attempt.state,
+      ticks_worked: attempt.ticks_done,
     }
 
-    @runs[id].state = :lost
+    @latest[run_id].state = :lost
   }
 
   @incidents.push(Incident { fault, damage: @damage[cell], paused_at: @now, recovery })
@@ -288,46 +296,47 @@ fn PlainCycle.rerun(edit self, failed: Int) -> Reruns {
       (-spare.cores, -spare.pages, cell)
     })[0]
 
-  lost = @ids().filter(id => @runs[id].state is :lost)
-  has_mover = lost.any(id => @runs[id].home == failed)
-  for id in lost { @earlier[id].push(@runs[id]) }
-  for id in lost {
-    @runs[id] = PlainRun {
-      home: if @runs[id].home == failed { new_home } else { @runs[id].home },
-      reads: @workload.jobs[id].inputs.map(input => @earlier[input].size),
+  lost = @run_ids().filter(run_id => @latest[run_id].state is :lost)
+  has_mover = lost.any(run_id => @latest[run_id].home == failed)
+  for run_id in lost { @earlier[run_id].push(@latest[run_id]) }
+  for run_id in lost {
+    @latest[run_id] = PlainRun {
+      home: if @latest[run_id].home == failed { new_home } else { @latest[run_id].home },
+      reads: @workload.jobs[run_id].inputs.map(input => @earlier[input].size),
     }
   }
 
   Reruns { count: lost.size, new_home: if has_mover { some(new_home) } else { none } }
 }
 
-fn PlainCycle.cause(self, id: Int, cell: Int) -> Cause {
-  job = @workload.jobs[id]
-  if @runs[id].home == cell { return :home }
-  if @runs[id].is_hosted_by(cell) { return :hosted_tasks }
-  if @runs[id].holding(:running, cell).pages > 0 { return :lent_pages }
+fn PlainCycle.cause(self, run_id: Int, cell: Int) -> Cause {
+  job = @workload.jobs[run_id]
+  if @latest[run_id].home == cell { return :home }
+  if @latest[run_id].is_hosted_by(cell) { return :hosted_tasks }
+  if @latest[run_id].holding(:running, cell).pages > 0 { return :lent_pages }
   :input(job.inputs.filter(input => @depends_on(input, cell))[0])
 }
 
 pub fn plain_tally(workload: Workload, setup: Setup) -> Tally {
   plain = play_plainly(workload, setup)
-  runs = plain.runs
+  latest = plain.latest
   var wasted = 0
-  for id, job in workload.jobs {
-    for attempt in plain.attempts(id) {
+  for run_id, job in workload.jobs {
+    for attempt in plain.attempts(run_id) {
       if attempt.state is :lost { wasted += job.tasks * attempt.ticks_done }
     }
   }
 
-  ends = runs.filter(run => run.state is :finished).map(run => run.end)
-  lost = List.filled_by(runs.size, id => id).filter(id => runs[id].state is :lost)
-  unfinished = runs.count(run => run.state is :waiting | :running)
+  ends = latest.filter(attempt => attempt.state is :finished).map(attempt => attempt.end)
+  lost =
+    List.filled_by(latest.size, run_id => run_id).filter(run_id => latest[run_id].state is :lost)
+  unfinished = latest.count(attempt => attempt.state is :waiting | :running)
   Tally {
     finished: ends.size,
     unstarted: if plain.is_cut_off { 0 } else { unfinished },
     missed: if plain.is_cut_off { unfinished } else { 0 },
     lost: lost.size,
-    lost_tasks: lost.sum(id => Int(workload.jobs[id].tasks)),
+    lost_tasks: lost.sum(run_id => Int(workload.jobs[run_id].tasks)),
     last_end: ends.max(),
     rerun: plain.earlier.count(attempts => not attempts.is_empty()),
     wasted,
@@ -350,8 +359,8 @@ pub fn without_late_faults(workload: Workload, setup: Setup) -> Setup {
 // What each run works out on a perfect machine. `mix` is the river model's, and isn't checked here.
 pub fn plain_results(workload: Workload) -> List<u32> {
   var results = List<u32>()
-  for id, job in workload.jobs {
-    var seed = u32(id), checksum = u32(0)
+  for run_id, job in workload.jobs {
+    var seed = u32(run_id), checksum = u32(0)
     for input in job.inputs { seed = mix(seed, results[input]) }
     for page in 0..job.pages { checksum = mix(checksum, mix(seed, u32(page))) }
     results.push(checksum)
@@ -361,8 +370,8 @@ pub fn plain_results(workload: Workload) -> List<u32> {
 }
 
 // What a run depends on by the spec's words, going by where an outcome says that each run was.
-pub fn plain_depends_on(workload: Workload, outcome: Outcome, id: Int, cell: Int) -> Bool {
-  workload.jobs[id].home == cell
-    or outcome.runs[id].last().shares.any(share => share.cell == cell)
-    or workload.jobs[id].inputs.any(input => plain_depends_on(workload, outcome, input, cell))
+pub fn plain_depends_on(workload: Workload, outcome: Outcome, run_id: Int, cell: Int) -> Bool {
+  workload.jobs[run_id].home == cell
+    or outcome.runs[run_id].last().shares.any(share => share.cell == cell)
+    or workload.jobs[run_id].inputs.any(input => plain_depends_on(workload, outcome, input, cell))
 }

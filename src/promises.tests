@@ -9,23 +9,24 @@ import ./workloads { Job, Workload }
 
 fn check_runs(workload: Workload, setup: Setup, outcome: Outcome) {
   results = plain_results(workload)
-  for id, run in outcome.runs {
-    job = workload.jobs[id]
-    is_dependent = setup.faults.any(fault => plain_depends_on(workload, outcome, id, fault.cell))
-    expect (run.last().fate is :lost(_)) == is_dependent
-    match run.last().fate {
+  for run_id, report in outcome.runs {
+    job = workload.jobs[run_id]
+    is_dependent =
+      setup.faults.any(fault => plain_depends_on(workload, outcome, run_id, fault.cell))
+    expect (report.last().fate is :lost(_)) == is_dependent
+    match report.last().fate {
       :finished(start, end, checksum) => {
-        expect checksum == results[id]
+        expect checksum == results[run_id]
         pauses = outcome.incidents.count(incident => start <= incident.paused_at < end)
         expect end == start + job.ticks + pauses * setup.pause
         expect job.inputs.all(input => {
           outcome.runs[input].last().fate is :finished(_, ready, _) and ready <= start
         })
 
-        expect run.last().shares.sum(share => Int(share.tasks)) == job.tasks
-        expect run.last().shares.sum(share => Int(share.pages)) == job.pages
+        expect report.last().shares.sum(share => Int(share.tasks)) == job.tasks
+        expect report.last().shares.sum(share => Int(share.pages)) == job.pages
       }
-      :lost(loss) => expect plain_depends_on(workload, outcome, id, loss.cell)
+      :lost(loss) => expect plain_depends_on(workload, outcome, run_id, loss.cell)
       :no_room => expect job.tasks > live_cores(workload, setup) or job.pages > outcome.ledger.free
       :no_input(input) => {
         expect job.inputs.has(input) and outcome.runs[input].last().fate is :no_room | :no_input(_)
@@ -42,8 +43,8 @@ fn live_cores(workload: Workload, setup: Setup) -> Int {
 
 // A cell is at its busiest just as some run starts.
 fn check_cores(workload: Workload, outcome: Outcome) {
-  for run in outcome.runs {
-    :finished(tick, _, _) = run.last().fate else continue
+  for report in outcome.runs {
+    :finished(tick, _, _) = report.last().fate else continue
     shares = outcome.runs
       .filter(other => other.last().fate is :finished(start, end, _) and start <= tick < end)
       .flat_map(other => other.last().shares)
@@ -55,7 +56,7 @@ fn check_cores(workload: Workload, outcome: Outcome) {
 
 fn check_ledger(workload: Workload, setup: Setup, outcome: Outcome) {
   ledger = outcome.ledger
-  expect ledger.owned == outcome.runs.count(run => run.last().fate is :finished(_, _, _))
+  expect ledger.owned == outcome.runs.count(report => report.last().fate is :finished(_, _, _))
   expect ledger.lost == setup.faults.sum(fault => Int(workload.cell_sizes[fault.cell].pages))
   expect ledger.owned + ledger.free + ledger.lost
     == workload.cell_sizes.sum(size => Int(size.pages))
@@ -83,22 +84,23 @@ test "just the lost runs are attempted again while a cell works, and their resul
     outcome = play(workload, setup)
     failed = outcome.incidents.map(incident => incident.fault.cell)
     results = plain_results(workload)
-    for id, run in outcome.runs {
-      expect run.attempts[..run.attempts.size - 1].all(earlier => {
+    for run_id, report in outcome.runs {
+      expect report.attempts[..report.attempts.size - 1].all(earlier => {
         earlier.fate is :lost(loss) and failed.has(loss.cell) and earlier.depends_on.has(loss.cell)
       })
 
-      expect (run.last().fate is :lost(_)) == (failed.size == workload.cell_sizes.size)
-      if run.last().fate is :finished(_, _, checksum) { expect checksum == results[id] }
-      if run.last().fate is :no_room {
-        job = workload.jobs[id]
+      expect (report.last().fate is :lost(_)) == (failed.size == workload.cell_sizes.size)
+      if report.last().fate is :finished(_, _, checksum) { expect checksum == results[run_id] }
+      if report.last().fate is :no_room {
+        job = workload.jobs[run_id]
         timely = Setup { policy, faults: outcome.incidents.map(incident => incident.fault) }
         expect job.tasks > live_cores(workload, timely) or job.pages > outcome.ledger.free
       }
     }
 
     check_cores(workload, outcome)
-    expect outcome.ledger.owned == outcome.runs.count(run => run.last().fate is :finished(_, _, _))
+    expect outcome.ledger.owned
+      == outcome.runs.count(report => report.last().fate is :finished(_, _, _))
   }
 }
 
@@ -113,9 +115,9 @@ test "a deadline delivers no result that a failed cell touched, and loses no oth
     timely = setup.faults.filter(fault => fault.tick <= outcome.end)
     check_runs(workload, Setup { ..setup, faults: timely }, outcome)
     var owned = 0
-    for id, run in outcome.runs {
-      if run.last().fate is :finished(_, _, _) { owned += 1 }
-      if run.last().fate is :missed_running { owned += workload.jobs[id].pages }
+    for run_id, report in outcome.runs {
+      if report.last().fate is :finished(_, _, _) { owned += 1 }
+      if report.last().fate is :missed_running { owned += workload.jobs[run_id].pages }
     }
 
     expect outcome.ledger.owned == owned
@@ -154,13 +156,13 @@ test "up to the deadline, each run starts and finishes as it would without one" 
     // A later failure could lose a run, and its times with it.
     faults = setup.faults.filter(fault => fault.tick <= deadline)
     unhurried = play(workload, Setup { ..setup, faults, deadline: none })
-    for id, run in outcome.runs {
-      twin = unhurried.runs[id].attempts[run.attempts.size - 1]
+    for run_id, report in outcome.runs {
+      twin = unhurried.runs[run_id].attempts[report.attempts.size - 1]
       if twin.fate is :finished(start, end, checksum) {
-        expect run.last().fate == fate_at(deadline, start, end, checksum)
-        expect run.last().shares == if start <= deadline { twin.shares } else { [] }
+        expect report.last().fate == fate_at(deadline, start, end, checksum)
+        expect report.last().shares == if start <= deadline { twin.shares } else { [] }
       } else {
-        expect run.last().fate is not :finished(_, _, _) | :missed_running
+        expect report.last().fate is not :finished(_, _, _) | :missed_running
       }
     }
   }
@@ -198,8 +200,8 @@ test "under caution, a river that fits in its own cell is lost only with that ce
   for (drawn, setup) in draw_cycles(seed, :cautious, :nothing) {
     var workload = copy drawn
     homes = workload.jobs.map(job => job.home)
-    for id, home in homes {
-      edit job = workload.jobs[id]
+    for run_id, home in homes {
+      edit job = workload.jobs[run_id]
       job.inputs.retain(input => homes[input] == home)
       edit size = workload.cell_sizes[home]
       size.cores = max(size.cores, job.tasks)
@@ -207,9 +209,9 @@ test "under caution, a river that fits in its own cell is lost only with that ce
     }
 
     timely = without_late_faults(workload, setup)
-    for id, run in play(workload, setup).runs {
-      is_home_lost = timely.faults.any(fault => fault.cell == homes[id])
-      expect (run.last().fate is :finished(_, _, _)) == not is_home_lost
+    for run_id, report in play(workload, setup).runs {
+      is_home_lost = timely.faults.any(fault => fault.cell == homes[run_id])
+      expect (report.last().fate is :finished(_, _, _)) == not is_home_lost
     }
   }
 }
@@ -228,10 +230,10 @@ test "a run that can never fit makes no difference to the others" (seed: u64, po
 
 // When and where each run ran. A result is left out, since it depends on its run's number.
 fn schedule(outcome: Outcome) -> List<(Int?, List<Share>)> {
-  outcome.runs.map(run => {
+  outcome.runs.map(report => {
     (
-      if run.last().fate is :finished(start, _, _) { some(start) } else { none },
-      copy run.last().shares,
+      if report.last().fate is :finished(start, _, _) { some(start) } else { none },
+      copy report.last().shares,
     )
   })
 }
