@@ -1,12 +1,13 @@
 // Which cells each attempt depends on, and so which attempts a failed cell takes down.
 import ./masks { Cell, Mask }
 
-// Attempts are numbered in the order they were submitted.
-pub type AttemptId = u32
+// A run is one forecast, as in the workload file. Runs are numbered in the order of their first
+// attempts.
+pub type RunId = u32
 
-// A job is one forecast. The kernel gives each attempt at it a number of its own, so a lost attempt
-// stays lost. Jobs are numbered in the order of their first attempts.
-pub type JobId = u32
+// An attempt is one try at a run. Each has its own number, in the order they were submitted, so a
+// lost attempt stays lost when its run is tried again.
+pub type AttemptId = u32
 
 // What one cell gives to an attempt. Each task takes a core. An empty share would make the attempt
 // depend on a cell that gave it nothing.
@@ -31,7 +32,7 @@ pub spec fn pages_on(shares: [Share], cell: Int) -> Int {
 pub type State = waiting | running | finished | lost
 
 pub data Attempt {
-  job: JobId,
+  run_id: RunId,
   home: Cell,
   inputs: List<AttemptId>,  // It reads these attempts' results.
   shares: List<Share>,      // These are kept after it ends, since they may have shaped its result.
@@ -41,7 +42,7 @@ pub data Attempt {
 
 pub type AttemptTable {
   pub readonly attempts: List<Attempt>,
-  pub readonly latest: List<AttemptId>,  // for each job, its last attempt so far
+  pub readonly latest: List<AttemptId>,  // for each run, its last attempt so far
   pub readonly failed: Mask,
 }
   claim @attempts.size <= 1 << 32
@@ -70,14 +71,14 @@ pub type AttemptTable {
     }
   }
 
-  // A job has at most one live attempt, since all but its latest were lost.
+  // A run has at most one live attempt, since all but its latest were lost.
   claim @latest.size <= @attempts.size
-  claim every job, id in @latest { id < @attempts.size and @attempts[id].job == job }
+  claim every run_id, id in @latest { id < @attempts.size and @attempts[id].run_id == run_id }
   claim every id, attempt in @attempts {
-    attempt.job < @latest.size and (attempt.state is :lost or @latest[attempt.job] == id)
+    attempt.run_id < @latest.size and (attempt.state is :lost or @latest[attempt.run_id] == id)
   }
 
-  claim every id, attempt in @attempts { id <= @latest[attempt.job] }
+  claim every id, attempt in @attempts { id <= @latest[attempt.run_id] }
 
 // The spec's "direct dependence": the cell owns the attempt, hosts a task of it or lends it a page.
 pub spec fn uses_cell(attempt: Attempt, cell: Cell) -> Bool {
@@ -99,7 +100,7 @@ pub spec fn inputs_come_first(attempts: [Attempt]) -> Bool {
   }
 }
 
-pub spec fn AttemptTable.has_no_lost_job(self) -> Bool {
+pub spec fn AttemptTable.has_no_lost_run(self) -> Bool {
   every id in @latest { @attempts[id].state is not :lost }
 }
 
@@ -109,57 +110,57 @@ pub fn AttemptTable.new() -> AttemptTable {
   AttemptTable { attempts: [], latest: [], failed: Mask.empty() }
 }
 
-// Adds a job, with its first attempt.
+// Adds a run, with its first attempt.
 pub fn AttemptTable.submit(edit self, home: Cell, inputs: [AttemptId]) -> AttemptId {
   require not @failed.has(home)
   require inputs.all(input => input < @attempts.size and @attempts[input].state is not :lost)
   claim result == old @attempts.size
 
   id = AttemptId(@attempts.size)
-  @attempts.push(waiting_attempt(JobId(@latest.size), home, inputs))
+  @attempts.push(waiting_attempt(RunId(@latest.size), home, inputs))
   @latest.push(id)
   id
 }
 
-// Gives a lost job a new attempt, which reads the latest attempt of each input. So any inputs that
+// Gives a lost run a new attempt, which reads the latest attempt of each input. So any inputs that
 // were lost with it have to be resubmitted first.
-pub fn AttemptTable.resubmit(edit self, job: JobId, home: Cell) -> AttemptId {
-  require job < @latest.size, @attempts[@latest[job]].state is :lost
+pub fn AttemptTable.resubmit(edit self, run_id: RunId, home: Cell) -> AttemptId {
+  require run_id < @latest.size, @attempts[@latest[run_id]].state is :lost
   require not @failed.has(home)
-  claim is_new_attempt(self, old self, job, home) and result == old @attempts.size
+  claim is_new_attempt(self, old self, run_id, home) and result == old @attempts.size
 
-  inputs = @attempts[@latest[job]].inputs.map(input => @latest[@attempts[input].job])
+  inputs = @attempts[@latest[run_id]].inputs.map(input => @latest[@attempts[input].run_id])
   if inputs.any(input => @attempts[input].state is :lost) {
-    panic("a job is rerun after its inputs")
+    panic("a run is rerun after its inputs")
   }
 
   id = AttemptId(@attempts.size)
-  @attempts.push(waiting_attempt(job, home, inputs))
-  @latest[job] = id
+  @attempts.push(waiting_attempt(run_id, home, inputs))
+  @latest[run_id] = id
   id
 }
 
-// The table has gained one attempt, which waits and reads the same jobs as the attempt before it.
+// The table has gained one attempt, which waits and reads the same runs as the attempt before it.
 pub spec fn is_new_attempt(
   after: AttemptTable,
   before: AttemptTable,
-  job: JobId,
+  run_id: RunId,
   home: Cell,
 ) -> Bool {
   id = before.attempts.size
-  if after.attempts.size != id + 1 or job >= before.latest.size { return false }
-  (attempt, lost) = (after.attempts[id], before.attempts[before.latest[job]])
+  if after.attempts.size != id + 1 or run_id >= before.latest.size { return false }
+  (attempt, lost) = (after.attempts[id], before.attempts[before.latest[run_id]])
   after.attempts[..id] == before.attempts
     and after.failed == before.failed
-    and after.latest == before.latest.with_item_at(job, AttemptId(id))
-    and attempt.job == job
+    and after.latest == before.latest.with_item_at(run_id, AttemptId(id))
+    and attempt.run_id == run_id
     and attempt.home == home
     and attempt.state is :waiting
-    and attempt.inputs == lost.inputs.map(input => before.latest[before.attempts[input].job])
+    and attempt.inputs == lost.inputs.map(input => before.latest[before.attempts[input].run_id])
 }
 
-fn waiting_attempt(job: JobId, home: Cell, inputs: [AttemptId]) -> Attempt {
-  Attempt { job, home, inputs, shares: [], direct: Mask.only(home), state: :waiting }
+fn waiting_attempt(run_id: RunId, home: Cell, inputs: [AttemptId]) -> Attempt {
+  Attempt { run_id, home, inputs, shares: [], direct: Mask.only(home), state: :waiting }
 }
 
 pub fn AttemptTable.start(edit self, id: AttemptId, shares: [Share]) {

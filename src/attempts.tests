@@ -35,7 +35,7 @@ test "a finished attempt still depends on the cells that it used" {
 test "a new attempt reads the latest attempt of its input, and inherits no dependence" {
   var table = chain()
   table.condemn(1)
-  for job, home in [0, 2, 3] { _ = table.resubmit(JobId(job), home) }
+  for run_id, home in [0, 2, 3] { _ = table.resubmit(RunId(run_id), home) }
   expect table.latest == [4, 5, 6, 3] and lost_attempts(table) == [0, 1, 2]
   expect table.attempts[4..].map(attempt => copy attempt.inputs) == [[], [4], [5]]
   expect table.trace()[4..].map(mask => mask.cells()) == [[0], [0, 2], [0, 2, 3]]

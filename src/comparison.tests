@@ -53,7 +53,7 @@ fn average_missing_results(workload: Workload, setup: Setup, tick: Int) -> Text 
   var missing = 0
   for cell in 0..cells {
     report = report_on(workload, Setup { ..setup, faults: [Fault { cell, tick }] })
-    missing += workload.jobs.size - report.count(", result ")
+    missing += workload.runs.size - report.count(", result ")
   }
 
   hundredths = (200 * missing + cells) / (2 * cells)

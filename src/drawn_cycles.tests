@@ -4,7 +4,7 @@ import ./kernel { CellSize }
 import ./placement { Policy }
 import ./reports
 import ./simulation { Fault, Setup, play }
-import ./workloads { Job, Workload }
+import ./workloads { Run, Workload }
 
 // What a cycle has besides its failures. One with a deadline may have reruns too.
 pub type Extras = nothing | reruns | deadline
@@ -28,7 +28,7 @@ pub fn draw_cycles(seed: u64, policy: Policy, extras: Extras) -> List<(Workload,
 // Small enough that runs have to wait and borrow, and now and then don't fit.
 pub fn draw_workload(edit rng: random.Rng) -> Workload {
   cell_count = rng.between(1, 6)
-  var workload = Workload { cell_names: [], cell_sizes: [], jobs: [] }
+  var workload = Workload { cell_names: [], cell_sizes: [], runs: [] }
   for cell in 0..cell_count {
     workload.cell_names.push("c{cell}")
     workload.cell_sizes.push(CellSize {
@@ -37,11 +37,11 @@ pub fn draw_workload(edit rng: random.Rng) -> Workload {
     })
   }
 
-  for id in 0..rng.between(0, 14) {
+  for run_id in 0..rng.between(0, 14) {
     var inputs = List<u32>()
-    for _ in 0..min(id, rng.below(3)) { inputs.push(u32(rng.below(id))) }
-    workload.jobs.push(Job {
-      name: "r{id}",
+    for _ in 0..min(run_id, rng.below(3)) { inputs.push(u32(rng.below(run_id))) }
+    workload.runs.push(Run {
+      name: "r{run_id}",
       home: rng.below(cell_count),
       tasks: u32(rng.between(1, 4)),
       pages: u32(rng.between(1, 9)),

@@ -1,12 +1,12 @@
 // The kernel, which ties attempts to their cores and pages. It carries out placements, but doesn't
 // choose them.
+import ./attempts {
+  Attempt, AttemptId, AttemptTable, RunId, Share, depends_on, is_new_attempt, pages_on,
+  survivor_is_independent, tasks_on,
+}
 import ./banks { Frame, Word }
 import ./masks { Cell, Mask, max_cells }
 import ./memory { Address, Memory }
-import ./attempts {
-  JobId, Attempt, AttemptId, AttemptTable, Share, depends_on, is_new_attempt, pages_on,
-  survivor_is_independent, tasks_on,
-}
 
 // A finished attempt keeps only this page of its table.
 pub const result_page = 0
@@ -35,7 +35,7 @@ pub type Kernel {
   claim every pub method { same_sizes(@memory, old @memory) and @cores == old @cores }
   claim every pub method except [recover] { @table.failed == old @table.failed }
   claim every pub method except [recover] {
-    if (old @table).has_no_lost_job() { @table.has_no_lost_job() }
+    if (old @table).has_no_lost_run() { @table.has_no_lost_run() }
   }
 
   // Each core of a working cell is idle or has one task of a running attempt, and a failed cell has
@@ -164,14 +164,14 @@ pub fn Kernel.submit(edit self, home: Cell, inputs: [AttemptId]) -> AttemptId {
   @table.submit(home, inputs)
 }
 
-// Gives a lost job a new attempt, which waits and holds nothing.
-pub fn Kernel.resubmit(edit self, job: JobId, home: Cell) -> AttemptId {
-  claim is_new_attempt(@table, old @table, job, home) and result == old @table.attempts.size
+// Gives a lost run a new attempt, which waits and holds nothing.
+pub fn Kernel.resubmit(edit self, run_id: RunId, home: Cell) -> AttemptId {
+  claim is_new_attempt(@table, old @table, run_id, home) and result == old @table.attempts.size
   claim @memory.banks == old @memory.banks and @idle_cores == old @idle_cores
   claim @memory.tables == old @memory.tables + [[]]
 
   @memory.add_table()
-  @table.resubmit(job, home)
+  @table.resubmit(run_id, home)
 }
 
 // Each share comes out of the idle cores and free pages of a cell that hasn't failed.

@@ -12,10 +12,10 @@ fn check_against_plain_cycle(workload: Workload, setup: Setup) {
   plain = play_plainly(workload, setup)
   results = plain_results(workload)
   cells = List.filled_by(workload.cell_sizes.size, cell => Cell(cell))
-  for run_id, job in workload.jobs {
+  for run_id, run in workload.runs {
     attempts = outcome.runs[run_id].attempts
     expect attempts.size == plain.attempts(run_id).size
-    unstarted = job.inputs.first_where(input => plain.latest[input].state is :waiting)
+    unstarted = run.inputs.first_where(input => plain.latest[input].state is :waiting)
     for number, attempt in plain.attempts(run_id) {
       fate: Fate = if attempt.loss is some(loss) {
         :lost(loss)

@@ -1,8 +1,8 @@
 // The whole machine's memory: a bank in each cell, and a page table for each attempt. An attempt
 // names a page by its index in that table, and the page can be in any cell's bank.
+import ./attempts { AttemptId }
 import ./banks { Bank, Frame, Word }
 import ./masks { Cell, Mask, max_cells }
-import ./attempts { AttemptId }
 
 pub data Address { cell: u8, frame: u32 }
 

@@ -1,10 +1,10 @@
 // A stand-in for a river model. It fills its pages from its inputs when it starts, and boils them
 // down to a checksum when it ends. So its result is the same wherever it runs and in any attempt,
 // and damage to any of its pages, or to anything upstream, shows there.
+import ./attempts { AttemptId }
 import ./banks { Word }
 import ./kernel { Kernel, result_page }
 import ./masks { Cell }
-import ./attempts { AttemptId }
 
 // A change to either argument alone always changes the answer.
 pub fn mix(state: Word, word: Word) -> Word { (state.rotate_left(13) +% word +% 1) *% 0x9e37_79b1 }
@@ -12,7 +12,7 @@ pub fn mix(state: Word, word: Word) -> Word { (state.rotate_left(13) +% word +% 
 pub fn begin(edit kernel: Kernel, id: AttemptId) {
   claim kernel.table == old kernel.table
 
-  var seed: Word = kernel.table.attempts[id].job
+  var seed: Word = kernel.table.attempts[id].run_id
   for position in 0..kernel.table.attempts[id].inputs.size {
     seed = mix(seed, kernel.read_input(id, position))
   }

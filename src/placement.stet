@@ -1,7 +1,7 @@
 // Chooses which cells give a run its cores and pages. The kernel checks what's chosen here, so a
 // poor choice can cost time or risk, but can't break isolation.
-import ./masks { Cell, Mask, max_cells }
 import ./attempts { Share, gives, pages_on, tasks_on }
+import ./masks { Cell, Mask, max_cells }
 
 pub table Policy | title: Str {
   // A run waits for the cells that it depends on anyway, and only takes in others if those could

@@ -1,16 +1,16 @@
 // A slow, plain model of a whole cycle, written from README.md and NOTES.md. It steps through every
 // tick, and works each answer out afresh from the list of runs. It has no masks, page tables,
 // queues or running totals, and must never call the code that it checks.
+import ./attempts as latest { Share, State }
 import ./comparison { Trial }
 import ./kernel { Recovery }
 import ./models { mix }
-import ./attempts as latest { Share, State }
 import ./scheduler { Reruns }
 import ./simulation { Cause, Damage, Fault, Incident, Loss, Outcome, Setup, Tally }
 import ./workloads { Workload }
 
 // One attempt at a run.
-pub data PlainRun {
+pub data PlainAttempt {
   home: Int,
   reads: List<Int>,  // which attempt of each input, counting from 0
   state: State = :waiting,
@@ -24,8 +24,8 @@ pub data PlainRun {
 pub data PlainCycle {
   workload: Workload,
   setup: Setup,
-  latest: List<PlainRun>,  // for each run
-  earlier: List<List<PlainRun>>,
+  latest: List<PlainAttempt>,  // for each run
+  earlier: List<List<PlainAttempt>>,
   now: Int = 0,
   is_cut_off: Bool = false,
   incidents: List<Incident> = [],
@@ -35,8 +35,8 @@ pub data PlainCycle {
 data Amount { cores: Int, pages: Int }
 
 pub fn play_plainly(workload: Workload, setup: Setup) -> PlainCycle {
-  latest = workload.jobs.map(job => PlainRun { home: job.home, reads: job.inputs.map(_ => 0) })
-  var cycle = PlainCycle { workload, setup, latest, earlier: List.filled(workload.jobs.size, []) }
+  latest = workload.runs.map(run => PlainAttempt { home: run.home, reads: run.inputs.map(_ => 0) })
+  var cycle = PlainCycle { workload, setup, latest, earlier: List.filled(workload.runs.size, []) }
   deadline = setup.deadline.map(tick => Int(tick)) else Int.max_value()
   cycle.setup.faults.retain(fault => fault.tick <= deadline)
   loop {
@@ -71,7 +71,7 @@ fn PlainCycle.live_cells(self) -> List<Int> {
     .filter(cell => not @incidents.any(incident => incident.fault.cell == cell))
 }
 
-pub fn PlainCycle.attempts(self, run_id: Int) -> List<PlainRun> {
+pub fn PlainCycle.attempts(self, run_id: Int) -> List<PlainAttempt> {
   @earlier[run_id] + [@latest[run_id]]
 }
 
@@ -81,7 +81,7 @@ fn PlainCycle.depends_on(self, run_id: Int, cell: Int) -> Bool {
 
 pub fn PlainCycle.attempt_depends_on(self, run_id: Int, number: Int, cell: Int) -> Bool {
   attempt = if number < @earlier[run_id].size { @earlier[run_id][number] } else { @latest[run_id] }
-  for at, input in @workload.jobs[run_id].inputs {
+  for at, input in @workload.runs[run_id].inputs {
     if @attempt_depends_on(input, attempt.reads[at], cell) { return true }
   }
 
@@ -89,17 +89,17 @@ pub fn PlainCycle.attempt_depends_on(self, run_id: Int, number: Int, cell: Int) 
 }
 
 fn PlainCycle.finish_attempts(edit self) {
-  for run_id, job in @workload.jobs {
+  for run_id, run in @workload.runs {
     edit attempt = @latest[run_id]
     if attempt.state is not :running { continue }
     attempt.ticks_done += 1
-    if attempt.ticks_done == job.ticks { (attempt.state, attempt.end) = (:finished, @now) }
+    if attempt.ticks_done == run.ticks { (attempt.state, attempt.end) = (:finished, @now) }
   }
 }
 
 // What an attempt has of a cell while it's in this state. Its result is the first page that it
 // took.
-fn PlainRun.holding(self, state: State, cell: Int) -> Amount {
+fn PlainAttempt.holding(self, state: State, cell: Int) -> Amount {
   here = @shares.filter(share => share.cell == cell)
   match state {
     :running => Amount {
@@ -133,7 +133,7 @@ fn PlainCycle.spare(self, cells: [Int], when_idle: Bool) -> Amount {
 }
 
 fn PlainCycle.need(self, run_id: Int) -> Amount {
-  Amount { cores: @workload.jobs[run_id].tasks, pages: @workload.jobs[run_id].pages }
+  Amount { cores: @workload.runs[run_id].tasks, pages: @workload.runs[run_id].pages }
 }
 
 fn PlainCycle.missing(self, run_id: Int, cells: [Int], when_idle: Bool) -> Amount {
@@ -185,10 +185,10 @@ fn PlainCycle.gather(self, run_id: Int, when_idle: Bool) -> List<Int> {
 }
 
 fn PlainCycle.start_one(edit self) -> Bool {
-  jobs = @workload.jobs
+  runs = @workload.runs
   ready = @run_ids().filter(run_id => {
     @latest[run_id].state is :waiting
-      and jobs[run_id].inputs.all(input => @latest[input].state is :finished)
+      and runs[run_id].inputs.all(input => @latest[input].state is :finished)
       and @fits(run_id, @live_cells(), when_idle: true)
   })
 
@@ -198,7 +198,7 @@ fn PlainCycle.start_one(edit self) -> Bool {
   chosen = heads.first_where(run_id => @fits(run_id, [@latest[run_id].home], when_idle: false))
     else heads.first_where(run_id => @fits(run_id, @allowed_cells(run_id), when_idle: false))
     else return false
-  @latest[chosen] = PlainRun {
+  @latest[chosen] = PlainAttempt {
     ..@latest[chosen],
     state: :running,
     shares: @divide(chosen),
@@ -246,9 +246,9 @@ fn PlainCycle.corrupt(edit self) {
   }
 }
 
-fn PlainRun.pages_in(self, cell: Int) -> Int { @holding(@state, cell).pages }
-fn PlainRun.pages(self) -> Int { @shares.sum(share => @pages_in(share.cell)) }
-fn PlainRun.is_hosted_by(self, cell: Int) -> Bool { @holding(:running, cell).cores > 0 }
+fn PlainAttempt.pages_in(self, cell: Int) -> Int { @holding(@state, cell).pages }
+fn PlainAttempt.pages(self) -> Int { @shares.sum(share => @pages_in(share.cell)) }
+fn PlainAttempt.is_hosted_by(self, cell: Int) -> Bool { @holding(:running, cell).cores > 0 }
 
 fn PlainCycle.scribble(edit self, cell: Int, run_id: Int) {
   attempt = @latest[run_id]
@@ -300,9 +300,9 @@ fn PlainCycle.rerun(edit self, failed: Int) -> Reruns {
   has_mover = lost.any(run_id => @latest[run_id].home == failed)
   for run_id in lost { @earlier[run_id].push(@latest[run_id]) }
   for run_id in lost {
-    @latest[run_id] = PlainRun {
+    @latest[run_id] = PlainAttempt {
       home: if @latest[run_id].home == failed { new_home } else { @latest[run_id].home },
-      reads: @workload.jobs[run_id].inputs.map(input => @earlier[input].size),
+      reads: @workload.runs[run_id].inputs.map(input => @earlier[input].size),
     }
   }
 
@@ -310,20 +310,20 @@ fn PlainCycle.rerun(edit self, failed: Int) -> Reruns {
 }
 
 fn PlainCycle.cause(self, run_id: Int, cell: Int) -> Cause {
-  job = @workload.jobs[run_id]
+  run = @workload.runs[run_id]
   if @latest[run_id].home == cell { return :home }
   if @latest[run_id].is_hosted_by(cell) { return :hosted_tasks }
   if @latest[run_id].holding(:running, cell).pages > 0 { return :lent_pages }
-  :input(job.inputs.filter(input => @depends_on(input, cell))[0])
+  :input(run.inputs.filter(input => @depends_on(input, cell))[0])
 }
 
 pub fn plain_tally(workload: Workload, setup: Setup) -> Tally {
   plain = play_plainly(workload, setup)
   latest = plain.latest
   var wasted = 0
-  for run_id, job in workload.jobs {
+  for run_id, run in workload.runs {
     for attempt in plain.attempts(run_id) {
-      if attempt.state is :lost { wasted += job.tasks * attempt.ticks_done }
+      if attempt.state is :lost { wasted += run.tasks * attempt.ticks_done }
     }
   }
 
@@ -336,7 +336,7 @@ pub fn plain_tally(workload: Workload, setup: Setup) -> Tally {
     unstarted: if plain.is_cut_off { 0 } else { unfinished },
     missed: if plain.is_cut_off { unfinished } else { 0 },
     lost: lost.size,
-    lost_tasks: lost.sum(run_id => Int(workload.jobs[run_id].tasks)),
+    lost_tasks: lost.sum(run_id => Int(workload.runs[run_id].tasks)),
     last_end: ends.max(),
     rerun: plain.earlier.count(attempts => not attempts.is_empty()),
     wasted,
@@ -359,10 +359,10 @@ pub fn without_late_faults(workload: Workload, setup: Setup) -> Setup {
 // What each run works out on a perfect machine. `mix` is the river model's, and isn't checked here.
 pub fn plain_results(workload: Workload) -> List<u32> {
   var results = List<u32>()
-  for run_id, job in workload.jobs {
+  for run_id, run in workload.runs {
     var seed = u32(run_id), checksum = u32(0)
-    for input in job.inputs { seed = mix(seed, results[input]) }
-    for page in 0..job.pages { checksum = mix(checksum, mix(seed, u32(page))) }
+    for input in run.inputs { seed = mix(seed, results[input]) }
+    for page in 0..run.pages { checksum = mix(checksum, mix(seed, u32(page))) }
     results.push(checksum)
   }
 
@@ -371,7 +371,7 @@ pub fn plain_results(workload: Workload) -> List<u32> {
 
 // What a run depends on by the spec's words, going by where an outcome says that each run was.
 pub fn plain_depends_on(workload: Workload, outcome: Outcome, run_id: Int, cell: Int) -> Bool {
-  workload.jobs[run_id].home == cell
+  workload.runs[run_id].home == cell
     or outcome.runs[run_id].last().shares.any(share => share.cell == cell)
-    or workload.jobs[run_id].inputs.any(input => plain_depends_on(workload, outcome, input, cell))
+    or workload.runs[run_id].inputs.any(input => plain_depends_on(workload, outcome, input, cell))
 }

@@ -1,16 +1,16 @@
 // Checks the spec's promises, and the other rules that always hold, on generated cycles.
 import random
+import ./attempts { Share }
 import ./drawn_cycles { draw_cycles, report_on }
 import ./placement { Policy }
 import ./plain_cycle { plain_depends_on, plain_results, play_plainly, without_late_faults }
-import ./attempts { Share }
 import ./simulation { Fate, Fault, Outcome, Setup, play }
-import ./workloads { Job, Workload }
+import ./workloads { Run, Workload }
 
 fn check_runs(workload: Workload, setup: Setup, outcome: Outcome) {
   results = plain_results(workload)
   for run_id, report in outcome.runs {
-    job = workload.jobs[run_id]
+    run = workload.runs[run_id]
     is_dependent =
       setup.faults.any(fault => plain_depends_on(workload, outcome, run_id, fault.cell))
     expect (report.last().fate is :lost(_)) == is_dependent
@@ -18,18 +18,18 @@ fn check_runs(workload: Workload, setup: Setup, outcome: Outcome) {
       :finished(start, end, checksum) => {
         expect checksum == results[run_id]
         pauses = outcome.incidents.count(incident => start <= incident.paused_at < end)
-        expect end == start + job.ticks + pauses * setup.pause
-        expect job.inputs.all(input => {
+        expect end == start + run.ticks + pauses * setup.pause
+        expect run.inputs.all(input => {
           outcome.runs[input].last().fate is :finished(_, ready, _) and ready <= start
         })
 
-        expect report.last().shares.sum(share => Int(share.tasks)) == job.tasks
-        expect report.last().shares.sum(share => Int(share.pages)) == job.pages
+        expect report.last().shares.sum(share => Int(share.tasks)) == run.tasks
+        expect report.last().shares.sum(share => Int(share.pages)) == run.pages
       }
       :lost(loss) => expect plain_depends_on(workload, outcome, run_id, loss.cell)
-      :no_room => expect job.tasks > live_cores(workload, setup) or job.pages > outcome.ledger.free
+      :no_room => expect run.tasks > live_cores(workload, setup) or run.pages > outcome.ledger.free
       :no_input(input) => {
-        expect job.inputs.has(input) and outcome.runs[input].last().fate is :no_room | :no_input(_)
+        expect run.inputs.has(input) and outcome.runs[input].last().fate is :no_room | :no_input(_)
       }
       :missed_running | :missed_waiting => expect setup.deadline == u32.of(outcome.end)
     }
@@ -92,9 +92,9 @@ test "just the lost runs are attempted again while a cell works, and their resul
       expect (report.last().fate is :lost(_)) == (failed.size == workload.cell_sizes.size)
       if report.last().fate is :finished(_, _, checksum) { expect checksum == results[run_id] }
       if report.last().fate is :no_room {
-        job = workload.jobs[run_id]
+        run = workload.runs[run_id]
         timely = Setup { policy, faults: outcome.incidents.map(incident => incident.fault) }
-        expect job.tasks > live_cores(workload, timely) or job.pages > outcome.ledger.free
+        expect run.tasks > live_cores(workload, timely) or run.pages > outcome.ledger.free
       }
     }
 
@@ -117,7 +117,7 @@ test "a deadline delivers no result that a failed cell touched, and loses no oth
     var owned = 0
     for run_id, report in outcome.runs {
       if report.last().fate is :finished(_, _, _) { owned += 1 }
-      if report.last().fate is :missed_running { owned += workload.jobs[run_id].pages }
+      if report.last().fate is :missed_running { owned += workload.runs[run_id].pages }
     }
 
     expect outcome.ledger.owned == owned
@@ -199,13 +199,13 @@ test "a failure set for after the cycle's end changes nothing in the report but 
 test "under caution, a river that fits in its own cell is lost only with that cell" (seed: u64) {
   for (drawn, setup) in draw_cycles(seed, :cautious, :nothing) {
     var workload = copy drawn
-    homes = workload.jobs.map(job => job.home)
+    homes = workload.runs.map(run => run.home)
     for run_id, home in homes {
-      edit job = workload.jobs[run_id]
-      job.inputs.retain(input => homes[input] == home)
+      edit run = workload.runs[run_id]
+      run.inputs.retain(input => homes[input] == home)
       edit size = workload.cell_sizes[home]
-      size.cores = max(size.cores, job.tasks)
-      size.pages = max(size.pages, job.pages + u32(homes.count(other => other == home) - 1))
+      size.cores = max(size.cores, run.tasks)
+      size.pages = max(size.pages, run.pages + u32(homes.count(other => other == home) - 1))
     }
 
     timely = without_late_faults(workload, setup)
@@ -222,8 +222,8 @@ test "a run that can never fit makes no difference to the others" (seed: u64, po
     var workload = copy drawn
     home = rng.below(workload.cell_sizes.size)
     without = play(workload, setup)
-    for edit job in workload.jobs { job.inputs = job.inputs.map(input => input + 1) }
-    workload.jobs.insert(0, Job { name: "huge", home, tasks: 99, pages: 1, ticks: 1, inputs: [] })
+    for edit run in workload.runs { run.inputs = run.inputs.map(input => input + 1) }
+    workload.runs.insert(0, Run { name: "huge", home, tasks: 99, pages: 1, ticks: 1, inputs: [] })
     expect schedule(play(workload, setup))[1..] == schedule(without)
   }
 }

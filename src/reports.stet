@@ -1,11 +1,11 @@
 // Puts a simulation's outcome into words.
 import unicode
+import ./attempts { Share }
 import ./comparison { Comparison, Trial }
 import ./masks { Mask }
 import ./placement { Policy }
-import ./attempts { Share }
 import ./scheduler { Reruns }
-import ./simulation { Fault, Incident, Loss, Outcome, AttemptReport, Setup, Tally, Tick }
+import ./simulation { AttemptReport, Fault, Incident, Loss, Outcome, Setup, Tally, Tick }
 import ./workloads { Workload }
 
 // In terminal columns. A wider entry in `run`'s table doesn't widen its column.
@@ -44,7 +44,7 @@ fn attempts_table(rows: [List<Text>]) -> Text {
 }
 
 fn attempt_row(workload: Workload, run_id: Int, number: Int, attempt: AttemptReport) -> List<Text> {
-  name = workload.jobs[run_id].name
+  name = workload.runs[run_id].name
   [
     if number == 1 { name } else { "{name} #{number}" },
     placement_text(workload, attempt.shares),
@@ -94,7 +94,7 @@ fn fate_text(workload: Workload, attempt: AttemptReport) -> Text {
     :finished(start, end, checksum) => "ran from {start} to {end}, result {checksum.hex(8)}"
     :lost(loss) => loss_text(workload, loss)
     :no_room => "never started: the machine has no room for it"
-    :no_input(input) => "never started: it reads {workload.jobs[input].name}"
+    :no_input(input) => "never started: it reads {workload.runs[input].name}"
     :missed_running => "missed the deadline while running"
     :missed_waiting => "missed the deadline while waiting"
   }
@@ -113,7 +113,7 @@ fn loss_text(workload: Workload, loss: Loss) -> Text {
     :home => "{cell} is its home"
     :hosted_tasks => "it had tasks on {cell}"
     :lent_pages => "it borrowed pages from {cell}"
-    :input(input) => "it reads {workload.jobs[input].name}"
+    :input(input) => "it reads {workload.runs[input].name}"
   }
 
   "LOST {when}: {why}"
@@ -122,15 +122,15 @@ fn loss_text(workload: Workload, loss: Loss) -> Text {
 fn summary(workload: Workload, setup: Setup, outcome: Outcome) -> Text {
   tally = outcome.tally(workload)
   ledger = outcome.ledger
-  tasks = workload.jobs.sum(job => Int(job.tasks))
+  tasks = workload.runs.sum(run => Int(run.tasks))
   pages = workload.total_pages()
-  var text = "Runs:  {tally.survivors()} of {workload.jobs.size} survived"
+  var text = "Runs:  {tally.survivors()} of {workload.runs.size} survived"
   if tally.unstarted > 0 { text.add(", but {tally.unstarted} never started") }
   if tally.missed > 0 { text.add(", but {tally.missed} missed the deadline") }
   if tally.last_end is some(tick) { text.add(", and the last finished at tick {tick}") }
   text.add("\nTasks: {tasks - tally.lost_tasks} of {tasks} survived\n")
   if setup.rerun {
-    text.add("Rerun: {tally.rerun} of {workload.jobs.size}, ")
+    text.add("Rerun: {tally.rerun} of {workload.runs.size}, ")
     text.add("with {tally.wasted} core-ticks thrown away\n")
   }
 
@@ -183,7 +183,7 @@ fn trial_row(workload: Workload, label: Str, trial: Trial) -> List<Text> {
 }
 
 fn tally_text(workload: Workload, tally: Tally) -> Text {
-  total = "{workload.jobs.size}"
+  total = "{workload.runs.size}"
   var text = "{"{tally.survivors()}".pad_start(total.size)} of {total} survive"
   if tally.unstarted > 0 { text.add(" ({tally.unstarted} never started)") }
   if tally.missed > 0 { text.add(" ({tally.missed} missed the deadline)") }

@@ -1,25 +1,25 @@
 import random
 import ./kernel { CellSize }
 import ./simulation { play }
-import ./workloads { Job }
+import ./workloads { Run }
 
 // The second letter takes two columns, and the third takes one for its two code points.
-fn draw_name(edit rng: random.Rng, id: Int) -> Text {
+fn draw_name(edit rng: random.Rng, number: Int) -> Text {
   letter = ["a", "川", "e\u{301}"][rng.below(3)]
   length = [rng.below(12), rng.between(26, 31), rng.between(54, 62), 200][rng.below(4)]
-  "{letter.repeat(length)}{id}"
+  "{letter.repeat(length)}{number}"
 }
 
 fn draw_workload(edit rng: random.Rng) -> Workload {
-  var workload = Workload { cell_names: [], cell_sizes: [], jobs: [] }
+  var workload = Workload { cell_names: [], cell_sizes: [], runs: [] }
   for cell in 0..rng.between(1, 4) {
     workload.cell_names.push(draw_name(edit rng, cell))
     workload.cell_sizes.push(CellSize { cores: 2, pages: 20 })
   }
 
-  for id in 0..rng.below(6) {
-    workload.jobs.push(Job {
-      name: draw_name(edit rng, id),
+  for run_id in 0..rng.below(6) {
+    workload.runs.push(Run {
+      name: draw_name(edit rng, run_id),
       home: rng.below(workload.cell_names.size),
       tasks: u32(rng.between(1, 6)),
       pages: u32(rng.between(1, 12)),
@@ -47,7 +47,7 @@ test "a column is as wide as its widest entry of up to 60, so no row has a wide 
     else panic("a report has a table")
   rows = table.lines().map(line => entries_of(line))
   expect rows.all(row => row.size == 4)
-  expect workload.jobs.all(job => rows.any(row => row[0] == job.name))
+  expect workload.runs.all(run => rows.any(row => row[0] == run.name))
   for at, line in table.lines() {
     var expected = ""
     for column, entry in rows[at][..3] {
@@ -70,7 +70,7 @@ test "compare's table pads every row to a long name" {
   workload = Workload {
     cell_names: [name],
     cell_sizes: [CellSize { cores: 1, pages: 1 }],
-    jobs: [],
+    runs: [],
   }
 
   report = contrast(workload, comparison.compare(workload, none, lag: 0, pause: 0))

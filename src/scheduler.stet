@@ -1,13 +1,13 @@
 // Decides when attempts start. An attempt whose inputs have finished joins its home cell's queue,
 // and each queue is served in the order of the workload file.
+import ./attempts {
+  Attempt, AttemptId, AttemptTable, RunId, Share, depends_on, gives, inputs_come_first,
+}
 import ./kernel { Kernel, result_page, results_in }
 import ./lenders { Lenders }
 import ./masks { Cell, Mask, max_cells }
 import ./placement { Policy, Request, Room, Vacancies, Vacancy, total_besides, total_of }
-import ./attempts {
-  JobId, Attempt, AttemptId, AttemptTable, Share, depends_on, gives, inputs_come_first,
-}
-import ./workloads { Job, Workload }
+import ./workloads { Run, Workload }
 
 pub type Scheduler {
   pub readonly policy: Policy,
@@ -30,27 +30,27 @@ pub spec fn is_true_to(
   id: AttemptId,
   shares: [Share],
 ) -> Bool {
-  if id >= kernel.table.attempts.size or kernel.table.attempts[id].job >= workload.jobs.size {
+  if id >= kernel.table.attempts.size or kernel.table.attempts[id].run_id >= workload.runs.size {
     return false
   }
 
-  job = workload.jobs[kernel.table.attempts[id].job]
-  shares.sum(share => Int(share.tasks)) == job.tasks
-    and shares.sum(share => Int(share.pages)) == job.pages
-    and (if policy is :cautious and own_cells_would_do(kernel, id, job) {
+  run = workload.runs[kernel.table.attempts[id].run_id]
+  shares.sum(share => Int(share.tasks)) == run.tasks
+    and shares.sum(share => Int(share.pages)) == run.pages
+    and (if policy is :cautious and own_cells_would_do(kernel, id, run) {
       every share in shares { depends_on(kernel.table.attempts, id, share.cell) }
     })
     and if policy is :cautious {
       every share in shares {
         depends_on(kernel.table.attempts, id, share.cell)
-          or not others_would_do(kernel, id, job, shares, share.cell)
+          or not others_would_do(kernel, id, run, shares, share.cell)
       }
     }
 }
 
-spec fn own_cells_would_do(kernel: Kernel, id: AttemptId, job: Job) -> Bool {
-  own_total(kernel, id, cell => kernel.cores_when_idle(cell)) >= job.tasks
-    and own_total(kernel, id, cell => kernel.pages_when_idle(cell)) >= job.pages
+spec fn own_cells_would_do(kernel: Kernel, id: AttemptId, run: Run) -> Bool {
+  own_total(kernel, id, cell => kernel.cores_when_idle(cell)) >= run.tasks
+    and own_total(kernel, id, cell => kernel.pages_when_idle(cell)) >= run.pages
 }
 
 // Adds up one amount over the cells that an attempt depends on.
@@ -67,12 +67,12 @@ spec fn own_total(kernel: Kernel, id: AttemptId, amount: fn(Cell) -> Int) -> Int
 spec fn others_would_do(
   kernel: Kernel,
   id: AttemptId,
-  job: Job,
+  run: Run,
   shares: [Share],
   lender: Cell,
 ) -> Bool {
-  others_total(kernel, id, shares, lender, cell => kernel.cores_when_idle(cell)) >= job.tasks
-    and others_total(kernel, id, shares, lender, cell => kernel.pages_when_idle(cell)) >= job.pages
+  others_total(kernel, id, shares, lender, cell => kernel.cores_when_idle(cell)) >= run.tasks
+    and others_total(kernel, id, shares, lender, cell => kernel.pages_when_idle(cell)) >= run.pages
 }
 
 // Adds up one amount over the cells that an attempt would depend on with these shares, but for one.
@@ -138,27 +138,27 @@ proof fn mask_is_exact(masks: [Mask], table: AttemptTable, id: Int, cell: Cell) 
   }
 }
 
-// Every attempt at a job has the job's place in the file's order.
-data Queued { job: JobId, id: AttemptId }
+// Every attempt at a run has the run's place in the file's order.
+data Queued { run_id: RunId, id: AttemptId }
 
-fn is_earlier(a: Queued, b: Queued) -> Bool { a.job < b.job }
+fn is_earlier(a: Queued, b: Queued) -> Bool { a.run_id < b.run_id }
 
-// Submits each job's first attempt to a new kernel. It gets the job's own number, so the job's
+// Submits each run's first attempt to a new kernel. It gets the run's own number, so the run's
 // inputs name the attempts that it reads.
 pub fn Scheduler.new(policy: Policy, workload: Workload, edit kernel: Kernel) -> Scheduler {
   proved require kernel.table.attempts.is_empty() and kernel.table.failed == Mask.empty()
   proved require is_machine_of(kernel, workload)
   claim result.policy == policy
-  claim kernel.table.attempts.size == workload.jobs.size
-  claim every id, job in workload.jobs {
-    kernel.table.attempts[id].home == job.home and kernel.table.attempts[id].inputs == job.inputs
+  claim kernel.table.attempts.size == workload.runs.size
+  claim every id, run in workload.runs {
+    kernel.table.attempts[id].home == run.home and kernel.table.attempts[id].inputs == run.inputs
   }
 
   claim every id, attempt in kernel.table.attempts {
-    attempt.job == id and attempt.state is :waiting
+    attempt.run_id == id and attempt.state is :waiting
   }
 
-  claim kernel.table.has_no_lost_job()
+  claim kernel.table.has_no_lost_run()
   claim result.agrees_with(kernel) and is_machine_of(kernel, workload)
 
   var scheduler = Scheduler {
@@ -167,16 +167,16 @@ pub fn Scheduler.new(policy: Policy, workload: Workload, edit kernel: Kernel) ->
     when_idle: capacities(workload, Mask.empty()),
   }
 
-  for at, job in workload.jobs {
+  for at, run in workload.runs {
     invariant kernel.table.attempts.size == at and is_machine_of(kernel, workload)
     invariant kernel.table.latest.size == at
     invariant every done, attempt in kernel.table.attempts {
-      attempt.job == done and attempt.state is :waiting
+      attempt.run_id == done and attempt.state is :waiting
     }
 
     invariant masks_are_current(scheduler.depends_on, kernel.table.attempts)
 
-    id = kernel.submit(job.home, job.inputs)
+    id = kernel.submit(run.home, run.inputs)
     scheduler.admit(kernel, id)
   }
 
@@ -211,7 +211,7 @@ fn Scheduler.enqueue(edit self, kernel: Kernel, id: AttemptId) {
 
   attempt = kernel.table.attempts[id]
   @depends_on[id] = attempt.dependencies(@depends_on)
-  @queues[attempt.home].push(Queued { job: attempt.job, id }, is_earlier)
+  @queues[attempt.home].push(Queued { run_id: attempt.run_id, id }, is_earlier)
 }
 
 pub fn Scheduler.note_finished(edit self, kernel: Kernel, id: AttemptId) {
@@ -252,10 +252,10 @@ pub fn Scheduler.note_recovery(edit self, workload: Workload, kernel: Kernel) {
   }
 }
 
-// How many new attempts a recovery made, and where the failed cell's jobs went, if it had any.
+// How many new attempts a recovery made, and where the failed cell's runs went, if it had any.
 pub data Reruns { count: Size = 0, new_home: Cell? = none }
 
-// Gives each job that was lost a new attempt, unless no cell is left.
+// Gives each run that was lost a new attempt, unless no cell is left.
 pub fn Scheduler.rerun_lost(edit self, edit kernel: Kernel) -> Reruns {
   proved require @agrees_with(kernel)
   claim @agrees_with(kernel)
@@ -263,17 +263,17 @@ pub fn Scheduler.rerun_lost(edit self, edit kernel: Kernel) -> Reruns {
   // The attempts that there were, and their pages and cores, are left alone.
   claim only_gained_attempts(kernel, old kernel)
   claim result.count == kernel.table.attempts.size - (old kernel).table.attempts.size
-  claim has_no_cell_left(kernel) or kernel.table.has_no_lost_job()
-  claim every job, id in kernel.table.latest {
-    is_kept_or_rerun(old kernel, job, id, kernel.table.attempts[id].home)
+  claim has_no_cell_left(kernel) or kernel.table.has_no_lost_run()
+  claim every run_id, id in kernel.table.latest {
+    is_kept_or_rerun(old kernel, run_id, id, kernel.table.attempts[id].home)
   }
 
   var reruns = Reruns {}
   refuge = roomiest_cell(kernel) else return reruns
-  for job in 0..kernel.table.latest.size {
+  for run_id in 0..kernel.table.latest.size {
     invariant @agrees_with(kernel) and only_gained_attempts(kernel, old kernel)
     invariant every other, id in kernel.table.latest {
-      if other < job {
+      if other < run_id {
         kernel.table.attempts[id].state is not :lost
           and is_kept_or_rerun(old kernel, other, id, kernel.table.attempts[id].home)
       } else {
@@ -281,7 +281,7 @@ pub fn Scheduler.rerun_lost(edit self, edit kernel: Kernel) -> Reruns {
       }
     }
 
-    last = kernel.table.latest[job]
+    last = kernel.table.latest[run_id]
     if kernel.table.attempts[last].state is not :lost { continue }
     var home = kernel.table.attempts[last].home
     if kernel.table.failed.has(home) {
@@ -289,7 +289,7 @@ pub fn Scheduler.rerun_lost(edit self, edit kernel: Kernel) -> Reruns {
       reruns.new_home = refuge
     }
 
-    id = kernel.resubmit(JobId(job), home)
+    id = kernel.resubmit(RunId(run_id), home)
     @admit(kernel, id)
     reruns.count += 1
   }
@@ -309,11 +309,11 @@ spec fn only_gained_attempts(after: Kernel, before: Kernel) -> Bool {
     and after.rogues == before.rogues
 }
 
-// A job has another attempt only if it was lost, and another home only if its own has failed.
-spec fn is_kept_or_rerun(before: Kernel, job: Int, id: AttemptId, home: Cell) -> Bool {
-  if not 0 <= job < before.table.latest.size { return false }
-  last = before.table.attempts[before.table.latest[job]]
-  id == before.table.latest[job]
+// A run has another attempt only if it was lost, and another home only if its own has failed.
+spec fn is_kept_or_rerun(before: Kernel, run_id: Int, id: AttemptId, home: Cell) -> Bool {
+  if not 0 <= run_id < before.table.latest.size { return false }
+  last = before.table.attempts[before.table.latest[run_id]]
+  id == before.table.latest[run_id]
     or (last.state is :lost
       and if before.table.failed.has(last.home) {
         is_roomiest(before, home)
@@ -398,14 +398,14 @@ pub fn Scheduler.start_attempts(
 ) -> List<AttemptId> {
   proved require @agrees_with(kernel) and is_machine_of(kernel, workload)
   claim @agrees_with(kernel) and is_machine_of(kernel, workload)
-  claim if (old kernel).table.has_no_lost_job() { kernel.table.has_no_lost_job() }
+  claim if (old kernel).table.has_no_lost_run() { kernel.table.has_no_lost_run() }
   claim before Kernel.start(before_start, id, shares) {
     is_true_to(old @policy, workload, before_start, id, shares)
   }
 
   var started = List<AttemptId>()
   while @next_turn(workload, kernel) is some(turn) {
-    invariant if (old kernel).table.has_no_lost_job() { kernel.table.has_no_lost_job() }
+    invariant if (old kernel).table.has_no_lost_run() { kernel.table.has_no_lost_run() }
 
     @queues[kernel.table.attempts[turn.id].home].pop(is_earlier)
     if turn.shares is some(shares) {
@@ -504,15 +504,15 @@ fn Scheduler.offer(
 
 fn Scheduler.request(self, workload: Workload, kernel: Kernel, id: AttemptId) -> Request {
   proved require @agrees_with(kernel)
-  claim id < kernel.table.attempts.size and kernel.table.attempts[id].job < workload.jobs.size
-  claim result.need.cores == workload.jobs[kernel.table.attempts[id].job].tasks
-  claim result.need.pages == workload.jobs[kernel.table.attempts[id].job].pages
+  claim id < kernel.table.attempts.size and kernel.table.attempts[id].run_id < workload.runs.size
+  claim result.need.cores == workload.runs[kernel.table.attempts[id].run_id].tasks
+  claim result.need.pages == workload.runs[kernel.table.attempts[id].run_id].pages
   claim every cell: Cell {
     result.depends_on.has(cell) == depends_on(kernel.table.attempts, id, cell)
   }
 
-  job = workload.jobs[kernel.table.attempts[id].job]
-  need = Room { cores: job.tasks, pages: job.pages }
+  run = workload.runs[kernel.table.attempts[id].run_id]
+  need = Room { cores: run.tasks, pages: run.pages }
   request = Request { need, home: kernel.table.attempts[id].home, depends_on: @depends_on[id] }
   prove every cell: Cell {
     request.depends_on.has(cell) == depends_on(kernel.table.attempts, id, cell)

@@ -1,11 +1,11 @@
 // Plays one forecast cycle on the kernel. The clock jumps from each event to the next.
+import ./attempts { Attempt, AttemptId, RunId, Share, State, survivor_is_independent }
 import ./banks { Word }
 import ./kernel { Kernel, Recovery, result_page }
 import ./masks { Cell, Mask }
 import ./memory { Ledger }
 import ./models
 import ./placement { Policy }
-import ./attempts as runs { JobId, Attempt, AttemptId, Share, State, survivor_is_independent }
 import ./scheduler { Reruns, Scheduler, has_no_cell_left, is_machine_of, is_true_to }
 import ./workloads { Workload }
 
@@ -30,7 +30,7 @@ fn Setup.capped(self, tick: Tick) -> Tick {
 }
 
 // The closest tie between a lost attempt and the cell that failed.
-pub type Cause = home | hosted_tasks | lent_pages | input(JobId)
+pub type Cause = home | hosted_tasks | lent_pages | input(RunId)
 
 pub data Loss { cell: Cell, cause: Cause, state_before: State, ticks_worked: Int }
 
@@ -38,7 +38,7 @@ pub type Fate =
   | finished(start: Tick, end: Tick, checksum: Word)
   | lost(Loss)
   | no_room          // It's alive, but the machine can't hold it.
-  | no_input(JobId)  // It's alive, but this input could never start.
+  | no_input(RunId)  // It's alive, but this input could never start.
   | missed_running   // It's alive, and the deadline came before it finished.
   | missed_waiting   // It's alive, and the deadline came before it started.
 
@@ -87,7 +87,7 @@ pub fn Tally.without_result(self) -> Int { @lost + @unstarted + @missed }
 pub fn Outcome.tally(self, workload: Workload) -> Tally {
   var tally = Tally { cycle_end: @end }
   for run_id, run in @runs {
-    tasks = workload.jobs[run_id].tasks
+    tasks = workload.runs[run_id].tasks
     if run.attempts.size > 1 { tally.rerun += 1 }
     tally.wasted += i128(tasks) * run.attempts.sum(attempt => attempt.ticks_lost())
     match run.last().fate {
@@ -138,7 +138,7 @@ type Simulation {
   claim @scheduler.agrees_with(@kernel) and is_machine_of(@kernel, @workload)
   claim @scheduler.policy == @setup.policy
   claim are_accounted_for(@kernel, @rogues)
-  claim if @setup.rerun { has_no_cell_left(@kernel) or @kernel.table.has_no_lost_job() }
+  claim if @setup.rerun { has_no_cell_left(@kernel) or @kernel.table.has_no_lost_run() }
 
   // No fault is dropped, made up or early, and a cell has failed only if an incident says so.
   claim every fault in @setup.faults {
@@ -235,7 +235,7 @@ pub fn play(workload: Workload, setup: Setup) -> Outcome {
     setup,
     kernel,
     scheduler,
-    logs: List.filled(workload.jobs.size, AttemptLog {}),
+    logs: List.filled(workload.runs.size, AttemptLog {}),
     coming_faults: setup.faults.sorted_by(fault => fault.tick),
   }
 
@@ -296,7 +296,7 @@ fn Simulation.start_attempts(edit self) {
     for edit rogue in @rogues { rogue.scribble(edit @kernel, id) }
     @logs[id].start = @now
     @endings.push(
-      Ending { tick: @now + @workload.jobs[@kernel.table.attempts[id].job].ticks, id },
+      Ending { tick: @now + @workload.runs[@kernel.table.attempts[id].run_id].ticks, id },
       is_sooner,
     )
   }
@@ -390,7 +390,7 @@ fn Simulation.record_losses(edit self, cell: Cell, states_before: [State]) {
   attempts = @kernel.table.attempts
   for id, state_before in states_before {
     if state_before is :lost or attempts[id].state is not :lost { continue }
-    ticks = @workload.jobs[attempts[id].job].ticks
+    ticks = @workload.runs[attempts[id].run_id].ticks
     ticks_worked = if state_before is :waiting { 0 } else { ticks - ticks_left[id] }
     @logs[id].loss = Loss {
       cell,
@@ -410,7 +410,7 @@ fn cause_of_loss(attempts: [Attempt], id: Int, cell: Cell) -> Cause {
 
   input = attempt.inputs.first_where(input => attempts[input].state is :lost)
     else panic("an attempt that didn't use the cell is lost only through an input")
-  :input(attempts[input].job)
+  :input(attempts[input].run_id)
 }
 
 fn Simulation.outcome(self) -> Outcome {
@@ -427,7 +427,7 @@ fn Simulation.outcome(self) -> Outcome {
     and result.late_faults == @coming_faults
     and result.end == @setup.capped(@now)
   claim every_attempt(result.runs, attempt => @is_sound(attempt))
-  claim if @kernel.table.has_no_lost_job() {
+  claim if @kernel.table.has_no_lost_run() {
     every run in result.runs { survives(run) }
   }
 
@@ -448,7 +448,7 @@ fn Simulation.outcome(self) -> Outcome {
       if last < id and @kernel.table.attempts[last].state is not :lost { survives(runs[run_id]) }
     }
 
-    runs[attempt.job].attempts.push(@report(AttemptId(id), masks[id]))
+    runs[attempt.run_id].attempts.push(@report(AttemptId(id), masks[id]))
   }
 
   Outcome {
@@ -482,7 +482,7 @@ fn Simulation.fate(self, id: AttemptId) -> Fate {
     :running if @is_cut_off() => :missed_running
     :waiting if @is_cut_off() => :missed_waiting
     :waiting => match attempts[id].inputs.first_where(input => attempts[input].state is :waiting) {
-      some(input) => :no_input(attempts[input].job)
+      some(input) => :no_input(attempts[input].run_id)
       none => :no_room
     }
     :lost => :lost(@logs[id].loss else panic("each loss is recorded at its recovery"))

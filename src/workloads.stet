@@ -3,9 +3,9 @@
 //   cell north cores=8 pages=4096
 //   run snowmelt home=north tasks=2 pages=1500 ticks=30
 //   run upper-fork home=north tasks=6 pages=3000 ticks=40 reads=snowmelt  # a comment
+import ./attempts { RunId }
 import ./kernel { CellSize }
 import ./masks { Cell, max_cells }
-import ./attempts { JobId }
 
 const byte_order_mark: [u8; 3] = [0xef, 0xbb, 0xbf]
 
@@ -14,17 +14,17 @@ const max_pages = 50_000_000
 
 pub type Count = u32 where it >= 1
 
-pub data Job {
+pub data Run {
   name: Text,
   home: Cell,
   tasks: Count,
   pages: Count,
   ticks: Count,
-  inputs: List<JobId>,
+  inputs: List<RunId>,
 }
 
-// A job's position is its JobId, and its inputs come before it.
-pub data Workload { cell_names: List<Text>, cell_sizes: List<CellSize>, jobs: List<Job> }
+// A run's position is its RunId, and its inputs come before it.
+pub data Workload { cell_names: List<Text>, cell_sizes: List<CellSize>, runs: List<Run> }
 
 pub data Invalid { message: Text }
 
@@ -37,8 +37,8 @@ pub fn Workload.total_pages(self) -> Int { @cell_sizes.sum(size => Int(size.page
 pub fn parse(contents: [u8]) -> Workload {
   claim if succeeds { result.cell_sizes.sum(size => Int(size.pages)) <= 50_000_000 }
 
-  var workload = Workload { cell_names: [], cell_sizes: [], jobs: [] }
-  var run_ids = Map<Text, JobId>(), line_number = 0
+  var workload = Workload { cell_names: [], cell_sizes: [], runs: [] }
+  var run_ids = Map<Text, RunId>(), line_number = 0
   for line in with_line_feeds(contents.strip_prefix(byte_order_mark) else contents).split('\n') {
     line_number += 1
     add_line(edit workload, edit run_ids, line) catch problem {
@@ -55,7 +55,7 @@ fn with_line_feeds(contents: [u8]) -> List<u8> {
   contents.replace("\r\n", "\n").replace("\r", "\n")
 }
 
-fn add_line(edit workload: Workload, edit run_ids: Map<Text, JobId>, line: [u8]) {
+fn add_line(edit workload: Workload, edit run_ids: Map<Text, RunId>, line: [u8]) {
   text = line.cut('#').0.utf8() else fail Invalid { message: "it isn't UTF-8" }
   words = text.words().list()
   match words {
@@ -86,7 +86,7 @@ fn add_cell(edit workload: Workload, name: Str, words: [Str]) {
   workload.cell_names.push(name)
 }
 
-fn add_run(edit workload: Workload, edit run_ids: Map<Text, JobId>, name: Str, words: [Str]) {
+fn add_run(edit workload: Workload, edit run_ids: Map<Text, RunId>, name: Str, words: [Str]) {
   check_name(name)
   if run_ids.has(name) {
     fail Invalid { message: "there's already a run named {name}" }
@@ -97,17 +97,17 @@ fn add_run(edit workload: Workload, edit run_ids: Map<Text, JobId>, name: Str, w
   home = workload.find_cell(home_name)
     else fail Invalid { message: "no cell named '{home_name}' comes before this line" }
 
-  var inputs = List<JobId>()
+  var inputs = List<RunId>()
   if fields.get("reads") is some(names) {
     for input in names.split(',') {
-      id = run_ids.get(input)
+      run_id = run_ids.get(input)
         else fail Invalid { message: "no run named '{input}' comes before this line" }
-      inputs.push(id)
+      inputs.push(run_id)
     }
   }
 
-  run_ids[name] = JobId(workload.jobs.size)
-  workload.jobs.push(Job {
+  run_ids[name] = RunId(workload.runs.size)
+  workload.runs.push(Run {
     name,
     home,
     tasks: fields.count("tasks"),

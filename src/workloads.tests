@@ -10,11 +10,11 @@ const sample = """
 
 test "a file with every part of the format" {
   workload = parse(sample)
-  expect workload.cell_names == ["north", "Rhône"] and workload.jobs.size == 3
+  expect workload.cell_names == ["north", "Rhône"] and workload.runs.size == 3
   expect workload.cell_sizes
     == [CellSize { cores: 8, pages: 4096 }, CellSize { cores: 4_294_967_295, pages: 1 }]
-  expect workload.jobs[2]
-    == Job { name: "fork", home: 1, tasks: 6, pages: 3000, ticks: 40, inputs: [1, 0] }
+  expect workload.runs[2]
+    == Run { name: "fork", home: 1, tasks: 6, pages: 3000, ticks: 40, inputs: [1, 0] }
 }
 
 test "a file from Windows reads the same" {
@@ -70,7 +70,7 @@ test "every run is read, and every line counted, however the lines end" (lines: 
     text.add(line.end.characters)
   }
 
-  expect parse(text).jobs.map(job => job.name) == names
+  expect parse(text).runs.map(run => run.name) == names
   expect complaint("{text}oops").starts_with("line {line_count + 1}: ")
 }
 
