@@ -3,6 +3,7 @@ import ./drawn_cycles { draw_workload, report_on }
 import ./placement { Policy }
 import ./plain_cycle { plain_trial }
 import ./reports
+import ./simulation { healthy }
 
 test "a comparison fails each cell in turn, on the same terms for both policies" (seed: u64) {
   var rng = random.new(seed)
@@ -10,9 +11,9 @@ test "a comparison fails each cell in turn, on the same terms for both policies"
   rerun = each(false, true)
   deadline = each(none, some(u32(rng.below(20))))
   (lag, pause) = (u32(rng.below(6)), u32(rng.below(3)))
-  healthy = Setup { policy: :cautious, lag, pause, rerun, deadline }
-  no_failure = plain_trial(workload, healthy)
-  unhurried = plain_trial(workload, Setup { ..healthy, deadline: none })
+  settings = Settings { lag, pause, rerun, deadline }
+  no_failure = plain_trial(workload, settings, [])
+  unhurried = plain_trial(workload, Settings { ..settings, deadline: none }, [])
   var halfway = match (unhurried.cautious.last_end, unhurried.sharing.last_end) {
     (some(cautious), some(sharing)) => min(cautious, sharing) / 2
     (some(only), none) | (none, some(only)) => only / 2
@@ -22,10 +23,10 @@ test "a comparison fails each cell in turn, on the same terms for both policies"
   if deadline is some(last) { halfway = min(halfway, Int(last) / 2) }
   at = if rng.chance(0.3) { some(u32(rng.below(20))) } else { none }
   tick = at else u32(min(halfway, 4_294_967_295))
-  actual = compare(workload, at, lag, pause, rerun, deadline)
+  actual = compare(workload, settings, at)
   expect actual.tick == tick and actual.no_failure == no_failure
   expect actual.by_failed_cell == List.filled_by(workload.cell_sizes.size, cell => {
-    plain_trial(workload, Setup { ..healthy, faults: [Fault { cell, tick }] })
+    plain_trial(workload, settings, [Fault { cell, tick }])
   })
 }
 
@@ -36,11 +37,12 @@ test "a deadline that's met leaves the default tick alone, and a later one never
   var rng = random.new(seed)
   workload = draw_workload(edit rng)
   (lag, pause, rerun) = (u32(rng.below(6)), u32(rng.below(3)), rng.chance(0.5))
-  unhurried = compare(workload, none, lag, pause, rerun)
-  ends = Policy.all.map(policy => play(workload, Setup { policy }).end)
+  settings = Settings { lag, pause, rerun }
+  unhurried = compare(workload, settings, none)
+  ends = Policy.all.map(policy => play(workload, healthy(policy)).end)
   var last_tick = 0
   for deadline in 0..=ends.sum() + 1 {
-    tick = compare(workload, none, lag, pause, rerun, u32(deadline)).tick
+    tick = compare(workload, Settings { ..settings, deadline: u32(deadline) }, none).tick
     if ends.any(end => end <= deadline) { expect tick == unhurried.tick }
     expect tick >= last_tick
     last_tick = tick
@@ -65,10 +67,10 @@ test "a comparison's average counts each run that `run` would show no result for
   workload = draw_workload(edit rng)
   (tick, lag, pause) = (u32(rng.below(20)), u32(rng.below(6)), u32(rng.below(3)))
   deadline = each(none, some(u32(rng.below(20))))
-  setup = Setup { policy: :cautious, lag, pause, deadline }
-  cautious = average_missing_results(workload, setup, tick)
-  sharing = average_missing_results(workload, Setup { ..setup, policy: :sharing }, tick)
-  report = reports.contrast(workload, compare(workload, tick, lag, pause, deadline: deadline))
+  settings = Settings { lag, pause, deadline }
+  cautious = average_missing_results(workload, healthy(:cautious, settings), tick)
+  sharing = average_missing_results(workload, healthy(:sharing, settings), tick)
+  report = reports.contrast(workload, compare(workload, settings, tick))
   expect report.cut_text(" the average failure: ").1
     == "{cautious} with cautious placement, {sharing} with free sharing\n"
 }

@@ -3,7 +3,7 @@ import random
 import ./kernel { CellSize }
 import ./placement { Policy }
 import ./reports
-import ./simulation { Fault, Setup, play }
+import ./simulation { Fault, Settings, Setup, play }
 import ./workloads { Run, Workload }
 
 // What a cycle has besides its failures. One with a deadline may have reruns too.
@@ -13,15 +13,7 @@ pub fn draw_cycles(seed: u64, policy: Policy, extras: Extras) -> List<(Workload,
   var rng = random.new(seed)
   List.filled_by(10, _ => {
     workload = draw_workload(edit rng)
-    setup = draw_setup(edit rng, policy, workload.cell_sizes.size)
-    (
-      workload,
-      match extras {
-        :nothing => setup
-        :reruns => Setup { ..setup, rerun: true }
-        :deadline => Setup { ..setup, rerun: rng.chance(0.5), deadline: u32(rng.below(25)) }
-      },
-    )
+    (workload, draw_setup(edit rng, policy, extras, workload.cell_sizes.size))
   })
 }
 
@@ -53,13 +45,20 @@ pub fn draw_workload(edit rng: random.Rng) -> Workload {
   workload
 }
 
-fn draw_setup(edit rng: random.Rng, policy: Policy, cell_count: Size) -> Setup {
+fn draw_setup(edit rng: random.Rng, policy: Policy, extras: Extras, cell_count: Size) -> Setup {
   var faults = List<Fault>()
   for cell in 0..cell_count {
     if rng.chance(0.5) { faults.push(Fault { cell, tick: rng.below(20) }) }
   }
 
-  Setup { policy, faults, lag: u32(rng.below(6)), pause: u32(rng.below(3)) }
+  timing = Settings { lag: u32(rng.below(6)), pause: u32(rng.below(3)) }
+  settings = match extras {
+    :nothing => timing
+    :reruns => Settings { ..timing, rerun: true }
+    :deadline => Settings { ..timing, rerun: rng.chance(0.5), deadline: u32(rng.below(25)) }
+  }
+
+  Setup { policy, faults, settings }
 }
 
 pub fn report_on(workload: Workload, setup: Setup) -> Text {

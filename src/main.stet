@@ -5,17 +5,11 @@ import system
 import ./comparison
 import ./placement { Policy }
 import ./reports
-import ./simulation { Fault, Setup }
+import ./simulation { Fault, Settings, Setup }
 import ./workloads { Invalid, Workload }
 
 // Simulates a multiprocessor kernel whose cells lend each other cores and memory.
-data Options {
-  lag: u32 = 3,    // how long a faulty cell does harm before it's noticed
-  pause: u32 = 2,  // how long the survivors pause to recover
-  rerun: Bool,     // run each lost forecast again, and say what that costs
-  deadline: u32?,  // cut the cycle off at this tick, and say which forecasts are ready
-  command: Command,
-}
+data Options { settings: Settings, command: Command }
 
 type Command =
   | run(file: cli.FileOrDash, RunOptions)  // play one forecast cycle, and report on each run
@@ -30,13 +24,7 @@ data CompareOptions {
   at: u32?,  // when the cells fail (halfway through the cycle by default)
 }
 
-Options is cli.Cli {
-  lag as "--lag TICKS",
-  pause as "--pause TICKS",
-  deadline as "--deadline TICK",
-  command as "COMMAND"
-}
-
+Options is cli.Cli { command as "COMMAND" }
 RunOptions is cli.Cli { faults as "--fail CELL@TICK", policy as "--policy" }
 CompareOptions is cli.Cli { at as "--at TICK" }
 
@@ -64,36 +52,26 @@ fn parse_faults(workload: Workload, texts: [Text]) -> List<Fault> {
 
 fn parse_tick(digits: Str) -> u32? { u32.of(try digits.parse_digits(10)) }
 
-fn run(workload: Workload, options: Options, run_options: RunOptions) -> Text {
-  faults = parse_faults(workload, run_options.faults)
-  policies = Policy.all.filter(policy => run_options.policy is none or run_options.policy == policy)
+fn run(workload: Workload, settings: Settings, options: RunOptions) -> Text {
+  faults = parse_faults(workload, options.faults)
+  policies = Policy.all.filter(policy => options.policy is none or options.policy == policy)
   sections = policies.map(policy => {
-    setup = Setup {
-      policy,
-      faults: copy faults,
-      lag: options.lag,
-      pause: options.pause,
-      rerun: options.rerun,
-      deadline: options.deadline,
-    }
-
+    setup = Setup { policy, faults: copy faults, settings }
     reports.describe(workload, setup, simulation.play(workload, setup))
   })
 
   sections.join("\n")
 }
 
-fn compare(workload: Workload, options: Options, compare_options: CompareOptions) -> Text {
-  tick = compare_options.at
-  compared =
-    comparison.compare(workload, tick, options.lag, options.pause, options.rerun, options.deadline)
-  reports.contrast(workload, compared)
+fn compare(workload: Workload, settings: Settings, options: CompareOptions) -> Text {
+  reports.contrast(workload, comparison.compare(workload, settings, options.at))
 }
 
 fn answer(options: Options) -> Text {
-  match options.command {
-    :run(file, run_options) => run(read_workload(file), options, run_options)
-    :compare(file, compare_options) => compare(read_workload(file), options, compare_options)
+  Options { settings, command } = options
+  match command {
+    :run(file, run_options) => run(read_workload(file), settings, run_options)
+    :compare(file, compare_options) => compare(read_workload(file), settings, compare_options)
   }
 }
 

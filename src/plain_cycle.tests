@@ -6,7 +6,7 @@ import ./comparison { Trial }
 import ./kernel { Recovery }
 import ./models { mix }
 import ./scheduler { Reruns }
-import ./simulation { Cause, Damage, Fault, Incident, Loss, Outcome, Setup, Tally }
+import ./simulation { Cause, Damage, Fault, Incident, Loss, Outcome, Settings, Setup, Tally }
 import ./workloads { Workload }
 
 // One attempt at a run.
@@ -37,7 +37,7 @@ data Amount { cores: Int, pages: Int }
 pub fn play_plainly(workload: Workload, setup: Setup) -> PlainCycle {
   latest = workload.runs.map(run => PlainAttempt { home: run.home, reads: run.inputs.map(_ => 0) })
   var cycle = PlainCycle { workload, setup, latest, earlier: List.filled(workload.runs.size, []) }
-  deadline = setup.deadline.map(tick => Int(tick)) else Int.max_value()
+  deadline = setup.settings.deadline.map(tick => Int(tick)) else Int.max_value()
   cycle.setup.faults.retain(fault => fault.tick <= deadline)
   loop {
     cycle.finish_attempts()
@@ -234,7 +234,9 @@ fn PlainCycle.divide(self, run_id: Int) -> List<Share> {
 fn PlainCycle.handle_faults(edit self) {
   for fault in @setup.faults.sorted_by(fault => fault.tick) {
     @corrupt()
-    if @live_cells().has(fault.cell) and fault.tick + @setup.lag <= @now { @recover(fault) }
+    if @live_cells().has(fault.cell) and fault.tick + @setup.settings.lag <= @now {
+      @recover(fault)
+    }
   }
 }
 
@@ -281,12 +283,12 @@ fn PlainCycle.recover(edit self, fault: Fault) {
   }
 
   @incidents.push(Incident { fault, damage: @damage[cell], paused_at: @now, recovery })
-  if @setup.rerun and not @live_cells().is_empty() {
+  if @setup.settings.rerun and not @live_cells().is_empty() {
     reruns = @rerun(cell)
     @incidents[@incidents.size - 1].reruns = reruns
   }
 
-  @now += @setup.pause
+  @now += @setup.settings.pause
 }
 
 fn PlainCycle.rerun(edit self, failed: Int) -> Reruns {
@@ -344,10 +346,10 @@ pub fn plain_tally(workload: Workload, setup: Setup) -> Tally {
   }
 }
 
-pub fn plain_trial(workload: Workload, setup: Setup) -> Trial {
+pub fn plain_trial(workload: Workload, settings: Settings, faults: [Fault]) -> Trial {
   Trial {
-    cautious: plain_tally(workload, Setup { ..setup, policy: :cautious }),
-    sharing: plain_tally(workload, Setup { ..setup, policy: :sharing }),
+    cautious: plain_tally(workload, Setup { policy: :cautious, faults, settings }),
+    sharing: plain_tally(workload, Setup { policy: :sharing, faults, settings }),
   }
 }
 

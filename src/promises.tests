@@ -4,7 +4,7 @@ import ./attempts { Share }
 import ./drawn_cycles { draw_cycles, report_on }
 import ./placement { Policy }
 import ./plain_cycle { plain_depends_on, plain_results, play_plainly, without_late_faults }
-import ./simulation { Fate, Fault, Outcome, Setup, play }
+import ./simulation { Fate, Fault, Outcome, Settings, Setup, play, with_deadline }
 import ./workloads { Run, Workload }
 
 fn check_runs(workload: Workload, setup: Setup, outcome: Outcome) {
@@ -18,7 +18,7 @@ fn check_runs(workload: Workload, setup: Setup, outcome: Outcome) {
       :finished(start, end, checksum) => {
         expect checksum == results[run_id]
         pauses = outcome.incidents.count(incident => start <= incident.paused_at < end)
-        expect end == start + run.ticks + pauses * setup.pause
+        expect end == start + run.ticks + pauses * setup.settings.pause
         expect run.inputs.all(input => {
           outcome.runs[input].last().fate is :finished(_, ready, _) and ready <= start
         })
@@ -31,7 +31,7 @@ fn check_runs(workload: Workload, setup: Setup, outcome: Outcome) {
       :no_input(input) => {
         expect run.inputs.has(input) and outcome.runs[input].last().fate is :no_room | :no_input(_)
       }
-      :missed_running | :missed_waiting => expect setup.deadline == u32.of(outcome.end)
+      :missed_running | :missed_waiting => expect setup.settings.deadline == u32.of(outcome.end)
     }
   }
 }
@@ -93,7 +93,7 @@ test "just the lost runs are attempted again while a cell works, and their resul
       if report.last().fate is :finished(_, _, checksum) { expect checksum == results[run_id] }
       if report.last().fate is :no_room {
         run = workload.runs[run_id]
-        timely = Setup { policy, faults: outcome.incidents.map(incident => incident.fault) }
+        timely = Setup { ..setup, faults: outcome.incidents.map(incident => incident.fault) }
         expect run.tasks > live_cores(workload, timely) or run.pages > outcome.ledger.free
       }
     }
@@ -110,7 +110,7 @@ test "a deadline delivers no result that a failed cell touched, and loses no oth
   policy: Policy,
 ) {
   for (workload, drawn) in draw_cycles(seed, policy, :deadline) {
-    setup = Setup { ..drawn, rerun: false }
+    setup = Setup { ..drawn, settings: Settings { ..drawn.settings, rerun: false } }
     outcome = play(workload, setup)
     timely = setup.faults.filter(fault => fault.tick <= outcome.end)
     check_runs(workload, Setup { ..setup, faults: timely }, outcome)
@@ -127,14 +127,14 @@ test "a deadline delivers no result that a failed cell touched, and loses no oth
 
 test "a deadline changes a report only if the cycle doesn't meet it" (seed: u64, policy: Policy) {
   for (workload, drawn) in draw_cycles(seed, policy, :deadline) {
-    setup = Setup { ..drawn, deadline: none }
+    setup = with_deadline(drawn, none)
     end = u32(play(workload, setup).end)
     for deadline in [end, end + 1, u32.max_value()] {
-      expect report_on(workload, Setup { ..setup, deadline }) == report_on(workload, setup)
+      expect report_on(workload, with_deadline(setup, deadline)) == report_on(workload, setup)
     }
 
     if end == 0 { continue }
-    cut_off = play(workload, Setup { ..setup, deadline: end - 1 })
+    cut_off = play(workload, with_deadline(setup, end - 1))
     expect cut_off.end == end - 1 and cut_off.tally(workload).unstarted == 0
   }
 }
@@ -150,12 +150,12 @@ test "up to the deadline, each run starts and finishes as it would without one" 
   policy: Policy,
 ) {
   for (workload, setup) in draw_cycles(seed, policy, :deadline) {
-    deadline = setup.deadline else panic("it was drawn with one")
+    deadline = setup.settings.deadline else panic("it was drawn with one")
     outcome = play(workload, setup)
 
     // A later failure could lose a run, and its times with it.
     faults = setup.faults.filter(fault => fault.tick <= deadline)
-    unhurried = play(workload, Setup { ..setup, faults, deadline: none })
+    unhurried = play(workload, with_deadline(Setup { ..setup, faults }, none))
     for run_id, report in outcome.runs {
       twin = unhurried.runs[run_id].attempts[report.attempts.size - 1]
       if twin.fate is :finished(start, end, checksum) {

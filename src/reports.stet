@@ -55,9 +55,9 @@ fn attempt_row(workload: Workload, run_id: Int, number: Int, attempt: AttemptRep
 
 fn incident_text(workload: Workload, setup: Setup, incident: Incident) -> Text {
   Incident { fault, damage, paused_at, recovery, reruns } = incident
-  rerun_line = if setup.rerun { reruns_text(workload, fault, reruns) } else { "" }
+  rerun_line = if setup.settings.rerun { reruns_text(workload, fault, reruns) } else { "" }
   """
-    {workload.cell_names[fault.cell]} failed at tick {fault.tick}. The others paused from {paused_at} to {paused_at + setup.pause}.
+    {workload.cell_names[fault.cell]} failed at tick {fault.tick}. The others paused from {paused_at} to {paused_at + setup.settings.pause}.
       Wild writes to pages in use: {damage.corrupted} landed, {damage.protected} stopped by the firewall
       Pages: {recovery.lost} lost with the cell, {recovery.discarded} discarded as suspect, {recovery.reclaimed} reclaimed from lost runs
     {rerun_line}
@@ -129,7 +129,7 @@ fn summary(workload: Workload, setup: Setup, outcome: Outcome) -> Text {
   if tally.missed > 0 { text.add(", but {tally.missed} missed the deadline") }
   if tally.last_end is some(tick) { text.add(", and the last finished at tick {tick}") }
   text.add("\nTasks: {tasks - tally.lost_tasks} of {tasks} survived\n")
-  if setup.rerun {
+  if setup.settings.rerun {
     text.add("Rerun: {tally.rerun} of {workload.runs.size}, ")
     text.add("with {tally.wasted} core-ticks thrown away\n")
   }

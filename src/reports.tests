@@ -1,6 +1,6 @@
 import random
 import ./kernel { CellSize }
-import ./simulation { play }
+import ./simulation { Settings, play }
 import ./workloads { Run }
 
 // The second letter takes two columns, and the third takes one for its two code points.
@@ -39,7 +39,8 @@ fn entries_of(line: Str) -> List<Text> {
 test "a column is as wide as its widest entry of up to 60, so no row has a wide gap" (seed: u64) {
   var rng = random.new(seed)
   workload = draw_workload(edit rng)
-  setup = Setup { policy: :sharing, faults: [Fault { cell: 0, tick: 1 }], rerun: rng.chance(0.5) }
+  settings = Settings { lag: 0, pause: 0, rerun: rng.chance(0.5) }
+  setup = Setup { policy: :sharing, faults: [Fault { cell: 0, tick: 1 }], settings }
   report = describe(workload, setup, play(workload, setup))
   expect not report.contains(" ".repeat(62))
 
@@ -73,6 +74,6 @@ test "compare's table pads every row to a long name" {
     runs: [],
   }
 
-  report = contrast(workload, comparison.compare(workload, none, lag: 0, pause: 0))
+  report = contrast(workload, comparison.compare(workload, Settings {}, none))
   expect report.contains("\n(none){" ".repeat(66)}0 of 0 survive")
 }

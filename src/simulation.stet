@@ -1,4 +1,5 @@
 // Plays one forecast cycle on the kernel. The clock jumps from each event to the next.
+import cli
 import ./attempts { Attempt, AttemptId, RunId, Share, State, survivor_is_independent }
 import ./banks { Word }
 import ./kernel { Kernel, Recovery, result_page }
@@ -13,20 +14,27 @@ pub type Tick = Int
 
 pub data Fault { cell: Cell, tick: Tick }
 
-pub data Setup {
-  policy: Policy,
-  faults: List<Fault> = [],  // A cell can fail only once.
-  lag: u32 = 0,              // how long a faulty cell does harm before the others notice
-  pause: u32 = 0,            // how long the survivors stand still for a recovery
-  rerun: Bool = false,       // whether a lost run gets a new attempt
-  deadline: u32? = none,     // when the cycle is cut off, if it hasn't ended by then
+// The options that every cycle of one command shares. main reads them straight from the command
+// line, so these are its defaults, and the comments beside them are its help.
+pub data Settings {
+  lag: u32 = 3,           // how long a faulty cell does harm before it's noticed
+  pause: u32 = 2,         // how long the survivors pause to recover
+  rerun: Bool = false,    // run each lost forecast again, and say what that costs
+  deadline: u32? = none,  // cut the cycle off at this tick, and say which forecasts are ready
 }
+
+pub Settings is cli.Cli {
+  lag as "--lag TICKS", pause as "--pause TICKS", deadline as "--deadline TICK"
+}
+
+// One cycle to play. A cell can fail only once.
+pub data Setup { policy: Policy, faults: List<Fault>, settings: Settings }
 
 fn Setup.is_in_time(self, tick: Tick) -> Bool { @capped(tick) == tick }
 
 // The tick itself, or the deadline if that's sooner.
 fn Setup.capped(self, tick: Tick) -> Tick {
-  if @deadline is some(deadline) { min(tick, Int(deadline)) } else { tick }
+  if @settings.deadline is some(deadline) { min(tick, Int(deadline)) } else { tick }
 }
 
 // The closest tie between a lost attempt and the cell that failed.
@@ -138,7 +146,7 @@ type Simulation {
   claim @scheduler.agrees_with(@kernel) and is_machine_of(@kernel, @workload)
   claim @scheduler.policy == @setup.policy
   claim are_accounted_for(@kernel, @rogues)
-  claim if @setup.rerun { has_no_cell_left(@kernel) or @kernel.table.has_no_lost_run() }
+  claim if @setup.settings.rerun { has_no_cell_left(@kernel) or @kernel.table.has_no_lost_run() }
 
   // No fault is dropped, made up or early, and a cell has failed only if an incident says so.
   claim every fault in @setup.faults {
@@ -166,7 +174,7 @@ spec fn Setup.is_due(self, fault: Fault, now: Tick) -> Bool {
 }
 
 spec fn Setup.allows(self, tick: Int) -> Bool {
-  if @deadline is some(deadline) { tick <= deadline }
+  if @settings.deadline is some(deadline) { tick <= deadline }
 }
 
 // Each cell that has written wildly has been recovered from, or has its alarm still to come.
@@ -182,7 +190,8 @@ spec fn are_accounted_for(kernel: Kernel, rogues: [Rogue]) -> Bool {
 spec fn is_true_to_deadline(fate: Fate, setup: Setup, cycle_end: Tick) -> Bool {
   match fate {
     :finished(start, end, _) => setup.allows(start) and setup.allows(end)
-    :missed_running | :missed_waiting => setup.deadline is some(deadline) and cycle_end == deadline
+    :missed_running | :missed_waiting =>
+      setup.settings.deadline is some(deadline) and cycle_end == deadline
     :lost(_) | :no_room | :no_input(_) => true
   }
 }
@@ -213,7 +222,7 @@ pub fn play(workload: Workload, setup: Setup) -> Outcome {
   }
 
   // With reruns, a center is left with a lost forecast only if its whole machine has failed.
-  claim if setup.rerun and (any run in result.runs { not survives(run) }) {
+  claim if setup.settings.rerun and (any run in result.runs { not survives(run) }) {
     every cell in 0..workload.cell_sizes.size {
       any incident in result.incidents { incident.fault.cell == cell }
     }
@@ -285,7 +294,7 @@ fn Simulation.next_fault(self) -> Tick? {
   if @setup.is_in_time(tick) { tick } else { none }
 }
 
-fn Simulation.next_alarm(self) -> Tick? { (try @rogues.first()).fault.tick + @setup.lag }
+fn Simulation.next_alarm(self) -> Tick? { (try @rogues.first()).fault.tick + @setup.settings.lag }
 
 fn Simulation.start_attempts(edit self) {
   proved require @setup.allows(@now)
@@ -366,7 +375,7 @@ fn Simulation.recover(edit self) {
   states_before = @kernel.table.attempts.map(attempt => attempt.state)
   recovery = @kernel.recover(cell)
   @scheduler.note_recovery(@workload, @kernel)
-  reruns = if @setup.rerun { @scheduler.rerun_lost(edit @kernel) } else { Reruns {} }
+  reruns = if @setup.settings.rerun { @scheduler.rerun_lost(edit @kernel) } else { Reruns {} }
 
   // The faulty cell is now known to have failed, and the others are still to be noticed.
   prove are_accounted_for(@kernel, @rogues)
@@ -380,7 +389,7 @@ fn Simulation.recover(edit self) {
   })
 
   @record_losses(cell, states_before)
-  @stand_still(@setup.pause)
+  @stand_still(@setup.settings.pause)
 }
 
 // Standing still puts off an attempt's ending, so the ticks that it has left are all work.

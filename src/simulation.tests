@@ -6,6 +6,23 @@ fn play_runs(runs: [Str], setup: Setup) -> Outcome {
   play(workloads.parse(two_cells + runs.join("\n")), setup)
 }
 
+pub fn healthy(policy: Policy, settings: Settings = Settings {}) -> Setup {
+  Setup { policy, faults: [], settings }
+}
+
+// By default, the lag is 3 and the pause is 2.
+fn failing(policy: Policy, cell: Cell, tick: u32, settings: Settings = Settings {}) -> Setup {
+  Setup { policy, faults: [Fault { cell, tick }], settings }
+}
+
+fn rerunning(policy: Policy, cell: Cell, tick: u32) -> Setup {
+  failing(policy, cell, tick, Settings { rerun: true })
+}
+
+pub fn with_deadline(setup: Setup, deadline: u32?) -> Setup {
+  Setup { ..setup, settings: Settings { ..setup.settings, deadline } }
+}
+
 fn timeline(outcome: Outcome) -> List<Text> {
   outcome.runs.map(run => match run.last().fate {
     :finished(start, end, _) => "{start}-{end} on {run.last().shares.map(share => share.cell)}"
@@ -32,8 +49,8 @@ const crowded = [
 ]
 
 test "sharing finishes sooner, with the same results" {
-  cautious = play_runs(crowded, Setup { policy: :cautious })
-  sharing = play_runs(crowded, Setup { policy: :sharing })
+  cautious = play_runs(crowded, healthy(:cautious))
+  sharing = play_runs(crowded, healthy(:sharing))
   expect timeline(cautious) == ["0-10 on [0]", "10-20 on [0]", "20-25 on [1]"]
   expect timeline(sharing) == ["0-10 on [0]", "0-10 on [0, 1]", "10-15 on [1]"]
   expect checksums(cautious) == checksums(sharing)
@@ -46,13 +63,13 @@ test "a run that can never fit holds up only its readers" {
     "run reader home=b tasks=1 pages=1 ticks=1 reads=huge",
     "run small home=a tasks=1 pages=1 ticks=1",
   ]
-  expect timeline(play_runs(runs, Setup { policy: each(Policy.all) }))
+  expect timeline(play_runs(runs, healthy(each(Policy.all))))
     == ["no room", "needs 0", "0-1 on [0]"]
 }
 
 test "a result keeps its page, so a cautious run may have to borrow one" {
   runs = ["run first home=a tasks=1 pages=10 ticks=3", "run second home=a tasks=1 pages=10 ticks=3"]
-  expect timeline(play_runs(runs, Setup { policy: :cautious })) == ["0-3 on [0]", "0-3 on [0, 1]"]
+  expect timeline(play_runs(runs, healthy(:cautious))) == ["0-3 on [0]", "0-3 on [0, 1]"]
 }
 
 test "a cell serves its own queue before it lends" {
@@ -61,12 +78,7 @@ test "a cell serves its own queue before it lends" {
     "run second home=a tasks=2 pages=1 ticks=5",
     "run local home=b tasks=2 pages=1 ticks=9",
   ]
-  expect timeline(play_runs(runs, Setup { policy: :sharing }))
-    == ["0-5 on [0]", "5-10 on [0]", "0-9 on [1]"]
-}
-
-fn failing(policy: Policy, cell: Cell, tick: u32) -> Setup {
-  Setup { policy, faults: [Fault { cell, tick }], lag: 3, pause: 2 }
+  expect timeline(play_runs(runs, healthy(:sharing))) == ["0-5 on [0]", "5-10 on [0]", "0-9 on [1]"]
 }
 
 test "a failure takes the borrower and its reader, and the survivor only pauses" {
@@ -105,7 +117,7 @@ test "until the alarm a faulty cell is still lent, and after it never" {
   unnoticed = play_runs(runs, failing(:sharing, 1, 0))
   expect timeline(unnoticed) == ["lost to 1, running, lent_pages"]
   expect unnoticed.incidents[0].damage == Damage { corrupted: 1, protected: 10 }
-  expect timeline(play_runs(runs, Setup { ..failing(:sharing, 1, 0), lag: 0 })) == ["no room"]
+  expect timeline(play_runs(runs, failing(:sharing, 1, 0, Settings { lag: 0 }))) == ["no room"]
 }
 
 test "a run that had no room gets the pages that a recovery frees" {
@@ -118,20 +130,25 @@ test "a run that had no room gets the pages that a recovery frees" {
     run late home=a tasks=1 pages=1 ticks=1 reads=early
     """
   workload = workloads.parse(text)
-  expect timeline(play(workload, Setup { policy: :cautious }))[3] == "no room"
+  expect timeline(play(workload, healthy(:cautious)))[3] == "no room"
   expect timeline(play(workload, failing(:cautious, 1, 5)))[3] == "10-11 on [0]"
 }
 
 test "a cell that fails during a pause is dealt with next" {
   faults = [Fault { cell: 1, tick: 6 }, Fault { cell: 0, tick: 1 }]
-  outcome = play_runs(crowded, Setup { policy: :cautious, faults, lag: 1, pause: 10 })
+  outcome = play_runs(crowded, Setup {
+    policy: :cautious,
+    faults,
+    settings: Settings { lag: 1, pause: 10 },
+  })
+
   expect outcome.incidents.map(incident => (Int(incident.fault.cell), incident.paused_at))
     == [(0, 2), (1, 12)]
   expect outcome.ledger == Ledger { owned: 0, free: 0, lost: 20 }
 }
 
 fn cautious_timeline(text: Str) -> List<Text> {
-  timeline(play(workloads.parse(text), Setup { policy: :cautious }))
+  timeline(play(workloads.parse(text), healthy(:cautious)))
 }
 
 test "a cautious run waits for its home, whatever the runs beside it depend on" {
@@ -176,7 +193,7 @@ test "a cell doesn't lend first just because a run in its queue can never fit" {
     "run huge home=b tasks=5 pages=1 ticks=1",
     "run local home=b tasks=2 pages=1 ticks=9",
   ]
-  expect timeline(play_runs(runs, Setup { policy: :sharing }))
+  expect timeline(play_runs(runs, healthy(:sharing)))
     == ["0-5 on [0]", "5-10 on [0]", "no room", "0-9 on [1]"]
 }
 
@@ -189,7 +206,7 @@ test "a run stops blocking its queue as soon as another's result leaves it no ro
     run small home=a tasks=1 pages=1 ticks=1
     run wide home=b tasks=1 pages=5 ticks=50
     """
-  expect timeline(play(workloads.parse(text), Setup { policy: each(Policy.all) }))
+  expect timeline(play(workloads.parse(text), healthy(each(Policy.all))))
     == ["0-50 on [0]", "no room", "0-1 on [0]", "0-50 on [1, 0]"]
 }
 
@@ -245,16 +262,12 @@ test "a cautious run doesn't wait for a larger lender if it would need as many a
   expect cautious_timeline(text)[1] == "0-10 on [0, 2, 3]"
 }
 
-fn rerunning(policy: Policy, cell: Cell, tick: u32) -> Setup {
-  Setup { ..failing(policy, cell, tick), rerun: true }
-}
-
 test "lost runs are attempted again after the pause, and get the same results" {
   outcome = play_runs(crowded, rerunning(:sharing, 1, 4))
   expect timeline(outcome) == ["0-12 on [0]", "12-22 on [0]", "22-27 on [0]"]
   expect outcome.runs.map(run => run.attempts.size) == [1, 2, 2]
   expect outcome.incidents[0].reruns == Reruns { count: 2, new_home: 0 }
-  expect checksums(outcome) == checksums(play_runs(crowded, Setup { policy: :sharing }))
+  expect checksums(outcome) == checksums(play_runs(crowded, healthy(:sharing)))
 }
 
 test "a new attempt goes ahead of a waiting run from later in the file" {
@@ -294,7 +307,8 @@ test "a lost attempt throws away its work, and not the pauses that it sat throug
     run later home=a tasks=1 pages=1 ticks=1 reads=busy
     """)
   faults = [Fault { cell: 1, tick: 1 }, Fault { cell: 0, tick: 20 }]
-  outcome = play(workload, Setup { policy: :cautious, faults, pause: 10, rerun: true })
+  settings = Settings { lag: 0, pause: 10, rerun: true }
+  outcome = play(workload, Setup { policy: :cautious, faults, settings })
   expect outcome.tally(workload).wasted == 2 * 6 + 3 * 10
 }
 
@@ -306,14 +320,14 @@ test "a run may finish or start at the very tick of the deadline" {
     (24, ["0-10 on [0]", "10-20 on [0]", "cut off on [1]"]),
     (25, ["0-10 on [0]", "10-20 on [0]", "20-25 on [1]"]),
   )
-  outcome = play_runs(crowded, Setup { policy: :cautious, deadline })
+  outcome = play_runs(crowded, healthy(:cautious, Settings { deadline }))
   expect timeline(outcome) == expected and outcome.end == deadline
 }
 
 // The pause is from 10 to 12.
 test "a pause doesn't move the deadline, and nothing starts after one that crosses it" {
   (deadline, second) = each<(u32, Str)>((11, "cut off waiting"), (12, "cut off on [0]"))
-  outcome = play_runs(crowded[..2], Setup { ..failing(:cautious, 1, 7), deadline })
+  outcome = play_runs(crowded[..2], failing(:cautious, 1, 7, Settings { deadline }))
   expect timeline(outcome) == ["0-10 on [0]", "{second}"] and outcome.end == deadline
 }
 
@@ -321,14 +335,14 @@ test "a cycle is cut off even if only its last pause is unfinished" {
   runs = ["run huge home=a tasks=5 pages=1 ticks=1"]
   (deadline, fate) =
     each<(u32, Str)>((2, "cut off waiting"), (4, "cut off waiting"), (5, "no room"))
-  expect timeline(play_runs(runs, Setup { ..failing(:cautious, 1, 0), deadline })) == ["{fate}"]
+  expect timeline(play_runs(runs, failing(:cautious, 1, 0, Settings { deadline }))) == ["{fate}"]
 }
 
 test "a failure that's due during a pause happens only if it's due by the deadline" {
   faults = [Fault { cell: 0, tick: 1 }, Fault { cell: 1, tick: 6 }]
-  setup = Setup { policy: :cautious, faults, lag: 1, pause: 10 }
-  expect play_runs(crowded, Setup { ..setup, deadline: 5 }).late_faults == faults[1..]
-  expect play_runs(crowded, Setup { ..setup, deadline: 6 }).ledger.lost == 20
+  setup = Setup { policy: :cautious, faults, settings: Settings { lag: 1, pause: 10 } }
+  expect play_runs(crowded, with_deadline(setup, 5)).late_faults == faults[1..]
+  expect play_runs(crowded, with_deadline(setup, 6)).ledger.lost == 20
 }
 
 const sourced_from_b = [
@@ -339,7 +353,7 @@ const sourced_from_b = [
 ]
 
 test "a result that an unnoticed fault corrupted isn't delivered at the deadline" {
-  outcome = play_runs(sourced_from_b, Setup { ..failing(:cautious, 1, 1), deadline: 2 })
+  outcome = play_runs(sourced_from_b, failing(:cautious, 1, 1, Settings { deadline: 2 }))
   expect timeline(outcome) == [
     "lost to 1, finished, home",
     "lost to 1, finished, input(0)",
@@ -351,7 +365,7 @@ test "a result that an unnoticed fault corrupted isn't delivered at the deadline
 
 test "an attempt that's lost after the deadline worked only until then, and its rerun waits" {
   workload = workloads.parse(two_cells + sourced_from_b.join("\n"))
-  outcome = play(workload, Setup { ..rerunning(:cautious, 1, 1), deadline: 2 })
+  outcome = play(workload, with_deadline(rerunning(:cautious, 1, 1), 2))
   expect timeline(outcome)
     == ["cut off waiting", "cut off waiting", "cut off waiting", "cut off on [0]"]
   expect outcome.tally(workload).wasted == 1 + 1 + 2
