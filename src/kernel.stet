@@ -7,6 +7,7 @@ import ./attempts {
 import ./banks { Frame, Word }
 import ./masks { Cell, Mask, max_cells }
 import ./memory { Address, Memory }
+import ./rooms { Room }
 
 // A finished attempt keeps only this page of its table.
 pub const result_page = 0
@@ -136,7 +137,9 @@ pub fn Kernel.new(sizes: [CellSize]) -> Kernel {
   }
 }
 
-pub fn Kernel.free_pages(self, cell: Cell) -> Size { @memory.banks[cell].free.size }
+pub fn Kernel.room_now(self, cell: Cell) -> Room {
+  Room { cores: @idle_cores[cell], pages: @memory.banks[cell].free.size }
+}
 
 // What a cell will have to give once the attempts that are under way have finished.
 pub spec fn Kernel.cores_when_idle(self, cell: Cell) -> Int {

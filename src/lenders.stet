@@ -1,7 +1,8 @@
 // Finds most of the cautious runs that have to wait, without choosing their lenders. Choosing takes
 // a pass over the machine for each lender, which is too slow for every queue at every event.
 import ./masks { Cell, Mask }
-import ./placement { Request, Room, Vacancies, Vacancy }
+import ./placement { Request, Vacancies, Vacancy }
+import ./rooms { Room }
 
 type Measure = cores_now | pages_now | cores_when_idle | pages_when_idle
 

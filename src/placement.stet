@@ -2,6 +2,7 @@
 // poor choice can cost time or risk, but can't break isolation.
 import ./attempts { Share, gives, pages_on, tasks_on }
 import ./masks { Cell, Mask, max_cells }
+import ./rooms { Room }
 
 pub table Policy | title: Str {
   // A run waits for the cells that it depends on anyway, and only takes in others if those could
@@ -10,26 +11,6 @@ pub table Policy | title: Str {
 
   // The run at the head of a queue starts as soon as the machine as a whole has room.
   sharing        | "free sharing"
-}
-
-pub data Room { cores: Size = 0, pages: Size = 0 }
-
-fn Room.plus(self, other: Room) -> Room {
-  Room { cores: @cores + other.cores, pages: @pages + other.pages }
-}
-
-pub fn Room.covers(self, need: Room) -> Bool { @cores >= need.cores and @pages >= need.pages }
-
-// The part of a need that this room can't meet.
-pub fn Room.shortfall(self, need: Room) -> Room {
-  Room { cores: max(need.cores - @cores, 0), pages: max(need.pages - @pages, 0) }
-}
-
-// The fraction of the cores that this room can supply, plus the fraction of the pages. It's the
-// numerator over their common denominator, since rounding would decide between equal rooms.
-fn Room.help_toward(self, need: Room) -> i128 {
-  i128(min(@cores, need.cores)) * max(need.pages, 1)
-    + i128(min(@pages, need.pages)) * max(need.cores, 1)
 }
 
 // What a cell has free now, and what it will have once the runs that are under way have finished.

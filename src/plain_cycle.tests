@@ -5,7 +5,7 @@ import ./attempts as latest { Share, State }
 import ./comparison { Trial }
 import ./kernel { Recovery }
 import ./models { mix }
-import ./scheduler { Reruns }
+import ./reruns { Reruns }
 import ./simulation { Cause, Damage, Fault, Incident, Loss, Outcome, Settings, Setup, Tally }
 import ./workloads { Workload }
 

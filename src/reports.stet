@@ -4,7 +4,7 @@ import ./attempts { Share }
 import ./comparison { Comparison, Trial }
 import ./masks { Mask }
 import ./placement { Policy }
-import ./scheduler { Reruns }
+import ./reruns { Reruns }
 import ./simulation { AttemptReport, Fault, Incident, Loss, Outcome, Setup, Tally, Tick }
 import ./workloads { Workload }
 

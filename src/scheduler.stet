@@ -6,7 +6,8 @@ import ./attempts {
 import ./kernel { Kernel, result_page, results_in }
 import ./lenders { Lenders }
 import ./masks { Cell, Mask, max_cells }
-import ./placement { Policy, Request, Room, Vacancies, Vacancy, total_besides, total_of }
+import ./placement { Policy, Request, Vacancies, Vacancy, total_besides, total_of }
+import ./rooms { Room }
 import ./workloads { Run, Workload }
 
 pub type Scheduler {
@@ -93,11 +94,21 @@ spec fn others_total(
 
 // What the scheduler remembers is what it would find by looking at the kernel afresh.
 pub spec fn Scheduler.agrees_with(self, kernel: Kernel) -> Bool {
-  masks_are_current(@depends_on, kernel.table.attempts)
-    and @when_idle.size == kernel.cores.size
-    and every cell, room in @when_idle {
-      room.cores == kernel.cores_when_idle(cell) and room.pages == kernel.pages_when_idle(cell)
-    }
+  masks_are_current(@depends_on, kernel.table.attempts) and rooms_are_current(@when_idle, kernel)
+}
+
+pub spec fn Scheduler.agrees_but_for_new_attempts(self, kernel: Kernel) -> Bool {
+  known = @depends_on.size
+  known <= kernel.table.attempts.size
+    and masks_are_current(@depends_on, kernel.table.attempts[..known])
+    and (every attempt in kernel.table.attempts[known..] { attempt.state is :waiting })
+    and rooms_are_current(@when_idle, kernel)
+}
+
+spec fn rooms_are_current(when_idle: [Room], kernel: Kernel) -> Bool {
+  when_idle.size == kernel.cores.size and every cell, room in when_idle {
+    room.cores == kernel.cores_when_idle(cell) and room.pages == kernel.pages_when_idle(cell)
+  }
 }
 
 // The kernel is on the workload's machine.
@@ -174,18 +185,32 @@ pub fn Scheduler.new(policy: Policy, workload: Workload, edit kernel: Kernel) ->
       attempt.run_id == done and attempt.state is :waiting
     }
 
-    invariant masks_are_current(scheduler.depends_on, kernel.table.attempts)
-
-    id = kernel.submit(run.home, run.inputs)
-    scheduler.admit(kernel, id)
+    _ = kernel.submit(run.home, run.inputs)
   }
 
+  scheduler.note_submitted(kernel)
   scheduler
 }
 
-// Takes in the attempt that was just submitted.
+// Takes in the attempts that have been submitted since it last looked.
+pub fn Scheduler.note_submitted(edit self, kernel: Kernel) {
+  proved require @agrees_but_for_new_attempts(kernel)
+  claim @agrees_with(kernel)
+
+  (first, count) = (@depends_on.size, kernel.table.attempts.size)
+  @readers.grow_to(count, [])
+  @missing_inputs.grow_to(count, 0)
+  @depends_on.grow_to(count, Mask.empty())
+  for id in first..count {
+    invariant masks_are_current(@depends_on, kernel.table.attempts)
+
+    @admit(kernel, AttemptId(id))
+  }
+}
+
+// Queues an attempt, or has it wait for its inputs.
 fn Scheduler.admit(edit self, kernel: Kernel, id: AttemptId) {
-  proved require masks_are_current(@depends_on + [Mask.empty()], kernel.table.attempts)
+  proved require masks_are_current(@depends_on, kernel.table.attempts)
   claim masks_are_current(@depends_on, kernel.table.attempts)
 
   var missing: Size = 0
@@ -195,9 +220,7 @@ fn Scheduler.admit(edit self, kernel: Kernel, id: AttemptId) {
     missing += 1
   }
 
-  @readers.push([])
-  @missing_inputs.push(missing)
-  @depends_on.push(Mask.empty())
+  @missing_inputs[id] = missing
   if missing == 0 { @enqueue(kernel, id) }
 }
 
@@ -250,133 +273,6 @@ pub fn Scheduler.note_recovery(edit self, workload: Workload, kernel: Kernel) {
 
     if attempt.state is :running | :finished { @reserve_result_page(kernel, AttemptId(id)) }
   }
-}
-
-// How many new attempts a recovery made, and where the failed cell's runs went, if it had any.
-pub data Reruns { count: Size = 0, new_home: Cell? = none }
-
-// Gives each run that was lost a new attempt, unless no cell is left.
-pub fn Scheduler.rerun_lost(edit self, edit kernel: Kernel) -> Reruns {
-  proved require @agrees_with(kernel)
-  claim @agrees_with(kernel)
-
-  // The attempts that there were, and their pages and cores, are left alone.
-  claim only_gained_attempts(kernel, old kernel)
-  claim result.count == kernel.table.attempts.size - (old kernel).table.attempts.size
-  claim has_no_cell_left(kernel) or kernel.table.has_no_lost_run()
-  claim every run_id, id in kernel.table.latest {
-    is_kept_or_rerun(old kernel, run_id, id, kernel.table.attempts[id].home)
-  }
-
-  var reruns = Reruns {}
-  refuge = roomiest_cell(kernel) else return reruns
-  for run_id in 0..kernel.table.latest.size {
-    invariant @agrees_with(kernel) and only_gained_attempts(kernel, old kernel)
-    invariant every other, id in kernel.table.latest {
-      if other < run_id {
-        kernel.table.attempts[id].state is not :lost
-          and is_kept_or_rerun(old kernel, other, id, kernel.table.attempts[id].home)
-      } else {
-        id == (old kernel).table.latest[other]
-      }
-    }
-
-    last = kernel.table.latest[run_id]
-    if kernel.table.attempts[last].state is not :lost { continue }
-    var home = kernel.table.attempts[last].home
-    if kernel.table.failed.has(home) {
-      home = refuge
-      reruns.new_home = refuge
-    }
-
-    id = kernel.resubmit(RunId(run_id), home)
-    @admit(kernel, id)
-    reruns.count += 1
-  }
-
-  reruns
-}
-
-spec fn only_gained_attempts(after: Kernel, before: Kernel) -> Bool {
-  after.table.attempts.size >= before.table.attempts.size
-    and after.table.attempts[..before.table.attempts.size] == before.table.attempts
-    and after.table.latest.size == before.table.latest.size
-    and after.table.failed == before.table.failed
-    and after.memory.tables[..before.table.attempts.size] == before.memory.tables
-    and after.memory.banks == before.memory.banks
-    and after.idle_cores == before.idle_cores
-    and after.cores == before.cores
-    and after.rogues == before.rogues
-}
-
-// A run has another attempt only if it was lost, and another home only if its own has failed.
-spec fn is_kept_or_rerun(before: Kernel, run_id: Int, id: AttemptId, home: Cell) -> Bool {
-  if not 0 <= run_id < before.table.latest.size { return false }
-  last = before.table.attempts[before.table.latest[run_id]]
-  id == before.table.latest[run_id]
-    or (last.state is :lost
-      and if before.table.failed.has(last.home) {
-        is_roomiest(before, home)
-      } else {
-        home == last.home
-      })
-}
-
-// Of the cells that aren't known to have failed, the one with the most idle cores, and then the
-// most free pages. A tie goes to the first in the file.
-fn roomiest_cell(kernel: Kernel) -> Cell? {
-  claim (result is none) == has_no_cell_left(kernel)
-  claim if result is some(cell) { is_roomiest(kernel, cell) }
-
-  var best: Cell? = none
-  for cell in 0..kernel.idle_cores.size {
-    invariant match best {
-      some(leader) => leader < cell and not kernel.table.failed.has(leader)
-      none => every other in 0..cell { kernel.table.failed.has(other) }
-    }
-
-    invariant every other in 0..cell {
-      if best is some(leader) and not kernel.table.failed.has(other) {
-        ranks_first(kernel, leader, other)
-      }
-    }
-
-    if kernel.table.failed.has(cell) { continue }
-    if best is some(rival) and room_now(kernel, rival) >= room_now(kernel, cell) { continue }
-    best = cell
-  }
-
-  best
-}
-
-pub spec fn has_no_cell_left(kernel: Kernel) -> Bool {
-  every cell: Cell {
-    if cell < kernel.cores.size { kernel.table.failed.has(cell) }
-  }
-}
-
-spec fn is_roomiest(kernel: Kernel, cell: Cell) -> Bool {
-  cell < kernel.cores.size
-    and not kernel.table.failed.has(cell)
-    and every other in 0..kernel.cores.size {
-      kernel.table.failed.has(other) or ranks_first(kernel, cell, other)
-    }
-}
-
-spec fn ranks_first(kernel: Kernel, cell: Int, other: Int) -> Bool {
-  more_cores = Int(kernel.idle_cores[cell]) - kernel.idle_cores[other]
-  more_pages = kernel.memory.banks[cell].free.size - kernel.memory.banks[other].free.size
-  if more_cores != 0 {
-    more_cores > 0
-  } else if more_pages != 0 {
-    more_pages > 0
-  } else {
-    cell <= other
-  }
-}
-
-fn room_now(kernel: Kernel, cell: Cell) -> (u32, Size) {
-  (kernel.idle_cores[cell], kernel.free_pages(cell))
 }
 
 fn is_waiting(kernel: Kernel, id: AttemptId) -> Bool { kernel.table.attempts[id].state is :waiting }
@@ -551,7 +447,7 @@ fn Scheduler.vacancies(self, kernel: Kernel) -> Vacancies {
   claim are_current(result.by_cell, kernel)
 
   Vacancies.new(List.filled_by(kernel.idle_cores.size, cell => Vacancy {
-    now: Room { cores: kernel.idle_cores[cell], pages: kernel.free_pages(cell) },
+    now: kernel.room_now(cell),
     when_idle: @when_idle[cell],
   }))
 }

@@ -7,7 +7,8 @@ import ./masks { Cell, Mask }
 import ./memory { Ledger }
 import ./models
 import ./placement { Policy }
-import ./scheduler { Reruns, Scheduler, has_no_cell_left, is_machine_of, is_true_to }
+import ./reruns { Reruns, has_no_cell_left, rerun_lost }
+import ./scheduler { Scheduler, is_machine_of, is_true_to }
 import ./workloads { Workload }
 
 pub type Tick = Int
@@ -375,7 +376,8 @@ fn Simulation.recover(edit self) {
   states_before = @kernel.table.attempts.map(attempt => attempt.state)
   recovery = @kernel.recover(cell)
   @scheduler.note_recovery(@workload, @kernel)
-  reruns = if @setup.settings.rerun { @scheduler.rerun_lost(edit @kernel) } else { Reruns {} }
+  reruns = if @setup.settings.rerun { rerun_lost(edit @kernel) } else { Reruns {} }
+  @scheduler.note_submitted(@kernel)
 
   // The faulty cell is now known to have failed, and the others are still to be noticed.
   prove are_accounted_for(@kernel, @rogues)
