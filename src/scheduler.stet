@@ -224,6 +224,7 @@ fn Scheduler.admit(edit self, kernel: Kernel, id: AttemptId) {
   if missing == 0 { @enqueue(kernel, id) }
 }
 
+// allow(slow-guard): the check looks at each input once, as working out the mask does anyway.
 fn Scheduler.enqueue(edit self, kernel: Kernel, id: AttemptId) {
   require is_waiting(kernel, id)
   require kernel.table.attempts[id].inputs.all(
@@ -424,6 +425,7 @@ fn Scheduler.start(edit self, edit kernel: Kernel, id: AttemptId, shares: [Share
   proved require @agrees_with(kernel) and kernel.can_give(shares)
   claim @agrees_with(kernel)
 
+  // allow(slow-guard): it looks at each input once, and an attempt starts only once.
   kernel.start(id, shares)
   @depends_on[id] = @depends_on[id].union(kernel.table.attempts[id].direct)
   @reserve_result_page(kernel, id)
