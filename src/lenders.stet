@@ -1,8 +1,81 @@
-// Finds most of the cautious runs that have to wait, without choosing their lenders. Choosing takes
-// a pass over the machine for each lender, which is too slow for every queue at every event.
-import ./masks { Cell, Mask }
-import ./placement { Request, Vacancies, Vacancy }
-import ./rooms { Room }
+// How a cautious run chooses its lenders, and then a shortcut that rests on just how it does.
+part of placement
+
+// The cells that a cautious run may use. Its lenders are chosen by what they'll have when idle, but
+// if it would have to wait for them, and as few others have room now, it takes those.
+// `Shortcut.must_wait` relies on its never taking more.
+fn Vacancies.widen(self, own: Mask, need: Room) -> Mask {
+  claim if waiting_would_do(@by_cell, own, need) { result == own }
+  claim needs_each(@by_cell, result, own, need)
+  claim every cell: Cell {
+    if own.has(cell) { result.has(cell) }
+  }
+
+  patient = @gather(own, need, vacancy => vacancy.when_idle)
+  if patient == own or @sum(patient).now.covers(need) { return patient }
+  prompt = @gather(own, need, vacancy => vacancy.now)
+  if prompt.count() <= patient.count() { prompt } else { patient }
+}
+
+// Adds cells, the most useful first, until their room could hold the run. Between equals, it takes
+// the one that has more to spare now.
+fn Vacancies.gather(self, own: Mask, need: Room, room_of: fn(Vacancy) -> Room) -> Mask {
+  var cells = own, missing = room_of(@sum(own)).shortfall(need)
+  while missing != Room {} {
+    cell = @best_of(@all_cells.without(cells), vacancy => {
+      (room_of(vacancy).help_toward(missing), vacancy.now.help_toward(need))
+    })
+
+    cells = cells.plus(cell)
+    missing = room_of(@by_cell[cell]).shortfall(missing)
+  }
+
+  @trim(cells, own, need)
+}
+
+// Waiting wouldn't do without any one of these cells, apart from the run's own.
+spec fn needs_each(by_cell: [Vacancy], cells: Mask, own: Mask, need: Room) -> Bool {
+  every cell: Cell {
+    if cells.has(cell) and not own.has(cell) {
+      not waiting_would_do(by_cell, cells.without(Mask.only(cell)), need)
+    }
+  }
+}
+
+// Drops each lender that the rest could do without, beginning with the last in the file.
+fn Vacancies.trim(self, cells: Mask, own: Mask, need: Room) -> Mask {
+  claim needs_each(@by_cell, result, own, need)
+  claim every cell: Cell {
+    if own.has(cell) { result.has(cell) == cells.has(cell) }
+  }
+
+  claim if cells == own { result == own }
+
+  var kept = cells, surplus = need.shortfall(@sum(cells).when_idle)
+  for lender in reverse 0..@by_cell.size {
+    invariant total_of(@by_cell, kept, vacancy => vacancy.when_idle.cores)
+      <= need.cores + surplus.cores
+    invariant total_of(@by_cell, kept, vacancy => vacancy.when_idle.pages)
+      <= need.pages + surplus.pages
+    invariant every cell: Cell {
+      if kept.has(cell) { cells.has(cell) }
+    }
+
+    invariant every done in lender..@by_cell.size {
+      if kept.has(done) and not own.has(done) { not surplus.covers(@by_cell[done].when_idle) }
+    }
+
+    room = @by_cell[lender].when_idle
+    if kept.has(lender) and not own.has(lender) and surplus.covers(room) {
+      proof total_without(@by_cell, kept, lender, vacancy => vacancy.when_idle.cores)
+      proof total_without(@by_cell, kept, lender, vacancy => vacancy.when_idle.pages)
+      kept = kept.without(Mask.only(lender))
+      surplus = room.shortfall(surplus)
+    }
+  }
+
+  kept
+}
 
 type Measure = cores_now | pages_now | cores_when_idle | pages_when_idle
 
@@ -15,18 +88,20 @@ table amount_of(measure: Measure, vacancy: Vacancy) -> Size {
 
 data Offer { cell: Cell, amount: Size }
 
-pub type Lenders {
+// Finds most of the cautious runs that have to wait, without choosing their lenders. Choosing takes
+// a pass over the machine for each lender, which is too slow for every queue at every event.
+pub type Shortcut {
   vacancies: read Vacancies,
   rankings: [List<Offer>; 4],  // for each measure, and empty until it's needed
 }
 
-pub fn Lenders.new(vacancies: Vacancies) -> Lenders {
-  Lenders { vacancies, rankings: [[], [], [], []] }
+pub fn Shortcut.new(vacancies: Vacancies) -> Shortcut {
+  Shortcut { vacancies, rankings: [[], [], [], []] }
 }
 
 // If this is true, caution wouldn't start the run now. If it's false, only placing it will tell.
 // It rests on one rule: a run takes no more lenders than it picks by what they'd have when idle.
-pub fn Lenders.must_wait(edit self, request: Request) -> Bool {
+pub fn Shortcut.must_wait(edit self, request: Request) -> Bool {
   (need, own) = (request.need, request.depends_on)
   if not @vacancies.total.now.covers(need) { return true }
   supply = @vacancies.sum(own)
@@ -49,14 +124,14 @@ pub fn Lenders.must_wait(edit self, request: Request) -> Bool {
 type First = largest | smallest
 
 // How many idle lenders it takes to make up the cores, or the pages if that takes more.
-fn Lenders.count_for(edit self, lacking: Room, own: Mask, first: First) -> Int {
+fn Shortcut.count_for(edit self, lacking: Room, own: Mask, first: First) -> Int {
   max(
     @count_by(:cores_when_idle, lacking.cores, own, first),
     @count_by(:pages_when_idle, lacking.pages, own, first),
   )
 }
 
-fn Lenders.count_by(edit self, measure: Measure, wanted: Size, own: Mask, first: First) -> Int {
+fn Shortcut.count_by(edit self, measure: Measure, wanted: Size, own: Mask, first: First) -> Int {
   if wanted == 0 { return 0 }
   offers = @ranking(measure)
   var left: Int = wanted, count = 0
@@ -73,7 +148,7 @@ fn Lenders.count_by(edit self, measure: Measure, wanted: Size, own: Mask, first:
 
 // If this is true, no `count` lenders have enough free between them. Each would need at least what
 // the best of the others would leave missing, and fewer than `count` cells have that much.
-fn Lenders.is_too_few(edit self, count: Int, missing: Room, own: Mask) -> Bool {
+fn Shortcut.is_too_few(edit self, count: Int, missing: Room, own: Mask) -> Bool {
   least = Room {
     cores: @left_after(count - 1, :cores_now, missing.cores, own),
     pages: @left_after(count - 1, :pages_now, missing.pages, own),
@@ -90,7 +165,7 @@ fn Lenders.is_too_few(edit self, count: Int, missing: Room, own: Mask) -> Bool {
 }
 
 // What's still wanted once the `count` largest lenders have given all that they have.
-fn Lenders.left_after(edit self, count: Int, measure: Measure, wanted: Size, own: Mask) -> Size {
+fn Shortcut.left_after(edit self, count: Int, measure: Measure, wanted: Size, own: Mask) -> Size {
   if count == 0 or wanted == 0 { return wanted }
   var left: Int = wanted, taken = 0
   for offer in @ranking(measure) {
@@ -104,7 +179,7 @@ fn Lenders.left_after(edit self, count: Int, measure: Measure, wanted: Size, own
 }
 
 // The cells that haven't failed, the largest first.
-fn Lenders.ranking(edit self, measure: Measure) -> edit List<Offer> {
+fn Shortcut.ranking(edit self, measure: Measure) -> edit List<Offer> {
   edit offers = @rankings[Int(measure)]
   if offers.is_empty() {
     offers.reserve(@vacancies.by_cell.size)

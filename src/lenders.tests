@@ -35,10 +35,10 @@ fn for_drawn_requests(seed: u64, check: fn(Vacancies, Request, Bool)) {
   var rng = random.new(seed)
   for _ in 0..20 {
     machine = draw_machine(edit rng)
-    var lenders = Lenders.new(machine)
+    var shortcut = Shortcut.new(machine)
     for _ in 0..20 {
       request = draw_request(edit rng, machine)
-      check(machine, request, lenders.must_wait(request))
+      check(machine, request, shortcut.must_wait(request))
     }
   }
 }

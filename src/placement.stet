@@ -1,5 +1,7 @@
 // Chooses which cells give a run its cores and pages. The kernel checks what's chosen here, so a
 // poor choice can cost time or risk, but can't break isolation.
+part lenders
+
 import ./attempts { Share, gives, pages_on, tasks_on }
 import ./masks { Cell, Mask, max_cells }
 import ./rooms { Room }
@@ -21,11 +23,7 @@ fn Vacancy.plus(self, other: Vacancy) -> Vacancy {
   Vacancy { now: @now.plus(other.now), when_idle: @when_idle.plus(other.when_idle) }
 }
 
-pub type Vacancies {
-  pub readonly by_cell: List<Vacancy>,
-  all_cells: Mask,
-  pub readonly total: Vacancy,
-}
+pub type Vacancies { pub readonly by_cell: List<Vacancy>, all_cells: Mask, total: Vacancy }
   claim @by_cell.size <= max_cells
 
 pub fn Vacancies.new(take by_cell: List<Vacancy>) -> Vacancies {
@@ -201,7 +199,7 @@ pub fn Vacancies.place(self, policy: Policy, request: Request) -> Decision {
   :start(shares)
 }
 
-pub fn Vacancies.sum(self, cells: Mask) -> Vacancy {
+fn Vacancies.sum(self, cells: Mask) -> Vacancy {
   claim every cell: Cell {
     if cells.has(cell) { cell < @by_cell.size }
   }
@@ -223,82 +221,6 @@ pub fn Vacancies.sum(self, cells: Mask) -> Vacancy {
   }
 
   sum
-}
-
-// The cells that a cautious run may use. Its lenders are chosen by what they'll have when idle, but
-// if it would have to wait for them, and as few others have room now, it takes those.
-// `Lenders.must_wait` relies on its never taking more.
-fn Vacancies.widen(self, own: Mask, need: Room) -> Mask {
-  claim if waiting_would_do(@by_cell, own, need) { result == own }
-  claim needs_each(@by_cell, result, own, need)
-  claim every cell: Cell {
-    if own.has(cell) { result.has(cell) }
-  }
-
-  patient = @gather(own, need, vacancy => vacancy.when_idle)
-  if patient == own or @sum(patient).now.covers(need) { return patient }
-  prompt = @gather(own, need, vacancy => vacancy.now)
-  if prompt.count() <= patient.count() { prompt } else { patient }
-}
-
-// Adds cells, the most useful first, until their room could hold the run. Between equals, it takes
-// the one that has more to spare now.
-pub fn Vacancies.gather(self, own: Mask, need: Room, room_of: fn(Vacancy) -> Room) -> Mask {
-  var cells = own, missing = room_of(@sum(own)).shortfall(need)
-  while missing != Room {} {
-    cell = @best_of(@all_cells.without(cells), vacancy => {
-      (room_of(vacancy).help_toward(missing), vacancy.now.help_toward(need))
-    })
-
-    cells = cells.plus(cell)
-    missing = room_of(@by_cell[cell]).shortfall(missing)
-  }
-
-  @trim(cells, own, need)
-}
-
-// Waiting wouldn't do without any one of these cells, apart from the run's own.
-spec fn needs_each(by_cell: [Vacancy], cells: Mask, own: Mask, need: Room) -> Bool {
-  every cell: Cell {
-    if cells.has(cell) and not own.has(cell) {
-      not waiting_would_do(by_cell, cells.without(Mask.only(cell)), need)
-    }
-  }
-}
-
-// Drops each lender that the rest could do without, beginning with the last in the file.
-fn Vacancies.trim(self, cells: Mask, own: Mask, need: Room) -> Mask {
-  claim needs_each(@by_cell, result, own, need)
-  claim every cell: Cell {
-    if own.has(cell) { result.has(cell) == cells.has(cell) }
-  }
-
-  claim if cells == own { result == own }
-
-  var kept = cells, surplus = need.shortfall(@sum(cells).when_idle)
-  for lender in reverse 0..@by_cell.size {
-    invariant total_of(@by_cell, kept, vacancy => vacancy.when_idle.cores)
-      <= need.cores + surplus.cores
-    invariant total_of(@by_cell, kept, vacancy => vacancy.when_idle.pages)
-      <= need.pages + surplus.pages
-    invariant every cell: Cell {
-      if kept.has(cell) { cells.has(cell) }
-    }
-
-    invariant every done in lender..@by_cell.size {
-      if kept.has(done) and not own.has(done) { not surplus.covers(@by_cell[done].when_idle) }
-    }
-
-    room = @by_cell[lender].when_idle
-    if kept.has(lender) and not own.has(lender) and surplus.covers(room) {
-      proof total_without(@by_cell, kept, lender, vacancy => vacancy.when_idle.cores)
-      proof total_without(@by_cell, kept, lender, vacancy => vacancy.when_idle.pages)
-      kept = kept.without(Mask.only(lender))
-      surplus = room.shortfall(surplus)
-    }
-  }
-
-  kept
 }
 
 // Takes all that the home cell can give, and then goes to the most useful of the others.

@@ -4,9 +4,8 @@ import ./attempts {
   Attempt, AttemptId, AttemptTable, RunId, Share, depends_on, gives, inputs_come_first,
 }
 import ./kernel { Kernel, result_page, results_in }
-import ./lenders { Lenders }
 import ./masks { Cell, Mask, max_cells }
-import ./placement { Policy, Request, Vacancies, Vacancy, total_besides, total_of }
+import ./placement { Policy, Request, Shortcut, Vacancies, Vacancy, total_besides, total_of }
 import ./rooms { Room }
 import ./workloads { Run, Workload }
 
@@ -341,9 +340,9 @@ fn Scheduler.next_turn(self, workload: Workload, kernel: Kernel) -> Turn? {
   }
 
   borrowers.sort_with(is_earlier)
-  var lenders = Lenders.new(vacancies)
+  var shortcut = Shortcut.new(vacancies)
   for borrower in borrowers {
-    if @policy is :cautious and lenders.must_wait(@request(workload, kernel, borrower.id)) {
+    if @policy is :cautious and shortcut.must_wait(@request(workload, kernel, borrower.id)) {
       continue
     }
 
