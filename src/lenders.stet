@@ -21,6 +21,7 @@ fn Vacancies.widen(self, own: Mask, need: Room) -> Mask {
 // the one that has more to spare now.
 fn Vacancies.gather(self, own: Mask, need: Room, room_of: fn(Vacancy) -> Room) -> Mask {
   var cells = own, missing = room_of(@sum(own)).shortfall(need)
+  if missing == Room {} { return own }
   while missing != Room {} {
     cell = @best_of(@all_cells.without(cells), vacancy => {
       (room_of(vacancy).help_toward(missing), vacancy.now.help_toward(need))
@@ -90,20 +91,20 @@ data Offer { cell: Cell, amount: Size }
 
 // Finds most of the cautious runs that have to wait, without choosing their lenders. Choosing takes
 // a pass over the machine for each lender, which is too slow for every queue at every event.
-pub type Shortcut {
+type Shortcut {
   vacancies: read Vacancies,
   rankings: [List<Offer>; 4],  // for each measure, and empty until it's needed
 }
 
-pub fn Shortcut.new(vacancies: Vacancies) -> Shortcut {
+fn Shortcut.new(vacancies: Vacancies) -> Shortcut {
   Shortcut { vacancies, rankings: [[], [], [], []] }
 }
 
 // If this is true, caution wouldn't start the run now. If it's false, only placing it will tell.
 // It rests on one rule: a run takes no more lenders than it picks by what they'd have when idle.
-pub fn Shortcut.must_wait(edit self, request: Request) -> Bool {
+fn Shortcut.must_wait(edit self, request: Request) -> Bool {
   (need, own) = (request.need, request.depends_on)
-  if not @vacancies.total.now.covers(need) { return true }
+  if not @vacancies.could_hold_now(request) { return @vacancies.could_ever_hold(request) }
   supply = @vacancies.sum(own)
   if supply.when_idle.covers(need) { return not supply.now.covers(need) }
   (lacking, missing) = (supply.when_idle.shortfall(need), supply.now.shortfall(need))

@@ -64,3 +64,10 @@ test "a run that has to wait is told so, if it's short of just one thing or need
     if missing.cores == 0 or missing.pages == 0 or one_would_do { expect must_wait }
   })
 }
+
+test "a placer decides just as it would without the shortcut" (seed: u64, policy: Policy) {
+  for_drawn_requests(seed, (machine, request, _) => {
+    var placer = Placer.new(policy, machine)
+    expect placer.place(request) == machine.place(policy, request)
+  })
+}

@@ -53,6 +53,8 @@ pub fn Vacancies.could_ever_hold(self, request: Request) -> Bool {
   @total.when_idle.covers(request.need)
 }
 
+pub fn Vacancies.could_hold_now(self, request: Request) -> Bool { @total.now.covers(request.need) }
+
 // The shares add up to the need. Each is from a cell with something free, and none gives more
 // than that.
 pub spec fn meets_need(shares: [Share], need: Room, by_cell: [Vacancy]) -> Bool {
@@ -165,7 +167,24 @@ proof fn fewer_have_less(
   ) <= total_of(by_cell, rest, vacancy => vacancy.when_idle.pages)
 }
 
-pub fn Vacancies.place(self, policy: Policy, request: Request) -> Decision {
+// Places runs under one policy, for as long as the machine stays as it is.
+pub type Placer {
+  pub readonly policy: Policy,
+  pub readonly vacancies: read Vacancies,
+  shortcut: Shortcut,
+}
+
+pub fn Placer.new(policy: Policy, vacancies: Vacancies) -> Placer {
+  Placer { policy, vacancies, shortcut: Shortcut.new(vacancies) }
+}
+
+// Gives the same answer as `Vacancies.place`, and sooner if a cautious run has to wait.
+pub fn Placer.place(edit self, request: Request) -> Decision {
+  if @policy is :cautious and @shortcut.must_wait(request) { return :wait }
+  @vacancies.place(@policy, request)
+}
+
+fn Vacancies.place(self, policy: Policy, request: Request) -> Decision {
   claim if result is :start(shares) { meets_need(shares, request.need, @by_cell) }
   claim if policy is :cautious and result is :start(shares) {
     if waiting_would_do(@by_cell, request.depends_on, request.need) {
@@ -180,7 +199,7 @@ pub fn Vacancies.place(self, policy: Policy, request: Request) -> Decision {
   }
 
   if not @could_ever_hold(request) { return :no_room }
-  if not @total.now.covers(request.need) { return :wait }
+  if not @could_hold_now(request) { return :wait }
   allowed = match policy {
     :cautious => @widen(request.depends_on, request.need)
     :sharing => @all_cells

@@ -5,7 +5,7 @@ import ./attempts {
 }
 import ./kernel { Kernel, result_page, results_in }
 import ./masks { Cell, Mask, max_cells }
-import ./placement { Policy, Request, Shortcut, Vacancies, Vacancy, total_besides, total_of }
+import ./placement { Placer, Policy, Request, Vacancies, Vacancy, total_besides, total_of }
 import ./rooms { Room }
 import ./workloads { Run, Workload }
 
@@ -318,6 +318,16 @@ pub fn Scheduler.start_attempts(
 // An attempt that leaves its queue. It has no shares if the machine has no room for it.
 data Turn { id: AttemptId, shares: List<Share>? }
 
+// The attempt at the head of a queue, with what it asks for.
+data Candidate { id: AttemptId, request: Request }
+
+spec fn Candidate.is_current(self, workload: Workload, kernel: Kernel) -> Bool {
+  is_request_of(@request, workload, kernel, @id)
+}
+
+// A borrower's place in the file, and in the list of borrowers. These sort faster than candidates.
+data Place { run_id: RunId, at: u32 }
+
 // An attempt that has to wait holds up those behind it in its own queue, and no others. Each cell
 // serves its own queue before it lends anything, or one borrower would push the lender's attempts
 // into borrowing too.
@@ -328,25 +338,26 @@ fn Scheduler.next_turn(self, workload: Workload, kernel: Kernel) -> Turn? {
   }
 
   vacancies = @vacancies(kernel)
-  var borrowers = List<Queued>()
+  var placer = Placer.new(@policy, vacancies), borrowers = List<Candidate>(), places = List<Place>()
   borrowers.reserve(@queues.size)
+  places.reserve(@queues.size)
   for queue in @queues {
+    invariant every borrower in borrowers { borrower.is_current(workload, kernel) }
+
     head = queue.peek() else continue
     id = head.id
     request = @request(workload, kernel, id)
     if not vacancies.could_ever_hold(request) { return Turn { id, shares: none } }
-    if vacancies.fits_at_home(request) { return @offer(workload, kernel, vacancies, id) }
-    borrowers.push(head)
+    candidate = Candidate { id, request }
+    if vacancies.fits_at_home(request) { return @offer(workload, kernel, edit placer, candidate) }
+    if not vacancies.could_hold_now(request) { continue }
+    places.push(Place { run_id: head.run_id, at: u32(borrowers.size) })
+    borrowers.push(candidate)
   }
 
-  borrowers.sort_with(is_earlier)
-  var shortcut = Shortcut.new(vacancies)
-  for borrower in borrowers {
-    if @policy is :cautious and shortcut.must_wait(@request(workload, kernel, borrower.id)) {
-      continue
-    }
-
-    if @offer(workload, kernel, vacancies, borrower.id) is some(turn) { return turn }
+  places.sort_with((a, b) => a.run_id < b.run_id)
+  for place in places {
+    if @offer(workload, kernel, edit placer, borrowers[place.at]) is some(turn) { return turn }
   }
 
   none
@@ -356,20 +367,22 @@ fn Scheduler.offer(
   self,
   workload: Workload,
   kernel: Kernel,
-  vacancies: Vacancies,
-  id: AttemptId,
+  edit placer: Placer,
+  candidate: Candidate,
 ) -> Turn? {
-  proved require @agrees_with(kernel) and are_current(vacancies.by_cell, kernel)
+  proved require @agrees_with(kernel) and candidate.is_current(workload, kernel)
+  proved require placer.policy == @policy and are_current(placer.vacancies.by_cell, kernel)
   claim if result is some(turn) and turn.shares is some(shares) {
     kernel.can_give(shares) and is_true_to(@policy, workload, kernel, turn.id, shares)
   }
 
-  request = @request(workload, kernel, id)
+  (id, request) = (candidate.id, candidate.request)
+  spec vacancies = placer.vacancies
   prove total_of(vacancies.by_cell, request.depends_on, vacancy => vacancy.when_idle.cores)
     == own_total(kernel, id, cell => kernel.cores_when_idle(cell))
   prove total_of(vacancies.by_cell, request.depends_on, vacancy => vacancy.when_idle.pages)
     == own_total(kernel, id, cell => kernel.pages_when_idle(cell))
-  match vacancies.place(@policy, request) {
+  match placer.place(request) {
     :start(shares) => {
       prove every share in shares {
         total_besides(
@@ -398,14 +411,20 @@ fn Scheduler.offer(
   }
 }
 
+spec fn is_request_of(request: Request, workload: Workload, kernel: Kernel, id: AttemptId) -> Bool {
+  attempts = kernel.table.attempts
+  id < attempts.size
+    and attempts[id].run_id < workload.runs.size
+    and request.need.cores == workload.runs[attempts[id].run_id].tasks
+    and request.need.pages == workload.runs[attempts[id].run_id].pages
+    and every cell: Cell {
+      request.depends_on.has(cell) == depends_on(attempts, id, cell)
+    }
+}
+
 fn Scheduler.request(self, workload: Workload, kernel: Kernel, id: AttemptId) -> Request {
   proved require @agrees_with(kernel)
-  claim id < kernel.table.attempts.size and kernel.table.attempts[id].run_id < workload.runs.size
-  claim result.need.cores == workload.runs[kernel.table.attempts[id].run_id].tasks
-  claim result.need.pages == workload.runs[kernel.table.attempts[id].run_id].pages
-  claim every cell: Cell {
-    result.depends_on.has(cell) == depends_on(kernel.table.attempts, id, cell)
-  }
+  claim is_request_of(result, workload, kernel, id)
 
   run = workload.runs[kernel.table.attempts[id].run_id]
   need = Room { cores: run.tasks, pages: run.pages }
