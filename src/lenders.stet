@@ -127,13 +127,24 @@ type First = largest | smallest
 // How many idle lenders it takes to make up the cores, or the pages if that takes more.
 fn Shortcut.count_for(edit self, lacking: Room, own: Mask, first: First) -> Int {
   max(
-    @count_by(:cores_when_idle, lacking.cores, own, first),
-    @count_by(:pages_when_idle, lacking.pages, own, first),
+    @draw_on(:cores_when_idle, lacking.cores, own, first).count,
+    @draw_on(:pages_when_idle, lacking.pages, own, first).count,
   )
 }
 
-fn Shortcut.count_by(edit self, measure: Measure, wanted: Size, own: Mask, first: First) -> Int {
-  if wanted == 0 { return 0 }
+// How many lenders were taken, and what was still wanted once they had given all that they have.
+data Drawn { count: Int, left: Size }
+
+// Takes lenders in order of size, until there are `most` or they make up what's wanted.
+inline fn Shortcut.draw_on(
+  edit self,
+  measure: Measure,
+  wanted: Size,
+  own: Mask,
+  first: First,
+  most: Int? = none,
+) -> Drawn {
+  if most == 0 or wanted == 0 { return Drawn { count: 0, left: wanted } }
   offers = @ranking(measure)
   var left: Int = wanted, count = 0
   for at in 0..offers.size {
@@ -141,18 +152,18 @@ fn Shortcut.count_by(edit self, measure: Measure, wanted: Size, own: Mask, first
     if own.has(offer.cell) { continue }
     left -= offer.amount
     count += 1
-    if left <= 0 { break }
+    if left <= 0 or most == count { break }
   }
 
-  count
+  Drawn { count, left: max(left, 0) }
 }
 
 // If this is true, no `count` lenders have enough free between them. Each would need at least what
 // the best of the others would leave missing, and fewer than `count` cells have that much.
 fn Shortcut.is_too_few(edit self, count: Int, missing: Room, own: Mask) -> Bool {
   least = Room {
-    cores: @left_after(count - 1, :cores_now, missing.cores, own),
-    pages: @left_after(count - 1, :pages_now, missing.pages, own),
+    cores: @draw_on(:cores_now, missing.cores, own, :largest, most: count - 1).left,
+    pages: @draw_on(:pages_now, missing.pages, own, :largest, most: count - 1).left,
   }
 
   by_cell = @vacancies.by_cell
@@ -165,27 +176,13 @@ fn Shortcut.is_too_few(edit self, count: Int, missing: Room, own: Mask) -> Bool 
   found < count
 }
 
-// What's still wanted once the `count` largest lenders have given all that they have.
-fn Shortcut.left_after(edit self, count: Int, measure: Measure, wanted: Size, own: Mask) -> Size {
-  if count == 0 or wanted == 0 { return wanted }
-  var left: Int = wanted, taken = 0
-  for offer in @ranking(measure) {
-    if own.has(offer.cell) { continue }
-    left -= offer.amount
-    taken += 1
-    if left <= 0 or taken == count { break }
-  }
-
-  max(left, 0)
-}
-
 // The cells that haven't failed, the largest first.
 fn Shortcut.ranking(edit self, measure: Measure) -> edit List<Offer> {
   edit offers = @rankings[Int(measure)]
   if offers.is_empty() {
     offers.reserve(@vacancies.by_cell.size)
     for cell, vacancy in @vacancies.by_cell {
-      if vacancy.when_idle == Room {} { continue }
+      if vacancy.has_failed() { continue }
       offers.push(Offer { cell, amount: amount_of(measure, vacancy) })
     }
 

@@ -16,8 +16,10 @@ pub table Policy | title: Str {
 }
 
 // What a cell has free now, and what it will have once the runs that are under way have finished.
-// A failed cell has none of either.
 pub data Vacancy { now: Room, when_idle: Room }
+
+// A failed cell has nothing to give, and any other has at least a core once it's idle.
+fn Vacancy.has_failed(self) -> Bool { @when_idle == Room {} }
 
 fn Vacancy.plus(self, other: Vacancy) -> Vacancy {
   Vacancy { now: @now.plus(other.now), when_idle: @when_idle.plus(other.when_idle) }
