@@ -3,7 +3,7 @@ part of placement
 
 // The cells that a cautious run may use. Its lenders are chosen by what they'll have when idle, but
 // if it would have to wait for them, and as few others have room now, it takes those.
-// `Shortcut.must_wait` relies on its never taking more.
+// The shortcut below relies on its never taking more.
 fn Vacancies.widen(self, own: Mask, need: Room) -> Mask {
   claim if waiting_would_do(@by_cell, own, need) { result == own }
   claim needs_each(@by_cell, result, own, need)
@@ -91,6 +91,14 @@ data Offer { cell: Cell, amount: Size }
 
 // Finds most of the cautious runs that have to wait, without choosing their lenders. Choosing takes
 // a pass over the machine for each lender, which is too slow for every queue at every event.
+//
+// It never holds back a run that could start. That's only tested, and these are the reasons.
+// 1. `widen` never allows more lenders than its patient picks, which are those that `gather` makes
+//    by what the cells will have when idle.
+// 2. `must_wait` finds a count that's no less than the number of those picks, and no more than the
+//    working cells that could lend.
+// 3. `is_too_few` shows that no set of that many lenders has enough free now. Then no smaller set
+//    has, since more cells could be added to it. So the run waits, whichever `widen` allows.
 type Shortcut {
   vacancies: read Vacancies,
   rankings: [List<Offer>; 4],  // for each measure, and empty until it's needed
@@ -100,22 +108,23 @@ fn Shortcut.new(vacancies: Vacancies) -> Shortcut {
   Shortcut { vacancies, rankings: [[], [], [], []] }
 }
 
-// If this is true, caution wouldn't start the run now. If it's false, only placing it will tell.
-// It rests on one rule: a run takes no more lenders than it picks by what they'd have when idle.
+// If this is true, caution would have the run wait. If it's false, only placing it will tell.
 fn Shortcut.must_wait(edit self, request: Request) -> Bool {
   (need, own) = (request.need, request.depends_on)
   if not @vacancies.could_hold_now(request) { return @vacancies.could_ever_hold(request) }
+
+  // A run whose own cells will do picks no lender.
   supply = @vacancies.sum(own)
   if supply.when_idle.covers(need) { return not supply.now.covers(need) }
   (lacking, missing) = (supply.when_idle.shortfall(need), supply.now.shortfall(need))
 
-  // A run that lacks only cores, or only pages, picks the cells that have the most.
+  // One that lacks only cores, or only pages, picks the cells that have the most.
   if lacking.cores == 0 or lacking.pages == 0 {
     return @is_too_few(@count_for(lacking, own, :largest), missing, own)
   }
 
-  // One that lacks both needs each of its picks, so it would take at least as many of the smallest
-  // cells. Where the cells differ, that says little, and the picks have to be counted.
+  // One that lacks both needs each pick that `trim` leaves, so it would take at least as many of
+  // the smallest cells. Where the cells differ, that says little, and the picks have to be counted.
   if @is_too_few(@count_for(lacking, own, :smallest), missing, own) { return true }
   picks = @vacancies.gather(own, need, vacancy => vacancy.when_idle).without(own)
   @is_too_few(picks.count(), missing, own)
