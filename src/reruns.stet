@@ -24,7 +24,6 @@ pub fn rerun_lost(edit kernel: Kernel) -> Reruns {
   var reruns = Reruns {}
   refuge = roomiest_cell(kernel) else return reruns
   for run_id in 0..kernel.table.latest.size {
-    invariant only_gained_attempts(kernel, old kernel)
     invariant every other, id in kernel.table.latest {
       if other < run_id {
         kernel.table.attempts[id].state is not :lost

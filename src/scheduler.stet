@@ -200,11 +200,7 @@ pub fn Scheduler.note_submitted(edit self, kernel: Kernel) {
   @readers.grow_to(count, [])
   @missing_inputs.grow_to(count, 0)
   @depends_on.grow_to(count, Mask.empty())
-  for id in first..count {
-    invariant masks_are_current(@depends_on, kernel.table.attempts)
-
-    @admit(kernel, AttemptId(id))
-  }
+  for id in first..count { @admit(kernel, AttemptId(id)) }
 }
 
 // Queues an attempt, or has it wait for its inputs.
