@@ -24,6 +24,7 @@
 ## Other rules that a user would notice
 
 The file
+- A line ends at a line feed, a carriage return, or a carriage return and line feed together.
 - A name can't have a space, `#`, `=`, `,`, `@` or a control character.
 - The cell that takes a machine past its limit of pages is a mistake in the file, unless its line
   has another mistake, which is reported instead.
@@ -43,7 +44,8 @@ Placement
   tried again after each recovery. If it never starts, nor do its readers, and the report says so.
 
 Failures
-- Within a tick, runs finish first, then cells fail and are noticed, and then runs start.
+- Within a tick, runs finish first, then cells fail and are noticed, and then runs start. Only
+  then can the cycle end.
 - A cell fails at most once, and never comes back. The kernel's own tables are taken to survive it.
 - A faulty cell is given work until it's noticed, even as a new home, and that work is lost.
 - A page is open to writes from the cell that it's in and from the cells that host its run's tasks,
@@ -56,12 +58,26 @@ Failures
 - A recovery makes its new attempts before the next failure is dealt with. Each reads the latest
   attempt of each input, and inherits no dependence.
 
-Reports
+Deadlines
 - A cycle is cut off if it would have ended after the deadline, even if only a pause or an unnoticed
-  fault kept it going. A pause that crosses the deadline is shown in full.
+  fault kept it going. A run may finish or start at that very tick. A pause doesn't move the
+  deadline, and one that crosses it is shown in full.
+- In a cycle that's cut off, a survivor with no result has missed the deadline even if the machine
+  has no room for it. It isn't rerun for being late, and throws away no core-ticks. If it's running,
+  all of its pages count as owned.
+- A cell that's unnoticed at the deadline is noticed after its usual lag. No run does any work in
+  that time, and the deadline stays the cycle's end. The attempts that `--rerun` makes then count as
+  reruns, and miss the deadline while waiting.
+
+Reports
+- Each column of `run`'s table is as wide as its widest entry of at most 60 terminal columns. A
+  longer entry is printed whole, and pushes the rest of its own row to the right.
+- `run` lists the failures that came too late after those that happened, by tick and then as given.
 - A lost attempt's "depends on" is worked out at the cycle's end, like any other's. So it has the
   cells that an input it was waiting for went on to borrow from.
-- `compare`'s average counts a run that never started or missed the deadline even if no failure was
-  to blame, so a failure that comes after the cycle's end counts the `(none)` row's. With `--rerun`,
-  such a failure also counts that row's end, and no core-ticks.
+- `compare`'s figures cover every cell's row, and not `(none)`. Each average is exact to two places,
+  with a half rounded up. A run with no result counts even if no failure was to blame. A cycle's end
+  can be later than "done at", since it waits for a fault to be noticed and for the pause.
+- In `compare`, a failure that comes after the cycle's end reads and counts as the `(none)` row
+  does, with that row's end and no core-ticks.
 - If no run can ever start, `compare`'s default tick is 0.
