@@ -78,6 +78,7 @@ pub type AttemptTable {
     attempt.run_id < @latest.size and (attempt.state is :lost or @latest[attempt.run_id] == id)
   }
 
+  // So that a report can list them in order, the latest also has the highest number.
   claim every id, attempt in @attempts { id <= @latest[attempt.run_id] }
 
 // The spec's "direct dependence": the cell owns the attempt, hosts a task of it or lends it a page.
